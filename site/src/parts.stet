@@ -1,0 +1,8 @@
+// Small pieces that several screens draw.
+
+// A topic's number in the cycle, drawn as a road sign. An extra topic has a plus.
+pub view TopicSign(number: Int?) {
+  <span class="topic-sign" class.extra={number is none}>
+    if number is some(place) { "{place}" } else { "+" }
+  </span>
+}
