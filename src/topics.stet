@@ -1,5 +1,5 @@
 // The topics that the school teaches. Only the office changes them.
-import calls
+import calls { Edit, Seen }
 import unicode
 import server/backend { Staff, Tx }
 import ./access
@@ -40,6 +40,66 @@ export mutation add(staff: Staff, edit db: State, edit tx: Tx, details: TopicDet
   TopicDetails { title, minimum, is_required } = details
   db.topics.insert(id, Topic { title, minimum, is_required, position: next_position(db) })
   id
+}
+
+export mutation update(
+  staff: Staff,
+  edit db: State,
+  id: Text,
+  change: Edit<TopicDetails>,
+) -> TopicDetails {
+  access.check_is_office(staff)
+  saved = find(db, id)
+  details = change.over(details_of(saved))
+  check_title_is_free(db, id, details.title)
+  TopicDetails { title, minimum, is_required } = details
+  db.topics.put(id, Topic { title, minimum, is_required, position: saved.position })
+  details
+}
+
+// Puts a topic just ahead of another in the cycle, or last if there's no such other.
+export mutation move(staff: Staff, edit db: State, id: Text, ahead_of: Text?) {
+  access.check_is_office(staff)
+  _ = find(db, id)
+  var order = in_order(db).map(topic => topic.id).filter(other => other != id)
+  order.insert(order.find_where(other => other == ahead_of) else order.size, id)
+  for index, other in order {
+    _ = db.topics.update(other, topic => { topic.position = index + 1 })
+  }
+}
+
+export mutation remove(staff: Staff, edit db: State, id: Text, seen: Seen<TopicDetails>) {
+  access.check_is_office(staff)
+  seen.check_unchanged(details_of(find(db, id)))
+  db.topics.remove(id)
+}
+
+const usual_titles: [Title] = [
+  "Fitness to drive",
+  "The human risk factor",
+  "Licenses and the law",
+  "Roads and how to use them",
+  "Right of way",
+  "Signs and signals",
+  "Other road users",
+  "Speed and distance",
+  "Turning and overtaking",
+  "Stopping and parking",
+  "Special situations",
+  "Lifelong learning",
+]
+
+// Gives a new school something to edit, in place of an empty list.
+export mutation add_usual(staff: Staff, edit db: State, edit tx: Tx) {
+  access.check_is_office(staff)
+  if db.topics.size() > 0 { fail calls.invalid("The school already has topics.") }
+  for index, title in usual_titles {
+    db.topics.put(tx.new_id(), Topic { title, minimum: 80, is_required: true, position: index + 1 })
+  }
+}
+
+pub fn find(db: State, id: Str) -> Topic {
+  db.topics.get(id) else fail calls.not_found("That topic has been removed.")
 }
 
 fn next_position(db: State) -> Int {

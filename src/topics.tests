@@ -34,6 +34,60 @@ test "two topics can't have the same title" {
   })
 }
 
+test "the office starts from the usual topics, and edits and removes one" with test_tabs {
+  play(() => {
+    office = signed_in("admin")
+    tab = office.open_tab("/topics")
+    tab.click("Add the usual topics")
+    expect tab.count(css(".topic")) == 12
+    expect office.send(Server.topics.add_usual()) fails e
+      and e.message == "The school already has topics."
+
+    tab.click("Remove Fitness to drive")
+    tab.click("Remove")
+    tab.click("Edit The human risk factor")
+    tab.type("Title", "Risks")
+    tab.type("Minimum minutes", "0")
+    tab.click("Save")
+    expect tab.is_visible("Enter from 1 to 480 minutes.")
+    tab.type("Minimum minutes", "60")
+    tab.click("Save")
+    expect tab.count(css(".topic")) == 11
+    expect tab.texts(css(".topic strong"))[0] == "Risks"
+    expect tab.texts(css(".topic small"))[0] == "Counts from 60 minutes"
+  })
+}
+
+test "a topic moves to where it's put, and the numbers follow" with test_tabs {
+  play(() => {
+    office = signed_in("admin")
+    ids = ["Signs", "Speed", "Parking"].map(title => add_topic(office, title))
+    office.send(Server.topics.move(ids[2], ids[0]))
+    tab = office.open_tab("/topics")
+    expect tab.texts(css(".topic strong")) == ["Parking", "Signs", "Speed"]
+
+    tab.click("Move Parking")
+    for key in ["arrowdown", "arrowdown", "enter"] { tab.press(key) }
+    tab.reload()
+    expect tab.texts(css(".topic strong")) == ["Signs", "Speed", "Parking"]
+    expect tab.texts(css(".topic .topic-sign")) == ["1", "2", "3"]
+  })
+}
+
+test "an edit from a screen that's out of date doesn't undo a newer one" {
+  play(() => {
+    office = signed_in("admin")
+    id = add_topic(office, "Signs")
+    seen = TopicDetails { title: "Signs", minimum: 80, is_required: true }
+    _ = office.send(Server.topics.update(id, Edit.of(seen, TopicDetails { ..seen, minimum: 70 })))
+    late_edit = Edit.of(seen, TopicDetails { ..seen, title: "Signals" })
+    expect office.send(Server.topics.update(id, late_edit)) fails e
+      and e.code == "changed_elsewhere"
+    expect office.send(Server.topics.remove(id, Seen.of(seen))) fails e
+      and e.code == "changed_elsewhere"
+  })
+}
+
 test "only the office adds a topic" {
   play(() => {
     for other in [joined("ann"), invited("ivo", :instructor).0] {

@@ -6,3 +6,11 @@ pub view TopicSign(number: Int?) {
     if number is some(place) { "{place}" } else { "+" }
   </span>
 }
+
+// The foot of a form in a dialog.
+pub view FormButtons(submit: Str = "Save", on.cancel) {
+  <footer>
+    <button type="button" on.click={on.cancel()}>"Cancel"</button>
+    <button class="primary">{submit}</button>
+  </footer>
+}

@@ -1,13 +1,18 @@
 // The office's list of topics.
+import calls
 import editing { Draft }
 import icons { Icon }
+import extra/sortable { Sortable }
 import widgets/dialog
 import ../../src/topics { ListedTopic, TopicDetails }
 import ./layout { Field, Shell }
-import ./parts { TopicSign }
+import ./parts { FormButtons, TopicSign }
 
 view TopicsScreen() at "/topics" in Shell {
   live all = await Server.topics.list()
+  live extras = @all.filter(topic => not topic.details.is_required)
+  live moves = Server.topics.move.pending.map(call => (call.args.id, call.args.ahead_of))
+  live required = with_moves(@all.filter(topic => topic.details.is_required), @moves)
   var is_adding = false
 
   <title>"Topics"</title>
@@ -21,19 +26,75 @@ view TopicsScreen() at "/topics" in Shell {
       "Add a topic"
     </button>
   </header>
-  <ul class="list">
-    for topic in @all { <li><TopicRow topic={topic}/></li> }
-  </ul>
+  if @all.is_empty() {
+    <div class="empty">
+      <p>"There are no topics yet. Add your own, or start from the usual twelve and edit them."</p>
+      <button on.click={await Server.topics.add_usual()}>"Add the usual topics"</button>
+    </div>
+  }
+  <Sortable
+    items={@required}
+    id={topic => topic.id}
+    name={topic => topic.details.title}
+    label="Required topics"
+    class="topics"
+    by_handle_only={true}
+    on.move={Server.topics.move(value.id, value.before)}
+  >
+    view row(topic) { <TopicRow topic={topic}/> }
+  </Sortable>
+  if not @extras.is_empty() {
+    <section>
+      <hgroup>
+        <h2>"Extra topics"</h2>
+        <p>"Nobody needs these to finish. Schedule them by hand in the timetable."</p>
+      </hgroup>
+      <ul class="list">
+        for topic in @extras { <li><TopicRow topic={topic}/></li> }
+      </ul>
+    </section>
+  }
   if @is_adding { <NewTopicDialog on.close={@is_adding = false}/> }
 }
 
+// The order that's shown includes the moves that are still on their way to the server.
+fn with_moves(take shown: List<ListedTopic>, moves: [(Text, Text?)]) -> List<ListedTopic> {
+  for (id, ahead_of) in moves {
+    moved = shown.remove(shown.find_where(topic => topic.id == id) else continue)
+    shown.insert(shown.find_where(topic => topic.id == ahead_of) else shown.size, moved)
+  }
+
+  shown
+}
+
 view TopicRow(topic: ListedTopic) {
+  live title = topic.details.title
+  live decision = calls.deciding_on(topic.details)
+  var is_editing = false
+
   <div class="topic">
     <TopicSign number={topic.number}/>
     <div class="titled">
-      <strong>{topic.details.title}</strong>
+      <strong>{@title}</strong>
       <small>"Counts from {topic.details.minimum} minutes"</small>
     </div>
+    <button class="ghost icon" aria-label="Edit {@title}" on.click={@is_editing = true}>
+      <Icon name={icons.pencil}/>
+    </button>
+    <button
+      class="ghost icon"
+      aria-label="Remove {@title}"
+      on.click={
+        if await dialog.confirm("Remove {@title}?", accept: "Remove", is_destructive: true) {
+          await Server.topics.remove(topic.id, @decision.seen)
+        }
+      }
+    >
+      <Icon name={icons.trash_2}/>
+    </button>
+    if @is_editing {
+      <EditTopicDialog topic={topic} on.close={@is_editing = false}/>
+    }
   </div>
 }
 
@@ -54,10 +115,26 @@ view NewTopicDialog(on.close) {
       }
     >
       <TopicFields topic={edit @draft}/>
-      <footer>
-        <button type="button" on.click={on.close()}>"Cancel"</button>
-        <button class="primary">"Save"</button>
-      </footer>
+      <FormButtons on.cancel={on.close()}/>
+    </form>
+  </dialog.Dialog>
+}
+
+view EditTopicDialog(topic: ListedTopic, on.close) {
+  var draft = Draft.of(topic.details)
+
+  <dialog.Dialog aria-label="Edit topic" on.close={on.close()}>
+    <h2>"Edit topic"</h2>
+    <form
+      edits={edit @draft}
+      key={topic.id}
+      on.submit={
+        await Server.topics.update(topic.id, form)
+        on.close()
+      }
+    >
+      <TopicFields topic={edit @draft}/>
+      <FormButtons on.cancel={on.close()}/>
     </form>
   </dialog.Dialog>
 }
