@@ -13,6 +13,9 @@
 fieldset[name=code] { display: contents }
 
 /* Pieces that several screens share */
+.slim { max-width: 32rem }
+.roomy { --gap: 1.5rem }
+.roomy > * { --gap: initial }
 .account-link { display: flex; text-decoration: none }
 
 .titled { display: grid; flex: 1; min-width: 0; overflow-wrap: anywhere }

@@ -11,10 +11,10 @@ pub type UserName = records.UserName
 
 pub fn name_of(db: State, user_id: Str) -> Text { db.names.get(user_id) else "" }
 
-pub data Me { name: Text, role: Role }
+pub data Me { name: Text, role: Role, school: Text }
 
 export query me(user: User, db: State) -> Me {
-  Me { name: name_of(db, user.id), role: roles.with_rank(user.role) }
+  Me { name: name_of(db, user.id), role: roles.with_rank(user.role), school: db.school.name }
 }
 
 // The page calls this twice: the first call mails a code, and the second brings it. Without that, a

@@ -11,3 +11,6 @@ pub type Minutes = Int where 1 <= it <= 480, "Enter from 1 to 480 minutes."
 // The cycle teaches the required topics in the order of their positions. Any other topic is an
 // extra, which is scheduled by hand and isn't needed to finish.
 pub data Topic { title: Title, minimum: Minutes, is_required: Bool, position: Int }
+
+// `zone` is a name from the tz database. The timetable's dates and times are those on its clocks.
+pub data School { name: UserName = "Theory lessons", zone: Text = "UTC" }

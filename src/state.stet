@@ -3,10 +3,12 @@
 import server/members
 import server/saved_state
 import server/store
-import ./records { Topic, UserName }
+import ./records { School, Topic, UserName }
 import ./roles { Role }
 
 pub type State {
+  pub school: School = School {},
+
   // By user id. Show these to others, and not email addresses.
   pub names: store.Table<Text, UserName> = store.Table(),
   pub topics: store.Table<Text, Topic> = store.Table(),  // by id
@@ -35,7 +37,7 @@ pub State is saved_state.Stored {
   // This runs after every change, whichever mutation, job or sign-up made it. If a rule is broken,
   // nothing is saved.
   fn rules(before: State, after: State, edit tx: saved_state.Tx) {
-    State { names, topics } = after
+    State { school, names, topics } = after
 
     only_own_name = names.all_changes(before.names, (member_id, _, _) => member_id == tx.user_id)
     tx.guard_rule(
@@ -44,8 +46,9 @@ pub State is saved_state.Stored {
     )
 
     is_office = tx.role >= Role.office.rank()
-    only_office = is_office or topics.all_changes(before.topics, (_, _, _) => false)
-    kept_only_office = tx.keeps_rule("only the office changes the topics", only_office)
+    only_office = is_office
+      or (school == before.school and topics.all_changes(before.topics, (_, _, _) => false))
+    kept_only_office = tx.keeps_rule("only the office changes the school's set-up", only_office)
     proved require kept_only_office
   }
 }

@@ -16,8 +16,9 @@ test "only staff can set someone else's name" {
   expect is_allowed("bo", Role.instructor.rank(), current => current.names.put("ann", "Ann"))
 }
 
-test "only the office changes the topics" {
+test "only the office changes the school's set-up" {
   topic = Topic { title: "Signs", minimum: 80, is_required: true, position: 1 }
   role = each(Role.all)
   expect is_allowed("bo", role.rank(), db => db.topics.put("signs", topic)) == (role is :office)
+  expect is_allowed("bo", role.rank(), db => { db.school.zone = "Asia/Tokyo" }) == (role is :office)
 }

@@ -12,7 +12,7 @@ pub fn add_topic(office: TestClient, title: Str, is_required: Bool = true) -> Te
 
 test "the office adds topics, and only the required ones are numbered" with test_tabs {
   play(() => {
-    tab = signed_in("admin").open_tab("/topics")
+    tab = signed_in("admin").open_tab("/setup/topics")
     for title in ["Signs", "First aid", "Parking"] {
       tab.click("Add a topic")
       tab.type("Title", title)
@@ -37,7 +37,7 @@ test "two topics can't have the same title" {
 test "the office starts from the usual topics, and edits and removes one" with test_tabs {
   play(() => {
     office = signed_in("admin")
-    tab = office.open_tab("/topics")
+    tab = office.open_tab("/setup/topics")
     tab.click("Add the usual topics")
     expect tab.count(css(".topic")) == 12
     expect office.send(Server.topics.add_usual()) fails e
@@ -63,7 +63,7 @@ test "a topic moves to where it's put, and the numbers follow" with test_tabs {
     office = signed_in("admin")
     ids = ["Signs", "Speed", "Parking"].map(title => add_topic(office, title))
     office.send(Server.topics.move(ids[2], ids[0]))
-    tab = office.open_tab("/topics")
+    tab = office.open_tab("/setup/topics")
     expect tab.texts(css(".topic strong")) == ["Parking", "Signs", "Speed"]
 
     tab.click("Move Parking")

@@ -5,6 +5,7 @@ import ./layout { Entrance, Shell }
 import ./account_screen
 import ./people_screen
 import ./reset_screens
+import ./school_screen
 import ./sign_in { SignInForm }
 import ./topics_screen
 

@@ -29,10 +29,12 @@ pub view Shell(children: view()) in Layout {
 
   <div class="shell">
     <header>
-      <a class="brand" href="/"><Icon name={icons.signpost}/>"Theory lessons"</a>
+      <a class="brand" href="/"><Icon name={icons.signpost}/>{@me.school}</a>
       <nav>
         if @me.role is :office {
-          <NavLink screen="topics"><Icon name={icons.book_open}/>"Topics"</NavLink>
+          <NavLink to="/setup/topics" section="setup">
+            <Icon name={icons.settings}/>"Set-up"
+          </NavLink>
         }
       </nav>
       <div class="row">
@@ -47,8 +49,8 @@ pub view Shell(children: view()) in Layout {
   </div>
 }
 
-view NavLink(screen: Str, children: view()) {
-  <a href="/{screen}" aria-current={if router.segments().first() == screen { "page" }}>
+view NavLink(to: Href, section: Str, children: view()) {
+  <a href={to} aria-current={if router.segments().first() == section { "page" }}>
     children()
   </a>
 }

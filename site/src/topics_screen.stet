@@ -5,10 +5,11 @@ import icons { Icon }
 import extra/sortable { Sortable }
 import widgets/dialog
 import ../../src/topics { ListedTopic, TopicDetails }
-import ./layout { Field, Shell }
+import ./layout { Field }
 import ./parts { FormButtons, TopicSign }
+import ./setup { Setup }
 
-view TopicsScreen() at "/topics" in Shell {
+view TopicsScreen() at "/setup/topics" in Setup {
   live all = await Server.topics.list()
   live extras = @all.filter(topic => not topic.details.is_required)
   live moves = Server.topics.move.pending.map(call => (call.args.id, call.args.ahead_of))
