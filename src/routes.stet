@@ -6,6 +6,7 @@ import ./account_mail
 import ./people
 import ./reset
 import ./school
+import ./sessions
 import ./state { database }
 import ./topics
 
@@ -22,6 +23,7 @@ pub fn add(edit router: backend.Router) {
   people.add_routes(edit router)
   reset.add_routes(edit router)
   school.add_routes(edit router)
+  sessions.add_routes(edit router)
   topics.add_routes(edit router)
   backend.add_sign_out(edit router, database)
   router.background(() => account_mail.send_codes(database))

@@ -1,9 +1,11 @@
 // What the server saves, and the rules that it follows. Rows are held in memory, and each change is
 // synced to a log on disk before the reply is sent.
+import time
 import server/members
 import server/saved_state
 import server/store
-import ./records { School, Topic, UserName }
+import ../share/timing { Span }
+import ./records { School, Session, Topic, UserName }
 import ./roles { Role }
 
 pub type State {
@@ -12,9 +14,31 @@ pub type State {
   // By user id. Show these to others, and not email addresses.
   pub names: store.Table<Text, UserName> = store.Table(),
   pub topics: store.Table<Text, Topic> = store.Table(),  // by id
+  // by id
+  pub sessions: store.Table<Text, Session, store.InMemory, SessionIndexes> = store.Table(),
 }
 
 pub State is store.Tables
+
+pub data SessionIndexes { day: store.Index<time.Date>, topic: store.Index<Text> }
+
+pub SessionIndexes is store.Indexes<Text, Session> {
+  fn add_keys(edit self, _id: Text, session: Session) {
+    @day.add(session.span.day)
+    @topic.add(session.topic_id)
+  }
+}
+
+// Returns a session, other than the one with this id, that takes place during `span`. Sessions end
+// by midnight, so only one on the same day can.
+pub fn State.clash(self, id: Str, span: Span) -> Session? {
+  for row in @sessions.all_with_key(it => it.day, span.day) {
+    other = row.value()
+    if row.key() != id and not other.is_canceled and other.span.overlaps(span) { return other }
+  }
+
+  none
+}
 
 pub const database = saved_state.Database<State>.new()
 
@@ -37,7 +61,7 @@ pub State is saved_state.Stored {
   // This runs after every change, whichever mutation, job or sign-up made it. If a rule is broken,
   // nothing is saved.
   fn rules(before: State, after: State, edit tx: saved_state.Tx) {
-    State { school, names, topics } = after
+    State { school, names, topics, sessions } = after
 
     only_own_name = names.all_changes(before.names, (member_id, _, _) => member_id == tx.user_id)
     tx.guard_rule(
@@ -47,8 +71,29 @@ pub State is saved_state.Stored {
 
     is_office = tx.role >= Role.office.rank()
     only_office = is_office
-      or (school == before.school and topics.all_changes(before.topics, (_, _, _) => false))
+      or (school == before.school
+        and topics.all_changes(before.topics, (_, _, _) => false)
+        and sessions.all_changes(before.sessions, (_, _, _) => false))
     kept_only_office = tx.keeps_rule("only the office changes the school's set-up", only_office)
     proved require kept_only_office
+  }
+
+  // These hold for all of the rows, and a new release tests them before it starts.
+  fn invariants(before: State, after: State, edit checks: saved_state.Checks) {
+    State { topics, sessions, .. } = after
+
+    no_overlap = sessions.all_changes(before.sessions, (id, _, changed) => {
+      session = changed else return true
+      session.is_canceled or after.clash(id, session.span) is none
+    })
+
+    checks.guard_rule("no two sessions overlap", no_overlap)
+
+    topic_exists = sessions.all_new_values(before.sessions, it => it.topic_id, id => topics.has(id))
+      and topics.all_changes(before.topics, (id, _, _) => {
+        topics.has(id) or sessions.count_by(it => it.topic, id) == 0
+      })
+
+    checks.guard_rule("a session's topic exists", topic_exists)
   }
 }

@@ -1,9 +1,27 @@
 // These tests break each rule in `State.rules` on purpose. The mutations never do, so nothing else
 // would notice if a rule were weakened or removed.
 
+import ../share/timing { span }
+
+// Ivo teaches a session on signs, on the evening of March 1.
+fn sample_state() -> State {
+  var db = State {}
+  db.topics.put("signs", Topic { title: "Signs", minimum: 80, is_required: true, position: 1 })
+  db.sessions.put("monday", session_at(span("2027-03-01")))
+  db
+}
+
+fn session_at(span_of: Span) -> Session {
+  Session { topic_id: "signs", instructor_id: "ivo", span: span_of, minimum: 80 }
+}
+
+fn office_may(make_edit: fn(edit State)) -> Bool {
+  is_allowed("olga", Role.office.rank(), make_edit)
+}
+
 // Returns whether the rules let `user_id` make this edit.
 fn is_allowed(user_id: Str, role: Int = 0, make_edit: fn(edit State)) -> Bool {
-  before = State {}
+  before = sample_state()
   var after = copy before, tx = saved_state.fake_tx(user_id, Moment.epoch(), role)
   make_edit(edit after)
   saved_state.run_rules(before, after, edit tx)
@@ -17,8 +35,23 @@ test "only staff can set someone else's name" {
 }
 
 test "only the office changes the school's set-up" {
-  topic = Topic { title: "Signs", minimum: 80, is_required: true, position: 1 }
+  topic = Topic { title: "Signs", minimum: 70, is_required: true, position: 1 }
   role = each(Role.all)
   expect is_allowed("bo", role.rank(), db => db.topics.put("signs", topic)) == (role is :office)
   expect is_allowed("bo", role.rank(), db => { db.school.zone = "Asia/Tokyo" }) == (role is :office)
+  expect is_allowed("ivo", role.rank(), db => db.sessions.remove("monday")) == (role is :office)
+}
+
+test "no two sessions overlap" {
+  during = session_at(span("2027-03-01", "19:29"))
+  expect not office_may(db => db.sessions.put("other", during))
+  expect office_may(db => db.sessions.put("other", Session { ..during, is_canceled: true }))
+  expect office_may(db => db.sessions.put("monday", during))
+}
+
+test "a session's topic exists" {
+  expect not office_may(db => db.topics.remove("signs"))
+  expect not office_may(db => {
+    db.sessions.put("other", Session { ..session_at(span("2027-03-02")), topic_id: "speed" })
+  })
 }

@@ -2,8 +2,9 @@
 import calls { Edit, Seen }
 import unicode
 import server/backend { Staff, Tx }
+import ../share/timing { Minutes }
 import ./access
-import ./records { Minutes, Title, Topic }
+import ./records { Title, Topic }
 import ./state { State }
 
 pub data TopicDetails { title: Title, minimum: Minutes, is_required: Bool }
@@ -13,15 +14,19 @@ pub data ListedTopic { key id: Text, number: Int?, details: TopicDetails }
 
 // The required topics in the order of the cycle, and then the extras.
 pub fn in_order(db: State) -> List<ListedTopic> {
-  var listed = List<ListedTopic>()
-  rows =
-    db.topics.all().to_list().sorted_by(((_, topic)) => (not topic.is_required, topic.position))
-  for index, (id, topic) in rows {
-    number = if topic.is_required { some(index + 1) } else { none }
-    listed.push(ListedTopic { id, number, details: details_of(topic) })
-  }
+  rows = db.topics.all().to_list()
+  rows
+    .sorted_by(((_, topic)) => (not topic.is_required, topic.position))
+    .map(((id, topic)) => ListedTopic {
+      id,
+      number: number_of(db, topic),
+      details: details_of(topic),
+    })
+}
 
-  listed
+pub fn number_of(db: State, topic: Topic) -> Int? {
+  if not topic.is_required { return none }
+  db.topics.all().values().count(other => other.is_required and other.position <= topic.position)
 }
 
 fn details_of(topic: Topic) -> TopicDetails {
@@ -71,6 +76,10 @@ export mutation move(staff: Staff, edit db: State, id: Text, ahead_of: Text?) {
 export mutation remove(staff: Staff, edit db: State, id: Text, seen: Seen<TopicDetails>) {
   access.check_is_office(staff)
   seen.check_unchanged(details_of(find(db, id)))
+  if db.sessions.count_by(it => it.topic, id) > 0 {
+    fail calls.invalid("That topic is in the timetable, so it stays. You can make it an extra.")
+  }
+
   db.topics.remove(id)
 }
 

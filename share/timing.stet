@@ -1,0 +1,35 @@
+// When things happen. All of it is by the school's own clocks, so that a session at 18:00 stays at
+// 18:00 when they change, and its weekday is the one that a student would name.
+import time
+
+const minutes_in_a_day = 24 * 60
+
+pub type Minutes = Int where 1 <= it <= 480, "Enter from 1 to 480 minutes."
+
+// What the school's calendar and clock show.
+pub data WallTime { day: time.Date, clock: time.TimeOfDay }
+
+// The time that a session takes up.
+pub data Span { day: time.Date, start: time.TimeOfDay, length: Minutes }
+  where ends_by_midnight(start, length), "A session has to end by midnight."
+
+pub fn minute_of_day(clock: time.TimeOfDay) -> Int { clock.hour * 60 + clock.minute }
+
+pub fn ends_by_midnight(start: time.TimeOfDay, length: Minutes) -> Bool {
+  minute_of_day(start) + length <= minutes_in_a_day
+}
+
+// This and the next two count minutes since 1970, so that any two times can be compared.
+pub fn WallTime.minute(self) -> Int { @day.day_number() * minutes_in_a_day + minute_of_day(@clock) }
+
+pub fn Span.starts(self) -> Int { @day.day_number() * minutes_in_a_day + minute_of_day(@start) }
+pub fn Span.ends(self) -> Int { @starts() + @length }
+
+pub fn Span.has_begun(self, now: WallTime) -> Bool { @starts() <= now.minute() }
+pub fn Span.has_ended(self, now: WallTime) -> Bool { @ends() <= now.minute() }
+
+pub fn Span.overlaps(self, other: Span) -> Bool {
+  claim result == (max(@starts(), other.starts()) < min(@ends(), other.ends()))
+
+  @starts() < other.ends() and other.starts() < @ends()
+}

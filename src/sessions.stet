@@ -1,0 +1,107 @@
+// Single sessions. Everyone may see them, and only the office schedules them.
+import calls
+import time
+import zone
+import server/backend { Now, Staff, Tx }
+import ../share/timing { Span, WallTime }
+import ./access
+import ./account
+import ./records { Session }
+import ./roles { Role }
+import ./state { database, State }
+import ./topics
+
+// A session as it's shown. It has nothing about who attended.
+pub data ShownSession {
+  key id: Text,
+  topic_number: Int?,
+  title: Text,
+  instructor: Text,
+  span: Span,
+  minimum: Int,
+  is_canceled: Bool,
+}
+
+pub fn shown(db: State, id: Str, session: Session) -> ShownSession {
+  topic = db.topics.get(session.topic_id) else panic("a topic that has sessions isn't removed")
+  ShownSession {
+    id,
+    topic_number: topics.number_of(db, topic),
+    title: topic.title,
+    instructor: account.name_of(db, session.instructor_id),
+    span: session.span,
+    minimum: session.minimum,
+    is_canceled: session.is_canceled,
+  }
+}
+
+// ## Scheduling
+
+pub data SessionDetails { topic_id: Text, instructor_id: Text, span: Span }
+
+pub data Choice { key id: Text, name: Text }
+pub data Choices { topics: List<Choice>, instructors: List<Choice> }
+
+// What a form for a session offers.
+export query choices(staff: Staff) -> Choices {
+  access.check_is_office(staff)
+  db = database.state()
+  everyone = database.members().list().items
+  teaching =
+    everyone.filter(member => member.role >= Role.instructor.rank() and not member.disabled)
+  Choices {
+    topics: topics.in_order(db).map(topic => Choice { id: topic.id, name: topic.details.title }),
+    instructors: teaching
+      .map(member => Choice { id: member.id, name: account.name_of(db, member.id) })
+      .sorted_by(choice => choice.name[..]),
+  }
+}
+
+// The date may have passed, so that a school can enter what it taught before it used the app.
+export mutation add(
+  staff: Staff,
+  edit db: State,
+  edit tx: Tx,
+  now: Now,
+  details: SessionDetails,
+) -> Text {
+  access.check_is_office(staff)
+  SessionDetails { topic_id, instructor_id, span } = details
+  check_can_teach(db, tx, instructor_id)
+  check_is_near(span.day, db.school.wall_time(now))
+  minimum = topics.find(db, topic_id).minimum
+  check_is_long_enough(span, minimum)
+  id = tx.new_id()
+  check_is_free(db, id, span)
+  db.sessions.insert(id, Session { topic_id, instructor_id, span, minimum })
+  id
+}
+
+pub fn check_can_teach(db: State, tx: Tx, id: Str) {
+  member = tx.members.get(id) else fail calls.invalid("Choose one of the instructors.")
+  if member.role < Role.instructor.rank() or member.disabled {
+    fail calls.invalid("{account.name_of(db, id)} isn't one of the school's instructors.")
+  }
+}
+
+// A date that's further off is probably a slip in typing the year.
+pub fn check_is_near(day: time.Date, now: WallTime) {
+  if not (-366 <= time.days_between(now.day, day) <= 731) {
+    fail calls.invalid("Choose a date in the past year or the next two.")
+  }
+}
+
+fn check_is_long_enough(span: Span, minimum: Int) {
+  if span.length < minimum {
+    fail calls.invalid("That topic counts from {minimum} minutes, so the session is too short.")
+  }
+}
+
+fn check_is_free(db: State, id: Str, span: Span) {
+  if db.clash(id, span) is some(other) {
+    fail calls.invalid("That overlaps the session on {when(other.span)}.")
+  }
+}
+
+// Names a session's time in a refusal.
+pub fn when(span: Span) -> Text { zone.format("%b %-d at %H:%M", span.day.at(span.start)) }
