@@ -3,6 +3,8 @@
 /* The blue of a road sign. The build works out the page's other colors from it. */
 @palette { color: #1553b7; gray: cool }
 
+:root { --asphalt: #1c2430; --marking: #ffc933 }
+
 /* Signing in */
 .sign-in { width: 100%; max-width: 24rem; margin-inline: auto }
 .signed-out { visibility: hidden }
@@ -14,6 +16,7 @@ fieldset[name=code] { display: contents }
 
 /* Pieces that several screens share */
 .slim { max-width: 32rem }
+.fields { display: grid; grid-template-columns: repeat(auto-fit, minmax(8rem, 1fr)); gap: 1rem }
 .roomy { --gap: 1.5rem }
 .roomy > * { --gap: initial }
 .account-link { display: flex; text-decoration: none }

@@ -8,6 +8,7 @@ import ./reset
 import ./school
 import ./sessions
 import ./state { database }
+import ./timetable
 import ./topics
 
 // To keep one user from filling the server, add `calls_per_tenant` (`stet doc OVERLOAD`).
@@ -24,6 +25,7 @@ pub fn add(edit router: backend.Router) {
   reset.add_routes(edit router)
   school.add_routes(edit router)
   sessions.add_routes(edit router)
+  timetable.add_routes(edit router)
   topics.add_routes(edit router)
   backend.add_sign_out(edit router, database)
   router.background(() => account_mail.send_codes(database))

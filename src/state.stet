@@ -29,6 +29,12 @@ pub SessionIndexes is store.Indexes<Text, Session> {
   }
 }
 
+// The sessions on these days and those between, with their ids, in the order that they start.
+pub fn State.sessions_between(self, first: time.Date, last: time.Date) -> List<(Text, Session)> {
+  found = @sessions.all_by(it => it.day).from(first).through(last).to_list()
+  found.sorted_by(((_, session)) => session.span.starts())
+}
+
 // Returns a session, other than the one with this id, that takes place during `span`. Sessions end
 // by midnight, so only one on the same day can.
 pub fn State.clash(self, id: Str, span: Span) -> Session? {

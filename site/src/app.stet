@@ -7,6 +7,7 @@ import ./people_screen
 import ./reset_screens
 import ./school_screen
 import ./sign_in { SignInForm }
+import ./timetable_screen
 import ./topics_screen
 
 const config = site.Config {}

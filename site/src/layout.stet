@@ -31,6 +31,9 @@ pub view Shell(children: view()) in Layout {
     <header>
       <a class="brand" href="/"><Icon name={icons.signpost}/>{@me.school}</a>
       <nav>
+        <NavLink to="/timetable" section="timetable">
+          <Icon name={icons.calendar_days}/>"Timetable"
+        </NavLink>
         if @me.role is :office {
           <NavLink to="/setup/topics" section="setup">
             <Icon name={icons.settings}/>"Set-up"

@@ -1,0 +1,58 @@
+// The office's forms for a single session.
+import editing { Draft }
+import router
+import time
+import widgets/dialog
+import ../../src/sessions { Choice, SessionDetails }
+import ./layout { Field }
+import ./parts { FormButtons }
+
+pub view NewSessionDialog(today: time.Date, on.close) {
+  var draft = Draft<SessionDetails>.blank().preset((edit new) => {
+    new.span.day.set(today)
+    new.span.length.set(90)
+  })
+
+  <dialog.Dialog aria-label="New session" on.close={on.close()}>
+    <h2>"New session"</h2>
+    <form
+      edits={edit @draft}
+      key={1}
+      on.submit={
+        day = @draft.span.day.value() else today
+        _ = await Server.sessions.add(form)
+        on.close()
+        router.push("/timetable?month={day.year_month()}")
+      }
+    >
+      <SessionFields session={edit @draft}/>
+      <FormButtons on.cancel={on.close()}/>
+    </form>
+  </dialog.Dialog>
+}
+
+view SessionFields(edit session: Draft<SessionDetails>) {
+  live choices = Server.sessions.choices()
+
+  if @choices is some(choices) {
+    <Choose label="Topic" choices={choices.topics} id={edit @session.topic_id}/>
+    <Choose label="Instructor" choices={choices.instructors} id={edit @session.instructor_id}/>
+  }
+  <div class="fields">
+    <Field label="Date" type="date" value={edit @session.span.day} required/>
+    <Field label="Starts at" type="time" value={edit @session.span.start} required/>
+    <Field label="Minutes" type="number" value={edit @session.span.length} required/>
+  </div>
+}
+
+pub view Choose(label: Str, choices: [Choice], edit id: Draft<Text>) {
+  <div>
+    <label>
+      {label}
+      <select value={edit @id} required>
+        <option value="">"Choose…"</option>
+        for choice in choices { <option value={choice.id}>{choice.name}</option> }
+      </select>
+    </label>
+  </div>
+}

@@ -1,0 +1,12 @@
+// How dates and times are put into words.
+import locale
+import time
+import ../../share/timing { Span }
+
+// As in "Tue, Mar 2".
+pub fn short_date(day: time.Date) -> Text {
+  "{locale.date(day, :short_weekday)}, {locale.date(day, :month_and_day)}"
+}
+
+// As in "Tue, Mar 2 at 6:00 PM".
+pub fn date_and_time(span: Span) -> Text { "{short_date(span.day)} at {locale.time(span.start)}" }

@@ -1,0 +1,15 @@
+// The timetable, a month at a time. Everyone who is signed in may read it.
+import time
+import server/backend { Now, User }
+import ./sessions { ShownSession }
+import ./state { State }
+
+pub data Month { month: time.YearMonth, today: time.Date, sessions: List<ShownSession> }
+
+// With no month, this gives the current one.
+export query month(_user: User, db: State, now: Now, wanted: time.YearMonth?) -> Month {
+  today = db.school.wall_time(now).day
+  chosen = wanted else today.year_month()
+  found = db.sessions_between(chosen.first_day(), chosen.last_day())
+  Month { month: chosen, today, sessions: found.map(((id, it)) => sessions.shown(db, id, it)) }
+}

@@ -1,0 +1,61 @@
+import test_tabs { css }
+import server/scenarios { anonymous, wait }
+import ../share/timing { day, span }
+import ./account { joined, signed_in }
+import ./main { play }
+import ./people { invited }
+import ./school { set_zone }
+import ./sessions { add_session }
+import ./topics { add_topic }
+
+with scenarios
+
+test "the office adds a session, and a student finds it under its date" with test_tabs {
+  play(() => {
+    (office, (_, ivo)) = (signed_in("admin"), invited("ivo", :instructor))
+    (signs, speed) = (add_topic(office, "Signs"), add_topic(office, "Speed"))
+    for date in ["2027-03-31", "2027-04-30", "2027-05-01"] {
+      _ = add_session(office, signs, ivo, span(date))
+    }
+
+    desk = office.open_tab("/timetable")
+    desk.click("Add a session")
+    desk.type("Topic", speed)
+    desk.type("Instructor", ivo)
+    desk.type("Date", "2027-04-01")
+    desk.type("Starts at", "23:00")
+    desk.click("Save")
+    expect desk.has_text(css("form"), "A session has to end by midnight.")
+    desk.type("Starts at", "09:30")
+    desk.click("Save")
+    expect desk.is_visible("April 2027")
+
+    tab = joined("ann").open_tab("/timetable")
+    expect tab.texts(css(".entry strong")) == ["1. Signs"] and not tab.is_visible("Add a session")
+    tab.click("Next month")
+    expect tab.texts(css(".entry strong")) == ["2. Speed", "1. Signs"]
+    expect tab.texts(css(".entry small")) == ["9:30 AM · ivo", "6:00 PM · ivo"]
+    expect tab.texts(css(".day:not(.free) .date.wide-only")) == ["1", "30"]
+
+    // April 1 is a Thursday, so it comes after seven headings and three blank days.
+    expect tab.texts(css(".calendar > :nth-child(11) .entry strong")) == ["2. Speed"]
+    tab.visit("/timetable?month=2027-06")
+    expect tab.is_visible("No sessions are scheduled this month.")
+  })
+}
+
+test "today is the day at the school, and not in UTC" {
+  play(() => {
+    office = signed_in("admin")
+    set_zone(office, "Pacific/Auckland")
+    expect office.send(Server.timetable.month(none)).today == day("2027-03-01")
+    wait(2h)
+    expect office.send(Server.timetable.month(none)).today == day("2027-03-02")
+  })
+}
+
+test "a visitor can't read the timetable" {
+  play(() => {
+    expect anonymous().send(Server.timetable.month(none)) fails e and e.kind is :signed_out
+  })
+}
