@@ -19,6 +19,7 @@ fieldset[name=code] { display: contents }
 .fields { display: grid; grid-template-columns: repeat(auto-fit, minmax(8rem, 1fr)); gap: 1rem }
 .roomy { --gap: 1.5rem }
 .roomy > * { --gap: initial }
+.back { display: inline-flex; align-items: center; gap: 0.375rem; justify-self: start; text-decoration: none }
 .account-link { display: flex; text-decoration: none }
 
 .titled { display: grid; flex: 1; min-width: 0; overflow-wrap: anywhere }

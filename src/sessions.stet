@@ -1,9 +1,9 @@
 // Single sessions. Everyone may see them, and only the office schedules them.
-import calls
+import calls { Edit, Seen }
 import time
 import zone
 import server/backend { Now, Staff, Tx }
-import ../share/timing { Span, WallTime }
+import ../share/timing { Minutes, Span, WallTime }
 import ./access
 import ./account
 import ./records { Session }
@@ -35,9 +35,21 @@ pub fn shown(db: State, id: Str, session: Session) -> ShownSession {
   }
 }
 
+pub fn find(db: State, id: Str) -> Session {
+  db.sessions.get(id) else fail calls.not_found("That session is no longer in the timetable.")
+}
+
 // ## Scheduling
 
 pub data SessionDetails { topic_id: Text, instructor_id: Text, span: Span }
+
+pub fn details_of(session: Session) -> SessionDetails {
+  SessionDetails {
+    topic_id: session.topic_id,
+    instructor_id: session.instructor_id,
+    span: session.span,
+  }
+}
 
 pub data Choice { key id: Text, name: Text }
 pub data Choices { topics: List<Choice>, instructors: List<Choice> }
@@ -75,6 +87,66 @@ export mutation add(
   check_is_free(db, id, span)
   db.sessions.insert(id, Session { topic_id, instructor_id, span, minimum })
   id
+}
+
+export mutation update(
+  staff: Staff,
+  edit db: State,
+  edit tx: Tx,
+  now: Now,
+  id: Text,
+  change: Edit<SessionDetails>,
+) -> SessionDetails {
+  access.check_is_office(staff)
+  (saved, wall_time) = (find(db, id), db.school.wall_time(now))
+  details = change.over(details_of(saved))
+  SessionDetails { topic_id, instructor_id, span } = details
+  if instructor_id != saved.instructor_id { check_can_teach(db, tx, instructor_id) }
+  if span.day != saved.span.day { check_is_near(span.day, wall_time) }
+  keeps_minimum = topic_id == saved.topic_id and span.has_begun(wall_time)
+  minimum = if keeps_minimum { saved.minimum } else { topics.find(db, topic_id).minimum }
+  check_is_long_enough(span, minimum)
+  check_is_free(db, id, span)
+  db.sessions.put(id, Session { ..saved, topic_id, instructor_id, span, minimum })
+  details
+}
+
+// A canceled session stays in the timetable, so that students can see what became of it.
+export mutation set_canceled(
+  staff: Staff,
+  edit db: State,
+  now: Now,
+  seen: Seen<ShownSession>,
+  is_canceled: Bool,
+) {
+  access.check_is_office(staff)
+  id = seen.value.id
+  saved = find(db, id)
+  seen.check_unchanged(shown(db, id, saved))
+  if is_canceled {
+    db.sessions.put(id, Session { ..saved, is_canceled })
+    return
+  }
+
+  has_begun = saved.span.has_begun(db.school.wall_time(now))
+  minimum = if has_begun { saved.minimum } else { topics.find(db, saved.topic_id).minimum }
+  check_is_long_enough(saved.span, minimum)
+  check_is_free(db, id, saved.span)
+  db.sessions.put(id, Session { ..saved, is_canceled, minimum })
+}
+
+// Gives a topic's new minimum to its sessions that are still to come.
+pub fn set_minimum(edit db: State, topic_id: Str, minimum: Minutes, now: WallTime) {
+  for id in db.sessions.all_with_key(it => it.topic, topic_id).keys() {
+    session = db.sessions.get(id) else continue
+    if session.is_canceled or session.span.has_begun(now) { continue }
+    if session.span.length < minimum {
+      message = "The session on {when(session.span)} lasts only {session.span.length} minutes."
+      fail calls.invalid(message, field: "minimum")
+    }
+
+    db.sessions.put(id, Session { ..session, minimum })
+  }
 }
 
 pub fn check_can_teach(db: State, tx: Tx, id: Str) {

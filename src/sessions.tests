@@ -1,15 +1,31 @@
 import calls { Seen }
+import test_tabs { css }
 import server/scenarios { TestClient }
 import ../share/timing { span }
 import ./account { joined, signed_in }
 import ./main { play }
 import ./people { invited }
-import ./topics { add_topic }
+import ./topics { add_topic, TopicDetails }
+import ./timetable
 
 with scenarios
 
 pub fn add_session(office: TestClient, topic_id: Str, instructor_id: Str, time_of: Span) -> Text {
   office.send(Server.sessions.add(SessionDetails { topic_id, instructor_id, span: time_of }))
+}
+
+pub fn seen_session(viewer: TestClient, id: Str) -> Seen<ShownSession> {
+  Seen.of(viewer.send(Server.timetable.session(id)).session)
+}
+
+pub fn cancel(office: TestClient, id: Str) {
+  office.send(Server.sessions.set_canceled(seen_session(office, id), true))
+}
+
+pub fn change_minimum(office: TestClient, topic_id: Str, minimum: Minutes) {
+  topic = office.send(Server.topics.list()).first_where(it => it.id == topic_id) else never
+  change = Edit.of(topic.details, TopicDetails { ..topic.details, minimum })
+  _ = office.send(Server.topics.update(topic_id, change))
 }
 
 test "a session is refused if it overlaps, is too short or is years away" {
@@ -56,5 +72,58 @@ test "a topic that has a session can't be removed" {
     seen = Seen.of(copy office.send(Server.topics.list())[0].details)
     expect office.send(Server.topics.remove(signs, seen)) fails e
       and e.message.starts_with("That topic is in the timetable")
+  })
+}
+
+test "the office moves, cancels and restores a session, and a student sees it" with test_tabs {
+  play(() => {
+    (office, (ivo, ivo_id)) = (signed_in("admin"), invited("ivo", :instructor))
+    id = add_session(office, add_topic(office, "Signs"), ivo_id, span("2027-03-02"))
+    desk = office.open_tab("/sessions/{id}")
+    desk.click("Edit")
+    desk.type("Date", "2027-03-04")
+    desk.type("Minutes", "100")
+    desk.click("Save")
+    desk.click("Cancel session")
+    desk.click("Cancel it")
+
+    ann = joined("ann")
+    tab = ann.open_tab("/sessions/{id}")
+    expect tab.is_visible("Thursday, March 4, 2027") and tab.is_visible("This session is canceled.")
+    expect tab.texts(css(".stats dd")) == ["6:00 PM", "100 min", "80 min", "ivo"]
+    expect not tab.is_visible("Restore session")
+    for other in [ann, ivo] {
+      expect other.send(Server.sessions.set_canceled(seen_session(other, id), false)) fails e
+        and e.kind is :forbidden
+    }
+
+    desk.click("Restore session")
+    expect not seen_session(office, id).value.is_canceled
+  })
+}
+
+test "a canceled session frees its time, and can't be restored once that's taken" {
+  play(() => {
+    (office, (_, ivo)) = (signed_in("admin"), invited("ivo", :instructor))
+    signs = add_topic(office, "Signs")
+    first = add_session(office, signs, ivo, span("2027-03-02"))
+    cancel(office, first)
+    _ = add_session(office, signs, ivo, span("2027-03-02", "19:00"))
+    expect office.send(Server.sessions.set_canceled(seen_session(office, first), false)) fails e
+      and e.message == "That overlaps the session on Mar 2 at 19:00."
+  })
+}
+
+test "a new minimum reaches only the sessions to come, and has to fit in them" {
+  play(() => {
+    (office, (_, ivo)) = (signed_in("admin"), invited("ivo", :instructor))
+    signs = add_topic(office, "Signs")
+    ids = [span("2027-02-26"), span("2027-03-01", "08:30"), span("2027-03-02")].map(
+      when_held => add_session(office, signs, ivo, when_held)
+    )
+    change_minimum(office, signs, 85)
+    expect change_minimum(office, signs, 91) fails e
+      and e.message == "The session on Mar 2 at 18:00 lasts only 90 minutes."
+    expect ids.map(id => seen_session(office, id).value.minimum) == [80, 80, 85]
   })
 }

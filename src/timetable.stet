@@ -1,7 +1,8 @@
 // The timetable, a month at a time. Everyone who is signed in may read it.
 import time
 import server/backend { Now, User }
-import ./sessions { ShownSession }
+import ./access
+import ./sessions { SessionDetails, ShownSession }
 import ./state { State }
 
 pub data Month { month: time.YearMonth, today: time.Date, sessions: List<ShownSession> }
@@ -12,4 +13,15 @@ export query month(_user: User, db: State, now: Now, wanted: time.YearMonth?) ->
   chosen = wanted else today.year_month()
   found = db.sessions_between(chosen.first_day(), chosen.last_day())
   Month { month: chosen, today, sessions: found.map(((id, it)) => sessions.shown(db, id, it)) }
+}
+
+// `editable` is there only for someone who may change the session.
+pub data SessionPage { session: ShownSession, editable: SessionDetails? }
+
+export query session(user: User, db: State, id: Text) -> SessionPage {
+  saved = sessions.find(db, id)
+  SessionPage {
+    session: sessions.shown(db, id, saved),
+    editable: if access.may_schedule(user) { sessions.details_of(saved) } else { none },
+  }
 }

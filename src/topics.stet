@@ -1,10 +1,11 @@
 // The topics that the school teaches. Only the office changes them.
 import calls { Edit, Seen }
 import unicode
-import server/backend { Staff, Tx }
+import server/backend { Now, Staff, Tx }
 import ../share/timing { Minutes }
 import ./access
 import ./records { Title, Topic }
+import ./sessions
 import ./state { State }
 
 pub data TopicDetails { title: Title, minimum: Minutes, is_required: Bool }
@@ -50,6 +51,7 @@ export mutation add(staff: Staff, edit db: State, edit tx: Tx, details: TopicDet
 export mutation update(
   staff: Staff,
   edit db: State,
+  now: Now,
   id: Text,
   change: Edit<TopicDetails>,
 ) -> TopicDetails {
@@ -59,6 +61,10 @@ export mutation update(
   check_title_is_free(db, id, details.title)
   TopicDetails { title, minimum, is_required } = details
   db.topics.put(id, Topic { title, minimum, is_required, position: saved.position })
+  if minimum != saved.minimum {
+    sessions.set_minimum(edit db, id, minimum, db.school.wall_time(now))
+  }
+
   details
 }
 

@@ -6,6 +6,7 @@ import ./account_screen
 import ./people_screen
 import ./reset_screens
 import ./school_screen
+import ./session_screen
 import ./sign_in { SignInForm }
 import ./timetable_screen
 import ./topics_screen

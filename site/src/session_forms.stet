@@ -31,6 +31,25 @@ pub view NewSessionDialog(today: time.Date, on.close) {
   </dialog.Dialog>
 }
 
+pub view EditSessionDialog(id: Text, details: SessionDetails, on.close) {
+  var draft = Draft.of(details)
+
+  <dialog.Dialog aria-label="Edit session" on.close={on.close()}>
+    <h2>"Edit session"</h2>
+    <form
+      edits={edit @draft}
+      key={id}
+      on.submit={
+        await Server.sessions.update(id, form)
+        on.close()
+      }
+    >
+      <SessionFields session={edit @draft}/>
+      <FormButtons on.cancel={on.close()}/>
+    </form>
+  </dialog.Dialog>
+}
+
 view SessionFields(edit session: Draft<SessionDetails>) {
   live choices = Server.sessions.choices()
 

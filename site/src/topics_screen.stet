@@ -135,6 +135,7 @@ view EditTopicDialog(topic: ListedTopic, on.close) {
       }
     >
       <TopicFields topic={edit @draft}/>
+      <p class="muted">"A new minimum applies only to sessions that haven't begun."</p>
       <FormButtons on.cancel={on.close()}/>
     </form>
   </dialog.Dialog>

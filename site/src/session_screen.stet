@@ -1,0 +1,72 @@
+// One session, which the office can edit or cancel here.
+import calls
+import icons { Icon }
+import locale
+import widgets/dialog
+import ../../src/sessions { SessionDetails, ShownSession }
+import ../../src/timetable
+import ./layout { Shell }
+import ./parts { TopicSign }
+import ./session_forms { EditSessionDialog }
+
+view SessionScreen(id: Text) at "/sessions/{id}" in Shell {
+  live page = await Server.timetable.session(id)
+  live session = @page.session
+  live span = @session.span
+
+  <title>{@session.title}</title>
+  <a class="back" href="/timetable?month={@span.day.year_month()}">
+    <Icon name={icons.arrow_left}/>
+    "Timetable"
+  </a>
+  <header>
+    <div class="topic">
+      <TopicSign number={@session.topic_number}/>
+      <hgroup>
+        <h1>{@session.title}</h1>
+        <p>{locale.date(@span.day, :full)}</p>
+      </hgroup>
+    </div>
+    if @page.editable is some(details) { <OfficeButtons session={@session} details={details}/> }
+  </header>
+  if @session.is_canceled { <p class="alert danger">"This session is canceled."</p> }
+  <dl class="stats">
+    <div><dt>"Starts at"</dt><dd>{locale.time(@span.start)}</dd></div>
+    <div><dt>"Length"</dt><dd>"{@span.length} min"</dd></div>
+    <div><dt>"Counts from"</dt><dd>"{@session.minimum} min"</dd></div>
+    <div><dt>"Instructor"</dt><dd>{@session.instructor}</dd></div>
+  </dl>
+}
+
+view OfficeButtons(session: ShownSession, details: SessionDetails) {
+  live decision = calls.deciding_on(session)
+  var is_editing = false
+
+  <div class="row">
+    if session.is_canceled {
+      <button on.click={await Server.sessions.set_canceled(@decision.seen, false)}>
+        "Restore session"
+      </button>
+    } else {
+      <button on.click={@is_editing = true}><Icon name={icons.pencil}/>"Edit"</button>
+      <button
+        on.click={
+          is_sure = await dialog.confirm(
+            "Cancel this session?",
+            detail: "Every plan that has it moves on to the next session on this topic.",
+            accept: "Cancel it",
+            decline: "Keep it",
+            is_destructive: true,
+          )
+          if is_sure { await Server.sessions.set_canceled(@decision.seen, true) }
+        }
+      >
+        <Icon name={icons.calendar_x}/>
+        "Cancel session"
+      </button>
+    }
+  </div>
+  if @is_editing {
+    <EditSessionDialog id={session.id} details={details} on.close={@is_editing = false}/>
+  }
+}
