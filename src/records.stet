@@ -1,6 +1,7 @@
 // The rows that the server saves. A form shows the message that follows each `where`.
+import time
 import tzdata
-import ../share/timing { Minutes, Span, WallTime }
+import ../share/timing { ends_by_midnight, Minutes, Span, WallTime, Weekday }
 
 pub type UserName = Text
   where not it.is_blank() and it.char_count() <= 100, "Enter a name of up to 100 characters."
@@ -28,3 +29,9 @@ pub data Session {
   minimum: Minutes,
   is_canceled: Bool = false,
 } where minimum <= span.length
+
+// A time at which the school teaches every week.
+pub data Slot { weekday: Weekday, start: time.TimeOfDay, length: Minutes, instructor_id: Text }
+  where ends_by_midnight(start, length)
+
+pub fn Slot.on(self, day: time.Date) -> Span { Span { day, start: @start, length: @length } }

@@ -5,7 +5,7 @@ import server/members
 import server/saved_state
 import server/store
 import ../share/timing { Span }
-import ./records { School, Session, Topic, UserName }
+import ./records { School, Session, Slot, Topic, UserName }
 import ./roles { Role }
 
 pub type State {
@@ -14,6 +14,7 @@ pub type State {
   // By user id. Show these to others, and not email addresses.
   pub names: store.Table<Text, UserName> = store.Table(),
   pub topics: store.Table<Text, Topic> = store.Table(),  // by id
+  pub slots: store.Table<Text, Slot> = store.Table(),    // by id
   // by id
   pub sessions: store.Table<Text, Session, store.InMemory, SessionIndexes> = store.Table(),
 }
@@ -67,7 +68,7 @@ pub State is saved_state.Stored {
   // This runs after every change, whichever mutation, job or sign-up made it. If a rule is broken,
   // nothing is saved.
   fn rules(before: State, after: State, edit tx: saved_state.Tx) {
-    State { school, names, topics, sessions } = after
+    State { school, names, topics, slots, sessions } = after
 
     only_own_name = names.all_changes(before.names, (member_id, _, _) => member_id == tx.user_id)
     tx.guard_rule(
@@ -75,11 +76,11 @@ pub State is saved_state.Stored {
       only_own_name or tx.role >= Role.instructor.rank(),
     )
 
-    is_office = tx.role >= Role.office.rank()
-    only_office = is_office
-      or (school == before.school
-        and topics.all_changes(before.topics, (_, _, _) => false)
-        and sessions.all_changes(before.sessions, (_, _, _) => false))
+    is_set_up_unchanged = school == before.school
+      and topics.all_changes(before.topics, (_, _, _) => false)
+      and slots.all_changes(before.slots, (_, _, _) => false)
+      and sessions.all_changes(before.sessions, (_, _, _) => false)
+    only_office = is_set_up_unchanged or tx.role >= Role.office.rank()
     kept_only_office = tx.keeps_rule("only the office changes the school's set-up", only_office)
     proved require kept_only_office
   }

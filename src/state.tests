@@ -1,7 +1,7 @@
 // These tests break each rule in `State.rules` on purpose. The mutations never do, so nothing else
 // would notice if a rule were weakened or removed.
 
-import ../share/timing { span }
+import ../share/timing { clock, span }
 
 // Ivo teaches a session on signs, on the evening of March 1.
 fn sample_state() -> State {
@@ -40,6 +40,8 @@ test "only the office changes the school's set-up" {
   expect is_allowed("bo", role.rank(), db => db.topics.put("signs", topic)) == (role is :office)
   expect is_allowed("bo", role.rank(), db => { db.school.zone = "Asia/Tokyo" }) == (role is :office)
   expect is_allowed("ivo", role.rank(), db => db.sessions.remove("monday")) == (role is :office)
+  slot = Slot { weekday: 1, start: clock("18:00"), length: 90, instructor_id: "ivo" }
+  expect is_allowed("ivo", role.rank(), db => db.slots.put("mondays", slot)) == (role is :office)
 }
 
 test "no two sessions overlap" {

@@ -5,6 +5,7 @@ import ./layout { Shell }
 
 table Section | label: Str {
   topics      | "Topics"
+  cycle       | "Cycle"
   school      | "School"
 }
 

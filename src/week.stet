@@ -1,0 +1,57 @@
+// The school's usual week, which the cycle is laid over. Changing it moves no session.
+import calls
+import time
+import server/backend { Staff, Tx }
+import ../share/timing { ends_by_midnight, minute_of_day, Minutes, Weekday }
+import ./access
+import ./account
+import ./records { Slot }
+import ./sessions
+import ./state { State }
+
+pub data SlotDetails {
+  weekday: Weekday,
+  start: time.TimeOfDay,
+  length: Minutes,
+  instructor_id: Text,
+}
+
+pub data ListedSlot { key id: Text, details: SlotDetails, instructor: Text }
+
+// From Monday morning to Sunday night, with their ids.
+pub fn in_order(db: State) -> List<(Text, Slot)> {
+  db.slots.all().to_list().sorted_by(((_, slot)) => (slot.weekday, minute_of_day(slot.start)))
+}
+
+export query slots(staff: Staff, db: State) -> List<ListedSlot> {
+  access.check_is_office(staff)
+  in_order(db).map(((id, slot)) => {
+    Slot { weekday, start, length, instructor_id } = slot
+    details = SlotDetails { weekday, start, length, instructor_id }
+    ListedSlot { id, details, instructor: account.name_of(db, instructor_id) }
+  })
+}
+
+export mutation add_slot(staff: Staff, edit db: State, edit tx: Tx, details: SlotDetails) {
+  access.check_is_office(staff)
+  SlotDetails { weekday, start, length, instructor_id } = details
+  sessions.check_can_teach(db, tx, instructor_id)
+  if not ends_by_midnight(start, length) { fail calls.invalid("A session has to end by midnight.") }
+  slot = Slot { weekday, start, length, instructor_id }
+  if db.slots.all().values().any(other => overlap(slot, other)) {
+    fail calls.invalid("That overlaps another time on the same day.")
+  }
+
+  db.slots.insert(tx.new_id(), slot)
+}
+
+// A slot is never edited, so its id says all that the person saw.
+export mutation remove_slot(staff: Staff, edit db: State, id: Text) {
+  access.check_is_office(staff)
+  db.slots.remove(id)
+}
+
+fn overlap(a: Slot, b: Slot) -> Bool {
+  any_day = time.Date.from_day_number(0)
+  a.weekday == b.weekday and a.on(any_day).overlaps(b.on(any_day))
+}
