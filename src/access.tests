@@ -35,7 +35,7 @@ test "only staff can tell what a member's email address is" with scenarios {
 const only_for_office = """
   /_calls/people/* except /_calls/people/list /_calls/people/invite /_calls/people/withdraw
   /_calls/people/set_disabled
-  /_calls/school/* /_calls/sessions/* /_calls/topics/* /_calls/week/*
+  /_calls/cycle/* /_calls/school/* /_calls/sessions/* /_calls/topics/* /_calls/week/*
   """
 
 // This is called for each of two users, on one server. If the test can't make an export work, it
@@ -49,8 +49,8 @@ fn set_up_users(name: Str) -> Customer {
     people: [user],
     staff: [copy admin, copy clerk],  // They may see every user's data.
     staff_only: [
-      "/_calls/people/*", "/_calls/school/*", "/_calls/sessions/*", "/_calls/topics/*",
-      "/_calls/week/*",
+      "/_calls/cycle/*", "/_calls/people/*", "/_calls/school/*", "/_calls/sessions/*",
+      "/_calls/topics/*", "/_calls/week/*",
     ],
     refused: [(signed_out, "/_calls/account/me"), (clerk, only_for_office)],
     leavers: [(leaver, admin.new_call(Server.people.set_disabled(leaver_id, true)))],

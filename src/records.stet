@@ -28,6 +28,7 @@ pub data Session {
   span: Span,
   minimum: Minutes,
   is_canceled: Bool = false,
+  is_in_cycle: Bool = false,  // False for a session that was added by hand.
 } where minimum <= span.length
 
 // A time at which the school teaches every week.

@@ -36,6 +36,10 @@ pub fn State.sessions_between(self, first: time.Date, last: time.Date) -> List<(
   found.sorted_by(((_, session)) => session.span.starts())
 }
 
+pub fn State.sessions_from(self, first: time.Date) -> List<(Text, Session)> {
+  @sessions.all_by(it => it.day).from(first).to_list().sorted_by(((_, it)) => it.span.starts())
+}
+
 // Returns a session, other than the one with this id, that takes place during `span`. Sessions end
 // by midnight, so only one on the same day can.
 pub fn State.clash(self, id: Str, span: Span) -> Session? {

@@ -25,6 +25,10 @@ pub fn in_order(db: State) -> List<ListedTopic> {
     })
 }
 
+pub fn required(db: State) -> List<ListedTopic> {
+  in_order(db).filter(it => it.details.is_required)
+}
+
 pub fn number_of(db: State, topic: Topic) -> Int? {
   if not topic.is_required { return none }
   db.topics.all().values().count(other => other.is_required and other.position <= topic.position)

@@ -1,0 +1,159 @@
+// Fills the timetable by laying the cycle of topics over the usual week.
+import calls { CallError, Seen }
+import time
+import server/backend { Now, Staff, Tx }
+import ../share/timing { Span, WallTime }
+import ./access
+import ./records { Session }
+import ./sessions { ShownSession }
+import ./state { State }
+import ./topics { ListedTopic }
+import ./week
+
+// The days to fill, and the topic to begin with.
+pub data Stretch { first_day: time.Date, last_day: time.Date, topic_id: Text }
+
+const longest_stretch = 366
+const usual_stretch = 26 * 7
+
+// ## Where the cycle has got to
+
+// The cycle's sessions that haven't begun, and the day of the last.
+pub data Upcoming { count: Int, last_day: time.Date? }
+
+// `suggested` goes on from where the cycle stops. It's none while there are no required topics.
+pub data Outlook {
+  today: time.Date,
+  upcoming: Upcoming,
+  topics: List<ListedTopic>,
+  suggested: Stretch?,
+}
+
+export query outlook(staff: Staff, db: State, now: Now) -> Outlook {
+  access.check_is_office(staff)
+  wall_time = db.school.wall_time(now)
+  Outlook {
+    today: wall_time.day,
+    upcoming: upcoming(db, wall_time),
+    topics: topics.required(db),
+    suggested: suggestion(db, wall_time.day),
+  }
+}
+
+fn sessions_to_come(db: State, now: WallTime) -> List<(Text, Session)> {
+  db.sessions_from(now.day).filter(((_, it)) => it.is_in_cycle and not it.span.has_begun(now))
+}
+
+fn upcoming(db: State, now: WallTime) -> Upcoming {
+  found = sessions_to_come(db, now)
+  Upcoming { count: found.size, last_day: found.last().map(((_, session)) => session.span.day) }
+}
+
+fn suggestion(db: State, today: time.Date) -> Stretch? {
+  cycle = topics.required(db)
+  var first_day = today, topic = try cycle.first()
+  if db.sessions.all().values().filter(it => it.is_in_cycle).max_by(it => it.span.starts())
+      is some(last) {
+    first_day = max(today, try last.span.day.plus_days(1))
+    reached = (try db.topics.get(last.topic_id)).position
+    topic = cycle.first_where(it => (db.topics.get(it.id)?.position else 0) > reached) else topic
+  }
+
+  Stretch { first_day, last_day: try first_day.plus_days(usual_stretch - 1), topic_id: topic.id }
+}
+
+// ## Adding sessions
+
+// The sessions that a stretch would add, which have no ids yet, or else why it can't be filled.
+pub type Preview = ready(List<ShownSession>) | refused(Text)
+
+export query preview(staff: Staff, db: State, now: Now, stretch: Stretch) -> Preview {
+  access.check_is_office(staff)
+  laid_out = lay_out(db, stretch, db.school.wall_time(now)) catch CallError(refusal) {
+    return :refused(refusal.message)
+  }
+
+  preview_of(db, laid_out)
+}
+
+fn preview_of(db: State, laid_out: [Session]) -> Preview {
+  :ready(laid_out.map(session => sessions.shown(db, "", session)))
+}
+
+export mutation extend(
+  staff: Staff,
+  edit db: State,
+  edit tx: Tx,
+  now: Now,
+  stretch: Stretch,
+  seen: Seen<Preview>,
+) -> Int {
+  access.check_is_office(staff)
+  laid_out = lay_out(db, stretch, db.school.wall_time(now))
+  seen.check_unchanged(preview_of(db, laid_out))
+  for session in laid_out {
+    sessions.check_can_teach(db, tx, session.instructor_id)
+    db.sessions.put(tx.new_id(), session)
+  }
+
+  laid_out.size
+}
+
+// A time that's already taken is passed over, and its topic goes to the next one.
+fn lay_out(db: State, stretch: Stretch, now: WallTime) -> List<Session> {
+  check_days(stretch, now)
+  (cycle, slots) = (topics.required(db), week.in_order(db))
+  start = cycle.find_where(topic => topic.id == stretch.topic_id)
+    else fail calls.invalid("Choose the topic to begin with.")
+  var laid_out = List<Session>()
+  for day in stretch.first_day.through(stretch.last_day) {
+    for (_, slot) in slots {
+      if slot.weekday != day.weekday() or db.clash("", slot.on(day)) is not none { continue }
+      topic = cycle[(start + laid_out.size) % cycle.size]
+      laid_out.push(session_on(topic, slot.on(day), slot.instructor_id))
+    }
+  }
+
+  if laid_out.is_empty() {
+    fail calls.invalid("The usual week has no free time on those days.")
+  }
+
+  laid_out
+}
+
+fn check_days(stretch: Stretch, now: WallTime) {
+  sessions.check_is_near(stretch.first_day, now)
+  sessions.check_is_near(stretch.last_day, now)
+  days = time.days_between(stretch.first_day, stretch.last_day) + 1
+  if days < 1 { fail calls.invalid("The last day is before the first.") }
+  if days > longest_stretch { fail calls.invalid("Fill up to a year at a time.") }
+}
+
+fn session_on(topic: ListedTopic, span: Span, instructor_id: Str) -> Session {
+  minimum = topic.details.minimum
+  if span.length < minimum {
+    fail calls.invalid(
+      "{topic.details.title} counts from {minimum} minutes, but the session on {sessions.when(span)} would last {span.length}."
+    )
+  }
+
+  Session { topic_id: topic.id, instructor_id, span, minimum, is_in_cycle: true }
+}
+
+// ## Removing sessions
+
+// For when the usual week or the topics have changed. Sessions that were added by hand stay.
+export mutation clear(
+  staff: Staff,
+  edit db: State,
+  now: Now,
+  seen: Seen<Upcoming>,
+  first_day: time.Date,
+) -> Int {
+  access.check_is_office(staff)
+  wall_time = db.school.wall_time(now)
+  seen.check_unchanged(upcoming(db, wall_time))
+  cleared = sessions_to_come(db, wall_time).filter(((_, it)) => it.span.day >= first_day)
+  for (id, _) in cleared { db.sessions.remove(id) }
+  cleared.size
+}

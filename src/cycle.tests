@@ -1,0 +1,105 @@
+import server/scenarios { TestClient, wait }
+import ../share/timing { day, span }
+import ./account { signed_in }
+import ./main { play }
+import ./people { invited }
+import ./sessions { add_session, change_minimum }
+import ./timetable
+import ./topics { add_topic }
+import ./week { add_evening }
+
+with scenarios
+
+// A school that teaches three topics on Ivo's Tuesdays and Thursdays, and has one extra topic.
+data Setting { office: TestClient, ivo: Text, signs: Text, speed: Text }
+
+fn set_up() -> Setting {
+  (office, (_, ivo)) = (signed_in("admin"), invited("ivo", :instructor))
+  signs = add_topic(office, "Signs")
+  _ = add_topic(office, "First aid", is_required: false)
+  speed = add_topic(office, "Speed")
+  _ = add_topic(office, "Parking")
+  for weekday in [4, 2] { add_evening(office, weekday, ivo) }
+  Setting { office, ivo, signs, speed }
+}
+
+pub fn fill(office: TestClient, first: Str, last: Str, topic_id: Str) -> Int {
+  stretch = Stretch { first_day: day(first), last_day: day(last), topic_id }
+  office.send(Server.cycle.extend(stretch, Seen.of(office.send(Server.cycle.preview(stretch)))))
+}
+
+fn march(viewer: TestClient) -> List<Text> {
+  viewer.send(Server.timetable.month(none)).sessions.map(it => "{it.span.day.day} {it.title}")
+}
+
+test "the required topics repeat over the week's times, from the one that's chosen" {
+  play(() => {
+    Setting { office, speed, .. } = set_up()
+    expect fill(office, "2027-03-02", "2027-03-16", speed) == 5
+    expect march(office) == ["2 Speed", "4 Parking", "9 Signs", "11 Speed", "16 Parking"]
+  })
+}
+
+test "a time that's taken is passed over, and the cycle goes on from its own last session" {
+  play(() => {
+    Setting { office, ivo, signs, speed } = set_up()
+    for date in ["2027-03-04", "2027-03-27"] {
+      _ = add_session(office, signs, ivo, span(date, "19:00"))
+    }
+
+    expect fill(office, "2027-03-01", "2027-03-14", speed) == 3
+    expect march(office) == ["2 Speed", "4 Signs", "9 Parking", "11 Signs", "27 Signs"]
+    expect office.send(Server.cycle.outlook()).suggested
+      == Stretch { first_day: day("2027-03-12"), last_day: day("2027-09-09"), topic_id: speed }
+  })
+}
+
+test "a stretch that can't be filled says why, and adds nothing" {
+  play(() => {
+    Setting { office, ivo, signs, speed } = set_up()
+    refusals = [
+      ("2027-03-09", "2027-03-08", "The last day is before the first."),
+      ("2027-03-05", "2027-03-08", "The usual week has no free time on those days."),
+      ("2027-03-01", "2028-03-01", "Fill up to a year at a time."),
+      ("2027-03-01", "9999-12-31", "Choose a date in the past year or the next two."),
+    ]
+    for (first, last, why) in refusals {
+      expect fill(office, first, last, signs) fails e and e.message == why
+    }
+
+    change_minimum(office, speed, 91)
+    expect fill(office, "2027-03-01", "2027-03-31", signs) fails e
+      and e.message
+        == "Speed counts from 91 minutes, but the session on Mar 4 at 18:00 would last 90."
+    office.send(Server.people.set_disabled(ivo, true))
+    expect fill(office, "2027-03-01", "2027-03-02", signs) fails e
+      and e.message == "ivo isn't one of the school's instructors."
+    expect march(office).is_empty()
+  })
+}
+
+test "nothing is added if the preview is out of date" {
+  play(() => {
+    Setting { office, ivo, signs, .. } = set_up()
+    stretch = Stretch { first_day: day("2027-03-01"), last_day: day("2027-03-31"), topic_id: signs }
+    seen = Seen.of(office.send(Server.cycle.preview(stretch)))
+    add_evening(office, 5, ivo)
+    expect office.send(Server.cycle.extend(stretch, seen)) fails e and e.code == "changed_elsewhere"
+  })
+}
+
+test "clearing leaves what has begun, what comes before the date and what was added by hand" {
+  play(() => {
+    Setting { office, ivo, signs, .. } = set_up()
+    _ = fill(office, "2027-03-01", "2027-03-14", signs)
+    _ = add_session(office, signs, ivo, span("2027-03-27"))
+    wait(33h)
+    for (first_day, left) in [("2027-03-09", 3), ("2027-03-01", 2)] {
+      seen = Seen.of(office.send(Server.cycle.outlook()).upcoming)
+      _ = office.send(Server.cycle.clear(seen, day(first_day)))
+      expect march(office).size == left
+    }
+
+    expect march(office) == ["2 Signs", "27 Signs"]
+  })
+}
