@@ -17,6 +17,7 @@ fieldset[name=code] { display: contents }
 /* Pieces that several screens share */
 .slim { max-width: 32rem }
 .fields { display: grid; grid-template-columns: repeat(auto-fit, minmax(8rem, 1fr)); gap: 1rem }
+.scrolling { max-height: 24rem; overflow-y: auto }
 .roomy { --gap: 1.5rem }
 .roomy > * { --gap: initial }
 .back { display: inline-flex; align-items: center; gap: 0.375rem; justify-self: start; text-decoration: none }

@@ -1,3 +1,4 @@
+import test_tabs { css }
 import server/scenarios { TestClient, wait }
 import ../share/timing { day, span }
 import ./account { signed_in }
@@ -101,5 +102,36 @@ test "clearing leaves what has begun, what comes before the date and what was ad
     }
 
     expect march(office) == ["2 Signs", "27 Signs"]
+  })
+}
+
+test "the office previews a stretch, fills it, and clears some of it" with test_tabs {
+  play(() => {
+    Setting { office, speed, .. } = set_up()
+    tab = office.open_tab("/setup/cycle")
+    expect tab.is_visible("Add 52 sessions") and not tab.has_text(css("main"), "the same weekday")
+    tab.type("Last day", "2027-02-01")
+    expect tab.is_visible("The last day is before the first.")
+    tab.type("Last day", "2027-03-09")
+    tab.type("Begin with", speed)
+    expect tab.texts(css(".planned strong")) == ["Speed", "Parking", "Signs"]
+    expect tab.texts(css(".planned small"))[1] == "Thu, Mar 4 at 6:00 PM · ivo"
+    tab.click("Add 3 sessions")
+    expect tab.is_visible("The cycle has 3 sessions to come, until Mar 9, 2027.")
+    expect tab.value("First day") == "2027-03-10" and tab.value("Begin with") == speed
+
+    tab.type("Clear from", "2027-03-04")
+    tab.click("Clear sessions")
+    tab.click("Remove")
+    expect tab.is_visible("Removed 2 sessions.") and march(office) == ["2 Speed"]
+  })
+}
+
+test "the office is warned if each topic would always fall on one weekday" with test_tabs {
+  play(() => {
+    office = set_up().office
+    _ = add_topic(office, "Overtaking")
+    expect office.open_tab("/setup/cycle")
+      .has_text(css(".alert"), "With 4 topics and 2 times a week")
   })
 }

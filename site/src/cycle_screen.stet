@@ -1,15 +1,145 @@
 // Where the office lays the cycle of topics over the weeks to come.
-import ../../src/week
+import calls { Seen }
+import locale
+import time
+import widgets/dialog
+import widgets/toasts
+import ../../src/cycle { Outlook, Stretch, Upcoming }
+import ../../src/sessions { ShownSession }
+import ../../src/week { ListedSlot }
+import ./layout { Field }
+import ./parts { TopicSign }
 import ./setup { Setup }
 import ./week_section { WeekSection }
+import ./words
 
 view CycleScreen() at "/setup/cycle" in Setup {
   live slots = await Server.week.slots()
+  live outlook = await Server.cycle.outlook()
 
   <title>"Cycle"</title>
   <hgroup>
     <h1>"Cycle"</h1>
     <p>"Each of the week's times gets the next topic, and after the last comes the first again."</p>
   </hgroup>
-  <WeekSection slots={@slots}/>
+  if pins_topics_to_days(@outlook.topics.size, @slots) {
+    <p class="alert warning">
+      "With {@outlook.topics.size} topics and {@slots.size} times a week, each topic always falls on the same weekday. A student who can't come on one of them will need extra sessions to finish."
+    </p>
+  }
+  <div class="columns">
+    <div class="stack">
+      <WeekSection slots={@slots}/>
+      <ScheduledSection upcoming={@outlook.upcoming} today={@outlook.today}/>
+    </div>
+    <div class="card stack wide">
+      <h2>"Fill the timetable"</h2>
+      if @outlook.suggested is some(start) and not @slots.is_empty() {
+        <FillForm key="{start.first_day} {start.topic_id}" outlook={@outlook} start={start}/>
+      } else {
+        <p class="empty">"This needs at least one required topic and one weekly time."</p>
+      }
+    </div>
+  </div>
+}
+
+// That happens when the cycle takes a whole number of weeks.
+fn pins_topics_to_days(topic_count: Int, slots: [ListedSlot]) -> Bool {
+  has_several_days = slots.any(slot => slot.details.weekday != slots[0].details.weekday)
+  has_several_days and topic_count > 0 and topic_count % slots.size == 0
+}
+
+view FillForm(outlook: Outlook, start: Stretch) {
+  var first_day: time.Date? = start.first_day
+  var last_day: time.Date? = start.last_day
+  var topic_id = start.topic_id
+
+  <div class="fields">
+    <Field label="First day" type="date" value={edit @first_day}/>
+    <Field label="Last day" type="date" value={edit @last_day}/>
+    <label>
+      "Begin with"
+      <select value={edit @topic_id}>
+        for topic in outlook.topics { <option value={topic.id}>{topic.details.title}</option> }
+      </select>
+    </label>
+  </div>
+  if @first_day is some(first_day) and @last_day is some(last_day) {
+    <FillPreview
+      stretch={Stretch { first_day, last_day, topic_id: @topic_id }}
+      today={outlook.today}
+    />
+  }
+}
+
+view FillPreview(stretch: Stretch, today: time.Date) {
+  live preview = Server.cycle.preview(stretch)
+
+  match @preview {
+    none => <p class="muted">"Working it out…"</p>
+    some(:refused(why)) => <p class="alert warning">{why}</p>
+    some(:ready(planned)) => {
+      if stretch.first_day < today {
+        <p class="alert">
+          "This starts in the past, so students can claim those sessions at once."
+        </p>
+      }
+      <PlannedList planned={planned}/>
+      <div>
+        <button
+          class="primary"
+          on.click={
+            added = await Server.cycle.extend(stretch, Seen.of(:ready(planned)))
+            toasts.show("Added {added.with_noun("session", "sessions")}.", kind: :success)
+          }
+        >
+          "Add {planned.size.with_noun("session", "sessions")}"
+        </button>
+      </div>
+    }
+  }
+}
+
+view PlannedList(planned: [ShownSession]) {
+  <ul class="list scrolling planned" tabindex="0" aria-label="Sessions to add">
+    for session in planned key session.span.starts() {
+      <li>
+        <TopicSign number={session.topic_number}/>
+        <div class="titled">
+          <strong>{session.title}</strong>
+          <small>"{words.date_and_time(session.span)} · {session.instructor}"</small>
+        </div>
+      </li>
+    }
+  </ul>
+}
+
+view ScheduledSection(upcoming: Upcoming, today: time.Date) {
+  live decision = calls.deciding_on(upcoming)
+
+  action clear(first_day: time.Date) {
+    skip if running
+
+    is_sure = await dialog.confirm(
+      "Remove the cycle's sessions from {locale.date(first_day)} on?",
+      detail: "Sessions that have begun stay, and so do those that were added by hand.",
+      accept: "Remove",
+      is_destructive: true,
+    )
+    if not is_sure { return }
+    removed = await Server.cycle.clear(@decision.seen, first_day)
+    toasts.show("Removed {removed.with_noun("session", "sessions")}.")
+  }
+
+  if upcoming.last_day is some(last_day) {
+    <form class="card" on.submit={clear(form)}>
+      <h2>"Already scheduled"</h2>
+      <p>
+        "The cycle has {upcoming.count.with_noun("session", "sessions")} to come, until {locale.date(last_day)}."
+      </p>
+      <p class="muted">"If the week or the topics have changed, clear them and fill again."</p>
+      <Field label="Clear from" name="first_day" type="date" value="{today}" required/>
+      <div><button>"Clear sessions"</button></div>
+    </form>
+  }
 }
