@@ -2,7 +2,10 @@
 // themselves. Everyone who is signed in may read the topics and the timetable.
 import calls
 import server/backend { Staff, User }
+import server/private_rows { Reader }
+import ./records { Attendance, Session }
 import ./roles { Role }
+import ./state { State }
 
 pub fn check_is_office(staff: Staff) {
   claim succeeds == (staff.role >= Role.office.rank())
@@ -11,3 +14,34 @@ pub fn check_is_office(staff: Staff) {
 }
 
 pub fn may_schedule(user: User) -> Bool { user.role >= Role.office.rank() }
+
+// Returns why this user may not claim the session, or none if they may.
+pub fn claim_refusal(user: User, session: Session) -> Str? {
+  if user.role >= Role.instructor.rank() { return "Only students claim sessions." }
+  if session.instructor_id == user.id { "You taught that session." } else { none }
+}
+
+// ## A student's records
+
+// The right to read one student's records. Only this module can make one, and main.stet claims that
+// nothing else can look inside those rows.
+pub check StudentFile { reader: Reader }
+
+pub fn own_file(user: User) -> StudentFile {
+  claim result.student_id() == user.id
+
+  StudentFile { reader: private_rows.read_as(user.id) }
+}
+
+pub fn StudentFile.student_id(self) -> Str { @reader.owner }
+
+pub fn StudentFile.attendance(self, db: State, session_id: Str) -> Attendance? {
+  stored = try db.claims.get((@student_id(), session_id))
+  stored.read(@reader)
+}
+
+// Each comes with its session's id.
+pub fn StudentFile.attendances(self, db: State) -> List<(Text, Attendance)> {
+  keys = db.claims.all().under(@student_id()).keys()
+  keys.filter_map(((_, session_id)) => (session_id, try @attendance(db, session_id)))
+}

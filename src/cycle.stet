@@ -154,6 +154,11 @@ export mutation clear(
   wall_time = db.school.wall_time(now)
   seen.check_unchanged(upcoming(db, wall_time))
   cleared = sessions_to_come(db, wall_time).filter(((_, it)) => it.span.day >= first_day)
-  for (id, _) in cleared { db.sessions.remove(id) }
-  cleared.size
+  count_before = db.sessions.size()
+  for (id, _) in cleared {
+    // A session to come has claims only if the school's time zone has been moved back.
+    if not db.is_claimed(id) { db.sessions.remove(id) }
+  }
+
+  count_before - db.sessions.size()
 }

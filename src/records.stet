@@ -36,3 +36,14 @@ pub data Slot { weekday: Weekday, start: time.TimeOfDay, length: Minutes, instru
   where ends_by_midnight(start, length)
 
 pub fn Slot.on(self, day: time.Date) -> Span { Span { day, start: @start, length: @length } }
+
+pub type Missed = Int where 0 <= it <= 480, "Enter the minutes that you missed, or 0."
+pub type Note = Text where it.char_count() <= 300, "Keep the note to 300 characters."
+
+pub type Reason = Text
+  where not it.is_blank() and it.char_count() <= 300, "Say why, in up to 300 characters."
+
+pub type Verdict = waiting | accepted | returned(Reason)
+
+// A student's claim to have attended a session, and what its instructor has said to it.
+pub data Attendance { missed: Missed, note: Note, handed_in: Moment, verdict: Verdict }

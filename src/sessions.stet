@@ -98,7 +98,7 @@ export mutation update(
   change: Edit<SessionDetails>,
 ) -> SessionDetails {
   access.check_is_office(staff)
-  (saved, wall_time) = (find(db, id), db.school.wall_time(now))
+  (saved, wall_time) = (find_unclaimed(db, id), db.school.wall_time(now))
   details = change.over(details_of(saved))
   SessionDetails { topic_id, instructor_id, span } = details
   if instructor_id != saved.instructor_id { check_can_teach(db, tx, instructor_id) }
@@ -121,7 +121,7 @@ export mutation set_canceled(
 ) {
   access.check_is_office(staff)
   id = seen.value.id
-  saved = find(db, id)
+  saved = find_unclaimed(db, id)
   seen.check_unchanged(shown(db, id, saved))
   if is_canceled {
     db.sessions.put(id, Session { ..saved, is_canceled })
@@ -139,7 +139,7 @@ export mutation set_canceled(
 pub fn set_minimum(edit db: State, topic_id: Str, minimum: Minutes, now: WallTime) {
   for id in db.sessions.all_with_key(it => it.topic, topic_id).keys() {
     session = db.sessions.get(id) else continue
-    if session.is_canceled or session.span.has_begun(now) { continue }
+    if session.is_canceled or session.span.has_begun(now) or db.is_claimed(id) { continue }
     if session.span.length < minimum {
       message = "The session on {when(session.span)} lasts only {session.span.length} minutes."
       fail calls.invalid(message, field: "minimum")
@@ -147,6 +147,14 @@ pub fn set_minimum(edit db: State, topic_id: Str, minimum: Minutes, now: WallTim
 
     db.sessions.put(id, Session { ..session, minimum })
   }
+}
+
+fn find_unclaimed(db: State, id: Str) -> Session {
+  if db.is_claimed(id) {
+    fail calls.invalid("Students have claimed that session, so it can't be changed.")
+  }
+
+  find(db, id)
 }
 
 pub fn check_can_teach(db: State, tx: Tx, id: Str) {

@@ -2,10 +2,11 @@
 // synced to a log on disk before the reply is sent.
 import time
 import server/members
+import server/private_rows { Private }
 import server/saved_state
 import server/store
 import ../share/timing { Span }
-import ./records { School, Session, Slot, Topic, UserName }
+import ./records { Attendance, School, Session, Slot, Topic, UserName }
 import ./roles { Role }
 
 pub type State {
@@ -17,9 +18,25 @@ pub type State {
   pub slots: store.Table<Text, Slot> = store.Table(),    // by id
   // by id
   pub sessions: store.Table<Text, Session, store.InMemory, SessionIndexes> = store.Table(),
+
+  // By student and session, so nobody has two claims for one session. The student owns the row.
+  pub claims: store.Table<ClaimKey, Private<Attendance>, store.InMemory, ClaimIndexes> =
+    store.Table(),
 }
 
 pub State is store.Tables
+
+pub type ClaimKey = (Text, Text)
+
+pub data ClaimIndexes { session: store.Index<Text> }
+
+pub ClaimIndexes is store.Indexes<ClaimKey, Private<Attendance>> {
+  fn add_keys(edit self, key: ClaimKey, _stored: Private<Attendance>) { @session.add(key.1) }
+}
+
+pub fn State.is_claimed(self, session_id: Str) -> Bool {
+  @claims.count_by(it => it.session, session_id) > 0
+}
 
 pub data SessionIndexes { day: store.Index<time.Date>, topic: store.Index<Text> }
 
@@ -72,7 +89,7 @@ pub State is saved_state.Stored {
   // This runs after every change, whichever mutation, job or sign-up made it. If a rule is broken,
   // nothing is saved.
   fn rules(before: State, after: State, edit tx: saved_state.Tx) {
-    State { school, names, topics, slots, sessions } = after
+    State { school, names, topics, slots, sessions, claims } = after
 
     only_own_name = names.all_changes(before.names, (member_id, _, _) => member_id == tx.user_id)
     tx.guard_rule(
@@ -87,6 +104,28 @@ pub State is saved_state.Stored {
     only_office = is_set_up_unchanged or tx.role >= Role.office.rank()
     kept_only_office = tx.keeps_rule("only the office changes the school's set-up", only_office)
     proved require kept_only_office
+
+    only_own_claims = claims.all_changes(before.claims, ((student_id, _), was, now) => {
+      student_id == tx.user_id or statement(was) == statement(now)
+    })
+
+    kept_own_claims =
+      tx.keeps_rule("only its student hands in, changes or withdraws a claim", only_own_claims)
+    proved require kept_own_claims
+
+    only_held = claims.all_changes(before.claims, ((_, session_id), was, now) => {
+      if was is not none or now is none { return true }
+      session = sessions.get(session_id) else return false
+      not session.is_canceled and session.span.has_ended(school.wall_time(tx.now))
+    })
+
+    kept_only_held =
+      tx.keeps_rule("a claim is for a session that was held and has ended", only_held)
+    proved require kept_only_held
+
+    claimed_stay = sessions.all_changes(before.sessions, (id, _, _) => not after.is_claimed(id))
+    kept_claimed = tx.keeps_rule("a session that has claims stays as it is", claimed_stay)
+    proved require kept_claimed
   }
 
   // These hold for all of the rows, and a new release tests them before it starts.
@@ -107,4 +146,17 @@ pub State is saved_state.Stored {
 
     checks.guard_rule("a session's topic exists", topic_exists)
   }
+}
+
+// Looks inside a claim for the rules. It can't be used elsewhere without breaking main.stet's
+// claim.
+fn opened(stored: Private<Attendance>?) -> Attendance? {
+  row = try stored
+  row.read(private_rows.read_as(row.owner))
+}
+
+// What the student said, and when.
+fn statement(stored: Private<Attendance>?) -> (Int, Text, Moment)? {
+  Attendance { missed, note, handed_in, .. } = try opened(stored)
+  (missed, note, handed_in)
 }

@@ -1,14 +1,30 @@
 // These tests break each rule in `State.rules` on purpose. The mutations never do, so nothing else
 // would notice if a rule were weakened or removed.
 
-import ../share/timing { clock, span }
+import ../share/timing { clock, day, span }
+import ./records { Verdict }
 
-// Ivo teaches a session on signs, on the evening of March 1.
+// Ivo teaches a session on signs, on the evening of March 1, and Ann has claimed his earlier one.
 fn sample_state() -> State {
   var db = State {}
   db.topics.put("signs", Topic { title: "Signs", minimum: 80, is_required: true, position: 1 })
   db.sessions.put("monday", session_at(span("2027-03-01")))
+  db.sessions.put("held", session_at(span("2027-02-25")))
+  put_claim(edit db, "ann", "held")
   db
+}
+
+const morning = day("2027-03-01").at(clock("09:00"))
+
+fn put_claim(
+  edit db: State,
+  student_id: Str,
+  session_id: Str,
+  missed: Int = 5,
+  verdict: Verdict = :waiting,
+) {
+  attendance = Attendance { missed, note: "", handed_in: morning, verdict }
+  db.claims.put((student_id, session_id), Private(student_id, attendance))
 }
 
 fn session_at(span_of: Span) -> Session {
@@ -22,7 +38,7 @@ fn office_may(make_edit: fn(edit State)) -> Bool {
 // Returns whether the rules let `user_id` make this edit.
 fn is_allowed(user_id: Str, role: Int = 0, make_edit: fn(edit State)) -> Bool {
   before = sample_state()
-  var after = copy before, tx = saved_state.fake_tx(user_id, Moment.epoch(), role)
+  var after = copy before, tx = saved_state.fake_tx(user_id, morning, role)
   make_edit(edit after)
   saved_state.run_rules(before, after, edit tx)
   tx.broken_rule is none  // It's an Error, whose text() is the rule's message, or else its name.
@@ -55,5 +71,31 @@ test "a session's topic exists" {
   expect not office_may(db => db.topics.remove("signs"))
   expect not office_may(db => {
     db.sessions.put("other", Session { ..session_at(span("2027-03-02")), topic_id: "speed" })
+  })
+}
+
+test "only its student hands in, changes or withdraws a claim" {
+  expect is_allowed("bo", db => put_claim(edit db, "bo", "held"))
+  expect is_allowed("ann", db => put_claim(edit db, "ann", "held", missed: 0))
+  expect is_allowed("ann", db => db.claims.remove(("ann", "held")))
+
+  (other, rank) = (each("bo", "ivo"), each(Role.all).rank())
+  expect not is_allowed(other, rank, db => put_claim(edit db, "cy", "held"))
+  expect not is_allowed(other, rank, db => put_claim(edit db, "ann", "held", missed: 0))
+  expect not is_allowed(other, rank, db => db.claims.remove(("ann", "held")))
+}
+
+test "a claim is for a session that was held and has ended" {
+  expect not is_allowed("ann", db => put_claim(edit db, "ann", each("monday", "unknown")))
+}
+
+test "a session that has claims stays as it is" {
+  expect not office_may(db => db.sessions.remove("held"))
+  expect not office_may(db => {
+    _ = db.sessions.update("held", it => { it.instructor_id = "olga" })
+  })
+
+  expect not office_may(db => {
+    _ = db.sessions.update("held", it => { it.minimum = 90 })
   })
 }

@@ -20,8 +20,9 @@ pub data SessionPage { session: ShownSession, editable: SessionDetails? }
 
 export query session(user: User, db: State, id: Text) -> SessionPage {
   saved = sessions.find(db, id)
+  may_edit = access.may_schedule(user) and not db.is_claimed(id)
   SessionPage {
     session: sessions.shown(db, id, saved),
-    editable: if access.may_schedule(user) { sessions.details_of(saved) } else { none },
+    editable: if may_edit { sessions.details_of(saved) } else { none },
   }
 }

@@ -1,0 +1,114 @@
+// A student's own claims, which they hand in, change and withdraw.
+import calls { Edit, Seen }
+import server/backend { Now, User }
+import server/private_rows { Private }
+import ../share/timing { WallTime }
+import ./access
+import ./account
+import ./records { Attendance, Missed, Note, Session, Verdict }
+import ./sessions { ShownSession }
+import ./state { State }
+
+pub data ClaimDetails { missed: Missed, note: Note }
+
+// The page passes this back when someone decides on it, so it has all that a decision rests on.
+pub data ShownClaim {
+  student_id: Text,
+  student: Text,
+  session: ShownSession,
+  details: ClaimDetails,
+  verdict: Verdict,
+  handed_in: Moment,
+}
+
+pub fn shown(db: State, student_id: Str, session_id: Str, attendance: Attendance) -> ShownClaim {
+  session = db.sessions.get(session_id) else panic("a session that has claims isn't removed")
+  ShownClaim {
+    student_id,
+    student: account.name_of(db, student_id),
+    session: sessions.shown(db, session_id, session),
+    details: ClaimDetails { missed: attendance.missed, note: attendance.note },
+    verdict: attendance.verdict,
+    handed_in: attendance.handed_in,
+  }
+}
+
+// The latest session comes first.
+pub fn listed(db: State, file: access.StudentFile) -> List<ShownClaim> {
+  file.attendances(db)
+    .map(((session_id, attendance)) => shown(db, file.student_id(), session_id, attendance))
+    .sorted_by(it => -it.session.span.starts())
+}
+
+export query mine(user: User, db: State) -> List<ShownClaim> { listed(db, access.own_file(user)) }
+
+// Returns why this user can't claim the session, or none if they can.
+fn refusal(user: User, session: Session, now: WallTime) -> Str? {
+  if access.claim_refusal(user, session) is some(why) { return why }
+  if session.is_canceled { return "That session was canceled." }
+  if not session.span.has_ended(now) { return "You can claim a session once it has ended." }
+  none
+}
+
+// If the office has changed the session since the student saw it, this is refused.
+export mutation hand_in(
+  user: User,
+  edit db: State,
+  now: Now,
+  seen: Seen<ShownSession>,
+  details: ClaimDetails,
+) {
+  session_id = seen.value.id
+  session = sessions.find(db, session_id)
+  if refusal(user, session, db.school.wall_time(now)) is some(why) { fail calls.forbidden(why) }
+  if db.claims.has((user.id, session_id)) {
+    fail calls.invalid("You've already claimed that session.")
+  }
+
+  seen.check_unchanged(sessions.shown(db, session_id, session))
+  db.claims.put((user.id, session_id), Private(user.id, waiting(session, details, now)))
+}
+
+// A claim that was returned goes back to its instructor, even if nothing in it has changed.
+export mutation change(
+  user: User,
+  edit db: State,
+  now: Now,
+  session_id: Text,
+  edited: Edit<ClaimDetails>,
+) -> ClaimDetails {
+  saved = open_claim(db, user, session_id)
+  details = edited.over(ClaimDetails { missed: saved.missed, note: saved.note })
+  attendance = waiting(sessions.find(db, session_id), details, now)
+  db.claims.put((user.id, session_id), Private(user.id, attendance))
+  details
+}
+
+export mutation withdraw(user: User, edit db: State, seen: Seen<ShownClaim>) {
+  session_id = seen.value.session.id
+  saved = open_claim(db, user, session_id)
+  seen.check_unchanged(shown(db, user.id, session_id, saved))
+  db.claims.remove((user.id, session_id))
+}
+
+fn waiting(session: Session, details: ClaimDetails, now: Moment) -> Attendance {
+  length = session.span.length
+  if details.missed >= length {
+    fail calls.invalid("The whole session lasted {length} minutes.", field: "missed")
+  }
+
+  Attendance { missed: details.missed, note: details.note, handed_in: now, verdict: :waiting }
+}
+
+// Returns the user's own claim, if they may still change it.
+fn open_claim(db: State, user: User, session_id: Str) -> Attendance {
+  saved = access.own_file(user).attendance(db, session_id)
+    else fail calls.not_found("You have no claim for that session.")
+  if saved.verdict is :accepted {
+    fail calls.forbidden(
+      "That claim has been accepted. To change it, ask your instructor to return it."
+    )
+  }
+
+  saved
+}
