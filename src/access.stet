@@ -21,6 +21,18 @@ pub fn claim_refusal(user: User, session: Session) -> Str? {
   if session.instructor_id == user.id { "You taught that session." } else { none }
 }
 
+pub fn taught(staff: Staff, session: Session) -> Bool { session.instructor_id == staff.id }
+
+pub fn check_may_decide(user_id: Str, session: Session, student_id: Str) {
+  claim succeeds == (session.instructor_id == user_id and student_id != user_id)
+
+  if session.instructor_id != user_id {
+    fail calls.forbidden("Only the instructor who taught a session can decide its claims.")
+  }
+
+  if student_id == user_id { fail calls.forbidden("You can't decide your own claim.") }
+}
+
 // ## A student's records
 
 // The right to read one student's records. Only this module can make one, and main.stet claims that
@@ -31,6 +43,13 @@ pub fn own_file(user: User) -> StudentFile {
   claim result.student_id() == user.id
 
   StudentFile { reader: private_rows.read_as(user.id) }
+}
+
+// The staff may read every student's file. Only the server can make a `Staff`, for such a caller.
+pub fn file_of(_staff: Staff, student_id: Str) -> StudentFile {
+  claim result.student_id() == student_id
+
+  StudentFile { reader: private_rows.read_as(student_id) }
 }
 
 pub fn StudentFile.student_id(self) -> Str { @reader.owner }

@@ -1,9 +1,16 @@
+import calls { Edit, Seen }
 import server/access_test { Customer }
 import server/scenarios { anonymous }
 import server/two_worlds
+import ../share/timing { span }
 import ./account { joined, signed_in }
+import ./classroom { hand_in, own_claim }
 import ./main { play }
 import ./people { invited }
+import ./sessions { add_session, move_session }
+import ./topics { add_topic }
+import ./reviews
+import ./claims
 
 // This fails if a user can see or change what's another's, or use what's only for staff. It finds
 // each export by itself. What the app is meant to share is listed here.
@@ -35,24 +42,52 @@ test "only staff can tell what a member's email address is" with scenarios {
 const only_for_office = """
   /_calls/people/* except /_calls/people/list /_calls/people/invite /_calls/people/withdraw
   /_calls/people/set_disabled
-  /_calls/cycle/* /_calls/school/* /_calls/sessions/* /_calls/topics/* /_calls/week/*
   """
 
-// This is called for each of two users, on one server. If the test can't make an export work, it
+const set_up_routes =
+  "/_calls/cycle/* /_calls/school/* /_calls/sessions/* /_calls/topics/* /_calls/week/*"
+
+// This is called for each of two students, on one server. If the test can't make an export work, it
 // prints a line to add here, and a release waits for that.
 fn set_up_users(name: Str) -> Customer {
-  (user, signed_out, admin) = (joined(name), joined("old-{name}"), signed_in("admin"))
+  (student, signed_out, office) = (joined(name), joined("old-{name}"), signed_in("admin"))
   expect signed_out.post("/_calls/sign_out", "").status() == 204
-  ((clerk, _), (leaver, leaver_id)) =
-    (invited("clerk-{name}", :instructor), invited("left-{name}", :instructor))
+  ((teacher, teacher_id), (leaver, leaver_id)) =
+    (invited("teacher-{name}", :instructor), invited("left-{name}", :instructor))
+
+  // Each student has a day of their own, so that the sessions don't overlap.
+  date = if name == access_test.names[0] { "2027-02-24" } else { "2027-02-25" }
+  topic = add_topic(office, "Topic of {date}")
+  claimed = ["08:00", "10:00", "12:00", "14:00"].map(
+    start => add_session(office, topic, teacher_id, span(date, start))
+  )
+  for id in claimed + [add_session(office, topic, leaver_id, span(date))] {
+    hand_in(student, id, 5, "From {name}")
+  }
+
+  move_session(
+    office,
+    add_session(office, topic, teacher_id, span(date, "20:00")),
+    span(date, "21:00"),
+  )
+  said = own_claim(student, claimed[3]).details
+  _ = student.send(Server.claims.change(claimed[3], Edit.of(said, said)))
+  (first, second, third) =
+    (own_claim(student, claimed[0]), own_claim(student, claimed[1]), own_claim(student, claimed[2]))
+  teacher.send(Server.reviews.accept(Seen.of(first)))
+  teacher.send(Server.reviews.send_back(Seen.of(second), "For {name}"))
+  teacher.send(Server.reviews.accept_all(Seen.of([third])))
+
   Customer {
-    people: [user],
-    staff: [copy admin, copy clerk],  // They may see every user's data.
-    staff_only: [
-      "/_calls/cycle/*", "/_calls/people/*", "/_calls/school/*", "/_calls/sessions/*",
-      "/_calls/topics/*", "/_calls/week/*",
+    people: [student],
+    staff: [copy office, copy teacher],  // They may see every student's records.
+    staff_only: ["/_calls/people/*", "/_calls/reviews/*"]
+      + set_up_routes.split(' ').list().map(it => Text(it)),
+    refused: [
+      (signed_out, "/_calls/account/me"),
+      (copy teacher, only_for_office),
+      (teacher, set_up_routes),
     ],
-    refused: [(signed_out, "/_calls/account/me"), (clerk, only_for_office)],
-    leavers: [(leaver, admin.new_call(Server.people.set_disabled(leaver_id, true)))],
+    leavers: [(leaver, office.new_call(Server.people.set_disabled(leaver_id, true)))],
   }
 }

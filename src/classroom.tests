@@ -7,6 +7,7 @@ import ./claims { ClaimDetails, ShownClaim }
 import ./people { invited }
 import ./sessions { add_session, seen_session }
 import ./topics { add_topic }
+import ./reviews
 
 // Every session lasts 90 minutes, and every topic counts from 80.
 pub data Classroom {
@@ -38,4 +39,12 @@ pub fn hand_in(student: TestClient, session_id: Str, missed: Int = 0, note: Str 
 pub fn own_claim(student: TestClient, session_id: Str) -> ShownClaim {
   copy (student.send(Server.claims.mine()).first_where(it => it.session.id == session_id)
     else never)
+}
+
+pub fn accept(instructor: TestClient, student: TestClient, session_id: Str) {
+  instructor.send(Server.reviews.accept(Seen.of(own_claim(student, session_id))))
+}
+
+pub fn send_back(instructor: TestClient, student: TestClient, session_id: Str, reason: Str) {
+  instructor.send(Server.reviews.send_back(Seen.of(own_claim(student, session_id)), reason))
 }

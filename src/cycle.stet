@@ -93,7 +93,7 @@ export mutation extend(
   seen.check_unchanged(preview_of(db, laid_out))
   for session in laid_out {
     sessions.check_can_teach(db, tx, session.instructor_id)
-    db.sessions.put(tx.new_id(), session)
+    db.sessions.insert(tx.new_id(), session)
   }
 
   laid_out.size

@@ -17,8 +17,8 @@ import ./people
 import ./routes
 import ./state { database }
 
-// A student's records can be read only through their own file, or by the rules.
-claim never uses private_rows.read_as except [access.own_file, state.State.rules]
+// A student's records can be read only by that student, by the staff and by the rules.
+claim never uses private_rows.read_as except [access.own_file, access.file_of, state.State.rules]
 
 fn main() {
   system.private_file_modes()  // so that this machine's other users can't read what it saves

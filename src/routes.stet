@@ -7,6 +7,7 @@ import ./claims
 import ./cycle
 import ./people
 import ./reset
+import ./reviews
 import ./school
 import ./sessions
 import ./state { database }
@@ -28,6 +29,7 @@ pub fn add(edit router: backend.Router) {
   cycle.add_routes(edit router)
   people.add_routes(edit router)
   reset.add_routes(edit router)
+  reviews.add_routes(edit router)
   school.add_routes(edit router)
   sessions.add_routes(edit router)
   timetable.add_routes(edit router)

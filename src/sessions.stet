@@ -39,6 +39,12 @@ pub fn find(db: State, id: Str) -> Session {
   db.sessions.get(id) else fail calls.not_found("That session is no longer in the timetable.")
 }
 
+// The sessions that were held in the last so many days and have ended, latest first.
+pub fn lately_held(db: State, now: WallTime, days: Int) -> List<(Text, Session)> {
+  found = db.sessions_between(now.day.plus_days(-days) else now.day, now.day)
+  found.filter(((_, it)) => not it.is_canceled and it.span.has_ended(now)).reversed()
+}
+
 // ## Scheduling
 
 pub data SessionDetails { topic_id: Text, instructor_id: Text, span: Span }

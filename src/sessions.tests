@@ -22,6 +22,11 @@ pub fn cancel(office: TestClient, id: Str) {
   office.send(Server.sessions.set_canceled(seen_session(office, id), true))
 }
 
+pub fn move_session(office: TestClient, id: Str, to: Span) {
+  was = office.send(Server.timetable.session(id)).editable else never
+  _ = office.send(Server.sessions.update(id, Edit.of(was, SessionDetails { ..was, span: to })))
+}
+
 pub fn change_minimum(office: TestClient, topic_id: Str, minimum: Minutes) {
   topic = office.send(Server.topics.list()).first_where(it => it.id == topic_id) else never
   change = Edit.of(topic.details, TopicDetails { ..topic.details, minimum })

@@ -28,10 +28,14 @@ pub State is store.Tables
 
 pub type ClaimKey = (Text, Text)
 
-pub data ClaimIndexes { session: store.Index<Text> }
+// Both are by the session's id.
+pub data ClaimIndexes { session: store.Index<Text>, waiting: store.Index<Text> }
 
 pub ClaimIndexes is store.Indexes<ClaimKey, Private<Attendance>> {
-  fn add_keys(edit self, key: ClaimKey, _stored: Private<Attendance>) { @session.add(key.1) }
+  fn add_keys(edit self, key: ClaimKey, stored: Private<Attendance>) {
+    @session.add(key.1)
+    if stored.read_for_index(@waiting).verdict is :waiting { @waiting.add(key.1) }
+  }
 }
 
 pub fn State.is_claimed(self, session_id: Str) -> Bool {
@@ -106,12 +110,25 @@ pub State is saved_state.Stored {
     proved require kept_only_office
 
     only_own_claims = claims.all_changes(before.claims, ((student_id, _), was, now) => {
-      student_id == tx.user_id or statement(was) == statement(now)
+      is_same_claim = statement(was) == statement(now)
+      student_id == tx.user_id or is_same_claim
     })
 
     kept_own_claims =
       tx.keeps_rule("only its student hands in, changes or withdraws a claim", only_own_claims)
     proved require kept_own_claims
+
+    // Any change to an accepted claim counts as a decision, so its student can't make one.
+    only_teacher = claims.all_changes(before.claims, ((student_id, session_id), was, now) => {
+      is_decision =
+        opened(was)?.verdict == :accepted or (opened(now)?.verdict else :waiting) != :waiting
+      is_teacher = before.sessions.get(session_id)?.instructor_id == tx.user_id
+      not is_decision or (is_teacher and student_id != tx.user_id)
+    })
+
+    kept_only_teacher =
+      tx.keeps_rule("only the instructor who taught a session decides its claims", only_teacher)
+    proved require kept_only_teacher
 
     only_held = claims.all_changes(before.claims, ((_, session_id), was, now) => {
       if was is not none or now is none { return true }
@@ -123,7 +140,8 @@ pub State is saved_state.Stored {
       tx.keeps_rule("a claim is for a session that was held and has ended", only_held)
     proved require kept_only_held
 
-    claimed_stay = sessions.all_changes(before.sessions, (id, _, _) => not after.is_claimed(id))
+    claimed_stay =
+      sessions.all_changes(before.sessions, (id, was, _) => was is none or not after.is_claimed(id))
     kept_claimed = tx.keeps_rule("a session that has claims stays as it is", claimed_stay)
     proved require kept_claimed
   }
@@ -156,7 +174,7 @@ fn opened(stored: Private<Attendance>?) -> Attendance? {
 }
 
 // What the student said, and when.
-fn statement(stored: Private<Attendance>?) -> (Int, Text, Moment)? {
+pub fn statement(stored: Private<Attendance>?) -> (Int, Text, Moment)? {
   Attendance { missed, note, handed_in, .. } = try opened(stored)
   (missed, note, handed_in)
 }

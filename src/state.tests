@@ -4,13 +4,15 @@
 import ../share/timing { clock, day, span }
 import ./records { Verdict }
 
-// Ivo teaches a session on signs, on the evening of March 1, and Ann has claimed his earlier one.
+// Ivo teaches a session on signs, on the evening of March 1, and has taught one already. For that
+// one, Ann's claim is waiting and Di's is accepted.
 fn sample_state() -> State {
   var db = State {}
   db.topics.put("signs", Topic { title: "Signs", minimum: 80, is_required: true, position: 1 })
   db.sessions.put("monday", session_at(span("2027-03-01")))
   db.sessions.put("held", session_at(span("2027-02-25")))
   put_claim(edit db, "ann", "held")
+  put_claim(edit db, "di", "held", verdict: :accepted)
   db
 }
 
@@ -98,4 +100,20 @@ test "a session that has claims stays as it is" {
   expect not office_may(db => {
     _ = db.sessions.update("held", it => { it.minimum = 90 })
   })
+}
+
+test "only the instructor who taught a session decides its claims" {
+  verdict = each(Verdict.accepted, :returned("Late"))
+  expect is_allowed("ivo", db => put_claim(edit db, "ann", "held", verdict: verdict))
+
+  (other, rank) = (each("ann", "una"), each(Role.all).rank())
+  expect not is_allowed(other, rank, db => put_claim(edit db, "ann", "held", verdict: verdict))
+  expect not is_allowed("ivo", rank, db => put_claim(edit db, "ivo", "held", verdict: verdict))
+  expect not is_allowed("ivo", rank, db => put_claim(edit db, "ann", "held", 0, verdict))
+}
+
+test "a student can't change or withdraw an accepted claim" {
+  expect not is_allowed("di", db => put_claim(edit db, "di", "held", missed: 0))
+  expect not is_allowed("di", db => put_claim(edit db, "di", "held", 0, :accepted))
+  expect not is_allowed("di", db => db.claims.remove(("di", "held")))
 }

@@ -113,7 +113,12 @@ export mutation add_usual(staff: Staff, edit db: State, edit tx: Tx) {
   access.check_is_office(staff)
   if db.topics.size() > 0 { fail calls.invalid("The school already has topics.") }
   for index, title in usual_titles {
-    db.topics.put(tx.new_id(), Topic { title, minimum: 80, is_required: true, position: index + 1 })
+    db.topics.insert(tx.new_id(), Topic {
+      title,
+      minimum: 80,
+      is_required: true,
+      position: index + 1,
+    })
   }
 }
 

@@ -89,6 +89,7 @@ view FillPreview(stretch: Stretch, today: time.Date) {
         <button
           class="primary"
           on.click={
+            // allow(unchecked-edit): the preview follows the fields as the person types in them.
             added = await Server.cycle.extend(stretch, Seen.of(:ready(planned)))
             toasts.show("Added {added.with_noun("session", "sessions")}.", kind: :success)
           }

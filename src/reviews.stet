@@ -1,0 +1,109 @@
+// The instructor's side of claims. Only the one who taught a session accepts or returns its claims.
+import calls { Seen }
+import server/backend { Now, Staff, Tx }
+import server/private_rows { Private }
+import ./access
+import ./claims { ShownClaim }
+import ./records { Attendance, Reason, Verdict }
+import ./sessions { ShownSession }
+import ./state { ClaimKey, State, statement }
+
+// The claims for one session, in the order of the students' names.
+pub data Register { session: ShownSession, claims: List<ShownClaim>, may_decide: Bool }
+
+export query register(staff: Staff, db: State, session_id: Text) -> Register {
+  register_of(db, staff, session_id)
+}
+
+fn register_of(db: State, staff: Staff, session_id: Str) -> Register {
+  session = sessions.find(db, session_id)
+  keys = db.claims.all_with_key(it => it.session, session_id).keys()
+  found = keys.filter_map(((student_id, _)) => {
+    attendance = try access.file_of(staff, student_id).attendance(db, session_id)
+    claims.shown(db, student_id, session_id, attendance)
+  })
+
+  Register {
+    session: sessions.shown(db, session_id, session),
+    claims: found.sorted_by(it => it.student.lower_ascii()),
+    may_decide: access.taught(staff, session),
+  }
+}
+
+// The caller's sessions that have claims waiting, oldest first, with just those claims.
+export query inbox(staff: Staff, db: State) -> List<Register> {
+  var registers = List<Register>()
+  for session_id in Set.of(waiting_for(db, staff)) {
+    var found = register_of(db, staff, session_id)
+    found.claims.retain(it => it.verdict is :waiting)
+    registers.push(found)
+  }
+
+  registers.sorted_by(it => it.session.span.starts())
+}
+
+// A session's id for each claim that's waiting for this instructor.
+fn waiting_for(db: State, staff: Staff) -> List<Text> {
+  session_ids = db.claims.all_by(it => it.waiting).keys().map(key => key.1)
+  session_ids.filter(id => db.sessions.get(id) is some(session) and access.taught(staff, session))
+}
+
+pub data Taught { session: ShownSession, accepted: Int, returned: Int, waiting: Int }
+
+const recent_days = 28
+
+// What the caller has taught in the last four weeks, latest first.
+export query recent(staff: Staff, db: State, now: Now) -> List<Taught> {
+  own = sessions.lately_held(db, db.school.wall_time(now), recent_days)
+    .filter(((_, session)) => access.taught(staff, session))
+  own.map(((id, _)) => {
+    found = register_of(db, staff, id)
+    Taught {
+      session: found.session,
+      accepted: found.claims.count(it => it.verdict is :accepted),
+      returned: found.claims.count(it => it.verdict is :returned(_)),
+      waiting: found.claims.count(it => it.verdict is :waiting),
+    }
+  })
+}
+
+export mutation accept(staff: Staff, edit db: State, edit tx: Tx, seen: Seen<ShownClaim>) {
+  decide(edit db, tx, staff, seen, :accepted)
+}
+
+// If any one of them has changed, none is accepted.
+export mutation accept_all(
+  staff: Staff,
+  edit db: State,
+  edit tx: Tx,
+  seen: Seen<List<ShownClaim>>,
+) {
+  for one in seen.value {
+    // What each student said stays as it was, which the rules ask for.
+    invariant every key: ClaimKey {
+      statement(db.claims.row(key)) == statement((old db).claims.row(key))
+    }
+
+    decide(edit db, tx, staff, Seen.of(one), :accepted)
+  }
+}
+
+// This also takes back an acceptance that was a mistake.
+export mutation send_back(
+  staff: Staff,
+  edit db: State,
+  edit tx: Tx,
+  seen: Seen<ShownClaim>,
+  reason: Reason,
+) {
+  decide(edit db, tx, staff, seen, :returned(reason))
+}
+
+fn decide(edit db: State, tx: Tx, staff: Staff, seen: Seen<ShownClaim>, verdict: Verdict) {
+  (student_id, session_id) = (seen.value.student_id, seen.value.session.id)
+  access.check_may_decide(tx.user_id, sessions.find(db, session_id), student_id)
+  saved = access.file_of(staff, student_id).attendance(db, session_id)
+    else fail calls.not_found("That claim has been withdrawn.")
+  seen.check_unchanged(claims.shown(db, student_id, session_id, saved))
+  db.claims.put((student_id, session_id), Private(student_id, Attendance { ..saved, verdict }))
+}
