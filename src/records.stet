@@ -47,3 +47,6 @@ pub type Verdict = waiting | accepted | returned(Reason)
 
 // A student's claim to have attended a session, and what its instructor has said to it.
 pub data Attendance { missed: Missed, note: Note, handed_in: Moment, verdict: Verdict }
+
+// When a student can come. `skipped` has the ids of single sessions that they've said they can't.
+pub data Availability { weekdays: List<Weekday> = [1, 2, 3, 4, 5, 6, 7], skipped: List<Text> = [] }

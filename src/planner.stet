@@ -1,0 +1,109 @@
+// Finds the earliest day on which a student could finish. No two sessions overlap, so a student can
+// go to the first one that suits them for every missing topic, and is done after the last of those.
+import time
+import ../share/timing { Span, WallTime }
+import ./records { Availability }
+
+pub data Offer { id: Text, topic_id: Text, span: Span, is_canceled: Bool }
+
+// All that a plan is made from. The offers may be in any order.
+pub data Prospects { offers: List<Offer>, availability: Availability, now: WallTime }
+
+// It's `unknown` if some missing topic has no session that suits the student.
+pub type Finish = done | on(time.Date) | unknown
+
+// ## The rules, for the claims to compare the code with
+
+spec fn can_attend(prospects: Prospects, offer: Offer) -> Bool {
+  not offer.is_canceled
+    and prospects.now.minute() < offer.span.starts()
+    and (any weekday in prospects.availability.weekdays { weekday == offer.span.day.weekday() })
+    and (every id in prospects.availability.skipped { id != offer.id })
+}
+
+spec fn can_learn_by(prospects: Prospects, topic_id: Str, day_number: Int) -> Bool {
+  any offer in prospects.offers {
+    offer.topic_id == topic_id
+      and can_attend(prospects, offer)
+      and offer.span.day.day_number() <= day_number
+  }
+}
+
+spec fn is_out_of_reach(prospects: Prospects, topic_id: Str) -> Bool {
+  every offer in prospects.offers {
+    offer.topic_id != topic_id or not can_attend(prospects, offer)
+  }
+}
+
+// ## The plan
+
+fn Prospects.suits(self, offer: Offer) -> Bool {
+  not offer.is_canceled
+    and not offer.span.has_begun(@now)
+    and @availability.weekdays.has(offer.span.day.weekday())
+    and not @availability.skipped.has(offer.id)
+}
+
+// The first session on this topic that the student can attend.
+pub fn Prospects.next_session(self, topic_id: Str) -> Offer? {
+  claim (result is none) == is_out_of_reach(self, topic_id)
+  claim if result is some(next) {
+    @offers.has(next) and next.topic_id == topic_id and can_attend(self, next)
+  }
+
+  claim every other in @offers {
+    if result is some(next) and other.topic_id == topic_id and can_attend(self, other) {
+      next.span.starts() <= other.span.starts()
+    }
+  }
+
+  suitable = @offers.filter(offer => offer.topic_id == topic_id and @suits(offer))
+  suitable.min_by(offer => offer.span.starts())
+}
+
+pub fn Prospects.finish(self, missing: [Text]) -> Finish {
+  claim (result is :done) == missing.is_empty()
+  claim (result is :unknown) == (any topic_id in missing { is_out_of_reach(self, topic_id) })
+
+  // Every topic can be learned by that day, and one of them can't be by the day before.
+  claim if result is :on(day) {
+    (every topic_id in missing { can_learn_by(self, topic_id, day.day_number()) })
+      and (any topic_id in missing { not can_learn_by(self, topic_id, day.day_number() - 1) })
+  }
+
+  var latest: time.Date? = none
+  for topic_id in missing {
+    day = (@next_session(topic_id) else return :unknown).span.day
+    if latest is some(so_far) and day.day_number() <= so_far.day_number() { continue }
+    latest = day
+  }
+
+  if latest is some(day) { :on(day) } else { :done }
+}
+
+// ## What would change it
+
+pub fn Prospects.skipping(self, session_id: Str) -> Prospects {
+  var changed = copy self
+  changed.availability.skipped.push(session_id)
+  changed
+}
+
+// How many days later the student would finish if they skipped this session. It's none unless both
+// days are known.
+pub fn Prospects.skip_delay(self, missing: [Text], session_id: Str) -> Int? {
+  claim match (@finish(missing), @skipping(session_id).finish(missing)) {
+    (:on(planned), :on(delayed)) => result == delayed.day_number() - planned.day_number()
+    else => result is none
+  }
+
+  // Nobody is told that skipping a session would have them finish sooner.
+  claim if result is some(days) { days >= 0 }
+
+  days_later(@finish(missing), @skipping(session_id).finish(missing))
+}
+
+pub fn days_later(first: Finish, second: Finish) -> Int? {
+  (:on(from), :on(to)) = (first, second) else return none
+  to.day_number() - from.day_number()
+}
