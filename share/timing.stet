@@ -9,6 +9,8 @@ pub type Minutes = Int where 1 <= it <= 480, "Enter from 1 to 480 minutes."
 // From 1 for Monday to 7 for Sunday.
 pub type Weekday = Int where 1 <= it <= 7, "Choose a day of the week."
 
+pub const every_weekday: List<Weekday> = [1, 2, 3, 4, 5, 6, 7]
+
 // What the school's calendar and clock show.
 pub data WallTime { day: time.Date, clock: time.TimeOfDay }
 

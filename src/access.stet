@@ -3,7 +3,7 @@
 import calls
 import server/backend { Staff, User }
 import server/private_rows { Reader }
-import ./records { Attendance, Session }
+import ./records { Attendance, Availability, Session }
 import ./roles { Role }
 import ./state { State }
 
@@ -63,4 +63,9 @@ pub fn StudentFile.attendance(self, db: State, session_id: Str) -> Attendance? {
 pub fn StudentFile.attendances(self, db: State) -> List<(Text, Attendance)> {
   keys = db.claims.all().under(@student_id()).keys()
   keys.filter_map(((_, session_id)) => (session_id, try @attendance(db, session_id)))
+}
+
+pub fn StudentFile.availability(self, db: State) -> Availability {
+  stored = db.availability.get(@student_id()) else return Availability {}
+  stored.read(@reader) else panic("a student owns the row that's under their id")
 }

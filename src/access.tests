@@ -2,24 +2,32 @@ import calls { Edit, Seen }
 import server/access_test { Customer }
 import server/scenarios { anonymous }
 import server/two_worlds
-import ../share/timing { span }
+import ../share/timing { day, span }
 import ./account { joined, signed_in }
-import ./classroom { hand_in, own_claim }
+import ./classroom { accept, classroom, hand_in, own_claim }
 import ./main { play }
 import ./people { invited }
 import ./sessions { add_session, move_session }
 import ./topics { add_topic }
+import ./week { add_evening }
 import ./reviews
+import ./availability
 import ./claims
 
 // This fails if a user can see or change what's another's, or use what's only for staff. It finds
 // each export by itself. What the app is meant to share is listed here.
 test "each route keeps users apart" with scenarios {
   set_time_limit(5m)
-  access_test.run(play, set_up_users, [
+  access_test.run(play_with_a_topic, set_up_users, [
     :shared("/_calls/account/join"),
     :shared("/_calls/reset/*"),
     :shared("/_calls/timetable/*"),
+
+    // Any student may claim or skip any of the school's sessions, for themselves.
+    :shared_input("/_calls/claims/hand_in", "id"),
+    :shared_input("/_calls/claims/hand_in", "instructor"),
+    :shared_input("/_calls/claims/hand_in", "day"),
+    :shared_input("/_calls/availability/set_skipped", "session_id"),
   ])
 }
 
@@ -38,6 +46,23 @@ test "only staff can tell what a member's email address is" with scenarios {
   })
 }
 
+test "nothing that a student reads or does tells them of another's records" with scenarios {
+  set_time_limit(5m)
+  two_worlds.run(play, worlds => {
+    (room, ann, bo) = (classroom(), joined("ann"), joined("bo"))
+    to_come = room.teach(room.speed, "2027-03-02")
+    _ = worlds.secretly(owner: ann, outsiders: [bo, anonymous()], () => {
+      hand_in(ann, room.held, 5, "My train was late")
+      accept(room.ivo, ann, room.held)
+      ann.send(Server.availability.set_skipped(to_come, true))
+      ann.post_call(Server.availability.set_weekday(2, false))
+    })
+
+    hand_in(bo, room.held)
+    bo.send(Server.claims.withdraw(Seen.of(own_claim(bo, room.held))))
+  })
+}
+
 // List what a lower role may use after `except`, so that a route that's added later is refused too.
 const only_for_office = """
   /_calls/people/* except /_calls/people/list /_calls/people/invite /_calls/people/withdraw
@@ -46,6 +71,14 @@ const only_for_office = """
 
 const set_up_routes =
   "/_calls/cycle/* /_calls/school/* /_calls/sessions/* /_calls/topics/* /_calls/week/*"
+
+// The topics belong to the school, so both students have the same one.
+fn play_with_a_topic(scene: fn()) {
+  play(() => {
+    _ = add_topic(signed_in("admin"), "Signs")
+    scene()
+  })
+}
 
 // This is called for each of two students, on one server. If the test can't make an export work, it
 // prints a line to add here, and a release waits for that.
@@ -57,7 +90,7 @@ fn set_up_users(name: Str) -> Customer {
 
   // Each student has a day of their own, so that the sessions don't overlap.
   date = if name == access_test.names[0] { "2027-02-24" } else { "2027-02-25" }
-  topic = add_topic(office, "Topic of {date}")
+  topic = office.send(Server.topics.list())[0].id
   claimed = ["08:00", "10:00", "12:00", "14:00"].map(
     start => add_session(office, topic, teacher_id, span(date, start))
   )
@@ -70,6 +103,7 @@ fn set_up_users(name: Str) -> Customer {
     add_session(office, topic, teacher_id, span(date, "20:00")),
     span(date, "21:00"),
   )
+  add_evening(office, day(date).weekday(), teacher_id)
   said = own_claim(student, claimed[3]).details
   _ = student.send(Server.claims.change(claimed[3], Edit.of(said, said)))
   (first, second, third) =

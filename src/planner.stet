@@ -1,7 +1,7 @@
 // Finds the earliest day on which a student could finish. No two sessions overlap, so a student can
 // go to the first one that suits them for every missing topic, and is done after the last of those.
 import time
-import ../share/timing { Span, WallTime }
+import ../share/timing { Span, WallTime, Weekday }
 import ./records { Availability }
 
 pub data Offer { id: Text, topic_id: Text, span: Span, is_canceled: Bool }
@@ -82,6 +82,12 @@ pub fn Prospects.finish(self, missing: [Text]) -> Finish {
 }
 
 // ## What would change it
+
+pub fn Prospects.also_on(self, weekday: Weekday) -> Prospects {
+  var changed = copy self
+  changed.availability.weekdays.push(weekday)
+  changed
+}
 
 pub fn Prospects.skipping(self, session_id: Str) -> Prospects {
   var changed = copy self

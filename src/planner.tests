@@ -1,11 +1,11 @@
-import ../share/timing { at, day, span, Weekday }
+import ../share/timing { at, day, every_weekday, span }
 
 fn offer(id: Str, topic_id: Str, date: Str, is_canceled: Bool = false) -> Offer {
   Offer { id, topic_id, span: span(date), is_canceled }
 }
 
 // It's Monday morning. The offers are out of order on purpose.
-fn march(weekdays: List<Weekday> = [1, 2, 3, 4, 5, 6, 7]) -> Prospects {
+fn march(weekdays: List<Weekday> = every_weekday) -> Prospects {
   offers = [
     offer("thu 11", "signs", "2027-03-11"),
     offer("tue 2", "signs", "2027-03-02"),
@@ -74,8 +74,7 @@ test "it agrees with living through the month" (
   off: [Weekday; 2],
   today: DayInMarch,
 ) {
-  weekdays: List<Weekday> =
-    [1, 2, 3, 4, 5, 6, 7].filter(it => not off.has(it)).map(it => Weekday(it))
+  weekdays = every_weekday.filter(weekday => not off.has(weekday))
   offers = List.filled_by(drawn.size, i => {
     offer("{i}", drawn[i].topic.name, "2027-03-{drawn[i].day.zero_pad(2)}", drawn[i].is_canceled)
   })

@@ -1,7 +1,7 @@
 // The rows that the server saves. A form shows the message that follows each `where`.
 import time
 import tzdata
-import ../share/timing { ends_by_midnight, Minutes, Span, WallTime, Weekday }
+import ../share/timing { ends_by_midnight, every_weekday, Minutes, Span, WallTime, Weekday }
 
 pub type UserName = Text
   where not it.is_blank() and it.char_count() <= 100, "Enter a name of up to 100 characters."
@@ -49,4 +49,4 @@ pub type Verdict = waiting | accepted | returned(Reason)
 pub data Attendance { missed: Missed, note: Note, handed_in: Moment, verdict: Verdict }
 
 // When a student can come. `skipped` has the ids of single sessions that they've said they can't.
-pub data Availability { weekdays: List<Weekday> = [1, 2, 3, 4, 5, 6, 7], skipped: List<Text> = [] }
+pub data Availability { weekdays: List<Weekday> = every_weekday, skipped: List<Text> = [] }

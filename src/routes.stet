@@ -3,9 +3,11 @@ import server/backend
 import server/http
 import ./account
 import ./account_mail
+import ./availability
 import ./claims
 import ./cycle
 import ./people
+import ./progress
 import ./reset
 import ./reviews
 import ./school
@@ -25,9 +27,11 @@ pub fn config() -> http.Config {
 // A file's add_routes serves its queries and mutations.
 pub fn add(edit router: backend.Router) {
   account.add_routes(edit router)
+  availability.add_routes(edit router)
   claims.add_routes(edit router)
   cycle.add_routes(edit router)
   people.add_routes(edit router)
+  progress.add_routes(edit router)
   reset.add_routes(edit router)
   reviews.add_routes(edit router)
   school.add_routes(edit router)

@@ -6,7 +6,7 @@ import server/private_rows { Private }
 import server/saved_state
 import server/store
 import ../share/timing { Span }
-import ./records { Attendance, School, Session, Slot, Topic, UserName }
+import ./records { Attendance, Availability, School, Session, Slot, Topic, UserName }
 import ./roles { Role }
 
 pub type State {
@@ -18,6 +18,9 @@ pub type State {
   pub slots: store.Table<Text, Slot> = store.Table(),    // by id
   // by id
   pub sessions: store.Table<Text, Session, store.InMemory, SessionIndexes> = store.Table(),
+
+  // By student, who owns the row. One who has none can come on any day.
+  pub availability: store.Table<Text, Private<Availability>> = store.Table(),
 
   // By student and session, so nobody has two claims for one session. The student owns the row.
   pub claims: store.Table<ClaimKey, Private<Attendance>, store.InMemory, ClaimIndexes> =
@@ -93,7 +96,7 @@ pub State is saved_state.Stored {
   // This runs after every change, whichever mutation, job or sign-up made it. If a rule is broken,
   // nothing is saved.
   fn rules(before: State, after: State, edit tx: saved_state.Tx) {
-    State { school, names, topics, slots, sessions, claims } = after
+    State { school, names, topics, slots, sessions, availability, claims } = after
 
     only_own_name = names.all_changes(before.names, (member_id, _, _) => member_id == tx.user_id)
     tx.guard_rule(
@@ -108,6 +111,11 @@ pub State is saved_state.Stored {
     only_office = is_set_up_unchanged or tx.role >= Role.office.rank()
     kept_only_office = tx.keeps_rule("only the office changes the school's set-up", only_office)
     proved require kept_only_office
+
+    only_own_days =
+      availability.all_changes(before.availability, (student_id, _, _) => student_id == tx.user_id)
+    kept_own_days = tx.keeps_rule("only a student says when they can come", only_own_days)
+    proved require kept_own_days
 
     only_own_claims = claims.all_changes(before.claims, ((student_id, _), was, now) => {
       is_same_claim = statement(was) == statement(now)

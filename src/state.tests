@@ -117,3 +117,10 @@ test "a student can't change or withdraw an accepted claim" {
   expect not is_allowed("di", db => put_claim(edit db, "di", "held", 0, :accepted))
   expect not is_allowed("di", db => db.claims.remove(("di", "held")))
 }
+
+test "only a student says when they can come" {
+  (user_id, rank) = (each("ann", "olga"), each(Role.all).rank())
+  never_free = Private("ann", Availability { weekdays: [] })
+  expect is_allowed(user_id, rank, db => db.availability.put("ann", never_free))
+    == (user_id == "ann")
+}
