@@ -3,7 +3,7 @@
 /* The blue of a road sign. The build works out the page's other colors from it. */
 @palette { color: #1553b7; gray: cool }
 
-:root { --asphalt: #1c2430; --marking: #ffc933 }
+:root { --asphalt: #1c2430; --marking: #ffc933; --go: #23a566 }
 
 /* Signing in */
 .sign-in { width: 100%; max-width: 24rem; margin-inline: auto }
@@ -25,9 +25,19 @@ fieldset[name=code] { display: contents }
 
 .titled { display: grid; flex: 1; min-width: 0; overflow-wrap: anywhere }
 .titled strong { font-weight: 600 }
+.titled strong a { color: inherit; text-decoration: none }
+.titled strong a:hover { text-decoration: underline }
 .titled small { color: var(--muted-foreground) }
 
 .topic { display: flex; flex: 1; align-items: center; gap: 0.75rem; min-width: 0 }
+
+/* A list whose rows have a title and then figures and buttons, which wrap under it on a phone */
+.records:empty { display: none }
+.records > li { flex-wrap: wrap; gap: 0.5rem 1.25rem }
+.records > li > .topic { flex: 1 1 16rem }
+.records > li > :is(.buttons, .outcome) { flex: none }
+.buttons { --gap: 0.375rem }
+.outcome { display: flex; justify-content: end; min-width: 8.5rem }
 
 .topic-sign {
   display: inline-grid;

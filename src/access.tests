@@ -4,7 +4,7 @@ import server/scenarios { anonymous }
 import server/two_worlds
 import ../share/timing { day, span }
 import ./account { joined, signed_in }
-import ./classroom { accept, classroom, hand_in, own_claim }
+import ./classroom { accept, classroom, hand_in, own_claim, withdraw }
 import ./main { play }
 import ./people { invited }
 import ./sessions { add_session, move_session }
@@ -23,11 +23,15 @@ test "each route keeps users apart" with scenarios {
     :shared("/_calls/reset/*"),
     :shared("/_calls/timetable/*"),
 
-    // Any student may claim or skip any of the school's sessions, for themselves.
+    // Any student may claim, look up or skip any of the school's sessions, for themselves.
     :shared_input("/_calls/claims/hand_in", "id"),
     :shared_input("/_calls/claims/hand_in", "instructor"),
     :shared_input("/_calls/claims/hand_in", "day"),
     :shared_input("/_calls/availability/set_skipped", "session_id"),
+    :shared_input("/_calls/claims/status", "session_id"),
+
+    // This lists the school's sessions. The last test shows that it depends on no other student.
+    :shared_reply("/_calls/claims/unclaimed"),
   ])
 }
 
@@ -59,7 +63,7 @@ test "nothing that a student reads or does tells them of another's records" with
     })
 
     hand_in(bo, room.held)
-    bo.send(Server.claims.withdraw(Seen.of(own_claim(bo, room.held))))
+    withdraw(bo, room.held)
   })
 }
 

@@ -11,7 +11,12 @@ import ./state { State }
 
 pub data ClaimDetails { missed: Missed, note: Note }
 
-// The page passes this back when someone decides on it, so it has all that a decision rests on.
+fn details_of(attendance: Attendance) -> ClaimDetails {
+  ClaimDetails { missed: attendance.missed, note: attendance.note }
+}
+
+// The page passes this back when an instructor decides on it, so it has all that a decision rests
+// on.
 pub data ShownClaim {
   student_id: Text,
   student: Text,
@@ -27,7 +32,7 @@ pub fn shown(db: State, student_id: Str, session_id: Str, attendance: Attendance
     student_id,
     student: account.name_of(db, student_id),
     session: sessions.shown(db, session_id, session),
-    details: ClaimDetails { missed: attendance.missed, note: attendance.note },
+    details: details_of(attendance),
     verdict: attendance.verdict,
     handed_in: attendance.handed_in,
   }
@@ -41,6 +46,28 @@ pub fn listed(db: State, file: access.StudentFile) -> List<ShownClaim> {
 }
 
 export query mine(user: User, db: State) -> List<ShownClaim> { listed(db, access.own_file(user)) }
+
+const recent_days = 14
+
+// The sessions of the last two weeks that the user could claim and hasn't, latest first.
+export query unclaimed(user: User, db: State, now: Now) -> List<ShownSession> {
+  wall_time = db.school.wall_time(now)
+  sessions.lately_held(db, wall_time, recent_days)
+    .filter(((id, it)) => refusal(user, it, wall_time) is none and not db.claims.has((user.id, id)))
+    .map(((id, session)) => sessions.shown(db, id, session))
+}
+
+pub type OwnStatus = claimed(ShownClaim) | open | closed(Text)
+
+// The user's claim for one session, or else whether they could hand one in.
+export query status(user: User, db: State, now: Now, session_id: Text) -> OwnStatus {
+  if access.own_file(user).attendance(db, session_id) is some(attendance) {
+    return :claimed(shown(db, user.id, session_id, attendance))
+  }
+
+  session = sessions.find(db, session_id)
+  if refusal(user, session, db.school.wall_time(now)) is some(why) { :closed(why) } else { :open }
+}
 
 // Returns why this user can't claim the session, or none if they can.
 fn refusal(user: User, session: Session, now: WallTime) -> Str? {
@@ -77,17 +104,14 @@ export mutation change(
   session_id: Text,
   edited: Edit<ClaimDetails>,
 ) -> ClaimDetails {
-  saved = open_claim(db, user, session_id)
-  details = edited.over(ClaimDetails { missed: saved.missed, note: saved.note })
+  details = edited.over(details_of(open_claim(db, user, session_id)))
   attendance = waiting(sessions.find(db, session_id), details, now)
   db.claims.put((user.id, session_id), Private(user.id, attendance))
   details
 }
 
-export mutation withdraw(user: User, edit db: State, seen: Seen<ShownClaim>) {
-  session_id = seen.value.session.id
-  saved = open_claim(db, user, session_id)
-  seen.check_unchanged(shown(db, user.id, session_id, saved))
+export mutation withdraw(user: User, edit db: State, session_id: Text, seen: Seen<ClaimDetails>) {
+  seen.check_unchanged(details_of(open_claim(db, user, session_id)))
   db.claims.remove((user.id, session_id))
 }
 

@@ -1,6 +1,7 @@
+import test_tabs { css }
 import server/scenarios { wait }
 import ./account { joined }
-import ./classroom { classroom, hand_in, own_claim }
+import ./classroom { accept, classroom, hand_in, own_claim, send_back, withdraw }
 import ./main { play }
 import ./school { set_zone }
 import ./sessions { cancel, seen_session, SessionDetails }
@@ -17,7 +18,7 @@ test "a student hands in, changes and withdraws a claim, and has only one for a 
     corrected = ClaimDetails { missed: 8, note: "" }
     _ = ann.send(Server.claims.change(held, Edit.of(own_claim(ann, held).details, corrected)))
     expect ann.send(Server.claims.mine()).map(it => it.details) == [corrected]
-    ann.send(Server.claims.withdraw(Seen.of(own_claim(ann, held))))
+    withdraw(ann, held)
     expect ann.send(Server.claims.mine()).is_empty()
   })
 }
@@ -53,7 +54,7 @@ test "a student can't see or withdraw another's claim" {
     (held, ann, bo) = (classroom().held, joined("ann"), joined("bo"))
     hand_in(ann, held)
     expect bo.send(Server.claims.mine()).is_empty()
-    expect bo.send(Server.claims.withdraw(Seen.of(own_claim(ann, held)))) fails e
+    expect bo.send(Server.claims.withdraw(held, Seen.of(own_claim(ann, held).details))) fails e
       and e.kind is :not_found
   })
 }
@@ -74,5 +75,62 @@ test "a session's topic can't be swapped under a claim, before or after it's han
       and e.message == why
     expect cancel(room.office, room.held) fails e and e.message == why
     expect room.office.send(Server.timetable.session(room.held)).editable is none
+  })
+}
+
+// ## Through the page
+
+test "a student is offered the recent sessions, and is warned of a visit that's too short"
+    with test_tabs {
+  play(() => {
+    (room, ann) = (classroom(), joined("ann"))
+    for date in ["2027-02-14", "2027-02-15", "2027-03-01"] { _ = room.teach(room.speed, date) }
+    cancel(room.office, room.teach(room.speed, "2027-02-26"))
+    tab = ann.open_tab("/claims")
+    expect tab.is_visible("You haven't handed in any claims yet.")
+    expect tab.texts(css(".unclaimed small"))
+      == ["Thu, Feb 25 at 6:00 PM · ivo", "Mon, Feb 15 at 6:00 PM · ivo"]
+
+    tab.click("I was there: Signs on Feb 25")
+    tab.type("Minutes missed", "10")
+    expect tab.is_visible("80 minutes is enough. The minimum is 80.")
+    tab.type("Minutes missed", "90")
+    tab.click("Hand in")
+    expect tab.is_visible("The whole session lasted 90 minutes.")
+    tab.type("Minutes missed", "11")
+    expect tab.has_text(css("dialog"), "79 minutes is below the minimum of 80")
+    tab.click("Hand in")
+    expect tab.texts(css(".unclaimed strong")) == ["Speed"]
+    expect tab.texts(css(".claims .minutes")) == ["79 of 90 min, 1 too few"]
+    expect tab.attribute(css(".filled"), "style") == "width: 87%;"
+    expect tab.texts(css(".verdict")) == ["Waiting"]
+
+    accept(room.ivo, ann, room.held)
+    tab.reload()
+    expect tab.texts(css(".verdict")) == ["Accepted, too short"]
+    expect not tab.is_visible("Change Signs on Feb 25")
+  })
+}
+
+test "a student reads why a claim was returned, hands it in again, and withdraws it"
+    with test_tabs {
+  play(() => {
+    (room, ann) = (classroom(), joined("ann"))
+    tab = ann.open_tab("/sessions/{room.held}")
+    tab.click("I was there: Signs on Feb 25")
+    tab.click("Hand in")
+    send_back(room.ivo, ann, room.held, "Were you in the back row?")
+    wait(15s)
+    expect tab.is_visible("ivo: “Were you in the back row?”") and tab.is_visible("Returned")
+
+    tab.click("Change Signs on Feb 25")
+    tab.click("Hand in again")
+    expect tab.texts(css(".verdict")) == ["Waiting"] and tab.is_visible("90 of 90 min")
+    tab.click("Withdraw Signs on Feb 25")
+    tab.click("Withdraw it")
+    expect ann.send(Server.claims.mine()).is_empty()
+
+    tab.visit("/sessions/{room.teach(room.speed, "2027-03-02")}")
+    expect tab.is_visible("You can claim a session once it has ended.")
   })
 }

@@ -48,3 +48,7 @@ pub fn accept(instructor: TestClient, student: TestClient, session_id: Str) {
 pub fn send_back(instructor: TestClient, student: TestClient, session_id: Str, reason: Str) {
   instructor.send(Server.reviews.send_back(Seen.of(own_claim(student, session_id)), reason))
 }
+
+pub fn withdraw(student: TestClient, session_id: Str) {
+  student.send(Server.claims.withdraw(session_id, Seen.of(own_claim(student, session_id).details)))
+}

@@ -2,7 +2,7 @@ import calls { Edit }
 import server/scenarios
 import ./account { joined }
 import ./claims { ClaimDetails }
-import ./classroom { accept, classroom, hand_in, own_claim, send_back }
+import ./classroom { accept, classroom, hand_in, own_claim, send_back, withdraw }
 import ./main { play }
 import ./people { invited }
 
@@ -38,7 +38,7 @@ test "an accepted claim is fixed until it's returned, and then goes back to wait
     fewer = Edit.of(own_claim(ann, room.held).details, ClaimDetails { missed: 0, note: "" })
     expect ann.send(Server.claims.change(room.held, fewer)) fails e
       and e.message.starts_with("That claim has been accepted.")
-    expect ann.send(Server.claims.withdraw(Seen.of(own_claim(ann, room.held)))) fails e
+    expect withdraw(ann, room.held) fails e
       and e.message.starts_with("That claim has been accepted.")
 
     send_back(room.ivo, ann, room.held, "I mixed you up")
@@ -62,7 +62,7 @@ test "an instructor never accepts minutes that they weren't shown" {
       and e.code == "changed_elsewhere"
     expect own_claim(ann, room.held).verdict is :waiting
 
-    ann.send(Server.claims.withdraw(Seen.of(on_screen[0])))
+    withdraw(ann, room.held)
     expect room.ivo.send(Server.reviews.accept(Seen.of(on_screen[0]))) fails e
       and e.message == "That claim has been withdrawn."
   })

@@ -3,6 +3,7 @@ import calls { CallError }
 import site
 import ./layout { Entrance, Shell }
 import ./account_screen
+import ./claims_screen
 import ./cycle_screen
 import ./people_screen
 import ./reset_screens

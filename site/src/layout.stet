@@ -31,6 +31,11 @@ pub view Shell(children: view()) in Layout {
     <header>
       <a class="brand" href="/"><Icon name={icons.signpost}/>{@me.school}</a>
       <nav>
+        if @me.role is :student {
+          <NavLink to="/claims" section="claims">
+            <Icon name={icons.clipboard_check}/>"Attendance"
+          </NavLink>
+        }
         <NavLink to="/timetable" section="timetable">
           <Icon name={icons.calendar_days}/>"Timetable"
         </NavLink>

@@ -1,10 +1,24 @@
 // Small pieces that several screens draw.
+import ../../src/sessions { ShownSession }
+import ./words
 
 // A topic's number in the cycle, drawn as a road sign. An extra topic has a plus.
 pub view TopicSign(number: Int?) {
   <span class="topic-sign" class.extra={number is none}>
     if number is some(place) { "{place}" } else { "+" }
   </span>
+}
+
+// The start of a row that's about a session. Its children go underneath.
+pub view SessionTitle(session: ShownSession, children: view() = view() {}) {
+  <div class="topic">
+    <TopicSign number={session.topic_number}/>
+    <div class="titled">
+      <strong><a href="/sessions/{session.id}">{session.title}</a></strong>
+      <small>"{words.date_and_time(session.span)} · {session.instructor}"</small>
+      children()
+    </div>
+  </div>
 }
 
 // The foot of a form in a dialog.

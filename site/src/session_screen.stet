@@ -3,13 +3,18 @@ import calls
 import icons { Icon }
 import locale
 import widgets/dialog
+import ../../src/account
+import ../../src/claims
 import ../../src/sessions { SessionDetails, ShownSession }
 import ../../src/timetable
+import ./claim_forms { ClaimButton }
+import ./claims_screen { OwnClaimRow }
 import ./layout { Shell }
 import ./parts { TopicSign }
 import ./session_forms { EditSessionDialog }
 
 view SessionScreen(id: Text) at "/sessions/{id}" in Shell {
+  live me = await Server.account.me()
   live page = await Server.timetable.session(id)
   live session = @page.session
   live span = @session.span
@@ -36,6 +41,21 @@ view SessionScreen(id: Text) at "/sessions/{id}" in Shell {
     <div><dt>"Counts from"</dt><dd>"{@session.minimum} min"</dd></div>
     <div><dt>"Instructor"</dt><dd>{@session.instructor}</dd></div>
   </dl>
+  if @me.role is :student { <OwnAttendance session={@session}/> }
+}
+
+view OwnAttendance(session: ShownSession) {
+  live status = Server.claims.status(session.id)
+
+  <div class="card stack">
+    <h2>"Your attendance"</h2>
+    match @status {
+      none => {}
+      some(:claimed(shown)) => <ul class="list records"><OwnClaimRow shown={shown}/></ul>
+      some(:open) => <div><ClaimButton session={session}/></div>
+      some(:closed(why)) => <p class="muted">{why}</p>
+    }
+  </div>
 }
 
 view OfficeButtons(session: ShownSession, details: SessionDetails) {

@@ -2,6 +2,7 @@
 import locale
 import time
 import ../../share/timing { Span }
+import ../../src/sessions { ShownSession }
 
 // As in "Tue, Mar 2".
 pub fn short_date(day: time.Date) -> Text {
@@ -10,3 +11,8 @@ pub fn short_date(day: time.Date) -> Text {
 
 // As in "Tue, Mar 2 at 6:00 PM".
 pub fn date_and_time(span: Span) -> Text { "{short_date(span.day)} at {locale.time(span.start)}" }
+
+// Tells one session from the rest, as in "Signs on Mar 2".
+pub fn session_name(session: ShownSession) -> Text {
+  "{session.title} on {locale.date(session.span.day, :month_and_day)}"
+}

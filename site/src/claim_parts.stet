@@ -1,0 +1,43 @@
+// How a claim is shown, to its student and to the staff.
+import ../../share/minutes
+import ../../src/claims { ShownClaim }
+
+pub fn attended(shown: ShownClaim) -> Int { shown.session.span.length - shown.details.missed }
+
+pub fn is_enough(shown: ShownClaim) -> Bool {
+  minutes.is_enough(attended(shown), shown.session.minimum)
+}
+
+pub view VerdictBadge(shown: ShownClaim) {
+  match shown.verdict {
+    :waiting => <span class="badge warning verdict">"Waiting"</span>
+    :returned(_) => <span class="badge danger verdict">"Returned"</span>
+    :accepted if is_enough(shown) => <span class="badge success verdict">"Accepted"</span>
+    :accepted => <span class="badge verdict">"Accepted, too short"</span>
+  }
+}
+
+// The minutes attended, as a bar with a mark at the minimum.
+pub view MinutesBar(shown: ShownClaim) {
+  live length = shown.session.span.length
+  live shortfall = shown.session.minimum - attended(shown)
+
+  <div class="minutes" class.short={not is_enough(shown)}>
+    <small>
+      "{attended(shown)} of {@length} min"
+      if not is_enough(shown) { ", {@shortfall} too few" }
+    </small>
+    <div class="bar" aria-hidden="true">
+      <span class="filled" style.width="{attended(shown) * 100 / @length}%"></span>
+      <span class="mark" style.left="{shown.session.minimum * 100 / @length}%"></span>
+    </div>
+  </div>
+}
+
+// What the student and the instructor have written on a claim.
+pub view Remarks(shown: ShownClaim) {
+  if not shown.details.note.is_blank() { <small class="remark">"“{shown.details.note}”"</small> }
+  if shown.verdict is :returned(reason) {
+    <small class="remark danger">"{shown.session.instructor}: “{reason}”"</small>
+  }
+}
