@@ -18,6 +18,8 @@ fieldset[name=code] { display: contents }
 .slim { max-width: 32rem }
 .fields { display: grid; grid-template-columns: repeat(auto-fit, minmax(8rem, 1fr)); gap: 1rem }
 .scrolling { max-height: 24rem; overflow-y: auto }
+.spread { justify-content: space-between }
+.count { padding: 0 0.4rem; border-radius: 1rem; background: var(--marking); color: var(--asphalt); font-size: 0.75rem; font-weight: 700 }
 .roomy { --gap: 1.5rem }
 .roomy > * { --gap: initial }
 .back { display: inline-flex; align-items: center; gap: 0.375rem; justify-self: start; text-decoration: none }
@@ -37,6 +39,7 @@ fieldset[name=code] { display: contents }
 .records > li > .topic { flex: 1 1 16rem }
 .records > li > :is(.buttons, .outcome) { flex: none }
 .buttons { --gap: 0.375rem }
+.decision { justify-content: end; min-width: 11.5rem }
 .outcome { display: flex; justify-content: end; min-width: 8.5rem }
 
 .topic-sign {

@@ -42,6 +42,8 @@ export query inbox(staff: Staff, db: State) -> List<Register> {
   registers.sorted_by(it => it.session.span.starts())
 }
 
+export query waiting_count(staff: Staff, db: State) -> Int { waiting_for(db, staff).size }
+
 // A session's id for each claim that's waiting for this instructor.
 fn waiting_for(db: State, staff: Staff) -> List<Text> {
   session_ids = db.claims.all_by(it => it.waiting).keys().map(key => key.1)

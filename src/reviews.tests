@@ -1,10 +1,13 @@
 import calls { Edit }
-import server/scenarios
+import test_tabs { css }
+import server/scenarios { becomes_true }
+import ../share/timing { span }
 import ./account { joined }
 import ./claims { ClaimDetails }
 import ./classroom { accept, classroom, hand_in, own_claim, send_back, withdraw }
 import ./main { play }
 import ./people { invited }
+import ./sessions { add_session }
 
 with scenarios
 
@@ -75,5 +78,70 @@ test "an instructor who becomes a student can't claim or decide what they taught
     room.office.send(Server.people.set_role(room.ivo_id, :student))
     expect hand_in(room.ivo, room.held) fails e and e.message == "You taught that session."
     expect accept(room.ivo, ann, room.held) fails e and e.kind is :forbidden
+  })
+}
+
+// ## Through the page
+
+test "an instructor works through their own sessions' claims, oldest first" with test_tabs {
+  play(() => {
+    (room, (_, una)) = (classroom(), invited("una", :instructor))
+    (cy, ann, bo) = (joined("cy"), joined("ann"), joined("bo"))
+    earlier = room.teach(room.speed, "2027-02-23")
+    hand_in(cy, room.held, 30, "Flat tire")
+    for student in [copy ann, copy bo] { hand_in(student, room.held) }
+    hand_in(bo, earlier, 10)
+    hand_in(ann, add_session(room.office, room.speed, una, span("2027-02-24")))
+
+    tab = room.ivo.open_tab("/review")
+    expect tab.texts(css(".count")) == ["4"]
+    expect tab.texts(css(".register strong")) == ["bo", "ann", "bo", "cy"]
+    expect tab.texts(css(".register .minutes"))
+      == ["80 of 90 min", "90 of 90 min", "90 of 90 min", "60 of 90 min, 20 too few"]
+    expect tab.is_visible("“Flat tire”")
+
+    tab.click("Return cy, Signs on Feb 25")
+    tab.type("Reason", "You missed 45")
+    tab.click("Return it")
+    tab.click("Accept all for Signs on Feb 25")
+    expect tab.texts(css(".taught .badge")) == ["2 accepted", "1 returned", "1 waiting"]
+    expect own_claim(cy, room.held).verdict == :returned("You missed 45")
+    tab.click("Accept bo, Speed on Feb 23")
+    expect tab.is_visible("No claims are waiting for you.") and tab.count(css(".count")) == 0
+  })
+}
+
+test "a session's screen offers decisions only to its instructor" with test_tabs {
+  play(() => {
+    (room, ann) = (classroom(), joined("ann"))
+    hand_in(ann, room.held)
+    accept(room.ivo, ann, room.held)
+    desk = room.office.open_tab("/sessions/{room.held}")
+    expect desk.is_visible("Only ivo, who taught this session, can decide its claims.")
+    expect desk.texts(css(".verdict")) == ["Accepted"] and desk.count(css(".decision")) == 0
+
+    tab = room.ivo.open_tab("/sessions/{room.held}")
+    tab.click("Return ann, Signs on Feb 25")
+    tab.type("Reason", " ")
+    tab.click("Return it")
+    expect tab.is_visible("Say why, in up to 300 characters.")
+    tab.type("Reason", "Wrong Ann")
+    tab.click("Return it")
+    expect tab.texts(css(".verdict")) == ["Returned"]
+  })
+}
+
+test "Accept all is stopped once if a claim has arrived under the pointer" with test_tabs {
+  play(() => {
+    (room, cy) = (classroom(), joined("cy"))
+    for name in ["ann", "bo"] { hand_in(joined(name), room.held) }
+    tab = room.ivo.open_tab("/review")
+    hand_in(cy, room.held)
+    expect becomes_true(15s, () => tab.count(css(".register li")) == 3)
+    tab.click("Accept all for Signs on Feb 25")
+    expect tab.has_text(css("body"), "has changed since")
+    expect own_claim(cy, room.held).verdict is :waiting
+    tab.click("Accept all for Signs on Feb 25")
+    expect own_claim(cy, room.held).verdict is :accepted
   })
 }

@@ -7,6 +7,7 @@ import ./claims_screen
 import ./cycle_screen
 import ./people_screen
 import ./reset_screens
+import ./review_screen
 import ./school_screen
 import ./session_screen
 import ./sign_in { SignInForm }

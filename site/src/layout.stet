@@ -5,6 +5,7 @@ import router
 import widgets/dialog
 import widgets/toasts
 import ../../src/account
+import ../../src/reviews
 import ./sign_in { SignInAgain }
 
 // Goes around every screen.
@@ -35,6 +36,8 @@ pub view Shell(children: view()) in Layout {
           <NavLink to="/claims" section="claims">
             <Icon name={icons.clipboard_check}/>"Attendance"
           </NavLink>
+        } else {
+          <NavLink to="/review" section="review"><Icon name={icons.clipboard_check}/>"Claims"<WaitingCount/></NavLink>
         }
         <NavLink to="/timetable" section="timetable">
           <Icon name={icons.calendar_days}/>"Timetable"
@@ -61,6 +64,12 @@ view NavLink(to: Href, section: Str, children: view()) {
   <a href={to} aria-current={if router.segments().first() == section { "page" }}>
     children()
   </a>
+}
+
+view WaitingCount() {
+  live waiting = Server.reviews.waiting_count()
+
+  if @waiting is some(count) and count > 0 { <span class="count">"{count}"</span> }
 }
 
 // Goes around the screens that a visitor can see.

@@ -1,16 +1,18 @@
-// One session, which the office can edit or cancel here.
+// One session and its claims. The office can edit or cancel it here.
 import calls
 import icons { Icon }
 import locale
 import widgets/dialog
 import ../../src/account
 import ../../src/claims
+import ../../src/reviews
 import ../../src/sessions { SessionDetails, ShownSession }
 import ../../src/timetable
 import ./claim_forms { ClaimButton }
 import ./claims_screen { OwnClaimRow }
 import ./layout { Shell }
 import ./parts { TopicSign }
+import ./register { AcceptAllButton, RegisterList }
 import ./session_forms { EditSessionDialog }
 
 view SessionScreen(id: Text) at "/sessions/{id}" in Shell {
@@ -41,7 +43,7 @@ view SessionScreen(id: Text) at "/sessions/{id}" in Shell {
     <div><dt>"Counts from"</dt><dd>"{@session.minimum} min"</dd></div>
     <div><dt>"Instructor"</dt><dd>{@session.instructor}</dd></div>
   </dl>
-  if @me.role is :student { <OwnAttendance session={@session}/> }
+  if @me.role is :student { <OwnAttendance session={@session}/> } else { <AllAttendance session={@session}/> }
 }
 
 view OwnAttendance(session: ShownSession) {
@@ -56,6 +58,22 @@ view OwnAttendance(session: ShownSession) {
       some(:closed(why)) => <p class="muted">{why}</p>
     }
   </div>
+}
+
+view AllAttendance(session: ShownSession) {
+  live found = Server.reviews.register(session.id)
+
+  if @found is some(register) {
+    <div class="card stack">
+      <div class="row spread"><h2>"Claims"</h2><AcceptAllButton register={register}/></div>
+      if register.claims.is_empty() {
+        <p class="muted">"Nobody has claimed this session."</p>
+      } else if not register.may_decide {
+        <p class="muted">"Only {session.instructor}, who taught this session, can decide its claims."</p>
+      }
+      <RegisterList register={register} shows_verdicts={true}/>
+    </div>
+  }
 }
 
 view OfficeButtons(session: ShownSession, details: SessionDetails) {
