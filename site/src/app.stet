@@ -1,11 +1,14 @@
 // The page. Each screen is a view with an address, in one of the files that's imported here.
 import calls { CallError }
+import router
 import site
+import ../../src/account
 import ./layout { Entrance, Shell }
 import ./account_screen
 import ./claims_screen
 import ./cycle_screen
 import ./people_screen
+import ./plan_screen
 import ./reset_screens
 import ./review_screen
 import ./school_screen
@@ -16,7 +19,16 @@ import ./topics_screen
 
 const config = site.Config {}
 
-view Home() at "/" in Shell { <h1>"Theory lessons"</h1> }
+// Sends each person on to the screen that they need most.
+view Home() at "/" in Shell {
+  live me = await Server.account.me()
+
+  task move_on {
+    router.replace(if @me.role is :student { "/plan" } else { "/review" })
+  }
+
+  <p class="sr-only">"Opening…"</p>
+}
 
 // This takes a screen's place if there's no such address, or if a query that the screen awaits is
 // refused.

@@ -33,11 +33,14 @@ pub view Shell(children: view()) in Layout {
       <a class="brand" href="/"><Icon name={icons.signpost}/>{@me.school}</a>
       <nav>
         if @me.role is :student {
+          <NavLink to="/plan" section="plan"><Icon name={icons.route}/>"Plan"</NavLink>
           <NavLink to="/claims" section="claims">
             <Icon name={icons.clipboard_check}/>"Attendance"
           </NavLink>
         } else {
-          <NavLink to="/review" section="review"><Icon name={icons.clipboard_check}/>"Claims"<WaitingCount/></NavLink>
+          <NavLink to="/review" section="review">
+            <Icon name={icons.clipboard_check}/>"Claims"<WaitingCount/>
+          </NavLink>
         }
         <NavLink to="/timetable" section="timetable">
           <Icon name={icons.calendar_days}/>"Timetable"

@@ -34,7 +34,11 @@ view DecisionButtons(shown: ShownClaim) {
 
   <div class="row buttons decision">
     if shown.verdict is not :accepted {
-      <button class="small" aria-label="Accept {@name}" on.click={await Server.reviews.accept(@decision.seen)}>
+      <button
+        class="small"
+        aria-label="Accept {@name}"
+        on.click={await Server.reviews.accept(@decision.seen)}
+      >
         <Icon name={icons.check}/>
         "Accept"
       </button>

@@ -15,7 +15,9 @@ view ReviewScreen() at "/review" in Shell {
     <p>"Accept a claim if its minutes are right. One that's too short still won't count."</p>
   </hgroup>
   if @inbox.is_empty() {
-    <div class="empty"><Icon name={icons.circle_check}/><p>"No claims are waiting for you."</p></div>
+    <div class="empty">
+      <Icon name={icons.circle_check}/><p>"No claims are waiting for you."</p>
+    </div>
   }
   for register in @inbox key register.session.id {
     <div class="card stack">
@@ -43,9 +45,15 @@ view TaughtRow(taught: Taught) {
   <li>
     <SessionTitle session={taught.session}/>
     <div class="row buttons">
-      if taught.accepted > 0 { <span class="badge success">"{taught.accepted} accepted"</span> }
-      if taught.returned > 0 { <span class="badge danger">"{taught.returned} returned"</span> }
-      if taught.waiting > 0 { <span class="badge warning">"{taught.waiting} waiting"</span> }
+      if taught.accepted > 0 {
+        <span class="badge success">"{taught.accepted} accepted"</span>
+      }
+      if taught.returned > 0 {
+        <span class="badge danger">"{taught.returned} returned"</span>
+      }
+      if taught.waiting > 0 {
+        <span class="badge warning">"{taught.waiting} waiting"</span>
+      }
       if taught.accepted + taught.returned + taught.waiting == 0 {
         <small class="muted">"No claims"</small>
       }

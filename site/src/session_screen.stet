@@ -43,7 +43,11 @@ view SessionScreen(id: Text) at "/sessions/{id}" in Shell {
     <div><dt>"Counts from"</dt><dd>"{@session.minimum} min"</dd></div>
     <div><dt>"Instructor"</dt><dd>{@session.instructor}</dd></div>
   </dl>
-  if @me.role is :student { <OwnAttendance session={@session}/> } else { <AllAttendance session={@session}/> }
+  if @me.role is :student {
+    <OwnAttendance session={@session}/>
+  } else {
+    <AllAttendance session={@session}/>
+  }
 }
 
 view OwnAttendance(session: ShownSession) {
@@ -69,7 +73,9 @@ view AllAttendance(session: ShownSession) {
       if register.claims.is_empty() {
         <p class="muted">"Nobody has claimed this session."</p>
       } else if not register.may_decide {
-        <p class="muted">"Only {session.instructor}, who taught this session, can decide its claims."</p>
+        <p class="muted">
+          "Only {session.instructor}, who taught this session, can decide its claims."
+        </p>
       }
       <RegisterList register={register} shows_verdicts={true}/>
     </div>

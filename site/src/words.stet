@@ -16,3 +16,9 @@ pub fn date_and_time(span: Span) -> Text { "{short_date(span.day)} at {locale.ti
 pub fn session_name(session: ShownSession) -> Text {
   "{session.title} on {locale.date(session.span.day, :month_and_day)}"
 }
+
+pub table days_ahead(days: Int) -> Text {
+  0    => "today"
+  1    => "tomorrow"
+  else => "in {days} days"
+}

@@ -1,0 +1,53 @@
+// The top of a plan, which has the earliest finish.
+import locale
+import time
+import ../../src/progress { Progress }
+import ./roundabout { Roundabout }
+import ./words
+
+pub view FinishBanner(progress: Progress, heading: Str) {
+  live missing = progress.topics.filter(topic => topic.standing is not :completed)
+  live unplanned = @missing.count(topic => topic.pick is none)
+
+  <div class="banner">
+    <div class="words">
+      <h1>{heading}</h1>
+      match progress.finish {
+        :done => {
+          <p class="finish">"Theory complete"</p>
+          <p class="detail">"Every required topic has counted."</p>
+        }
+        :on(day) => {
+          <p class="finish">{locale.date(day, :full)}</p>
+          <p class="detail">
+            "That's {words.days_ahead(time.days_between(progress.today, day))}, with {@missing.size.with_noun("topic", "topics")} to go."
+          </p>
+        }
+        :unknown => {
+          <p class="finish">"No date yet"</p>
+          <p class="detail">
+            "No suitable session is scheduled for {@unplanned.with_noun("missing topic", "missing topics")}."
+          </p>
+        }
+      }
+      if progress.finish_if_accepted != progress.finish {
+        <p class="hope">
+          "If the waiting claims are accepted: "
+          <strong>
+            if progress.finish_if_accepted is :on(day) {
+              {words.short_date(day)}
+            } else {
+              "theory complete"
+            }
+          </strong>
+        </p>
+      }
+      <ul class="legend">
+        <li class="completed">"Completed"</li>
+        <li class="waiting">"Claim waiting"</li>
+        <li>"Missing"</li>
+      </ul>
+    </div>
+    <Roundabout topics={progress.topics}/>
+  </div>
+}
