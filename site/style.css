@@ -57,7 +57,3 @@ fieldset[name=code] { display: contents }
   font-variant-numeric: tabular-nums;
 }
 .topic-sign.extra { background: #5b6472 }
-
-/* A plan has its sessions in a wide column, with the smaller cards beside it. */
-.plan { display: grid; align-items: start; gap: 1.25rem }
-@media (width >= 60rem) { .plan { grid-template-columns: minmax(0, 1fr) 21rem } }

@@ -2,7 +2,7 @@
 import test_tabs { BrowserTab, css }
 import server/scenarios { TestClient, wait }
 import ./account { joined }
-import ./classroom { accept, Classroom, classroom, hand_in }
+import ./classroom { accept, Classroom, classroom, hand_in, send_back }
 import ./main { play }
 import ./topics { add_topic }
 
@@ -52,6 +52,53 @@ test "a skip moves the finish by just the delay that was shown" {
     expect banner(tab) == ["No date yet", "No suitable session is scheduled for 1 missing topic."]
     expect tab.texts(css(".route strong")) == ["Speed", "Signs", "Parking"]
     expect tab.texts(css(".route .badge")) == ["No suitable session"]
+
+    expect tab.texts(css(".skipped small")) == ["Thu, Mar 4 at 6:00 PM", "Tue, Mar 16 at 6:00 PM"]
+    tab.click("Put back Speed on Mar 4")
+    expect banner(tab)[0] == "Tuesday, March 9, 2027" and tab.count(css(".skipped li")) == 1
+  })
+}
+
+test "unticking a weekday moves the plan, which says what that day would gain" {
+  play(() => {
+    _ = march()
+    tab = joined("ann").open_tab("/plan")
+    expect tab.count(css(".shortcut")) == 0
+    tab.click("Thursday")
+    expect banner(tab)[0] == "Tuesday, March 16, 2027"
+    expect tab.texts(css(".shortcut")) == ["With Thursdays too: Tue, Mar 9, 7 days sooner"]
+
+    tab.click("Thursday")
+    tab.click("Tuesday")
+    tab.reload()
+    expect tab.is_checked("Thursday") and not tab.is_checked("Tuesday")
+    expect banner(tab)[0] == "No date yet" and tab.is_visible("It's on offer only on Tuesdays.")
+    expect tab.texts(css(".shortcut")) == ["With Tuesdays too: Tue, Mar 9"]
+  })
+}
+
+test "a tick shows at once, and goes back if it can't be saved" {
+  play(() => {
+    _ = march()
+    tab = joined("ann").open_tab("/plan")
+    tab.set_network(:offline)
+    tab.click("Thursday")
+    expect not tab.is_checked("Thursday")
+    wait(1m)
+    expect tab.is_checked("Thursday") and tab.has_text(css("body"), "The server can't be reached")
+  })
+}
+
+test "a returned claim is pointed out until another covers its topic" {
+  play(() => {
+    (room, ann) = (classroom(), joined("ann"))
+    hand_in(ann, room.held)
+    send_back(room.ivo, ann, room.held, "You weren't there")
+    tab = ann.open_tab("/plan")
+    expect tab.texts(css(".alert")) == ["You have 1 returned claim. Read why"]
+    hand_in(ann, room.teach(room.signs, "2027-02-26"))
+    tab.reload()
+    expect tab.count(css(".alert")) == 0
   })
 }
 

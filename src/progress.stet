@@ -36,6 +36,7 @@ pub data Progress {
   weekdays: List<Weekday>,
   shortcuts: List<Shortcut>,
   skipped: List<ShownSession>,
+  returned: Int,  // The claims that were returned, for topics that still need one.
 }
 
 export query mine(user: User, db: State, now: Now) -> Progress {
@@ -58,6 +59,7 @@ pub fn of(db: State, file: StudentFile, now: WallTime) -> Progress {
     weekdays: prospects.availability.weekdays,
     shortcuts: shortcuts(prospects, missing),
     skipped: skipped_sessions(db, prospects),
+    returned: visits.count(it => it.verdict is :returned(_) and missing_if_accepted.has(it.topic_id)),
   }
 }
 

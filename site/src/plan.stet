@@ -1,0 +1,39 @@
+// One student's plan, as they see it or as the staff do.
+import ../../src/progress { Progress }
+import ./availability_cards { SkippedCard, WeekdaysCard }
+import ./finish_banner { FinishBanner }
+import ./route { CompletedTopics, MissingTopics }
+
+pub view Plan(progress: Progress, heading: Str, is_own: Bool) {
+  if progress.topics.is_empty() {
+    <h1>{heading}</h1>
+    <p class="empty">"The school hasn't listed its topics yet. The plan will be here once it has."</p>
+    return
+  }
+
+  <FinishBanner progress={progress} heading={heading}/>
+  if is_own and progress.returned > 0 {
+    <p class="alert warning">
+      <span>
+        "You have {progress.returned.with_noun("returned claim", "returned claims")}. "
+        <a href="/claims">"Read why"</a>
+      </span>
+    </p>
+  }
+  if progress.finish is :done {
+    <CompletedTopics progress={progress}/>
+  } else {
+    <div class="plan">
+      <WeekdaysCard
+        progress={progress}
+        heading={if is_own { "Days you can come" } else { "Days they can come" }}
+        may_change={is_own}
+      />
+      <div class="sessions"><MissingTopics progress={progress} may_skip={is_own}/></div>
+      <div class="stack">
+        <SkippedCard skipped={progress.skipped} may_change={is_own}/>
+        <CompletedTopics progress={progress}/>
+      </div>
+    </div>
+  }
+}
