@@ -20,6 +20,8 @@ fieldset[name=code] { display: contents }
 .scrolling { max-height: 24rem; overflow-y: auto }
 .spread { justify-content: space-between }
 .count { padding: 0 0.4rem; border-radius: 1rem; background: var(--marking); color: var(--asphalt); font-size: 0.75rem; font-weight: 700 }
+.tally { display: inline-flex; align-items: center; gap: 0.625rem; white-space: nowrap }
+.tally progress { width: 6rem }
 .roomy { --gap: 1.5rem }
 .roomy > * { --gap: initial }
 .back { display: inline-flex; align-items: center; gap: 0.375rem; justify-self: start; text-decoration: none }

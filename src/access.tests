@@ -119,7 +119,7 @@ fn set_up_users(name: Str) -> Customer {
   Customer {
     people: [student],
     staff: [copy office, copy teacher],  // They may see every student's records.
-    staff_only: ["/_calls/people/*", "/_calls/reviews/*"]
+    staff_only: ["/_calls/people/*", "/_calls/reviews/*", "/_calls/students/*"]
       + set_up_routes.split(' ').list().map(it => Text(it)),
     refused: [
       (signed_out, "/_calls/account/me"),

@@ -13,6 +13,7 @@ import ./reviews
 import ./school
 import ./sessions
 import ./state { database }
+import ./students
 import ./timetable
 import ./topics
 import ./week
@@ -36,6 +37,7 @@ pub fn add(edit router: backend.Router) {
   reviews.add_routes(edit router)
   school.add_routes(edit router)
   sessions.add_routes(edit router)
+  students.add_routes(edit router)
   timetable.add_routes(edit router)
   topics.add_routes(edit router)
   week.add_routes(edit router)

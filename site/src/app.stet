@@ -14,6 +14,7 @@ import ./review_screen
 import ./school_screen
 import ./session_screen
 import ./sign_in { SignInForm }
+import ./students_screens
 import ./timetable_screen
 import ./topics_screen
 

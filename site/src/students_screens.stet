@@ -1,0 +1,94 @@
+// The staff's table of students, and one student's record.
+import fields
+import icons { Icon }
+import locale
+import time
+import extra/data_table { DataTable }
+import ../../src/students { ListedStudent }
+import ./claim_parts { MinutesBar, Remarks, VerdictBadge }
+import ./layout { Shell }
+import ./parts { SessionTitle }
+import ./plan { Plan }
+
+data Row {
+  id: Text,
+  name: Text,
+  completed: Int,
+  status: Text,
+  finish: time.Date?,
+  last_attended: time.Date?,
+}
+
+Row is fields.Fields
+
+fn row_of(student: ListedStudent, topic_count: Int) -> Row {
+  ListedStudent { id, name, completed, last_attended, .. } = student
+  (status, finish) = match student.finish {
+    :on(day) => ("On the way", some(day))
+    :done if topic_count > 0 => ("Complete", none)
+    else => ("No date", none)
+  }
+
+  Row { id, name, completed, status, finish, last_attended }
+}
+
+view StudentsScreen() at "/students" in Shell {
+  live roster = await Server.students.list()
+  live columns = [
+    data_table.column("name", "Name"),
+    data_table.column("completed", "Topics", searchable: false),
+    data_table.column("status", "Status", filter: true),
+    data_table.column("finish", "Earliest finish", searchable: false),
+    data_table.column("last_attended", "Last attended", searchable: false),
+  ]
+
+  live rows = @roster.students.map(student => row_of(student, @roster.topic_count))
+  live table = data_table.table(@rows, row => row.id, @columns, default_sort: "name")
+
+  <title>"Students"</title>
+  <hgroup>
+    <h1>"Students"</h1>
+    <p>"A student has no date if some topic has no session that suits them."</p>
+  </hgroup>
+  <DataTable table={@table} label="Students" empty="No students have joined yet.">
+    view cell(row, field) { <Cell row={row} field={field} topic_count={@roster.topic_count}/> }
+  </DataTable>
+}
+
+view Cell(row: Row, field: Str, topic_count: Int) {
+  match field {
+    "name" => <a class="row-link" href="/students/{row.id}">{row.name}</a>
+    "completed" => <span class="tally">
+      <progress value={row.completed} max={max(topic_count, 1)} aria-hidden="true"></progress>
+      "{row.completed} of {topic_count}"
+    </span>
+    "status" => <span class="badge" class.success={row.status == "Complete"} class.danger={row.status == "No date"}>{row.status}</span>
+    "finish" => <DateCell day={row.finish}/>
+    else => <DateCell day={row.last_attended}/>
+  }
+}
+
+view DateCell(day: time.Date?) {
+  if day is some(known) { {locale.date(known)} } else { <span class="muted">"–"</span> }
+}
+
+view StudentScreen(id: Text) at "/students/{id}" in Shell {
+  live record = await Server.students.one(id)
+
+  <title>{@record.name}</title>
+  <a class="back" href="/students"><Icon name={icons.arrow_left}/>"Students"</a>
+  <Plan progress={@record.progress} heading="{@record.name}'s earliest finish" is_own={false}/>
+  <div class="card stack">
+    <h2>"Claims"</h2>
+    if @record.claims.is_empty() { <p class="muted">"They haven't handed in any claims."</p> }
+    <ul class="list records claims">
+      for shown in @record.claims key shown.session.id {
+        <li>
+          <SessionTitle session={shown.session}><Remarks shown={shown}/></SessionTitle>
+          <MinutesBar shown={shown}/>
+          <div class="outcome"><VerdictBadge shown={shown}/></div>
+        </li>
+      }
+    </ul>
+  </div>
+}

@@ -1,0 +1,68 @@
+// Every student's progress, for the staff.
+import calls
+import time
+import server/backend { Now, Staff }
+import ./access { StudentFile }
+import ./account
+import ./claims { ShownClaim }
+import ./credit
+import ./planner { Finish, Prospects }
+import ./progress { Progress }
+import ./records { Availability }
+import ./roles
+import ./state { database, State }
+import ./topics
+
+pub data ListedStudent {
+  id: Text,
+  name: Text,
+  completed: Int,
+  finish: Finish,
+  last_attended: time.Date?,
+}
+
+pub data Roster { topic_count: Int, students: List<ListedStudent> }
+
+// This leaves out accounts that are disabled, and invitations that haven't been accepted.
+export query list(staff: Staff, now: Now) -> Roster {
+  db = database.state()
+  (required, wall_time) = (topics.required(db).map(topic => topic.id), db.school.wall_time(now))
+  offers = progress.offers(db, wall_time)
+  var prospects = Prospects { offers, availability: Availability {}, now: wall_time }
+  var students = List<ListedStudent>()
+  for member in database.members().list().items {
+    if roles.with_rank(member.role) is not :student or member.disabled or member.invited {
+      continue
+    }
+
+    file = access.file_of(staff, member.id)
+    missing = credit.missing(required, progress.visits_in(db, file))
+    prospects.availability = file.availability(db)
+    students.push(ListedStudent {
+      id: member.id,
+      name: account.name_of(db, member.id),
+      completed: required.size - missing.size,
+      finish: prospects.finish(missing),
+      last_attended: last_attended(db, file),
+    })
+  }
+
+  Roster { topic_count: required.size, students }
+}
+
+fn last_attended(db: State, file: StudentFile) -> time.Date? {
+  accepted = file.attendances(db).filter(((_, attendance)) => attendance.verdict is :accepted)
+  accepted.filter_map(((session_id, _)) => db.sessions.get(session_id)?.span.day).max()
+}
+
+pub data StudentRecord { name: Text, progress: Progress, claims: List<ShownClaim> }
+
+export query one(staff: Staff, db: State, now: Now, id: Text) -> StudentRecord {
+  name = db.names.get(id) else fail calls.not_found("There's no such student.")
+  file = access.file_of(staff, id)
+  StudentRecord {
+    name,
+    progress: progress.of(db, file, db.school.wall_time(now)),
+    claims: claims.listed(db, file),
+  }
+}
