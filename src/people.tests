@@ -19,11 +19,11 @@ fn id_of(staff: TestClient, name: Str) -> Text {
   copy (everyone.first_where(it => it.email == "{name}@example.com") else panic("not listed")).id
 }
 
-test "an admin invites someone as staff, demotes them, and disables them"
-    with scenarios, test_tabs {
+test "the office invites an instructor, demotes them, and disables them" with scenarios, test_tabs {
   play(() => {
     (office, since) = (signed_in("admin").open_tab("/account"), checkpoint())
     office.click("People")
+    office.click("Invite someone")
     office.type("Their name", "ann")
     office.type("Their email", "ann@example.com")
     office.type("Their role", "instructor")
@@ -32,14 +32,16 @@ test "an admin invites someone as staff, demotes them, and disables them"
 
     ann = signed_in("ann")
     expect ann.send(Server.people.list()).size == 2
-    office.click("Make ann@example.com student")
+    office.click("Change ann@example.com")
+    office.click("Make student")
     expect ann.send(Server.people.list()) fails e and e.kind is :forbidden
-    office.click("Disable ann@example.com")
+    office.click("Change ann@example.com")
+    office.click("Disable")
     expect ann.send(Server.people.list()) fails e and e.kind is :signed_out
   })
 }
 
-test "staff can't give a role, or change their equals or an admin" with scenarios {
+test "an instructor can't give a role, or change their equals or the office" with scenarios {
   play(() => {
     ((ann, _), _) = (invited("ann", :instructor), invited("bo", :instructor))
     inviting = Server.people.invite("cy", "cy@example.com", :instructor)
@@ -50,7 +52,8 @@ test "staff can't give a role, or change their equals or an admin" with scenario
   })
 }
 
-test "an admin can disable another, even the first, but not themselves" with scenarios {
+test "someone in the office can disable another, even the first, but not themselves"
+    with scenarios {
   play(() => {
     ((ann, ann_id), first) = (invited("ann", :office), signed_in("admin"))
     ann.send(Server.people.set_disabled(id_of(ann, "admin"), true))

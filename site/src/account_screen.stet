@@ -7,13 +7,12 @@ view AccountScreen() at "/account" in Shell {
   var is_changed = false
 
   <title>"Your account"</title>
-  <nav class="row">
-    <a href="/">"Back"</a>
-    if @me.role is not :student { <a href="/people">"People"</a> }
-  </nav>
-  <h1>"Your account"</h1>
+  <hgroup>
+    <h1>"Your account"</h1>
+    <p>"You're signed in as {@me.name}."</p>
+  </hgroup>
   <form
-    class="card"
+    class="card slim"
     on.submit={
       @is_changed = false
       await Server.account.change_password(form)

@@ -3,7 +3,7 @@ import calls { CallError }
 import router
 import site
 import ../../src/account
-import ./layout { Entrance, Shell }
+import ./layout { Layout, Shell }
 import ./account_screen
 import ./claims_screen
 import ./cycle_screen
@@ -13,10 +13,10 @@ import ./reset_screens
 import ./review_screen
 import ./school_screen
 import ./session_screen
-import ./sign_in { SignInForm }
 import ./students_screens
 import ./timetable_screen
 import ./topics_screen
+import ./welcome { Welcome }
 
 const config = site.Config {}
 
@@ -33,12 +33,14 @@ view Home() at "/" in Shell {
 
 // This takes a screen's place if there's no such address, or if a query that the screen awaits is
 // refused.
-view ErrorPage(error: CallError) at else in Entrance {
+view ErrorPage(error: CallError) at else in Layout {
   // If a session has just ended, the layout is already offering a sign-in.
   if error.kind is :signed_out and not Server.session_ended {
-    <SignInForm/>
+    <Welcome/>
   } else {
-    <h1>{error.message}</h1>
-    <a href="/">"Go to the start"</a>
+    <main class="flow narrow">
+      <h1>{error.message}</h1>
+      <a href="/">"Go to the start"</a>
+    </main>
   }
 }
