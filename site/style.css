@@ -15,15 +15,14 @@
 fieldset[name=code] { display: contents }
 
 /* Pieces that several screens share */
+.alert { max-width: none }
+form > p { margin: 0 }
 .slim { max-width: 32rem }
 .fields { display: grid; grid-template-columns: repeat(auto-fit, minmax(8rem, 1fr)); gap: 1rem }
-.scrolling { max-height: 24rem; overflow-y: auto }
 .spread { justify-content: space-between }
 .count { padding: 0 0.4rem; border-radius: 1rem; background: var(--marking); color: var(--asphalt); font-size: 0.75rem; font-weight: 700 }
-.tally { display: inline-flex; align-items: center; gap: 0.625rem; white-space: nowrap }
+.tally { font-variant-numeric: tabular-nums; display: inline-flex; align-items: center; gap: 0.625rem; white-space: nowrap }
 .tally progress { width: 6rem }
-.roomy { --gap: 1.5rem }
-.roomy > * { --gap: initial }
 .back { display: inline-flex; align-items: center; gap: 0.375rem; justify-self: start; text-decoration: none }
 .account-link { display: flex; text-decoration: none }
 
@@ -37,7 +36,7 @@ fieldset[name=code] { display: contents }
 
 /* A list whose rows have a title and then figures and buttons, which wrap under it on a phone */
 .records:empty { display: none }
-.records > li { flex-wrap: wrap; gap: 0.5rem 1.25rem }
+.records > li { flex-wrap: wrap; align-items: center; gap: 0.5rem 1.25rem }
 .records > li > .topic { flex: 1 1 16rem }
 .records > li > :is(.buttons, .outcome) { flex: none }
 .buttons { --gap: 0.375rem }
@@ -59,3 +58,11 @@ fieldset[name=code] { display: contents }
   font-variant-numeric: tabular-nums;
 }
 .topic-sign.extra { background: #5b6472 }
+
+@media (width < 48rem) {
+  .records > li > .topic { flex-basis: 100% }
+  .records > li > .outcome { min-width: 0; margin-inline-start: auto }
+  .decision { min-width: 0; margin-inline-start: auto }
+  .decision:empty { display: none }
+  nav .count { position: absolute; margin-inline-start: 2rem; align-self: center; translate: 0 -0.875rem }
+}

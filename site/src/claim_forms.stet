@@ -48,7 +48,6 @@ pub view OwnClaimButtons(shown: ShownClaim) {
   var is_editing = false
 
   if shown.verdict is not :accepted {
-    <div class="row buttons">
       <button class="small" aria-label="Change {@name}" on.click={@is_editing = true}>
         "Change"
       </button>
@@ -67,7 +66,6 @@ pub view OwnClaimButtons(shown: ShownClaim) {
       >
         "Withdraw"
       </button>
-    </div>
   }
   if @is_editing {
     <ChangeClaimDialog shown={shown} on.close={@is_editing = false}/>

@@ -1,4 +1,4 @@
-.minutes { display: grid; flex: none; gap: 0.25rem; width: 10.5rem }
+.minutes { display: grid; flex: none; gap: 0.25rem; width: 9.5rem }
 .minutes small { color: var(--muted-foreground); font-variant-numeric: tabular-nums }
 .bar { position: relative; height: 0.375rem; border-radius: 1rem; background: var(--border) }
 .filled { display: block; height: 100%; border-radius: inherit; background: var(--go) }

@@ -40,8 +40,8 @@ view ClaimsScreen() at "/claims" in Shell {
 pub view OwnClaimRow(shown: ShownClaim) {
   <li>
     <SessionTitle session={shown.session}><Remarks shown={shown}/></SessionTitle>
-    <OwnClaimButtons shown={shown}/>
     <MinutesBar shown={shown}/>
     <div class="outcome"><VerdictBadge shown={shown}/></div>
+    <div class="row buttons decision"><OwnClaimButtons shown={shown}/></div>
   </li>
 }

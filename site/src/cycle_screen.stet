@@ -27,12 +27,12 @@ view CycleScreen() at "/setup/cycle" in Setup {
       "With {@outlook.topics.size} topics and {@slots.size} times a week, each topic always falls on the same weekday. A student who can't come on one of them will need extra sessions to finish."
     </p>
   }
-  <div class="columns">
+  <div class="halves">
     <div class="stack">
       <WeekSection slots={@slots}/>
       <ScheduledSection upcoming={@outlook.upcoming} today={@outlook.today}/>
     </div>
-    <div class="card stack wide">
+    <div class="card stack">
       <h2>"Fill the timetable"</h2>
       if @outlook.suggested is some(start) and not @slots.is_empty() {
         <FillForm key="{start.first_day} {start.topic_id}" outlook={@outlook} start={start}/>
@@ -57,7 +57,7 @@ view FillForm(outlook: Outlook, start: Stretch) {
   <div class="fields">
     <Field label="First day" type="date" value={edit @first_day}/>
     <Field label="Last day" type="date" value={edit @last_day}/>
-    <label>
+    <label class="whole-row">
       "Begin with"
       <select value={edit @topic_id}>
         for topic in outlook.topics { <option value={topic.id}>{topic.details.title}</option> }
@@ -102,7 +102,7 @@ view FillPreview(stretch: Stretch, today: time.Date) {
 }
 
 view PlannedList(planned: [ShownSession]) {
-  <ul class="list scrolling planned" tabindex="0" aria-label="Sessions to add">
+  <ul class="list planned" tabindex="0" aria-label="Sessions to add">
     for session in planned key session.span.starts() {
       <li>
         <TopicSign number={session.topic_number}/>

@@ -5,6 +5,7 @@
   justify-content: center;
   gap: 1.5rem 2rem;
   padding: clamp(1.25rem, 3vw, 2rem) clamp(1.25rem, 4vw, 2.5rem);
+  border: 1px solid #ffffff1a;
   border-radius: 1rem;
   background: var(--asphalt);
   color: white;
@@ -12,6 +13,7 @@
 }
 .words { display: grid; flex: 1 1 20rem; justify-items: start; gap: 0.5rem }
 
+p { margin: 0 }
 h1 { color: var(--marking); font-size: 0.875rem; letter-spacing: 0.08em; text-transform: uppercase }
 .finish { font-size: clamp(1.75rem, 4.5vw, 2.75rem); font-weight: 700; letter-spacing: -0.02em; line-height: 1.1 }
 .detail { color: #c3ccd9; font-size: 1.0625rem }

@@ -1,5 +1,5 @@
 /* On a wide screen the sessions have a column to themselves, with the smaller cards beside it. */
-.plan { display: grid; grid-template-columns: minmax(0, 1fr); align-items: start; gap: 1rem }
+.plan { display: grid; grid-template-columns: minmax(0, 1fr); align-items: start; gap: 1.25rem }
 
 @media (width >= 60rem) {
   .plan { grid-template-columns: minmax(0, 1fr) 22rem; grid-template-rows: auto 1fr }

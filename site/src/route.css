@@ -5,3 +5,5 @@
 .ticked:empty { display: none }
 .ticked li { display: flex; align-items: center; gap: 0.5rem; margin: 0 }
 .ticked :global(svg) { flex: none; color: var(--go) }
+
+.waiting-note { color: var(--foreground); font-style: italic }

@@ -88,7 +88,7 @@ view GapRow(topic: TopicProgress) {
 }
 
 view WaitingNote() {
-  <small class="warning">"Not needed if the waiting claim is accepted"</small>
+  <small class="waiting-note">"Not needed if the waiting claim is accepted"</small>
 }
 
 pub view CompletedTopics(progress: Progress) {

@@ -21,5 +21,5 @@ pub view Setup(children: view()) in Shell {
   >
     view label(tab) { {tab.label} }
   </tabs.Tabs>
-  <tabs.Panel id="setup" class="stack roomy">children()</tabs.Panel>
+  <tabs.Panel id="setup" class="stack">children()</tabs.Panel>
 }

@@ -17,7 +17,7 @@ view TopicsScreen() at "/setup/topics" in Setup {
   var is_adding = false
 
   <title>"Topics"</title>
-  <header>
+  <header class="row spread">
     <hgroup>
       <h1>"Topics"</h1>
       <p>"The cycle teaches the required topics in this order, and then starts again."</p>

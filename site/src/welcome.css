@@ -13,6 +13,6 @@ main { display: grid; place-items: center; padding: 1.5rem }
   color: white;
 }
 .pitch :global(svg) { width: 2.5rem; height: 2.5rem; color: var(--marking) }
-.headline { font-size: clamp(1.75rem, 4vw, 3.25rem); font-weight: 700; letter-spacing: -0.02em; line-height: 1.1 }
+.headline { margin: 0; font-size: clamp(1.75rem, 4vw, 3.25rem); font-weight: 700; letter-spacing: -0.02em; line-height: 1.1 }
 ol { display: grid; gap: 0.375rem; margin: 0; color: #c3ccd9; font-size: 1.0625rem }
 li::marker { color: var(--marking); font-weight: 700 }
