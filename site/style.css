@@ -17,6 +17,7 @@ fieldset[name=code] { display: contents }
 /* Pieces that several screens share */
 .alert { max-width: none }
 form > p { margin: 0 }
+.reminder { display: flex; align-items: center }
 .slim { max-width: 32rem }
 .fields { display: grid; grid-template-columns: repeat(auto-fit, minmax(8rem, 1fr)); gap: 1rem }
 .spread { justify-content: space-between }

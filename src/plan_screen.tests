@@ -102,6 +102,20 @@ test "a returned claim is pointed out until another covers its topic" {
   })
 }
 
+test "a student is asked about a missing topic that was taught in the last two days" {
+  play(() => {
+    room = classroom()
+    for date in ["2027-02-26", "2027-02-27", "2027-02-28"] { _ = room.teach(room.speed, date) }
+    tab = joined("ann").open_tab("/plan")
+    tab.click("Sunday")
+    expect tab.texts(css(".reminder > span")) == ["Were you at Speed on Sat, Feb 27?"]
+    tab.click("I was there: Speed on Feb 27")
+    tab.click("Hand in")
+    tab.click("Sunday")
+    expect tab.texts(css(".stop.waiting")) == ["2"] and tab.count(css(".reminder")) == 0
+  })
+}
+
 test "the roundabout and the lists follow a student's claims to the end" {
   play(() => {
     (room, ann) = (classroom(), joined("ann"))

@@ -2,6 +2,7 @@ import test_tabs { css }
 import server/scenarios { anonymous, wait }
 import ../share/timing { day, span }
 import ./account { joined, signed_in }
+import ./classroom { classroom, hand_in }
 import ./main { play }
 import ./people { invited }
 import ./school { set_zone }
@@ -41,6 +42,19 @@ test "the office adds a session, and a student finds it under its date" with tes
     expect tab.texts(css(".calendar > :nth-child(11) .entry strong")) == ["2. Speed"]
     tab.visit("/timetable?month=2027-06")
     expect tab.is_visible("No sessions are scheduled this month.")
+  })
+}
+
+test "a student's calendar marks their plan and their claims, and nobody else's" with test_tabs {
+  play(() => {
+    (room, ann) = (classroom(), joined("ann"))
+    hand_in(ann, room.teach(room.signs, "2027-03-01", "07:00"))
+    for date in ["2027-03-02", "2027-03-03"] { _ = room.teach(room.speed, date) }
+    tab = ann.open_tab("/timetable")
+    expect tab.texts(css(".day:has(.in-plan) .date.wide-only")) == ["2"]
+    expect tab.texts(css(".verdict")) == ["Waiting"]
+    expect joined("bo").open_tab("/timetable").count(css(".verdict")) == 0
+    expect room.ivo.open_tab("/timetable").count(css(".in-plan")) == 0
   })
 }
 

@@ -1,10 +1,10 @@
-// One student's plan, as they see it or as the staff do.
+// One student's plan, as they see it or as the staff do. Its children go under the finish date.
 import ../../src/progress { Progress }
 import ./availability_cards { SkippedCard, WeekdaysCard }
 import ./finish_banner { FinishBanner }
 import ./route { CompletedTopics, MissingTopics }
 
-pub view Plan(progress: Progress, heading: Str, is_own: Bool) {
+pub view Plan(progress: Progress, heading: Str, is_own: Bool, children: view() = view() {}) {
   if progress.topics.is_empty() {
     <h1>{heading}</h1>
     <p class="empty">"The school hasn't listed its topics yet. The plan will be here once it has."</p>
@@ -12,6 +12,7 @@ pub view Plan(progress: Progress, heading: Str, is_own: Bool) {
   }
 
   <FinishBanner progress={progress} heading={heading}/>
+  children()
   if is_own and progress.returned > 0 {
     <p class="alert warning">
       <span>

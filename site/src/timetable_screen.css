@@ -27,10 +27,13 @@
   overflow-wrap: anywhere;
   text-decoration: none;
 }
-.entry:hover { outline: 2px solid var(--primary) }
+.entry:hover { outline: 2px solid var(--primary); outline-offset: 1px }
 .entry strong { font-weight: 600 }
 .entry small { color: var(--muted-foreground); font-size: 0.75rem }
 .past .entry, .entry.canceled { background: var(--muted) }
+.entry.planned { background: var(--primary) }
+.entry.planned, .entry.planned small { color: var(--primary-foreground) }
+.in-plan { display: flex; align-items: center; gap: 0.25rem; font-size: 0.75rem; font-weight: 600 }
 .canceled strong { text-decoration: line-through }
 
 @media (width < 48rem) {

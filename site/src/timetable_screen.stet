@@ -3,8 +3,11 @@ import icons { Icon }
 import locale
 import time
 import ../../src/account
+import ../../src/claims { ShownClaim }
+import ../../src/progress
 import ../../src/sessions { ShownSession }
 import ../../src/timetable { Month }
+import ./claim_parts { VerdictBadge }
 import ./layout { Shell }
 import ./session_forms { NewSessionDialog }
 import ./words
@@ -39,15 +42,26 @@ view TimetableScreen(month: time.YearMonth? = none) at "/timetable" in Shell {
   </header>
   if @shown.sessions.is_empty() {
     <p class="empty">"No sessions are scheduled this month."</p>
+  } else if @me.role is :student {
+    <StudentCalendar shown={@shown}/>
   } else {
-    <Calendar shown={@shown}/>
+    <Calendar shown={@shown} planned={[]} claimed={[]}/>
   }
   if @is_adding {
     <NewSessionDialog today={@shown.today} on.close={@is_adding = false}/>
   }
 }
 
-view Calendar(shown: Month) {
+// A student's calendar marks the sessions that are in their plan, and those that they've claimed.
+view StudentCalendar(shown: Month) {
+  live mine = Server.progress.mine()
+  live claimed = Server.claims.mine()
+  live planned = (@mine?.topics else []).filter_map(topic => topic.pick?.session.id)
+
+  <Calendar shown={shown} planned={@planned} claimed={@claimed else []}/>
+}
+
+view Calendar(shown: Month, planned: [Text], claimed: [ShownClaim]) {
   <div class="calendar">
     for weekday in 1..=7 {
       <div class="heading">{locale.weekday_name(weekday, short: true)}</div>
@@ -64,7 +78,7 @@ view Calendar(shown: Month) {
           <span class="date wide-only">"{day.day}"</span>
           <span class="date narrow-only">{words.short_date(day)}</span>
         }
-        for session in held { <Entry session={session}/> }
+        for session in held { <Entry session={session} is_planned={planned.has(session.id)} own_claim={claimed.first_where(it => it.session.id == session.id)}/> }
       </div>
     }
   </div>
@@ -75,13 +89,15 @@ fn whole_weeks(month: time.YearMonth) -> List<time.Date> {
   month.first_day().monday().through(last.plus_days(7 - last.weekday()) else last)
 }
 
-view Entry(session: ShownSession) {
-  <a class="entry" class.canceled={session.is_canceled} href="/sessions/{session.id}">
+view Entry(session: ShownSession, is_planned: Bool, own_claim: ShownClaim?) {
+  <a class="entry" class.planned={is_planned} class.canceled={session.is_canceled} href="/sessions/{session.id}">
     <strong>
       if session.topic_number is some(number) { "{number}. " }
       {session.title}
     </strong>
     <small>"{locale.time(session.span.start)} · {session.instructor}"</small>
     if session.is_canceled { <span class="badge danger">"Canceled"</span> }
+    if is_planned { <span class="in-plan"><Icon name={icons.route}/>"In your plan"</span> }
+    if own_claim is some(shown) { <VerdictBadge shown={shown}/> }
   </a>
 }
