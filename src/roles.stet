@@ -1,5 +1,6 @@
 // Each account has one role, which is saved as its rank (`user.role`). Instructors and the office
 // are the staff, and an export that takes `Staff` in place of `User` refuses anyone else.
+import server/members { Member }
 
 pub type Role = student | instructor | office
 
@@ -14,3 +15,5 @@ pub fn with_rank(rank: Int) -> Role {
   if rank >= Role.office.rank() { return :office }
   if rank >= Role.instructor.rank() { :instructor } else { :student }
 }
+
+pub fn can_teach(member: Member) -> Bool { member.role >= Role.instructor.rank() and not member.disabled }

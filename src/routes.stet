@@ -4,6 +4,7 @@ import server/http
 import ./account
 import ./account_mail
 import ./availability
+import ./chores
 import ./claims
 import ./cycle
 import ./people
@@ -29,6 +30,7 @@ pub fn config() -> http.Config {
 pub fn add(edit router: backend.Router) {
   account.add_routes(edit router)
   availability.add_routes(edit router)
+  chores.add_routes(edit router)
   claims.add_routes(edit router)
   cycle.add_routes(edit router)
   people.add_routes(edit router)

@@ -7,7 +7,7 @@ import ../share/timing { Minutes, Span, WallTime }
 import ./access
 import ./account
 import ./records { Session }
-import ./roles { Role }
+import ./roles
 import ./state { database, State }
 import ./topics
 
@@ -64,9 +64,7 @@ pub data Choices { topics: List<Choice>, instructors: List<Choice> }
 export query choices(staff: Staff) -> Choices {
   access.check_is_office(staff)
   db = database.state()
-  everyone = database.members().list().items
-  teaching =
-    everyone.filter(member => member.role >= Role.instructor.rank() and not member.disabled)
+  teaching = database.members().list().items.filter(roles.can_teach)
   Choices {
     topics: topics.in_order(db).map(topic => Choice { id: topic.id, name: topic.details.title }),
     instructors: teaching
@@ -165,7 +163,7 @@ fn find_unclaimed(db: State, id: Str) -> Session {
 
 pub fn check_can_teach(db: State, tx: Tx, id: Str) {
   member = tx.members.get(id) else fail calls.invalid("Choose one of the instructors.")
-  if member.role < Role.instructor.rank() or member.disabled {
+  if not roles.can_teach(member) {
     fail calls.invalid("{account.name_of(db, id)} isn't one of the school's instructors.")
   }
 }

@@ -1,11 +1,14 @@
 // The claims that are waiting for this instructor, and what they've taught lately.
 import icons { Icon }
+import ../../src/account
 import ../../src/reviews { Taught }
+import ./chores_card { ChoresCard }
 import ./layout { Shell }
 import ./parts { SessionTitle }
 import ./register { AcceptAllButton, RegisterList }
 
 view ReviewScreen() at "/review" in Shell {
+  live me = await Server.account.me()
   live inbox = await Server.reviews.inbox()
   live recent = await Server.reviews.recent()
 
@@ -14,6 +17,7 @@ view ReviewScreen() at "/review" in Shell {
     <h1>"Claims"</h1>
     <p>"Accept a claim if its minutes are right. One that's too short still won't count."</p>
   </hgroup>
+  if @me.role is :office { <ChoresCard/> }
   if @inbox.is_empty() {
     <div class="empty">
       <Icon name={icons.circle_check}/><p>"No claims are waiting for you."</p>

@@ -1,0 +1,30 @@
+// The office's list of things to see to. It isn't drawn while there are none.
+import ../../src/chores { Chore }
+import ./words
+
+pub view ChoresCard() {
+  live found = Server.chores.list()
+
+  if @found is some(all) and not all.is_empty() {
+    <div class="card stack">
+      <h2>"For the office"</h2>
+      <ul class="list chores">
+        for index, chore in all key index { <ChoreRow chore={chore}/> }
+      </ul>
+    </div>
+  }
+}
+
+view ChoreRow(chore: Chore) {
+  match chore {
+    :check_zone => <Row to="/setup/school" title="Name the school" why="Check its time zone too, which is UTC for now."/>
+    :add_topics => <Row to="/setup/topics" title="List the topics" why="Students have no plan until there are some."/>
+    :add_week => <Row to="/setup/cycle" title="Set the usual week" why="Invite your instructors first, under People."/>
+    :fill_timetable(count) => <Row to="/setup/cycle" title="Fill the timetable" why="Fewer than two sessions are to come for {count.with_noun("topic", "topics")}."/>
+    :replace_instructor(first) => <Row to="/sessions/{first.id}" title="Find another instructor" why="{first.instructor} no longer teaches here, but has {words.session_name(first)}."/>
+  }
+}
+
+view Row(to: Href, title: Str, why: Str) {
+  <li><div><a href={to}>{title}</a><small>{why}</small></div></li>
+}
