@@ -5,6 +5,7 @@ import ./main { play }
 import ./people
 import ./reset
 import ./roles { Role }
+import ./week { add_evening }
 
 // Returns someone whom the admin has invited, and their account's id.
 pub fn invited(name: Str, role: Role = :student) -> (TestClient, Text) {
@@ -59,5 +60,20 @@ test "someone in the office can disable another, even the first, but not themsel
     ann.send(Server.people.set_disabled(id_of(ann, "admin"), true))
     expect first.send(Server.people.list()) fails e and e.kind is :signed_out
     expect ann.send(Server.people.set_disabled(ann_id, true)) fails e and e.kind is :forbidden
+  })
+}
+
+test "an invitation can be withdrawn, unless the timetable has that person in it" with scenarios {
+  play(() => {
+    office = signed_in("admin")
+    for name in ["ivo", "una"] {
+      office.send(Server.people.invite(name, "{name}@example.com", :instructor))
+    }
+
+    add_evening(office, 2, id_of(office, "ivo"))
+    office.send(Server.people.withdraw(id_of(office, "una")))
+    expect office.send(Server.people.withdraw(id_of(office, "ivo"))) fails e
+      and e.message.starts_with("They're in the timetable")
+    expect office.send(Server.people.list()).map(it => it.name).sorted() == ["Office", "ivo"]
   })
 }

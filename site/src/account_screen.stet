@@ -1,16 +1,23 @@
 // A user's own account.
+import editing { Draft }
+import widgets/toasts
 import ../../src/account
 import ./layout { Field, Shell }
 
 view AccountScreen() at "/account" in Shell {
   live me = await Server.account.me()
+  var name = Draft.of(@me.name)
   var is_changed = false
 
   <title>"Your account"</title>
-  <hgroup>
-    <h1>"Your account"</h1>
-    <p>"You're signed in as {@me.name}."</p>
-  </hgroup>
+  <h1>"Your account"</h1>
+  <form class="card slim" edits={edit @name} key={1} on.submit={
+    await Server.account.rename(form)
+    toasts.show("Saved.", kind: :success)
+  }>
+    <Field label="Your name" value={edit @name} required autocomplete="name"/>
+    <button>"Change name"</button>
+  </form>
   <form
     class="card slim"
     on.submit={
@@ -34,7 +41,7 @@ view AccountScreen() at "/account" in Shell {
       required
       autocomplete="new-password"
     />
-    <button class="primary">"Change password"</button>
+    <button>"Change password"</button>
     <p role="status">
       if @is_changed { "Your password has been changed." }
     </p>
