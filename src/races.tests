@@ -1,0 +1,143 @@
+// What happens between people who act at once, and when the network or the server fails.
+import calls { Edit, Seen }
+import tasks
+import test_tabs { css }
+import server/scenarios { kill, start, wait }
+import ../share/timing { day, span }
+import ./account { joined }
+import ./availability
+import ./claims { ClaimDetails }
+import ./classroom { accept, classroom, hand_in, own_claim }
+import ./cycle { Stretch }
+import ./main { play }
+import ./progress
+import ./reviews
+import ./sessions { seen_session, SessionDetails }
+import ./timetable
+import ./week { add_evening }
+
+with scenarios
+
+test "if a student lowers their minutes as the instructor accepts, just one of them succeeds" {
+  play(() => {
+    (room, ann) = (classroom(), joined("ann"))
+    hand_in(ann, room.held, 40)
+    seen = own_claim(ann, room.held)
+    fewer = Edit.of(seen.details, ClaimDetails { missed: 0, note: "" })
+    simulate(only: [], () => {
+      replies = tasks.map_index(2, i => {
+        if i == 0 {
+          return room.ivo.post_call(Server.reviews.accept(Seen.of(seen)))
+        }
+
+        ann.post_call(Server.claims.change(room.held, fewer))
+      })
+
+      expect replies.count(reply => reply.status() == 200) == 1
+    })
+
+    saved = own_claim(ann, room.held)
+    expect (saved.verdict is :accepted) == (saved.details.missed == 40)
+  })
+}
+
+test "if a session is canceled as it's claimed, it ends up canceled or claimed, and never both" {
+  play(() => {
+    (room, ann) = (classroom(), joined("ann"))
+    seen = seen_session(ann, room.held)
+    simulate(only: [], () => {
+      _ = tasks.map_index(2, i => {
+        if i == 0 {
+          return room.office.post_call(Server.sessions.set_canceled(seen, true))
+        }
+
+        ann.post_call(Server.claims.hand_in(seen, ClaimDetails { missed: 0, note: "" }))
+      })
+    })
+
+    expect seen_session(ann, room.held).value.is_canceled
+      == ann.send(Server.claims.mine()).is_empty()
+  })
+}
+
+test "of several who schedule the same evening at once, one succeeds" {
+  play(() => {
+    room = classroom()
+    add_evening(room.office, 2, room.ivo_id)
+    tuesday = day("2027-03-02")
+    stretch = Stretch { first_day: tuesday, last_day: tuesday, topic_id: room.signs }
+    preview = Seen.of(room.office.send(Server.cycle.preview(stretch)))
+    by_hand = SessionDetails {
+      topic_id: room.speed,
+      instructor_id: room.ivo_id,
+      span: span("2027-03-02", "19:00"),
+    }
+
+    simulate(only: [], () => {
+      replies = tasks.map_index(4, i => {
+        if i < 2 {
+          return room.office.post_call(Server.cycle.extend(stretch, preview))
+        }
+
+        room.office.post_call(Server.sessions.add(by_hand))
+      })
+
+      expect replies.map(reply => reply.status()).sorted() == [200, 400, 400, 400]
+    })
+
+    expect room.office.send(Server.timetable.month(none)).sessions.size == 1
+  })
+}
+
+test "weekdays that are unticked at once, as on two devices, are all saved" {
+  play(() => {
+    ann = joined("ann")
+    simulate(only: [], () => {
+      _ = tasks.map_index(3, i => ann.post_call(Server.availability.set_weekday(i + 1, false)))
+    })
+
+    expect ann.send(Server.progress.mine()).weekdays == [4, 5, 6, 7]
+  })
+}
+
+test "a claim is handed in once, with no error, whatever the network does" with test_tabs {
+  play(() => {
+    (_, ann) = (classroom(), joined("ann"))
+    tab = ann.open_tab("/claims")
+    tab.click("I was there: Signs on Feb 25")
+    tab.set_network(each(:lost_request(1), :lost_reply(1), :repeat(5s)))
+    tab.click("Hand in")
+    wait(45s)
+    expect tab.texts(css(".verdict")) == ["Waiting"] and tab.count(css("dialog")) == 0
+    expect not tab.has_text(css("body"), "already claimed")
+  })
+}
+
+test "a student who edits a claim while it's being accepted is told so" with test_tabs {
+  play(() => {
+    (room, ann) = (classroom(), joined("ann"))
+    hand_in(ann, room.held, 40)
+    tab = ann.open_tab("/claims")
+    tab.click("Change Signs on Feb 25")
+    tab.type("Minutes missed", "0")
+    accept(room.ivo, ann, room.held)
+    wait(15s)
+    tab.click("Hand in again")
+    expect tab.has_text(css("dialog"), "That claim has been accepted.")
+    expect own_claim(ann, room.held).details.missed == 40
+  })
+}
+
+test "an acceptance survives a crash or a failing disk, and can be sent again" {
+  play(() => {
+    (room, ann) = (classroom(), joined("ann"))
+    hand_in(ann, room.held)
+    accepting = Server.reviews.accept(Seen.of(own_claim(ann, room.held)))
+    same_call = room.ivo.with_header("idempotency-key", "first-acceptance")
+    _ = simulate(() => same_call.post_call(accepting))
+    same_call.send(accepting)
+    kill()
+    start([])
+    expect ann.send(Server.progress.mine()).topics[0].standing is :completed
+  })
+}
