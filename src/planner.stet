@@ -90,6 +90,12 @@ pub fn Prospects.also_on(self, weekday: Weekday) -> Prospects {
 }
 
 pub fn Prospects.skipping(self, session_id: Str) -> Prospects {
+  // The claims below go through this, so it has its own: it rules out that session, and no other.
+  claim result.offers == @offers
+  claim every offer in @offers {
+    can_attend(result, offer) == (can_attend(self, offer) and offer.id != session_id)
+  }
+
   var changed = copy self
   changed.availability.skipped.push(session_id)
   changed

@@ -59,7 +59,9 @@ pub fn of(db: State, file: StudentFile, now: WallTime) -> Progress {
     weekdays: prospects.availability.weekdays,
     shortcuts: shortcuts(prospects, missing),
     skipped: skipped_sessions(db, prospects),
-    returned: visits.count(it => it.verdict is :returned(_) and missing_if_accepted.has(it.topic_id)),
+    returned: visits.count(
+      it => it.verdict is :returned(_) and missing_if_accepted.has(it.topic_id)
+    ),
   }
 }
 

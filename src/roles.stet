@@ -16,4 +16,6 @@ pub fn with_rank(rank: Int) -> Role {
   if rank >= Role.instructor.rank() { :instructor } else { :student }
 }
 
-pub fn can_teach(member: Member) -> Bool { member.role >= Role.instructor.rank() and not member.disabled }
+pub fn can_teach(member: Member) -> Bool {
+  member.role >= Role.instructor.rank() and not member.disabled
+}

@@ -14,9 +14,10 @@ pub type State {
 
   // By user id. Show these to others, and not email addresses.
   pub names: store.Table<Text, UserName> = store.Table(),
-  pub topics: store.Table<Text, Topic> = store.Table(),  // by id
-  pub slots: store.Table<Text, Slot> = store.Table(),    // by id
-  // by id
+
+  // These three are by id.
+  pub topics: store.Table<Text, Topic> = store.Table(),
+  pub slots: store.Table<Text, Slot> = store.Table(),
   pub sessions: store.Table<Text, Session, store.InMemory, SessionIndexes> = store.Table(),
 
   // By student, who owns the row. One who has none can come on any day.
@@ -56,12 +57,15 @@ pub SessionIndexes is store.Indexes<Text, Session> {
 
 // The sessions on these days and those between, with their ids, in the order that they start.
 pub fn State.sessions_between(self, first: time.Date, last: time.Date) -> List<(Text, Session)> {
-  found = @sessions.all_by(it => it.day).from(first).through(last).to_list()
-  found.sorted_by(((_, session)) => session.span.starts())
+  by_start(@sessions.all_by(it => it.day).from(first).through(last).to_list())
 }
 
 pub fn State.sessions_from(self, first: time.Date) -> List<(Text, Session)> {
-  @sessions.all_by(it => it.day).from(first).to_list().sorted_by(((_, it)) => it.span.starts())
+  by_start(@sessions.all_by(it => it.day).from(first).to_list())
+}
+
+fn by_start(rows: [(Text, Session)]) -> List<(Text, Session)> {
+  rows.sorted_by(((_, session)) => session.span.starts())
 }
 
 // Returns a session, other than the one with this id, that takes place during `span`. Sessions end
@@ -82,8 +86,7 @@ pub const store_options: saved_state.Options = saved_state.Options {
   members: members.Options {
     token_transport: :cookie,
     names: :confirmed_emails,
-    // So that an admin who leaves can be removed by another. Any admin can then demote or disable
-    // the rest, so say that in your README.
+    // So that someone who leaves the office can be removed by another who is in it.
     top_role: Role.office.rank(),
   },
 }
@@ -117,29 +120,28 @@ pub State is saved_state.Stored {
     kept_own_days = tx.keeps_rule("only a student says when they can come", only_own_days)
     proved require kept_own_days
 
-    only_own_claims = claims.all_changes(before.claims, ((student_id, _), was, now) => {
-      is_same_claim = statement(was) == statement(now)
-      student_id == tx.user_id or is_same_claim
+    only_own_claims = claims.all_changes(before.claims, ((student_id, _), old_row, new_row) => {
+      student_id == tx.user_id or statement(old_row) == statement(new_row)
     })
 
     kept_own_claims =
       tx.keeps_rule("only its student hands in, changes or withdraws a claim", only_own_claims)
     proved require kept_own_claims
 
-    // Any change to an accepted claim counts as a decision, so its student can't make one.
-    only_teacher = claims.all_changes(before.claims, ((student_id, session_id), was, now) => {
-      is_decision =
-        opened(was)?.verdict == :accepted or (opened(now)?.verdict else :waiting) != :waiting
-      is_teacher = before.sessions.get(session_id)?.instructor_id == tx.user_id
-      not is_decision or (is_teacher and student_id != tx.user_id)
-    })
+    only_teacher = claims.all_changes(
+      before.claims,
+      ((student_id, session_id), old_row, new_row) => {
+        has_taught = before.sessions.get(session_id)?.instructor_id == tx.user_id
+        not is_decision(old_row, new_row) or (has_taught and student_id != tx.user_id)
+      },
+    )
 
     kept_only_teacher =
       tx.keeps_rule("only the instructor who taught a session decides its claims", only_teacher)
     proved require kept_only_teacher
 
-    only_held = claims.all_changes(before.claims, ((_, session_id), was, now) => {
-      if was is not none or now is none { return true }
+    only_held = claims.all_changes(before.claims, ((_, session_id), old_row, new_row) => {
+      if old_row is not none or new_row is none { return true }
       session = sessions.get(session_id) else return false
       not session.is_canceled and session.span.has_ended(school.wall_time(tx.now))
     })
@@ -148,8 +150,10 @@ pub State is saved_state.Stored {
       tx.keeps_rule("a claim is for a session that was held and has ended", only_held)
     proved require kept_only_held
 
-    claimed_stay =
-      sessions.all_changes(before.sessions, (id, was, _) => was is none or not after.is_claimed(id))
+    claimed_stay = sessions.all_changes(before.sessions, (id, old_row, _) => {
+      old_row is none or not after.is_claimed(id)
+    })
+
     kept_claimed = tx.keeps_rule("a session that has claims stays as it is", claimed_stay)
     proved require kept_claimed
   }
@@ -174,15 +178,21 @@ pub State is saved_state.Stored {
   }
 }
 
-// Looks inside a claim for the rules. It can't be used elsewhere without breaking main.stet's
-// claim.
-fn opened(stored: Private<Attendance>?) -> Attendance? {
-  row = try stored
-  row.read(private_rows.read_as(row.owner))
+// ## What the rules see in a claim
+
+// Any change to an accepted claim counts as a decision, so its student can't make one.
+fn is_decision(old_row: Private<Attendance>?, new_row: Private<Attendance>?) -> Bool {
+  opened(old_row)?.verdict == :accepted or (opened(new_row)?.verdict else :waiting) != :waiting
 }
 
 // What the student said, and when.
 pub fn statement(stored: Private<Attendance>?) -> (Int, Text, Moment)? {
   Attendance { missed, note, handed_in, .. } = try opened(stored)
   (missed, note, handed_in)
+}
+
+// Looks inside anyone's claim. A query that called this would break the claim in main.stet.
+fn opened(stored: Private<Attendance>?) -> Attendance? {
+  row = try stored
+  row.read(private_rows.read_as(row.owner))
 }

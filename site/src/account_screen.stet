@@ -11,10 +11,15 @@ view AccountScreen() at "/account" in Shell {
 
   <title>"Your account"</title>
   <h1>"Your account"</h1>
-  <form class="card slim" edits={edit @name} key={1} on.submit={
-    await Server.account.rename(form)
-    toasts.show("Saved.", kind: :success)
-  }>
+  <form
+    class="card slim"
+    edits={edit @name}
+    key={1}
+    on.submit={
+      await Server.account.rename(form)
+      toasts.show("Saved.", kind: :success)
+    }
+  >
     <Field label="Your name" value={edit @name} required autocomplete="name"/>
     <button>"Change name"</button>
   </form>

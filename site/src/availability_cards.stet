@@ -13,7 +13,11 @@ pub view WeekdaysCard(progress: Progress, heading: Str, may_change: Bool) {
     <h2>{heading}</h2>
     <div class="weekdays" role="group" aria-label={heading}>
       for weekday in every_weekday {
-        <WeekdayBox weekday={weekday} is_saved={progress.weekdays.has(weekday)} may_change={may_change}/>
+        <WeekdayBox
+          weekday={weekday}
+          is_saved={progress.weekdays.has(weekday)}
+          may_change={may_change}
+        />
       }
     </div>
     for shortcut in progress.shortcuts key shortcut.weekday {
@@ -40,6 +44,7 @@ view WeekdayBox(weekday: Weekday, is_saved: Bool, may_change: Bool) {
 
 view ShortcutHint(shortcut: Shortcut, progress: Progress) {
   :on(day) = shortcut.finish else return
+
   <p class="shortcut">
     <Icon name={icons.lightbulb}/>
     <span>

@@ -17,11 +17,31 @@ pub view ChoresCard() {
 
 view ChoreRow(chore: Chore) {
   match chore {
-    :check_zone => <Row to="/setup/school" title="Name the school" why="Check its time zone too, which is UTC for now."/>
-    :add_topics => <Row to="/setup/topics" title="List the topics" why="Students have no plan until there are some."/>
-    :add_week => <Row to="/setup/cycle" title="Set the usual week" why="Invite your instructors first, under People."/>
-    :fill_timetable(count) => <Row to="/setup/cycle" title="Fill the timetable" why="Fewer than two sessions are to come for {count.with_noun("topic", "topics")}."/>
-    :replace_instructor(first) => <Row to="/sessions/{first.id}" title="Find another instructor" why="{first.instructor} no longer teaches here, but has {words.session_name(first)}."/>
+    :check_zone => <Row
+      to="/setup/school"
+      title="Name the school"
+      why="Check its time zone too, which is UTC for now."
+    />
+    :add_topics => <Row
+      to="/setup/topics"
+      title="List the topics"
+      why="Students have no plan until there are some."
+    />
+    :add_week => <Row
+      to="/setup/cycle"
+      title="Set the usual week"
+      why="Invite your instructors first, under People."
+    />
+    :fill_timetable(count) => <Row
+      to="/setup/cycle"
+      title="Fill the timetable"
+      why="Fewer than two sessions are to come for {count.with_noun("topic", "topics")}."
+    />
+    :replace_instructor(first) => <Row
+      to="/sessions/{first.id}"
+      title="Find another instructor"
+      why="{first.instructor} no longer teaches here, but has {words.session_name(first)}."
+    />
   }
 }
 

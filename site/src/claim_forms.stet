@@ -48,24 +48,24 @@ pub view OwnClaimButtons(shown: ShownClaim) {
   var is_editing = false
 
   if shown.verdict is not :accepted {
-      <button class="small" aria-label="Change {@name}" on.click={@is_editing = true}>
-        "Change"
-      </button>
-      <button
-        class="ghost small"
-        aria-label="Withdraw {@name}"
-        on.click={
-          if await dialog.confirm(
-            "Withdraw your claim for {@name}?",
-            accept: "Withdraw it",
-            is_destructive: true,
-          ) {
-            await Server.claims.withdraw(shown.session.id, @decision.seen)
-          }
+    <button class="small" aria-label="Change {@name}" on.click={@is_editing = true}>
+      "Change"
+    </button>
+    <button
+      class="ghost small"
+      aria-label="Withdraw {@name}"
+      on.click={
+        if await dialog.confirm(
+          "Withdraw your claim for {@name}?",
+          accept: "Withdraw it",
+          is_destructive: true,
+        ) {
+          await Server.claims.withdraw(shown.session.id, @decision.seen)
         }
-      >
-        "Withdraw"
-      </button>
+      }
+    >
+      "Withdraw"
+    </button>
   }
   if @is_editing {
     <ChangeClaimDialog shown={shown} on.close={@is_editing = false}/>

@@ -46,7 +46,9 @@ pub view Shell(children: view()) in Layout {
           <Icon name={icons.calendar_days}/>"Timetable"
         </NavLink>
         if @me.role is not :student {
-          <NavLink to="/students" section="students"><Icon name={icons.graduation_cap}/>"Students"</NavLink>
+          <NavLink to="/students" section="students">
+            <Icon name={icons.graduation_cap}/>"Students"
+          </NavLink>
           <NavLink to="/people" section="people"><Icon name={icons.users}/>"People"</NavLink>
         }
         if @me.role is :office {

@@ -22,7 +22,14 @@ table label_of(role: Role) -> Str {
 }
 
 fn row_of(person: Person) -> Row {
-  status = if person.is_disabled { "Disabled" } else if person.is_invited { "Invited" } else { "Active" }
+  status = if person.is_disabled {
+    "Disabled"
+  } else if person.is_invited {
+    "Invited"
+  } else {
+    "Active"
+  }
+
   Row { id: person.id, name: person.name, email: person.email, role: label_of(person.role), status }
 }
 
@@ -37,7 +44,8 @@ view PeopleScreen() at "/people" in Shell {
     data_table.actions_column("Actions"),
   ]
 
-  live table = data_table.table(@everyone.map(row_of), row => row.id, @columns, default_sort: "name")
+  live table =
+    data_table.table(@everyone.map(row_of), row => row.id, @columns, default_sort: "name")
   var is_inviting = false
 
   <title>"People"</title>
@@ -60,7 +68,9 @@ view PeopleScreen() at "/people" in Shell {
       }
     }
   </DataTable>
-  if @is_inviting { <InviteDialog is_office={@me.role is :office} on.close={@is_inviting = false}/> }
+  if @is_inviting {
+    <InviteDialog is_office={@me.role is :office} on.close={@is_inviting = false}/>
+  }
 }
 
 view PersonMenu(person: Person, is_office: Bool) {
@@ -103,7 +113,9 @@ view InviteDialog(is_office: Bool, on.close) {
         </select>
       </label>
       if is_office {
-        <p class="muted">"Anyone in the office can demote or disable anyone else in it, including you."</p>
+        <p class="muted">
+          "Anyone in the office can demote or disable anyone else in it, including you."
+        </p>
       }
       <FormButtons submit="Invite" on.cancel={on.close()}/>
     </form>

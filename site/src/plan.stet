@@ -7,7 +7,9 @@ import ./route { CompletedTopics, MissingTopics }
 pub view Plan(progress: Progress, heading: Str, is_own: Bool, children: view() = view() {}) {
   if progress.topics.is_empty() {
     <h1>{heading}</h1>
-    <p class="empty">"The school hasn't listed its topics yet. The plan will be here once it has."</p>
+    <p class="empty">
+      "The school hasn't listed its topics yet. The plan will be here once it has."
+    </p>
     return
   }
 

@@ -23,7 +23,8 @@ view PlanScreen() at "/plan" in Shell {
   </Plan>
 }
 
-// The plan moves on as soon as a session begins, which would puzzle someone who has just attended it.
+// The plan moves on as soon as a session begins, which would puzzle someone who has just attended
+// it.
 fn is_worth_asking(session: ShownSession, progress: Progress) -> Bool {
   time.days_between(session.span.day, progress.today) <= 2
     and progress.weekdays.has(session.span.day.weekday())

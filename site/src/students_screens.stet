@@ -51,7 +51,9 @@ view StudentsScreen() at "/students" in Shell {
     <p>"A student has no date if some topic has no session that suits them."</p>
   </hgroup>
   <DataTable table={@table} label="Students" empty="No students have joined yet.">
-    view cell(row, field) { <Cell row={row} field={field} topic_count={@roster.topic_count}/> }
+    view cell(row, field) {
+      <Cell row={row} field={field} topic_count={@roster.topic_count}/>
+    }
   </DataTable>
 }
 
@@ -62,7 +64,13 @@ view Cell(row: Row, field: Str, topic_count: Int) {
       <progress value={row.completed} max={max(topic_count, 1)} aria-hidden="true"></progress>
       "{row.completed} of {topic_count}"
     </span>
-    "status" => <span class="badge" class.success={row.status == "Complete"} class.danger={row.status == "No date"}>{row.status}</span>
+    "status" => <span
+      class="badge"
+      class.success={row.status == "Complete"}
+      class.danger={row.status == "No date"}
+    >
+      {row.status}
+    </span>
     "finish" => <DateCell day={row.finish}/>
     else => <DateCell day={row.last_attended}/>
   }

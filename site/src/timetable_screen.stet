@@ -78,7 +78,13 @@ view Calendar(shown: Month, planned: [Text], claimed: [ShownClaim]) {
           <span class="date wide-only">"{day.day}"</span>
           <span class="date narrow-only">{words.short_date(day)}</span>
         }
-        for session in held { <Entry session={session} is_planned={planned.has(session.id)} own_claim={claimed.first_where(it => it.session.id == session.id)}/> }
+        for session in held {
+          <Entry
+            session={session}
+            is_planned={planned.has(session.id)}
+            own_claim={claimed.first_where(it => it.session.id == session.id)}
+          />
+        }
       </div>
     }
   </div>
@@ -90,14 +96,21 @@ fn whole_weeks(month: time.YearMonth) -> List<time.Date> {
 }
 
 view Entry(session: ShownSession, is_planned: Bool, own_claim: ShownClaim?) {
-  <a class="entry" class.planned={is_planned} class.canceled={session.is_canceled} href="/sessions/{session.id}">
+  <a
+    class="entry"
+    class.planned={is_planned}
+    class.canceled={session.is_canceled}
+    href="/sessions/{session.id}"
+  >
     <strong>
       if session.topic_number is some(number) { "{number}. " }
       {session.title}
     </strong>
     <small>"{locale.time(session.span.start)} · {session.instructor}"</small>
     if session.is_canceled { <span class="badge danger">"Canceled"</span> }
-    if is_planned { <span class="in-plan"><Icon name={icons.route}/>"In your plan"</span> }
+    if is_planned {
+      <span class="in-plan"><Icon name={icons.route}/>"In your plan"</span>
+    }
     if own_claim is some(shown) { <VerdictBadge shown={shown}/> }
   </a>
 }
