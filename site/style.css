@@ -18,6 +18,7 @@ fieldset[name=code] { display: contents }
 .alert { max-width: none }
 form > p { margin: 0 }
 .reminder { display: flex; align-items: center }
+.stats dd { font-size: 1.25rem; overflow-wrap: anywhere }
 .slim { max-width: 32rem }
 .fields { display: grid; grid-template-columns: repeat(auto-fit, minmax(8rem, 1fr)); gap: 1rem }
 .spread { justify-content: space-between }
@@ -32,6 +33,7 @@ form > p { margin: 0 }
 .titled strong a { color: inherit; text-decoration: none }
 .titled strong a:hover { text-decoration: underline }
 .titled small { color: var(--muted-foreground) }
+.list small { white-space: normal }
 
 .topic { display: flex; flex: 1; align-items: center; gap: 0.75rem; min-width: 0 }
 
@@ -61,7 +63,9 @@ form > p { margin: 0 }
 .topic-sign.extra { background: #5b6472 }
 
 @media (width < 48rem) {
+  .records > li { column-gap: 0.75rem }
   .records > li > .topic { flex-basis: 100% }
+  .unclaimed > li > .topic { flex-basis: 10rem }
   .records > li > .outcome { min-width: 0; margin-inline-start: auto }
   .decision { min-width: 0; margin-inline-start: auto }
   .decision:empty { display: none }

@@ -97,7 +97,10 @@ test "the office moves, cancels and restores a session, and a student sees it" w
     expect tab.is_visible("Thursday, March 4, 2027") and tab.is_visible("This session is canceled.")
     expect tab.texts(css(".stats dd")) == ["6:00 PM", "100 min", "80 min", "ivo"]
     expect not tab.is_visible("Restore session")
+    was = office.send(Server.timetable.session(id)).editable else never
     for other in [ann, ivo] {
+      expect other.send(Server.sessions.update(id, Edit.of(was, was))) fails e
+        and e.kind is :forbidden
       expect other.send(Server.sessions.set_canceled(seen_session(other, id), false)) fails e
         and e.kind is :forbidden
     }

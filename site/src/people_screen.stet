@@ -37,8 +37,7 @@ view PeopleScreen() at "/people" in Shell {
   live everyone = await Server.people.list()
   live me = await Server.account.me()
   live columns = [
-    data_table.column("name", "Name"),
-    data_table.column("email", "Email"),
+    data_table.column("name", "Name", also_shows: ["email"]),
     data_table.column("role", "Role", filter: true),
     data_table.column("status", "Status", filter: true),
     data_table.actions_column("Actions"),
@@ -61,7 +60,9 @@ view PeopleScreen() at "/people" in Shell {
   </header>
   <DataTable table={@table} label="People">
     view cell(row, field) {
-      if field != "actions" {
+      if field == "name" {
+        <div class="titled"><strong>{row.name}</strong><small>{row.email}</small></div>
+      } else if field != "actions" {
         {@table.cell_text(row, field)}
       } else if @everyone.first_where(it => it.id == row.id) is some(person) and person.may_change {
         <PersonMenu person={person} is_office={@me.role is :office}/>

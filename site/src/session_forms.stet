@@ -53,15 +53,15 @@ pub view EditSessionDialog(id: Text, details: SessionDetails, on.close) {
 view SessionFields(edit session: Draft<SessionDetails>) {
   live choices = Server.sessions.choices()
 
-  if @choices is some(choices) {
-    <Choose label="Topic" choices={choices.topics} id={edit @session.topic_id}/>
-    <Choose label="Instructor" choices={choices.instructors} id={edit @session.instructor_id}/>
-  }
   <div class="fields">
     <Field label="Date" type="date" value={edit @session.span.day} required/>
     <Field label="Starts at" type="time" value={edit @session.span.start} required/>
     <Field label="Minutes" type="number" value={edit @session.span.length} required/>
   </div>
+  if @choices is some(choices) {
+    <Choose label="Topic" choices={choices.topics} id={edit @session.topic_id}/>
+    <Choose label="Instructor" choices={choices.instructors} id={edit @session.instructor_id}/>
+  }
 }
 
 pub view Choose(label: Str, choices: [Choice], edit id: Draft<Text>) {

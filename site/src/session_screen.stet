@@ -40,7 +40,7 @@ view SessionScreen(id: Text) at "/sessions/{id}" in Shell {
   <dl class="stats">
     <div><dt>"Starts at"</dt><dd>{locale.time(@span.start)}</dd></div>
     <div><dt>"Length"</dt><dd>"{@span.length} min"</dd></div>
-    <div><dt>"Counts from"</dt><dd>"{@session.minimum} min"</dd></div>
+    <div><dt>"Minimum to count"</dt><dd>"{@session.minimum} min"</dd></div>
     <div><dt>"Instructor"</dt><dd>{@session.instructor}</dd></div>
   </dl>
   if @me.role is :student {
