@@ -11,7 +11,11 @@ The brief is silent on these. Each has the answer that the app gives today.
 - **What if the office changes a topic's minimum?** Sessions that have begun keep the minimum that
   they began with, so nobody loses a topic, and nobody gains one.
 - **Who decides a claim if its instructor has left?** Nobody, since the brief allows only the
-  instructor who taught. The office can enable that account for a day, or the student attends again.
+  instructor who taught. The office can let them back in for a day, or the student attends again.
+- **What if a substitute taught?** The office can change a session's instructor until it has a claim.
+  After that the students have to withdraw theirs first, or else the office could take over any claim.
+- **Should the plan look beyond the timetable?** It doesn't, since it would be guessing at holidays.
+  If a topic has no suitable session there's no date, and the office is told when a topic runs short.
 - **Do all students need the same topics?** Yes. There are no license classes.
 
 ## Rules that must always hold
@@ -22,7 +26,7 @@ Who may see and do what:
   sessions that they taught.
 - The **office** may do what an instructor may. Only the office changes the topics, the timetable,
   the school's settings and people's roles.
-- Someone who isn't signed in sees nothing.
+- Someone who isn't signed in sees nothing but the sign-in screens.
 
 Counting:
 - A topic counts once, however often I attend it.
@@ -35,7 +39,7 @@ Claims:
 - An instructor accepts just the minutes that they were shown, and can't change them.
 - I have at most one claim for a session, and only for one that has ended and wasn't canceled.
 - I can't change or withdraw a claim while it's accepted.
-- Once someone has claimed a session, its topic, time, minimum and instructor stay as they are.
+- While a session has claims, it can't be canceled, and its topic, time, minimum and instructor stay.
 
 The timetable and the plan:
 - No two sessions overlap, unless one is canceled.
@@ -44,3 +48,23 @@ The timetable and the plan:
   ticked, and that I haven't skipped.
 - No choice of such sessions would let me finish before the date that I'm shown.
 - The delay shown for skipping a session is just how far my finish would move if I skipped it.
+
+## Other rules that someone would notice
+- Dates and times are those on the school's clocks. Its time zone is UTC until the office sets it.
+- A new student can come on every weekday. A skip applies to one session, and can be put back.
+- Each delay is for skipping that one session alone. It isn't shown while there's no finish date.
+- A claim has no deadline. It needs at least one minute attended.
+- An instructor may accept a visit that was too short. It's then on record, and doesn't count.
+- Returning a claim takes a reason. An instructor may change their mind either way, and a topic stops
+  counting if its claim is returned.
+- Only students claim sessions. Someone in the office can be a session's instructor.
+- The cycle teaches only the required topics, and a topic's number is its place in the cycle today.
+- Making a topic required makes it missing for everyone who hasn't attended it, even if they had
+  finished.
+- Two topics can't share a title. One that has sessions can't be removed, but can be made an extra.
+- A session lasts up to 8 hours and ends by midnight. Its date may be up to a year past, so that a
+  school can enter what it has already taught, and up to two years ahead.
+- Filling the timetable covers up to a year at a time, and passes over a time that's taken.
+- Changing the topics' order or the usual week moves no session. Clearing removes only the cycle's
+  sessions that haven't begun.
+- Instructors can invite and disable students. Anyone can change their own name.
