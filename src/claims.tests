@@ -103,6 +103,7 @@ test "a student is offered the recent sessions, and is warned of a visit that's 
     expect tab.texts(css(".unclaimed strong")) == ["Speed"]
     expect tab.texts(css(".claims .minutes")) == ["79 of 90 min, 1 too few"]
     expect tab.attribute(css(".filled"), "style") == "width: 87%;"
+    expect tab.attribute(css(".mark"), "style") == "left: 88%;"
     expect tab.texts(css(".verdict")) == ["Waiting"]
 
     accept(room.ivo, ann, room.held)

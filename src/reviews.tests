@@ -98,7 +98,7 @@ test "an instructor works through their own sessions' claims, oldest first" with
     expect tab.texts(css(".register strong")) == ["bo", "ann", "bo", "cy"]
     expect tab.texts(css(".register .minutes"))
       == ["80 of 90 min", "90 of 90 min", "90 of 90 min", "60 of 90 min, 20 too few"]
-    expect tab.is_visible("“Flat tire”")
+    expect tab.is_visible("“Flat tire”") and tab.texts(css("button.primary")) == ["Accept all 3"]
 
     tab.click("Return cy, Signs on Feb 25")
     tab.type("Reason", "You missed 45")
