@@ -6,7 +6,7 @@ import ./access
 import ./claims { ShownClaim }
 import ./records { Attendance, Reason, Verdict }
 import ./sessions { ShownSession }
-import ./state { ClaimKey, State, statement }
+import ./state { ClaimKey, is_decided, State, statement }
 
 // The claims for one session, in the order of the students' names.
 pub data Register { session: ShownSession, claims: List<ShownClaim>, may_decide: Bool }
@@ -81,9 +81,11 @@ export mutation accept_all(
   seen: Seen<List<ShownClaim>>,
 ) {
   for one in seen.value {
-    // What each student said stays as it was, which the rules ask for.
+    // What each student said stays as it was, and no claim goes back to waiting, as the rules ask.
     invariant every key: ClaimKey {
       statement(db.claims.row(key)) == statement((old db).claims.row(key))
+        and (identical(db.claims.row(key), (old db).claims.row(key))
+          or is_decided(db.claims.row(key)))
     }
 
     decide(edit db, tx, staff, Seen.of(one), :accepted)

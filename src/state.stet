@@ -120,8 +120,9 @@ pub State is saved_state.Stored {
     kept_own_days = tx.keeps_rule("only a student says when they can come", only_own_days)
     proved require kept_own_days
 
+    // Anyone else can only give a verdict, which the next rule keeps for the instructor.
     only_own_claims = claims.all_changes(before.claims, ((student_id, _), old_row, new_row) => {
-      student_id == tx.user_id or statement(old_row) == statement(new_row)
+      student_id == tx.user_id or (statement(old_row) == statement(new_row) and is_decided(new_row))
     })
 
     kept_own_claims =
@@ -182,7 +183,11 @@ pub State is saved_state.Stored {
 
 // Any change to an accepted claim counts as a decision, so its student can't make one.
 fn is_decision(old_row: Private<Attendance>?, new_row: Private<Attendance>?) -> Bool {
-  opened(old_row)?.verdict == :accepted or (opened(new_row)?.verdict else :waiting) != :waiting
+  opened(old_row)?.verdict == :accepted or is_decided(new_row)
+}
+
+pub fn is_decided(stored: Private<Attendance>?) -> Bool {
+  (opened(stored)?.verdict else :waiting) != :waiting
 }
 
 // What the student said, and when.

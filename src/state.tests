@@ -5,7 +5,7 @@ import ../share/timing { clock, day, span }
 import ./records { Verdict }
 
 // Ivo teaches a session on signs, on the evening of March 1, and has taught one already. For that
-// one, Ann's claim is waiting and Di's is accepted.
+// one, Ann's claim is waiting, Di's is accepted and Ed's was returned.
 fn sample_state() -> State {
   var db = State {}
   db.topics.put("signs", Topic { title: "Signs", minimum: 80, is_required: true, position: 1 })
@@ -13,6 +13,7 @@ fn sample_state() -> State {
   db.sessions.put("held", session_at(span("2027-02-25")))
   put_claim(edit db, "ann", "held")
   put_claim(edit db, "di", "held", verdict: :accepted)
+  put_claim(edit db, "ed", "held", verdict: :returned("You weren't there"))
   db
 }
 
@@ -85,6 +86,20 @@ test "only its student hands in, changes or withdraws a claim" {
   expect not is_allowed(other, rank, db => put_claim(edit db, "cy", "held"))
   expect not is_allowed(other, rank, db => put_claim(edit db, "ann", "held", missed: 0))
   expect not is_allowed(other, rank, db => db.claims.remove(("ann", "held")))
+}
+
+test "only its student hands a returned claim in again" {
+  expect is_allowed("ed", db => put_claim(edit db, "ed", "held"))
+
+  // This leaves the minutes, the note and the time alone, and only wipes the decision.
+  (other, rank) = (each("bo", "ivo"), each(Role.all).rank())
+  expect not is_allowed(other, rank, db => put_claim(edit db, "ed", "held"))
+}
+
+test "nobody but its instructor rewords why a claim was returned" {
+  (user_id, rank) = (each("ed", "bo", "ivo"), each(Role.all).rank())
+  expect is_allowed(user_id, rank, db => put_claim(edit db, "ed", "held", 5, :returned("Sorry")))
+    == (user_id == "ivo")
 }
 
 test "a claim is for a session that was held and has ended" {
