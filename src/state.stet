@@ -161,7 +161,19 @@ pub State is saved_state.Stored {
 
   // These hold for all of the rows, and a new release tests them before it starts.
   fn invariants(before: State, after: State, edit checks: saved_state.Checks) {
-    State { topics, sessions, .. } = after
+    State { topics, sessions, availability, claims, .. } = after
+
+    // Otherwise a student couldn't read their own row, and its owner could.
+    owned_by_student = claims.all_changes(before.claims, ((student_id, _), _, new_row) => {
+      new_row is none or new_row?.owner == student_id
+    })
+      and availability.all_changes(before.availability, (student_id, _, new_row) => {
+        new_row is none or new_row?.owner == student_id
+      })
+
+    kept_owned =
+      checks.keeps_rule("a private row belongs to the student in its key", owned_by_student)
+    proved require kept_owned
 
     no_overlap = sessions.all_changes(before.sessions, (id, _, changed) => {
       session = changed else return true

@@ -139,3 +139,17 @@ test "only a student says when they can come" {
   expect is_allowed(user_id, rank, db => db.availability.put("ann", never_free))
     == (user_id == "ann")
 }
+
+test "a private row belongs to the student in its key" {
+  owner = each("ann", "bo", "ivo")
+  waiting = Attendance { missed: 5, note: "", handed_in: morning, verdict: :waiting }
+  accepted = Attendance { ..waiting, verdict: :accepted }
+  key: ClaimKey = ("ann", "held")
+  for (user_id, attendance) in [("ann", copy waiting), ("bo", copy waiting), ("ivo", accepted)] {
+    expect is_allowed(user_id, db => db.claims.put(key, Private(owner, attendance)))
+      == (owner == "ann")
+  }
+
+  expect is_allowed("ann", db => db.availability.put("ann", Private(owner, Availability {})))
+    == (owner == "ann")
+}
