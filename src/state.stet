@@ -129,6 +129,11 @@ pub State is saved_state.Stored {
       tx.keeps_rule("only its student hands in, changes or withdraws a claim", only_own_claims)
     proved require kept_own_claims
 
+    only_students = tx.role < Role.instructor.rank()
+      or claims.all_changes(before.claims, (_, old_row, _) => old_row is not none)
+    kept_only_students = tx.keeps_rule("only students claim sessions", only_students)
+    proved require kept_only_students
+
     only_teacher = claims.all_changes(
       before.claims,
       ((student_id, session_id), old_row, new_row) => {
@@ -150,6 +155,23 @@ pub State is saved_state.Stored {
     kept_only_held =
       tx.keeps_rule("a claim is for a session that was held and has ended", only_held)
     proved require kept_only_held
+
+    minutes_fit = claims.all_changes(before.claims, ((_, session_id), old_row, new_row) => {
+      (missed, _, _) = statement(new_row) else return true
+      statement(old_row) == statement(new_row)
+        or (sessions.get(session_id) is some(session) and missed < session.span.length)
+    })
+
+    kept_minutes_fit = tx.keeps_rule("a claim has at least one minute attended", minutes_fit)
+    proved require kept_minutes_fit
+
+    not_self_taught = claims.all_changes(before.claims, ((student_id, session_id), old_row, _) => {
+      old_row is not none or sessions.get(session_id)?.instructor_id != student_id
+    })
+
+    kept_not_self_taught =
+      tx.keeps_rule("nobody claims a session that they taught", not_self_taught)
+    proved require kept_not_self_taught
 
     claimed_stay = sessions.all_changes(before.sessions, (id, old_row, _) => {
       old_row is none or not after.is_claimed(id)

@@ -5,12 +5,15 @@ import ../share/timing { clock, day, span }
 import ./records { Verdict }
 
 // Ivo teaches a session on signs, on the evening of March 1, and has taught one already. For that
-// one, Ann's claim is waiting, Di's is accepted and Ed's was returned.
+// one, Ann's claim is waiting, Di's is accepted and Ed's was returned. Another session is just
+// beginning, and one was canceled.
 fn sample_state() -> State {
   var db = State {}
   db.topics.put("signs", Topic { title: "Signs", minimum: 80, is_required: true, position: 1 })
   db.sessions.put("monday", session_at(span("2027-03-01")))
   db.sessions.put("held", session_at(span("2027-02-25")))
+  db.sessions.put("under way", session_at(span("2027-03-01", "09:00")))
+  db.sessions.put("canceled", Session { ..session_at(span("2027-02-26")), is_canceled: true })
   put_claim(edit db, "ann", "held")
   put_claim(edit db, "di", "held", verdict: :accepted)
   put_claim(edit db, "ed", "held", verdict: :returned("You weren't there"))
@@ -104,6 +107,22 @@ test "nobody but its instructor rewords why a claim was returned" {
 
 test "a claim is for a session that was held and has ended" {
   expect not is_allowed("ann", db => put_claim(edit db, "ann", each("monday", "unknown")))
+  expect not is_allowed("ann", db => put_claim(edit db, "ann", each("canceled", "under way")))
+}
+
+test "a claim has at least one minute attended" {
+  (student_id, missed) = (each("ann", "bo", "ed"), each(0, 89, 90, 200))
+  expect is_allowed(student_id, db => put_claim(edit db, student_id, "held", missed))
+    == (missed < 90)
+}
+
+test "nobody claims a session that they taught, even once they're a student" {
+  expect not is_allowed("ivo", each(Role.all).rank(), db => put_claim(edit db, "ivo", "held"))
+}
+
+test "only students claim sessions" {
+  role = each(Role.all)
+  expect is_allowed("bo", role.rank(), db => put_claim(edit db, "bo", "held")) == (role is :student)
 }
 
 test "a session that has claims stays as it is" {
