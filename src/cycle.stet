@@ -41,6 +41,10 @@ export query outlook(staff: Staff, db: State, now: Now) -> Outlook {
 }
 
 fn sessions_to_come(db: State, now: WallTime) -> List<(Text, Session)> {
+  claim every (id, session) in result {
+    db.sessions.row(id) == session and not session.span.has_begun(now)
+  }
+
   db.sessions_from(now.day).filter(((_, it)) => it.is_in_cycle and not it.span.has_begun(now))
 }
 

@@ -61,6 +61,8 @@ pub fn State.sessions_between(self, first: time.Date, last: time.Date) -> List<(
 }
 
 pub fn State.sessions_from(self, first: time.Date) -> List<(Text, Session)> {
+  claim every (id, session) in result { @sessions.row(id) == session }
+
   by_start(@sessions.all_by(it => it.day).from(first).to_list())
 }
 
@@ -179,6 +181,20 @@ pub State is saved_state.Stored {
 
     kept_claimed = tx.keeps_rule("a session that has claims stays as it is", claimed_stay)
     proved require kept_claimed
+
+    // A session takes a new minimum only if it's put on another topic, or moved to a time to come.
+    begun_keep_minimum = sessions.all_changes(before.sessions, (_, old_row, new_row) => {
+      was = old_row else return true
+      now = school.wall_time(tx.now)
+      session = new_row else return not was.span.has_begun(now)
+      session.minimum == was.minimum
+        or session.topic_id != was.topic_id
+        or not session.span.has_begun(now)
+    })
+
+    kept_minimum =
+      tx.keeps_rule("a session that has begun stays, and keeps its minimum", begun_keep_minimum)
+    proved require kept_minimum
   }
 
   // These hold for all of the rows, and a new release tests them before it starts.

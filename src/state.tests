@@ -136,6 +136,28 @@ test "a session that has claims stays as it is" {
   })
 }
 
+test "a session that has begun keeps its minimum, even with no claims" {
+  (id, minimum) = (each("monday", "under way", "canceled"), each(70, 90))
+  is_changed = office_may(db => {
+    _ = db.topics.update("signs", it => { it.minimum = minimum })
+    _ = db.sessions.update(id, it => { it.minimum = minimum })
+  })
+
+  expect is_changed == (id == "monday")
+
+  // Or else it could be replaced by a copy that has the new minimum.
+  expect office_may(db => db.sessions.remove(id)) == (id == "monday")
+}
+
+test "a session takes a new minimum if it's put on another topic, or is put off" {
+  put_off = Session { ..session_at(span("2027-03-02")), minimum: 70 }
+  expect office_may(db => db.sessions.put("under way", put_off))
+  expect office_may(db => {
+    db.topics.put("speed", Topic { title: "Speed", minimum: 70, is_required: true, position: 2 })
+    _ = db.sessions.update("under way", it => { (it.topic_id, it.minimum) = ("speed", 70) })
+  })
+}
+
 test "only the instructor who taught a session decides its claims" {
   verdict = each(Verdict.accepted, :returned("Late"))
   expect is_allowed("ivo", db => put_claim(edit db, "ann", "held", verdict: verdict))
