@@ -95,7 +95,10 @@ export mutation extend(
   access.check_is_office(staff)
   laid_out = lay_out(db, stretch, db.school.wall_time(now))
   seen.check_unchanged(preview_of(db, laid_out))
-  for session in laid_out {
+  for done, session in laid_out {
+    invariant every i in done..laid_out.size { db.is_free(none, laid_out[i].span) }
+    invariant if (old db).has_no_overlap() { db.has_no_overlap() }
+
     sessions.check_can_teach(db, tx, session.instructor_id)
     db.sessions.insert(tx.new_id(), session)
   }
@@ -103,18 +106,38 @@ export mutation extend(
   laid_out.size
 }
 
+spec fn come_one_after_another(laid_out: [Session]) -> Bool {
+  every j, later in laid_out {
+    every i in 0..j { laid_out[i].span.ends() <= later.span.starts() }
+  }
+}
+
 // A time that's already taken is passed over, and its topic goes to the next one.
 fn lay_out(db: State, stretch: Stretch, now: WallTime) -> List<Session> {
+  claim if succeeds { come_one_after_another(result) }
+  claim if succeeds {
+    every session in result { db.is_free(none, session.span) }
+  }
+
   check_days(stretch, now)
   (cycle, slots) = (topics.required(db), week.in_order(db))
   start = cycle.find_where(topic => topic.id == stretch.topic_id)
     else fail calls.invalid("Choose the topic to begin with.")
   var laid_out = List<Session>()
   for day in stretch.first_day.through(stretch.last_day) {
+    invariant come_one_after_another(laid_out)
+    invariant every session in laid_out { db.is_free(none, session.span) }
+
     for (_, slot) in slots {
-      if slot.weekday != day.weekday() or db.clash("", slot.on(day)) is not none { continue }
+      invariant come_one_after_another(laid_out)
+      invariant every session in laid_out { db.is_free(none, session.span) }
+
+      if slot.weekday != day.weekday() { continue }
+      span = slot.on(day)
+      if db.clash(none, span) is not none { continue }
+      if laid_out.last() is some(last) and span.starts() < last.span.ends() { continue }
       topic = cycle[(start + laid_out.size) % cycle.size]
-      laid_out.push(session_on(topic, slot.on(day), slot.instructor_id))
+      laid_out.push(session_on(topic, span, slot.instructor_id))
     }
   }
 
@@ -160,6 +183,8 @@ export mutation clear(
   cleared = sessions_to_come(db, wall_time).filter(((_, it)) => it.span.day >= first_day)
   count_before = db.sessions.size()
   for (id, _) in cleared {
+    invariant if (old db).has_no_overlap() { db.has_no_overlap() }
+
     // A session to come has claims only if the school's time zone has been moved back.
     if not db.is_claimed(id) { db.sessions.remove(id) }
   }

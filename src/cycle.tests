@@ -1,9 +1,10 @@
 import test_tabs { css }
 import server/scenarios { TestClient, wait }
-import ../share/timing { day, span }
+import ../share/timing { at, clock, day, span }
 import ./account { signed_in }
 import ./main { play }
 import ./people { invited }
+import ./records { Slot, Topic }
 import ./sessions { add_session, change_minimum }
 import ./timetable
 import ./topics { add_topic }
@@ -134,4 +135,17 @@ test "the office is warned if each topic would always fall on one weekday" with 
     expect office.open_tab("/setup/cycle")
       .has_text(css(".alert"), "With 4 topics and 2 times a week")
   })
+}
+
+test "the cycle doesn't overlap itself, even if the usual week were to" {
+  var db = State {}
+  db.topics.put("signs", Topic { title: "Signs", minimum: 80, is_required: true, position: 1 })
+  for start in ["18:00", "19:29", "19:30"] {
+    db.slots.put(start, Slot { weekday: 2, start: clock(start), length: 90, instructor_id: "ivo" })
+  }
+
+  tuesday = day("2027-03-02")
+  stretch = Stretch { first_day: tuesday, last_day: tuesday, topic_id: "signs" }
+  expect lay_out(db, stretch, at("2027-03-01", "09:00")).map(it => it.span.start)
+    == [clock("18:00"), clock("19:30")]
 }

@@ -142,6 +142,8 @@ export mutation set_canceled(
 // Gives a topic's new minimum to its sessions that are still to come.
 pub fn set_minimum(edit db: State, topic_id: Str, minimum: Minutes, now: WallTime) {
   for id in db.sessions.all_with_key(it => it.topic, topic_id).keys() {
+    invariant if (old db).has_no_overlap() { db.has_no_overlap() }
+
     session = db.sessions.get(id) else continue
     if session.is_canceled or session.span.has_begun(now) or db.is_claimed(id) { continue }
     if session.span.length < minimum {

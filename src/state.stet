@@ -70,9 +70,37 @@ fn by_start(rows: [(Text, Session)]) -> List<(Text, Session)> {
   rows.sorted_by(((_, session)) => session.span.starts())
 }
 
+// No session but the one with this id takes place during `span`.
+pub spec fn State.is_free(self, id: Str?, span: Span) -> Bool {
+  every other_id: Text {
+    if @sessions.row(other_id) is some(other) and other_id != id and not other.is_canceled {
+      not other.span.overlaps(span)
+    }
+  }
+}
+
+pub spec fn State.has_no_overlap(self) -> Bool {
+  every id: Text {
+    if @sessions.row(id) is some(session) and not session.is_canceled { @is_free(id, session.span) }
+  }
+}
+
+pub proof fn new_state_has_no_overlap() { claim State {}.has_no_overlap() }
+
 // Returns a session, other than the one with this id, that takes place during `span`. Sessions end
 // by midnight, so only one on the same day can.
-pub fn State.clash(self, id: Str, span: Span) -> Session? {
+pub fn State.clash(self, id: Str?, span: Span) -> Session? {
+  claim (result is none) == @is_free(id, span)
+
+  // The index leaves out only sessions that are on other days.
+  prove every other_id: Text {
+    if @sessions.row(other_id) is some(other) and other.span.overlaps(span) {
+      other.span.day == span.day
+    }
+  } by {
+    if @sessions.row(other_id) is some(found) { timing.overlap_on_one_day(found.span, span) }
+  }
+
   for row in @sessions.all_with_key(it => it.day, span.day) {
     other = row.value()
     if row.key() != id and not other.is_canceled and other.span.overlaps(span) { return other }
@@ -195,6 +223,11 @@ pub State is saved_state.Stored {
     kept_minimum =
       tx.keeps_rule("a session that has begun stays, and keeps its minimum", begun_keep_minimum)
     proved require kept_minimum
+
+    // No change makes two sessions overlap. `invariants` has the guard, which a start runs too.
+    if not tx.skips_proof {
+      proved require if before.has_no_overlap() { after.has_no_overlap() }
+    }
   }
 
   // These hold for all of the rows, and a new release tests them before it starts.

@@ -71,6 +71,11 @@ test "no two sessions overlap" {
   expect not office_may(db => db.sessions.put("other", during))
   expect office_may(db => db.sessions.put("other", Session { ..during, is_canceled: true }))
   expect office_may(db => db.sessions.put("monday", during))
+  expect not office_may(db => db.sessions.put(each("canceled", "under way"), during))
+  expect office_may(db => db.sessions.put("other", session_at(span("2027-03-01", "19:30"))))
+  expect not office_may(db => {
+    for id in ["first", "second"] { db.sessions.put(id, session_at(span("2027-03-02"))) }
+  })
 }
 
 test "a session's topic exists" {
