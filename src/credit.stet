@@ -34,6 +34,15 @@ pub fn missing(required: [Text], visits: [Visit]) -> List<Text> {
 
 // The same visits as they'd be if every claim that's waiting were accepted.
 pub fn if_accepted(visits: [Visit]) -> List<Visit> {
+  // A claim that was returned, or is too short, still doesn't count.
+  claim every topic_id: Text {
+    has_credit(topic_id, result) == (any visit in visits {
+      visit.topic_id == topic_id
+        and visit.verdict is not :returned(_)
+        and visit.missed + visit.minimum <= visit.length
+    })
+  }
+
   visits.map(visit => if visit.verdict is :waiting {
     Visit { ..visit, verdict: :accepted }
   } else {

@@ -84,6 +84,14 @@ pub fn Prospects.finish(self, missing: [Text]) -> Finish {
 // ## What would change it
 
 pub fn Prospects.also_on(self, weekday: Weekday) -> Prospects {
+  // It ticks that weekday and no other, and changes nothing else.
+  claim result.offers == @offers and result.now == @now
+  claim result.availability.skipped == @availability.skipped
+  claim every other: Weekday {
+    result.availability.weekdays.has(other)
+      == (other == weekday or @availability.weekdays.has(other))
+  }
+
   var changed = copy self
   changed.availability.weekdays.push(weekday)
   changed
@@ -118,4 +126,25 @@ pub fn Prospects.skip_delay(self, missing: [Text], session_id: Str) -> Int? {
 pub fn days_later(first: Finish, second: Finish) -> Int? {
   (:on(from), :on(to)) = (first, second) else return none
   to.day_number() - from.day_number()
+}
+
+// ## What must never happen
+
+spec fn is_no_later(first: Finish, second: Finish) -> Bool {
+  match (first, second) {
+    (:done, _) | (_, :unknown) => true
+    (:on(a), :on(b)) => a.day_number() <= b.day_number()
+    else => false
+  }
+}
+
+// Nobody is advised to come on a weekday that would put their finish off, or lose them their date.
+pub proof fn a_weekday_never_delays(prospects: Prospects, missing: [Text], weekday: Weekday) {
+  claim is_no_later(prospects.also_on(weekday).finish(missing), prospects.finish(missing))
+}
+
+// Nor does it put the finish off to complete a topic, as when a claim is accepted.
+pub proof fn a_topic_never_delays(prospects: Prospects, missing: [Text], fewer: [Text]) {
+  require every topic_id in fewer { missing.has(topic_id) }
+  claim is_no_later(prospects.finish(fewer), prospects.finish(missing))
 }
