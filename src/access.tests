@@ -1,10 +1,10 @@
 import calls { Edit, Seen }
 import server/access_test { Customer }
-import server/scenarios { anonymous }
+import server/scenarios { anonymous, TestClient }
 import server/two_worlds
 import ../share/timing { day, span }
 import ./account { joined, signed_in }
-import ./classroom { accept, classroom, hand_in, own_claim, withdraw }
+import ./classroom { accept, classroom, hand_in, own_claim, send_back, withdraw }
 import ./main { play }
 import ./people { invited }
 import ./sessions { add_session, move_session }
@@ -30,7 +30,7 @@ test "each route keeps users apart" with scenarios {
     :shared_input("/_calls/availability/set_skipped", "session_id"),
     :shared_input("/_calls/claims/status", "session_id"),
 
-    // This lists the school's sessions. The last test shows that it depends on no other student.
+    // This lists the school's sessions. Tests below show that it depends on no other student.
     :shared_reply("/_calls/claims/unclaimed"),
   ])
 }
@@ -64,6 +64,47 @@ test "nothing that a student reads or does tells them of another's records" with
 
     hand_in(bo, room.held)
     withdraw(bo, room.held)
+  })
+}
+
+type Stage = unclaimed | waiting | accepted | returned
+
+fn reach(stage: Stage, instructor: TestClient, student: TestClient, session_id: Str) {
+  if stage is not :unclaimed { hand_in(student, session_id, 5, "My train was late") }
+  if stage is :accepted { accept(instructor, student, session_id) }
+  if stage is :returned {
+    send_back(instructor, student, session_id, "I didn't see you")
+  }
+}
+
+// A leak may be of just one kind of claim, and may show only beside one of the viewer's own. So
+// there's a session for each pair of Ann's stage and Bo's. Cy has no records at all.
+test "a student can't tell of another's claims, whatever has become of them" with scenarios {
+  set_time_limit(10m)
+  two_worlds.run(play, worlds => {
+    (room, ann, bo, cy) = (classroom(), joined("ann"), joined("bo"), joined("cy"))
+    _ = (room.teach(room.speed, "2027-03-02"), room.teach(room.signs, "2027-03-03"))
+    var pairs = List<(Text, Stage, Stage)>()
+    for hers in [Stage.waiting, :accepted, :returned] {
+      for his in Stage.all {
+        // Bo completes only one topic, so that he has a plan.
+        topic = if his is :accepted { room.signs } else { room.speed }
+        pairs.push((room.teach(topic, "2027-02-2{Int(hers)}", "1{2 * Int(his)}:00"), hers, his))
+      }
+    }
+
+    _ = worlds.secretly(owner: ann, outsiders: [bo, cy], () => {
+      for (id, hers, _) in pairs { reach(hers, room.ivo, ann, id) }
+      ann.post_call(Server.claims.mine())
+    })
+
+    for (id, _, his) in pairs {
+      hand_in(bo, id)
+      said = own_claim(bo, id).details
+      _ = bo.send(Server.claims.change(id, Edit.of(said, said)))
+      withdraw(bo, id)
+      reach(his, room.ivo, bo, id)
+    }
   })
 }
 
