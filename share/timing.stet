@@ -38,11 +38,3 @@ pub fn Span.overlaps(self, other: Span) -> Bool {
 
   @starts() < other.ends() and other.starts() < @ends()
 }
-
-// Spans end by midnight, so two that overlap are on the same day.
-pub proof fn overlap_on_one_day(a: Span, b: Span) {
-  claim if a.overlaps(b) { a.day == b.day }
-
-  time.epoch_day_round_trip(a.day)
-  time.epoch_day_round_trip(b.day)
-}

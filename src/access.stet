@@ -3,6 +3,7 @@
 import calls
 import server/backend { Staff, User }
 import server/private_rows { Reader }
+import ./promises { saved_claim }
 import ./records { Attendance, Availability, Session }
 import ./roles { Role }
 import ./state { State }
@@ -61,6 +62,11 @@ pub fn StudentFile.attendance(self, db: State, session_id: Str) -> Attendance? {
 
 // Each comes with its session's id.
 pub fn StudentFile.attendances(self, db: State) -> List<(Text, Attendance)> {
+  claim every (id, attendance) in result { saved_claim(db, @student_id(), id) == attendance }
+  claim every id: Text {
+    if saved_claim(db, @student_id(), id) is some(attendance) { result.has((id, attendance)) }
+  }
+
   keys = db.claims.all().under(@student_id()).keys()
   keys.filter_map(((_, session_id)) => (session_id, try @attendance(db, session_id)))
 }

@@ -13,7 +13,7 @@ pub data Visit {
 }
 
 // The brief's rule, for the claims to compare the code with.
-spec fn has_credit(topic_id: Str, visits: [Visit]) -> Bool {
+pub spec fn has_credit(topic_id: Str, visits: [Visit]) -> Bool {
   any visit in visits {
     visit.topic_id == topic_id
       and visit.verdict == :accepted

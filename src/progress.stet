@@ -6,6 +6,7 @@ import ../share/timing { every_weekday, Span, WallTime, Weekday }
 import ./access { StudentFile }
 import ./credit { Visit }
 import ./planner { Finish, Offer, Prospects }
+import ./promises
 import ./sessions { ShownSession }
 import ./state { State }
 import ./topics { ListedTopic }
@@ -44,6 +45,10 @@ export query mine(user: User, db: State, now: Now) -> Progress {
 }
 
 pub fn of(db: State, file: StudentFile, now: WallTime) -> Progress {
+  claim every topic in result.topics {
+    (topic.standing is :completed) == promises.has_completed(db, file.student_id(), topic.id)
+  }
+
   (required, visits) = (topics.required(db), visits_in(db, file))
   ids = required.map(topic => topic.id)
   missing = credit.missing(ids, visits)
@@ -66,6 +71,10 @@ pub fn of(db: State, file: StudentFile, now: WallTime) -> Progress {
 }
 
 pub fn visits_in(db: State, file: StudentFile) -> List<Visit> {
+  claim every topic_id: Text {
+    credit.has_credit(topic_id, result) == promises.has_completed(db, file.student_id(), topic_id)
+  }
+
   file.attendances(db).map(((session_id, attendance)) => {
     session = db.sessions.get(session_id) else panic("a session that has claims isn't removed")
     Visit {
@@ -79,6 +88,18 @@ pub fn visits_in(db: State, file: StudentFile) -> List<Visit> {
 }
 
 pub fn offers(db: State, now: WallTime) -> List<Offer> {
+  claim every offer in result {
+    db.sessions.row(offer.id) is some(session)
+      and (offer.topic_id, offer.span, offer.is_canceled)
+        == (session.topic_id, session.span, session.is_canceled)
+  }
+
+  claim every id: Text {
+    if db.sessions.row(id) is some(session) and now.minute() < session.span.starts() {
+      any offer in result { offer.id == id }
+    }
+  }
+
   db.sessions_from(now.day).map(((id, session)) => {
     Offer { id, topic_id: session.topic_id, span: session.span, is_canceled: session.is_canceled }
   })

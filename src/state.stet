@@ -46,27 +46,36 @@ pub fn State.is_claimed(self, session_id: Str) -> Bool {
   @claims.count_by(it => it.session, session_id) > 0
 }
 
-pub data SessionIndexes { day: store.Index<time.Date>, topic: store.Index<Text> }
+// `day` goes by the day's number, since a proof can't follow a range of dates through an index.
+pub data SessionIndexes { day: store.Index<Int>, topic: store.Index<Text> }
 
 pub SessionIndexes is store.Indexes<Text, Session> {
   fn add_keys(edit self, _id: Text, session: Session) {
-    @day.add(session.span.day)
+    @day.add(session.span.day.day_number())
     @topic.add(session.topic_id)
   }
 }
 
 // The sessions on these days and those between, with their ids, in the order that they start.
 pub fn State.sessions_between(self, first: time.Date, last: time.Date) -> List<(Text, Session)> {
-  by_start(@sessions.all_by(it => it.day).from(first).through(last).to_list())
+  days = @sessions.all_by(it => it.day).from(first.day_number()).through(last.day_number())
+  by_start(days.to_list())
 }
 
 pub fn State.sessions_from(self, first: time.Date) -> List<(Text, Session)> {
   claim every (id, session) in result { @sessions.row(id) == session }
+  claim every id: Text {
+    if @sessions.row(id) is some(session) and session.span.day.day_number() >= first.day_number() {
+      result.has((id, session))
+    }
+  }
 
-  by_start(@sessions.all_by(it => it.day).from(first).to_list())
+  by_start(@sessions.all_by(it => it.day).from(first.day_number()).to_list())
 }
 
 fn by_start(rows: [(Text, Session)]) -> List<(Text, Session)> {
+  claim is_permutation(result, rows)
+
   rows.sorted_by(((_, session)) => session.span.starts())
 }
 
@@ -92,16 +101,7 @@ pub proof fn new_state_has_no_overlap() { claim State {}.has_no_overlap() }
 pub fn State.clash(self, id: Str?, span: Span) -> Session? {
   claim (result is none) == @is_free(id, span)
 
-  // The index leaves out only sessions that are on other days.
-  prove every other_id: Text {
-    if @sessions.row(other_id) is some(other) and other.span.overlaps(span) {
-      other.span.day == span.day
-    }
-  } by {
-    if @sessions.row(other_id) is some(found) { timing.overlap_on_one_day(found.span, span) }
-  }
-
-  for row in @sessions.all_with_key(it => it.day, span.day) {
+  for row in @sessions.all_with_key(it => it.day, span.day.day_number()) {
     other = row.value()
     if row.key() != id and not other.is_canceled and other.span.overlaps(span) { return other }
   }

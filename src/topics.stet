@@ -4,6 +4,7 @@ import unicode
 import server/backend { Now, Staff, Tx }
 import ../share/timing { Minutes }
 import ./access
+import ./promises
 import ./records { Title, Topic }
 import ./sessions
 import ./state { State }
@@ -15,17 +16,50 @@ pub data ListedTopic { key id: Text, number: Int?, details: TopicDetails }
 
 // The required topics in the order of the cycle, and then the extras.
 pub fn in_order(db: State) -> List<ListedTopic> {
+  claim every topic in result {
+    db.topics.row(topic.id)?.is_required == topic.details.is_required
+  }
+
+  claim every id: Text {
+    if db.topics.row(id) is not none {
+      any topic in result { topic.id == id }
+    }
+  }
+
+  claim result.all_distinct(topic => topic.id)
+
   rows = db.topics.all().to_list()
-  rows
-    .sorted_by(((_, topic)) => (not topic.is_required, topic.position))
-    .map(((id, topic)) => ListedTopic {
-      id,
-      number: number_of(db, topic),
-      details: details_of(topic),
-    })
+  prove rows.all_distinct(row => row.0)
+  prove every id: Text {
+    if db.topics.row(id) is not none {
+      any row in rows { row.0 == id }
+    }
+  }
+
+  ordered = rows.sorted_by(((_, topic)) => (not topic.is_required, topic.position))
+  prove ordered.all_distinct(row => row.0)
+  prove every row in db.topics.entries() { ordered.has(row) }
+  prove every id: Text {
+    if db.topics.row(id) is not none {
+      any row in ordered { row.0 == id }
+    }
+  }
+
+  ordered.map(((id, topic)) => {
+    ListedTopic { id, number: number_of(db, topic), details: details_of(topic) }
+  })
 }
 
 pub fn required(db: State) -> List<ListedTopic> {
+  claim every topic in result { promises.is_required(db, topic.id) }
+  claim every id: Text {
+    if promises.is_required(db, id) {
+      any topic in result { topic.id == id }
+    }
+  }
+
+  claim result.all_distinct(topic => topic.id)
+
   in_order(db).filter(it => it.details.is_required)
 }
 
