@@ -38,12 +38,17 @@ Claims:
   stand in, and nobody accepts their own claim.
 - An instructor accepts just the minutes that they were shown, and can't change them.
 - I have at most one claim for a session, and only for one that has ended and wasn't canceled.
-- I can't change or withdraw a claim while it's accepted.
+- Only a student claims a session, and never one that they taught. A claim has at least one minute
+  attended.
+- Only I can change or withdraw my claim, or hand it in again once it's returned. I can't while it's
+  accepted.
 - While a session has claims, it can't be canceled, and its topic, time, minimum and instructor stay.
 
 The timetable and the plan:
 - No two sessions overlap, unless one is canceled.
 - Every session is long enough to meet its minimum.
+- A session that has begun isn't removed. It keeps its minimum, unless the office puts it on another
+  topic or moves it to a time to come.
 - My plan only sends me to sessions that haven't begun, aren't canceled, fall on a weekday that I
   ticked, and that I haven't skipped.
 - No choice of such sessions would let me finish before the date that I'm shown.
@@ -53,11 +58,11 @@ The timetable and the plan:
 - Dates and times are those on the school's clocks. Its time zone is UTC until the office sets it.
 - A new student can come on every weekday. A skip applies to one session, and can be put back.
 - Each delay is for skipping that one session alone. It isn't shown while there's no finish date.
-- A claim has no deadline. It needs at least one minute attended.
+- A claim has no deadline.
 - An instructor may accept a visit that was too short. It's then on record, and doesn't count.
 - Returning a claim takes a reason. An instructor may change their mind either way, and a topic stops
   counting if its claim is returned.
-- Only students claim sessions. Someone in the office can be a session's instructor.
+- Someone in the office can be a session's instructor.
 - The cycle teaches only the required topics, and a topic's number is its place in the cycle today.
 - Making a topic required makes it missing for everyone who hasn't attended it, even if they had
   finished.

@@ -22,23 +22,34 @@ Open http://127.0.0.1:8081 and sign in with those. That's the office's account, 
 
 Of every change that the server can make (src/state.stet):
 - Only the instructor who is down for a session accepts or returns its claims, and never their own.
-- Only its student hands in, changes or withdraws a claim, and not while it's accepted. So nobody else can alter the minutes.
-- A claim is handed in only for a session that has ended and wasn't canceled, and a session doesn't change while it has claims.
+- Only its student hands in, changes or withdraws a claim, or sends a returned one back to waiting, and not while it's accepted. So nobody else can alter the minutes.
+- A claim is handed in only by a student who didn't teach the session, once it has ended and if it wasn't canceled. It has at least one minute attended.
+- A claim, or a student's weekdays and skips, is saved with that student as its owner.
+- A session doesn't change while it has claims. One that has begun isn't removed, and keeps its minimum unless the office puts it on another topic or moves it to a time to come.
+- No two sessions overlap, unless one is canceled. That's so of a new school, and every change keeps it so.
 - Only a student sets their own weekdays and skips, and only the office changes the topics, the timetable and the settings.
 
-Of the counting and the plan (src/credit.stet, src/planner.stet):
+Each of those is checked on every change too. They don't say that a fair change is accepted, which is tested. Nor do they cover rows that another release saved, though a start checks those for overlaps, wrong owners and missing topics.
+
+From the saved rows to a student's progress (src/promises.stet, src/progress.stet):
+- A topic is marked completed just when that student has an accepted claim, for one session on it, that meets the session's minimum.
+- The required topics are gathered in full, each once. So are the sessions to come, each as it's saved.
+
+Of the counting and the plan, for the visits and sessions that they're given (src/credit.stet, src/planner.stet):
 - A topic is missing just when no single accepted visit meets its minimum. Partial visits never add up, and a second visit adds nothing.
 - The session that's picked for a topic is the first that hasn't begun, isn't canceled or skipped, and is on a ticked weekday.
 - Every missing topic has such a session by the finish date, and one of them has none any earlier. There's no date just when a topic has none at all.
 - The delay for a skip is the number of days by which that date would move, and is never negative.
+- "If accepted" counts the waiting claims too, and none that was returned or is too short. "One more weekday" ticks just that day. Neither fewer missing topics nor one more weekday can put the finish off.
 
-Those are about the visits and sessions that they're given. Gathering these from the saved rows, and telling the time at the school, are only tested.
+The proofs take Stet's store at its word. Telling the time at the school, and finding who is signed in, are only tested.
 
 ## What's checked or only tested
 
-- That no two sessions overlap is checked on every change, and isn't proved. The finish date relies on it.
-- Students see only their own records. The compiler checks that only a student's own file, the staff's and the rules can look inside those rows. That no reply gives anything else away, such as a count, is tested by comparing all that a student is sent with and without another's records.
-- The rest is tested: that allowed changes do go through, out-of-date screens, people acting at once, lost replies, a crash, the layout of the cycle, the "if accepted" and "one more weekday" dates, and what the page shows.
+- That a session's topic exists, and that only the staff set someone else's name, are checked on every change.
+- That the rest of a reply is put together from the proved parts is tested. src/model.tests plays generated claims, decisions, skips, cancellations, edits to topics and waits on the real server, in three time zones. After each, it compares each student's progress and the staff's list with a plain model.
+- Students see only their own records. The compiler checks that only a student's own file, the staff's and the rules can open those rows. Their keys and indexes aren't hidden, so that no reply or refusal gives those away is tested, by comparing all that a student is sent with and without another's records. That covers waiting, accepted and returned claims, each beside every kind of the viewer's own. How long a reply takes isn't compared.
+- The rest is tested: that allowed changes do go through, that a new minimum reaches the sessions to come, out-of-date screens, people acting at once, lost replies, a crash, the layout of the cycle, and what the page shows.
 
 ## The code
 
