@@ -33,7 +33,8 @@ Each of those is checked on every change too. They don't say that a fair change 
 
 From the saved rows to a student's progress (src/promises.stet, src/progress.stet):
 - A topic is marked completed just when that student has an accepted claim, for one session on it, that meets the session's minimum.
-- The required topics are gathered in full, each once. So are the sessions to come, each as it's saved.
+- The finish that a student is sent is the earliest day by which the saved sessions that suit them cover every required topic that they're missing. They're told that they're done just when none is missing, and that there's no date just when one has no such session.
+- The same goes for the finish in each row that's made for the staff's list (src/students.stet). Which students get a row is only tested.
 
 Of the counting and the plan, for the visits and sessions that they're given (src/credit.stet, src/planner.stet):
 - A topic is missing just when no single accepted visit meets its minimum. Partial visits never add up, and a second visit adds nothing.

@@ -3,7 +3,7 @@
 import calls
 import server/backend { Staff, User }
 import server/private_rows { Reader }
-import ./promises { saved_claim }
+import ./promises { saved_availability, saved_claim }
 import ./records { Attendance, Availability, Session }
 import ./roles { Role }
 import ./state { State }
@@ -72,6 +72,8 @@ pub fn StudentFile.attendances(self, db: State) -> List<(Text, Attendance)> {
 }
 
 pub fn StudentFile.availability(self, db: State) -> Availability {
+  claim saved_availability(db, @student_id()) == result
+
   stored = db.availability.get(@student_id()) else return Availability {}
   stored.read(@reader) else panic("a student owns the row that's under their id")
 }

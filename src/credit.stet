@@ -21,6 +21,15 @@ pub spec fn has_credit(topic_id: Str, visits: [Visit]) -> Bool {
   }
 }
 
+// A claim that's waiting may yet count. One that was returned, or is too short, won't.
+pub spec fn would_have_credit(topic_id: Str, visits: [Visit]) -> Bool {
+  any visit in visits {
+    visit.topic_id == topic_id
+      and visit.verdict is not :returned(_)
+      and visit.missed + visit.minimum <= visit.length
+  }
+}
+
 pub fn Visit.completes(self, topic_id: Str) -> Bool {
   @topic_id == topic_id and @verdict is :accepted and minutes.is_enough(@length - @missed, @minimum)
 }
@@ -34,13 +43,8 @@ pub fn missing(required: [Text], visits: [Visit]) -> List<Text> {
 
 // The same visits as they'd be if every claim that's waiting were accepted.
 pub fn if_accepted(visits: [Visit]) -> List<Visit> {
-  // A claim that was returned, or is too short, still doesn't count.
   claim every topic_id: Text {
-    has_credit(topic_id, result) == (any visit in visits {
-      visit.topic_id == topic_id
-        and visit.verdict is not :returned(_)
-        and visit.missed + visit.minimum <= visit.length
-    })
+    has_credit(topic_id, result) == would_have_credit(topic_id, visits)
   }
 
   visits.map(visit => if visit.verdict is :waiting {

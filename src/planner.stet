@@ -14,14 +14,14 @@ pub type Finish = done | on(time.Date) | unknown
 
 // ## The rules, for the claims to compare the code with
 
-spec fn can_attend(prospects: Prospects, offer: Offer) -> Bool {
+pub spec fn can_attend(prospects: Prospects, offer: Offer) -> Bool {
   not offer.is_canceled
     and prospects.now.minute() < offer.span.starts()
     and (any weekday in prospects.availability.weekdays { weekday == offer.span.day.weekday() })
     and (every id in prospects.availability.skipped { id != offer.id })
 }
 
-spec fn can_learn_by(prospects: Prospects, topic_id: Str, day_number: Int) -> Bool {
+pub spec fn can_learn_by(prospects: Prospects, topic_id: Str, day_number: Int) -> Bool {
   any offer in prospects.offers {
     offer.topic_id == topic_id
       and can_attend(prospects, offer)
@@ -29,7 +29,7 @@ spec fn can_learn_by(prospects: Prospects, topic_id: Str, day_number: Int) -> Bo
   }
 }
 
-spec fn is_out_of_reach(prospects: Prospects, topic_id: Str) -> Bool {
+pub spec fn is_out_of_reach(prospects: Prospects, topic_id: Str) -> Bool {
   every offer in prospects.offers {
     offer.topic_id != topic_id or not can_attend(prospects, offer)
   }

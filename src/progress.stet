@@ -41,10 +41,13 @@ pub data Progress {
 }
 
 export query mine(user: User, db: State, now: Now) -> Progress {
+  claim succeeds and promises.is_earliest(db, user.id, db.school.wall_time(now), result.finish)
+
   of(db, access.own_file(user), db.school.wall_time(now))
 }
 
 pub fn of(db: State, file: StudentFile, now: WallTime) -> Progress {
+  claim promises.is_earliest(db, file.student_id(), now, result.finish)
   claim every topic in result.topics {
     (topic.standing is :completed) == promises.has_completed(db, file.student_id(), topic.id)
   }
@@ -54,12 +57,14 @@ pub fn of(db: State, file: StudentFile, now: WallTime) -> Progress {
   missing = credit.missing(ids, visits)
   missing_if_accepted = credit.missing(ids, credit.if_accepted(visits))
   prospects = Prospects { offers: offers(db, now), availability: file.availability(db), now }
+  finish = prospects.finish(missing)
+  proof finish_is_earliest(db, file.student_id(), prospects, missing, finish)
   Progress {
     today: now.day,
     topics: required.map(
       topic => topic_progress(db, prospects, topic, missing, missing_if_accepted)
     ),
-    finish: prospects.finish(missing),
+    finish,
     finish_if_accepted: prospects.finish(missing_if_accepted),
     weekdays: prospects.availability.weekdays,
     shortcuts: shortcuts(prospects, missing),
@@ -71,6 +76,10 @@ pub fn of(db: State, file: StudentFile, now: WallTime) -> Progress {
 }
 
 pub fn visits_in(db: State, file: StudentFile) -> List<Visit> {
+  claim every id: Text {
+    credit.would_have_credit(id, result) == promises.would_complete(db, file.student_id(), id)
+  }
+
   claim every topic_id: Text {
     credit.has_credit(topic_id, result) == promises.has_completed(db, file.student_id(), topic_id)
   }
@@ -88,17 +97,7 @@ pub fn visits_in(db: State, file: StudentFile) -> List<Visit> {
 }
 
 pub fn offers(db: State, now: WallTime) -> List<Offer> {
-  claim every offer in result {
-    db.sessions.row(offer.id) is some(session)
-      and (offer.topic_id, offer.span, offer.is_canceled)
-        == (session.topic_id, session.span, session.is_canceled)
-  }
-
-  claim every id: Text {
-    if db.sessions.row(id) is some(session) and now.minute() < session.span.starts() {
-      any offer in result { offer.id == id }
-    }
-  }
+  claim are_offers(db, now, result)
 
   db.sessions_from(now.day).map(((id, session)) => {
     Offer { id, topic_id: session.topic_id, span: session.span, is_canceled: session.is_canceled }
@@ -158,4 +157,68 @@ fn skipped_sessions(db: State, prospects: Prospects) -> List<ShownSession> {
 
 fn shown_offer(db: State, offer: Offer) -> ShownSession {
   sessions.shown(db, offer.id, db.sessions.get(offer.id) else panic("it came from this table"))
+}
+
+// ## From the planner's claims to the saved rows
+
+// Each offer is a saved session, and no session to come is left out.
+pub spec fn are_offers(db: State, now: WallTime, listed: [Offer]) -> Bool {
+  are_saved = every offer in listed {
+    db.sessions.row(offer.id) is some(session)
+      and offer.topic_id == session.topic_id
+      and offer.span == session.span
+      and offer.is_canceled == session.is_canceled
+  }
+
+  are_all = every id: Text {
+    if db.sessions.row(id) is some(session) and now.minute() < session.span.starts() {
+      any offer in listed { offer.id == id }
+    }
+  }
+
+  are_saved and are_all
+}
+
+pub spec fn are_prospects(db: State, student_id: Str, prospects: Prospects) -> Bool {
+  are_offers(db, prospects.now, prospects.offers)
+    and promises.saved_availability(db, student_id) == prospects.availability
+}
+
+proof fn reach_is_the_same(
+  db: State,
+  student_id: Str,
+  prospects: Prospects,
+  topic_id: Str,
+  day_number: Int,
+) {
+  require are_prospects(db, student_id, prospects)
+  claim planner.is_out_of_reach(prospects, topic_id)
+    != promises.can_learn(db, student_id, prospects.now, topic_id)
+  claim planner.can_learn_by(prospects, topic_id, day_number)
+    == promises.can_learn_by(db, student_id, prospects.now, topic_id, day_number)
+}
+
+pub proof fn finish_is_earliest(
+  db: State,
+  student_id: Str,
+  prospects: Prospects,
+  missing: [Text],
+  finish: Finish,
+) {
+  require are_prospects(db, student_id, prospects)
+  require every id: Text { missing.has(id) == promises.is_missing(db, student_id, id) }
+  require finish == prospects.finish(missing)
+  claim promises.is_earliest(db, student_id, prospects.now, finish)
+
+  last = if finish is :on(day) { Int(day.day_number()) } else { 0 }
+  prove every id: Text {
+    planner.is_out_of_reach(prospects, id) != promises.can_learn(db, student_id, prospects.now, id)
+      and planner.can_learn_by(prospects, id, last)
+        == promises.can_learn_by(db, student_id, prospects.now, id, last)
+      and planner.can_learn_by(prospects, id, last - 1)
+        == promises.can_learn_by(db, student_id, prospects.now, id, last - 1)
+  } by {
+    reach_is_the_same(db, student_id, prospects, id, last)
+    reach_is_the_same(db, student_id, prospects, id, last - 1)
+  }
 }

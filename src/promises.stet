@@ -1,7 +1,9 @@
 // What a student's progress has to be, in terms of the saved rows. Nothing here is ever run. The
 // claims in progress.stet and students.stet compare the code with it.
 import server/private_rows
-import ./records { Attendance }
+import ../share/timing { WallTime }
+import ./planner { Finish }
+import ./records { Attendance, Availability, Verdict }
 import ./state { State }
 
 pub spec fn saved_claim(db: State, student_id: Str, session_id: Str) -> Attendance? {
@@ -9,13 +11,29 @@ pub spec fn saved_claim(db: State, student_id: Str, session_id: Str) -> Attendan
   stored.read(private_rows.read_as(student_id))
 }
 
+pub spec fn saved_availability(db: State, student_id: Str) -> Availability? {
+  stored = db.availability.row(student_id) else return Availability {}
+  stored.read(private_rows.read_as(student_id))
+}
+
+// ## Topics
+
+// The verdict on the student's claim for this session, if that's a long enough visit on the topic.
+spec fn full_visit(db: State, student_id: Str, topic_id: Str, session_id: Str) -> Verdict? {
+  session = try db.sessions.row(session_id)
+  attendance = try saved_claim(db, student_id, session_id)
+  is_full = attendance.missed + session.minimum <= session.span.length
+  if session.topic_id == topic_id and is_full { attendance.verdict } else { none }
+}
+
 pub spec fn has_completed(db: State, student_id: Str, topic_id: Str) -> Bool {
+  any id: Text { full_visit(db, student_id, topic_id, id) is some(:accepted) }
+}
+
+// The same, if every claim that's waiting were accepted.
+pub spec fn would_complete(db: State, student_id: Str, topic_id: Str) -> Bool {
   any id: Text {
-    db.sessions.row(id) is some(session)
-      and saved_claim(db, student_id, id) is some(attendance)
-      and session.topic_id == topic_id
-      and attendance.verdict == :accepted
-      and attendance.missed + session.minimum <= session.span.length
+    full_visit(db, student_id, topic_id, id) is some(:accepted | :waiting)
   }
 }
 
@@ -25,4 +43,81 @@ pub spec fn is_required(db: State, topic_id: Str) -> Bool {
 
 pub spec fn is_missing(db: State, student_id: Str, topic_id: Str) -> Bool {
   is_required(db, topic_id) and not has_completed(db, student_id, topic_id)
+}
+
+// ## Sessions and the finish
+
+pub spec fn can_attend(db: State, student_id: Str, now: WallTime, session_id: Str) -> Bool {
+  db.sessions.row(session_id) is some(session)
+    and saved_availability(db, student_id) is some(availability)
+    and not session.is_canceled
+    and now.minute() < session.span.starts()
+    and (any weekday in availability.weekdays { weekday == session.span.day.weekday() })
+    and (every id in availability.skipped { id != session_id })
+}
+
+pub spec fn can_learn(db: State, student_id: Str, now: WallTime, topic_id: Str) -> Bool {
+  any id: Text {
+    db.sessions.row(id) is some(session)
+      and session.topic_id == topic_id
+      and can_attend(db, student_id, now, id)
+  }
+}
+
+pub spec fn can_learn_by(
+  db: State,
+  student_id: Str,
+  now: WallTime,
+  topic_id: Str,
+  day_number: Int,
+) -> Bool {
+  any id: Text {
+    db.sessions.row(id) is some(session)
+      and session.topic_id == topic_id
+      and can_attend(db, student_id, now, id)
+      and session.span.day.day_number() <= day_number
+  }
+}
+
+// Whether this is the first session on the topic that the student can attend.
+pub spec fn is_next(
+  db: State,
+  student_id: Str,
+  now: WallTime,
+  topic_id: Str,
+  session_id: Str,
+) -> Bool {
+  next = db.sessions.row(session_id) else return false
+  is_first = every id: Text {
+    if db.sessions.row(id) is some(other)
+        and other.topic_id == topic_id
+        and can_attend(db, student_id, now, id) {
+      next.span.starts() <= other.span.starts()
+    }
+  }
+
+  next.topic_id == topic_id and can_attend(db, student_id, now, session_id) and is_first
+}
+
+pub spec fn is_earliest(db: State, student_id: Str, now: WallTime, finish: Finish) -> Bool {
+  match finish {
+    :done => every id: Text { not is_missing(db, student_id, id) }
+    :unknown => any id: Text {
+      is_missing(db, student_id, id) and not can_learn(db, student_id, now, id)
+    }
+    :on(day) => {
+      is_enough = every id: Text {
+        if is_missing(db, student_id, id) {
+          can_learn_by(db, student_id, now, id, day.day_number())
+        }
+      }
+
+      is_needed = any id: Text {
+        is_missing(db, student_id, id)
+          and not can_learn_by(db, student_id, now, id, day.day_number() - 1)
+      }
+
+      is_enough and is_needed
+    }
+  }
 }

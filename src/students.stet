@@ -8,6 +8,7 @@ import ./claims { ShownClaim }
 import ./credit
 import ./planner { Finish, Prospects }
 import ./progress { Progress }
+import ./promises
 import ./records { Availability }
 import ./roles
 import ./state { database, State }
@@ -31,23 +32,35 @@ export query list(staff: Staff, now: Now) -> Roster {
   var prospects = Prospects { offers, availability: Availability {}, now: wall_time }
   var students = List<ListedStudent>()
   for member in database.members().list().items {
+    invariant progress.are_offers(db, prospects.now, prospects.offers)
+
     if roles.with_rank(member.role) is not :student or member.disabled or member.invited {
       continue
     }
 
     file = access.file_of(staff, member.id)
-    missing = credit.missing(required, progress.visits_in(db, file))
     prospects.availability = file.availability(db)
-    students.push(ListedStudent {
-      id: member.id,
-      name: account.name_of(db, member.id),
-      completed: required.size - missing.size,
-      finish: prospects.finish(missing),
-      last_attended: last_attended(db, file),
-    })
+    students.push(listed(db, file, required, prospects))
   }
 
   Roster { topic_count: required.size, students }
+}
+
+fn listed(db: State, file: StudentFile, required: [Text], prospects: Prospects) -> ListedStudent {
+  proved require every id: Text { required.has(id) == promises.is_required(db, id) }
+  proved require progress.are_prospects(db, file.student_id(), prospects)
+  claim promises.is_earliest(db, result.id, prospects.now, result.finish)
+
+  missing = credit.missing(required, progress.visits_in(db, file))
+  finish = prospects.finish(missing)
+  proof progress.finish_is_earliest(db, file.student_id(), prospects, missing, finish)
+  ListedStudent {
+    id: file.student_id(),
+    name: account.name_of(db, file.student_id()),
+    completed: required.size - missing.size,
+    finish,
+    last_attended: last_attended(db, file),
+  }
 }
 
 fn last_attended(db: State, file: StudentFile) -> time.Date? {
