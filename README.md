@@ -32,7 +32,8 @@ Of every change that the server can make (src/state.stet):
 Each of those is checked on every change too. They don't say that a fair change is accepted, which is tested. Nor do they cover rows that another release saved, though a start checks those for overlaps, wrong owners and missing topics.
 
 From the saved rows to a student's progress (src/promises.stet, src/progress.stet):
-- A topic is marked completed just when that student has an accepted claim, for one session on it, that meets the session's minimum.
+- A student is sent just the required topics. One is marked completed just when they have an accepted claim, for one session on it, that meets the session's minimum. Otherwise it's marked waiting just when such a claim is waiting.
+- For each that isn't completed, they're sent to the first saved session that suits them, if there is one.
 - The finish that a student is sent is the earliest day by which the saved sessions that suit them cover every required topic that they're missing. They're told that they're done just when none is missing, and that there's no date just when one has no such session.
 - The same goes for the finish in each row that's made for the staff's list (src/students.stet). Which students get a row is only tested.
 
@@ -48,7 +49,7 @@ The proofs take Stet's store at its word. Telling the time at the school, and fi
 ## What's checked or only tested
 
 - That a session's topic exists, and that only the staff set someone else's name, are checked on every change.
-- That the rest of a reply is put together from the proved parts is tested. src/model.tests plays generated claims, decisions, skips, cancellations, edits to topics and waits on the real server, in three time zones. After each, it compares each student's progress and the staff's list with a plain model.
+- That the rest of a reply is put together from the proved parts is tested: the delays, the "if accepted" and "one more weekday" dates, a session's details, and the counts. src/model.tests plays generated claims, decisions, skips, cancellations, edits to topics and waits on the real server, in three time zones. After each, it compares each student's progress and the staff's list with a plain model.
 - Students see only their own records. The compiler checks that only a student's own file, the staff's and the rules can open those rows. Their keys and indexes aren't hidden, so that no reply or refusal gives those away is tested, by comparing all that a student is sent with and without another's records. That covers waiting, accepted and returned claims, each beside every kind of the viewer's own. How long a reply takes isn't compared.
 - The rest is tested: that allowed changes do go through, that a new minimum reaches the sessions to come, out-of-date screens, people acting at once, lost replies, a crash, the layout of the cycle, and what the page shows.
 

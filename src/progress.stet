@@ -40,17 +40,43 @@ pub data Progress {
   returned: Int,  // The claims that were returned, for topics that still need one.
 }
 
+// It has the earliest finish, and just the required topics, each as the saved rows have it.
+spec fn is_right(db: State, student_id: Str, now: WallTime, sent: Progress) -> Bool {
+  has_all = every id: Text {
+    if promises.is_required(db, id) {
+      any topic in sent.topics { topic.id == id }
+    }
+  }
+
+  are_right = every topic in sent.topics {
+    promises.is_required(db, topic.id)
+      and (topic.standing is :completed) == promises.has_completed(db, student_id, topic.id)
+      and (topic.standing is :missing) != promises.would_complete(db, student_id, topic.id)
+      and (topic.standing is :completed or is_right_pick(db, student_id, now, topic.id, topic.pick))
+  }
+
+  promises.is_earliest(db, student_id, now, sent.finish) and has_all and are_right
+}
+
+spec fn is_right_pick(
+  db: State,
+  student_id: Str,
+  now: WallTime,
+  topic_id: Str,
+  sent: Pick?,
+) -> Bool {
+  picked = sent else return not promises.can_learn(db, student_id, now, topic_id)
+  promises.is_next(db, student_id, now, topic_id, picked.session.id)
+}
+
 export query mine(user: User, db: State, now: Now) -> Progress {
-  claim succeeds and promises.is_earliest(db, user.id, db.school.wall_time(now), result.finish)
+  claim succeeds and is_right(db, user.id, db.school.wall_time(now), result)
 
   of(db, access.own_file(user), db.school.wall_time(now))
 }
 
 pub fn of(db: State, file: StudentFile, now: WallTime) -> Progress {
-  claim promises.is_earliest(db, file.student_id(), now, result.finish)
-  claim every topic in result.topics {
-    (topic.standing is :completed) == promises.has_completed(db, file.student_id(), topic.id)
-  }
+  claim is_right(db, file.student_id(), now, result)
 
   (required, visits) = (topics.required(db), visits_in(db, file))
   ids = required.map(topic => topic.id)
@@ -111,6 +137,15 @@ fn topic_progress(
   missing: [Text],
   missing_if_accepted: [Text],
 ) -> TopicProgress {
+  claim result.id == topic.id and (result.standing is :completed) != missing.has(topic.id)
+  claim (result.standing is :missing)
+    == (missing.has(topic.id) and missing_if_accepted.has(topic.id))
+  claim every student_id: Text {
+    if missing.has(topic.id) and are_prospects(db, student_id, prospects) {
+      is_right_pick(db, student_id, prospects.now, topic.id, result.pick)
+    }
+  }
+
   var progress = TopicProgress {
     id: topic.id,
     number: topic.number,
@@ -132,6 +167,12 @@ fn topic_progress(
 }
 
 fn pick(db: State, prospects: Prospects, topic_id: Str, missing: [Text]) -> Pick? {
+  claim every student_id: Text {
+    if are_prospects(db, student_id, prospects) {
+      is_right_pick(db, student_id, prospects.now, topic_id, result)
+    }
+  }
+
   next = try prospects.next_session(topic_id)
   Pick {
     session: shown_offer(db, next),
