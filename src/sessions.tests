@@ -1,6 +1,6 @@
 import calls { Seen }
 import test_tabs { css }
-import server/scenarios { TestClient }
+import server/scenarios { TestClient, wait }
 import ../share/timing { span }
 import ./account { joined, signed_in }
 import ./main { play }
@@ -20,6 +20,10 @@ pub fn seen_session(viewer: TestClient, id: Str) -> Seen<ShownSession> {
 
 pub fn cancel(office: TestClient, id: Str) {
   office.send(Server.sessions.set_canceled(seen_session(office, id), true))
+}
+
+fn restore(office: TestClient, id: Str) {
+  office.send(Server.sessions.set_canceled(seen_session(office, id), false))
 }
 
 pub fn move_session(office: TestClient, id: Str, to: Span) {
@@ -117,7 +121,7 @@ test "a canceled session frees its time, and can't be restored once that's taken
     first = add_session(office, signs, ivo, span("2027-03-02"))
     cancel(office, first)
     _ = add_session(office, signs, ivo, span("2027-03-02", "19:00"))
-    expect office.send(Server.sessions.set_canceled(seen_session(office, first), false)) fails e
+    expect restore(office, first) fails e
       and e.message == "That overlaps the session on Mar 2 at 19:00."
   })
 }
@@ -133,5 +137,25 @@ test "a new minimum reaches only the sessions to come, and has to fit in them" {
     expect change_minimum(office, signs, 91) fails e
       and e.message == "The session on Mar 2 at 18:00 lasts only 90 minutes."
     expect ids.map(id => seen_session(office, id).value.minimum) == [80, 80, 85]
+  })
+}
+
+test "a canceled session that's held after all has the minimum that applied on its day" {
+  play(() => {
+    (office, (_, ivo)) = (signed_in("admin"), invited("ivo", :instructor))
+    signs = add_topic(office, "Signs")
+    (long, short) = (
+      add_session(office, signs, ivo, span("2027-03-02", "18:00", 120)),
+      add_session(office, signs, ivo, span("2027-03-02", "10:00", 90)),
+    )
+    for id in [copy long, copy short] { cancel(office, id) }
+    change_minimum(office, signs, 110)
+    wait(48h)
+    change_minimum(office, signs, 60)
+
+    restore(office, long)
+    expect seen_session(office, long).value.minimum == 110
+    expect restore(office, short) fails e
+      and e.message == "That topic counts from 110 minutes, so the session is too short."
   })
 }
