@@ -229,10 +229,6 @@ fn Model.toggle_canceled(edit self, office: TestClient, index: Int) {
   }
 
   office.send(call)
-  if not lesson.is_canceled and lesson.hour > @hour {
-    lesson.minimum = @subjects[lesson.topic].minimum
-  }
-
   @lessons[index] = lesson
 }
 
@@ -247,9 +243,7 @@ fn Model.edit_topic(edit self, office: TestClient, topic: Int, minimum: Int, is_
 
   @subjects[topic] = Subject { id, minimum, is_required }
   for edit lesson in @lessons {
-    if lesson.topic == topic and lesson.hour > @hour and not lesson.is_canceled {
-      lesson.minimum = minimum
-    }
+    if lesson.topic == topic and lesson.hour > @hour { lesson.minimum = minimum }
   }
 }
 

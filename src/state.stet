@@ -224,6 +224,30 @@ pub State is saved_state.Stored {
       tx.keeps_rule("a session that has begun stays, and keeps its minimum", begun_keep_minimum)
     proved require kept_minimum
 
+    only_topics_minimum = sessions.all_changes(before.sessions, (_, old_row, new_row) => {
+      session = new_row else return true
+      (old_row?.topic_id == session.topic_id and old_row?.minimum == session.minimum)
+        or topics.get(session.topic_id)?.minimum == session.minimum
+    })
+
+    kept_topics_minimum =
+      tx.keeps_rule("a session is only given its topic's minimum", only_topics_minimum)
+    proved require kept_topics_minimum
+
+    // That includes a canceled one, which may yet be held. A session to come has claims only if the
+    // school's clocks have gone back.
+    minimum_reaches = topics.all_changes(before.topics, (topic_id, old_row, new_row) => {
+      (some(was), some(topic)) = (old_row, new_row) else return true
+      if topic.minimum == was.minimum { return true }
+      now = school.wall_time(tx.now)
+      sessions.all_with_key(it => it.topic, topic_id).to_list().all(((id, session)) => {
+        session.minimum == topic.minimum or session.span.has_begun(now) or after.is_claimed(id)
+      })
+    })
+
+    kept_reaches = tx.keeps_rule("a new minimum reaches every session to come", minimum_reaches)
+    proved require kept_reaches
+
     // No change makes two sessions overlap. `invariants` has the guard, which a start runs too.
     if not tx.skips_proof {
       proved require if before.has_no_overlap() { after.has_no_overlap() }

@@ -57,7 +57,7 @@ test "only staff can set someone else's name" {
 }
 
 test "only the office changes the school's set-up" {
-  topic = Topic { title: "Signs", minimum: 70, is_required: true, position: 1 }
+  topic = Topic { title: "Signals", minimum: 80, is_required: true, position: 1 }
   role = each(Role.all)
   expect is_allowed("bo", role.rank(), db => db.topics.put("signs", topic)) == (role is :office)
   expect is_allowed("bo", role.rank(), db => { db.school.zone = "Asia/Tokyo" }) == (role is :office)
@@ -145,7 +145,9 @@ test "a session that has begun keeps its minimum, even with no claims" {
   (id, minimum) = (each("monday", "under way", "canceled"), each(70, 90))
   is_changed = office_may(db => {
     _ = db.topics.update("signs", it => { it.minimum = minimum })
-    _ = db.sessions.update(id, it => { it.minimum = minimum })
+    for other in ["monday", id] {
+      _ = db.sessions.update(other, it => { it.minimum = minimum })
+    }
   })
 
   expect is_changed == (id == "monday")
@@ -156,11 +158,38 @@ test "a session that has begun keeps its minimum, even with no claims" {
 
 test "a session takes a new minimum if it's put on another topic, or is put off" {
   put_off = Session { ..session_at(span("2027-03-02")), minimum: 70 }
-  expect office_may(db => db.sessions.put("under way", put_off))
+  expect office_may(db => {
+    _ = db.topics.update("signs", it => { it.minimum = 70 })
+    _ = db.sessions.update("monday", it => { it.minimum = 70 })
+    db.sessions.put("under way", put_off)
+  })
+
   expect office_may(db => {
     db.topics.put("speed", Topic { title: "Speed", minimum: 70, is_required: true, position: 2 })
     _ = db.sessions.update("under way", it => { (it.topic_id, it.minimum) = ("speed", 70) })
   })
+}
+
+test "a session is only given its topic's minimum" {
+  (id, minimum) = (each("monday", "new"), each(1, 80, 90))
+  session = Session { ..session_at(span("2027-03-02")), minimum }
+  expect office_may(db => db.sessions.put(id, session)) == (minimum == 80)
+  expect not office_may(db => {
+    db.topics.put("speed", Topic { title: "Speed", minimum: 70, is_required: true, position: 2 })
+    _ = db.sessions.update("monday", it => { it.topic_id = "speed" })
+  })
+}
+
+test "a new minimum reaches every session to come, canceled or not" {
+  (is_canceled, minimum) = (each(false, true), each(70, 80))
+  is_changed = office_may(db => {
+    _ = db.topics.update("signs", it => { it.minimum = 70 })
+    _ = db.sessions.update("monday", it => {
+      (it.is_canceled, it.minimum) = (is_canceled, minimum)
+    })
+  })
+
+  expect is_changed == (minimum == 70)
 }
 
 test "only the instructor who taught a session decides its claims" {
