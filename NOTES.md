@@ -46,7 +46,8 @@ Claims:
 
 The timetable and the plan:
 - No two sessions overlap, unless one is canceled.
-- Every session is long enough to meet its minimum.
+- Every session is long enough to meet its minimum, unless it's canceled.
+- A topic's new minimum applies to each of its sessions that hasn't begun, canceled or not.
 - A session that has begun isn't removed. It keeps its minimum, unless the office puts it on another
   topic or moves it to a time to come.
 - My plan only sends me to sessions that haven't begun, aren't canceled, fall on a weekday that I

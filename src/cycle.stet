@@ -112,11 +112,17 @@ spec fn come_one_after_another(laid_out: [Session]) -> Bool {
   }
 }
 
+spec fn has_its_minimum(db: State, session: Session) -> Bool {
+  db.topics.row(session.topic_id)?.minimum == session.minimum
+}
+
 // A time that's already taken is passed over, and its topic goes to the next one.
 fn lay_out(db: State, stretch: Stretch, now: WallTime) -> List<Session> {
   claim if succeeds { come_one_after_another(result) }
   claim if succeeds {
-    every session in result { db.is_free(none, session.span) }
+    every session in result {
+      db.is_free(none, session.span) and has_its_minimum(db, session)
+    }
   }
 
   check_days(stretch, now)
@@ -126,11 +132,15 @@ fn lay_out(db: State, stretch: Stretch, now: WallTime) -> List<Session> {
   var laid_out = List<Session>()
   for day in stretch.first_day.through(stretch.last_day) {
     invariant come_one_after_another(laid_out)
-    invariant every session in laid_out { db.is_free(none, session.span) }
+    invariant every session in laid_out {
+      db.is_free(none, session.span) and has_its_minimum(db, session)
+    }
 
     for (_, slot) in slots {
       invariant come_one_after_another(laid_out)
-      invariant every session in laid_out { db.is_free(none, session.span) }
+      invariant every session in laid_out {
+        db.is_free(none, session.span) and has_its_minimum(db, session)
+      }
 
       if slot.weekday != day.weekday() { continue }
       span = slot.on(day)

@@ -29,7 +29,7 @@ pub data Session {
   minimum: Minutes,
   is_canceled: Bool = false,
   is_in_cycle: Bool = false,  // False for a session that was added by hand.
-} where minimum <= span.length
+} where is_canceled or minimum <= span.length
 
 // A time at which the school teaches every week.
 pub data Slot { weekday: Weekday, start: time.TimeOfDay, length: Minutes, instructor_id: Text }

@@ -132,6 +132,7 @@ export mutation set_canceled(
     return
   }
 
+  // One that an earlier release canceled may have missed a new minimum.
   has_begun = saved.span.has_begun(db.school.wall_time(now))
   minimum = if has_begun { saved.minimum } else { topics.find(db, saved.topic_id).minimum }
   check_is_long_enough(saved.span, minimum)
@@ -139,14 +140,28 @@ export mutation set_canceled(
   db.sessions.put(id, Session { ..saved, is_canceled, minimum })
 }
 
-// Gives a topic's new minimum to its sessions that are still to come.
+// Gives a topic's new minimum to its sessions that are still to come. A canceled one takes it even
+// if it's too short, and then can't be restored.
 pub fn set_minimum(edit db: State, topic_id: Str, minimum: Minutes, now: WallTime) {
-  for id in db.sessions.all_with_key(it => it.topic, topic_id).keys() {
+  ids = db.sessions.all_with_key(it => it.topic, topic_id).keys()
+  for done, id in ids {
     invariant if (old db).has_no_overlap() { db.has_no_overlap() }
 
+    // Only this topic's sessions change, and none of those that are done is left behind.
+    invariant every other: Text {
+      db.sessions.row(other)?.topic_id == (old db).sessions.row(other)?.topic_id
+        and (ids.has(other) or identical(db.sessions.row(other), (old db).sessions.row(other)))
+    }
+
+    invariant every i in 0..done {
+      if db.sessions.row(ids[i]) is some(it) {
+        it.minimum == minimum or it.span.has_begun(now) or db.is_claimed(ids[i])
+      }
+    }
+
     session = db.sessions.get(id) else continue
-    if session.is_canceled or session.span.has_begun(now) or db.is_claimed(id) { continue }
-    if session.span.length < minimum {
+    if session.span.has_begun(now) or db.is_claimed(id) { continue }
+    if session.span.length < minimum and not session.is_canceled {
       message = "The session on {when(session.span)} lasts only {session.span.length} minutes."
       fail calls.invalid(message, field: "minimum")
     }

@@ -17,7 +17,7 @@ pub data ListedTopic { key id: Text, number: Int?, details: TopicDetails }
 // The required topics in the order of the cycle, and then the extras.
 pub fn in_order(db: State) -> List<ListedTopic> {
   claim every topic in result {
-    db.topics.row(topic.id)?.is_required == topic.details.is_required
+    db.topics.row(topic.id) is some(saved) and details_of(saved) == topic.details
   }
 
   claim every id: Text {
@@ -52,6 +52,7 @@ pub fn in_order(db: State) -> List<ListedTopic> {
 
 pub fn required(db: State) -> List<ListedTopic> {
   claim every topic in result { promises.is_required(db, topic.id) }
+  claim every topic in result { db.topics.row(topic.id)?.minimum == topic.details.minimum }
   claim every id: Text {
     if promises.is_required(db, id) {
       any topic in result { topic.id == id }
