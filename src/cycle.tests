@@ -106,6 +106,34 @@ test "clearing leaves what has begun, what comes before the date and what was ad
   })
 }
 
+test "a fill from today doesn't invent a session at a time that has passed" with test_tabs {
+  play(() => {
+    office = set_up().office
+    wait(35h)  // It's Tuesday at 20:00.
+    tab = office.open_tab("/setup/cycle")
+    expect tab.value("First day") == "2027-03-02"
+    tab.type("Last day", "2027-03-09")
+    expect tab.texts(css(".planned small"))
+      == ["Thu, Mar 4 at 6:00 PM · ivo", "Tue, Mar 9 at 6:00 PM · ivo"]
+    tab.click("Add 2 sessions")
+    expect march(office) == ["4 Signs", "9 Speed"]
+  })
+}
+
+test "clearing and filling again in the middle of a day keeps that evening's session" {
+  play(() => {
+    Setting { office, ivo, signs, .. } = set_up()
+    add_evening(office, 2, ivo, "10:00")
+    _ = fill(office, "2027-03-01", "2027-03-04", signs)
+    wait(27h)  // It's Tuesday at noon.
+    seen = Seen.of(office.send(Server.cycle.outlook()).upcoming)
+    _ = office.send(Server.cycle.clear(seen, day("2027-03-02")))
+    suggested = office.send(Server.cycle.outlook()).suggested else never
+    _ = fill(office, "{suggested.first_day}", "2027-03-04", suggested.topic_id)
+    expect march(office) == ["2 Signs", "2 Speed", "4 Parking"]
+  })
+}
+
 test "the office previews a stretch, fills it, and clears some of it" with test_tabs {
   play(() => {
     Setting { office, speed, .. } = set_up()
