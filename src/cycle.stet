@@ -125,6 +125,11 @@ fn lay_out(db: State, stretch: Stretch, now: WallTime) -> List<Session> {
     }
   }
 
+  // Only a stretch that starts in the past, which the page warns of, adds to what has been taught.
+  claim if succeeds and stretch.first_day.day_number() >= now.day.day_number() {
+    every session in result { now.minute() < session.span.starts() }
+  }
+
   check_days(stretch, now)
   (cycle, slots) = (topics.required(db), week.in_order(db))
   start = cycle.find_where(topic => topic.id == stretch.topic_id)

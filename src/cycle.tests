@@ -30,6 +30,12 @@ pub fn fill(office: TestClient, first: Str, last: Str, topic_id: Str) -> Int {
   office.send(Server.cycle.extend(stretch, Seen.of(office.send(Server.cycle.preview(stretch)))))
 }
 
+// Goes up to the first Thursday.
+fn fill_as_suggested(office: TestClient) {
+  suggested = office.send(Server.cycle.outlook()).suggested else never
+  _ = fill(office, "{suggested.first_day}", "2027-03-04", suggested.topic_id)
+}
+
 fn march(viewer: TestClient) -> List<Text> {
   viewer.send(Server.timetable.month(none)).sessions.map(it => "{it.span.day.day} {it.title}")
 }
@@ -128,9 +134,31 @@ test "clearing and filling again in the middle of a day keeps that evening's ses
     wait(27h)  // It's Tuesday at noon.
     seen = Seen.of(office.send(Server.cycle.outlook()).upcoming)
     _ = office.send(Server.cycle.clear(seen, day("2027-03-02")))
-    suggested = office.send(Server.cycle.outlook()).suggested else never
-    _ = fill(office, "{suggested.first_day}", "2027-03-04", suggested.topic_id)
+    fill_as_suggested(office)
     expect march(office) == ["2 Signs", "2 Speed", "4 Parking"]
+  })
+}
+
+// Two lessons are on Tuesday, at 10:00 and 18:00, and one is on Thursday. The hours count from the
+// start of the scene, and fall before, at and after each of Tuesday's.
+test "at any hour, the suggested fill takes just the times to come, and undoes a clearing" {
+  (filled_at, cleared_after) = (each(0, 24, 25, 27, 33, 35), each(0, 1, 3, 9, 25))
+  play(() => {
+    Setting { office, ivo, .. } = set_up()
+    add_evening(office, 2, ivo, "10:00")
+    wait(1h * filled_at)
+    fill_as_suggested(office)
+    to_come = [(25, (2, 10)), (33, (2, 18)), (81, (4, 18))].filter(it => it.0 > filled_at)
+    filled = office.send(Server.timetable.month(none)).sessions
+    expect filled.map(it => (Int(it.span.day.day), Int(it.span.start.hour)))
+      == to_come.map(it => it.1)
+
+    titles = march(office)
+    wait(1h * cleared_after)
+    outlook = office.send(Server.cycle.outlook())
+    _ = office.send(Server.cycle.clear(Seen.of(outlook.upcoming), outlook.today))
+    fill_as_suggested(office)
+    expect march(office) == titles
   })
 }
 
