@@ -70,7 +70,8 @@ The timetable and the plan:
 - Two topics can't share a title. One that has sessions can't be removed, but can be made an extra.
 - A session lasts up to 8 hours and ends by midnight. Its date may be up to a year past, so that a
   school can enter what it has already taught, and up to two years ahead.
-- Filling the timetable covers up to a year at a time, and passes over a time that's taken.
+- Filling the timetable covers up to a year at a time, and passes over a time that's taken. Filling
+  from today starts from now. Only an earlier first day adds sessions that have already begun.
 - Changing the topics' order or the usual week moves no session. Clearing removes only the cycle's
   sessions that haven't begun.
 - Instructors can invite and disable students. Anyone can change their own name.

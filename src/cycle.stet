@@ -36,7 +36,7 @@ export query outlook(staff: Staff, db: State, now: Now) -> Outlook {
     today: wall_time.day,
     upcoming: upcoming(db, wall_time),
     topics: topics.required(db),
-    suggested: suggestion(db, wall_time.day),
+    suggested: suggestion(db, wall_time),
   }
 }
 
@@ -53,12 +53,12 @@ fn upcoming(db: State, now: WallTime) -> Upcoming {
   Upcoming { count: found.size, last_day: found.last().map(((_, session)) => session.span.day) }
 }
 
-fn suggestion(db: State, today: time.Date) -> Stretch? {
+fn suggestion(db: State, now: WallTime) -> Stretch? {
   cycle = topics.required(db)
-  var first_day = today, topic = try cycle.first()
+  var first_day = now.day, topic = try cycle.first()
   if db.sessions.all().values().filter(it => it.is_in_cycle).max_by(it => it.span.starts())
       is some(last) {
-    first_day = max(today, try last.span.day.plus_days(1))
+    if not last.span.has_begun(now) { first_day = try last.span.day.plus_days(1) }
     reached = (try db.topics.get(last.topic_id)).position
     topic = cycle.first_where(it => (db.topics.get(it.id)?.position else 0) > reached) else topic
   }
@@ -116,7 +116,8 @@ spec fn has_its_minimum(db: State, session: Session) -> Bool {
   db.topics.row(session.topic_id)?.minimum == session.minimum
 }
 
-// A time that's already taken is passed over, and its topic goes to the next one.
+// A time that's already taken is passed over, and its topic goes to the next one. So is one that
+// has begun, if the stretch starts today.
 fn lay_out(db: State, stretch: Stretch, now: WallTime) -> List<Session> {
   claim if succeeds { come_one_after_another(result) }
   claim if succeeds {
@@ -134,6 +135,7 @@ fn lay_out(db: State, stretch: Stretch, now: WallTime) -> List<Session> {
   (cycle, slots) = (topics.required(db), week.in_order(db))
   start = cycle.find_where(topic => topic.id == stretch.topic_id)
     else fail calls.invalid("Choose the topic to begin with.")
+  starts_from_now = time.days_between(now.day, stretch.first_day) >= 0
   var laid_out = List<Session>()
   for day in stretch.first_day.through(stretch.last_day) {
     invariant come_one_after_another(laid_out)
@@ -149,6 +151,7 @@ fn lay_out(db: State, stretch: Stretch, now: WallTime) -> List<Session> {
 
       if slot.weekday != day.weekday() { continue }
       span = slot.on(day)
+      if starts_from_now and span.has_begun(now) { continue }
       if db.clash(none, span) is not none { continue }
       if laid_out.last() is some(last) and span.starts() < last.span.ends() { continue }
       topic = cycle[(start + laid_out.size) % cycle.size]
