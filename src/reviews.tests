@@ -111,6 +111,15 @@ test "an instructor works through their own sessions' claims, oldest first" with
   })
 }
 
+test "a student who takes another's name can't pass for them" with test_tabs {
+  play(() => {
+    (room, _, bo) = (classroom(), joined("ann"), joined("bo"))
+    _ = bo.send(Server.account.rename(Edit.of("bo", "ann")))
+    hand_in(bo, room.held)
+    expect room.ivo.open_tab("/review").has_text(css(".register li"), "bo@example.com")
+  })
+}
+
 test "a session's screen offers decisions only to its instructor" with test_tabs {
   play(() => {
     (room, ann) = (classroom(), joined("ann"))
