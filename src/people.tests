@@ -1,6 +1,8 @@
-import test_tabs { open_tab }
+import calls { Edit }
+import test_tabs { BrowserTab, css, open_tab }
 import server/scenarios { TestClient, anonymous, checkpoint }
 import ./account { mailed_code, signed_in }
+import ./classroom { classroom, hand_in }
 import ./main { play }
 import ./people
 import ./reset
@@ -76,4 +78,45 @@ test "an invitation can be withdrawn, unless the timetable has that person in it
       and e.message.starts_with("They're in the timetable")
     expect office.send(Server.people.list()).map(it => it.name).sorted() == ["Office", "ivo"]
   })
+}
+
+// People choose their own names, but have shown that their address is theirs.
+test "wherever the staff pick or judge a person, they see their address" with scenarios, test_tabs {
+  play(() => {
+    room = classroom()
+    ((ann, ann_id), (bo, _), (una, _)) =
+      (invited("ann"), invited("bo"), invited("una", :instructor))
+    for student in [copy ann, copy bo] { hand_in(student, room.held) }
+    for (person, name) in [(ann, "ann"), (bo, "bo"), (una, "una"), (copy room.ivo, "ivo")] {
+      _ = person.send(Server.account.rename(Edit.of(name, "Kim")))
+    }
+
+    tab = room.ivo.open_tab("/review")
+    expect addresses_in(tab, ".register li") == ["ann", "bo"]
+    tab.visit("/sessions/{room.held}")
+    expect addresses_in(tab, ".register li") == ["ann", "bo"]
+    tab.click("Return Kim (bo@example.com), Signs on Feb 25")
+    expect addresses_in(tab, "dialog") == ["bo"]
+    tab.click("Cancel")
+    tab.visit("/students")
+    expect addresses_in(tab, "tbody tr") == ["ann", "bo"]
+    tab.visit("/students/{ann_id}")
+    expect addresses_in(tab, "main") == ["ann"]
+    tab.visit("/people")
+    expect addresses_in(tab, "tbody tr") == ["ann", "bo", "ivo", "una"]
+
+    desk = room.office.open_tab("/timetable")
+    desk.click("Add a session")
+    expect addresses_in(desk, "option") == ["ivo", "una"]
+  })
+}
+
+// Whose address is in each of these elements that names Kim, or "" if it has none.
+fn addresses_in(tab: BrowserTab, selector: Str) -> List<Text> {
+  tab.texts(css(selector))
+    .filter(text => text.contains("Kim"))
+    .map(
+      text => Text(["ann", "bo", "ivo", "una"].first_where(it => text.contains("{it}@")) else "")
+    )
+    .sorted()
 }
