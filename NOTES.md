@@ -74,4 +74,5 @@ The timetable and the plan:
   from today starts from now. Only an earlier first day adds sessions that have already begun.
 - Changing the topics' order or the usual week moves no session. Clearing removes only the cycle's
   sessions that haven't begun.
-- Instructors can invite and disable students. Anyone can change their own name.
+- Instructors can invite and disable students. Anyone can change their own name, so the staff see
+  each person's email address beside it. Students see no addresses.

@@ -38,6 +38,11 @@ pub data Person {
   may_change: Bool,
 }
 
+// Anyone can take any name, so the staff tell people apart by this. Nobody else may see it.
+pub fn email_of(_staff: Staff, id: Str) -> Text {
+  database.members().get(id)?.name else fail calls.not_found("There's no such person.")
+}
+
 export query list(staff: Staff) -> List<Person> {
   database.members().list().items.map(member => Person {
     id: member.id,

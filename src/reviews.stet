@@ -4,39 +4,49 @@ import server/backend { Now, Staff, Tx }
 import server/private_rows { Private }
 import ./access
 import ./claims { ShownClaim }
+import ./people
 import ./records { Attendance, Reason, Verdict }
 import ./sessions { ShownSession }
-import ./state { ClaimKey, is_decided, State, statement }
+import ./state { ClaimKey, database, is_decided, State, statement }
 
 // The claims for one session, in the order of the students' names.
-pub data Register { session: ShownSession, claims: List<ShownClaim>, may_decide: Bool }
-
-export query register(staff: Staff, db: State, session_id: Text) -> Register {
-  register_of(db, staff, session_id)
+pub data Register {
+  session: ShownSession,
+  claims: List<ShownClaim>,
+  emails: Map<Text, Text>,  // By student id.
+  may_decide: Bool,
 }
 
-fn register_of(db: State, staff: Staff, session_id: Str) -> Register {
-  session = sessions.find(db, session_id)
+export query register(staff: Staff, session_id: Text) -> Register {
+  db = database.state()
+  register_of(db, staff, session_id, claims_for(db, staff, session_id))
+}
+
+fn claims_for(db: State, staff: Staff, session_id: Str) -> List<ShownClaim> {
   keys = db.claims.all_with_key(it => it.session, session_id).keys()
-  found = keys.filter_map(((student_id, _)) => {
+  keys.filter_map(((student_id, _)) => {
     attendance = try access.file_of(staff, student_id).attendance(db, session_id)
     claims.shown(db, student_id, session_id, attendance)
   })
+}
 
+fn register_of(db: State, staff: Staff, session_id: Str, listed: [ShownClaim]) -> Register {
+  session = sessions.find(db, session_id)
   Register {
     session: sessions.shown(db, session_id, session),
-    claims: found.sorted_by(it => it.student.lower_ascii()),
+    claims: listed.sorted_by(it => it.student.lower_ascii()),
+    emails: Map.of(listed, it => (it.student_id, people.email_of(staff, it.student_id))),
     may_decide: access.taught(staff, session),
   }
 }
 
 // The caller's sessions that have claims waiting, oldest first, with just those claims.
-export query inbox(staff: Staff, db: State) -> List<Register> {
+export query inbox(staff: Staff) -> List<Register> {
+  db = database.state()
   var registers = List<Register>()
   for session_id in Set.of(waiting_for(db, staff)) {
-    var found = register_of(db, staff, session_id)
-    found.claims.retain(it => it.verdict is :waiting)
-    registers.push(found)
+    waiting = claims_for(db, staff, session_id).filter(it => it.verdict is :waiting)
+    registers.push(register_of(db, staff, session_id, waiting))
   }
 
   registers.sorted_by(it => it.session.span.starts())
@@ -58,13 +68,13 @@ const recent_days = 28
 export query recent(staff: Staff, db: State, now: Now) -> List<Taught> {
   own = sessions.lately_held(db, db.school.wall_time(now), recent_days)
     .filter(((_, session)) => access.taught(staff, session))
-  own.map(((id, _)) => {
-    found = register_of(db, staff, id)
+  own.map(((id, session)) => {
+    found = claims_for(db, staff, id)
     Taught {
-      session: found.session,
-      accepted: found.claims.count(it => it.verdict is :accepted),
-      returned: found.claims.count(it => it.verdict is :returned(_)),
-      waiting: found.claims.count(it => it.verdict is :waiting),
+      session: sessions.shown(db, id, session),
+      accepted: found.count(it => it.verdict is :accepted),
+      returned: found.count(it => it.verdict is :returned(_)),
+      waiting: found.count(it => it.verdict is :waiting),
     }
   })
 }

@@ -100,13 +100,13 @@ test "an instructor works through their own sessions' claims, oldest first" with
       == ["80 of 90 min", "90 of 90 min", "90 of 90 min", "60 of 90 min, 20 too few"]
     expect tab.is_visible("“Flat tire”") and tab.texts(css("button.primary")) == ["Accept all 3"]
 
-    tab.click("Return cy, Signs on Feb 25")
+    tab.click("Return cy (cy@example.com), Signs on Feb 25")
     tab.type("Reason", "You missed 45")
     tab.click("Return it")
     tab.click("Accept all for Signs on Feb 25")
     expect tab.texts(css(".taught .badge")) == ["2 accepted", "1 returned", "1 waiting"]
     expect own_claim(cy, room.held).verdict == :returned("You missed 45")
-    tab.click("Accept bo, Speed on Feb 23")
+    tab.click("Accept bo (bo@example.com), Speed on Feb 23")
     expect tab.is_visible("No claims are waiting for you.") and tab.count(css(".count")) == 0
   })
 }
@@ -130,7 +130,7 @@ test "a session's screen offers decisions only to its instructor" with test_tabs
     expect desk.texts(css(".verdict")) == ["Accepted"] and desk.count(css(".decision")) == 0
 
     tab = room.ivo.open_tab("/sessions/{room.held}")
-    tab.click("Return ann, Signs on Feb 25")
+    tab.click("Return ann (ann@example.com), Signs on Feb 25")
     tab.type("Reason", " ")
     tab.click("Return it")
     expect tab.is_visible("Say why, in up to 300 characters.")

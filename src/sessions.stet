@@ -68,7 +68,10 @@ export query choices(staff: Staff) -> Choices {
   Choices {
     topics: topics.in_order(db).map(topic => Choice { id: topic.id, name: topic.details.title }),
     instructors: teaching
-      .map(member => Choice { id: member.id, name: account.name_of(db, member.id) })
+      .map(member => Choice {
+        id: member.id,
+        name: "{account.name_of(db, member.id)} ({member.name})",
+      })
       .sorted_by(choice => choice.name[..]),
   }
 }

@@ -12,7 +12,7 @@ import ./roles { Role }
 pub type State {
   pub school: School = School {},
 
-  // By user id. Show these to others, and not email addresses.
+  // By user id. Only the staff are shown email addresses too.
   pub names: store.Table<Text, UserName> = store.Table(),
 
   // These three are by id.

@@ -6,6 +6,7 @@ import ./access { StudentFile }
 import ./account
 import ./claims { ShownClaim }
 import ./credit
+import ./people
 import ./planner { Finish, Prospects }
 import ./progress { Progress }
 import ./promises
@@ -17,6 +18,7 @@ import ./topics
 pub data ListedStudent {
   id: Text,
   name: Text,
+  email: Text,
   completed: Int,
   finish: Finish,
   last_attended: time.Date?,
@@ -40,13 +42,19 @@ export query list(staff: Staff, now: Now) -> Roster {
 
     file = access.file_of(staff, member.id)
     prospects.availability = file.availability(db)
-    students.push(listed(db, file, required, prospects))
+    students.push(listed(db, file, member.name, required, prospects))
   }
 
   Roster { topic_count: required.size, students }
 }
 
-fn listed(db: State, file: StudentFile, required: [Text], prospects: Prospects) -> ListedStudent {
+fn listed(
+  db: State,
+  file: StudentFile,
+  email: Str,
+  required: [Text],
+  prospects: Prospects,
+) -> ListedStudent {
   proved require every id: Text { required.has(id) == promises.is_required(db, id) }
   proved require progress.are_prospects(db, file.student_id(), prospects)
   claim promises.is_earliest(db, result.id, prospects.now, result.finish)
@@ -57,6 +65,7 @@ fn listed(db: State, file: StudentFile, required: [Text], prospects: Prospects) 
   ListedStudent {
     id: file.student_id(),
     name: account.name_of(db, file.student_id()),
+    email,
     completed: required.size - missing.size,
     finish,
     last_attended: last_attended(db, file),
@@ -68,13 +77,15 @@ fn last_attended(db: State, file: StudentFile) -> time.Date? {
   accepted.filter_map(((session_id, _)) => db.sessions.get(session_id)?.span.day).max()
 }
 
-pub data StudentRecord { name: Text, progress: Progress, claims: List<ShownClaim> }
+pub data StudentRecord { name: Text, email: Text, progress: Progress, claims: List<ShownClaim> }
 
-export query one(staff: Staff, db: State, now: Now, id: Text) -> StudentRecord {
+export query one(staff: Staff, now: Now, id: Text) -> StudentRecord {
+  db = database.state()
   name = db.names.get(id) else fail calls.not_found("There's no such student.")
   file = access.file_of(staff, id)
   StudentRecord {
     name,
+    email: people.email_of(staff, id),
     progress: progress.of(db, file, db.school.wall_time(now)),
     claims: claims.listed(db, file),
   }

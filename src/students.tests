@@ -30,9 +30,9 @@ test "an instructor sees each student's progress, and opens one's record" with t
 
     tab = room.ivo.open_tab("/students")
     expect tab.texts(css("tbody td")) == [
-      "ann", "2 of 2", "Complete", "–", "Feb 25, 2027",
-      "bo", "1 of 2", "On the way", "Mar 4, 2027", "Feb 23, 2027",
-      "cy", "0 of 2", "No date", "–", "–",
+      "ann ann@example.com", "2 of 2", "Complete", "–", "Feb 25, 2027",
+      "bo bo@example.com", "1 of 2", "On the way", "Mar 4, 2027", "Feb 23, 2027",
+      "cy cy@example.com", "0 of 2", "No date", "–", "–",
     ]
 
     tab.click("bo")

@@ -14,22 +14,25 @@ import ./words
 pub view RegisterList(register: Register, shows_verdicts: Bool) {
   <ul class="list records register">
     for shown in register.claims key shown.student_id {
+      email = register.emails.get(shown.student_id) else panic("each claim comes with its address")
       <li>
         <div class="topic">
           <Avatar name={shown.student}/>
-          <div class="titled"><strong>{shown.student}</strong><Remarks shown={shown}/></div>
+          <div class="titled">
+            <strong>{shown.student}</strong><small>{email}</small><Remarks shown={shown}/>
+          </div>
         </div>
         <MinutesBar shown={shown}/>
         if shows_verdicts { <div class="outcome"><VerdictBadge shown={shown}/></div> }
-        if register.may_decide { <DecisionButtons shown={shown}/> }
+        if register.may_decide { <DecisionButtons shown={shown} email={email}/> }
       </li>
     }
   </ul>
 }
 
-view DecisionButtons(shown: ShownClaim) {
+view DecisionButtons(shown: ShownClaim, email: Str) {
   live decision = calls.deciding_on(shown)
-  live name = "{shown.student}, {words.session_name(shown.session)}"
+  live name = "{shown.student} ({email}), {words.session_name(shown.session)}"
   var is_returning = false
 
   <div class="row buttons decision">
@@ -60,7 +63,7 @@ view DecisionButtons(shown: ShownClaim) {
       >
         <hgroup>
           <h2>"Return {shown.student}'s claim"</h2>
-          <p>"They'll see your reason, and can hand the claim in again."</p>
+          <p>"{shown.student} ({email}) will see your reason, and can hand the claim in again."</p>
         </hgroup>
         <Field label="Reason" name="reason" required autofocus autocomplete="off"/>
         <FormButtons submit="Return it" on.cancel={@is_returning = false}/>

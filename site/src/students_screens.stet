@@ -13,6 +13,7 @@ import ./plan { Plan }
 data Row {
   id: Text,
   name: Text,
+  email: Text,
   completed: Int,
   status: Text,
   finish: time.Date?,
@@ -22,20 +23,20 @@ data Row {
 Row is fields.Fields
 
 fn row_of(student: ListedStudent, topic_count: Int) -> Row {
-  ListedStudent { id, name, completed, last_attended, .. } = student
+  ListedStudent { id, name, email, completed, last_attended, .. } = student
   (status, finish) = match student.finish {
     :on(day) => ("On the way", some(day))
     :done if topic_count > 0 => ("Complete", none)
     else => ("No date", none)
   }
 
-  Row { id, name, completed, status, finish, last_attended }
+  Row { id, name, email, completed, status, finish, last_attended }
 }
 
 view StudentsScreen() at "/students" in Shell {
   live roster = await Server.students.list()
   live columns = [
-    data_table.column("name", "Name"),
+    data_table.column("name", "Name", also_shows: ["email"]),
     data_table.column("completed", "Topics", searchable: false),
     data_table.column("status", "Status", filter: true),
     data_table.column("finish", "Earliest finish", searchable: false),
@@ -59,7 +60,10 @@ view StudentsScreen() at "/students" in Shell {
 
 view Cell(row: Row, field: Str, topic_count: Int) {
   match field {
-    "name" => <a class="row-link" href="/students/{row.id}">{row.name}</a>
+    "name" => <div class="titled">
+      <a class="row-link" href="/students/{row.id}">{row.name}</a>
+      <small>{row.email}</small>
+    </div>
     "completed" => <span class="tally">
       <progress value={row.completed} max={max(topic_count, 1)} aria-hidden="true"></progress>
       "{row.completed} of {topic_count}"
@@ -84,7 +88,10 @@ view StudentScreen(id: Text) at "/students/{id}" in Shell {
   live record = await Server.students.one(id)
 
   <title>{@record.name}</title>
-  <a class="back" href="/students"><Icon name={icons.arrow_left}/>"Students"</a>
+  <div class="row spread">
+    <a class="back" href="/students"><Icon name={icons.arrow_left}/>"Students"</a>
+    <span class="muted">{@record.email}</span>
+  </div>
   <Plan progress={@record.progress} heading="{@record.name}'s earliest finish" is_own={false}/>
   <div class="card stack">
     <h2>"Claims"</h2>
