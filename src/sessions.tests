@@ -160,3 +160,16 @@ test "a canceled session that's held after all has the minimum that applied on i
       and e.message == "That topic counts from 110 minutes, so the session is too short."
   })
 }
+
+test "the office corrects a session whose instructor has left, and it stays theirs" with test_tabs {
+  play(() => {
+    (office, (_, ivo)) = (signed_in("admin"), invited("ivo", :instructor))
+    id = add_session(office, add_topic(office, "Signs"), ivo, span("2027-02-25"))
+    office.send(Server.people.set_disabled(ivo, true))
+    desk = office.open_tab("/sessions/{id}")
+    desk.click("Edit")
+    desk.type("Minutes", "100")
+    desk.click("Save")
+    expect desk.texts(css(".stats dd")) == ["6:00 PM", "100 min", "80 min", "ivo"]
+  })
+}
