@@ -161,6 +161,37 @@ test "a canceled session that's held after all has the minimum that applied on i
   })
 }
 
+type Event = nothing | left | demoted | topic_made_extra | minimum_changed
+
+test "whatever has happened since, the Edit form changes only what's typed" with test_tabs {
+  (event, date) = (each(Event.all), each("2027-02-25", "2027-03-04"))
+  play(() => {
+    (office, (_, ivo)) = (signed_in("admin"), invited("ivo", :instructor))
+    signs = add_topic(office, "Signs")
+    id = add_session(office, signs, ivo, span(date))
+    match event {
+      :nothing => {}
+      :left => office.send(Server.people.set_disabled(ivo, true))
+      :demoted => office.send(Server.people.set_role(ivo, :student))
+      :topic_made_extra => {
+        was = copy office.send(Server.topics.list())[0].details
+        extra = Edit.of(was, TopicDetails { ..was, is_required: false })
+        _ = office.send(Server.topics.update(signs, extra))
+      }
+      :minimum_changed => change_minimum(office, signs, 60)
+    }
+
+    shown = seen_session(office, id).value
+    desk = office.open_tab("/sessions/{id}")
+    desk.click("Edit")
+    expect desk.value("Instructor") == ivo and desk.value("Topic") == signs
+    desk.type("Minutes", "100")
+    desk.click("Save")
+    expect seen_session(office, id).value
+      == ShownSession { ..shown, span: span(date, "18:00", 100) }
+  })
+}
+
 test "the office corrects a session whose instructor has left, and it stays theirs" with test_tabs {
   play(() => {
     (office, (_, ivo)) = (signed_in("admin"), invited("ivo", :instructor))
