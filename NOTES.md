@@ -63,7 +63,8 @@ The timetable and the plan:
 - An instructor may accept a visit that was too short. It's then on record, and doesn't count.
 - Returning a claim takes a reason. An instructor may change their mind either way, and a topic stops
   counting if its claim is returned.
-- Someone in the office can be a session's instructor.
+- Someone in the office can be a session's instructor. One who has left stays on their sessions until
+  the office replaces them, but can't be put on another.
 - The cycle teaches only the required topics, and a topic's number is its place in the cycle today.
 - Making a topic required makes it missing for everyone who hasn't attended it, even if they had
   finished.

@@ -60,11 +60,12 @@ pub fn details_of(session: Session) -> SessionDetails {
 pub data Choice { key id: Text, name: Text }
 pub data Choices { topics: List<Choice>, instructors: List<Choice> }
 
-// What a form for a session offers.
-export query choices(staff: Staff) -> Choices {
+// What a form for a session offers. A session may keep an instructor who no longer teaches here, so
+// the form that edits one passes them as `current`.
+export query choices(staff: Staff, current: Text?) -> Choices {
   access.check_is_office(staff)
   db = database.state()
-  teaching = database.members().list().items.filter(roles.can_teach)
+  teaching = database.members().list().items.filter(it => roles.can_teach(it) or it.id == current)
   Choices {
     topics: topics.in_order(db).map(topic => Choice { id: topic.id, name: topic.details.title }),
     instructors: teaching

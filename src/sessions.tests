@@ -69,7 +69,7 @@ test "only the office schedules, and only for someone who teaches here" {
         and e.message.ends_with("isn't one of the school's instructors.")
     }
 
-    expect office.send(Server.sessions.choices()).instructors.map(it => it.name)
+    expect office.send(Server.sessions.choices(none)).instructors.map(it => it.name)
       == ["Office (admin@example.com)"]
   })
 }

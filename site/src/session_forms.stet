@@ -44,14 +44,14 @@ pub view EditSessionDialog(id: Text, details: SessionDetails, on.close) {
         on.close()
       }
     >
-      <SessionFields session={edit @draft}/>
+      <SessionFields session={edit @draft} saved_instructor={details.instructor_id}/>
       <FormButtons on.cancel={on.close()}/>
     </form>
   </dialog.Dialog>
 }
 
-view SessionFields(edit session: Draft<SessionDetails>) {
-  live choices = Server.sessions.choices()
+view SessionFields(edit session: Draft<SessionDetails>, saved_instructor: Text? = none) {
+  live choices = Server.sessions.choices(saved_instructor)
 
   <div class="fields">
     <Field label="Date" type="date" value={edit @session.span.day} required/>

@@ -46,7 +46,7 @@ view SlotRow(slot: ListedSlot) {
 }
 
 view NewSlotDialog(on.close) {
-  live choices = Server.sessions.choices()
+  live choices = Server.sessions.choices(none)
   var draft = Draft<SlotDetails>.blank().preset((edit new) => {
     new.weekday.set(1)
     new.length.set(90)
