@@ -7,7 +7,7 @@ import ../share/timing { day, span }
 import ./account { joined }
 import ./availability
 import ./claims { ClaimDetails }
-import ./classroom { accept, classroom, hand_in, own_claim }
+import ./classroom { accept, classroom, hand_in, own_claim, send_back }
 import ./cycle { Stretch }
 import ./main { play }
 import ./progress
@@ -125,6 +125,25 @@ test "a student who edits a claim while it's being accepted is told so" with tes
     tab.click("Hand in again")
     expect tab.has_text(css("dialog"), "That claim has been accepted.")
     expect own_claim(ann, room.held).details.missed == 40
+  })
+}
+
+test "a student who edits a claim while it's being returned gets to read why" with test_tabs {
+  play(() => {
+    (room, ann) = (classroom(), joined("ann"))
+    hand_in(ann, room.held)
+    tab = ann.open_tab("/claims")
+    tab.click("Change Signs on Feb 25")
+    tab.type("Note for the instructor (optional)", "I sat at the back")
+    send_back(room.ivo, ann, room.held, "You missed 45")
+    wait(15s)
+    tab.click("Hand in again")
+    expect own_claim(ann, room.held).verdict == :returned("You missed 45")
+    expect tab.has_text(css("dialog"), "You missed 45")
+
+    tab.click("Hand in again")
+    saved = own_claim(ann, room.held)
+    expect saved.verdict is :waiting and saved.details.note == "I sat at the back"
   })
 }
 
