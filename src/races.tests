@@ -147,6 +147,37 @@ test "a student who edits a claim while it's being returned gets to read why" wi
   })
 }
 
+type Decision = accept | send_back
+
+// The student's page hears of the decision in time, or else their save is already on its way.
+test "a save from a form that was opened earlier never undoes a decision" with test_tabs {
+  (was_returned, decision, is_in_flight) =
+    (each(false, true), each(Decision.all), each(false, true))
+  play(() => {
+    (room, ann) = (classroom(), joined("ann"))
+    hand_in(ann, room.held, 40)
+    if was_returned { send_back(room.ivo, ann, room.held, "Which row?") }
+    tab = ann.open_tab("/claims")
+    tab.click("Change Signs on Feb 25")
+    tab.type("Minutes missed", "0")
+    if is_in_flight {
+      tab.set_network(:late_request(5s))
+      tab.click("Hand in again")
+    }
+
+    match decision {
+      :accept => accept(room.ivo, ann, room.held)
+      :send_back => send_back(room.ivo, ann, room.held, "You missed 45")
+    }
+
+    decided = own_claim(ann, room.held)
+    expect decided.details.missed == 40
+    wait(15s)
+    if not is_in_flight { tab.click("Hand in again") }
+    expect own_claim(ann, room.held) == decided and tab.value("Minutes missed") == "0"
+  })
+}
+
 test "an acceptance survives a crash or a failing disk, and can be sent again" {
   play(() => {
     (room, ann) = (classroom(), joined("ann"))
