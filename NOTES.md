@@ -41,7 +41,7 @@ Claims:
 - Only a student claims a session, and never one that they taught. A claim has at least one minute
   attended.
 - Only I can change or withdraw my claim, or hand it in again once it's returned. I can't while it's
-  accepted.
+  accepted, and I never hand it in again over a reason that I haven't been shown.
 - While a session has claims, it can't be canceled, and its topic, time, minimum and instructor stay.
 
 The timetable and the plan:

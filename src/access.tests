@@ -4,7 +4,7 @@ import server/scenarios { anonymous, TestClient }
 import server/two_worlds
 import ../share/timing { day, span }
 import ./account { joined, signed_in }
-import ./classroom { accept, classroom, hand_in, own_claim, send_back, withdraw }
+import ./classroom { accept, change_claim, classroom, hand_in, own_claim, send_back, withdraw }
 import ./main { play }
 import ./people { invited }
 import ./sessions { add_session, move_session }
@@ -100,11 +100,12 @@ test "a student can't tell of another's claims, whatever has become of them" wit
 
     for (id, _, his) in pairs {
       hand_in(bo, id)
-      said = own_claim(bo, id).details
-      _ = bo.send(Server.claims.change(id, Edit.of(said, said)))
+      change_claim(bo, id, own_claim(bo, id).details)
       withdraw(bo, id)
       reach(his, room.ivo, bo, id)
     }
+
+    _ = bo.send(Server.account.rename(Edit.of("bo", "ann")))
   })
 }
 
@@ -148,8 +149,7 @@ fn set_up_users(name: Str) -> Customer {
     span(date, "21:00"),
   )
   add_evening(office, day(date).weekday(), teacher_id)
-  said = own_claim(student, claimed[3]).details
-  _ = student.send(Server.claims.change(claimed[3], Edit.of(said, said)))
+  change_claim(student, claimed[3], own_claim(student, claimed[3]).details)
   (first, second, third) =
     (own_claim(student, claimed[0]), own_claim(student, claimed[1]), own_claim(student, claimed[2]))
   teacher.send(Server.reviews.accept(Seen.of(first)))

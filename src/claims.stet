@@ -96,15 +96,19 @@ export mutation hand_in(
   db.claims.put((user.id, session_id), Private(user.id, waiting(session, details, now)))
 }
 
-// A claim that was returned goes back to its instructor, even if nothing in it has changed.
+// A claim that was returned goes back to its instructor, even if nothing in it has changed. That
+// wipes the reason, so it's refused unless the student has seen it.
 export mutation change(
   user: User,
   edit db: State,
   now: Now,
   session_id: Text,
+  verdict: Seen<Verdict>,
   edited: Edit<ClaimDetails>,
 ) -> ClaimDetails {
-  details = edited.over(details_of(open_claim(db, user, session_id)))
+  saved = open_claim(db, user, session_id)
+  verdict.check_unchanged(saved.verdict)
+  details = edited.over(details_of(saved))
   attendance = waiting(sessions.find(db, session_id), details, now)
   db.claims.put((user.id, session_id), Private(user.id, attendance))
   details

@@ -1,7 +1,7 @@
 import test_tabs { css }
 import server/scenarios { wait }
 import ./account { joined }
-import ./classroom { accept, classroom, hand_in, own_claim, send_back, withdraw }
+import ./classroom { accept, change_claim, classroom, hand_in, own_claim, send_back, withdraw }
 import ./main { play }
 import ./school { set_zone }
 import ./sessions { cancel, seen_session, SessionDetails }
@@ -16,7 +16,7 @@ test "a student hands in, changes and withdraws a claim, and has only one for a 
     expect hand_in(ann, held) fails e and e.message == "You've already claimed that session."
 
     corrected = ClaimDetails { missed: 8, note: "" }
-    _ = ann.send(Server.claims.change(held, Edit.of(own_claim(ann, held).details, corrected)))
+    change_claim(ann, held, corrected)
     expect ann.send(Server.claims.mine()).map(it => it.details) == [corrected]
     withdraw(ann, held)
     expect ann.send(Server.claims.mine()).is_empty()

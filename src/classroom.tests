@@ -1,5 +1,5 @@
 // The small school that most scenes share. A scene starts on Monday, March 1, 2027, at 09:00.
-import calls { Seen }
+import calls { Edit, Seen }
 import server/scenarios { TestClient }
 import ../share/timing { span }
 import ./account { signed_in }
@@ -47,6 +47,12 @@ pub fn accept(instructor: TestClient, student: TestClient, session_id: Str) {
 
 pub fn send_back(instructor: TestClient, student: TestClient, session_id: Str, reason: Str) {
   instructor.send(Server.reviews.send_back(Seen.of(own_claim(student, session_id)), reason))
+}
+
+pub fn change_claim(student: TestClient, session_id: Str, details: ClaimDetails) {
+  was = own_claim(student, session_id)
+  edited = Edit.of(was.details, details)
+  _ = student.send(Server.claims.change(session_id, Seen.of(was.verdict), edited))
 }
 
 pub fn withdraw(student: TestClient, session_id: Str) {

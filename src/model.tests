@@ -8,7 +8,7 @@ import ../share/timing { day, span, Span, Weekday }
 import ./account { signed_in }
 import ./availability
 import ./claims { ClaimDetails }
-import ./classroom { accept, hand_in, own_claim, send_back, withdraw }
+import ./classroom { accept, change_claim, hand_in, send_back, withdraw }
 import ./main { play }
 import ./people { invited }
 import ./planner { Finish }
@@ -192,8 +192,7 @@ fn Model.attend(edit self, cast: Cast, who: Int, edit rng: random.Rng) {
 
     entries.remove(found)
     if rng.below(3) == 0 { return withdraw(student, id) }
-    edited = Edit.of(own_claim(student, id).details, ClaimDetails { missed, note: "" })
-    _ = student.send(Server.claims.change(id, edited))
+    change_claim(student, id, ClaimDetails { missed, note: "" })
   } else {
     hand_in(student, id, missed)
   }

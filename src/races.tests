@@ -30,7 +30,7 @@ test "if a student lowers their minutes as the instructor accepts, just one of t
           return room.ivo.post_call(Server.reviews.accept(Seen.of(seen)))
         }
 
-        ann.post_call(Server.claims.change(room.held, fewer))
+        ann.post_call(Server.claims.change(room.held, Seen.of(seen.verdict), fewer))
       })
 
       expect replies.count(reply => reply.status() == 200) == 1

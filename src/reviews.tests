@@ -4,7 +4,7 @@ import server/scenarios { becomes_true }
 import ../share/timing { span }
 import ./account { joined }
 import ./claims { ClaimDetails }
-import ./classroom { accept, classroom, hand_in, own_claim, send_back, withdraw }
+import ./classroom { accept, change_claim, classroom, hand_in, own_claim, send_back, withdraw }
 import ./main { play }
 import ./people { invited }
 import ./sessions { add_session }
@@ -38,15 +38,15 @@ test "an accepted claim is fixed until it's returned, and then goes back to wait
     (room, ann) = (classroom(), joined("ann"))
     hand_in(ann, room.held, 30)
     accept(room.ivo, ann, room.held)
-    fewer = Edit.of(own_claim(ann, room.held).details, ClaimDetails { missed: 0, note: "" })
-    expect ann.send(Server.claims.change(room.held, fewer)) fails e
+    fewer = ClaimDetails { missed: 0, note: "" }
+    expect change_claim(ann, room.held, fewer) fails e
       and e.message.starts_with("That claim has been accepted.")
     expect withdraw(ann, room.held) fails e
       and e.message.starts_with("That claim has been accepted.")
 
     send_back(room.ivo, ann, room.held, "I mixed you up")
     expect own_claim(ann, room.held).verdict == :returned("I mixed you up")
-    _ = ann.send(Server.claims.change(room.held, fewer))
+    change_claim(ann, room.held, fewer)
     expect own_claim(ann, room.held).verdict is :waiting
   })
 }
@@ -57,8 +57,7 @@ test "an instructor never accepts minutes that they weren't shown" {
     hand_in(ann, room.held)
     hand_in(bo, room.held, 40)
     on_screen = copy room.ivo.send(Server.reviews.inbox())[0].claims
-    fewer = Edit.of(on_screen[1].details, ClaimDetails { missed: 0, note: "" })
-    _ = bo.send(Server.claims.change(room.held, fewer))
+    change_claim(bo, room.held, ClaimDetails { missed: 0, note: "" })
     expect room.ivo.send(Server.reviews.accept(Seen.of(on_screen[1]))) fails e
       and e.code == "changed_elsewhere"
     expect room.ivo.send(Server.reviews.accept_all(Seen.of(on_screen))) fails e

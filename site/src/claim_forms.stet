@@ -73,6 +73,7 @@ pub view OwnClaimButtons(shown: ShownClaim) {
 }
 
 view ChangeClaimDialog(shown: ShownClaim, on.close) {
+  live decision = calls.deciding_on(shown.verdict)
   var draft = Draft.of(shown.details)
 
   <dialog.Dialog aria-label="Change a claim" on.close={on.close()}>
@@ -80,11 +81,16 @@ view ChangeClaimDialog(shown: ShownClaim, on.close) {
       edits={edit @draft}
       key={shown.session.id}
       on.submit={
-        await Server.claims.change(shown.session.id, form)
+        await Server.claims.change(shown.session.id, @decision.seen, form)
         on.close()
       }
     >
       <ClaimFields session={shown.session} details={edit @draft}/>
+      match shown.verdict {
+        :waiting => {}
+        :accepted => <p class="alert">"That claim has been accepted."</p>
+        :returned(reason) => <p class="alert danger">"{shown.session.instructor}: “{reason}”"</p>
+      }
       <FormButtons submit="Hand in again" on.cancel={on.close()}/>
     </form>
   </dialog.Dialog>
