@@ -30,8 +30,23 @@ pub fn WallTime.minute(self) -> Int { @day.day_number() * minutes_in_a_day + min
 pub fn Span.starts(self) -> Int { @day.day_number() * minutes_in_a_day + minute_of_day(@start) }
 pub fn Span.ends(self) -> Int { @starts() + @length }
 
-pub fn Span.has_begun(self, now: WallTime) -> Bool { @starts() <= now.minute() }
-pub fn Span.has_ended(self, now: WallTime) -> Bool { @ends() <= now.minute() }
+// The rules and the plan are stated with these, so their claims go by the calendar and the clock.
+pub fn Span.has_begun(self, now: WallTime) -> Bool {
+  claim result == has_come(@day, @start.hour * 60 + @start.minute, now)
+
+  @starts() <= now.minute()
+}
+
+pub fn Span.has_ended(self, now: WallTime) -> Bool {
+  claim result == has_come(@day, @start.hour * 60 + @start.minute + @length, now)
+
+  @ends() <= now.minute()
+}
+
+spec fn has_come(day: time.Date, minutes_past_midnight: Int, now: WallTime) -> Bool {
+  if day.day_number() != now.day.day_number() { return day.day_number() < now.day.day_number() }
+  minutes_past_midnight <= now.clock.hour * 60 + now.clock.minute
+}
 
 pub fn Span.overlaps(self, other: Span) -> Bool {
   claim result == (max(@starts(), other.starts()) < min(@ends(), other.ends()))
