@@ -168,7 +168,8 @@ pub State is saved_state.Stored {
       before.claims,
       ((student_id, session_id), old_row, new_row) => {
         has_taught = before.sessions.get(session_id)?.instructor_id == tx.user_id
-        not is_decision(old_row, new_row) or (has_taught and student_id != tx.user_id)
+        is_staff = tx.role >= Role.instructor.rank()
+        not is_decision(old_row, new_row) or (has_taught and is_staff and student_id != tx.user_id)
       },
     )
 

@@ -107,7 +107,7 @@ test "only its student hands a returned claim in again" {
 test "nobody but its instructor rewords why a claim was returned" {
   (user_id, rank) = (each("ed", "bo", "ivo"), each(Role.all).rank())
   expect is_allowed(user_id, rank, db => put_claim(edit db, "ed", "held", 5, :returned("Sorry")))
-    == (user_id == "ivo")
+    == (user_id == "ivo" and rank != Role.student.rank())
 }
 
 test "a claim is for a session that was held and has ended" {
@@ -194,9 +194,9 @@ test "a new minimum reaches every session to come, canceled or not" {
 
 test "only the instructor who taught a session decides its claims" {
   verdict = each(Verdict.accepted, :returned("Late"))
-  expect is_allowed("ivo", db => put_claim(edit db, "ann", "held", verdict: verdict))
-
   (other, rank) = (each("ann", "una"), each(Role.all).rank())
+  expect is_allowed("ivo", rank, db => put_claim(edit db, "ann", "held", verdict: verdict))
+    == (rank != Role.student.rank())
   expect not is_allowed(other, rank, db => put_claim(edit db, "ann", "held", verdict: verdict))
   expect not is_allowed("ivo", rank, db => put_claim(edit db, "ivo", "held", verdict: verdict))
   expect not is_allowed("ivo", rank, db => put_claim(edit db, "ann", "held", 0, verdict))
@@ -221,7 +221,8 @@ test "a private row belongs to the student in its key" {
   accepted = Attendance { ..waiting, verdict: :accepted }
   key: ClaimKey = ("ann", "held")
   for (user_id, attendance) in [("ann", copy waiting), ("bo", copy waiting), ("ivo", accepted)] {
-    expect is_allowed(user_id, db => db.claims.put(key, Private(owner, attendance)))
+    role = if user_id == "ivo" { Role.instructor } else { :student }
+    expect is_allowed(user_id, role.rank(), db => db.claims.put(key, Private(owner, attendance)))
       == (owner == "ann")
   }
 
