@@ -14,6 +14,7 @@ test "an instructor sees each student's progress, and opens one's record" with t
     room = classroom()
     (cy, ann, bo) = (joined("cy"), joined("ann"), joined("bo"))
     room.office.send(Server.people.set_disabled(invited("gone").1, true))
+    room.office.send(Server.people.invite("Not yet", "not-yet@example.com", :student))
     earlier = room.teach(room.speed, "2027-02-23")
     _ = (room.teach(room.speed, "2027-03-02"), room.teach(room.signs, "2027-03-04"))
     for (student, id) in [
