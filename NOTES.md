@@ -9,11 +9,27 @@ The brief is silent on these. Each has the answer that the app gives today.
 - **Does a claim that's still waiting count toward the finish date?** No. The date assumes nothing
   that an instructor hasn't accepted, and a second line says what it would be if they did.
 - **What if the office changes a topic's minimum?** Sessions that have begun keep the minimum that
-  they began with, so nobody loses a topic, and nobody gains one.
+  they began with, so no claim that's been handed in counts differently.
+- **Should the app remember a topic's earlier minimums?** It doesn't. So a past session takes today's
+  minimum if it's entered late, or if it has no claims and the office changes its topic, or moves it
+  to the future and back. A visit that was too short on the day can then count, or the reverse.
+  Going by the minimum of its day would stop that, but the office could then never correct a wrong
+  minimum for sessions that it has already entered.
 - **Who decides a claim if its instructor has left?** Nobody, since the brief allows only the
   instructor who taught. The office can let them back in for a day, or the student attends again.
+  Neither is told that the claim is stuck, and plans still use that instructor's sessions.
 - **What if a substitute taught?** The office can change a session's instructor until it has a claim.
   After that the students have to withdraw theirs first, or else the office could take over any claim.
+  Until the first claim, someone in the office can name themselves for a session that another
+  taught, and then accept its claims. Fixing the instructor at the start would rule out substitutes.
+- **Should a returned claim still lock its session?** It does, and only its student can withdraw it.
+  So one false claim stops the office from canceling a session that was never held, even once that
+  student is disabled. Otherwise the instructor would have to be able to strike a claim out.
+- **Should students join by themselves, and choose their own names?** They do. An instructor has
+  only the email address to tell a namesake or a stranger by. The office could invite and name them.
+- **Is a skip for a session, or for its time?** For the session. It follows one that's moved, and is
+  lost if the office clears the cycle and fills it again, so the finish may then be too early.
+  Filling also puts a new session where one was canceled, as on a holiday.
 - **Should the plan look beyond the timetable?** It doesn't, since it would be guessing at holidays.
   If a topic has no suitable session there's no date, and the office is told when a topic runs short.
 - **Do all students need the same topics?** Yes. There are no license classes.

@@ -21,11 +21,12 @@ Open http://127.0.0.1:8081 and sign in with those. That's the office's account, 
 ## What's proved
 
 Of every change that the server can make (src/state.stet):
-- Only the instructor who is down for a session accepts or returns its claims, and never their own.
+- Only the instructor who is down for a session accepts or returns its claims, while they're on the staff, and never their own. That it's the one who really taught is up to the office.
 - Only its student hands in, changes or withdraws a claim, or sends a returned one back to waiting, and not while it's accepted. So nobody else can alter the minutes.
 - A claim is handed in only by a student who didn't teach the session, once it has ended and if it wasn't canceled. It has at least one minute attended.
 - A claim, or a student's weekdays and skips, is saved with that student as its owner.
 - A session doesn't change while it has claims. One that has begun isn't removed, and keeps its minimum unless the office puts it on another topic or moves it to a time to come.
+- A session is only ever given its topic's minimum. A topic's new minimum reaches each of its sessions that hasn't begun and has no claims, even a canceled one.
 - No two sessions overlap, unless one is canceled. That's so of a new school, and every change keeps it so.
 - Only a student sets their own weekdays and skips, and only the office changes the topics, the timetable and the settings.
 
@@ -44,6 +45,8 @@ Of the counting and the plan, for the visits and sessions that they're given (sr
 - The delay for a skip is the number of days by which that date would move, and is never negative.
 - "If accepted" counts the waiting claims too, and none that was returned or is too short. "One more weekday" ticks just that day. Neither fewer missing topics nor one more weekday can put the finish off.
 
+Of the cycle (src/cycle.stet): laying it out from today or a later day gives only sessions that haven't begun.
+
 The proofs take Stet's store at its word. Telling the time at the school, and finding who is signed in, are only tested.
 
 ## What's checked or only tested
@@ -51,7 +54,7 @@ The proofs take Stet's store at its word. Telling the time at the school, and fi
 - That a session's topic exists, and that only the staff set someone else's name, are checked on every change.
 - That the rest of a reply is put together from the proved parts is tested: the delays, the "if accepted" and "one more weekday" dates, a session's details, and the counts. src/model.tests plays generated claims, decisions, skips, cancellations, edits to topics and waits on the real server, in three time zones. After each, it compares each student's progress and the staff's list with a plain model.
 - Students see only their own records. The compiler checks that only a student's own file, the staff's and the rules can open those rows. Their keys and indexes aren't hidden, so that no reply or refusal gives those away is tested, by comparing all that a student is sent with and without another's records. That covers waiting, accepted and returned claims, each beside every kind of the viewer's own. How long a reply takes isn't compared.
-- The rest is tested: that allowed changes do go through, that a new minimum reaches the sessions to come, out-of-date screens, people acting at once, lost replies, a crash, the layout of the cycle, and what the page shows.
+- The rest is tested: that allowed changes do go through, that the staff see an address beside each name, out-of-date screens, people acting at once, lost replies, a crash, the rest of the cycle's layout, and what the page shows.
 
 ## The code
 
