@@ -3,36 +3,15 @@
 ## Open questions
 The brief is silent on these. Each has the answer that the app gives today.
 
-- **Does the school ever teach two sessions at once?** The app assumes one classroom, and refuses
-  sessions that overlap. With parallel sessions, the next session for each topic could clash, and
-  the plan would have to choose between them.
-- **Does a claim that's still waiting count toward the finish date?** No. The date assumes nothing
-  that an instructor hasn't accepted, and a second line says what it would be if they did.
-- **What if the office changes a topic's minimum?** Sessions that have begun keep the minimum that
-  they began with, so no claim that's been handed in counts differently.
-- **Should the app remember a topic's earlier minimums?** It doesn't. So a past session takes today's
-  minimum if it's entered late, or if it has no claims and the office changes its topic, or moves it
-  to the future and back. A visit that was too short on the day can then count, or the reverse.
-  Going by the minimum of its day would stop that, but the office could then never correct a wrong
-  minimum for sessions that it has already entered.
 - **Who decides a claim if its instructor has left?** Nobody, since the brief allows only the
   instructor who taught. The office can let them back in for a day, or the student attends again.
   Neither is told that the claim is stuck, and plans still use that instructor's sessions.
-- **What if a substitute taught?** The office can change a session's instructor until it has a claim.
-  After that the students have to withdraw theirs first, or else the office could take over any claim.
-  Until the first claim, someone in the office can name themselves for a session that another
-  taught, and then accept its claims. Fixing the instructor at the start would rule out substitutes.
 - **Should a returned claim still lock its session?** It does, and only its student can withdraw it.
   So one false claim stops the office from canceling a session that was never held, even once that
   student is disabled. Otherwise the instructor would have to be able to strike a claim out.
-- **Should students join by themselves, and choose their own names?** They do. An instructor has
-  only the email address to tell a namesake or a stranger by. The office could invite and name them.
 - **Is a skip for a session, or for its time?** For the session. It follows one that's moved, and is
   lost if the office clears the cycle and fills it again, so the finish may then be too early.
   Filling also puts a new session where one was canceled, as on a holiday.
-- **Should the plan look beyond the timetable?** It doesn't, since it would be guessing at holidays.
-  If a topic has no suitable session there's no date, and the office is told when a topic runs short.
-- **Do all students need the same topics?** Yes. There are no license classes.
 
 ## Rules that must always hold
 Who may see and do what:
@@ -48,6 +27,8 @@ Counting:
 - A topic counts once, however often I attend it.
 - A topic counts only when a single accepted attendance meets the minimum minutes. Two partial
   visits never add up.
+- A claim that's waiting doesn't count toward my finish. A second line says what the date would be
+  if it were accepted.
 
 Claims:
 - Only the instructor who taught a session can accept or return claims for it. The office can't
@@ -61,7 +42,7 @@ Claims:
 - While a session has claims, it can't be canceled, and its topic, time, minimum and instructor stay.
 
 The timetable and the plan:
-- No two sessions overlap, unless one is canceled.
+- There's one classroom, so no two sessions overlap, unless one is canceled.
 - Every session is long enough to meet its minimum, unless it's canceled.
 - A topic's new minimum applies to each of its sessions that hasn't begun, canceled or not.
 - A session that has begun isn't removed. It keeps its minimum, unless the office puts it on another
@@ -75,6 +56,12 @@ The timetable and the plan:
 - Dates and times are those on the school's clocks. Its time zone is UTC until the office sets it.
 - A new student can come on every weekday. A skip applies to one session, and can be put back.
 - Each delay is for skipping that one session alone. It isn't shown while there's no finish date.
+- The plan doesn't look beyond the timetable. If a topic has no suitable session there's no date, and
+  the office is told when a topic runs short.
+- Everyone needs the same topics. There are no license classes.
+- A topic's earlier minimums aren't remembered. So a past session takes today's if it's entered late,
+  or if it has no claims and the office changes its topic, or moves it to the future and back.
+- The office is trusted to name who taught, even one of its own, until a session has a claim.
 - A claim has no deadline.
 - An instructor may accept a visit that was too short. It's then on record, and doesn't count.
 - Returning a claim takes a reason. An instructor may change their mind either way, and a topic stops
@@ -91,5 +78,5 @@ The timetable and the plan:
   from today starts from now. Only an earlier first day adds sessions that have already begun.
 - Changing the topics' order or the usual week moves no session. Clearing removes only the cycle's
   sessions that haven't begun.
-- Instructors can invite and disable students. Anyone can change their own name, so the staff see
-  each person's email address beside it. Students see no addresses.
+- Students join by themselves, and instructors can also invite and disable them. Everyone chooses
+  their own name, so the staff see each person's email address beside it. Students see no addresses.
