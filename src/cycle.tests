@@ -30,6 +30,11 @@ pub fn fill(office: TestClient, first: Str, last: Str, topic_id: Str) -> Int {
   office.send(Server.cycle.extend(stretch, Seen.of(office.send(Server.cycle.preview(stretch)))))
 }
 
+pub fn clear_from_today(office: TestClient) -> Int {
+  outlook = office.send(Server.cycle.outlook())
+  office.send(Server.cycle.clear(Seen.of(outlook.upcoming), outlook.today))
+}
+
 // Goes up to the first Thursday.
 fn fill_as_suggested(office: TestClient) {
   suggested = office.send(Server.cycle.outlook()).suggested else never
@@ -155,8 +160,7 @@ test "at any hour, the suggested fill takes just the times to come, and undoes a
 
     titles = march(office)
     wait(1h * cleared_after)
-    outlook = office.send(Server.cycle.outlook())
-    _ = office.send(Server.cycle.clear(Seen.of(outlook.upcoming), outlook.today))
+    _ = clear_from_today(office)
     fill_as_suggested(office)
     expect march(office) == titles
   })

@@ -22,7 +22,7 @@ pub fn cancel(office: TestClient, id: Str) {
   office.send(Server.sessions.set_canceled(seen_session(office, id), true))
 }
 
-fn restore(office: TestClient, id: Str) {
+pub fn restore(office: TestClient, id: Str) {
   office.send(Server.sessions.set_canceled(seen_session(office, id), false))
 }
 

@@ -1,0 +1,96 @@
+import server/scenarios { TestClient }
+import ../share/timing { span }
+import ./account { joined, signed_in }
+import ./main { play_in_january }
+import ./mondays { finishes_on, mondays, name_of, refill, session_on }
+import ./progress
+import ./sessions { move_session }
+import ./topics
+import ./week { add_evening }
+
+with scenarios
+
+fn set_skipped_on(student: TestClient, date: Str, is_skipped: Bool = true) {
+  student.send(Server.availability.set_skipped(session_on(student, date).id, is_skipped))
+}
+
+fn skipped(student: TestClient) -> List<Text> {
+  student.send(Server.progress.mine()).skipped.map(name_of)
+}
+
+test "a skip outlasts clearing and filling again, until it's put back" {
+  play_in_january(() => {
+    (school, ann, bo) = (mondays(), joined("ann"), joined("bo"))
+    set_skipped_on(ann, "2027-01-25")
+    refill(school.office, school.a)
+    expect finishes_on(ann, "2027-02-15") and skipped(ann) == ["C on Jan 25"]
+    expect finishes_on(bo, "2027-01-25") and skipped(bo).is_empty()
+
+    set_skipped_on(ann, "2027-01-25", false)
+    expect finishes_on(ann, "2027-01-25") and skipped(ann).is_empty()
+  })
+}
+
+test "a skip keeps out whichever topic is then taught at its time" {
+  play_in_january(() => {
+    (school, ann) = (mondays(), joined("ann"))
+    set_skipped_on(ann, "2027-01-25")
+    refill(school.office, school.b)
+    picks = ann.send(Server.progress.mine()).topics.filter_map(it => it.pick?.session)
+    expect picks.map(name_of) == ["A on Feb 15", "B on Jan 11", "C on Jan 18"]
+    expect skipped(ann) == ["A on Jan 25"]
+  })
+}
+
+test "a skip keeps out a session that overlaps it, and not one that only touches it" {
+  play_in_january(() => {
+    (school, ann) = (mondays(), joined("ann"))
+    set_skipped_on(ann, "2027-01-25")
+    for (start, finish, listed) in [("19:00", "2027-02-15", 1), ("19:30", "2027-01-25", 0)] {
+      slots = school.office.send(Server.week.slots())
+      school.office.send(Server.week.remove_slot(slots[0].id))
+      add_evening(school.office, 1, school.ivo_id, start)
+      refill(school.office, school.a)
+      expect finishes_on(ann, finish) and skipped(ann).size == listed
+    }
+  })
+}
+
+test "a skip stays at its time when the session is moved away and back" {
+  play_in_january(() => {
+    (office, ann) = (mondays().office, joined("ann"))
+    id = session_on(ann, "2027-01-25").id
+    set_skipped_on(ann, "2027-01-25")
+    move_session(office, id, span("2027-01-27"))
+    expect finishes_on(ann, "2027-01-27") and skipped(ann).is_empty()
+    move_session(office, id, span("2027-01-25"))
+    expect finishes_on(ann, "2027-02-15") and skipped(ann) == ["C on Jan 25"]
+  })
+}
+
+// The last release that kept skips by a session's id saved these files in a scene. The school is
+// `mondays()`, Ann has skipped Jan 25 and unticked Sunday, and Bo has done nothing.
+const saved_0: [u8] = embed "../test/skips_by_id/state.0"
+const saved_1: [u8] = embed "../test/skips_by_id/state.1"
+const saved_end: [u8] = embed "../test/skips_by_id/state.end"
+const saved_repeats: [u8] = embed "../test/skips_by_id/state.repeats"
+
+test "a skip that an earlier release saved carries over, for its session's time" {
+  files: [(Str, [u8])] = [
+    ("data/state.0", saved_0),
+    ("data/state.1", saved_1),
+    ("data/state.end", saved_end),
+    ("data/state.repeats", saved_repeats),
+  ]
+  play_in_january(files: files, () => {
+    (office, ann) = (signed_in("admin"), signed_in("ann"))
+    expect finishes_on(ann, "2027-02-15") and skipped(ann) == ["C on Jan 25"]
+    expect ann.send(Server.progress.mine()).weekdays == [1, 2, 3, 4, 5, 6]
+
+    // A scene numbers its calls, so the server has to forget those of the one that saved the files.
+    scenarios.wait(30h)
+    refill(office, office.send(Server.topics.list())[0].id)
+    expect finishes_on(ann, "2027-02-15") and skipped(ann) == ["C on Jan 25"]
+    expect finishes_on(signed_in("bo"), "2027-01-25")
+  })
+}
