@@ -9,21 +9,33 @@ import ./account { signed_in }
 import ./availability
 import ./claims { ClaimDetails }
 import ./classroom { accept, change_claim, hand_in, send_back, withdraw }
+import ./cycle { clear_from_today, fill }
 import ./main { play }
 import ./people { invited }
 import ./planner { Finish }
 import ./progress { Progress, Standing }
 import ./school { set_zone }
-import ./sessions { add_session, seen_session }
+import ./sessions { add_session, move_session, seen_session }
 import ./students
+import ./timetable
 import ./topics { add_topic, TopicDetails }
+import ./week { add_evening }
 
 // ## The model
 
 type Outcome = accepted | waiting | returned
 
 // Times are hours since the Monday before the scene, by the school's clocks.
-data Lesson { id: Text, topic: Int, hour: Int, length: Int, minimum: Int, is_canceled: Bool }
+data Lesson {
+  id: Text = "",
+  topic: Int,
+  hour: Int,
+  length: Int,
+  minimum: Int,
+  is_canceled: Bool = false,
+  is_in_cycle: Bool = false,
+}
+
 data Subject { id: Text, minimum: Int = 80, is_required: Bool = true }
 data Entry { lesson: Int, missed: Int, outcome: Outcome }
 
@@ -31,10 +43,10 @@ data Pupil {
   id: Text,
   entries: List<Entry> = [],
   days_off: List<Int> = [],
-  skipped: List<Text> = [],
+  skipped: List<Lesson> = [],  // Each is as it was when it was skipped.
 }
 
-// The lessons are in the order that they start.
+// The lessons are in the order that they start. Only those to come are added, moved or removed.
 data Model { hour: Int, subjects: List<Subject>, lessons: List<Lesson>, pupils: List<Pupil> }
 
 fn date_at(hour: Int) -> time.Date { day("2027-02-22").plus_days(hour / 24) else never }
@@ -43,7 +55,14 @@ fn Lesson.span(self) -> Span {
   span("{date_at(@hour)}", "{(@hour % 24).zero_pad(2)}:00", @length)
 }
 
-fn Pupil.skipping(self, id: Str) -> Pupil { Pupil { ..self, skipped: @skipped + [Text(id)] } }
+fn Lesson.meets(self, other: Lesson) -> Bool {
+  (first, second) = if @hour <= other.hour { (self, other) } else { (other, self) }
+  (second.hour - first.hour) * 60 < first.length
+}
+
+fn Pupil.skips(self, lesson: Lesson) -> Bool { @skipped.any(it => it.meets(lesson)) }
+
+fn Pupil.skipping(self, lesson: Lesson) -> Pupil { Pupil { ..self, skipped: @skipped + [lesson] } }
 
 fn Pupil.also_on(self, weekday: Int) -> Pupil {
   Pupil { ..self, days_off: @days_off.filter(it => it != weekday) }
@@ -68,8 +87,11 @@ fn Model.to_come(self) -> List<Lesson> {
 }
 
 fn Model.suitable(self, pupil: Pupil) -> List<Lesson> {
-  @to_come()
-    .filter(it => not pupil.days_off.has(it.hour / 24 % 7 + 1) and not pupil.skipped.has(it.id))
+  @to_come().filter(it => not pupil.days_off.has(it.hour / 24 % 7 + 1) and not pupil.skips(it))
+}
+
+fn Model.is_taken(self, lesson: Lesson) -> Bool {
+  @lessons.any(it => it.id != lesson.id and not it.is_canceled and it.meets(lesson))
 }
 
 // Goes to every lesson that suits, until nothing is missing.
@@ -86,17 +108,16 @@ fn Model.finish(self, pupil: Pupil, counted: [Outcome] = [:accepted]) -> Finish 
 
 // ## Comparing
 
-const week: List<Int> = [1, 2, 3, 4, 5, 6, 7]
+const weekdays: List<Int> = [1, 2, 3, 4, 5, 6, 7]
 
 fn Model.check_progress(self, pupil: Pupil, sent: Progress) {
   expect sent.today == date_at(@hour)
   expect sent.finish == @finish(pupil)
   expect sent.finish_if_accepted == @finish(pupil, [:accepted, :waiting])
-  expect sent.weekdays.map(it => Int(it)) == week.filter(it => not pupil.days_off.has(it))
-  expect sent.skipped.map(it => it.id)
-    == @to_come().map(it => it.id).filter(id => pupil.skipped.has(id))
+  expect sent.weekdays.map(it => Int(it)) == weekdays.filter(it => not pupil.days_off.has(it))
+  expect sent.skipped.map(it => it.id) == @to_come().filter(it => pupil.skips(it)).map(it => it.id)
   expect sent.shortcuts.map(it => (Int(it.weekday), it.finish))
-    == week.map(it => (it, @finish(pupil.also_on(it)))).filter(it => it.1 != @finish(pupil))
+    == weekdays.map(it => (it, @finish(pupil.also_on(it)))).filter(it => it.1 != @finish(pupil))
 
   needed = @missing(pupil, [:accepted, :waiting])
   expect sent.returned
@@ -115,21 +136,22 @@ fn Model.check_progress(self, pupil: Pupil, sent: Progress) {
     choices = @suitable(pupil).filter(it => it.topic == topic)
     expect shown.pick?.session.id == choices.first()?.id
     pick = shown.pick else {
-      expect shown.other_weekdays.map(it => Int(it))
-        == week.filter(weekday => @suitable(pupil.also_on(weekday)).any(it => it.topic == topic))
+      expect shown.other_weekdays.map(it => Int(it)) == weekdays.filter(
+        weekday => @suitable(pupil.also_on(weekday)).any(it => it.topic == topic)
+      )
       continue
     }
 
     expect pick.session.span == choices[0].span() and pick.session.minimum == choices[0].minimum
     expect pick.instead == choices.get(1).map(it => it.span())
-    expect pick.delay == match (@finish(pupil), @finish(pupil.skipping(choices[0].id))) {
+    expect pick.delay == match (@finish(pupil), @finish(pupil.skipping(choices[0]))) {
       (:on(planned), :on(delayed)) => some(time.days_between(planned, delayed))
       else => none
     }
   }
 }
 
-data Cast { office: TestClient, ivo: TestClient, students: List<TestClient> }
+data Cast { office: TestClient, ivo: TestClient, ivo_id: Text, students: List<TestClient> }
 
 fn Model.check(self, cast: Cast) {
   roster = cast.ivo.send(Server.students.list())
@@ -149,27 +171,35 @@ fn Model.check(self, cast: Cast) {
 
 // ## Steps
 
+// The usual week, as weekdays and hours. A lesson of 120 minutes at 9 or 18 touches some of these.
+const usual_week: List<(Weekday, Int)> = [(2, 10), (3, 18), (4, 11), (4, 19), (5, 9), (6, 20)]
+
 // A week of lessons has been taught, and two are to come. Some days have two lessons, and some
-// none.
+// none. The office has added them by hand, and may have filled the times between.
 fn set_up(edit rng: random.Rng) -> (Model, Cast) {
   (office, (ivo, ivo_id)) = (signed_in("admin"), invited("ivo", :instructor))
   (zone, offset) = [("UTC", 0), ("Asia/Tokyo", 9), ("Pacific/Honolulu", -10)][rng.below(3)]
   set_zone(office, zone)
   subjects = ["Signs", "Speed", "Parking"].map(title => Subject { id: add_topic(office, title) })
+  for (weekday, hour) in usual_week {
+    add_evening(office, weekday, ivo_id, "{hour.zero_pad(2)}:00")
+  }
+
   joined = ["ann", "bo"].map(name => invited(name))
   pupils = joined.map(it => Pupil { id: it.1 })
   var model = Model { hour: 7 * 24 + 9 + offset, subjects, lessons: [], pupils }
   for date in 0..21 {
     for start in [9, 18] {
       if rng.below(2) == 0 { continue }
-      (topic, hour, length) = (rng.below(3), date * 24 + start, [90, 100][rng.below(2)])
-      var lesson = Lesson { id: "", topic, hour, length, minimum: 80, is_canceled: false }
+      (topic, hour, length) = (rng.below(3), date * 24 + start, [90, 100, 120][rng.below(3)])
+      var lesson = Lesson { topic, hour, length, minimum: 80 }
       lesson.id = add_session(office, model.subjects[topic].id, ivo_id, lesson.span())
       model.lessons.push(lesson)
     }
   }
 
-  (model, Cast { office, ivo, students: joined.map(it => it.0) })
+  if rng.below(3) > 0 { model.refill(office, edit rng) }
+  (model, Cast { office, ivo, ivo_id, students: joined.map(it => it.0) })
 }
 
 // Hands in a claim, or else changes or withdraws the one that's there. Ivo may then decide it.
@@ -211,11 +241,69 @@ fn Model.toggle_weekday(edit self, cast: Cast, who: Int, weekday: Weekday) {
 }
 
 fn Model.toggle_skip(edit self, cast: Cast, who: Int, ahead: Int) {
-  id = copy (@to_come().get(ahead) else return).id
-  edit skipped = @pupils[who].skipped
-  is_skipped = not skipped.has(id)
-  cast.students[who].send(Server.availability.set_skipped(id, is_skipped))
-  if is_skipped { skipped.push(id) } else { skipped.retain(it => it != id) }
+  lesson = @to_come().get(ahead) else return
+  edit pupil = @pupils[who]
+  is_skipped = not pupil.skips(lesson)
+  cast.students[who].send(Server.availability.set_skipped(lesson.id, is_skipped))
+  if is_skipped {
+    pupil.skipped.push(lesson)
+  } else {
+    pupil.skipped.retain(it => not it.meets(lesson))
+  }
+}
+
+// Moves one of the next lessons, or adds one, within two hours of a skip or of another lesson.
+fn Model.reschedule(edit self, cast: Cast, edit rng: random.Rng) {
+  to_come = @to_come()
+  var lesson = copy (to_come.get(rng.below(4)) else return)
+  landmarks = @pupils.flat_map(it => it.skipped) + [to_come[rng.below(to_come.size)]]
+  lesson.hour = landmarks[rng.below(landmarks.size)].hour + rng.below(5) - 2
+  lesson.length = [90, 120][rng.below(2)]
+  if rng.below(3) == 0 { lesson = Lesson { ..lesson, id: "", is_in_cycle: false } }
+  if lesson.hour <= @hour or lesson.hour % 24 > 22 or @is_taken(lesson) { return }
+  if lesson.id.is_empty() {
+    lesson.id = add_session(cast.office, @subjects[lesson.topic].id, cast.ivo_id, lesson.span())
+  } else {
+    move_session(cast.office, lesson.id, lesson.span())
+    @lessons.retain(it => it.id != lesson.id)
+  }
+
+  @lessons.push(lesson)
+  @lessons.sort_by(it => it.hour)
+}
+
+// Clears the cycle from today, and fills the next two weeks.
+fn Model.refill(edit self, office: TestClient, edit rng: random.Rng) {
+  (now, before, cycle) = (@hour, @lessons.size, @required())
+  if cycle.is_empty() { return }
+  @lessons.retain(it => not it.is_in_cycle or it.hour <= now)
+  expect clear_from_today(office) == before - @lessons.size
+
+  (first, last) = (rng.below(cycle.size), now / 24 * 24 + 14 * 24 - 1)
+  var added = List<Lesson>()
+  for hour in now + 1..=last {
+    topic = cycle[(first + added.size) % cycle.size]
+    lesson = Lesson {
+      topic,
+      hour,
+      length: 90,
+      minimum: @subjects[topic].minimum,
+      is_in_cycle: true,
+    }
+
+    is_usual = usual_week.any(it => it.0 == hour / 24 % 7 + 1 and it.1 == hour % 24)
+    if is_usual and not @is_taken(lesson) { added.push(lesson) }
+  }
+
+  if added.is_empty() { return }
+  expect fill(office, "{date_at(now)}", "{date_at(last)}", @subjects[cycle[first]].id) == added.size
+  for lesson in added {
+    month = office.send(Server.timetable.month(date_at(lesson.hour).year_month()))
+    saved = month.sessions.first_where(it => it.span == lesson.span() and not it.is_canceled)
+    @lessons.push(Lesson { ..lesson, id: (saved else never).id })
+  }
+
+  @lessons.sort_by(it => it.hour)
 }
 
 fn Model.toggle_canceled(edit self, office: TestClient, index: Int) {
@@ -224,6 +312,11 @@ fn Model.toggle_canceled(edit self, office: TestClient, index: Int) {
   call = Server.sessions.set_canceled(seen_session(office, lesson.id), lesson.is_canceled)
   if @pupils.any(pupil => pupil.entries.any(it => it.lesson == index)) {
     expect office.send(call) fails e and e.message.starts_with("Students have claimed")
+    return
+  }
+
+  if not lesson.is_canceled and @is_taken(lesson) {
+    expect office.send(call) fails e and e.message.starts_with("That overlaps")
     return
   }
 
@@ -253,16 +346,18 @@ test "what the students and the staff are sent agrees with a plain model" (seed:
     var rng = random.new(seed)
     (start, cast) = set_up(edit rng)
     var model = start
-    for _ in 0..40 {
+    for _ in 0..60 {
       who = rng.below(2)
-      match rng.below(11) {
+      match rng.below(16) {
         0..=4 => model.attend(cast, who, edit rng)
         5 | 6 => model.toggle_weekday(cast, who, rng.below(7) + 1)
-        7 => model.toggle_skip(cast, who, rng.below(4))
-        8 => if not model.lessons.is_empty() {
+        7..=9 => model.toggle_skip(cast, who, rng.below(4))
+        10 | 11 => model.reschedule(cast, edit rng)
+        12 => model.refill(cast.office, edit rng)
+        13 => if not model.lessons.is_empty() {
           model.toggle_canceled(cast.office, rng.below(model.lessons.size))
         }
-        9 => model.edit_topic(
+        14 => model.edit_topic(
           cast.office,
           rng.below(3),
           [45, 80, 90][rng.below(3)],
