@@ -9,9 +9,6 @@ The brief is silent on these. Each has the answer that the app gives today.
 - **Should a returned claim still lock its session?** It does, and only its student can withdraw it.
   So one false claim stops the office from canceling a session that was never held, even once that
   student is disabled. Otherwise the instructor would have to be able to strike a claim out.
-- **Is a skip for a session, or for its time?** For the session. It follows one that's moved, and is
-  lost if the office clears the cycle and fills it again, so the finish may then be too early.
-  Filling also puts a new session where one was canceled, as on a holiday.
 
 ## Rules that must always hold
 Who may see and do what:
@@ -48,13 +45,20 @@ The timetable and the plan:
 - A session that has begun isn't removed. It keeps its minimum, unless the office puts it on another
   topic or moves it to a time to come.
 - My plan only sends me to sessions that haven't begun, aren't canceled, fall on a weekday that I
-  ticked, and that I haven't skipped.
+  ticked, and overlap no time that I've skipped and not put back, whatever the office does to the
+  timetable.
 - No choice of such sessions would let me finish before the date that I'm shown.
 - The delay shown for skipping a session is just how far my finish would move if I skipped it.
 
 ## Other rules that someone would notice
 - Dates and times are those on the school's clocks. Its time zone is UTC until the office sets it.
-- A new student can come on every weekday. A skip applies to one session, and can be put back.
+- A new student can come on every weekday.
+- A skip is for the day, start and length that the session had when it was skipped. It keeps out any
+  session that overlaps that time, but not one that only touches it or is moved clear of it.
+- The skipped list has each session to come, not canceled, that a skip keeps out. Putting one back
+  drops every skip that overlaps it, and is refused if that session has been cleared meanwhile.
+- A skip that an earlier release saved takes its session's time at the next start. One whose session
+  was already cleared is lost.
 - Each delay is for skipping that one session alone. It isn't shown while there's no finish date.
 - The plan doesn't look beyond the timetable. If a topic has no suitable session there's no date, and
   the office is told when a topic runs short.

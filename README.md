@@ -28,19 +28,23 @@ Of every change that the server can make (src/state.stet):
 - A session doesn't change while it has claims. One that has begun isn't removed, and keeps its minimum unless the office puts it on another topic or moves it to a time to come.
 - A session is only ever given its topic's minimum. A topic's new minimum reaches each of its sessions that hasn't begun and has no claims, even a canceled one.
 - No two sessions overlap, unless one is canceled. That's so of a new school, and every change keeps it so.
-- Only a student sets their own weekdays and skips, and only the office changes the topics, the timetable and the settings.
+- Only a student sets their own weekdays and skips, so no change to the timetable touches them. The one exception is that a skip which an earlier release saved is given its session's time.
+- Only the office changes the topics, the timetable and the settings.
 
 Each of those is checked on every change too. They don't say that a fair change is accepted, which is tested. Nor do they cover rows that another release saved, though a start checks those for overlaps, wrong owners and missing topics.
 
 From the saved rows to a student's progress (src/promises.stet, src/progress.stet):
 - A student is sent just the required topics. One is marked completed just when they have an accepted claim, for one session on it, that meets the session's minimum. Otherwise it's marked waiting just when such a claim is waiting.
-- For each that isn't completed, they're sent to the first saved session that suits them, if there is one.
+- For each that isn't completed, they're sent to the first saved session that suits them, if there is one. A session that overlaps one of their skips never does.
+- Their skipped list has just the sessions to come, not canceled, that overlap one of their skips.
 - The finish that a student is sent is the earliest day by which the saved sessions that suit them cover every required topic that they're missing. They're told that they're done just when none is missing, and that there's no date just when one has no such session.
 - The same goes for the finish in each row that's made for the staff's list (src/students.stet). Which students get a row is only tested.
 
+Of a student's skips (src/availability.stet): skipping a session saves its time, and putting one back drops every skip that overlaps it. No other skip comes or goes, then or when a weekday is ticked, apart from those that have ended.
+
 Of the counting and the plan, for the visits and sessions that they're given (src/credit.stet, src/planner.stet):
 - A topic is missing just when no single accepted visit meets its minimum. Partial visits never add up, and a second visit adds nothing.
-- The session that's picked for a topic is the first that hasn't begun, isn't canceled or skipped, and is on a ticked weekday.
+- The session that's picked for a topic is the first that hasn't begun, isn't canceled, overlaps no skip, and is on a ticked weekday.
 - Every missing topic has such a session by the finish date, and one of them has none any earlier. There's no date just when a topic has none at all.
 - The delay for a skip is the number of days by which that date would move, and is never negative.
 - "If accepted" counts the waiting claims too, and none that was returned or is too short. "One more weekday" ticks just that day. Neither fewer missing topics nor one more weekday can put the finish off.
@@ -52,8 +56,9 @@ The proofs take Stet's store at its word. Telling the time at the school, and fi
 ## What's checked or only tested
 
 - That a session's topic exists, and that only the staff set someone else's name, are checked on every change.
-- That the rest of a reply is put together from the proved parts is tested: the delays, the "if accepted" and "one more weekday" dates, a session's details, and the counts. src/model.tests plays generated claims, decisions, skips, cancellations, edits to topics and waits on the real server, in three time zones. After each, it compares each student's progress and the staff's list with a plain model.
+- That the rest of a reply is put together from the proved parts is tested: the delays, the "if accepted" and "one more weekday" dates, a session's details, and the counts. src/model.tests plays generated claims, decisions, skips, cancellations, moves, refills, edits to topics and waits on the real server, in three time zones. After each, it compares each student's progress and the staff's list with a plain model.
 - Students see only their own records. The compiler checks that only a student's own file, the staff's and the rules can open those rows. Their keys and indexes aren't hidden, so that no reply or refusal gives those away is tested, by comparing all that a student is sent with and without another's records. That covers waiting, accepted and returned claims, each beside every kind of the viewer's own. How long a reply takes isn't compared.
+- That a start carries every older skip over is tested, on a store that the earlier release saved (test/skips_by_id).
 - The rest is tested: that allowed changes do go through, that the staff see an address beside each name, out-of-date screens, people acting at once, lost replies, a crash, the rest of the cycle's layout, and what the page shows.
 
 ## The code

@@ -1,10 +1,12 @@
-import server/scenarios { TestClient }
+import test_tabs { css }
+import server/scenarios { kill, start, TestClient, wait }
 import ../share/timing { span }
 import ./account { joined, signed_in }
 import ./main { play_in_january }
 import ./mondays { finishes_on, mondays, name_of, refill, session_on }
 import ./progress
-import ./sessions { move_session }
+import ./school { set_zone }
+import ./sessions { add_session, cancel, move_session }
 import ./topics
 import ./week { add_evening }
 
@@ -46,10 +48,10 @@ test "a skip keeps out a session that overlaps it, and not one that only touches
   play_in_january(() => {
     (school, ann) = (mondays(), joined("ann"))
     set_skipped_on(ann, "2027-01-25")
-    for (start, finish, listed) in [("19:00", "2027-02-15", 1), ("19:30", "2027-01-25", 0)] {
+    for (start_time, finish, listed) in [("19:00", "2027-02-15", 1), ("19:30", "2027-01-25", 0)] {
       slots = school.office.send(Server.week.slots())
       school.office.send(Server.week.remove_slot(slots[0].id))
-      add_evening(school.office, 1, school.ivo_id, start)
+      add_evening(school.office, 1, school.ivo_id, start_time)
       refill(school.office, school.a)
       expect finishes_on(ann, finish) and skipped(ann).size == listed
     }
@@ -65,6 +67,52 @@ test "a skip stays at its time when the session is moved away and back" {
     expect finishes_on(ann, "2027-01-27") and skipped(ann).is_empty()
     move_session(office, id, span("2027-01-25"))
     expect finishes_on(ann, "2027-02-15") and skipped(ann) == ["C on Jan 25"]
+  })
+}
+
+test "putting a session back drops every skip that overlaps it, and no other" with test_tabs {
+  play_in_january(() => {
+    (school, ann) = (mondays(), joined("ann"))
+    for start_time in ["15:00", "16:30", "18:00"] {
+      id = add_session(school.office, school.a, school.ivo_id, span("2027-01-12", start_time))
+      ann.send(Server.availability.set_skipped(id, true))
+      cancel(school.office, id)
+    }
+
+    for start_time in ["14:00", "17:00"] {
+      _ = add_session(school.office, school.b, school.ivo_id, span("2027-01-12", start_time))
+    }
+
+    _ = add_session(school.office, school.a, school.ivo_id, span("2027-01-12", "19:00"))
+    tab = ann.open_tab("/plan")
+    expect tab.texts(css(".skipped strong")) == ["B", "B", "A"]
+    ann.send(Server.availability.set_skipped(ann.send(Server.progress.mine()).skipped[1].id, false))
+    tab.reload()
+    expect tab.texts(css(".skipped small")) == ["Tue, Jan 12 at 2:00 PM"]
+  })
+}
+
+test "a student is told if the session that they put back has been cleared meanwhile" {
+  play_in_january(() => {
+    (school, ann) = (mondays(), joined("ann"))
+    on_screen = session_on(ann, "2027-01-25").id
+    set_skipped_on(ann, "2027-01-25")
+    refill(school.office, school.a)
+    expect ann.send(Server.availability.set_skipped(on_screen, false)) fails e
+      and e.message == "That session is no longer in the timetable."
+    expect skipped(ann) == ["C on Jan 25"]
+  })
+}
+
+test "a skip that has ended holds again if the school's clocks go back" {
+  play_in_january(() => {
+    (office, ann) = (mondays().office, joined("ann"))
+    set_zone(office, "Pacific/Kiritimati")
+    set_skipped_on(ann, "2027-01-11")
+    wait(68h)  // It's Tuesday at 19:00 there, and Monday at 17:00 in the other zone.
+    set_skipped_on(ann, "2027-01-18")
+    set_zone(office, "Etc/GMT+12")
+    expect skipped(ann) == ["A on Jan 11", "B on Jan 18"]
   })
 }
 
@@ -88,9 +136,14 @@ test "a skip that an earlier release saved carries over, for its session's time"
     expect ann.send(Server.progress.mine()).weekdays == [1, 2, 3, 4, 5, 6]
 
     // A scene numbers its calls, so the server has to forget those of the one that saved the files.
-    scenarios.wait(30h)
+    wait(30h)
     refill(office, office.send(Server.topics.list())[0].id)
     expect finishes_on(ann, "2027-02-15") and skipped(ann) == ["C on Jan 25"]
     expect finishes_on(signed_in("bo"), "2027-01-25")
+
+    set_skipped_on(ann, "2027-01-25", false)
+    kill()
+    start([])
+    expect finishes_on(ann, "2027-01-25")
   })
 }

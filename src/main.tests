@@ -14,13 +14,21 @@ fn usual_settings() -> List<Text> {
 }
 
 // Starts the server and runs a scene.
-pub fn play(scene: fn()) { scenarios.run(main, settings: usual_settings().map(it => it[..]), scene) }
+pub fn play(scene: fn()) {
+  scenarios.run(main, settings: usual_settings().map(it => it[..]), scene)
+}
 
 // The same on Saturday, January 9, 2027, with these files already on the disk.
 pub fn play_in_january(files: [(Str, [u8])] = [], scene: fn()) {
-  scenarios.run(main, autostart: false, settings: usual_settings().map(it => it[..]), files: files, () => {
-    scenarios.move_clock(-scenarios.day * 51)
-    scenarios.start([])
-    scene()
-  })
+  scenarios.run(
+    main,
+    autostart: false,
+    settings: usual_settings().map(it => it[..]),
+    files: files,
+    () => {
+      scenarios.move_clock(-scenarios.day * 51)
+      scenarios.start([])
+      scene()
+    },
+  )
 }

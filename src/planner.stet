@@ -18,7 +18,7 @@ pub spec fn can_attend(prospects: Prospects, offer: Offer) -> Bool {
   not offer.is_canceled
     and prospects.now.minute() < offer.span.starts()
     and (any weekday in prospects.availability.weekdays { weekday == offer.span.day.weekday() })
-    and (every id in prospects.availability.skipped { id != offer.id })
+    and (every skip in prospects.availability.skips { not skip.overlaps(offer.span) })
 }
 
 pub spec fn can_learn_by(prospects: Prospects, topic_id: Str, day_number: Int) -> Bool {
@@ -41,7 +41,14 @@ fn Prospects.suits(self, offer: Offer) -> Bool {
   not offer.is_canceled
     and not offer.span.has_begun(@now)
     and @availability.weekdays.has(offer.span.day.weekday())
-    and not @availability.skipped.has(offer.id)
+    and not @is_skipped(offer)
+}
+
+// Only a skip on the same day can overlap, and comparing the days first is several times faster.
+pub fn Prospects.is_skipped(self, offer: Offer) -> Bool {
+  claim result == any skip in @availability.skips { skip.overlaps(offer.span) }
+
+  @availability.skips.any(skip => skip.day == offer.span.day and skip.overlaps(offer.span))
 }
 
 // The first session on this topic that the student can attend.
@@ -86,7 +93,7 @@ pub fn Prospects.finish(self, missing: [Text]) -> Finish {
 pub fn Prospects.also_on(self, weekday: Weekday) -> Prospects {
   // It ticks that weekday and no other, and changes nothing else.
   claim result.offers == @offers and result.now == @now
-  claim result.availability.skipped == @availability.skipped
+  claim result.availability.skips == @availability.skips
   claim every other: Weekday {
     result.availability.weekdays.has(other)
       == (other == weekday or @availability.weekdays.has(other))
@@ -97,22 +104,22 @@ pub fn Prospects.also_on(self, weekday: Weekday) -> Prospects {
   changed
 }
 
-pub fn Prospects.skipping(self, session_id: Str) -> Prospects {
-  // The claims below go through this, so it has its own: it rules out that session, and no other.
+pub fn Prospects.skipping(self, skip: Span) -> Prospects {
+  // The claims below go through this, so it has its own: it rules out that time, and no other.
   claim result.offers == @offers
   claim every offer in @offers {
-    can_attend(result, offer) == (can_attend(self, offer) and offer.id != session_id)
+    can_attend(result, offer) == (can_attend(self, offer) and not skip.overlaps(offer.span))
   }
 
   var changed = copy self
-  changed.availability.skipped.push(session_id)
+  changed.availability.skips.push(skip)
   changed
 }
 
-// How many days later the student would finish if they skipped this session. It's none unless both
+// How many days later the student would finish if they skipped this time. It's none unless both
 // days are known.
-pub fn Prospects.skip_delay(self, missing: [Text], session_id: Str) -> Int? {
-  claim match (@finish(missing), @skipping(session_id).finish(missing)) {
+pub fn Prospects.skip_delay(self, missing: [Text], skip: Span) -> Int? {
+  claim match (@finish(missing), @skipping(skip).finish(missing)) {
     (:on(planned), :on(delayed)) => result == delayed.day_number() - planned.day_number()
     else => result is none
   }
@@ -120,7 +127,7 @@ pub fn Prospects.skip_delay(self, missing: [Text], session_id: Str) -> Int? {
   // Nobody is told that skipping a session would have them finish sooner.
   claim if result is some(days) { days >= 0 }
 
-  days_later(@finish(missing), @skipping(session_id).finish(missing))
+  days_later(@finish(missing), @skipping(skip).finish(missing))
 }
 
 pub fn days_later(first: Finish, second: Finish) -> Int? {

@@ -42,10 +42,10 @@ test "a session today is suitable until the minute that it starts" {
 }
 
 test "a skip costs the days by which the finish moves, and not the wait for the next session" {
-  expect march().skip_delay(all, "tue 2") == 2
-  expect march().skip_delay(all, "thu 4") == 7
-  expect march().skip_delay(all, "tue 9") is none
-  expect march().skipping("thu 4").skip_delay(all, "tue 2") == 0
+  expect march().skip_delay(all, span("2027-03-02")) == 2
+  expect march().skip_delay(all, span("2027-03-04")) == 7
+  expect march().skip_delay(all, span("2027-03-09")) is none
+  expect march().skipping(span("2027-03-04")).skip_delay(all, span("2027-03-02")) == 0
 }
 
 // ## Against a slow model
@@ -54,12 +54,13 @@ type Topic = signs | speed | parking
 type DayInMarch = Int where 1 <= it <= 31
 data Drawn { topic: Topic, day: DayInMarch, is_canceled: Bool }
 
-// Lives through March, going to every session that it can. March 1 is a Monday.
+// Lives through March, going to every session that it can. March 1 is a Monday. They're all at the
+// same time of day, so a skip rules out its date.
 fn lived_finish(drawn: [Drawn], weekdays: [Weekday], today: Int, skipped: Int?) -> Int? {
   var learned = Set<Topic>()
   for date in today + 1..=31 {
-    for index, session in drawn {
-      is_free = weekdays.has((date - 1) % 7 + 1) and index != skipped
+    for session in drawn {
+      is_free = weekdays.has((date - 1) % 7 + 1) and date != skipped
       if session.day == date and is_free and not session.is_canceled { learned.add(session.topic) }
     }
 
@@ -88,7 +89,7 @@ test "it agrees with living through the month" (
 
   expect prospects.finish(all) == :on(day("2027-03-{last.zero_pad(2)}"))
   for index in 0..drawn.size {
-    delayed = lived_finish(drawn, weekdays, today, index)
-    expect prospects.skip_delay(all, "{index}") == delayed.map(date => date - last)
+    delayed = lived_finish(drawn, weekdays, today, drawn[index].day)
+    expect prospects.skip_delay(all, offers[index].span) == delayed.map(date => date - last)
   }
 }

@@ -36,8 +36,8 @@ pub data Progress {
   finish_if_accepted: Finish,
   weekdays: List<Weekday>,
   shortcuts: List<Shortcut>,
-  skipped: List<ShownSession>,
-  returned: Int,  // The claims that were returned, for topics that still need one.
+  skipped: List<ShownSession>,  // The sessions to come that a skip keeps out.
+  returned: Int,                // The claims that were returned, for topics that still need one.
 }
 
 // It has the earliest finish, and just the required topics, each as the saved rows have it.
@@ -55,7 +55,16 @@ spec fn is_right(db: State, student_id: Str, now: WallTime, sent: Progress) -> B
       and (topic.standing is :completed or is_right_pick(db, student_id, now, topic.id, topic.pick))
   }
 
-  promises.is_earliest(db, student_id, now, sent.finish) and has_all and are_right
+  promises.is_earliest(db, student_id, now, sent.finish)
+    and has_all
+    and are_right
+    and are_right_skips(db, student_id, now, sent.skipped)
+}
+
+spec fn are_right_skips(db: State, student_id: Str, now: WallTime, sent: [ShownSession]) -> Bool {
+  every id: Text {
+    (any session in sent { session.id == id }) == promises.is_kept_out(db, student_id, now, id)
+  }
 }
 
 spec fn is_right_pick(
@@ -176,8 +185,8 @@ fn pick(db: State, prospects: Prospects, topic_id: Str, missing: [Text]) -> Pick
   next = try prospects.next_session(topic_id)
   Pick {
     session: shown_offer(db, next),
-    instead: prospects.skipping(next.id).next_session(topic_id)?.span,
-    delay: prospects.skip_delay(missing, next.id),
+    instead: prospects.skipping(next.span).next_session(topic_id)?.span,
+    delay: prospects.skip_delay(missing, next.span),
   }
 }
 
@@ -190,8 +199,14 @@ fn shortcuts(prospects: Prospects, missing: [Text]) -> List<Shortcut> {
 }
 
 fn skipped_sessions(db: State, prospects: Prospects) -> List<ShownSession> {
+  claim every student_id: Text {
+    if are_prospects(db, student_id, prospects) {
+      are_right_skips(db, student_id, prospects.now, result)
+    }
+  }
+
   prospects.offers
-    .filter(offer => prospects.availability.skipped.has(offer.id))
+    .filter(offer => prospects.is_skipped(offer))
     .filter(offer => not offer.is_canceled and not offer.span.has_begun(prospects.now))
     .map(offer => shown_offer(db, offer))
 }

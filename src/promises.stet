@@ -1,7 +1,7 @@
 // What a student's progress has to be, in terms of the saved rows. Nothing here is ever run. The
 // claims in progress.stet and students.stet compare the code with it.
 import server/private_rows
-import ../share/timing { WallTime }
+import ../share/timing { Span, WallTime }
 import ./planner { Finish }
 import ./records { Attendance, Availability, Verdict }
 import ./state { State }
@@ -14,6 +14,10 @@ pub spec fn saved_claim(db: State, student_id: Str, session_id: Str) -> Attendan
 pub spec fn saved_availability(db: State, student_id: Str) -> Availability? {
   stored = db.availability.row(student_id) else return Availability {}
   stored.read(private_rows.read_as(student_id))
+}
+
+pub spec fn has_skip(db: State, student_id: Str, skip: Span) -> Bool {
+  saved_availability(db, student_id) is some(availability) and availability.skips.has(skip)
 }
 
 // ## Topics
@@ -53,7 +57,16 @@ pub spec fn can_attend(db: State, student_id: Str, now: WallTime, session_id: St
     and not session.is_canceled
     and now.minute() < session.span.starts()
     and (any weekday in availability.weekdays { weekday == session.span.day.weekday() })
-    and (every id in availability.skipped { id != session_id })
+    and (every skip in availability.skips { not skip.overlaps(session.span) })
+}
+
+// Whether this is a session to come, not canceled, that one of the student's skips keeps out.
+pub spec fn is_kept_out(db: State, student_id: Str, now: WallTime, session_id: Str) -> Bool {
+  db.sessions.row(session_id) is some(session)
+    and saved_availability(db, student_id) is some(availability)
+    and not session.is_canceled
+    and now.minute() < session.span.starts()
+    and (any skip in availability.skips { skip.overlaps(session.span) })
 }
 
 pub spec fn can_learn(db: State, student_id: Str, now: WallTime, topic_id: Str) -> Bool {

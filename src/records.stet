@@ -1,6 +1,7 @@
 // The rows that the server saves. A form shows the message that follows each `where`.
 import time
 import tzdata
+import server/store
 import ../share/timing { ends_by_midnight, every_weekday, Minutes, Span, WallTime, Weekday }
 
 pub type UserName = Text
@@ -48,5 +49,12 @@ pub type Verdict = waiting | accepted | returned(Reason)
 // A student's claim to have attended a session, and what its instructor has said to it.
 pub data Attendance { missed: Missed, note: Note, handed_in: Moment, verdict: Verdict }
 
-// When a student can come. `skipped` has the ids of single sessions that they've said they can't.
-pub data Availability { weekdays: List<Weekday> = every_weekday, skipped: List<Text> = [] }
+// When a student can come.
+pub data Availability {
+  weekdays: List<Weekday> = every_weekday,
+  skips: List<Span> = [],  // The single times at which they've said that they can't.
+  // Sessions that an earlier release saved, until a start converts them.
+  skipped_ids: List<Text> = [],
+}
+
+pub Availability is store.Row { skipped_ids as "skipped" }

@@ -109,6 +109,36 @@ pub fn State.clash(self, id: Str?, span: Span) -> Session? {
   none
 }
 
+// Gives each skip that an earlier release saved the time that its session has. A start runs this.
+pub fn State.carry_over_skips(edit self) {
+  for student_id in @availability.all().keys() {
+    invariant every id: Text {
+      identical(@availability.row(id), (old self).availability.row(id))
+        or (opened((old self).availability.row(id)) is some(was)
+          and @availability.row(id)?.owner == id
+          and if (old self).carried_over(was) returns carried {
+            opened(@availability.row(id)) == carried
+          })
+    }
+
+    saved = opened(@availability.get(student_id)) else continue
+    if saved.skipped_ids.is_empty() { continue }
+    @availability.put(student_id, Private(student_id, @carried_over(saved)))
+  }
+}
+
+// A session that has been removed has no time to give.
+fn State.carried_over(self, saved: Availability) -> Availability {
+  claim result.weekdays == saved.weekdays and result.skipped_ids.is_empty()
+  claim every skip: Span {
+    result.skips.has(skip)
+      == (saved.skips.has(skip) or any id in saved.skipped_ids { @sessions.row(id)?.span == skip })
+  }
+
+  times = saved.skipped_ids.filter_map(id => @sessions.get(id)?.span)
+  Availability { ..saved, skips: saved.skips + times, skipped_ids: [] }
+}
+
 pub const database = saved_state.Database<State>.new()
 
 // Users sign in with an email address that they've shown is theirs. Their session is in a cookie.
@@ -145,8 +175,15 @@ pub State is saved_state.Stored {
     kept_only_office = tx.keeps_rule("only the office changes the school's set-up", only_office)
     proved require kept_only_office
 
-    only_own_days =
-      availability.all_changes(before.availability, (student_id, _, _) => student_id == tx.user_id)
+    // Carrying their skips over says nothing new.
+    only_own_days = availability.all_changes(
+      before.availability,
+      (student_id, old_row, new_row) => {
+        student_id == tx.user_id
+          or (opened(old_row) is some(was) and opened(new_row) == before.carried_over(was))
+      },
+    )
+
     kept_own_days = tx.keeps_rule("only a student says when they can come", only_own_days)
     proved require kept_own_days
 
@@ -304,8 +341,8 @@ pub fn statement(stored: Private<Attendance>?) -> (Int, Text, Moment)? {
   (missed, note, handed_in)
 }
 
-// Looks inside anyone's claim. A query that called this would break the claim in main.stet.
-fn opened(stored: Private<Attendance>?) -> Attendance? {
+// Looks inside anyone's row. A query that called this would break the claim in main.stet.
+fn opened<T: Copy>(stored: Private<T>?) -> T? {
   row = try stored
   row.read(private_rows.read_as(row.owner))
 }

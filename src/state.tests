@@ -6,7 +6,7 @@ import ./records { Verdict }
 
 // Ivo teaches a session on signs, on the evening of March 1, and has taught one already. For that
 // one, Ann's claim is waiting, Di's is accepted and Ed's was returned. Another session is just
-// beginning, and one was canceled.
+// beginning, and one was canceled. Di's skips are as an earlier release saved them.
 fn sample_state() -> State {
   var db = State {}
   db.topics.put("signs", Topic { title: "Signs", minimum: 80, is_required: true, position: 1 })
@@ -14,6 +14,11 @@ fn sample_state() -> State {
   db.sessions.put("held", session_at(span("2027-02-25")))
   db.sessions.put("under way", session_at(span("2027-03-01", "09:00")))
   db.sessions.put("canceled", Session { ..session_at(span("2027-02-26")), is_canceled: true })
+  db.availability.put("di", Private("di", Availability {
+    weekdays: [1],
+    skipped_ids: ["monday", "gone", "canceled", "under way"],
+  }))
+
   put_claim(edit db, "ann", "held")
   put_claim(edit db, "di", "held", verdict: :accepted)
   put_claim(edit db, "ed", "held", verdict: :returned("You weren't there"))
@@ -213,6 +218,25 @@ test "only a student says when they can come" {
   never_free = Private("ann", Availability { weekdays: [] })
   expect is_allowed(user_id, rank, db => db.availability.put("ann", never_free))
     == (user_id == "ann")
+}
+
+test "a start carries a student's skips over, and can't change what they say" {
+  times = [span("2027-03-01"), span("2027-02-26"), span("2027-03-01", "09:00")]
+  carried = Availability { weekdays: [1], skips: times }
+  var started = sample_state()
+  for _ in 0..2 {
+    started.carry_over_skips()
+    expect opened(started.availability.get("di")) == carried
+  }
+
+  expect is_allowed("", db => db.carry_over_skips())
+  other = each(
+    Availability { ..carried, weekdays: [2] },
+    Availability { ..carried, skips: [] },
+    Availability { ..carried, skips: times + [span("2027-03-02")] },
+  )
+  expect not is_allowed("", db => db.availability.put("di", Private("di", other)))
+  expect not is_allowed("", db => db.availability.remove("di"))
 }
 
 test "a private row belongs to the student in its key" {
