@@ -3,7 +3,7 @@ import server/scenarios { kill, start, TestClient, wait }
 import ../share/timing { span }
 import ./account { joined, signed_in }
 import ./main { play_in_january }
-import ./mondays { finishes_on, mondays, name_of, refill, session_on }
+import ./mondays { finishes_on, mondays, name_of, refill, shown_on }
 import ./progress
 import ./school { set_zone }
 import ./sessions { add_session, cancel, move_session }
@@ -13,7 +13,7 @@ import ./week { add_evening }
 with scenarios
 
 fn set_skipped_on(student: TestClient, date: Str, is_skipped: Bool = true) {
-  student.send(Server.availability.set_skipped(session_on(student, date).id, is_skipped))
+  student.send(Server.availability.set_skipped(shown_on(student, date).id, is_skipped))
 }
 
 fn skipped(student: TestClient) -> List<Text> {
@@ -61,7 +61,7 @@ test "a skip keeps out a session that overlaps it, and not one that only touches
 test "a skip stays at its time when the session is moved away and back" {
   play_in_january(() => {
     (office, ann) = (mondays().office, joined("ann"))
-    id = session_on(ann, "2027-01-25").id
+    id = shown_on(ann, "2027-01-25").id
     set_skipped_on(ann, "2027-01-25")
     move_session(office, id, span("2027-01-27"))
     expect finishes_on(ann, "2027-01-27") and skipped(ann).is_empty()
@@ -95,7 +95,7 @@ test "putting a session back drops every skip that overlaps it, and no other" wi
 test "a student is told if the session that they put back has been cleared meanwhile" {
   play_in_january(() => {
     (school, ann) = (mondays(), joined("ann"))
-    on_screen = session_on(ann, "2027-01-25").id
+    on_screen = shown_on(ann, "2027-01-25").id
     set_skipped_on(ann, "2027-01-25")
     refill(school.office, school.a)
     expect ann.send(Server.availability.set_skipped(on_screen, false)) fails e

@@ -1,11 +1,12 @@
 import test_tabs { css }
 import server/scenarios { TestClient, wait }
 import ../share/timing { at, clock, day, span }
-import ./account { signed_in }
-import ./main { play }
+import ./account { joined, signed_in }
+import ./main { play, play_in_january }
+import ./mondays { fill_six_weeks, finishes_on, mondays, name_of, shown_on }
 import ./people { invited }
 import ./records { Slot, Topic }
-import ./sessions { add_session, change_minimum }
+import ./sessions { add_session, cancel, change_minimum, restore }
 import ./timetable
 import ./topics { add_topic }
 import ./week { add_evening }
@@ -114,6 +115,28 @@ test "clearing leaves what has begun, what comes before the date and what was ad
     }
 
     expect march(office) == ["2 Signs", "27 Signs"]
+  })
+}
+
+test "a cancellation outlasts clearing and filling again, until it's restored" {
+  play_in_january(() => {
+    (school, ann) = (mondays(), joined("ann"))
+    (office, holiday) = (school.office, shown_on(ann, "2027-01-25").id)
+    cancel(office, holiday)
+    expect clear_from_today(office) == 5
+    cleared = office.send(Server.cycle.outlook())
+    expect cleared.upcoming == Upcoming { count: 0, last_day: none }
+    expect cleared.suggested?.first_day == day("2027-01-09")
+      and cleared.suggested?.topic_id == school.a
+
+    expect fill_six_weeks(office, school.a) == 5
+    expect ["01-11", "01-18", "02-01", "02-08", "02-15"].map(
+      it => name_of(shown_on(ann, "2027-{it}"))
+    ) == ["A on Jan 11", "B on Jan 18", "C on Feb 1", "A on Feb 8", "B on Feb 15"]
+    expect shown_on(ann, "2027-01-25").is_canceled and finishes_on(ann, "2027-02-01")
+
+    restore(office, holiday)
+    expect finishes_on(ann, "2027-01-25")
   })
 }
 

@@ -32,7 +32,7 @@ pub fn refill(office: TestClient, topic_id: Str) {
   _ = fill_six_weeks(office, topic_id)
 }
 
-pub fn session_on(viewer: TestClient, date: Str) -> ShownSession {
+pub fn shown_on(viewer: TestClient, date: Str) -> ShownSession {
   month = viewer.send(Server.timetable.month(day(date).year_month()))
   copy (month.sessions.first_where(it => it.span.day == day(date)) else panic("there's none"))
 }
