@@ -9,7 +9,7 @@ import ./account { signed_in }
 import ./availability
 import ./claims { ClaimDetails }
 import ./classroom { accept, change_claim, hand_in, send_back, withdraw }
-import ./cycle { clear_from_today, fill }
+import ./cycle { clear_from_today, fill, Outlook }
 import ./main { play }
 import ./people { invited }
 import ./planner { Finish }
@@ -153,7 +153,24 @@ fn Model.check_progress(self, pupil: Pupil, sent: Progress) {
 
 data Cast { office: TestClient, ivo: TestClient, ivo_id: Text, students: List<TestClient> }
 
+// The cycle goes on from its last lesson that isn't canceled.
+fn Model.check_outlook(self, sent: Outlook) {
+  to_come = @to_come().filter(it => it.is_in_cycle)
+  expect sent.upcoming.count == to_come.size
+  expect sent.upcoming.last_day == to_come.last().map(it => date_at(it.hour))
+  first_topic = @required().first() else {
+    expect sent.suggested is none
+    return
+  }
+
+  reached = @lessons.last_where(it => it.is_in_cycle and not it.is_canceled)?.topic else -1
+  topic = @required().first_where(it => it > reached) else first_topic
+  expect sent.suggested?.topic_id == @subjects[topic].id
+  expect sent.suggested?.first_day == date_at(to_come.last().map(it => it.hour + 24) else @hour)
+}
+
 fn Model.check(self, cast: Cast) {
+  @check_outlook(cast.office.send(Server.cycle.outlook()))
   roster = cast.ivo.send(Server.students.list())
   expect roster.topic_count == @required().size and roster.students.size == @pupils.size
   for index, pupil in @pupils {
@@ -276,7 +293,7 @@ fn Model.reschedule(edit self, cast: Cast, edit rng: random.Rng) {
 fn Model.refill(edit self, office: TestClient, edit rng: random.Rng) {
   (now, before, cycle) = (@hour, @lessons.size, @required())
   if cycle.is_empty() { return }
-  @lessons.retain(it => not it.is_in_cycle or it.hour <= now)
+  @lessons.retain(it => not it.is_in_cycle or it.hour <= now or it.is_canceled)
   expect clear_from_today(office) == before - @lessons.size
 
   (first, last) = (rng.below(cycle.size), now / 24 * 24 + 14 * 24 - 1)
@@ -292,14 +309,14 @@ fn Model.refill(edit self, office: TestClient, edit rng: random.Rng) {
     }
 
     is_usual = usual_week.any(it => it.0 == hour / 24 % 7 + 1 and it.1 == hour % 24)
-    if is_usual and not @is_taken(lesson) { added.push(lesson) }
+    if is_usual and not @lessons.any(it => it.meets(lesson)) { added.push(lesson) }
   }
 
   if added.is_empty() { return }
   expect fill(office, "{date_at(now)}", "{date_at(last)}", @subjects[cycle[first]].id) == added.size
   for lesson in added {
     month = office.send(Server.timetable.month(date_at(lesson.hour).year_month()))
-    saved = month.sessions.first_where(it => it.span == lesson.span() and not it.is_canceled)
+    saved = month.sessions.first_where(it => it.span == lesson.span())
     @lessons.push(Lesson { ..lesson, id: (saved else never).id })
   }
 

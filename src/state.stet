@@ -109,6 +109,19 @@ pub fn State.clash(self, id: Str?, span: Span) -> Session? {
   none
 }
 
+// Whether the office has called off a session during `span`, as for a holiday.
+pub fn State.is_called_off(self, span: Span) -> Bool {
+  claim result == any id: Text {
+    @sessions.row(id) is some(session) and session.is_canceled and session.span.overlaps(span)
+  }
+
+  for row in @sessions.all_with_key(it => it.day, span.day.day_number()) {
+    if row.value().is_canceled and row.value().span.overlaps(span) { return true }
+  }
+
+  false
+}
+
 // Gives each skip that an earlier release saved the time that its session has. A start runs this.
 pub fn State.carry_over_skips(edit self) {
   for student_id in @availability.all().keys() {
@@ -247,6 +260,23 @@ pub State is saved_state.Stored {
 
     kept_claimed = tx.keeps_rule("a session that has claims stays as it is", claimed_stay)
     proved require kept_claimed
+
+    canceled_stay = sessions.all_changes(before.sessions, (_, old_row, new_row) => {
+      old_row?.is_canceled != true or new_row is not none
+    })
+
+    kept_canceled = tx.keeps_rule("a canceled session isn't removed", canceled_stay)
+    proved require kept_canceled
+
+    // The office may still put one there by hand.
+    not_filled_over = sessions.all_changes(before.sessions, (_, old_row, new_row) => {
+      (none, some(added)) = (old_row, new_row) else return true
+      not added.is_in_cycle or not before.is_called_off(added.span)
+    })
+
+    kept_not_filled =
+      tx.keeps_rule("the cycle puts no session over a canceled one", not_filled_over)
+    proved require kept_not_filled
 
     // A session takes a new minimum only if it's put on another topic, or moved to a time to come.
     begun_keep_minimum = sessions.all_changes(before.sessions, (_, old_row, new_row) => {

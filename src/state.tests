@@ -48,7 +48,10 @@ fn office_may(make_edit: fn(edit State)) -> Bool {
 
 // Returns whether the rules let `user_id` make this edit.
 fn is_allowed(user_id: Str, role: Int = 0, make_edit: fn(edit State)) -> Bool {
-  before = sample_state()
+  is_allowed_in(sample_state(), user_id, role, make_edit)
+}
+
+fn is_allowed_in(before: State, user_id: Str, role: Int, make_edit: fn(edit State)) -> Bool {
   var after = copy before, tx = saved_state.fake_tx(user_id, morning, role)
   make_edit(edit after)
   saved_state.run_rules(before, after, edit tx)
@@ -81,6 +84,21 @@ test "no two sessions overlap" {
   expect not office_may(db => {
     for id in ["first", "second"] { db.sessions.put(id, session_at(span("2027-03-02"))) }
   })
+}
+
+test "a canceled session isn't removed, even if it's still to come" {
+  var before = sample_state()
+  is_canceled = each(false, true)
+  _ = before.sessions.update("monday", it => { it.is_canceled = is_canceled })
+  expect is_allowed_in(before, "olga", Role.office.rank(), db => db.sessions.remove("monday"))
+    != is_canceled
+}
+
+test "the cycle puts no session over a canceled one, though the office may by hand" {
+  (start, is_in_cycle) = (each("16:30", "16:31", "18:00", "19:29", "19:30"), each(false, true))
+  added = Session { ..session_at(span("2027-02-26", start)), is_in_cycle }
+  expect office_may(db => db.sessions.put("other", added))
+    == (not is_in_cycle or start is "16:30" | "19:30")
 }
 
 test "a session's topic exists" {
