@@ -40,6 +40,8 @@ Claims:
 
 The timetable and the plan:
 - There's one classroom, so no two sessions overlap, unless one is canceled.
+- Clearing and filling never remove a canceled session, or put a session over one. The office can
+  still restore it, or add a session by hand at its time.
 - Every session is long enough to meet its minimum, unless it's canceled.
 - A topic's new minimum applies to each of its sessions that hasn't begun, canceled or not.
 - A session that has begun isn't removed. It keeps its minimum, unless the office puts it on another
@@ -78,9 +80,11 @@ The timetable and the plan:
 - Two topics can't share a title. One that has sessions can't be removed, but can be made an extra.
 - A session lasts up to 8 hours and ends by midnight. Its date may be up to a year past, so that a
   school can enter what it has already taught, and up to two years ahead.
-- Filling the timetable covers up to a year at a time, and passes over a time that's taken. Filling
-  from today starts from now. Only an earlier first day adds sessions that have already begun.
+- Filling the timetable covers up to a year at a time, and passes over a time that's taken or overlaps
+  a canceled session. Filling from today starts from now. Only an earlier first day adds sessions
+  that have already begun.
+- The cycle's count of sessions to come, and its suggested first day and topic, ignore canceled ones.
 - Changing the topics' order or the usual week moves no session. Clearing removes only the cycle's
-  sessions that haven't begun.
+  sessions that haven't begun and aren't canceled.
 - Students join by themselves, and instructors can also invite and disable them. Everyone chooses
   their own name, so the staff see each person's email address beside it. Students see no addresses.

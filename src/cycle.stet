@@ -18,7 +18,7 @@ const usual_stretch = 26 * 7
 
 // ## Where the cycle has got to
 
-// The cycle's sessions that haven't begun, and the day of the last.
+// The cycle's sessions that haven't begun and aren't canceled, and the day of the last.
 pub data Upcoming { count: Int, last_day: time.Date? }
 
 // `suggested` goes on from where the cycle stops. It's none while there are no required topics.
@@ -42,11 +42,14 @@ export query outlook(staff: Staff, db: State, now: Now) -> Outlook {
 
 fn sessions_to_come(db: State, now: WallTime) -> List<(Text, Session)> {
   claim every (id, session) in result {
-    db.sessions.row(id) == session and not session.span.has_begun(now)
+    db.sessions.row(id) == session and not session.span.has_begun(now) and not session.is_canceled
   }
 
-  db.sessions_from(now.day).filter(((_, it)) => it.is_in_cycle and not it.span.has_begun(now))
+  db.sessions_from(now.day)
+    .filter(((_, it)) => carries_the_cycle(it) and not it.span.has_begun(now))
 }
+
+fn carries_the_cycle(session: Session) -> Bool { session.is_in_cycle and not session.is_canceled }
 
 fn upcoming(db: State, now: WallTime) -> Upcoming {
   found = sessions_to_come(db, now)
@@ -56,7 +59,7 @@ fn upcoming(db: State, now: WallTime) -> Upcoming {
 fn suggestion(db: State, now: WallTime) -> Stretch? {
   cycle = topics.required(db)
   var first_day = now.day, topic = try cycle.first()
-  if db.sessions.all().values().filter(it => it.is_in_cycle).max_by(it => it.span.starts())
+  if db.sessions.all().values().filter(carries_the_cycle).max_by(it => it.span.starts())
       is some(last) {
     if not last.span.has_begun(now) { first_day = try last.span.day.plus_days(1) }
     reached = (try db.topics.get(last.topic_id)).position
@@ -112,18 +115,18 @@ spec fn come_one_after_another(laid_out: [Session]) -> Bool {
   }
 }
 
-spec fn has_its_minimum(db: State, session: Session) -> Bool {
-  db.topics.row(session.topic_id)?.minimum == session.minimum
+spec fn may_be_added(db: State, session: Session) -> Bool {
+  db.is_free(none, session.span)
+    and not db.is_called_off(session.span)
+    and db.topics.row(session.topic_id)?.minimum == session.minimum
 }
 
-// A time that's already taken is passed over, and its topic goes to the next one. So is one that
-// has begun, if the stretch starts today.
+// A time that's taken or called off is passed over, and its topic goes to the next one. So is one
+// that has begun, if the stretch starts today.
 fn lay_out(db: State, stretch: Stretch, now: WallTime) -> List<Session> {
   claim if succeeds { come_one_after_another(result) }
   claim if succeeds {
-    every session in result {
-      db.is_free(none, session.span) and has_its_minimum(db, session)
-    }
+    every session in result { may_be_added(db, session) }
   }
 
   // Only a stretch that starts in the past, which the page warns of, adds to what has been taught.
@@ -139,20 +142,16 @@ fn lay_out(db: State, stretch: Stretch, now: WallTime) -> List<Session> {
   var laid_out = List<Session>()
   for day in stretch.first_day.through(stretch.last_day) {
     invariant come_one_after_another(laid_out)
-    invariant every session in laid_out {
-      db.is_free(none, session.span) and has_its_minimum(db, session)
-    }
+    invariant every session in laid_out { may_be_added(db, session) }
 
     for (_, slot) in slots {
       invariant come_one_after_another(laid_out)
-      invariant every session in laid_out {
-        db.is_free(none, session.span) and has_its_minimum(db, session)
-      }
+      invariant every session in laid_out { may_be_added(db, session) }
 
       if slot.weekday != day.weekday() { continue }
       span = slot.on(day)
       if starts_from_now and span.has_begun(now) { continue }
-      if db.clash(none, span) is not none { continue }
+      if db.clash(none, span) is not none or db.is_called_off(span) { continue }
       if laid_out.last() is some(last) and span.starts() < last.span.ends() { continue }
       topic = cycle[(start + laid_out.size) % cycle.size]
       laid_out.push(session_on(topic, span, slot.instructor_id))
@@ -187,7 +186,8 @@ fn session_on(topic: ListedTopic, span: Span, instructor_id: Str) -> Session {
 
 // ## Removing sessions
 
-// For when the usual week or the topics have changed. Sessions that were added by hand stay.
+// For when the usual week or the topics have changed. Sessions that were canceled or added by hand
+// stay.
 export mutation clear(
   staff: Staff,
   edit db: State,

@@ -115,11 +115,8 @@ pub fn State.is_called_off(self, span: Span) -> Bool {
     @sessions.row(id) is some(session) and session.is_canceled and session.span.overlaps(span)
   }
 
-  for row in @sessions.all_with_key(it => it.day, span.day.day_number()) {
-    if row.value().is_canceled and row.value().span.overlaps(span) { return true }
-  }
-
-  false
+  that_day = @sessions.all_with_key(it => it.day, span.day.day_number()).values()
+  that_day.any(session => session.is_canceled and session.span.overlaps(span))
 }
 
 // Gives each skip that an earlier release saved the time that its session has. A start runs this.

@@ -123,7 +123,7 @@ view ScheduledSection(upcoming: Upcoming, today: time.Date) {
 
     is_sure = await dialog.confirm(
       "Remove the cycle's sessions from {locale.date(first_day)} on?",
-      detail: "Sessions that have begun stay, and so do those that were added by hand.",
+      detail: "Sessions that have begun stay, and so do those that were canceled or added by hand.",
       accept: "Remove",
       is_destructive: true,
     )
