@@ -1,10 +1,15 @@
 import test_tabs { css }
 import server/scenarios { wait }
+import ../share/timing { span }
 import ./account { joined }
 import ./classroom { accept, change_claim, classroom, hand_in, own_claim, send_back, withdraw }
-import ./main { play }
+import ./main { play, play_in_january }
+import ./mondays { mondays }
+import ./progress
+import ./people { invited }
+import ./reviews
 import ./school { set_zone }
-import ./sessions { cancel, seen_session, SessionDetails }
+import ./sessions { add_session, cancel, restore, seen_session, SessionDetails }
 import ./timetable
 
 with scenarios
@@ -78,7 +83,82 @@ test "a session's topic can't be swapped under a claim, before or after it's han
   })
 }
 
+test "a session can be canceled once all of its claims are returned, and restored" {
+  play_in_january(() => {
+    (school, ann, bo, (_, una)) =
+      (mondays(), joined("ann"), joined("bo"), invited("una", :instructor))
+    (office, ivo) = (school.office, school.ivo)
+    id = add_session(office, school.a, school.ivo_id, span("2027-01-07"))
+    was = office.send(Server.timetable.session(id)).editable else never
+    for student in [copy ann, copy bo] { hand_in(student, id) }
+    why = "Students have claimed that session, so it can't be changed."
+    send_back(ivo, ann, id, "It wasn't held")
+    expect cancel(office, id) fails e and e.message == why
+
+    send_back(ivo, bo, id, "It wasn't held")
+    on_screen = own_claim(ann, id)
+    replace_ivo =
+      Server.sessions.update(id, Edit.of(was, SessionDetails { ..was, instructor_id: una }))
+    expect office.send(replace_ivo) fails e and e.message == why
+    cancel(office, id)
+    expect office.send(replace_ivo) fails e and e.message == why
+
+    canceled = "That session was canceled."
+    for student in [copy ann, copy bo] {
+      expect change_claim(student, id, on_screen.details) fails e and e.message == canceled
+      expect student.send(Server.progress.mine()).returned == 0
+    }
+
+    for shown in [on_screen, own_claim(ann, id)] {
+      expect ivo.send(Server.reviews.accept(Seen.of(shown))) fails e and e.message == canceled
+      expect ivo.send(Server.reviews.accept_all(Seen.of([copy shown]))) fails e
+        and e.message == canceled
+    }
+
+    withdraw(bo, id)
+    restore(office, id)
+    expect ann.send(Server.progress.mine()).returned == 1
+    change_claim(ann, id, own_claim(ann, id).details)
+    accept(ivo, ann, id)
+    expect ann.send(Server.progress.mine()).topics[0].standing is :completed
+  })
+}
+
 // ## Through the page
+
+test "the office cancels a session that was never held, and its returned claim says so"
+    with test_tabs {
+  play(() => {
+    (room, (ann, ann_id), bo) = (classroom(), invited("ann"), joined("bo"))
+    id = room.teach(room.speed, "2027-02-28")
+    hand_in(ann, id)
+    desk = room.office.open_tab("/sessions/{id}")
+    expect not desk.is_visible("Cancel session")
+    send_back(room.ivo, ann, id, "It wasn't held")
+    expect bo.open_tab("/plan").count(css(".reminder")) == 1
+    desk.reload()
+    expect not desk.is_visible("Edit")
+    desk.click("Cancel session")
+    desk.click("Cancel it")
+    for student in [copy ann, bo] { expect student.open_tab("/plan").count(css(".alert")) == 0 }
+
+    tab = ann.open_tab("/claims")
+    for screen in [
+      copy tab,
+      room.ivo.open_tab("/sessions/{id}"),
+      room.ivo.open_tab("/students/{ann_id}"),
+    ] {
+      expect screen.texts(css(".remark")) == ["ivo: “It wasn't held”", "The session was canceled."]
+      expect screen.texts(css(".verdict")) == ["Returned"]
+      expect screen.texts(css(".decision button")).all(it => it == "Withdraw")
+    }
+
+    expect tab.is_visible("Withdraw Speed on Feb 28")
+    desk.click("Restore session")
+    tab.reload()
+    expect tab.is_visible("Change Speed on Feb 28") and tab.count(css(".remark")) == 1
+  })
+}
 
 test "a student is offered the recent sessions, and is warned of a visit that's too short"
     with test_tabs {
