@@ -120,8 +120,8 @@ fn Model.check_progress(self, pupil: Pupil, sent: Progress) {
     == weekdays.map(it => (it, @finish(pupil.also_on(it)))).filter(it => it.1 != @finish(pupil))
 
   needed = @missing(pupil, [:accepted, :waiting])
-  expect sent.returned
-    == pupil.entries.count(it => it.outcome is :returned and needed.has(@lessons[it.lesson].topic))
+  returned = pupil.entries.filter(it => it.outcome is :returned).map(it => @lessons[it.lesson])
+  expect sent.returned == returned.count(it => needed.has(it.topic) and not it.is_canceled)
 
   expect sent.topics.map(it => it.id) == @required().map(topic => @subjects[topic].id)
   for place, topic in @required() {
@@ -219,18 +219,30 @@ fn set_up(edit rng: random.Rng) -> (Model, Cast) {
   (model, Cast { office, ivo, ivo_id, students: joined.map(it => it.0) })
 }
 
+// Picks one of the first so many lessons, and favors those that have a returned claim.
+fn Model.pick_lesson(self, count: Int, edit rng: random.Rng) -> Int {
+  returned = @pupils.flat_map(pupil => pupil.entries).filter(it => it.outcome is :returned)
+  returned.get(rng.below(4))?.lesson else rng.below(count)
+}
+
 // Hands in a claim, or else changes or withdraws the one that's there. Ivo may then decide it.
 fn Model.attend(edit self, cast: Cast, who: Int, edit rng: random.Rng) {
   ended = @lessons.count(it => it.hour + 2 <= @hour)
   if ended == 0 { return }
-  (lesson, missed) = (rng.below(ended), [0, 5, 10, 11, 20, 45][rng.below(6)])
+  (lesson, missed) = (@pick_lesson(ended, edit rng), [0, 5, 10, 11, 20, 45][rng.below(6)])
   (student, id) = (cast.students[who], copy @lessons[lesson].id)
+  edit entries = @pupils[who].entries
   if @lessons[lesson].is_canceled {
     expect hand_in(student, id) fails e and e.kind is :forbidden
-    return
+    found = entries.find_where(it => it.lesson == lesson) else return
+    expect change_claim(student, id, ClaimDetails { missed, note: "" }) fails e
+      and e.kind is :forbidden
+    expect accept(cast.ivo, student, id) fails e and e.kind is :forbidden
+    if rng.below(2) == 0 { return }
+    entries.remove(found)
+    return withdraw(student, id)
   }
 
-  edit entries = @pupils[who].entries
   if entries.find_where(it => it.lesson == lesson) is some(found) {
     if entries[found].outcome is :accepted {
       expect withdraw(student, id) fails e and e.kind is :forbidden
@@ -327,7 +339,9 @@ fn Model.toggle_canceled(edit self, office: TestClient, index: Int) {
   var lesson = @lessons[index]
   lesson.is_canceled = not lesson.is_canceled
   call = Server.sessions.set_canceled(seen_session(office, lesson.id), lesson.is_canceled)
-  if @pupils.any(pupil => pupil.entries.any(it => it.lesson == index)) {
+  if @pupils.any(
+    pupil => pupil.entries.any(it => it.lesson == index and it.outcome is not :returned)
+  ) {
     expect office.send(call) fails e and e.message.starts_with("Students have claimed")
     return
   }
@@ -365,16 +379,16 @@ test "what the students and the staff are sent agrees with a plain model" (seed:
     var model = start
     for _ in 0..60 {
       who = rng.below(2)
-      match rng.below(16) {
+      match rng.below(17) {
         0..=4 => model.attend(cast, who, edit rng)
         5 | 6 => model.toggle_weekday(cast, who, rng.below(7) + 1)
         7..=9 => model.toggle_skip(cast, who, rng.below(4))
         10 | 11 => model.reschedule(cast, edit rng)
         12 => model.refill(cast.office, edit rng)
-        13 => if not model.lessons.is_empty() {
-          model.toggle_canceled(cast.office, rng.below(model.lessons.size))
+        13 | 14 => if not model.lessons.is_empty() {
+          model.toggle_canceled(cast.office, model.pick_lesson(model.lessons.size, edit rng))
         }
-        14 => model.edit_topic(
+        15 => model.edit_topic(
           cast.office,
           rng.below(3),
           [45, 80, 90][rng.below(3)],

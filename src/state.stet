@@ -32,18 +32,27 @@ pub State is store.Tables
 
 pub type ClaimKey = (Text, Text)
 
-// Both are by the session's id.
-pub data ClaimIndexes { session: store.Index<Text>, waiting: store.Index<Text> }
+// All are by the session's id. A claim is standing unless it has been returned.
+pub data ClaimIndexes {
+  session: store.Index<Text>,
+  waiting: store.Index<Text>,
+  standing: store.Index<Text>,
+}
 
 pub ClaimIndexes is store.Indexes<ClaimKey, Private<Attendance>> {
   fn add_keys(edit self, key: ClaimKey, stored: Private<Attendance>) {
     @session.add(key.1)
     if stored.read_for_index(@waiting).verdict is :waiting { @waiting.add(key.1) }
+    if stored.read_for_index(@standing).verdict is not :returned(_) { @standing.add(key.1) }
   }
 }
 
 pub fn State.is_claimed(self, session_id: Str) -> Bool {
   @claims.count_by(it => it.session, session_id) > 0
+}
+
+pub fn State.has_standing_claim(self, session_id: Str) -> Bool {
+  @claims.count_by(it => it.standing, session_id) > 0
 }
 
 // `day` goes by the day's number, since a proof can't follow a range of dates through an index.
@@ -258,6 +267,18 @@ pub State is saved_state.Stored {
     kept_claimed = tx.keeps_rule("a session that has claims stays as it is", claimed_stay)
     proved require kept_claimed
 
+    not_claimed_if_canceled = claims.all_changes(before.claims, ((_, session_id), _, new_row) => {
+      not is_standing(new_row) or sessions.get(session_id)?.is_canceled != true
+    })
+      and sessions.all_changes(before.sessions, (id, old_row, new_row) => {
+        is_canceling = new_row?.is_canceled == true and old_row?.is_canceled != true
+        not is_canceling or not after.has_standing_claim(id)
+      })
+
+    kept_not_claimed =
+      tx.keeps_rule("a canceled session has no waiting or accepted claim", not_claimed_if_canceled)
+    proved require kept_not_claimed
+
     canceled_stay = sessions.all_changes(before.sessions, (_, old_row, new_row) => {
       old_row?.is_canceled != true or new_row is not none
     })
@@ -313,9 +334,13 @@ pub State is saved_state.Stored {
     kept_reaches = tx.keeps_rule("a new minimum reaches every session to come", minimum_reaches)
     proved require kept_reaches
 
-    // No change makes two sessions overlap. `invariants` has the guard, which a start runs too.
+    // Every change keeps these true of all the rows. The guard against overlaps is in `invariants`,
+    // which a start runs too.
     if not tx.skips_proof {
       proved require if before.has_no_overlap() { after.has_no_overlap() }
+      proved require if before.canceled_have_no_standing_claim() {
+        after.canceled_have_no_standing_claim()
+      }
     }
   }
 
@@ -353,6 +378,14 @@ pub State is saved_state.Stored {
 
 // ## What the rules see in a claim
 
+spec fn State.canceled_have_no_standing_claim(self) -> Bool {
+  every key: ClaimKey {
+    @sessions.row(key.1)?.is_canceled != true or not is_standing(@claims.row(key))
+  }
+}
+
+pub proof fn new_state_has_no_standing_claim() { claim State {}.canceled_have_no_standing_claim() }
+
 // Any change to an accepted claim counts as a decision, so its student can't make one.
 fn is_decision(old_row: Private<Attendance>?, new_row: Private<Attendance>?) -> Bool {
   opened(old_row)?.verdict == :accepted or is_decided(new_row)
@@ -360,6 +393,11 @@ fn is_decision(old_row: Private<Attendance>?, new_row: Private<Attendance>?) -> 
 
 pub fn is_decided(stored: Private<Attendance>?) -> Bool {
   (opened(stored)?.verdict else :waiting) != :waiting
+}
+
+// Whether there's a claim that's waiting or accepted.
+fn is_standing(stored: Private<Attendance>?) -> Bool {
+  opened(stored)?.verdict is some(:waiting | :accepted)
 }
 
 // What the student said, and when.

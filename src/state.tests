@@ -164,6 +164,18 @@ test "a session that has claims stays as it is" {
   })
 }
 
+test "a returned claim for a canceled session can be withdrawn, and not handed in or accepted" {
+  var before = sample_state()
+  is_canceled = each(false, true)
+  _ = before.sessions.update("canceled", it => { it.is_canceled = is_canceled })
+  put_claim(edit before, "ed", "canceled", verdict: :returned("It wasn't held"))
+  expect is_allowed_in(before, "ed", 0, db => db.claims.remove(("ed", "canceled")))
+  expect is_allowed_in(before, "ed", 0, db => put_claim(edit db, "ed", "canceled")) != is_canceled
+  expect is_allowed_in(before, "ivo", Role.instructor.rank(), db => {
+    put_claim(edit db, "ed", "canceled", verdict: :accepted)
+  }) != is_canceled
+}
+
 test "a session that has begun keeps its minimum, even with no claims" {
   (id, minimum) = (each("monday", "under way", "canceled"), each(70, 90))
   is_changed = office_may(db => {
