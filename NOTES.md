@@ -6,9 +6,6 @@ The brief is silent on these. Each has the answer that the app gives today.
 - **Who decides a claim if its instructor has left?** Nobody, since the brief allows only the
   instructor who taught. The office can let them back in for a day, or the student attends again.
   Neither is told that the claim is stuck, and plans still use that instructor's sessions.
-- **Should a returned claim still lock its session?** It does, and only its student can withdraw it.
-  So one false claim stops the office from canceling a session that was never held, even once that
-  student is disabled. Otherwise the instructor would have to be able to strike a claim out.
 
 ## Rules that must always hold
 Who may see and do what:
@@ -31,12 +28,14 @@ Claims:
 - Only the instructor who taught a session can accept or return claims for it. The office can't
   stand in, and nobody accepts their own claim.
 - An instructor accepts just the minutes that they were shown, and can't change them.
-- I have at most one claim for a session, and only for one that has ended and wasn't canceled.
+- I have at most one claim for a session, and hand it in only if that has ended and isn't canceled.
 - Only a student claims a session, and never one that they taught. A claim has at least one minute
   attended.
 - Only I can change or withdraw my claim, or hand it in again once it's returned. I can't while it's
   accepted, and I never hand it in again over a reason that I haven't been shown.
-- While a session has claims, it can't be canceled, and its topic, time, minimum and instructor stay.
+- While a session has any claim, its topic, time, minimum and instructor stay.
+- A canceled session never has a waiting or accepted claim. So a session can be canceled just when
+  all of its claims were returned, and they can't be handed in again or accepted until it's restored.
 
 The timetable and the plan:
 - There's one classroom, so no two sessions overlap, unless one is canceled.
@@ -72,6 +71,8 @@ The timetable and the plan:
 - An instructor may accept a visit that was too short. It's then on record, and doesn't count.
 - Returning a claim takes a reason. An instructor may change their mind either way, and a topic stops
   counting if its claim is returned.
+- A canceled session's claims stay on record, and say that it was canceled. They can be withdrawn,
+  and the plan doesn't ask the student to correct them.
 - Someone in the office can be a session's instructor. One who has left stays on their sessions until
   the office replaces them, but can't be put on another.
 - The cycle teaches only the required topics, and a topic's number is its place in the cycle today.

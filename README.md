@@ -25,7 +25,8 @@ Of every change that the server can make (src/state.stet):
 - Only its student hands in, changes or withdraws a claim, or sends a returned one back to waiting, and not while it's accepted. So nobody else can alter the minutes.
 - A claim is handed in only by a student who didn't teach the session, once it has ended and if it wasn't canceled. It has at least one minute attended.
 - A claim, or a student's weekdays and skips, is saved with that student as its owner.
-- A session doesn't change while it has claims. One that has begun isn't removed, and keeps its minimum unless the office puts it on another topic or moves it to a time to come.
+- While a session has claims, it can only be canceled or restored. A canceled session never has a waiting or accepted claim.
+- A session that has begun isn't removed, and keeps its minimum unless the office puts it on another topic or moves it to a time to come.
 - A session is only ever given its topic's minimum. A topic's new minimum reaches each of its sessions that hasn't begun and has no claims, even a canceled one.
 - No two sessions overlap, unless one is canceled. That's so of a new school, and every change keeps it so.
 - A canceled session is never removed, and filling the timetable puts no session over one.

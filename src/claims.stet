@@ -106,10 +106,11 @@ export mutation change(
   verdict: Seen<Verdict>,
   edited: Edit<ClaimDetails>,
 ) -> ClaimDetails {
-  saved = open_claim(db, user, session_id)
+  (saved, session) = (open_claim(db, user, session_id), sessions.find(db, session_id))
+  sessions.check_was_held(session)
   verdict.check_unchanged(saved.verdict)
   details = edited.over(details_of(saved))
-  attendance = waiting(sessions.find(db, session_id), details, now)
+  attendance = waiting(session, details, now)
   db.claims.put((user.id, session_id), Private(user.id, attendance))
   details
 }

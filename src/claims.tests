@@ -9,7 +9,7 @@ import ./progress
 import ./people { invited }
 import ./reviews
 import ./school { set_zone }
-import ./sessions { add_session, cancel, restore, seen_session, SessionDetails }
+import ./sessions { add_session, cancel, change_minimum, restore, seen_session, SessionDetails }
 import ./timetable
 
 with scenarios
@@ -121,6 +121,20 @@ test "a session can be canceled once all of its claims are returned, and restore
     change_claim(ann, id, own_claim(ann, id).details)
     accept(ivo, ann, id)
     expect ann.send(Server.progress.mine()).topics[0].standing is :completed
+  })
+}
+
+test "a claimed session is restored with its minimum, even if the clocks have gone back" {
+  play(() => {
+    (room, ann) = (classroom(), joined("ann"))
+    id = room.teach(room.signs, "2027-03-01", "07:00")
+    hand_in(ann, id)
+    send_back(room.ivo, ann, id, "It wasn't held")
+    cancel(room.office, id)
+    set_zone(room.office, "America/New_York")
+    change_minimum(room.office, room.signs, 85)
+    restore(room.office, id)
+    expect seen_session(ann, id).value.minimum == 80
   })
 }
 

@@ -10,6 +10,7 @@ pub data Visit {
   minimum: Minutes,
   missed: Missed,
   verdict: Verdict,
+  is_canceled: Bool = false,
 }
 
 // The brief's rule, for the claims to compare the code with.

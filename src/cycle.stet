@@ -116,7 +116,8 @@ spec fn come_one_after_another(laid_out: [Session]) -> Bool {
 }
 
 spec fn may_be_added(db: State, session: Session) -> Bool {
-  db.is_free(none, session.span)
+  not session.is_canceled
+    and db.is_free(none, session.span)
     and not db.is_called_off(session.span)
     and db.topics.row(session.topic_id)?.minimum == session.minimum
 }

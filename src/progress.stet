@@ -37,7 +37,7 @@ pub data Progress {
   weekdays: List<Weekday>,
   shortcuts: List<Shortcut>,
   skipped: List<ShownSession>,  // The sessions to come that a skip keeps out.
-  returned: Int,                // The claims that were returned, for topics that still need one.
+  returned: Int,  // The returned claims that can be corrected, for topics that still need one.
 }
 
 // It has the earliest finish, and just the required topics, each as the saved rows have it.
@@ -105,7 +105,9 @@ pub fn of(db: State, file: StudentFile, now: WallTime) -> Progress {
     shortcuts: shortcuts(prospects, missing),
     skipped: skipped_sessions(db, prospects),
     returned: visits.count(
-      it => it.verdict is :returned(_) and missing_if_accepted.has(it.topic_id)
+      it => it.verdict is :returned(_)
+        and not it.is_canceled
+        and missing_if_accepted.has(it.topic_id)
     ),
   }
 }
@@ -127,6 +129,7 @@ pub fn visits_in(db: State, file: StudentFile) -> List<Visit> {
       minimum: session.minimum,
       missed: attendance.missed,
       verdict: attendance.verdict,
+      is_canceled: session.is_canceled,
     }
   })
 }

@@ -60,6 +60,35 @@ test "if a session is canceled as it's claimed, it ends up canceled or claimed, 
   })
 }
 
+test "if a session is canceled as its returned claim is revived, just one of them succeeds" {
+  is_accepting = each(false, true)
+  play(() => {
+    (room, ann) = (classroom(), joined("ann"))
+    hand_in(ann, room.held)
+    send_back(room.ivo, ann, room.held, "It wasn't held")
+    seen = own_claim(ann, room.held)
+    simulate(only: [], () => {
+      replies = tasks.map_index(2, i => {
+        if i == 0 {
+          return room.office.post_call(Server.sessions.set_canceled(Seen.of(seen.session), true))
+        }
+
+        if is_accepting {
+          return room.ivo.post_call(Server.reviews.accept(Seen.of(seen)))
+        }
+
+        unchanged = Edit.of(seen.details, seen.details)
+        ann.post_call(Server.claims.change(room.held, Seen.of(seen.verdict), unchanged))
+      })
+
+      expect replies.map(reply => reply.status()).sorted() is [200, 400 | 403]
+    })
+
+    saved = own_claim(ann, room.held)
+    expect saved.session.is_canceled == (saved.verdict is :returned(_))
+  })
+}
+
 test "of several who schedule the same evening at once, one succeeds" {
   play(() => {
     room = classroom()

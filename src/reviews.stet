@@ -115,7 +115,9 @@ export mutation send_back(
 
 fn decide(edit db: State, tx: Tx, staff: Staff, seen: Seen<ShownClaim>, verdict: Verdict) {
   (student_id, session_id) = (seen.value.student_id, seen.value.session.id)
-  access.check_may_decide(tx.user_id, sessions.find(db, session_id), student_id)
+  session = sessions.find(db, session_id)
+  access.check_may_decide(tx.user_id, session, student_id)
+  if verdict is not :returned(_) { sessions.check_was_held(session) }
   saved = access.file_of(staff, student_id).attendance(db, session_id)
     else fail calls.not_found("That claim has been withdrawn.")
   seen.check_unchanged(claims.shown(db, student_id, session_id, saved))

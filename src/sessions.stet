@@ -39,6 +39,11 @@ pub fn find(db: State, id: Str) -> Session {
   db.sessions.get(id) else fail calls.not_found("That session is no longer in the timetable.")
 }
 
+// For a claim that's about to be handed in again or accepted.
+pub fn check_was_held(session: Session) {
+  if session.is_canceled { fail calls.forbidden("That session was canceled.") }
+}
+
 // The sessions that were held in the last so many days and have ended, latest first.
 pub fn lately_held(db: State, now: WallTime, days: Int) -> List<(Text, Session)> {
   found = db.sessions_between(now.day.plus_days(-days) else now.day, now.day)
@@ -46,6 +51,8 @@ pub fn lately_held(db: State, now: WallTime, days: Int) -> List<(Text, Session)>
 }
 
 // ## Scheduling
+
+const claimed = "Students have claimed that session, so it can't be changed."
 
 pub data SessionDetails { topic_id: Text, instructor_id: Text, span: Span }
 
@@ -106,7 +113,8 @@ export mutation update(
   change: Edit<SessionDetails>,
 ) -> SessionDetails {
   access.check_is_office(staff)
-  (saved, wall_time) = (find_unclaimed(db, id), db.school.wall_time(now))
+  if db.is_claimed(id) { fail calls.invalid(claimed) }
+  (saved, wall_time) = (find(db, id), db.school.wall_time(now))
   details = change.over(details_of(saved))
   SessionDetails { topic_id, instructor_id, span } = details
   if instructor_id != saved.instructor_id { check_can_teach(db, tx, instructor_id) }
@@ -119,7 +127,8 @@ export mutation update(
   details
 }
 
-// A canceled session stays in the timetable, so that students can see what became of it.
+// A canceled session stays in the timetable, so that students can see what became of it. Claims
+// that were returned stay with it.
 export mutation set_canceled(
   staff: Staff,
   edit db: State,
@@ -129,7 +138,8 @@ export mutation set_canceled(
 ) {
   access.check_is_office(staff)
   id = seen.value.id
-  saved = find_unclaimed(db, id)
+  if db.has_standing_claim(id) { fail calls.invalid(claimed) }
+  saved = find(db, id)
   seen.check_unchanged(shown(db, id, saved))
   if is_canceled {
     db.sessions.put(id, Session { ..saved, is_canceled })
@@ -137,8 +147,8 @@ export mutation set_canceled(
   }
 
   // One that an earlier release canceled may have missed a new minimum.
-  has_begun = saved.span.has_begun(db.school.wall_time(now))
-  minimum = if has_begun { saved.minimum } else { topics.find(db, saved.topic_id).minimum }
+  keeps_minimum = saved.span.has_begun(db.school.wall_time(now)) or db.is_claimed(id)
+  minimum = if keeps_minimum { saved.minimum } else { topics.find(db, saved.topic_id).minimum }
   check_is_long_enough(saved.span, minimum)
   check_is_free(db, id, saved.span)
   db.sessions.put(id, Session { ..saved, is_canceled, minimum })
@@ -172,14 +182,6 @@ pub fn set_minimum(edit db: State, topic_id: Str, minimum: Minutes, now: WallTim
 
     db.sessions.put(id, Session { ..session, minimum })
   }
-}
-
-fn find_unclaimed(db: State, id: Str) -> Session {
-  if db.is_claimed(id) {
-    fail calls.invalid("Students have claimed that session, so it can't be changed.")
-  }
-
-  find(db, id)
 }
 
 pub fn check_can_teach(db: State, tx: Tx, id: Str) {

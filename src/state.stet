@@ -260,11 +260,12 @@ pub State is saved_state.Stored {
       tx.keeps_rule("nobody claims a session that they taught", not_self_taught)
     proved require kept_not_self_taught
 
-    claimed_stay = sessions.all_changes(before.sessions, (id, old_row, _) => {
-      old_row is none or not after.is_claimed(id)
+    claimed_stay = sessions.all_changes(before.sessions, (id, old_row, new_row) => {
+      old_row is none or not after.is_claimed(id) or terms(old_row) == terms(new_row)
     })
 
-    kept_claimed = tx.keeps_rule("a session that has claims stays as it is", claimed_stay)
+    kept_claimed =
+      tx.keeps_rule("a session that has claims is only canceled or restored", claimed_stay)
     proved require kept_claimed
 
     not_claimed_if_canceled = claims.all_changes(before.claims, ((_, session_id), _, new_row) => {
@@ -374,6 +375,12 @@ pub State is saved_state.Stored {
 
     checks.guard_rule("a session's topic exists", topic_exists)
   }
+}
+
+// All of a session but whether it's canceled.
+fn terms(row: Session?) -> (Text, Text, Span, Int, Bool)? {
+  Session { topic_id, instructor_id, span, minimum, is_in_cycle, is_canceled: _ } = try row
+  (topic_id, instructor_id, span, minimum, is_in_cycle)
 }
 
 // ## What the rules see in a claim

@@ -153,7 +153,7 @@ test "only students claim sessions" {
   expect is_allowed("bo", role.rank(), db => put_claim(edit db, "bo", "held")) == (role is :student)
 }
 
-test "a session that has claims stays as it is" {
+test "a session that has claims keeps its topic, time, minimum and instructor" {
   expect not office_may(db => db.sessions.remove("held"))
   expect not office_may(db => {
     _ = db.sessions.update("held", it => { it.instructor_id = "olga" })
@@ -162,6 +162,30 @@ test "a session that has claims stays as it is" {
   expect not office_may(db => {
     _ = db.sessions.update("held", it => { it.minimum = 90 })
   })
+}
+
+test "a session is canceled only if its claims were all returned, and nothing else changes" {
+  (verdict, is_canceled) = (each(Verdict.waiting, :accepted, :returned("No")), each(false, true))
+  var before = sample_state()
+  before.topics.put("speed", Topic { title: "Speed", minimum: 80, is_required: true, position: 2 })
+  was = Session { ..session_at(span("2027-02-25")), is_canceled: not is_canceled }
+  before.sessions.put("held", was)
+  for student_id in ["ann", "di"] {
+    put_claim(edit before, student_id, "held", verdict: :returned("No"))
+  }
+
+  if is_canceled { put_claim(edit before, "di", "held", verdict: verdict) }
+
+  (rank, toggled) = (Role.office.rank(), Session { ..was, is_canceled })
+  expect is_allowed_in(before, "olga", rank, db => db.sessions.put("held", toggled))
+    == (not is_canceled or verdict is :returned(_))
+  for changed in [
+    Session { ..toggled, instructor_id: "olga" },
+    Session { ..toggled, topic_id: "speed" },
+    Session { ..toggled, span: span("2027-02-24") },
+  ] {
+    expect not is_allowed_in(before, "olga", rank, db => db.sessions.put("held", changed))
+  }
 }
 
 test "a returned claim for a canceled session can be withdrawn, and not handed in or accepted" {

@@ -15,8 +15,9 @@ export query month(_user: User, db: State, now: Now, wanted: time.YearMonth?) ->
   Month { month: chosen, today, sessions: found.map(((id, it)) => sessions.shown(db, id, it)) }
 }
 
-// `editable` is there only for someone who may change the session.
-pub data SessionPage { session: ShownSession, editable: SessionDetails? }
+// `editable` is there only for someone who may change the session, and `may_cancel` covers
+// restoring it too.
+pub data SessionPage { session: ShownSession, editable: SessionDetails?, may_cancel: Bool }
 
 export query session(user: User, db: State, id: Text) -> SessionPage {
   saved = sessions.find(db, id)
@@ -24,5 +25,6 @@ export query session(user: User, db: State, id: Text) -> SessionPage {
   SessionPage {
     session: sessions.shown(db, id, saved),
     editable: if may_edit { sessions.details_of(saved) } else { none },
+    may_cancel: access.may_schedule(user) and not db.has_standing_claim(id),
   }
 }

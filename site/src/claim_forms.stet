@@ -48,9 +48,11 @@ pub view OwnClaimButtons(shown: ShownClaim) {
   var is_editing = false
 
   if shown.verdict is not :accepted {
-    <button class="small" aria-label="Change {@name}" on.click={@is_editing = true}>
-      "Change"
-    </button>
+    if not shown.session.is_canceled {
+      <button class="small" aria-label="Change {@name}" on.click={@is_editing = true}>
+        "Change"
+      </button>
+    }
     <button
       class="ghost small"
       aria-label="Withdraw {@name}"

@@ -34,10 +34,11 @@ pub view MinutesBar(shown: ShownClaim) {
   </div>
 }
 
-// What the student and the instructor have written on a claim.
+// What the student and the instructor have written on a claim, and what has become of its session.
 pub view Remarks(shown: ShownClaim) {
   if not shown.details.note.is_blank() { <small class="remark">"“{shown.details.note}”"</small> }
   if shown.verdict is :returned(reason) {
     <small class="remark danger">"{shown.session.instructor}: “{reason}”"</small>
   }
+  if shown.session.is_canceled { <small class="remark">"The session was canceled."</small> }
 }

@@ -36,7 +36,7 @@ view DecisionButtons(shown: ShownClaim, email: Str) {
   var is_returning = false
 
   <div class="row buttons decision">
-    if shown.verdict is not :accepted {
+    if shown.verdict is not :accepted and not shown.session.is_canceled {
       <button
         class="small"
         aria-label="Accept {@name}"

@@ -34,7 +34,9 @@ view SessionScreen(id: Text) at "/sessions/{id}" in Shell {
         <p>{locale.date(@span.day, :full)}</p>
       </hgroup>
     </div>
-    if @page.editable is some(details) { <OfficeButtons session={@session} details={details}/> }
+    if @page.may_cancel {
+      <OfficeButtons session={@session} editable={@page.editable}/>
+    }
   </header>
   if @session.is_canceled { <p class="alert danger">"This session is canceled."</p> }
   <dl class="stats">
@@ -82,7 +84,7 @@ view AllAttendance(session: ShownSession) {
   }
 }
 
-view OfficeButtons(session: ShownSession, details: SessionDetails) {
+view OfficeButtons(session: ShownSession, editable: SessionDetails?) {
   live decision = calls.deciding_on(session)
   var is_editing = false
 
@@ -92,7 +94,9 @@ view OfficeButtons(session: ShownSession, details: SessionDetails) {
         "Restore session"
       </button>
     } else {
-      <button on.click={@is_editing = true}><Icon name={icons.pencil}/>"Edit"</button>
+      if editable is not none {
+        <button on.click={@is_editing = true}><Icon name={icons.pencil}/>"Edit"</button>
+      }
       <button
         on.click={
           is_sure = await dialog.confirm(
@@ -110,7 +114,7 @@ view OfficeButtons(session: ShownSession, details: SessionDetails) {
       </button>
     }
   </div>
-  if @is_editing {
+  if @is_editing and editable is some(details) {
     <EditSessionDialog id={session.id} details={details} on.close={@is_editing = false}/>
   }
 }
