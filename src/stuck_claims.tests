@@ -1,12 +1,16 @@
 // What the screens say while a waiting claim's instructor can't decide it.
+import calls { Edit }
+import random
 import test_tabs { css }
 import server/scenarios { TestClient }
 import ../share/timing { span }
 import ./account { joined }
-import ./classroom { accept, hand_in }
+import ./classroom { accept, hand_in, send_back }
 import ./main { play_in_january }
 import ./mondays { mondays }
-import ./people
+import ./people { invited }
+import ./planner { Finish }
+import ./progress { Standing }
 import ./sessions { add_session }
 
 with scenarios, test_tabs
@@ -48,4 +52,112 @@ fn check_notices(office: TestClient, student: TestClient, session_id: Str, is_st
   expect office.open_tab("/review")
       .is_visible("ivo (ivo@example.com) no longer teaches here, but has 1 claim waiting.")
     == is_stuck
+}
+
+// ## Any claims, and any fate of their instructors
+
+type Fate = stays | promoted | disabled | demoted
+type Outcome = waiting | accepted | returned
+
+data Drawn {
+  student: Int,
+  instructor: Int,
+  topic: Int,
+  is_enough: Bool,
+  outcome: Outcome,
+  day: Int,
+}
+
+// Una has the same name as Ivo, so only their addresses tell them apart.
+test "just the waiting claims of those who have left are pointed out, and no date moves" (
+  seed: u32,
+) {
+  set_time_limit(5m)
+  play_in_january(() => {
+    var rng = random.new(seed)
+    (school, (una, una_id)) = (mondays(), invited("una", :instructor))
+    _ = una.send(Server.account.rename(Edit.of("una", "ivo")))
+    (office, students) = (school.office, [joined("ann"), joined("bo")])
+    instructors = [(copy school.ivo, copy school.ivo_id, "ivo"), (una, una_id, "una")]
+    var all = List<Drawn>()
+    for day in 1..=6 {
+      (instructor, topic) = (rng.below(2), rng.below(2))
+      (teacher, teacher_id, _) = instructors[instructor]
+      id = add_session(office, [school.a, school.b][topic], teacher_id, span("2027-01-0{day}"))
+      for student, client in students {
+        if rng.below(3) == 0 { continue }
+        (is_enough, outcome) = (rng.below(4) > 0, Outcome.all.get(rng.below(7)) else :waiting)
+        hand_in(client, id, if is_enough { 10 } else { 11 })
+        if outcome is :accepted { accept(teacher, client, id) }
+        if outcome is :returned { send_back(teacher, client, id, "I didn't see you") }
+        all.push(Drawn { student, instructor, topic, is_enough, outcome, day })
+      }
+    }
+
+    dates_before = students.map(dates_and_standings)
+    for _ in 0..3 {
+      fates = [Fate.all[rng.below(4)], Fate.all[rng.below(4)]]
+      for index, (_, id, _) in instructors { decree(office, id, fates[index]) }
+      has_left = fates.map(it => it is :disabled | :demoted)
+      for student, client in students {
+        check_student(client, all.filter(it => it.student == student), has_left)
+      }
+
+      expect students.map(dates_and_standings) == dates_before
+      var expected = List<Text>()
+      for index, (_, _, address) in instructors {
+        count = all.count(it => it.instructor == index and it.outcome is :waiting)
+        if count == 0 or not has_left[index] { continue }
+        expected.push(
+          "ivo ({address}@example.com) no longer teaches here, but has {count.with_noun("claim", "claims")} waiting."
+        )
+      }
+
+      desk = office.open_tab("/review")
+      expect desk.texts(css(".chores small")).filter(it => it.ends_with("waiting.")).sorted()
+        == expected
+      desk.close()
+    }
+  })
+}
+
+fn decree(office: TestClient, id: Str, fate: Fate) {
+  office.send(Server.people.set_disabled(id, fate is :disabled))
+  office.send(Server.people.set_role(id, match fate {
+    :promoted => :office
+    :demoted => :student
+    else => :instructor
+  }))
+}
+
+fn dates_and_standings(student: TestClient) -> (Finish, Finish, List<Standing>) {
+  sent = student.send(Server.progress.mine())
+  (sent.finish, sent.finish_if_accepted, sent.topics.map(it => it.standing))
+}
+
+fn check_student(student: TestClient, own: [Drawn], has_left: [Bool]) {
+  stuck = own.filter(it => it.outcome is :waiting and has_left[it.instructor]).reversed()
+  tab = student.open_tab("/plan")
+  expect tab.texts(css(".alert.stuck")).map(it => Text(it.cut_text(" can't").0))
+    == stuck.map(it => "Your claim for {["A", "B"][it.topic]} on Jan {it.day}")
+
+  // A student may stay home only for a claim that's long enough, and that someone can accept.
+  var notes = List<Text>()
+  for topic in 0..2 {
+    full = own.filter(it => it.topic == topic and it.is_enough and it.outcome is not :returned)
+    if full.is_empty() or full.any(it => it.outcome is :accepted) { continue }
+    notes.push(
+      if full.all(it => has_left[it.instructor]) {
+        "The waiting claim can't be decided"
+      } else {
+        "Not needed if the waiting claim is accepted"
+      }
+    )
+  }
+
+  expect tab.texts(css(".waiting-note")) == notes
+  tab.visit("/claims")
+  expect tab.texts(css(".claims > li")).map(it => it.contains("can't be decided"))
+    == own.reversed().map(it => stuck.has(it))
+  tab.close()
 }
