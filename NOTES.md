@@ -1,11 +1,7 @@
 # Notes
 
 ## Open questions
-The brief is silent on these. Each has the answer that the app gives today.
-
-- **Who decides a claim if its instructor has left?** Nobody, since the brief allows only the
-  instructor who taught. The office can let them back in for a day, or the student attends again.
-  Neither is told that the claim is stuck, and plans still use that instructor's sessions.
+None.
 
 ## Rules that must always hold
 Who may see and do what:
@@ -27,6 +23,9 @@ Counting:
 Claims:
 - Only the instructor who taught a session can accept or return claims for it. The office can't
   stand in, and nobody accepts their own claim.
+- While a waiting claim's instructor is disabled or no longer on the staff, nobody can decide it. My
+  plan and the claim then say so, and tell me to ask the office or attend again. The office's list
+  names each such instructor, with the number of claims waiting. No date or standing changes.
 - An instructor accepts just the minutes that they were shown, and can't change them.
 - I have at most one claim for a session, and hand it in only if that has ended and isn't canceled.
 - Only a student claims a session, and never one that they taught. A claim has at least one minute
@@ -74,7 +73,9 @@ The timetable and the plan:
 - A canceled session's claims stay on record, and say that it was canceled. They can be withdrawn,
   and the plan doesn't ask the student to correct them.
 - Someone in the office can be a session's instructor. One who has left stays on their sessions until
-  the office replaces them, but can't be put on another.
+  the office replaces them, and plans still use those. They can't be put on another.
+- The plan points out every claim that can't be decided, even one that's too short or isn't needed.
+  A topic is still "not needed if the waiting claim is accepted" while another claim could cover it.
 - The cycle teaches only the required topics, and a topic's number is its place in the cycle today.
 - Making a topic required makes it missing for everyone who hasn't attended it, even if they had
   finished.

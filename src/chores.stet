@@ -1,9 +1,11 @@
-// What the office has to see to, for every student to get a finish date.
+// What the office has to see to, for every student to get a finish date and a decision.
 import server/backend { Now, Staff }
 import ./access
+import ./account
+import ./people
 import ./roles
 import ./sessions { ShownSession }
-import ./state { database }
+import ./state { database, State }
 import ./topics
 
 pub type Chore =
@@ -12,6 +14,10 @@ pub type Chore =
   | add_week
   | fill_timetable(topic_count: Int)         // So many topics have under two sessions to come.
   | replace_instructor(first: ShownSession)  // Its instructor no longer teaches here.
+  | free_claims(Stuck)
+
+// So many claims are waiting for an instructor who no longer teaches here.
+pub data Stuck { instructor: Text, email: Text, waiting: Int }
 
 export query list(staff: Staff, now: Now) -> List<Chore> {
   access.check_is_office(staff)
@@ -33,9 +39,28 @@ export query list(staff: Staff, now: Now) -> List<Chore> {
     chores.push(:replace_instructor(sessions.shown(db, id, session)))
   }
 
+  for id, waiting in waiting_by_instructor(db) {
+    if teaches_here(id) { continue }
+    stuck = Stuck {
+      instructor: account.name_of(db, id),
+      email: people.email_of(staff, id),
+      waiting,
+    }
+
+    chores.push(:free_claims(stuck))
+  }
+
   chores
 }
 
-fn teaches_here(id: Str) -> Bool {
-  database.members().get(id) is some(member) and roles.can_teach(member)
+fn waiting_by_instructor(db: State) -> Map<Text, Int> {
+  var counts = Map<Text, Int>()
+  for (_, session_id) in db.claims.all_by(it => it.waiting).keys() {
+    session = db.sessions.get(session_id) else panic("a session that has claims isn't removed")
+    counts.get_or_insert(session.instructor_id, 0) += 1
+  }
+
+  counts
 }
+
+fn teaches_here(id: Str) -> Bool { roles.teaches_here(database.members(), id) }

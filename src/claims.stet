@@ -1,13 +1,15 @@
 // A student's own claims, which they hand in, change and withdraw.
 import calls { Edit, Seen }
 import server/backend { Now, User }
+import server/members { Members }
 import server/private_rows { Private }
 import ../share/timing { WallTime }
 import ./access
 import ./account
 import ./records { Attendance, Missed, Note, Session, Verdict }
+import ./roles
 import ./sessions { ShownSession }
-import ./state { State }
+import ./state { database, State }
 
 pub data ClaimDetails { missed: Missed, note: Note }
 
@@ -24,9 +26,16 @@ pub data ShownClaim {
   details: ClaimDetails,
   verdict: Verdict,
   handed_in: Moment,
+  is_stuck: Bool,  // It's waiting for an instructor who is disabled or no longer on the staff.
 }
 
-pub fn shown(db: State, student_id: Str, session_id: Str, attendance: Attendance) -> ShownClaim {
+pub fn shown(
+  db: State,
+  accounts: Members,
+  student_id: Str,
+  session_id: Str,
+  attendance: Attendance,
+) -> ShownClaim {
   session = db.sessions.get(session_id) else panic("a session that has claims isn't removed")
   ShownClaim {
     student_id,
@@ -35,17 +44,23 @@ pub fn shown(db: State, student_id: Str, session_id: Str, attendance: Attendance
     details: details_of(attendance),
     verdict: attendance.verdict,
     handed_in: attendance.handed_in,
+    is_stuck: attendance.verdict is :waiting
+      and not roles.teaches_here(accounts, session.instructor_id),
   }
 }
 
 // The latest session comes first.
-pub fn listed(db: State, file: access.StudentFile) -> List<ShownClaim> {
+pub fn listed(db: State, accounts: Members, file: access.StudentFile) -> List<ShownClaim> {
   file.attendances(db)
-    .map(((session_id, attendance)) => shown(db, file.student_id(), session_id, attendance))
+    .map(
+      ((session_id, attendance)) => shown(db, accounts, file.student_id(), session_id, attendance)
+    )
     .sorted_by(it => -it.session.span.starts())
 }
 
-export query mine(user: User, db: State) -> List<ShownClaim> { listed(db, access.own_file(user)) }
+export query mine(user: User) -> List<ShownClaim> {
+  listed(database.state(), database.members(), access.own_file(user))
+}
 
 const recent_days = 14
 
@@ -60,9 +75,10 @@ export query unclaimed(user: User, db: State, now: Now) -> List<ShownSession> {
 pub type OwnStatus = claimed(ShownClaim) | open | closed(Text)
 
 // The user's claim for one session, or else whether they could hand one in.
-export query status(user: User, db: State, now: Now, session_id: Text) -> OwnStatus {
+export query status(user: User, now: Now, session_id: Text) -> OwnStatus {
+  db = database.state()
   if access.own_file(user).attendance(db, session_id) is some(attendance) {
-    return :claimed(shown(db, user.id, session_id, attendance))
+    return :claimed(shown(db, database.members(), user.id, session_id, attendance))
   }
 
   session = sessions.find(db, session_id)

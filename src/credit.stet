@@ -10,7 +10,8 @@ pub data Visit {
   minimum: Minutes,
   missed: Missed,
   verdict: Verdict,
-  is_canceled: Bool = false,
+  is_canceled: Bool,
+  instructor_id: Text,
 }
 
 // The brief's rule, for the claims to compare the code with.

@@ -1,7 +1,15 @@
 const required: List<Text> = ["signs", "speed"]
 
 fn visit(topic_id: Str, missed: Missed, verdict: Verdict = :accepted) -> Visit {
-  Visit { topic_id, length: 90, minimum: 80, missed, verdict }
+  Visit {
+    topic_id,
+    length: 90,
+    minimum: 80,
+    missed,
+    verdict,
+    is_canceled: false,
+    instructor_id: "ivo",
+  }
 }
 
 test "a topic counts from exactly its minimum" {

@@ -2,13 +2,17 @@
 // answer for the page.
 import time
 import server/backend { Now, User }
+import server/members { Members }
+import server/saved_state
 import ../share/timing { every_weekday, Span, WallTime, Weekday }
 import ./access { StudentFile }
+import ./claims
 import ./credit { Visit }
 import ./planner { Finish, Offer, Prospects }
 import ./promises
+import ./roles
 import ./sessions { ShownSession }
-import ./state { State }
+import ./state { database, State }
 import ./topics { ListedTopic }
 
 // A missing topic is `waiting` if a claim that's waiting would complete it.
@@ -22,6 +26,7 @@ pub data TopicProgress {
   number: Int?,
   title: Text,
   standing: Standing,
+  is_stuck: Bool,                 // It's waiting, but only on claims that nobody can decide.
   pick: Pick?,                    // None for a completed topic, and for one that no session suits.
   other_weekdays: List<Weekday>,  // If none suits, the weekdays that would give it one.
 }
@@ -38,6 +43,7 @@ pub data Progress {
   shortcuts: List<Shortcut>,
   skipped: List<ShownSession>,  // The sessions to come that a skip keeps out.
   returned: Int,  // The returned claims that can be corrected, for topics that still need one.
+  stuck: List<ShownSession>,  // Those of their waiting claims that nobody can decide.
 }
 
 // It has the earliest finish, and just the required topics, each as the saved rows have it.
@@ -78,26 +84,33 @@ spec fn is_right_pick(
   promises.is_next(db, student_id, now, topic_id, picked.session.id)
 }
 
-export query mine(user: User, db: State, now: Now) -> Progress {
-  claim succeeds and is_right(db, user.id, db.school.wall_time(now), result)
+export query mine(user: User, now: Now) -> Progress {
+  claim succeeds and any saved_state.Database<State>.state(_) returned db {
+    is_right(db, user.id, db.school.wall_time(now), result)
+  }
 
-  of(db, access.own_file(user), db.school.wall_time(now))
+  db = database.state()
+  of(db, database.members(), access.own_file(user), db.school.wall_time(now))
 }
 
-pub fn of(db: State, file: StudentFile, now: WallTime) -> Progress {
+pub fn of(db: State, accounts: Members, file: StudentFile, now: WallTime) -> Progress {
   claim is_right(db, file.student_id(), now, result)
 
   (required, visits) = (topics.required(db), visits_in(db, file))
   ids = required.map(topic => topic.id)
   missing = credit.missing(ids, visits)
   missing_if_accepted = credit.missing(ids, credit.if_accepted(visits))
+  decidable = visits.filter(visit => roles.teaches_here(accounts, visit.instructor_id))
+  missing_if_decided = credit.missing(missing, credit.if_accepted(decidable))
   prospects = Prospects { offers: offers(db, now), availability: file.availability(db), now }
   finish = prospects.finish(missing)
   proof finish_is_earliest(db, file.student_id(), prospects, missing, finish)
   Progress {
     today: now.day,
     topics: required.map(
-      topic => topic_progress(db, prospects, topic, missing, missing_if_accepted)
+      topic => topic_progress(
+        db, prospects, topic, missing, missing_if_accepted, missing_if_decided,
+      )
     ),
     finish,
     finish_if_accepted: prospects.finish(missing_if_accepted),
@@ -109,6 +122,7 @@ pub fn of(db: State, file: StudentFile, now: WallTime) -> Progress {
         and not it.is_canceled
         and missing_if_accepted.has(it.topic_id)
     ),
+    stuck: claims.listed(db, accounts, file).filter(it => it.is_stuck).map(it => it.session),
   }
 }
 
@@ -130,6 +144,7 @@ pub fn visits_in(db: State, file: StudentFile) -> List<Visit> {
       missed: attendance.missed,
       verdict: attendance.verdict,
       is_canceled: session.is_canceled,
+      instructor_id: session.instructor_id,
     }
   })
 }
@@ -148,6 +163,7 @@ fn topic_progress(
   topic: ListedTopic,
   missing: [Text],
   missing_if_accepted: [Text],
+  missing_if_decided: [Text],
 ) -> TopicProgress {
   claim result.id == topic.id and (result.standing is :completed) != missing.has(topic.id)
   claim (result.standing is :missing)
@@ -163,12 +179,14 @@ fn topic_progress(
     number: topic.number,
     title: topic.details.title,
     standing: :completed,
+    is_stuck: false,
     pick: none,
     other_weekdays: [],
   }
 
   if not missing.has(topic.id) { return progress }
   progress.standing = if missing_if_accepted.has(topic.id) { :missing } else { :waiting }
+  progress.is_stuck = progress.standing is :waiting and missing_if_decided.has(topic.id)
   progress.pick = pick(db, prospects, topic.id, missing)
   if progress.pick is none {
     progress.other_weekdays =

@@ -26,7 +26,7 @@ fn claims_for(db: State, staff: Staff, session_id: Str) -> List<ShownClaim> {
   keys = db.claims.all_with_key(it => it.session, session_id).keys()
   keys.filter_map(((student_id, _)) => {
     attendance = try access.file_of(staff, student_id).attendance(db, session_id)
-    claims.shown(db, student_id, session_id, attendance)
+    claims.shown(db, database.members(), student_id, session_id, attendance)
   })
 }
 
@@ -65,7 +65,8 @@ pub data Taught { session: ShownSession, accepted: Int, returned: Int, waiting: 
 const recent_days = 28
 
 // What the caller has taught in the last four weeks, latest first.
-export query recent(staff: Staff, db: State, now: Now) -> List<Taught> {
+export query recent(staff: Staff, now: Now) -> List<Taught> {
+  db = database.state()
   own = sessions.lately_held(db, db.school.wall_time(now), recent_days)
     .filter(((_, session)) => access.taught(staff, session))
   own.map(((id, session)) => {
@@ -120,6 +121,6 @@ fn decide(edit db: State, tx: Tx, staff: Staff, seen: Seen<ShownClaim>, verdict:
   if verdict is not :returned(_) { sessions.check_was_held(session) }
   saved = access.file_of(staff, student_id).attendance(db, session_id)
     else fail calls.not_found("That claim has been withdrawn.")
-  seen.check_unchanged(claims.shown(db, student_id, session_id, saved))
+  seen.check_unchanged(claims.shown(db, tx.members, student_id, session_id, saved))
   db.claims.put((student_id, session_id), Private(student_id, Attendance { ..saved, verdict }))
 }

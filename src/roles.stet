@@ -1,6 +1,6 @@
 // Each account has one role, which is saved as its rank (`user.role`). Instructors and the office
 // are the staff, and an export that takes `Staff` in place of `User` refuses anyone else.
-import server/members { Member }
+import server/members { Member, Members }
 
 pub type Role = student | instructor | office
 
@@ -18,4 +18,8 @@ pub fn with_rank(rank: Int) -> Role {
 
 pub fn can_teach(member: Member) -> Bool {
   member.role >= Role.instructor.rank() and not member.disabled
+}
+
+pub fn teaches_here(accounts: Members, id: Str) -> Bool {
+  accounts.get(id) is some(member) and can_teach(member)
 }

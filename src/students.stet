@@ -80,13 +80,13 @@ fn last_attended(db: State, file: StudentFile) -> time.Date? {
 pub data StudentRecord { name: Text, email: Text, progress: Progress, claims: List<ShownClaim> }
 
 export query one(staff: Staff, now: Now, id: Text) -> StudentRecord {
-  db = database.state()
+  (db, accounts) = (database.state(), database.members())
   name = db.names.get(id) else fail calls.not_found("There's no such student.")
   file = access.file_of(staff, id)
   StudentRecord {
     name,
     email: people.email_of(staff, id),
-    progress: progress.of(db, file, db.school.wall_time(now)),
-    claims: claims.listed(db, file),
+    progress: progress.of(db, accounts, file, db.school.wall_time(now)),
+    claims: claims.listed(db, accounts, file),
   }
 }

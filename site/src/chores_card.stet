@@ -42,6 +42,11 @@ view ChoreRow(chore: Chore) {
       title="Find another instructor"
       why="{first.instructor} no longer teaches here, but has {words.session_name(first)}."
     />
+    :free_claims(stuck) => <Row
+      to="/people"
+      title="See to claims that can't be decided"
+      why="{stuck.instructor} ({stuck.email}) no longer teaches here, but has {stuck.waiting.with_noun("claim", "claims")} waiting."
+    />
   }
 }
 

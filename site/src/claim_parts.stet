@@ -1,6 +1,7 @@
 // How a claim is shown, to its student and to the staff.
 import ../../share/minutes
 import ../../src/claims { ShownClaim }
+import ./words
 
 pub fn attended(shown: ShownClaim) -> Int { shown.session.span.length - shown.details.missed }
 
@@ -34,11 +35,14 @@ pub view MinutesBar(shown: ShownClaim) {
   </div>
 }
 
-// What the student and the instructor have written on a claim, and what has become of its session.
+// What the student and the instructor have written on a claim, and whatever is holding it up.
 pub view Remarks(shown: ShownClaim) {
   if not shown.details.note.is_blank() { <small class="remark">"“{shown.details.note}”"</small> }
   if shown.verdict is :returned(reason) {
     <small class="remark danger">"{shown.session.instructor}: “{reason}”"</small>
   }
   if shown.session.is_canceled { <small class="remark">"The session was canceled."</small> }
+  if shown.is_stuck {
+    <small class="remark danger">"This claim {words.why_stuck(shown.session)}"</small>
+  }
 }

@@ -4,6 +4,7 @@ import ./claim_forms { ClaimButton, OwnClaimButtons }
 import ./claim_parts { MinutesBar, Remarks, VerdictBadge }
 import ./layout { Shell }
 import ./parts { SessionTitle }
+import ./words
 
 view ClaimsScreen() at "/claims" in Shell {
   live mine = await Server.claims.mine()
@@ -39,7 +40,10 @@ view ClaimsScreen() at "/claims" in Shell {
 
 pub view OwnClaimRow(shown: ShownClaim) {
   <li>
-    <SessionTitle session={shown.session}><Remarks shown={shown}/></SessionTitle>
+    <SessionTitle session={shown.session}>
+      <Remarks shown={shown}/>
+      if shown.is_stuck { <small>{words.stuck_advice}</small> }
+    </SessionTitle>
     <MinutesBar shown={shown}/>
     <div class="outcome"><VerdictBadge shown={shown}/></div>
     <div class="row buttons decision"><OwnClaimButtons shown={shown}/></div>

@@ -3,6 +3,7 @@ import ../../src/progress { Progress }
 import ./availability_cards { SkippedCard, WeekdaysCard }
 import ./finish_banner { FinishBanner }
 import ./route { CompletedTopics, MissingTopics }
+import ./words
 
 pub view Plan(progress: Progress, heading: Str, is_own: Bool, children: view() = view() {}) {
   if progress.topics.is_empty() {
@@ -21,6 +22,11 @@ pub view Plan(progress: Progress, heading: Str, is_own: Bool, children: view() =
         "You have {progress.returned.with_noun("returned claim", "returned claims")}. "
         <a href="/claims">"Read why"</a>
       </span>
+    </p>
+  }
+  for session in progress.stuck if is_own {
+    <p class="alert warning stuck">
+      "Your claim for {words.session_name(session)} {words.why_stuck(session)} {words.stuck_advice}"
     </p>
   }
   if progress.finish is :done {

@@ -17,7 +17,7 @@ pub view MissingTopics(progress: Progress, may_skip: Bool) {
     <ul class="list records route">
       for topic in @missing {
         if topic.pick is some(pick) {
-          <PickRow pick={pick} is_waiting={topic.standing is :waiting} may_skip={may_skip}/>
+          <PickRow pick={pick} topic={topic} may_skip={may_skip}/>
         } else {
           <GapRow topic={topic}/>
         }
@@ -26,10 +26,10 @@ pub view MissingTopics(progress: Progress, may_skip: Bool) {
   </div>
 }
 
-view PickRow(pick: Pick, is_waiting: Bool, may_skip: Bool) {
+view PickRow(pick: Pick, topic: TopicProgress, may_skip: Bool) {
   <li>
     <SessionTitle session={pick.session}>
-      if is_waiting { <WaitingNote/> }
+      <WaitingNote topic={topic}/>
     </SessionTitle>
     <div class="cost">
       <SkipCost pick={pick}/>
@@ -80,15 +80,19 @@ view GapRow(topic: TopicProgress) {
             "It's on offer only on {locale.list(@days)}."
           }
         </small>
-        if topic.standing is :waiting { <WaitingNote/> }
+        <WaitingNote topic={topic}/>
       </div>
     </div>
     <span class="badge danger">"No suitable session"</span>
   </li>
 }
 
-view WaitingNote() {
-  <small class="waiting-note">"Not needed if the waiting claim is accepted"</small>
+view WaitingNote(topic: TopicProgress) {
+  if topic.is_stuck {
+    <small class="waiting-note">"The waiting claim can't be decided"</small>
+  } else if topic.standing is :waiting {
+    <small class="waiting-note">"Not needed if the waiting claim is accepted"</small>
+  }
 }
 
 pub view CompletedTopics(progress: Progress) {

@@ -1,4 +1,4 @@
-// How dates and times are put into words.
+// How dates, times and a few notices are put into words.
 import locale
 import time
 import ../../share/timing { Span }
@@ -16,6 +16,13 @@ pub fn date_and_time(span: Span) -> Text { "{short_date(span.day)} at {locale.ti
 pub fn session_name(session: ShownSession) -> Text {
   "{session.title} on {locale.date(session.span.day, :month_and_day)}"
 }
+
+// Ends a sentence about a claim for this session.
+pub fn why_stuck(session: ShownSession) -> Text {
+  "can't be decided, since {session.instructor} no longer teaches here."
+}
+
+pub const stuck_advice = "Ask the office, or attend again if you still need the topic."
 
 pub table days_ahead(days: Int) -> Text {
   0    => "today"
