@@ -59,9 +59,9 @@ The proofs take Stet's store at its word. Telling the time at the school, and fi
 
 - That a session's topic exists, and that only the staff set someone else's name, are checked on every change.
 - That the rest of a reply is put together from the proved parts is tested: the delays, the "if accepted" and "one more weekday" dates, a session's details, and the counts. src/model.tests plays generated claims, decisions, skips, cancellations, moves, refills, edits to topics and waits on the real server, in three time zones. After each, it compares each student's progress, the staff's list and the cycle's suggestion with a plain model.
-- Students see only their own records. The compiler checks that only a student's own file, the staff's and the rules can open those rows. Their keys and indexes aren't hidden, so that no reply or refusal gives those away is tested, by comparing all that a student is sent with and without another's records. That covers waiting, accepted and returned claims, each beside every kind of the viewer's own. How long a reply takes isn't compared.
+- Students see only their own records. The compiler checks that only a student's own file, the staff's, the rules and the carrying over of older skips can open those rows. Their keys and indexes aren't hidden, so that no reply or refusal gives those away is tested, by comparing all that a student is sent with and without another's records. That covers waiting, accepted and returned claims, each beside every kind of the viewer's own. How long a reply takes isn't compared.
 - That the plan, the claim and the office's list point out just the claims that nobody can decide is tested, with generated claims and instructors who leave (src/stuck_claims.tests).
-- That a start carries every older skip over is tested, on a store that the earlier release saved (test/skips_by_id).
+- That a start carries older skips over is tested, on a store that the earlier release saved (test/skips_by_id).
 - The rest is tested: that allowed changes do go through, that the staff see an address beside each name, out-of-date screens, people acting at once, lost replies, a crash, the rest of the cycle's layout, and what the page shows.
 
 ## The code

@@ -43,7 +43,7 @@ pub data Progress {
   shortcuts: List<Shortcut>,
   skipped: List<ShownSession>,  // The sessions to come that a skip keeps out.
   returned: Int,  // The returned claims that can be corrected, for topics that still need one.
-  stuck: List<ShownSession>,  // Those of their waiting claims that nobody can decide.
+  stuck: List<ShownSession>,  // The session of each waiting claim that nobody can decide.
 }
 
 // It has the earliest finish, and just the required topics, each as the saved rows have it.
@@ -100,8 +100,11 @@ pub fn of(db: State, accounts: Members, file: StudentFile, now: WallTime) -> Pro
   ids = required.map(topic => topic.id)
   missing = credit.missing(ids, visits)
   missing_if_accepted = credit.missing(ids, credit.if_accepted(visits))
+
+  // What would still be missing if the claims that someone can decide were accepted.
   decidable = visits.filter(visit => roles.teaches_here(accounts, visit.instructor_id))
   missing_if_decided = credit.missing(missing, credit.if_accepted(decidable))
+
   prospects = Prospects { offers: offers(db, now), availability: file.availability(db), now }
   finish = prospects.finish(missing)
   proof finish_is_earliest(db, file.student_id(), prospects, missing, finish)
