@@ -69,10 +69,9 @@ data Drawn {
 }
 
 // Una has the same name as Ivo, so only their addresses tell them apart.
-test "just the waiting claims of those who have left are pointed out, and no date moves" (
-  seed: u32,
-) {
+test "just the waiting claims of those who have left are pointed out, and no date moves" {
   set_time_limit(5m)
+  seed = each(0..24)
   play_in_january(() => {
     var rng = random.new(seed)
     (school, (una, una_id)) = (mondays(), invited("una", :instructor))
