@@ -1,7 +1,8 @@
 # Notes
 
 ## Open questions
-None.
+- Should a disabled student keep a class from being removed? For now they do, since they may come
+  back. The refusal names them, and the office opens their record from People.
 
 ## Rules that must always hold
 Who may see and do what:
@@ -9,11 +10,17 @@ Who may see and do what:
   claim sessions, tick their weekdays and skip sessions, only for themselves.
 - An **instructor** sees the timetable and every student's records, and decides the claims for the
   sessions that they taught.
-- The **office** may do what an instructor may. Only the office changes the topics, the timetable,
-  the school's settings and people's roles.
+- The **office** may do what an instructor may. Only the office changes the classes, the topics, the
+  timetable, the school's settings and people's roles.
+- Only the office changes my classes, no other student learns them, and changing them never touches
+  my claims.
 - Someone who isn't signed in sees nothing but the sign-in screens.
 
 Counting:
+- I need the topics for everyone and those of each of my classes, each once.
+- I'm called complete only when every one of those has counted, and never while the school has
+  classes and I have none. That goes for "if accepted" and the staff's list too.
+- A claim counts for every class that needs its topic, even one that I'm given later.
 - A topic counts once, however often I attend it.
 - A topic counts only when a single accepted attendance meets the minimum minutes. Two partial
   visits never add up.
@@ -40,6 +47,9 @@ The timetable and the plan:
 - There's one classroom, so no two sessions overlap, unless one is canceled.
 - Clearing and filling never remove a canceled session, or put a session over one. The office can
   still restore it, or add a session by hand at its time.
+- A session stays in the cycle that added it, even once the weekly time is removed.
+- A class isn't removed while a topic, a student or a weekly time has it, or its cycle has any
+  session, even a past or canceled one.
 - Every session is long enough to meet its minimum, unless it's canceled.
 - A topic's new minimum applies to each of its sessions that hasn't begun, canceled or not.
 - A session that has begun isn't removed. It keeps its minimum, unless the office puts it on another
@@ -47,11 +57,13 @@ The timetable and the plan:
 - My plan only sends me to sessions that haven't begun, aren't canceled, fall on a weekday that I
   ticked, and overlap no time that I've skipped and not put back, whatever the office does to the
   timetable.
-- No choice of such sessions would let me finish before the date that I'm shown.
+- Each date that I'm shown is the earliest for just the topics that it covers. No choice of such
+  sessions would give an earlier one, whichever cycle added them.
 - The delay shown for skipping a session is just how far my finish would move if I skipped it.
 
 ## Other rules that someone would notice
 - Dates and times are those on the school's clocks. Its time zone is UTC until the office sets it.
+- A session's date shows its year if that isn't the year at the school today.
 - A new student can come on every weekday.
 - A skip is for the day, start and length that the session had when it was skipped. It keeps out any
   session that overlaps that time, but not one that only touches it or is moved clear of it.
@@ -62,7 +74,19 @@ The timetable and the plan:
 - Each delay is for skipping that one session alone. It isn't shown while there's no finish date.
 - The plan doesn't look beyond the timetable. If a topic has no suitable session there's no date, and
   the office is told when a topic runs short.
-- Everyone needs the same topics. There are no license classes.
+- A topic is for everyone, for one or more classes, or an extra. Making it an extra drops its classes.
+- A student may have several classes. Their plan then also gives each class's own finish, which
+  covers the topics for everyone and that class's.
+- While the school has classes, a student who has none gets a plan of the topics for everyone, which
+  says that it isn't the whole plan. The office's list counts them, apart from disabled accounts and
+  open invitations.
+- Giving a class to the students who have none reaches just those who were listed when the office
+  opened the dialog. It passes over any who have been given a class, or joined the staff, since.
+- Someone who has joined the staff, or whose invitation was withdrawn, doesn't keep a class from being
+  removed.
+- A student may claim any session. One who has a class isn't asked about those that are only for
+  other classes, and claims them from the timetable.
+- Someone who needs no topics at all isn't called complete on any screen.
 - A topic's earlier minimums aren't remembered. So a past session takes today's if it's entered late,
   or if it has no claims and the office changes its topic, or moves it to the future and back.
 - The office is trusted to name who taught, even one of its own, until a session has a claim.
@@ -76,17 +100,22 @@ The timetable and the plan:
   the office replaces them, and plans still use those. They can't be put on another.
 - The plan points out every claim that can't be decided, even one that's too short or isn't needed.
   A topic is still "not needed if the waiting claim is accepted" while another claim could cover it.
-- The cycle teaches only the required topics, and a topic's number is its place in the cycle today.
+- A topic's number is its place today among all that aren't extras, and is the same for everyone.
+- A weekly time can be kept for one class, whose cycle lays that class's own topics over its times.
+  The main cycle uses the other times, for each topic that's for everyone or for any class that has
+  no time kept for it. No cycle teaches extras.
 - Making a topic required makes it missing for everyone who hasn't attended it, even if they had
   finished.
-- Two topics can't share a title. One that has sessions can't be removed, but can be made an extra.
+- Two topics can't share a title, nor two classes a name. A topic that has sessions can't be removed,
+  but can be made an extra.
 - A session lasts up to 8 hours and ends by midnight. Its date may be up to a year past, so that a
   school can enter what it has already taught, and up to two years ahead.
 - Filling the timetable covers up to a year at a time, and passes over a time that's taken or overlaps
   a canceled session. Filling from today starts from now. Only an earlier first day adds sessions
   that have already begun.
-- The cycle's count of sessions to come, and its suggested first day and topic, ignore canceled ones.
-- Changing the topics' order or the usual week moves no session. Clearing removes only the cycle's
+- The office fills and clears one cycle at a time. Each has its own count of sessions to come, and its
+  own suggested first day and topic, which ignore canceled ones.
+- Changing the topics' order or the usual week moves no session. Clearing removes only that cycle's
   sessions that haven't begun and aren't canceled.
 - Students join by themselves, and instructors can also invite and disable them. Everyone chooses
   their own name, so the staff see each person's email address beside it. Students see no addresses.
