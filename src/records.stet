@@ -10,6 +10,12 @@ pub type UserName = Text
 pub type Title = Text
   where not it.is_blank() and it.char_count() <= 80, "Enter a title of up to 80 characters."
 
+pub type ClassName = Text
+  where not it.is_blank() and it.char_count() <= 80, "Enter a name of up to 80 characters."
+
+// A kind of license, such as for cars or for motorcycles.
+pub data LicenseClass { name: ClassName }
+
 // The cycle teaches the required topics in the order of their positions. Any other topic is an
 // extra, which is scheduled by hand and isn't needed to finish.
 pub data Topic { title: Title, minimum: Minutes, is_required: Bool, position: Int }

@@ -6,6 +6,7 @@ import ./account_mail
 import ./availability
 import ./chores
 import ./claims
+import ./classes
 import ./cycle
 import ./people
 import ./progress
@@ -32,6 +33,7 @@ pub fn add(edit router: backend.Router) {
   availability.add_routes(edit router)
   chores.add_routes(edit router)
   claims.add_routes(edit router)
+  classes.add_routes(edit router)
   cycle.add_routes(edit router)
   people.add_routes(edit router)
   progress.add_routes(edit router)

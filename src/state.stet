@@ -6,7 +6,7 @@ import server/private_rows { Private }
 import server/saved_state
 import server/store
 import ../share/timing { Span }
-import ./records { Attendance, Availability, School, Session, Slot, Topic, UserName }
+import ./records { Attendance, Availability, LicenseClass, School, Session, Slot, Topic, UserName }
 import ./roles { Role }
 
 pub type State {
@@ -15,7 +15,8 @@ pub type State {
   // By user id. Only the staff are shown email addresses too.
   pub names: store.Table<Text, UserName> = store.Table(),
 
-  // These three are by id.
+  // These four are by id.
+  pub classes: store.Table<Text, LicenseClass> = store.Table(),
   pub topics: store.Table<Text, Topic> = store.Table(),
   pub slots: store.Table<Text, Slot> = store.Table(),
   pub sessions: store.Table<Text, Session, store.InMemory, SessionIndexes> = store.Table(),
@@ -178,7 +179,7 @@ pub State is saved_state.Stored {
   // This runs after every change, whichever mutation, job or sign-up made it. If a rule is broken,
   // nothing is saved.
   fn rules(before: State, after: State, edit tx: saved_state.Tx) {
-    State { school, names, topics, slots, sessions, availability, claims } = after
+    State { school, names, classes, topics, slots, sessions, availability, claims } = after
 
     only_own_name = names.all_changes(before.names, (member_id, _, _) => member_id == tx.user_id)
     tx.guard_rule(
@@ -187,6 +188,7 @@ pub State is saved_state.Stored {
     )
 
     is_set_up_unchanged = school == before.school
+      and classes.all_changes(before.classes, (_, _, _) => false)
       and topics.all_changes(before.topics, (_, _, _) => false)
       and slots.all_changes(before.slots, (_, _, _) => false)
       and sessions.all_changes(before.sessions, (_, _, _) => false)

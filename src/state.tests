@@ -72,6 +72,8 @@ test "only the office changes the school's set-up" {
   expect is_allowed("ivo", role.rank(), db => db.sessions.remove("monday")) == (role is :office)
   slot = Slot { weekday: 1, start: clock("18:00"), length: 90, instructor_id: "ivo" }
   expect is_allowed("ivo", role.rank(), db => db.slots.put("mondays", slot)) == (role is :office)
+  truck = LicenseClass { name: "Truck" }
+  expect is_allowed("ivo", role.rank(), db => db.classes.put("truck", truck)) == (role is :office)
 }
 
 test "no two sessions overlap" {

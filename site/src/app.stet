@@ -6,6 +6,7 @@ import ../../src/account
 import ./layout { Layout, Shell }
 import ./account_screen
 import ./claims_screen
+import ./classes_screen
 import ./cycle_screen
 import ./people_screen
 import ./plan_screen

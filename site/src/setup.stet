@@ -5,6 +5,7 @@ import ./layout { Shell }
 
 table Section | label: Str {
   topics      | "Topics"
+  classes     | "Classes"
   cycle       | "Cycle"
   school      | "School"
 }

@@ -1,0 +1,58 @@
+// The license classes that the school teaches for. Only the office changes them.
+import calls { Edit, Seen }
+import unicode
+import server/backend { Staff, Tx }
+import ./access
+import ./records { ClassName, LicenseClass }
+import ./state { State }
+
+pub data ListedClass { key id: Text, name: ClassName }
+
+// In the order that they were added.
+pub fn in_order(db: State) -> List<ListedClass> {
+  db.classes.all().to_list().map(((id, saved)) => ListedClass { id, name: saved.name })
+}
+
+export query list(staff: Staff, db: State) -> List<ListedClass> {
+  access.check_is_office(staff)
+  in_order(db)
+}
+
+export mutation add(staff: Staff, edit db: State, edit tx: Tx, name: ClassName) -> Text {
+  access.check_is_office(staff)
+  id = tx.new_id()
+  check_name_is_free(db, id, name)
+  db.classes.insert(id, LicenseClass { name })
+  id
+}
+
+export mutation rename(
+  staff: Staff,
+  edit db: State,
+  id: Text,
+  change: Edit<ClassName>,
+) -> ClassName {
+  access.check_is_office(staff)
+  name = change.over(find(db, id).name)
+  check_name_is_free(db, id, name)
+  db.classes.put(id, LicenseClass { name })
+  name
+}
+
+export mutation remove(staff: Staff, edit db: State, seen: Seen<ListedClass>) {
+  access.check_is_office(staff)
+  id = seen.value.id
+  seen.check_unchanged(ListedClass { id, name: find(db, id).name })
+  db.classes.remove(id)
+}
+
+pub fn find(db: State, id: Str) -> LicenseClass {
+  db.classes.get(id) else fail calls.not_found("That class has been removed.")
+}
+
+fn check_name_is_free(db: State, id: Str, name: Str) {
+  wanted = unicode.name_key(name)
+  if in_order(db).any(other => other.id != id and unicode.name_key(other.name) == wanted) {
+    fail calls.invalid("There's already a class with that name.")
+  }
+}
