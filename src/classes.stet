@@ -43,12 +43,28 @@ export mutation remove(staff: Staff, edit db: State, seen: Seen<ListedClass>) {
   access.check_is_office(staff)
   id = seen.value.id
   seen.check_unchanged(ListedClass { id, name: find(db, id).name })
+  if db.has_topic_for(id) {
+    fail calls.invalid("A topic is for that class, so it stays.")
+  }
+
   db.classes.remove(id)
 }
 
 pub fn find(db: State, id: Str) -> LicenseClass {
   db.classes.get(id) else fail calls.not_found("That class has been removed.")
 }
+
+// The classes that a form has chosen, each once and in the list's order.
+pub fn chosen(db: State, ids: [Text]) -> List<Text> {
+  for id in ids { _ = find(db, id) }
+  db.classes.all().keys().filter(id => ids.has(id))
+}
+
+pub fn name_of(db: State, id: Str) -> Text {
+  db.classes.get(id)?.name else panic("a class that's in use isn't removed")
+}
+
+pub fn names_of(db: State, ids: [Text]) -> List<Text> { ids.map(id => name_of(db, id)) }
 
 fn check_name_is_free(db: State, id: Str, name: Str) {
   wanted = unicode.name_key(name)

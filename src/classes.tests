@@ -1,4 +1,4 @@
-import test_tabs { css }
+import test_tabs { BrowserTab, css, role }
 import server/scenarios { TestClient }
 import ./account { joined, signed_in }
 import ./main { play }
@@ -11,6 +11,11 @@ pub fn add_class(office: TestClient, name: Str) -> Text { office.send(Server.cla
 pub fn remove_class(office: TestClient, id: Str) {
   listed = office.send(Server.classes.list()).first_where(it => it.id == id) else never
   office.send(Server.classes.remove(Seen.of(listed)))
+}
+
+pub fn pick_class(tab: BrowserTab, field: Str, name: Str) {
+  tab.type(field, name)
+  tab.click(role(:option, name))
 }
 
 test "the office adds, renames and removes classes" with test_tabs {

@@ -16,9 +16,15 @@ pub type ClassName = Text
 // A kind of license, such as for cars or for motorcycles.
 pub data LicenseClass { name: ClassName }
 
-// The cycle teaches the required topics in the order of their positions. Any other topic is an
+// The cycles teach the required topics in the order of their positions. Any other topic is an
 // extra, which is scheduled by hand and isn't needed to finish.
-pub data Topic { title: Title, minimum: Minutes, is_required: Bool, position: Int }
+pub data Topic {
+  title: Title,
+  minimum: Minutes,
+  is_required: Bool,
+  position: Int,
+  class_ids: List<Text> = [],  // The classes that require it. With none, everyone does.
+} where is_required or class_ids.is_empty()
 
 // `zone` is a name from the tz database. The timetable's dates and times are those on its clocks.
 pub data School { name: UserName = "Theory lessons", zone: Text = "UTC" }

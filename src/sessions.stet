@@ -6,6 +6,7 @@ import server/backend { Now, Staff, Tx }
 import ../share/timing { Minutes, Span, WallTime }
 import ./access
 import ./account
+import ./classes
 import ./records { Session }
 import ./roles
 import ./state { database, State }
@@ -16,6 +17,7 @@ pub data ShownSession {
   key id: Text,
   topic_number: Int?,
   title: Text,
+  class_names: List<Text>,  // Those of its topic.
   instructor: Text,
   span: Span,
   minimum: Int,
@@ -28,6 +30,7 @@ pub fn shown(db: State, id: Str, session: Session) -> ShownSession {
     id,
     topic_number: topics.number_of(db, topic),
     title: topic.title,
+    class_names: classes.names_of(db, topic.class_ids),
     instructor: account.name_of(db, session.instructor_id),
     span: session.span,
     minimum: session.minimum,

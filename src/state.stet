@@ -56,6 +56,10 @@ pub fn State.has_standing_claim(self, session_id: Str) -> Bool {
   @claims.count_by(it => it.standing, session_id) > 0
 }
 
+pub fn State.has_topic_for(self, class_id: Str) -> Bool {
+  @topics.all().values().any(topic => topic.class_ids.has(class_id))
+}
+
 // `day` goes by the day's number, since a proof can't follow a range of dates through an index.
 pub data SessionIndexes { day: store.Index<Int>, topic: store.Index<Text> }
 
@@ -349,7 +353,7 @@ pub State is saved_state.Stored {
 
   // These hold for all of the rows, and a new release tests them before it starts.
   fn invariants(before: State, after: State, edit checks: saved_state.Checks) {
-    State { topics, sessions, availability, claims, .. } = after
+    State { classes, topics, sessions, availability, claims, .. } = after
 
     // Otherwise a student couldn't read their own row, and its owner could.
     owned_by_student = claims.all_changes(before.claims, ((student_id, _), _, new_row) => {
@@ -376,6 +380,17 @@ pub State is saved_state.Stored {
       })
 
     checks.guard_rule("a session's topic exists", topic_exists)
+
+    class_exists = topics.all_new_values(
+      before.topics,
+      it => it.class_ids,
+      ids => ids.all(id => classes.has(id)),
+    )
+      and classes.all_changes(before.classes, (id, _, _) => {
+        classes.has(id) or not after.has_topic_for(id)
+      })
+
+    checks.guard_rule("a topic's classes exist", class_exists)
   }
 }
 

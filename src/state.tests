@@ -110,6 +110,25 @@ test "a session's topic exists" {
   })
 }
 
+test "a topic's classes exist" {
+  var before = sample_state()
+  before.classes.put("car", LicenseClass { name: "Car" })
+  (class_id, rank) = (each("car", "gone"), Role.office.rank())
+  towing = Topic {
+    title: "Towing",
+    minimum: 80,
+    is_required: true,
+    position: 2,
+    class_ids: [class_id],
+  }
+
+  expect is_allowed_in(before, "olga", rank, db => db.topics.put("towing", towing))
+    == (class_id == "car")
+
+  before.topics.put("towing", towing)
+  expect is_allowed_in(before, "olga", rank, db => db.classes.remove("car")) == (class_id != "car")
+}
+
 test "only its student hands in, changes or withdraws a claim" {
   expect is_allowed("bo", db => put_claim(edit db, "bo", "held"))
   expect is_allowed("ann", db => put_claim(edit db, "ann", "held", missed: 0))

@@ -4,15 +4,22 @@ import unicode
 import server/backend { Now, Staff, Tx }
 import ../share/timing { Minutes }
 import ./access
+import ./classes
 import ./promises
 import ./records { Title, Topic }
 import ./sessions
 import ./state { State }
 
-pub data TopicDetails { title: Title, minimum: Minutes, is_required: Bool }
+// A required topic is for the classes in `class_ids`, or for everyone if it has none.
+pub data TopicDetails {
+  title: Title,
+  minimum: Minutes,
+  is_required: Bool,
+  class_ids: List<Text> = [],
+}
 
-// `number` is a required topic's place in the cycle, from 1. An extra topic has none.
-pub data ListedTopic { key id: Text, number: Int?, details: TopicDetails }
+// `number` is a required topic's place among all of those, from 1. An extra topic has none.
+pub data ListedTopic { key id: Text, number: Int?, details: TopicDetails, class_names: List<Text> }
 
 // The required topics in the order of the cycle, and then the extras.
 pub fn in_order(db: State) -> List<ListedTopic> {
@@ -46,7 +53,8 @@ pub fn in_order(db: State) -> List<ListedTopic> {
   }
 
   ordered.map(((id, topic)) => {
-    ListedTopic { id, number: number_of(db, topic), details: details_of(topic) }
+    class_names = classes.names_of(db, topic.class_ids)
+    ListedTopic { id, number: number_of(db, topic), details: details_of(topic), class_names }
   })
 }
 
@@ -70,7 +78,15 @@ pub fn number_of(db: State, topic: Topic) -> Int? {
 }
 
 fn details_of(topic: Topic) -> TopicDetails {
-  TopicDetails { title: topic.title, minimum: topic.minimum, is_required: topic.is_required }
+  Topic { title, minimum, is_required, class_ids, position: _ } = topic
+  TopicDetails { title, minimum, is_required, class_ids }
+}
+
+// No class needs an extra, so that drops any that the form still has.
+fn topic_with(db: State, details: TopicDetails, position: Int) -> Topic {
+  TopicDetails { title, minimum, is_required, .. } = details
+  class_ids = if is_required { classes.chosen(db, details.class_ids) } else { [] }
+  Topic { title, minimum, is_required, position, class_ids }
 }
 
 export query list(staff: Staff, db: State) -> List<ListedTopic> {
@@ -82,8 +98,7 @@ export mutation add(staff: Staff, edit db: State, edit tx: Tx, details: TopicDet
   access.check_is_office(staff)
   id = tx.new_id()
   check_title_is_free(db, id, details.title)
-  TopicDetails { title, minimum, is_required } = details
-  db.topics.insert(id, Topic { title, minimum, is_required, position: next_position(db) })
+  db.topics.insert(id, topic_with(db, details, next_position(db)))
   id
 }
 
@@ -96,15 +111,14 @@ export mutation update(
 ) -> TopicDetails {
   access.check_is_office(staff)
   saved = find(db, id)
-  details = change.over(details_of(saved))
-  check_title_is_free(db, id, details.title)
-  TopicDetails { title, minimum, is_required } = details
-  db.topics.put(id, Topic { title, minimum, is_required, position: saved.position })
-  if minimum != saved.minimum {
-    sessions.set_minimum(edit db, id, minimum, db.school.wall_time(now))
+  topic = topic_with(db, change.over(details_of(saved)), saved.position)
+  check_title_is_free(db, id, topic.title)
+  db.topics.put(id, topic)
+  if topic.minimum != saved.minimum {
+    sessions.set_minimum(edit db, id, topic.minimum, db.school.wall_time(now))
   }
 
-  details
+  details_of(topic)
 }
 
 // Puts a topic just ahead of another in the cycle, or last if there's no such other.

@@ -1,13 +1,26 @@
 import test_tabs { css }
 import server/scenarios { TestClient }
+import ../share/timing { span }
 import ./account { joined, signed_in }
+import ./classes { add_class, pick_class, remove_class }
 import ./main { play }
 import ./people { invited }
+import ./sessions { add_session }
 
 with scenarios
 
-pub fn add_topic(office: TestClient, title: Str, is_required: Bool = true) -> Text {
-  office.send(Server.topics.add(TopicDetails { title, minimum: 80, is_required }))
+pub fn add_topic(
+  office: TestClient,
+  title: Str,
+  is_required: Bool = true,
+  class_ids: List<Text> = [],
+) -> Text {
+  office.send(Server.topics.add(TopicDetails { title, minimum: 80, is_required, class_ids }))
+}
+
+pub fn set_topic_classes(office: TestClient, id: Str, class_ids: [Text]) {
+  was = copy (office.send(Server.topics.list()).first_where(it => it.id == id) else never).details
+  _ = office.send(Server.topics.update(id, Edit.of(was, TopicDetails { ..was, class_ids })))
 }
 
 test "the office adds topics, and only the required ones are numbered" with test_tabs {
@@ -93,5 +106,56 @@ test "only the office adds a topic" {
     for other in [joined("ann"), invited("ivo", :instructor).0] {
       expect add_topic(other, "Signs") fails e and e.kind is :forbidden
     }
+  })
+}
+
+test "a topic is for everyone, for some classes or an extra, and the list says which"
+    with test_tabs {
+  play(() => {
+    office = signed_in("admin")
+    (car, _) = (add_class(office, "Car"), add_class(office, "Motorcycle"))
+    _ = (add_topic(office, "Towing", class_ids: [car]), add_topic(office, "Signs"))
+    tab = office.open_tab("/setup/topics")
+    tab.click("Add a topic")
+    tab.type("Title", "Tires")
+    for name in ["Motorcycle", "Car"] { pick_class(tab, "Only for these classes", name) }
+    tab.click("Save")
+    expect tab.texts(css(".topic .topic-sign")) == ["1", "2", "3"]
+    expect tab.texts(css(".class-badges")) == ["Car", "Car Motorcycle"]
+
+    tab.click("Edit Towing")
+    tab.click("Required to finish")
+    tab.click("Save")
+    expect tab.texts(css(".topic strong")) == ["Signs", "Tires", "Towing"]
+    expect tab.texts(css(".class-badges")) == ["Car Motorcycle"]
+  })
+}
+
+test "the timetable shows a topic's classes, by the names that they have now" with test_tabs {
+  play(() => {
+    (office, (instructor, ivo)) = (signed_in("admin"), invited("ivo", :instructor))
+    car = add_class(office, "Van")
+    _ = add_session(office, add_topic(office, "Signs"), ivo, span("2027-03-02"))
+    id = add_session(office, add_topic(office, "Towing", class_ids: [car]), ivo, span("2027-03-03"))
+    _ = office.send(Server.classes.rename(car, Edit.of("Van", "Car")))
+    tab = instructor.open_tab("/timetable")
+    expect tab.texts(css(".entry")) == ["1. Signs 6:00 PM · ivo", "2. Towing 6:00 PM · ivo Car"]
+    tab.visit("/sessions/{id}")
+    expect tab.texts(css(".class-badges")) == ["Car"]
+  })
+}
+
+test "a topic has a class once, keeps it from being removed, and can't have one that's gone" {
+  play(() => {
+    office = signed_in("admin")
+    car = add_class(office, "Car")
+    towing = add_topic(office, "Towing", class_ids: [copy car, copy car])
+    expect office.send(Server.topics.list())[0].class_names == ["Car"]
+    expect remove_class(office, car) fails e
+      and e.message == "A topic is for that class, so it stays."
+    set_topic_classes(office, towing, [])
+    remove_class(office, car)
+    expect set_topic_classes(office, towing, [car]) fails e
+      and e.message == "That class has been removed."
   })
 }

@@ -10,6 +10,7 @@ import ../../src/sessions { SessionDetails, ShownSession }
 import ../../src/timetable
 import ./claim_forms { ClaimButton }
 import ./claims_screen { OwnClaimRow }
+import ./class_parts { ClassBadges }
 import ./layout { Shell }
 import ./parts { TopicSign }
 import ./register { AcceptAllButton, RegisterList }
@@ -32,6 +33,7 @@ view SessionScreen(id: Text) at "/sessions/{id}" in Shell {
       <hgroup>
         <h1>{@session.title}</h1>
         <p>{locale.date(@span.day, :full)}</p>
+        <ClassBadges names={@session.class_names}/>
       </hgroup>
     </div>
     if @page.may_cancel {

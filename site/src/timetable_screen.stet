@@ -8,6 +8,7 @@ import ../../src/progress
 import ../../src/sessions { ShownSession }
 import ../../src/timetable { Month }
 import ./claim_parts { VerdictBadge }
+import ./class_parts { ClassBadges }
 import ./layout { Shell }
 import ./session_forms { NewSessionDialog }
 import ./words
@@ -107,6 +108,7 @@ view Entry(session: ShownSession, is_planned: Bool, own_claim: ShownClaim?) {
       {session.title}
     </strong>
     <small>"{locale.time(session.span.start)} · {session.instructor}"</small>
+    <ClassBadges names={session.class_names}/>
     if session.is_canceled { <span class="badge danger">"Canceled"</span> }
     if is_planned {
       <span class="in-plan"><Icon name={icons.route}/>"In your plan"</span>

@@ -4,7 +4,9 @@ import editing { Draft }
 import icons { Icon }
 import extra/sortable { Sortable }
 import widgets/dialog
+import ../../src/classes
 import ../../src/topics { ListedTopic, TopicDetails }
+import ./class_parts { ClassBadges, ClassPicker }
 import ./layout { Field }
 import ./parts { FormButtons, TopicSign }
 import ./setup { Setup }
@@ -78,6 +80,7 @@ view TopicRow(topic: ListedTopic) {
     <div class="titled">
       <strong>{@title}</strong>
       <small>"Counts from {topic.details.minimum} minutes"</small>
+      <ClassBadges names={topic.class_names}/>
     </div>
     <button class="ghost icon" aria-label="Edit {@title}" on.click={@is_editing = true}>
       <Icon name={icons.pencil}/>
@@ -142,7 +145,17 @@ view EditTopicDialog(topic: ListedTopic, on.close) {
 }
 
 view TopicFields(edit topic: Draft<TopicDetails>) {
+  live classes = Server.classes.list()
+
   <Field label="Title" value={edit @topic.title} required autofocus/>
   <Field label="Minimum minutes" type="number" value={edit @topic.minimum} required/>
   <label><input type="checkbox" checked={edit @topic.is_required}/> "Required to finish"</label>
+  if @classes is some(all) and not all.is_empty() and @topic.is_required.value() == true {
+    <ClassPicker
+      label="Only for these classes"
+      hint="Leave this empty if everyone needs the topic."
+      all={all}
+      ids={edit @topic.class_ids}
+    />
+  }
 }
