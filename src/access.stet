@@ -3,7 +3,7 @@
 import calls
 import server/backend { Staff, User }
 import server/private_rows { Reader }
-import ./promises { saved_availability, saved_claim }
+import ./promises { saved_availability, saved_claim, saved_classes }
 import ./records { Attendance, Availability, Session }
 import ./roles { Role }
 import ./state { State }
@@ -76,4 +76,11 @@ pub fn StudentFile.availability(self, db: State) -> Availability {
 
   stored = db.availability.get(@student_id()) else return Availability {}
   stored.read(@reader) else panic("a student owns the row that's under their id")
+}
+
+pub fn StudentFile.class_ids(self, db: State) -> List<Text> {
+  claim saved_classes(db, @student_id()) == result
+
+  stored = db.enrollments.get(@student_id()) else return []
+  stored.read(@reader)?.class_ids else panic("a student owns the row that's under their id")
 }

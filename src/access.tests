@@ -4,7 +4,9 @@ import server/scenarios { anonymous, TestClient }
 import server/two_worlds
 import ../share/timing { day, span }
 import ./account { joined, signed_in }
+import ./classes { add_class }
 import ./classroom { accept, change_claim, classroom, hand_in, own_claim, send_back, withdraw }
+import ./enrollments { set_classes }
 import ./main { play }
 import ./people { invited }
 import ./sessions { add_session, move_session }
@@ -67,6 +69,32 @@ test "nothing that a student reads or does tells them of another's records" with
   })
 }
 
+// Bo has a class and Cy has none. Ann's are compared with her having none, and with her having
+// others.
+test "a student can't tell which classes another has" with scenarios {
+  set_time_limit(5m)
+  had_car = each(false, true)
+  two_worlds.run(play, worlds => {
+    (room, (_, ann_id), (bo, bo_id), cy) =
+      (classroom(), invited("ann"), invited("bo"), joined("cy"))
+    (office, car) = (room.office, add_class(room.office, "Car"))
+    motorcycle = add_class(office, "Motorcycle")
+    for id in [copy car, copy motorcycle] {
+      topic = add_topic(office, if id == car { "Towing" } else { "Helmets" }, class_ids: [copy id])
+      for date in ["2027-02-26", "2027-03-02"] {
+        _ = room.teach(topic, date, if id == car { "10:00" } else { "12:00" })
+      }
+    }
+
+    set_classes(office, bo_id, [car])
+    had: List<Text> = if had_car { [copy car] } else { [] }
+    if had_car { set_classes(office, ann_id, had) }
+    _ = worlds.secretly(owner: office, outsiders: [bo, cy, anonymous()], () => {
+      office.post_call(Server.enrollments.set(ann_id, Edit.of(had, [copy motorcycle])))
+    })
+  })
+}
+
 type Stage = unclaimed | waiting | accepted | returned
 
 fn reach(stage: Stage, instructor: TestClient, student: TestClient, session_id: Str) {
@@ -115,7 +143,7 @@ const only_for_office = """
   /_calls/people/set_disabled
   """
 
-const set_up_routes = "/_calls/chores/* /_calls/classes/* /_calls/cycle/* /_calls/school/* /_calls/sessions/* /_calls/topics/* /_calls/week/*"
+const set_up_routes = "/_calls/chores/* /_calls/classes/* /_calls/cycle/* /_calls/enrollments/* /_calls/school/* /_calls/sessions/* /_calls/topics/* /_calls/week/*"
 
 // The topics belong to the school, so both students have the same one.
 fn play_with_a_topic(scene: fn()) {

@@ -3,6 +3,7 @@ import calls { Edit, Seen }
 import unicode
 import server/backend { Staff, Tx }
 import ./access
+import ./enrollments
 import ./records { ClassName, LicenseClass }
 import ./state { State }
 
@@ -39,7 +40,7 @@ export mutation rename(
   name
 }
 
-export mutation remove(staff: Staff, edit db: State, seen: Seen<ListedClass>) {
+export mutation remove(staff: Staff, edit db: State, edit tx: Tx, seen: Seen<ListedClass>) {
   access.check_is_office(staff)
   id = seen.value.id
   seen.check_unchanged(ListedClass { id, name: find(db, id).name })
@@ -47,6 +48,7 @@ export mutation remove(staff: Staff, edit db: State, seen: Seen<ListedClass>) {
     fail calls.invalid("A topic is for that class, so it stays.")
   }
 
+  enrollments.release(edit db, tx, staff, id)
   db.classes.remove(id)
 }
 

@@ -16,6 +16,11 @@ pub spec fn saved_availability(db: State, student_id: Str) -> Availability? {
   stored.read(private_rows.read_as(student_id))
 }
 
+pub spec fn saved_classes(db: State, student_id: Str) -> List<Text>? {
+  stored = db.enrollments.row(student_id) else return some([])
+  stored.read(private_rows.read_as(student_id))?.class_ids
+}
+
 pub spec fn has_skip(db: State, student_id: Str, skip: Span) -> Bool {
   saved_availability(db, student_id) is some(availability) and availability.skips.has(skip)
 }

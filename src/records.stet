@@ -61,6 +61,9 @@ pub type Verdict = waiting | accepted | returned(Reason)
 // A student's claim to have attended a session, and what its instructor has said to it.
 pub data Attendance { missed: Missed, note: Note, handed_in: Moment, verdict: Verdict }
 
+// The classes that the office has given a student.
+pub data Enrollment { class_ids: List<Text> }
+
 // When a student can come.
 pub data Availability {
   weekdays: List<Weekday> = every_weekday,

@@ -23,3 +23,8 @@ pub fn can_teach(member: Member) -> Bool {
 pub fn teaches_here(accounts: Members, id: Str) -> Bool {
   accounts.get(id) is some(member) and can_teach(member)
 }
+
+// That includes one who is disabled, or has only been invited.
+pub fn is_student(accounts: Members, id: Str) -> Bool {
+  accounts.get(id) is some(member) and with_rank(member.role) is :student
+}

@@ -8,6 +8,7 @@ import ./chores
 import ./claims
 import ./classes
 import ./cycle
+import ./enrollments
 import ./people
 import ./progress
 import ./reset
@@ -35,6 +36,7 @@ pub fn add(edit router: backend.Router) {
   claims.add_routes(edit router)
   classes.add_routes(edit router)
   cycle.add_routes(edit router)
+  enrollments.add_routes(edit router)
   people.add_routes(edit router)
   progress.add_routes(edit router)
   reset.add_routes(edit router)

@@ -6,7 +6,9 @@ import server/private_rows { Private }
 import server/saved_state
 import server/store
 import ../share/timing { Span }
-import ./records { Attendance, Availability, LicenseClass, School, Session, Slot, Topic, UserName }
+import ./records {
+  Attendance, Availability, Enrollment, LicenseClass, School, Session, Slot, Topic, UserName,
+}
 import ./roles { Role }
 
 pub type State {
@@ -23,6 +25,9 @@ pub type State {
 
   // By student, who owns the row. One who has none can come on any day.
   pub availability: store.Table<Text, Private<Availability>> = store.Table(),
+
+  // By student, who owns the row. One who has none has no class.
+  pub enrollments: store.Table<Text, Private<Enrollment>> = store.Table(),
 
   // By student and session, so nobody has two claims for one session. The student owns the row.
   pub claims: store.Table<ClaimKey, Private<Attendance>, store.InMemory, ClaimIndexes> =
@@ -183,7 +188,8 @@ pub State is saved_state.Stored {
   // This runs after every change, whichever mutation, job or sign-up made it. If a rule is broken,
   // nothing is saved.
   fn rules(before: State, after: State, edit tx: saved_state.Tx) {
-    State { school, names, classes, topics, slots, sessions, availability, claims } = after
+    State { school, names, classes, topics, slots, sessions, availability, enrollments, claims } =
+      after
 
     only_own_name = names.all_changes(before.names, (member_id, _, _) => member_id == tx.user_id)
     tx.guard_rule(
@@ -199,6 +205,25 @@ pub State is saved_state.Stored {
     only_office = is_set_up_unchanged or tx.role >= Role.office.rank()
     kept_only_office = tx.keeps_rule("only the office changes the school's set-up", only_office)
     proved require kept_only_office
+
+    are_classes_unchanged = enrollments.all_changes(before.enrollments, (_, _, _) => false)
+    only_office_enrolls = are_classes_unchanged or tx.role >= Role.office.rank()
+    kept_enrolls = tx.keeps_rule("only the office changes a student's classes", only_office_enrolls)
+    proved require kept_enrolls
+
+    claims_stay = are_classes_unchanged or claims.all_changes(before.claims, (_, _, _) => false)
+    kept_claims_stay = tx.keeps_rule("changing a student's classes touches no claim", claims_stay)
+    proved require kept_claims_stay
+
+    // This isn't among the invariants, since they can't look inside a student's row.
+    enrolled_class_exists = enrollments.all_changes(before.enrollments, (_, _, new_row) => {
+      enrolled_in(new_row).all(id => classes.has(id))
+    })
+      and classes.all_changes(before.classes, (id, _, _) => {
+        classes.has(id) or not enrollments.all().values().any(row => enrolled_in(row).has(id))
+      })
+
+    tx.guard_rule("a student's classes exist", enrolled_class_exists)
 
     // Carrying their skips over says nothing new.
     only_own_days = availability.all_changes(
@@ -353,13 +378,16 @@ pub State is saved_state.Stored {
 
   // These hold for all of the rows, and a new release tests them before it starts.
   fn invariants(before: State, after: State, edit checks: saved_state.Checks) {
-    State { classes, topics, sessions, availability, claims, .. } = after
+    State { classes, topics, sessions, availability, enrollments, claims, .. } = after
 
     // Otherwise a student couldn't read their own row, and its owner could.
     owned_by_student = claims.all_changes(before.claims, ((student_id, _), _, new_row) => {
       new_row is none or new_row?.owner == student_id
     })
       and availability.all_changes(before.availability, (student_id, _, new_row) => {
+        new_row is none or new_row?.owner == student_id
+      })
+      and enrollments.all_changes(before.enrollments, (student_id, _, new_row) => {
         new_row is none or new_row?.owner == student_id
       })
 
@@ -399,6 +427,8 @@ fn terms(row: Session?) -> (Text, Text, Span, Int, Bool)? {
   Session { topic_id, instructor_id, span, minimum, is_in_cycle, is_canceled: _ } = try row
   (topic_id, instructor_id, span, minimum, is_in_cycle)
 }
+
+fn enrolled_in(stored: Private<Enrollment>?) -> List<Text> { opened(stored)?.class_ids else [] }
 
 // ## What the rules see in a claim
 

@@ -6,7 +6,8 @@ import ./records { Verdict }
 
 // Ivo teaches a session on signs, on the evening of March 1, and has taught one already. For that
 // one, Ann's claim is waiting, Di's is accepted and Ed's was returned. Another session is just
-// beginning, and one was canceled. Di's skips are as an earlier release saved them.
+// beginning, and one was canceled. Di's skips are as an earlier release saved them, and she has the
+// only class.
 fn sample_state() -> State {
   var db = State {}
   db.topics.put("signs", Topic { title: "Signs", minimum: 80, is_required: true, position: 1 })
@@ -19,6 +20,8 @@ fn sample_state() -> State {
     skipped_ids: ["monday", "gone", "canceled", "under way"],
   }))
 
+  db.classes.put("motorcycle", LicenseClass { name: "Motorcycle" })
+  enroll(edit db, "di", ["motorcycle"])
   put_claim(edit db, "ann", "held")
   put_claim(edit db, "di", "held", verdict: :accepted)
   put_claim(edit db, "ed", "held", verdict: :returned("You weren't there"))
@@ -127,6 +130,34 @@ test "a topic's classes exist" {
 
   before.topics.put("towing", towing)
   expect is_allowed_in(before, "olga", rank, db => db.classes.remove("car")) == (class_id != "car")
+}
+
+fn enroll(edit db: State, student_id: Str, class_ids: List<Text>) {
+  db.enrollments.put(student_id, Private(student_id, Enrollment { class_ids }))
+}
+
+test "only the office changes a student's classes" {
+  (user_id, role) = (each("ann", "di", "ivo"), each(Role.all))
+  expect is_allowed(user_id, role.rank(), db => enroll(edit db, "ann", ["motorcycle"]))
+    == (role is :office)
+  expect is_allowed(user_id, role.rank(), db => db.enrollments.remove("di")) == (role is :office)
+}
+
+test "changing a student's classes touches no claim, even one that the caller could decide" {
+  is_enrolling = each(false, true)
+  expect is_allowed("ivo", Role.office.rank(), db => {
+    if is_enrolling { enroll(edit db, "ann", ["motorcycle"]) }
+    put_claim(edit db, "ann", "held", verdict: :accepted)
+  }) != is_enrolling
+}
+
+test "a student's classes exist" {
+  expect not office_may(db => enroll(edit db, "ann", ["motorcycle", "gone"]))
+  expect not office_may(db => db.classes.remove("motorcycle"))
+  expect office_may(db => {
+    enroll(edit db, "di", [])
+    db.classes.remove("motorcycle")
+  })
 }
 
 test "only its student hands in, changes or withdraws a claim" {
@@ -326,5 +357,7 @@ test "a private row belongs to the student in its key" {
   }
 
   expect is_allowed("ann", db => db.availability.put("ann", Private(owner, Availability {})))
+    == (owner == "ann")
+  expect office_may(db => db.enrollments.put("ann", Private(owner, Enrollment { class_ids: [] })))
     == (owner == "ann")
 }

@@ -5,6 +5,7 @@ import server/backend { Now, Staff }
 import ./access { StudentFile }
 import ./account
 import ./claims { ShownClaim }
+import ./classes { ListedClass }
 import ./credit
 import ./people
 import ./planner { Finish, Prospects }
@@ -19,12 +20,13 @@ pub data ListedStudent {
   id: Text,
   name: Text,
   email: Text,
+  class_names: List<Text>,
   completed: Int,
   finish: Finish,
   last_attended: time.Date?,
 }
 
-pub data Roster { topic_count: Int, students: List<ListedStudent> }
+pub data Roster { topic_count: Int, classes: List<ListedClass>, students: List<ListedStudent> }
 
 // This leaves out accounts that are disabled, and invitations that haven't been accepted.
 export query list(staff: Staff, now: Now) -> Roster {
@@ -45,7 +47,7 @@ export query list(staff: Staff, now: Now) -> Roster {
     students.push(listed(db, file, member.name, required, prospects))
   }
 
-  Roster { topic_count: required.size, students }
+  Roster { topic_count: required.size, classes: classes.in_order(db), students }
 }
 
 fn listed(
@@ -66,6 +68,7 @@ fn listed(
     id: file.student_id(),
     name: account.name_of(db, file.student_id()),
     email,
+    class_names: classes.names_of(db, file.class_ids(db)),
     completed: required.size - missing.size,
     finish,
     last_attended: last_attended(db, file),
@@ -77,7 +80,13 @@ fn last_attended(db: State, file: StudentFile) -> time.Date? {
   accepted.filter_map(((session_id, _)) => db.sessions.get(session_id)?.span.day).max()
 }
 
-pub data StudentRecord { name: Text, email: Text, progress: Progress, claims: List<ShownClaim> }
+pub data StudentRecord {
+  name: Text,
+  email: Text,
+  class_ids: List<Text>,
+  progress: Progress,
+  claims: List<ShownClaim>,
+}
 
 export query one(staff: Staff, now: Now, id: Text) -> StudentRecord {
   (db, accounts) = (database.state(), database.members())
@@ -86,6 +95,7 @@ export query one(staff: Staff, now: Now, id: Text) -> StudentRecord {
   StudentRecord {
     name,
     email: people.email_of(staff, id),
+    class_ids: file.class_ids(db),
     progress: progress.of(db, accounts, file, db.school.wall_time(now)),
     claims: claims.listed(db, accounts, file),
   }

@@ -1,6 +1,7 @@
 // The staff's list of accounts. For anyone else the query is refused, and they get the error page.
 import fields
 import icons { Icon }
+import router
 import extra/data_table { DataTable }
 import widgets/dialog
 import widgets/menus
@@ -77,6 +78,12 @@ view PeopleScreen() at "/people" in Shell {
 view PersonMenu(person: Person, is_office: Bool) {
   <menus.Menu class="ghost icon small" aria-label="Change {person.email}">
     view label() { <Icon name={icons.ellipsis}/> }
+    // The list of students leaves out some who may have classes, such as those who are disabled.
+    if is_office and person.role is :student {
+      <menus.MenuItem on.click={router.push("/students/{person.id}")}>
+        "Open their record"
+      </menus.MenuItem>
+    }
     for role in Role.all.filter(it => is_office and it != person.role) key role {
       <menus.MenuItem on.click={await Server.people.set_role(person.id, role)}>
         "Make {role.name}"

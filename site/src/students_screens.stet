@@ -4,8 +4,11 @@ import icons { Icon }
 import locale
 import time
 import extra/data_table { DataTable }
+import ../../src/account
 import ../../src/students { ListedStudent }
 import ./claim_parts { MinutesBar, Remarks, VerdictBadge }
+import ./class_parts { ClassBadges }
+import ./enrollment_forms { SetClassesButton }
 import ./layout { Shell }
 import ./parts { SessionTitle }
 import ./plan { Plan }
@@ -14,6 +17,7 @@ data Row {
   id: Text,
   name: Text,
   email: Text,
+  classes: List<Text>,
   completed: Int,
   status: Text,
   finish: time.Date?,
@@ -30,18 +34,19 @@ fn row_of(student: ListedStudent, topic_count: Int) -> Row {
     else => ("No date", none)
   }
 
-  Row { id, name, email, completed, status, finish, last_attended }
+  Row { id, name, email, classes: student.class_names, completed, status, finish, last_attended }
 }
 
 view StudentsScreen() at "/students" in Shell {
   live roster = await Server.students.list()
   live columns = [
     data_table.column("name", "Name", also_shows: ["email"]),
+    data_table.column("classes", "Classes", sortable: false, filter: true),
     data_table.column("completed", "Topics", searchable: false),
     data_table.column("status", "Status", filter: true),
     data_table.column("finish", "Earliest finish", searchable: false),
     data_table.column("last_attended", "Last attended", searchable: false),
-  ]
+  ].filter(column => column.field != "classes" or not @roster.classes.is_empty())
 
   live rows = @roster.students.map(student => row_of(student, @roster.topic_count))
   live table = data_table.table(@rows, row => row.id, @columns, default_sort: "name")
@@ -64,6 +69,8 @@ view Cell(row: Row, field: Str, topic_count: Int) {
       <a class="row-link" href="/students/{row.id}">{row.name}</a>
       <small>{row.email}</small>
     </div>
+    "classes" if row.classes.is_empty() => <span class="muted">"No class"</span>
+    "classes" => <ClassBadges names={row.classes}/>
     "completed" => <span class="tally">
       <progress value={row.completed} max={max(topic_count, 1)} aria-hidden="true"></progress>
       "{row.completed} of {topic_count}"
@@ -85,12 +92,18 @@ view DateCell(day: time.Date?) {
 }
 
 view StudentScreen(id: Text) at "/students/{id}" in Shell {
+  live me = await Server.account.me()
   live record = await Server.students.one(id)
 
   <title>{@record.name}</title>
   <div class="row spread">
     <a class="back" href="/students"><Icon name={icons.arrow_left}/>"Students"</a>
-    <span class="muted">{@record.email}</span>
+    <div class="row">
+      <span class="muted">{@record.email}</span>
+      if @me.role is :office {
+        <SetClassesButton student_id={id} name={@record.name} class_ids={@record.class_ids}/>
+      }
+    </div>
   </div>
   <Plan progress={@record.progress} heading="{@record.name}'s earliest finish" is_own={false}/>
   <div class="card stack">

@@ -1,0 +1,41 @@
+// The office gives students their classes. That changes what they need, and none of their claims.
+import calls { Edit }
+import server/backend { Staff, Tx }
+import server/private_rows { Private }
+import ./access
+import ./account
+import ./classes
+import ./records { Enrollment }
+import ./roles
+import ./state { State }
+
+export mutation set(
+  staff: Staff,
+  edit db: State,
+  edit tx: Tx,
+  student_id: Text,
+  change: Edit<List<Text>>,
+) -> List<Text> {
+  access.check_is_office(staff)
+  if not roles.is_student(tx.members, student_id) {
+    fail calls.invalid("Only a student has classes.")
+  }
+
+  class_ids = classes.chosen(db, change.over(access.file_of(staff, student_id).class_ids(db)))
+  db.enrollments.put(student_id, Private(student_id, Enrollment { class_ids }))
+  class_ids
+}
+
+// For a class that's about to be removed. That's refused while a student has it, and it's taken
+// from anyone who has since joined the staff, or whose invitation was withdrawn.
+pub fn release(edit db: State, tx: Tx, staff: Staff, class_id: Str) {
+  for id in db.enrollments.all().keys() {
+    had = access.file_of(staff, id).class_ids(db)
+    if not had.has(class_id) { continue }
+    if tx.members.get(id) is some(member) and roles.with_rank(member.role) is :student {
+      fail calls.invalid("{account.name_of(db, id)} ({member.name}) has that class, so it stays.")
+    }
+
+    db.enrollments.put(id, Private(id, Enrollment { class_ids: had.filter(it => it != class_id) }))
+  }
+}
