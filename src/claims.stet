@@ -10,6 +10,7 @@ import ./records { Attendance, Missed, Note, Session, Verdict }
 import ./roles
 import ./sessions { ShownSession }
 import ./state { database, State }
+import ./topics
 
 pub data ClaimDetails { missed: Missed, note: Note }
 
@@ -64,11 +65,13 @@ export query mine(user: User) -> List<ShownClaim> {
 
 const recent_days = 14
 
-// The sessions of the last two weeks that the user could claim and hasn't, latest first.
+// The sessions of the last two weeks that the user could claim and hasn't, latest first. One who
+// has a class isn't asked about those that are only for others.
 export query unclaimed(user: User, db: State, now: Now) -> List<ShownSession> {
-  wall_time = db.school.wall_time(now)
+  (wall_time, own) = (db.school.wall_time(now), access.own_file(user).class_ids(db))
   sessions.lately_held(db, wall_time, recent_days)
     .filter(((id, it)) => refusal(user, it, wall_time) is none and not db.claims.has((user.id, id)))
+    .filter(((_, it)) => own.is_empty() or not topics.find(db, it.topic_id).is_only_for_others(own))
     .map(((id, session)) => sessions.shown(db, id, session))
 }
 

@@ -172,7 +172,7 @@ fn Model.check_outlook(self, sent: Outlook) {
 fn Model.check(self, cast: Cast) {
   @check_outlook(cast.office.send(Server.cycle.outlook()))
   roster = cast.ivo.send(Server.students.list())
-  expect roster.topic_count == @required().size and roster.students.size == @pupils.size
+  expect roster.students.size == @pupils.size
   for index, pupil in @pupils {
     sent = cast.students[index].send(Server.progress.mine())
     @check_progress(pupil, sent)
@@ -181,6 +181,7 @@ fn Model.check(self, cast: Cast) {
     listed = roster.students.first_where(it => it.id == pupil.id) else never
     attended = pupil.entries.filter(it => it.outcome is :accepted)
     expect listed.finish == @finish(pupil)
+    expect listed.topic_count == @required().size
     expect listed.completed == @required().size - @missing(pupil, [:accepted]).size
     expect listed.last_attended == attended.map(it => date_at(@lessons[it.lesson].hour)).max()
   }

@@ -7,6 +7,7 @@ import server/saved_state
 import ../share/timing { every_weekday, Span, WallTime, Weekday }
 import ./access { StudentFile }
 import ./claims
+import ./classes
 import ./credit { Visit }
 import ./planner { Finish, Offer, Prospects }
 import ./promises
@@ -34,9 +35,13 @@ pub data TopicProgress {
 // What the finish would be if the student could come on one more weekday.
 pub data Shortcut { weekday: Weekday, finish: Finish }
 
+// The finish for the topics for everyone and those of one class, which are `topic_count` in all.
+pub data ClassProgress { key id: Text, name: Text, topic_count: Int, finish: Finish }
+
 pub data Progress {
   today: time.Date,
-  topics: List<TopicProgress>,  // The required ones, in the order of the cycle.
+  classes: List<ClassProgress>,
+  topics: List<TopicProgress>,  // Those that the student needs, in the list's order.
   finish: Finish,
   finish_if_accepted: Finish,
   weekdays: List<Weekday>,
@@ -46,22 +51,28 @@ pub data Progress {
   stuck: List<ShownSession>,  // The session of each waiting claim that nobody can decide.
 }
 
-// It has the earliest finish, and just the required topics, each as the saved rows have it.
+// It has the earliest finishes, and just the student's topics, each as the saved rows have it.
 spec fn is_right(db: State, student_id: Str, now: WallTime, sent: Progress) -> Bool {
+  class_ids = promises.saved_classes(db, student_id) else return false
   has_all = every id: Text {
-    if promises.is_required(db, id) {
+    if promises.is_needed(db, class_ids, id) {
       any topic in sent.topics { topic.id == id }
     }
   }
 
   are_right = every topic in sent.topics {
-    promises.is_required(db, topic.id)
+    promises.is_needed(db, class_ids, topic.id)
       and (topic.standing is :completed) == promises.has_completed(db, student_id, topic.id)
       and (topic.standing is :missing) != promises.would_complete(db, student_id, topic.id)
       and (topic.standing is :completed or is_right_pick(db, student_id, now, topic.id, topic.pick))
   }
 
-  promises.is_earliest(db, student_id, now, sent.finish)
+  are_classes_right = sent.classes.size == class_ids.size and every i, one in sent.classes {
+    one.id == class_ids[i] and promises.is_earliest(db, student_id, [one.id], now, one.finish)
+  }
+
+  promises.is_earliest(db, student_id, class_ids, now, sent.finish)
+    and are_classes_right
     and has_all
     and are_right
     and are_right_skips(db, student_id, now, sent.skipped)
@@ -96,8 +107,9 @@ export query mine(user: User, now: Now) -> Progress {
 pub fn of(db: State, accounts: Members, file: StudentFile, now: WallTime) -> Progress {
   claim is_right(db, file.student_id(), now, result)
 
-  (required, visits) = (topics.required(db), visits_in(db, file))
-  ids = required.map(topic => topic.id)
+  (class_ids, visits) = (file.class_ids(db), visits_in(db, file))
+  ids = topics.needed_by(db, class_ids)
+  needed = topics.required(db).filter(topic => ids.has(topic.id))
   missing = credit.missing(ids, visits)
   missing_if_accepted = credit.missing(ids, credit.if_accepted(visits))
 
@@ -107,10 +119,11 @@ pub fn of(db: State, accounts: Members, file: StudentFile, now: WallTime) -> Pro
 
   prospects = Prospects { offers: offers(db, now), availability: file.availability(db), now }
   finish = prospects.finish(missing)
-  proof finish_is_earliest(db, file.student_id(), prospects, missing, finish)
+  proof finish_is_earliest(db, file.student_id(), class_ids, prospects, missing, finish)
   Progress {
     today: now.day,
-    topics: required.map(
+    classes: class_ids.map(id => class_progress(db, prospects, missing, id)),
+    topics: needed.map(
       topic => topic_progress(
         db, prospects, topic, missing, missing_if_accepted, missing_if_decided,
       )
@@ -158,6 +171,13 @@ pub fn offers(db: State, now: WallTime) -> List<Offer> {
   db.sessions_from(now.day).map(((id, session)) => {
     Offer { id, topic_id: session.topic_id, span: session.span, is_canceled: session.is_canceled }
   })
+}
+
+// `missing` is what the student is missing for all of their classes.
+fn class_progress(db: State, prospects: Prospects, missing: [Text], id: Str) -> ClassProgress {
+  needed = topics.needed_by(db, [id])
+  finish = prospects.finish(missing.filter(topic_id => needed.has(topic_id)))
+  ClassProgress { id, name: classes.name_of(db, id), topic_count: needed.size, finish }
 }
 
 fn topic_progress(
@@ -281,14 +301,18 @@ proof fn reach_is_the_same(
 pub proof fn finish_is_earliest(
   db: State,
   student_id: Str,
+  class_ids: [Text],
   prospects: Prospects,
   missing: [Text],
   finish: Finish,
 ) {
   require are_prospects(db, student_id, prospects)
-  require every id: Text { missing.has(id) == promises.is_missing(db, student_id, id) }
+  require every id: Text {
+    missing.has(id) == promises.is_missing(db, student_id, class_ids, id)
+  }
+
   require finish == prospects.finish(missing)
-  claim promises.is_earliest(db, student_id, prospects.now, finish)
+  claim promises.is_earliest(db, student_id, class_ids, prospects.now, finish)
 
   last = if finish is :on(day) { Int(day.day_number()) } else { 0 }
   prove every id: Text {

@@ -50,8 +50,15 @@ pub spec fn is_required(db: State, topic_id: Str) -> Bool {
   db.topics.row(topic_id) is some(topic) and topic.is_required
 }
 
-pub spec fn is_missing(db: State, student_id: Str, topic_id: Str) -> Bool {
-  is_required(db, topic_id) and not has_completed(db, student_id, topic_id)
+// Whether the topic is for everyone, or for one of these classes.
+pub spec fn is_needed(db: State, class_ids: [Text], topic_id: Str) -> Bool {
+  db.topics.row(topic_id) is some(topic)
+    and topic.is_required
+    and (topic.class_ids.is_empty() or any id in class_ids { topic.class_ids.has(id) })
+}
+
+pub spec fn is_missing(db: State, student_id: Str, class_ids: [Text], topic_id: Str) -> Bool {
+  is_needed(db, class_ids, topic_id) and not has_completed(db, student_id, topic_id)
 }
 
 // ## Sessions and the finish
@@ -117,25 +124,32 @@ pub spec fn is_next(
   next.topic_id == topic_id and can_attend(db, student_id, now, session_id) and is_first
 }
 
-pub spec fn is_earliest(db: State, student_id: Str, now: WallTime, finish: Finish) -> Bool {
+// Whether this is the student's finish for just the topics that these classes need.
+pub spec fn is_earliest(
+  db: State,
+  student_id: Str,
+  class_ids: [Text],
+  now: WallTime,
+  finish: Finish,
+) -> Bool {
   match finish {
-    :done => every id: Text { not is_missing(db, student_id, id) }
+    :done => every id: Text { not is_missing(db, student_id, class_ids, id) }
     :unknown => any id: Text {
-      is_missing(db, student_id, id) and not can_learn(db, student_id, now, id)
+      is_missing(db, student_id, class_ids, id) and not can_learn(db, student_id, now, id)
     }
     :on(day) => {
       is_enough = every id: Text {
-        if is_missing(db, student_id, id) {
+        if is_missing(db, student_id, class_ids, id) {
           can_learn_by(db, student_id, now, id, day.day_number())
         }
       }
 
-      is_needed = any id: Text {
-        is_missing(db, student_id, id)
+      is_no_sooner = any id: Text {
+        is_missing(db, student_id, class_ids, id)
           and not can_learn_by(db, student_id, now, id, day.day_number() - 1)
       }
 
-      is_enough and is_needed
+      is_enough and is_no_sooner
     }
   }
 }

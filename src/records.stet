@@ -26,6 +26,10 @@ pub data Topic {
   class_ids: List<Text> = [],  // The classes that require it. With none, everyone does.
 } where is_required or class_ids.is_empty()
 
+pub fn Topic.is_only_for_others(self, own_class_ids: [Text]) -> Bool {
+  not @class_ids.is_empty() and not @class_ids.any(id => own_class_ids.has(id))
+}
+
 // `zone` is a name from the tz database. The timetable's dates and times are those on its clocks.
 pub data School { name: UserName = "Theory lessons", zone: Text = "UTC" }
 

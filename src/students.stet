@@ -22,16 +22,17 @@ pub data ListedStudent {
   email: Text,
   class_names: List<Text>,
   completed: Int,
+  topic_count: Int,  // How many this student needs.
   finish: Finish,
   last_attended: time.Date?,
 }
 
-pub data Roster { topic_count: Int, classes: List<ListedClass>, students: List<ListedStudent> }
+pub data Roster { classes: List<ListedClass>, students: List<ListedStudent> }
 
 // This leaves out accounts that are disabled, and invitations that haven't been accepted.
 export query list(staff: Staff, now: Now) -> Roster {
   db = database.state()
-  (required, wall_time) = (topics.required(db).map(topic => topic.id), db.school.wall_time(now))
+  wall_time = db.school.wall_time(now)
   offers = progress.offers(db, wall_time)
   var prospects = Prospects { offers, availability: Availability {}, now: wall_time }
   var students = List<ListedStudent>()
@@ -44,32 +45,29 @@ export query list(staff: Staff, now: Now) -> Roster {
 
     file = access.file_of(staff, member.id)
     prospects.availability = file.availability(db)
-    students.push(listed(db, file, member.name, required, prospects))
+    students.push(listed(db, file, member.name, prospects))
   }
 
-  Roster { topic_count: required.size, classes: classes.in_order(db), students }
+  Roster { classes: classes.in_order(db), students }
 }
 
-fn listed(
-  db: State,
-  file: StudentFile,
-  email: Str,
-  required: [Text],
-  prospects: Prospects,
-) -> ListedStudent {
-  proved require every id: Text { required.has(id) == promises.is_required(db, id) }
+fn listed(db: State, file: StudentFile, email: Str, prospects: Prospects) -> ListedStudent {
   proved require progress.are_prospects(db, file.student_id(), prospects)
-  claim promises.is_earliest(db, result.id, prospects.now, result.finish)
+  claim promises.saved_classes(db, result.id) is some(own)
+    and promises.is_earliest(db, result.id, own, prospects.now, result.finish)
 
-  missing = credit.missing(required, progress.visits_in(db, file))
+  class_ids = file.class_ids(db)
+  needed = topics.needed_by(db, class_ids)
+  missing = credit.missing(needed, progress.visits_in(db, file))
   finish = prospects.finish(missing)
-  proof progress.finish_is_earliest(db, file.student_id(), prospects, missing, finish)
+  proof progress.finish_is_earliest(db, file.student_id(), class_ids, prospects, missing, finish)
   ListedStudent {
     id: file.student_id(),
     name: account.name_of(db, file.student_id()),
     email,
-    class_names: classes.names_of(db, file.class_ids(db)),
-    completed: required.size - missing.size,
+    class_names: classes.names_of(db, class_ids),
+    completed: needed.size - missing.size,
+    topic_count: needed.size,
     finish,
     last_attended: last_attended(db, file),
   }

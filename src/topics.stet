@@ -72,6 +72,16 @@ pub fn required(db: State) -> List<ListedTopic> {
   in_order(db).filter(it => it.details.is_required)
 }
 
+// The ids of the topics for everyone and for these classes, each once.
+pub fn needed_by(db: State, class_ids: [Text]) -> List<Text> {
+  claim every id: Text { result.has(id) == promises.is_needed(db, class_ids, id) }
+
+  db.topics.all()
+    .to_list()
+    .filter(((_, topic)) => topic.is_required and not topic.is_only_for_others(class_ids))
+    .map(((id, _)) => id)
+}
+
 pub fn number_of(db: State, topic: Topic) -> Int? {
   if not topic.is_required { return none }
   db.topics.all().values().count(other => other.is_required and other.position <= topic.position)

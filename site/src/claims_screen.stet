@@ -24,7 +24,7 @@ view ClaimsScreen() at "/claims" in Shell {
     </ul>
     <p class="muted">
       if @unclaimed.is_empty() { "There's nothing to claim from the last two weeks. " }
-      "To claim an older session, open it in the "
+      "To claim any other session, open it in the "
       <a href="/timetable">"timetable"</a>
       "."
     </p>

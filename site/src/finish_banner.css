@@ -19,6 +19,10 @@ h1 { color: var(--marking); font-size: 0.875rem; letter-spacing: 0.08em; text-tr
 .detail { color: #c3ccd9; font-size: 1.0625rem }
 .hope { margin-top: 0.5rem; padding: 0.5rem 0.75rem; border: 1px dashed var(--marking); border-radius: 0.5rem }
 
+.own-classes { display: flex; flex-wrap: wrap; gap: 0.375rem; margin: 0; padding: 0; list-style: none }
+.own-classes:empty { display: none }
+.own-classes li { margin: 0; padding: 0.25rem 0.625rem; border-radius: 0.5rem; background: #ffffff1f; overflow-wrap: anywhere }
+
 .legend { display: flex; flex-wrap: wrap; gap: 0.25rem 1rem; margin: 1rem 0 0; padding: 0; color: #c3ccd9; font-size: 0.8125rem }
 .legend li { display: flex; align-items: center; gap: 0.375rem; margin: 0 }
 .legend li::before { content: ""; width: 0.75rem; height: 0.75rem; border: 1.5px solid #aab6c8; border-radius: 50% }

@@ -1,7 +1,7 @@
 // The top of a plan, which has the earliest finish.
 import locale
 import time
-import ../../src/progress { Progress }
+import ../../src/progress { ClassProgress, Progress }
 import ./roundabout { Roundabout }
 import ./words
 
@@ -30,6 +30,7 @@ pub view FinishBanner(progress: Progress, heading: Str) {
           </p>
         }
       }
+      <ClassList classes={progress.classes}/>
       if progress.finish_if_accepted != progress.finish {
         <p class="hope">
           "If the waiting claims are accepted: "
@@ -50,4 +51,24 @@ pub view FinishBanner(progress: Progress, heading: Str) {
     </div>
     <Roundabout topics={progress.topics}/>
   </div>
+}
+
+// One class's finish is the plan's, so it's only named.
+view ClassList(classes: [ClassProgress]) {
+  <ul class="own-classes" aria-label="Classes">
+    for one in classes {
+      <li>
+        {one.name}
+        if classes.size > 1 { ": " <strong>{finish_of(one)}</strong> }
+      </li>
+    }
+  </ul>
+}
+
+fn finish_of(one: ClassProgress) -> Text {
+  match one.finish {
+    :on(day) => words.short_date(day)
+    :done if one.topic_count > 0 => "complete"
+    else => "no date yet"
+  }
 }

@@ -1,4 +1,4 @@
-// The cycle, drawn as a roundabout with a stop for each required topic.
+// The cycle, drawn as a roundabout with a stop for each topic that the student needs.
 import ../../src/progress { TopicProgress }
 
 const road_radius = 82.0
@@ -24,7 +24,7 @@ pub view Roundabout(topics: [TopicProgress]) {
         transform="translate({(road_radius * angle.sin()).to_fixed(1)} {(-road_radius * angle.cos()).to_fixed(1)})"
       >
         <circle r={@stop_radius}/>
-        <text font-size={@stop_radius}>"{index + 1}"</text>
+        <text font-size={@stop_radius}>"{topic.number else 0}"</text>
       </g>
     }
     <text class="total" y="-8">"{@completed}/{topics.size}"</text>

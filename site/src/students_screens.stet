@@ -19,6 +19,7 @@ data Row {
   email: Text,
   classes: List<Text>,
   completed: Int,
+  topic_count: Int,
   status: Text,
   finish: time.Date?,
   last_attended: time.Date?,
@@ -26,15 +27,25 @@ data Row {
 
 Row is fields.Fields
 
-fn row_of(student: ListedStudent, topic_count: Int) -> Row {
-  ListedStudent { id, name, email, completed, last_attended, .. } = student
+fn row_of(student: ListedStudent) -> Row {
+  ListedStudent { id, name, email, completed, topic_count, last_attended, .. } = student
   (status, finish) = match student.finish {
     :on(day) => ("On the way", some(day))
     :done if topic_count > 0 => ("Complete", none)
     else => ("No date", none)
   }
 
-  Row { id, name, email, classes: student.class_names, completed, status, finish, last_attended }
+  Row {
+    id,
+    name,
+    email,
+    classes: student.class_names,
+    completed,
+    topic_count,
+    status,
+    finish,
+    last_attended,
+  }
 }
 
 view StudentsScreen() at "/students" in Shell {
@@ -48,7 +59,7 @@ view StudentsScreen() at "/students" in Shell {
     data_table.column("last_attended", "Last attended", searchable: false),
   ].filter(column => column.field != "classes" or not @roster.classes.is_empty())
 
-  live rows = @roster.students.map(student => row_of(student, @roster.topic_count))
+  live rows = @roster.students.map(row_of)
   live table = data_table.table(@rows, row => row.id, @columns, default_sort: "name")
 
   <title>"Students"</title>
@@ -58,12 +69,12 @@ view StudentsScreen() at "/students" in Shell {
   </hgroup>
   <DataTable table={@table} label="Students" empty="No students have joined yet.">
     view cell(row, field) {
-      <Cell row={row} field={field} topic_count={@roster.topic_count}/>
+      <Cell row={row} field={field}/>
     }
   </DataTable>
 }
 
-view Cell(row: Row, field: Str, topic_count: Int) {
+view Cell(row: Row, field: Str) {
   match field {
     "name" => <div class="titled">
       <a class="row-link" href="/students/{row.id}">{row.name}</a>
@@ -72,8 +83,8 @@ view Cell(row: Row, field: Str, topic_count: Int) {
     "classes" if row.classes.is_empty() => <span class="muted">"No class"</span>
     "classes" => <ClassBadges names={row.classes}/>
     "completed" => <span class="tally">
-      <progress value={row.completed} max={max(topic_count, 1)} aria-hidden="true"></progress>
-      "{row.completed} of {topic_count}"
+      <progress value={row.completed} max={max(row.topic_count, 1)} aria-hidden="true"></progress>
+      "{row.completed} of {row.topic_count}"
     </span>
     "status" => <span
       class="badge"
