@@ -84,3 +84,9 @@ pub fn StudentFile.class_ids(self, db: State) -> List<Text> {
   stored = db.enrollments.get(@student_id()) else return []
   stored.read(@reader)?.class_ids else panic("a student owns the row that's under their id")
 }
+
+pub fn StudentFile.lacks_class(self, db: State) -> Bool {
+  claim result == promises.lacks_class(db, @student_id())
+
+  db.classes.size() > 0 and @class_ids(db).is_empty()
+}

@@ -13,6 +13,7 @@ pub type Chore =
   | add_topics
   | add_week
   | fill_timetable(topic_count: Int)         // So many topics have under two sessions to come.
+  | set_classes(student_count: Int)          // So many students have none.
   | replace_instructor(first: ShownSession)  // Its instructor no longer teaches here.
   | free_claims(Stuck)
 
@@ -30,11 +31,16 @@ export query list(staff: Staff, now: Now) -> List<Chore> {
   // cost.
   scarce = required.count(topic => to_come.count(((_, it)) => it.topic_id == topic.id) < 2)
 
+  classless = database.members()
+    .list().items
+    .count(it => roles.learns_here(it) and access.file_of(staff, it.id).lacks_class(db))
+
   var chores = List<Chore>()
   if db.sessions.size() == 0 and db.school.zone == "UTC" { chores.push(:check_zone) }
   if required.is_empty() { chores.push(:add_topics) }
   if db.slots.size() == 0 and to_come.is_empty() { chores.push(:add_week) }
   if scarce > 0 { chores.push(:fill_timetable(scarce)) }
+  if classless > 0 { chores.push(:set_classes(classless)) }
   if to_come.first_where(((_, it)) => not teaches_here(it.instructor_id)) is some((id, session)) {
     chores.push(:replace_instructor(sessions.shown(db, id, session)))
   }

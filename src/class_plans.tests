@@ -1,6 +1,7 @@
 // What students of each class are shown, against answers that were worked out by hand.
 import test_tabs { BrowserTab, css }
 import server/scenarios
+import ./account { signed_in }
 import ./claims
 import ./classes { add_class }
 import ./classroom { accept, hand_in }
@@ -8,6 +9,7 @@ import ./enrollments { set_classes }
 import ./licenses { licenses }
 import ./main { play_in_january }
 import ./mondays { finishes_on, name_of }
+import ./people { invited }
 import ./progress
 import ./topics { add_topic, set_topic_classes }
 
@@ -115,5 +117,51 @@ test "a class that needs no topics at all isn't called complete" {
       == ["Monday, January 25, 2027", "Car: Mon, Jan 25", "Truck: no date yet"]
     expect banner(school.student("bo", [truck]).0.open_tab("/plan")).is_empty()
     expect school.ivo.open_tab("/students").texts(css("td > .badge")) == ["On the way", "No date"]
+  })
+}
+
+const not_whole =
+  "This isn't the whole plan until the office sets your class. It has only the topics for everyone."
+
+test "a student who has no class gets a partial plan, and is never called complete" {
+  play_in_january(() => {
+    (school, (ann, ann_id)) = (licenses(), invited("ann"))
+    office = school.office
+    office.send(Server.people.set_disabled(invited("gone").1, true))
+    office.send(Server.people.invite("Not yet", "not-yet@example.com", :student))
+    (tab, desk, staff) =
+      (ann.open_tab("/plan"), office.open_tab("/review"), school.ivo.open_tab("/students"))
+    expect banner(tab) == ["Monday, January 18, 2027"] and tab.is_visible(not_whole)
+    expect tab.texts(css(".route strong")) == ["A", "B"]
+    expect desk.texts(css(".chores small")) == ["There's no class yet for 1 student."]
+
+    held = [school.teach(school.a, "2027-01-04"), school.teach(school.b, "2027-01-05")]
+    for id in held { hand_in(ann, id) }
+    for screen in [tab, staff] { screen.reload() }
+    expect banner(tab) == [
+      "Monday, January 18, 2027",
+      "If the waiting claims are accepted: the rest depends on the class",
+    ]
+    expect staff.texts(css(".tally, td > .badge")) == ["0 of 2", "On the way"]
+
+    for id in held { accept(school.ivo, ann, id) }
+    for screen in [tab, staff] { screen.reload() }
+    expect banner(tab) == ["No class yet"] and tab.is_visible(not_whole)
+    expect staff.texts(css(".tally, td > .badge")) == ["2 of 2", "Needs a class"]
+    expect banner(office.open_tab("/students/{ann_id}")) == ["No class yet"]
+
+    set_classes(office, ann_id, [copy school.car])
+    for screen in [tab, desk] { screen.reload() }
+    expect school.tallies() == ["2 of 3"] and finishes_on(ann, "2027-01-25")
+    expect not tab.is_visible(not_whole) and not desk.is_visible("For the office")
+  })
+}
+
+test "a student who has no class is told so, even if no topic is for everyone" {
+  play_in_january(() => {
+    office = signed_in("admin")
+    _ = add_topic(office, "C", class_ids: [add_class(office, "Car")])
+    tab = invited("ann").0.open_tab("/plan")
+    expect tab.is_visible(not_whole) and tab.count(css(".finish, .empty")) == 0
   })
 }

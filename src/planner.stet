@@ -7,10 +7,16 @@ import ./records { Availability }
 pub data Offer { id: Text, topic_id: Text, span: Span, is_canceled: Bool }
 
 // All that a plan is made from. The offers may be in any order.
-pub data Prospects { offers: List<Offer>, availability: Availability, now: WallTime }
+pub data Prospects {
+  offers: List<Offer>,
+  availability: Availability,
+  now: WallTime,
+  lacks_class: Bool = false,  // The school has classes, and the student has none.
+}
 
-// It's `unknown` if some missing topic has no session that suits the student.
-pub type Finish = done | on(time.Date) | unknown
+// It's `unknown` if some missing topic has no session that suits the student. One who lacks a class
+// is never `done`, and `awaits_class` once nothing is missing.
+pub type Finish = done | awaits_class | on(time.Date) | unknown
 
 // ## The rules, for the claims to compare the code with
 
@@ -69,7 +75,8 @@ pub fn Prospects.next_session(self, topic_id: Str) -> Offer? {
 }
 
 pub fn Prospects.finish(self, missing: [Text]) -> Finish {
-  claim (result is :done) == missing.is_empty()
+  claim (result is :done) == (missing.is_empty() and not @lacks_class)
+  claim (result is :awaits_class) == (missing.is_empty() and @lacks_class)
   claim (result is :unknown) == (any topic_id in missing { is_out_of_reach(self, topic_id) })
 
   // Every topic can be learned by that day, and one of them can't be by the day before.
@@ -85,14 +92,15 @@ pub fn Prospects.finish(self, missing: [Text]) -> Finish {
     latest = day
   }
 
-  if latest is some(day) { :on(day) } else { :done }
+  if latest is some(day) { return :on(day) }
+  if @lacks_class { :awaits_class } else { :done }
 }
 
 // ## What would change it
 
 pub fn Prospects.also_on(self, weekday: Weekday) -> Prospects {
   // It ticks that weekday and no other, and changes nothing else.
-  claim result.offers == @offers and result.now == @now
+  claim result.offers == @offers and result.now == @now and result.lacks_class == @lacks_class
   claim result.availability.skips == @availability.skips
   claim every other: Weekday {
     result.availability.weekdays.has(other)
@@ -139,7 +147,7 @@ pub fn days_later(first: Finish, second: Finish) -> Int? {
 
 spec fn is_no_later(first: Finish, second: Finish) -> Bool {
   match (first, second) {
-    (:done, _) | (_, :unknown) => true
+    (:done | :awaits_class, _) | (_, :unknown) => true
     (:on(a), :on(b)) => a.day_number() <= b.day_number()
     else => false
   }

@@ -41,6 +41,8 @@ pub data ClassProgress { key id: Text, name: Text, topic_count: Int, finish: Fin
 pub data Progress {
   today: time.Date,
   classes: List<ClassProgress>,
+  // The school has classes and the student has none, so this isn't the whole plan.
+  lacks_class: Bool,
   topics: List<TopicProgress>,  // Those that the student needs, in the list's order.
   finish: Finish,
   finish_if_accepted: Finish,
@@ -73,6 +75,7 @@ spec fn is_right(db: State, student_id: Str, now: WallTime, sent: Progress) -> B
 
   promises.is_earliest(db, student_id, class_ids, now, sent.finish)
     and are_classes_right
+    and sent.lacks_class == promises.lacks_class(db, student_id)
     and has_all
     and are_right
     and are_right_skips(db, student_id, now, sent.skipped)
@@ -117,12 +120,19 @@ pub fn of(db: State, accounts: Members, file: StudentFile, now: WallTime) -> Pro
   decidable = visits.filter(visit => roles.teaches_here(accounts, visit.instructor_id))
   missing_if_decided = credit.missing(missing, credit.if_accepted(decidable))
 
-  prospects = Prospects { offers: offers(db, now), availability: file.availability(db), now }
+  prospects = Prospects {
+    offers: offers(db, now),
+    availability: file.availability(db),
+    now,
+    lacks_class: file.lacks_class(db),
+  }
+
   finish = prospects.finish(missing)
   proof finish_is_earliest(db, file.student_id(), class_ids, prospects, missing, finish)
   Progress {
     today: now.day,
     classes: class_ids.map(id => class_progress(db, prospects, missing, id)),
+    lacks_class: prospects.lacks_class,
     topics: needed.map(
       topic => topic_progress(
         db, prospects, topic, missing, missing_if_accepted, missing_if_decided,
@@ -282,6 +292,7 @@ pub spec fn are_offers(db: State, now: WallTime, listed: [Offer]) -> Bool {
 pub spec fn are_prospects(db: State, student_id: Str, prospects: Prospects) -> Bool {
   are_offers(db, prospects.now, prospects.offers)
     and promises.saved_availability(db, student_id) == prospects.availability
+    and promises.lacks_class(db, student_id) == prospects.lacks_class
 }
 
 proof fn reach_is_the_same(

@@ -21,6 +21,12 @@ pub spec fn saved_classes(db: State, student_id: Str) -> List<Text>? {
   stored.read(private_rows.read_as(student_id))?.class_ids
 }
 
+pub spec fn lacks_class(db: State, student_id: Str) -> Bool {
+  (any id: Text { db.classes.row(id) is not none })
+    and saved_classes(db, student_id) is some(own)
+    and own.is_empty()
+}
+
 pub spec fn has_skip(db: State, student_id: Str, skip: Span) -> Bool {
   saved_availability(db, student_id) is some(availability) and availability.skips.has(skip)
 }
@@ -133,7 +139,8 @@ pub spec fn is_earliest(
   finish: Finish,
 ) -> Bool {
   match finish {
-    :done => every id: Text { not is_missing(db, student_id, class_ids, id) }
+    :done | :awaits_class => (finish is :awaits_class) == lacks_class(db, student_id)
+      and every id: Text { not is_missing(db, student_id, class_ids, id) }
     :unknown => any id: Text {
       is_missing(db, student_id, class_ids, id) and not can_learn(db, student_id, now, id)
     }

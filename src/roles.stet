@@ -28,3 +28,8 @@ pub fn teaches_here(accounts: Members, id: Str) -> Bool {
 pub fn is_student(accounts: Members, id: Str) -> Bool {
   accounts.get(id) is some(member) and with_rank(member.role) is :student
 }
+
+// This leaves out accounts that are disabled, and invitations that haven't been accepted.
+pub fn learns_here(member: Member) -> Bool {
+  with_rank(member.role) is :student and not member.disabled and not member.invited
+}

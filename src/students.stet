@@ -29,7 +29,6 @@ pub data ListedStudent {
 
 pub data Roster { classes: List<ListedClass>, students: List<ListedStudent> }
 
-// This leaves out accounts that are disabled, and invitations that haven't been accepted.
 export query list(staff: Staff, now: Now) -> Roster {
   db = database.state()
   wall_time = db.school.wall_time(now)
@@ -39,12 +38,10 @@ export query list(staff: Staff, now: Now) -> Roster {
   for member in database.members().list().items {
     invariant progress.are_offers(db, prospects.now, prospects.offers)
 
-    if roles.with_rank(member.role) is not :student or member.disabled or member.invited {
-      continue
-    }
-
+    if not roles.learns_here(member) { continue }
     file = access.file_of(staff, member.id)
     prospects.availability = file.availability(db)
+    prospects.lacks_class = file.lacks_class(db)
     students.push(listed(db, file, member.name, prospects))
   }
 

@@ -37,6 +37,11 @@ view ChoreRow(chore: Chore) {
       title="Fill the timetable"
       why="Fewer than two sessions are to come for {count.with_noun("topic", "topics")}."
     />
+    :set_classes(count) => <Row
+      to="/students"
+      title="Set students' classes"
+      why="There's no class yet for {count.with_noun("student", "students")}."
+    />
     :replace_instructor(first) => <Row
       to="/sessions/{first.id}"
       title="Find another instructor"

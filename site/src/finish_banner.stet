@@ -17,6 +17,12 @@ pub view FinishBanner(progress: Progress, heading: Str) {
           <p class="finish">"Theory complete"</p>
           <p class="detail">"Every required topic has counted."</p>
         }
+        :awaits_class => {
+          <p class="finish">"No class yet"</p>
+          <p class="detail">
+            "The topics for everyone have counted. The rest depends on the class."
+          </p>
+        }
         :on(day) => {
           <p class="finish">{locale.date(day, :full)}</p>
           <p class="detail">
@@ -35,10 +41,11 @@ pub view FinishBanner(progress: Progress, heading: Str) {
         <p class="hope">
           "If the waiting claims are accepted: "
           <strong>
-            if progress.finish_if_accepted is :on(day) {
-              {words.short_date(day)}
-            } else {
-              "theory complete"
+            match progress.finish_if_accepted {
+              :on(day) => "{words.short_date(day)}"
+              :done => "theory complete"
+              :awaits_class => "the rest depends on the class"
+              :unknown => "no date yet"
             }
           </strong>
         </p>

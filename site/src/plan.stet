@@ -8,13 +8,18 @@ import ./words
 pub view Plan(progress: Progress, heading: Str, is_own: Bool, children: view() = view() {}) {
   if progress.topics.is_empty() {
     <h1>{heading}</h1>
-    <p class="empty">
-      "The school hasn't listed its topics yet. The plan will be here once it has."
-    </p>
+    if progress.lacks_class {
+      <NoClassNotice is_own={is_own}/>
+    } else {
+      <p class="empty">
+        "The school hasn't listed its topics yet. The plan will be here once it has."
+      </p>
+    }
     return
   }
 
   <FinishBanner progress={progress} heading={heading}/>
+  if progress.lacks_class { <NoClassNotice is_own={is_own}/> }
   children()
   if is_own and progress.returned > 0 {
     <p class="alert warning">
@@ -29,7 +34,7 @@ pub view Plan(progress: Progress, heading: Str, is_own: Bool, children: view() =
       "Your claim for {words.session_name(session)} {words.why_stuck(session)} {words.stuck_advice}"
     </p>
   }
-  if progress.finish is :done {
+  if progress.finish is :done | :awaits_class {
     <CompletedTopics progress={progress}/>
   } else {
     <div class="plan">
@@ -45,4 +50,10 @@ pub view Plan(progress: Progress, heading: Str, is_own: Bool, children: view() =
       </div>
     </div>
   }
+}
+
+view NoClassNotice(is_own: Bool) {
+  <p class="alert warning no-class">
+    "This isn't the whole plan until the office sets {if is_own { "your" } else { "their" }} class. It has only the topics for everyone."
+  </p>
 }

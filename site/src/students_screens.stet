@@ -32,6 +32,7 @@ fn row_of(student: ListedStudent) -> Row {
   (status, finish) = match student.finish {
     :on(day) => ("On the way", some(day))
     :done if topic_count > 0 => ("Complete", none)
+    :awaits_class => ("Needs a class", none)
     else => ("No date", none)
   }
 
@@ -89,6 +90,7 @@ view Cell(row: Row, field: Str) {
     "status" => <span
       class="badge"
       class.success={row.status == "Complete"}
+      class.warning={row.status == "Needs a class"}
       class.danger={row.status == "No date"}
     >
       {row.status}
