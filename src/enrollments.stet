@@ -26,6 +26,28 @@ export mutation set(
   class_ids
 }
 
+// For the students who were shown as having no class. It passes over any who have been given one
+// since, or are no longer students, and returns how many it reached.
+export mutation give(
+  staff: Staff,
+  edit db: State,
+  edit tx: Tx,
+  student_ids: List<Text>,
+  class_id: Text,
+) -> Int {
+  access.check_is_office(staff)
+  _ = classes.find(db, class_id)
+  var count = 0
+  for id in student_ids {
+    if not roles.is_student(tx.members, id) { continue }
+    if not access.file_of(staff, id).class_ids(db).is_empty() { continue }
+    db.enrollments.put(id, Private(id, Enrollment { class_ids: [copy class_id] }))
+    count += 1
+  }
+
+  count
+}
+
 // For a class that's about to be removed. That's refused while a student has it, and it's taken
 // from anyone who has since joined the staff, or whose invitation was withdrawn.
 pub fn release(edit db: State, tx: Tx, staff: Staff, class_id: Str) {

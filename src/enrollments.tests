@@ -1,9 +1,13 @@
 import test_tabs { css, role }
-import server/scenarios { TestClient }
+import server/scenarios { kill, start, TestClient, wait }
 import ./account { signed_in }
 import ./classes { add_class, pick_class, remove_class }
-import ./main { play }
+import ./chores
+import ./cycle
+import ./main { play, play_in_january }
+import ./mondays { finishes_on }
 import ./people { invited }
+import ./progress
 import ./students
 
 with scenarios
@@ -50,10 +54,15 @@ test "only the office sets classes, and only a student's" {
     for other in [ann, ivo] {
       expect other.send(Server.enrollments.set(ann_id, Edit.of([], [copy car]))) fails e
         and e.kind is :forbidden
+      expect other.send(Server.enrollments.give([copy ann_id], car)) fails e
+        and e.kind is :forbidden
     }
 
     expect set_classes(office, ivo_id, [car]) fails e and e.message == "Only a student has classes."
     expect set_classes(office, ann_id, ["gone"]) fails e and e.kind is :not_found
+    expect office.send(Server.enrollments.give([copy ann_id], "gone")) fails e
+      and e.kind is :not_found
+    expect office.send(Server.enrollments.give([ivo_id, "nobody"], car)) == 0
     expect class_ids(office, ann_id).is_empty()
   })
 }
@@ -98,5 +107,65 @@ test "someone who is no longer a student doesn't keep a class from being removed
     office.send(Server.people.withdraw(bo))
     remove_class(office, car)
     expect class_ids(office, ann) == [motorcycle]
+  })
+}
+
+test "one step gives a class to just those who were shown, and still have none" with test_tabs {
+  is_bo_given_one = each(false, true)
+  play(() => {
+    (office, (_, ann), (_, bo)) = (signed_in("admin"), invited("ann"), invited("bo"))
+    expect not office.open_tab("/students").is_visible("Give them a class")
+    (car, motorcycle) = (add_class(office, "Car"), add_class(office, "Motorcycle"))
+    expect not invited("ivo", :instructor).0.open_tab("/students").is_visible("Give them a class")
+    tab = office.open_tab("/students")
+    tab.click("Give them a class")
+    cy = invited("cy").1
+    if is_bo_given_one { set_classes(office, bo, [copy motorcycle]) }
+    wait(15s)
+    expect tab.texts(css(".classless small")) == ["ann@example.com", "bo@example.com"]
+    tab.type("Class", car)
+    tab.click("Give it")
+    expect tab.is_visible(
+      "Gave the class to {if is_bo_given_one { "1 student" } else { "2 students" }}."
+    )
+    expect class_ids(office, ann) == [copy car] and class_ids(office, cy).is_empty()
+    expect class_ids(office, bo) == [if is_bo_given_one { motorcycle } else { car }]
+    expect tab.is_visible("There's no class yet for 1 student.")
+  })
+}
+
+// The last release without classes saved these files in a scene. The school is `mondays()`. Ann's
+// claims for A, B and C on Dec 28, 29 and 30 are accepted, and Bo has done nothing.
+const saved_0: [u8] = embed "../test/before_classes/state.0"
+const saved_1: [u8] = embed "../test/before_classes/state.1"
+const saved_end: [u8] = embed "../test/before_classes/state.end"
+const saved_repeats: [u8] = embed "../test/before_classes/state.repeats"
+
+test "a school that an earlier release saved opens as it was, and can then take up classes"
+    with test_tabs {
+  files: [(Str, [u8])] = [
+    ("data/state.0", saved_0),
+    ("data/state.1", saved_1),
+    ("data/state.end", saved_end),
+    ("data/state.repeats", saved_repeats),
+  ]
+  play_in_january(files: files, () => {
+    // A scene numbers its calls, so the server has to forget those of the one that saved the files.
+    wait(30h)
+    (office, ann, bo) = (signed_in("admin"), signed_in("ann"), signed_in("bo"))
+    expect ann.send(Server.progress.mine()).finish is :done and finishes_on(bo, "2027-01-25")
+    expect office.send(Server.cycle.outlook()).upcoming.count == 6
+    expect office.send(Server.chores.list()).is_empty()
+    expect bo.open_tab("/plan").count(css(".alert")) == 0
+
+    car = add_class(office, "Car")
+    expect ann.send(Server.progress.mine()).finish is :awaits_class
+    expect office.send(Server.chores.list()) == [:set_classes(2)]
+    shown = office.send(Server.students.list()).students.map(it => it.id)
+    expect office.send(Server.enrollments.give(shown, car)) == 2
+
+    kill()
+    start([])
+    expect ann.send(Server.progress.mine()).finish is :done and finishes_on(bo, "2027-01-25")
   })
 }

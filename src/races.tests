@@ -4,15 +4,19 @@ import tasks
 import test_tabs { css }
 import server/scenarios { kill, start, wait }
 import ../share/timing { day, span }
-import ./account { joined }
+import ./account { joined, signed_in }
 import ./availability
 import ./claims { ClaimDetails }
+import ./classes { add_class, ListedClass }
 import ./classroom { accept, classroom, hand_in, own_claim, send_back }
 import ./cycle { Stretch }
+import ./enrollments
 import ./main { play }
+import ./people { invited }
 import ./progress
 import ./reviews
 import ./sessions { seen_session, SessionDetails }
+import ./students
 import ./timetable
 import ./week { add_evening }
 
@@ -126,6 +130,30 @@ test "weekdays that are unticked at once, as on two devices, are all saved" {
     })
 
     expect ann.send(Server.progress.mine()).weekdays == [4, 5, 6, 7]
+  })
+}
+
+test "of several who give a student a class or remove it at once, nobody's choice is lost" {
+  play(() => {
+    (office, (_, ann)) = (signed_in("admin"), invited("ann"))
+    (car, motorcycle) = (add_class(office, "Car"), add_class(office, "Motorcycle"))
+    simulate(only: [], () => {
+      are_done = tasks
+        .map_index(3, i => match i {
+          0 => office.post_call(Server.enrollments.give([copy ann], car))
+          1 => office.post_call(Server.enrollments.set(ann, Edit.of([], [copy motorcycle])))
+          else =>
+            office.post_call(Server.classes.remove(Seen.of(ListedClass { id: car, name: "Car" })))
+        })
+        .map(reply => reply.status() == 200)
+
+      // Ann gets Car only if that came first, and then both of the others are refused.
+      expect are_done[1] == are_done[2]
+    })
+
+    has_car = office.send(Server.classes.list()).size == 2
+    expect office.send(Server.students.one(ann)).class_ids
+      == [if has_car { car } else { motorcycle }]
   })
 }
 

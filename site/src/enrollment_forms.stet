@@ -1,8 +1,10 @@
 // The office's forms for giving students their classes.
 import editing { Draft }
 import widgets/dialog
+import widgets/toasts
 import ../../src/classes { ListedClass }
 import ../../src/enrollments
+import ../../src/students { ListedStudent, Roster }
 import ./class_parts { ClassPicker }
 import ./parts { FormButtons }
 
@@ -50,6 +52,53 @@ view SetClassesDialog(
         ids={edit @draft}
       />
       <FormButtons on.cancel={on.close()}/>
+    </form>
+  </dialog.Dialog>
+}
+
+// This is drawn only while some students have no class.
+pub view GiveClassNotice(roster: Roster) {
+  live classless = roster.students.filter(student => student.class_names.is_empty())
+
+  // The dialog keeps the students that it opened with, so that nobody who joins slips in unseen.
+  var shown: List<ListedStudent>? = none
+
+  if not roster.classes.is_empty() and not @classless.is_empty() {
+    <div class="alert warning row spread reminder">
+      <span>"There's no class yet for {@classless.size.with_noun("student", "students")}."</span>
+      <button on.click={@shown = copy @classless}>"Give them a class"</button>
+    </div>
+  }
+  if @shown is some(students) {
+    <GiveClassDialog students={students} all={roster.classes} on.close={@shown = none}/>
+  }
+}
+
+view GiveClassDialog(students: [ListedStudent], all: [ListedClass], on.close) {
+  <dialog.Dialog aria-label="Give a class" on.close={on.close()}>
+    <h2>"Give a class to {students.size.with_noun("student", "students")}"</h2>
+    <form
+      on.submit={
+        count = await Server.enrollments.give(students.map(student => student.id), form)
+        toasts.show("Gave the class to {count.with_noun("student", "students")}.", kind: :success)
+        on.close()
+      }
+    >
+      <ul class="list classless" tabindex="0" aria-label="Students who have no class">
+        for student in students key student.id {
+          <li>
+            <div class="titled"><strong>{student.name}</strong><small>{student.email}</small></div>
+          </li>
+        }
+      </ul>
+      <label>
+        "Class"
+        <select name="class_id" required>
+          <option value="">"Choose…"</option>
+          for one in all { <option value={one.id}>{one.name}</option> }
+        </select>
+      </label>
+      <FormButtons submit="Give it" on.cancel={on.close()}/>
     </form>
   </dialog.Dialog>
 }

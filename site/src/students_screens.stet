@@ -8,7 +8,7 @@ import ../../src/account
 import ../../src/students { ListedStudent }
 import ./claim_parts { MinutesBar, Remarks, VerdictBadge }
 import ./class_parts { ClassBadges }
-import ./enrollment_forms { SetClassesButton }
+import ./enrollment_forms { GiveClassNotice, SetClassesButton }
 import ./layout { Shell }
 import ./parts { SessionTitle }
 import ./plan { Plan }
@@ -50,6 +50,7 @@ fn row_of(student: ListedStudent) -> Row {
 }
 
 view StudentsScreen() at "/students" in Shell {
+  live me = await Server.account.me()
   live roster = await Server.students.list()
   live columns = [
     data_table.column("name", "Name", also_shows: ["email"]),
@@ -68,6 +69,7 @@ view StudentsScreen() at "/students" in Shell {
     <h1>"Students"</h1>
     <p>"A student has no date if some topic has no session that suits them."</p>
   </hgroup>
+  if @me.role is :office { <GiveClassNotice roster={@roster}/> }
   <DataTable table={@table} label="Students" empty="No students have joined yet.">
     view cell(row, field) {
       <Cell row={row} field={field}/>

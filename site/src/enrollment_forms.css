@@ -1,0 +1,1 @@
+.classless { max-height: 16rem; overflow-y: auto }

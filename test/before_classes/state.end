@@ -1,0 +1,2 @@
+
+2572016825 19281 35 2 5035
