@@ -48,6 +48,14 @@ export mutation remove(staff: Staff, edit db: State, edit tx: Tx, seen: Seen<Lis
     fail calls.invalid("A topic is for that class, so it stays.")
   }
 
+  if db.has_time_for(id) {
+    fail calls.invalid("A weekly time is kept for that class, so it stays.")
+  }
+
+  if db.has_cycle_session_for(id) {
+    fail calls.invalid("That class's cycle has sessions in the timetable, so it stays.")
+  }
+
   enrollments.release(edit db, tx, staff, id)
   db.classes.remove(id)
 }

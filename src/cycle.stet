@@ -1,27 +1,44 @@
-// Fills the timetable by laying the cycle of topics over the usual week.
+// Fills the timetable by laying a cycle of topics over the usual week. A `class_id` names a class's
+// cycle, which has the times that are kept for that class. None names the main one, which has the
+// rest.
 import calls { CallError, Seen }
 import time
 import server/backend { Now, Staff, Tx }
 import ../share/timing { Span, WallTime }
 import ./access
-import ./records { Session }
+import ./classes
+import ./records { Session, Slot }
 import ./sessions { ShownSession }
 import ./state { State }
 import ./topics { ListedTopic }
 import ./week
 
-// The days to fill, and the topic to begin with.
-pub data Stretch { first_day: time.Date, last_day: time.Date, topic_id: Text }
+// The days to fill, the topic to begin with, and the cycle.
+pub data Stretch {
+  first_day: time.Date,
+  last_day: time.Date,
+  topic_id: Text,
+  class_id: Text? = none,
+}
 
 const longest_stretch = 366
 const usual_stretch = 26 * 7
 
-// ## Where the cycle has got to
+// The topics that a cycle teaches, in the list's order.
+fn topics_of(db: State, class_id: Text?) -> List<ListedTopic> {
+  topics.required(db).filter(topic => {
+    own = topic.details.class_ids
+    if class_id is some(id) { return own.has(id) }
+    own.is_empty() or own.any(id => not db.has_time_for(id))
+  })
+}
+
+// ## Where a cycle has got to
 
 // The cycle's sessions that haven't begun and aren't canceled, and the day of the last.
-pub data Upcoming { count: Int, last_day: time.Date? }
+pub data Upcoming { count: Int, last_day: time.Date?, class_id: Text? = none }
 
-// `suggested` goes on from where the cycle stops. It's none while there are no required topics.
+// `suggested` goes on from where the cycle stops. It's none while that has no topics.
 pub data Outlook {
   today: time.Date,
   upcoming: Upcoming,
@@ -29,44 +46,56 @@ pub data Outlook {
   suggested: Stretch?,
 }
 
-export query outlook(staff: Staff, db: State, now: Now) -> Outlook {
+export query outlook(staff: Staff, db: State, now: Now, class_id: Text?) -> Outlook {
   access.check_is_office(staff)
+  if class_id is some(id) { _ = classes.find(db, id) }
   wall_time = db.school.wall_time(now)
   Outlook {
     today: wall_time.day,
-    upcoming: upcoming(db, wall_time),
-    topics: topics.required(db),
-    suggested: suggestion(db, wall_time),
+    upcoming: upcoming(db, class_id, wall_time),
+    topics: topics_of(db, class_id),
+    suggested: suggestion(db, class_id, wall_time),
   }
 }
 
-fn sessions_to_come(db: State, now: WallTime) -> List<(Text, Session)> {
+fn sessions_to_come(db: State, class_id: Text?, now: WallTime) -> List<(Text, Session)> {
   claim every (id, session) in result {
     db.sessions.row(id) == session and not session.span.has_begun(now) and not session.is_canceled
   }
 
   db.sessions_from(now.day)
-    .filter(((_, it)) => carries_the_cycle(it) and not it.span.has_begun(now))
+    .filter(((_, it)) => carries_the_cycle(it, class_id) and not it.span.has_begun(now))
 }
 
-fn carries_the_cycle(session: Session) -> Bool { session.is_in_cycle and not session.is_canceled }
-
-fn upcoming(db: State, now: WallTime) -> Upcoming {
-  found = sessions_to_come(db, now)
-  Upcoming { count: found.size, last_day: found.last().map(((_, session)) => session.span.day) }
+fn carries_the_cycle(session: Session, class_id: Text?) -> Bool {
+  session.is_in_cycle and session.cycle_class_id == class_id and not session.is_canceled
 }
 
-fn suggestion(db: State, now: WallTime) -> Stretch? {
-  cycle = topics.required(db)
+fn upcoming(db: State, class_id: Text?, now: WallTime) -> Upcoming {
+  found = sessions_to_come(db, class_id, now)
+  Upcoming {
+    count: found.size,
+    last_day: found.last().map(((_, session)) => session.span.day),
+    class_id,
+  }
+}
+
+fn suggestion(db: State, class_id: Text?, now: WallTime) -> Stretch? {
+  cycle = topics_of(db, class_id)
   var first_day = now.day, topic = try cycle.first()
-  if db.sessions.all().values().filter(carries_the_cycle).max_by(it => it.span.starts())
-      is some(last) {
+  taught = db.sessions.all().values().filter(it => carries_the_cycle(it, class_id))
+  if taught.max_by(it => it.span.starts()) is some(last) {
     if not last.span.has_begun(now) { first_day = try last.span.day.plus_days(1) }
     reached = (try db.topics.get(last.topic_id)).position
     topic = cycle.first_where(it => (db.topics.get(it.id)?.position else 0) > reached) else topic
   }
 
-  Stretch { first_day, last_day: try first_day.plus_days(usual_stretch - 1), topic_id: topic.id }
+  Stretch {
+    first_day,
+    last_day: try first_day.plus_days(usual_stretch - 1),
+    topic_id: topic.id,
+    class_id,
+  }
 }
 
 // ## Adding sessions
@@ -136,7 +165,7 @@ fn lay_out(db: State, stretch: Stretch, now: WallTime) -> List<Session> {
   }
 
   check_days(stretch, now)
-  (cycle, slots) = (topics.required(db), week.in_order(db))
+  (cycle, slots) = (topics_of(db, stretch.class_id), week.in_order(db))
   start = cycle.find_where(topic => topic.id == stretch.topic_id)
     else fail calls.invalid("Choose the topic to begin with.")
   starts_from_now = time.days_between(now.day, stretch.first_day) >= 0
@@ -149,13 +178,13 @@ fn lay_out(db: State, stretch: Stretch, now: WallTime) -> List<Session> {
       invariant come_one_after_another(laid_out)
       invariant every session in laid_out { may_be_added(db, session) }
 
-      if slot.weekday != day.weekday() { continue }
+      if slot.weekday != day.weekday() or slot.class_id != stretch.class_id { continue }
       span = slot.on(day)
       if starts_from_now and span.has_begun(now) { continue }
       if db.clash(none, span) is not none or db.is_called_off(span) { continue }
       if laid_out.last() is some(last) and span.starts() < last.span.ends() { continue }
       topic = cycle[(start + laid_out.size) % cycle.size]
-      laid_out.push(session_on(topic, span, slot.instructor_id))
+      laid_out.push(session_on(topic, span, slot))
     }
   }
 
@@ -174,7 +203,7 @@ fn check_days(stretch: Stretch, now: WallTime) {
   if days > longest_stretch { fail calls.invalid("Fill up to a year at a time.") }
 }
 
-fn session_on(topic: ListedTopic, span: Span, instructor_id: Str) -> Session {
+fn session_on(topic: ListedTopic, span: Span, slot: Slot) -> Session {
   minimum = topic.details.minimum
   if span.length < minimum {
     fail calls.invalid(
@@ -182,13 +211,20 @@ fn session_on(topic: ListedTopic, span: Span, instructor_id: Str) -> Session {
     )
   }
 
-  Session { topic_id: topic.id, instructor_id, span, minimum, is_in_cycle: true }
+  Session {
+    topic_id: topic.id,
+    instructor_id: slot.instructor_id,
+    span,
+    minimum,
+    is_in_cycle: true,
+    cycle_class_id: slot.class_id,
+  }
 }
 
 // ## Removing sessions
 
-// For when the usual week or the topics have changed. Sessions that were canceled or added by hand
-// stay.
+// For when the usual week or the topics have changed. Sessions that were canceled, or added by hand
+// or by another cycle, stay.
 export mutation clear(
   staff: Staff,
   edit db: State,
@@ -197,9 +233,9 @@ export mutation clear(
   first_day: time.Date,
 ) -> Int {
   access.check_is_office(staff)
-  wall_time = db.school.wall_time(now)
-  seen.check_unchanged(upcoming(db, wall_time))
-  cleared = sessions_to_come(db, wall_time).filter(((_, it)) => it.span.day >= first_day)
+  (class_id, wall_time) = (seen.value.class_id, db.school.wall_time(now))
+  seen.check_unchanged(upcoming(db, class_id, wall_time))
+  cleared = sessions_to_come(db, class_id, wall_time).filter(((_, it)) => it.span.day >= first_day)
   count_before = db.sessions.size()
   for (id, _) in cleared {
     invariant if (old db).has_no_overlap() { db.has_no_overlap() }

@@ -26,19 +26,25 @@ fn set_up() -> Setting {
   Setting { office, ivo, signs, speed }
 }
 
-pub fn fill(office: TestClient, first: Str, last: Str, topic_id: Str) -> Int {
-  stretch = Stretch { first_day: day(first), last_day: day(last), topic_id }
+pub fn fill(
+  office: TestClient,
+  first: Str,
+  last: Str,
+  topic_id: Str,
+  class_id: Text? = none,
+) -> Int {
+  stretch = Stretch { first_day: day(first), last_day: day(last), topic_id, class_id }
   office.send(Server.cycle.extend(stretch, Seen.of(office.send(Server.cycle.preview(stretch)))))
 }
 
-pub fn clear_from_today(office: TestClient) -> Int {
-  outlook = office.send(Server.cycle.outlook())
+pub fn clear_from_today(office: TestClient, class_id: Text? = none) -> Int {
+  outlook = office.send(Server.cycle.outlook(class_id))
   office.send(Server.cycle.clear(Seen.of(outlook.upcoming), outlook.today))
 }
 
 // Goes up to the first Thursday.
 fn fill_as_suggested(office: TestClient) {
-  suggested = office.send(Server.cycle.outlook()).suggested else never
+  suggested = office.send(Server.cycle.outlook(none)).suggested else never
   _ = fill(office, "{suggested.first_day}", "2027-03-04", suggested.topic_id)
 }
 
@@ -63,7 +69,7 @@ test "a time that's taken is passed over, and the cycle goes on from its own las
 
     expect fill(office, "2027-03-01", "2027-03-14", speed) == 3
     expect march(office) == ["2 Speed", "4 Signs", "9 Parking", "11 Signs", "27 Signs"]
-    expect office.send(Server.cycle.outlook()).suggested
+    expect office.send(Server.cycle.outlook(none)).suggested
       == Stretch { first_day: day("2027-03-12"), last_day: day("2027-09-09"), topic_id: speed }
   })
 }
@@ -109,7 +115,7 @@ test "clearing leaves what has begun, what comes before the date and what was ad
     _ = add_session(office, signs, ivo, span("2027-03-27"))
     wait(33h)
     for (first_day, left) in [("2027-03-09", 3), ("2027-03-01", 2)] {
-      seen = Seen.of(office.send(Server.cycle.outlook()).upcoming)
+      seen = Seen.of(office.send(Server.cycle.outlook(none)).upcoming)
       _ = office.send(Server.cycle.clear(seen, day(first_day)))
       expect march(office).size == left
     }
@@ -124,7 +130,7 @@ test "a cancellation outlasts clearing and filling again, until it's restored" {
     (office, holiday) = (school.office, shown_on(ann, "2027-01-25").id)
     cancel(office, holiday)
     expect clear_from_today(office) == 5
-    cleared = office.send(Server.cycle.outlook())
+    cleared = office.send(Server.cycle.outlook(none))
     expect cleared.upcoming == Upcoming { count: 0, last_day: none }
     expect cleared.suggested?.first_day == day("2027-01-09")
       and cleared.suggested?.topic_id == school.a
@@ -160,7 +166,7 @@ test "clearing and filling again in the middle of a day keeps that evening's ses
     add_evening(office, 2, ivo, "10:00")
     _ = fill(office, "2027-03-01", "2027-03-04", signs)
     wait(27h)  // It's Tuesday at noon.
-    seen = Seen.of(office.send(Server.cycle.outlook()).upcoming)
+    seen = Seen.of(office.send(Server.cycle.outlook(none)).upcoming)
     _ = office.send(Server.cycle.clear(seen, day("2027-03-02")))
     fill_as_suggested(office)
     expect march(office) == ["2 Signs", "2 Speed", "4 Parking"]

@@ -154,7 +154,7 @@ test "a school that an earlier release saved opens as it was, and can then take 
     wait(30h)
     (office, ann, bo) = (signed_in("admin"), signed_in("ann"), signed_in("bo"))
     expect ann.send(Server.progress.mine()).finish is :done and finishes_on(bo, "2027-01-25")
-    expect office.send(Server.cycle.outlook()).upcoming.count == 6
+    expect office.send(Server.cycle.outlook(none)).upcoming.count == 6
     expect office.send(Server.chores.list()).is_empty()
     expect bo.open_tab("/plan").count(css(".alert")) == 0
 

@@ -170,7 +170,7 @@ fn Model.check_outlook(self, sent: Outlook) {
 }
 
 fn Model.check(self, cast: Cast) {
-  @check_outlook(cast.office.send(Server.cycle.outlook()))
+  @check_outlook(cast.office.send(Server.cycle.outlook(none)))
   roster = cast.ivo.send(Server.students.list())
   expect roster.students.size == @pupils.size
   for index, pupil in @pupils {

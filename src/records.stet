@@ -45,12 +45,18 @@ pub data Session {
   span: Span,
   minimum: Minutes,
   is_canceled: Bool = false,
-  is_in_cycle: Bool = false,  // False for a session that was added by hand.
+  is_in_cycle: Bool = false,     // False for a session that was added by hand.
+  cycle_class_id: Text? = none,  // The class whose cycle added it, unless the main cycle did.
 } where is_canceled or minimum <= span.length
 
 // A time at which the school teaches every week.
-pub data Slot { weekday: Weekday, start: time.TimeOfDay, length: Minutes, instructor_id: Text }
-  where ends_by_midnight(start, length)
+pub data Slot {
+  weekday: Weekday,
+  start: time.TimeOfDay,
+  length: Minutes,
+  instructor_id: Text,
+  class_id: Text? = none,  // The class that it's kept for. The main cycle has the other times.
+} where ends_by_midnight(start, length)
 
 pub fn Slot.on(self, day: time.Date) -> Span { Span { day, start: @start, length: @length } }
 

@@ -65,6 +65,14 @@ pub fn State.has_topic_for(self, class_id: Str) -> Bool {
   @topics.all().values().any(topic => topic.class_ids.has(class_id))
 }
 
+pub fn State.has_time_for(self, class_id: Str) -> Bool {
+  @slots.all().values().any(slot => slot.class_id == class_id)
+}
+
+pub fn State.has_cycle_session_for(self, class_id: Str) -> Bool {
+  @sessions.all().values().any(session => session.cycle_class_id == class_id)
+}
+
 // `day` goes by the day's number, since a proof can't follow a range of dates through an index.
 pub data SessionIndexes { day: store.Index<Int>, topic: store.Index<Text> }
 
@@ -328,6 +336,14 @@ pub State is saved_state.Stored {
       tx.keeps_rule("the cycle puts no session over a canceled one", not_filled_over)
     proved require kept_not_filled
 
+    stays_in_cycle = sessions.all_changes(before.sessions, (_, old_row, new_row) => {
+      (some(was), some(session)) = (old_row, new_row) else return true
+      session.is_in_cycle == was.is_in_cycle and session.cycle_class_id == was.cycle_class_id
+    })
+
+    kept_cycle = tx.keeps_rule("a session stays in the cycle that added it", stays_in_cycle)
+    proved require kept_cycle
+
     // A session takes a new minimum only if it's put on another topic, or moved to a time to come.
     begun_keep_minimum = sessions.all_changes(before.sessions, (_, old_row, new_row) => {
       was = old_row else return true
@@ -378,7 +394,7 @@ pub State is saved_state.Stored {
 
   // These hold for all of the rows, and a new release tests them before it starts.
   fn invariants(before: State, after: State, edit checks: saved_state.Checks) {
-    State { classes, topics, sessions, availability, enrollments, claims, .. } = after
+    State { classes, topics, slots, sessions, availability, enrollments, claims, .. } = after
 
     // Otherwise a student couldn't read their own row, and its owner could.
     owned_by_student = claims.all_changes(before.claims, ((student_id, _), _, new_row) => {
@@ -419,13 +435,29 @@ pub State is saved_state.Stored {
       })
 
     checks.guard_rule("a topic's classes exist", class_exists)
+
+    cycle_exists = slots.all_new_values(before.slots, it => it.class_id, id => after.is_cycle(id))
+      and sessions.all_new_values(
+        before.sessions,
+        it => it.cycle_class_id,
+        id => after.is_cycle(id),
+      )
+      and classes.all_changes(before.classes, (id, _, _) => {
+        classes.has(id) or not (after.has_time_for(id) or after.has_cycle_session_for(id))
+      })
+
+    checks.guard_rule("the class of a weekly time or a cycle exists", cycle_exists)
   }
 }
 
+// None stands for the main cycle.
+fn State.is_cycle(self, class_id: Text?) -> Bool { @classes.has(class_id else return true) }
+
 // All of a session but whether it's canceled.
-fn terms(row: Session?) -> (Text, Text, Span, Int, Bool)? {
-  Session { topic_id, instructor_id, span, minimum, is_in_cycle, is_canceled: _ } = try row
-  (topic_id, instructor_id, span, minimum, is_in_cycle)
+fn terms(row: Session?) -> (Text, Text, Span, Int, Bool, Text?)? {
+  Session { topic_id, instructor_id, span, minimum, is_in_cycle, cycle_class_id, is_canceled: _ } =
+    try row
+  (topic_id, instructor_id, span, minimum, is_in_cycle, cycle_class_id)
 }
 
 fn enrolled_in(stored: Private<Enrollment>?) -> List<Text> { opened(stored)?.class_ids else [] }

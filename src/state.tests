@@ -132,6 +132,51 @@ test "a topic's classes exist" {
   expect is_allowed_in(before, "olga", rank, db => db.classes.remove("car")) == (class_id != "car")
 }
 
+test "the class of a weekly time or a cycle exists" {
+  var before = sample_state()
+  before.classes.put("car", LicenseClass { name: "Car" })
+  (class_id, is_time, rank) = (each("car", "gone"), each(false, true), Role.office.rank())
+  var after = copy before
+  if is_time {
+    slot = Slot { weekday: 6, start: clock("10:00"), length: 90, instructor_id: "ivo", class_id }
+    after.slots.put("saturdays", slot)
+  } else {
+    added = Session {
+      ..session_at(span("2027-03-06")),
+      is_in_cycle: true,
+      cycle_class_id: class_id,
+    }
+
+    after.sessions.put("saturday", added)
+  }
+
+  expect is_allowed_in(before, "olga", rank, db => { db = copy after }) == (class_id == "car")
+  expect is_allowed_in(after, "olga", rank, db => db.classes.remove("car")) == (class_id != "car")
+}
+
+test "a session stays in the cycle that added it" {
+  var before = sample_state()
+  was = Session {
+    ..session_at(span("2027-03-06")),
+    is_in_cycle: true,
+    cycle_class_id: "motorcycle",
+  }
+
+  before.sessions.put("saturday", was)
+  for (changed, is_kept) in [
+    (Session { ..was, span: span("2027-03-07") }, true),
+    (Session { ..was, cycle_class_id: none }, false),
+    (Session { ..was, is_in_cycle: false }, false),
+  ] {
+    expect is_allowed_in(
+      before,
+      "olga",
+      Role.office.rank(),
+      db => db.sessions.put("saturday", changed),
+    ) == is_kept
+  }
+}
+
 fn enroll(edit db: State, student_id: Str, class_ids: List<Text>) {
   db.enrollments.put(student_id, Private(student_id, Enrollment { class_ids }))
 }

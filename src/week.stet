@@ -1,10 +1,11 @@
-// The school's usual week, which the cycle is laid over. Changing it moves no session.
+// The school's usual week, which the cycles are laid over. Changing it moves no session.
 import calls
 import time
 import server/backend { Staff, Tx }
 import ../share/timing { ends_by_midnight, minute_of_day, Minutes, Weekday }
 import ./access
 import ./account
+import ./classes
 import ./records { Slot }
 import ./sessions
 import ./state { State }
@@ -14,9 +15,10 @@ pub data SlotDetails {
   start: time.TimeOfDay,
   length: Minutes,
   instructor_id: Text,
+  class_id: Text? = none,
 }
 
-pub data ListedSlot { key id: Text, details: SlotDetails, instructor: Text }
+pub data ListedSlot { key id: Text, details: SlotDetails, instructor: Text, class_name: Text? }
 
 // From Monday morning to Sunday night, with their ids.
 pub fn in_order(db: State) -> List<(Text, Slot)> {
@@ -26,18 +28,20 @@ pub fn in_order(db: State) -> List<(Text, Slot)> {
 export query slots(staff: Staff, db: State) -> List<ListedSlot> {
   access.check_is_office(staff)
   in_order(db).map(((id, slot)) => {
-    Slot { weekday, start, length, instructor_id } = slot
-    details = SlotDetails { weekday, start, length, instructor_id }
-    ListedSlot { id, details, instructor: account.name_of(db, instructor_id) }
+    Slot { weekday, start, length, instructor_id, class_id } = slot
+    details = SlotDetails { weekday, start, length, instructor_id, class_id }
+    class_name = class_id.map(it => classes.name_of(db, it))
+    ListedSlot { id, details, instructor: account.name_of(db, instructor_id), class_name }
   })
 }
 
 export mutation add_slot(staff: Staff, edit db: State, edit tx: Tx, details: SlotDetails) {
   access.check_is_office(staff)
-  SlotDetails { weekday, start, length, instructor_id } = details
+  SlotDetails { weekday, start, length, instructor_id, class_id } = details
   sessions.check_can_teach(db, tx, instructor_id)
+  if class_id is some(id) { _ = classes.find(db, id) }
   if not ends_by_midnight(start, length) { fail calls.invalid("A session has to end by midnight.") }
-  slot = Slot { weekday, start, length, instructor_id }
+  slot = Slot { weekday, start, length, instructor_id, class_id }
   if db.slots.all().values().any(other => overlap(slot, other)) {
     fail calls.invalid("That overlaps another time on the same day.")
   }

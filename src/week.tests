@@ -7,8 +7,14 @@ import ./people { invited }
 
 with scenarios
 
-pub fn add_evening(office: TestClient, weekday: Weekday, instructor_id: Str, start: Str = "18:00") {
-  details = SlotDetails { weekday, start: clock(start), length: 90, instructor_id }
+pub fn add_evening(
+  office: TestClient,
+  weekday: Weekday,
+  instructor_id: Str,
+  start: Str = "18:00",
+  class_id: Text? = none,
+) {
+  details = SlotDetails { weekday, start: clock(start), length: 90, instructor_id, class_id }
   office.send(Server.week.add_slot(details))
 }
 

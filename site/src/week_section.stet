@@ -3,13 +3,14 @@ import editing { Draft }
 import icons { Icon }
 import locale
 import widgets/dialog
+import ../../src/classes { ListedClass }
 import ../../src/sessions
 import ../../src/week { ListedSlot, SlotDetails }
 import ./layout { Field }
 import ./parts { FormButtons }
 import ./session_forms { Choose }
 
-pub view WeekSection(slots: [ListedSlot]) {
+pub view WeekSection(slots: [ListedSlot], all_classes: [ListedClass]) {
   var is_adding = false
 
   <div class="card stack">
@@ -24,7 +25,9 @@ pub view WeekSection(slots: [ListedSlot]) {
       <button on.click={@is_adding = true}><Icon name={icons.plus}/>"Add a time"</button>
     </div>
   </div>
-  if @is_adding { <NewSlotDialog on.close={@is_adding = false}/> }
+  if @is_adding {
+    <NewSlotDialog all_classes={all_classes} on.close={@is_adding = false}/>
+  }
 }
 
 view SlotRow(slot: ListedSlot) {
@@ -34,6 +37,7 @@ view SlotRow(slot: ListedSlot) {
     <div class="titled">
       <strong>{@name}</strong>
       <small>"{slot.details.length} minutes with {slot.instructor}"</small>
+      if slot.class_name is some(class_name) { <small>"Kept for {class_name}"</small> }
     </div>
     <button
       class="ghost icon"
@@ -45,7 +49,7 @@ view SlotRow(slot: ListedSlot) {
   </li>
 }
 
-view NewSlotDialog(on.close) {
+view NewSlotDialog(all_classes: [ListedClass], on.close) {
   live choices = Server.sessions.choices(none)
   var draft = Draft<SlotDetails>.blank().preset((edit new) => {
     new.weekday.set(1)
@@ -76,6 +80,15 @@ view NewSlotDialog(on.close) {
       </div>
       if @choices is some(choices) {
         <Choose label="Instructor" choices={choices.instructors} id={edit @draft.instructor_id}/>
+      }
+      if not all_classes.is_empty() {
+        <label>
+          "Kept for"
+          <select value={edit @draft.class_id}>
+            <option value="">"No class (the main cycle)"</option>
+            for one in all_classes { <option value={one.id}>{one.name}</option> }
+          </select>
+        </label>
       }
       <FormButtons on.cancel={on.close()}/>
     </form>
