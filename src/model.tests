@@ -7,9 +7,12 @@ import server/scenarios { TestClient, wait }
 import ../share/timing { day, span, Span, Weekday }
 import ./account { signed_in }
 import ./availability
+import ./chores
 import ./claims { ClaimDetails }
+import ./classes { add_class }
 import ./classroom { accept, change_claim, hand_in, send_back, withdraw }
 import ./cycle { clear_from_today, fill, Outlook }
+import ./enrollments { set_classes }
 import ./main { play }
 import ./people { invited }
 import ./planner { Finish }
@@ -19,7 +22,7 @@ import ./sessions { add_session, move_session, seen_session }
 import ./students
 import ./timetable
 import ./topics { add_topic, TopicDetails }
-import ./week { add_evening }
+import ./week { add_evening, SlotDetails }
 
 // ## The model
 
@@ -34,20 +37,29 @@ data Lesson {
   minimum: Int,
   is_canceled: Bool = false,
   is_in_cycle: Bool = false,
+  cycle: Int? = none,  // A class, or none for the main cycle.
 }
 
-data Subject { id: Text, minimum: Int = 80, is_required: Bool = true }
+data Subject { id: Text, minimum: Int = 80, is_required: Bool = true, classes: List<Int> = [] }
 data Entry { lesson: Int, missed: Int, outcome: Outcome }
 
 data Pupil {
   id: Text,
+  classes: List<Int> = [],
   entries: List<Entry> = [],
   days_off: List<Int> = [],
   skipped: List<Lesson> = [],  // Each is as it was when it was skipped.
 }
 
 // The lessons are in the order that they start. Only those to come are added, moved or removed.
-data Model { hour: Int, subjects: List<Subject>, lessons: List<Lesson>, pupils: List<Pupil> }
+data Model {
+  hour: Int,
+  subjects: List<Subject>,
+  lessons: List<Lesson>,
+  pupils: List<Pupil>,
+  class_ids: List<Text> = [],  // There are none until the office takes up classes.
+  kept_for: List<Int?> = List.filled(usual_week.size, none),  // For each time of the usual week.
+}
 
 fn date_at(hour: Int) -> time.Date { day("2027-02-22").plus_days(hour / 24) else never }
 
@@ -70,8 +82,35 @@ fn Pupil.also_on(self, weekday: Int) -> Pupil {
 
 fn Model.required(self) -> List<Int> { [0, 1, 2].filter(topic => @subjects[topic].is_required) }
 
+fn Model.needed(self, pupil: Pupil) -> List<Int> {
+  var needed = Set.of(@required().filter(topic => @subjects[topic].classes.is_empty()))
+  for one in pupil.classes {
+    for topic in @topics_of(one) { needed.add(topic) }
+  }
+
+  [0, 1, 2].filter(topic => needed.has(topic))
+}
+
+fn Model.topics_of(self, one: Int) -> List<Int> {
+  @required().filter(topic => @subjects[topic].classes.has(one))
+}
+
+// The main cycle teaches what someone would need who had every class that has no time of its own.
+fn Model.taught_by(self, cycle: Int?) -> List<Int> {
+  if cycle is some(one) { return @topics_of(one) }
+  @needed(Pupil { id: "", classes: @classes().filter(one => not @kept_for.has(one)) })
+}
+
+fn Model.classes(self) -> List<Int> { List.filled_by(@class_ids.size, one => one) }
+fn Model.ids_of(self, classes: [Int]) -> List<Text> { classes.map(one => @class_ids[one]) }
+fn Model.id_of(self, cycle: Int?) -> Text? { @class_ids[try cycle] }
+
+fn Model.lacks_class(self, pupil: Pupil) -> Bool {
+  pupil.classes.is_empty() and not @class_ids.is_empty()
+}
+
 fn Model.missing(self, pupil: Pupil, counted: [Outcome]) -> List<Int> {
-  var missing = @required()
+  var missing = @needed(pupil)
   for entry in pupil.entries {
     lesson = @lessons[entry.lesson]
     if counted.has(entry.outcome) and lesson.length - entry.missed >= lesson.minimum {
@@ -97,7 +136,10 @@ fn Model.is_taken(self, lesson: Lesson) -> Bool {
 // Goes to every lesson that suits, until nothing is missing.
 fn Model.finish(self, pupil: Pupil, counted: [Outcome] = [:accepted]) -> Finish {
   var missing = @missing(pupil, counted)
-  if missing.is_empty() { return :done }
+  if missing.is_empty() {
+    return if @lacks_class(pupil) { :awaits_class } else { :done }
+  }
+
   for lesson in @suitable(pupil) {
     missing.retain(topic => topic != lesson.topic)
     if missing.is_empty() { return :on(date_at(lesson.hour)) }
@@ -114,6 +156,9 @@ fn Model.check_progress(self, pupil: Pupil, sent: Progress) {
   expect sent.today == date_at(@hour)
   expect sent.finish == @finish(pupil)
   expect sent.finish_if_accepted == @finish(pupil, [:accepted, :waiting])
+  expect sent.lacks_class == @lacks_class(pupil)
+  expect sent.classes.map(it => (it.id, it.finish))
+    == pupil.classes.map(one => (@class_ids[one], @finish(Pupil { ..pupil, classes: [one] })))
   expect sent.weekdays.map(it => Int(it)) == weekdays.filter(it => not pupil.days_off.has(it))
   expect sent.skipped.map(it => it.id) == @to_come().filter(it => pupil.skips(it)).map(it => it.id)
   expect sent.shortcuts.map(it => (Int(it.weekday), it.finish))
@@ -123,10 +168,10 @@ fn Model.check_progress(self, pupil: Pupil, sent: Progress) {
   returned = pupil.entries.filter(it => it.outcome is :returned).map(it => @lessons[it.lesson])
   expect sent.returned == returned.count(it => needed.has(it.topic) and not it.is_canceled)
 
-  expect sent.topics.map(it => it.id) == @required().map(topic => @subjects[topic].id)
-  for place, topic in @required() {
+  expect sent.topics.map(it => it.id) == @needed(pupil).map(topic => @subjects[topic].id)
+  for place, topic in @needed(pupil) {
     shown = sent.topics[place]
-    expect shown.number == place + 1
+    expect shown.number == @required().count(other => other <= topic)
     if not @missing(pupil, [:accepted]).has(topic) {
       expect shown.standing is :completed and shown.pick is none and shown.other_weekdays.is_empty()
       continue
@@ -153,24 +198,35 @@ fn Model.check_progress(self, pupil: Pupil, sent: Progress) {
 
 data Cast { office: TestClient, ivo: TestClient, ivo_id: Text, students: List<TestClient> }
 
-// The cycle goes on from its last lesson that isn't canceled.
-fn Model.check_outlook(self, sent: Outlook) {
-  to_come = @to_come().filter(it => it.is_in_cycle)
+// A cycle goes on from its last lesson that isn't canceled.
+fn Model.check_outlook(self, cycle: Int?, sent: Outlook) {
+  to_come = @to_come().filter(it => it.is_in_cycle and it.cycle == cycle)
+  expect sent.topics.map(it => it.id) == @taught_by(cycle).map(topic => @subjects[topic].id)
   expect sent.upcoming.count == to_come.size
   expect sent.upcoming.last_day == to_come.last().map(it => date_at(it.hour))
-  first_topic = @required().first() else {
+  first_topic = @taught_by(cycle).first() else {
     expect sent.suggested is none
     return
   }
 
-  reached = @lessons.last_where(it => it.is_in_cycle and not it.is_canceled)?.topic else -1
-  topic = @required().first_where(it => it > reached) else first_topic
+  reached = @lessons.last_where(
+    it => it.is_in_cycle and it.cycle == cycle and not it.is_canceled
+  )?.topic else -1
+  topic = @taught_by(cycle).first_where(it => it > reached) else first_topic
   expect sent.suggested?.topic_id == @subjects[topic].id
   expect sent.suggested?.first_day == date_at(to_come.last().map(it => it.hour + 24) else @hour)
 }
 
 fn Model.check(self, cast: Cast) {
-  @check_outlook(cast.office.send(Server.cycle.outlook(none)))
+  @check_outlook(none, cast.office.send(Server.cycle.outlook(none)))
+  for one, id in @class_ids {
+    @check_outlook(one, cast.office.send(Server.cycle.outlook(id)))
+  }
+
+  told = cast.office.send(Server.chores.list())
+    .sum(it => if it is :set_classes(count) { count } else { 0 })
+  expect told == @pupils.count(pupil => @lacks_class(pupil))
+
   roster = cast.ivo.send(Server.students.list())
   expect roster.students.size == @pupils.size
   for index, pupil in @pupils {
@@ -181,8 +237,8 @@ fn Model.check(self, cast: Cast) {
     listed = roster.students.first_where(it => it.id == pupil.id) else never
     attended = pupil.entries.filter(it => it.outcome is :accepted)
     expect listed.finish == @finish(pupil)
-    expect listed.topic_count == @required().size
-    expect listed.completed == @required().size - @missing(pupil, [:accepted]).size
+    expect listed.topic_count == @needed(pupil).size
+    expect listed.completed == @needed(pupil).size - @missing(pupil, [:accepted]).size
     expect listed.last_attended == attended.map(it => date_at(@lessons[it.lesson].hour)).max()
   }
 }
@@ -216,6 +272,7 @@ fn set_up(edit rng: random.Rng) -> (Model, Cast) {
     }
   }
 
+  if rng.below(3) > 0 { model.take_up_classes(office, edit rng) }
   if rng.below(3) > 0 { model.refill(office, edit rng) }
   (model, Cast { office, ivo, ivo_id, students: joined.map(it => it.0) })
 }
@@ -302,12 +359,61 @@ fn Model.reschedule(edit self, cast: Cast, edit rng: random.Rng) {
   @lessons.sort_by(it => it.hour)
 }
 
-// Clears the cycle from today, and fills the next two weeks.
+fn Model.pick_classes(self, edit rng: random.Rng) -> List<Int> {
+  mask = rng.below(4)
+  @classes().filter(one => mask & (1 << one) != 0)
+}
+
+// That's a class or none, as for a cycle or a weekly time.
+fn Model.pick_cycle(self, edit rng: random.Rng) -> Int? { @classes().get(rng.below(4)) }
+
+fn Model.take_up_classes(edit self, office: TestClient, edit rng: random.Rng) {
+  @class_ids = ["Car", "Motorcycle"].map(name => add_class(office, name))
+  for topic in 0..3 {
+    was = copy @subjects[topic]
+    @edit_topic(office, topic, was.minimum, was.is_required, @pick_classes(edit rng))
+  }
+
+  for who in 0..2 { @enroll(office, who, edit rng) }
+  for _ in 0..3 { @keep_time(office, edit rng) }
+}
+
+// Sets one student's classes, or else gives a class to those who have none.
+fn Model.enroll(edit self, office: TestClient, who: Int, edit rng: random.Rng) {
+  if rng.below(4) > 0 {
+    @pupils[who].classes = @pick_classes(edit rng)
+    return set_classes(office, @pupils[who].id, @ids_of(@pupils[who].classes))
+  }
+
+  one = rng.below(2)
+  expect office.send(Server.enrollments.give(@pupils.map(it => it.id), @class_ids[one]))
+    == @pupils.count(it => it.classes.is_empty())
+  for edit pupil in @pupils {
+    if pupil.classes.is_empty() { pupil.classes.push(one) }
+  }
+}
+
+// Removes one of the week's times, and adds it again for a class or for none.
+fn Model.keep_time(edit self, office: TestClient, edit rng: random.Rng) {
+  index = rng.below(usual_week.size)
+  slot = copy office.send(Server.week.slots())[index]
+  @kept_for[index] = @pick_cycle(edit rng)
+  office.send(Server.week.remove_slot(slot.id))
+  office.send(Server.week.add_slot(SlotDetails {
+    ..slot.details,
+    class_id: @id_of(@kept_for[index]),
+  }))
+}
+
+// Clears one cycle from today, and fills the next two weeks.
 fn Model.refill(edit self, office: TestClient, edit rng: random.Rng) {
-  (now, before, cycle) = (@hour, @lessons.size, @required())
+  chosen = @pick_cycle(edit rng)
+  (now, before, cycle) = (@hour, @lessons.size, @taught_by(chosen))
+  @lessons.retain(
+    it => not it.is_in_cycle or it.cycle != chosen or it.hour <= now or it.is_canceled
+  )
+  expect clear_from_today(office, class_id: @id_of(chosen)) == before - @lessons.size
   if cycle.is_empty() { return }
-  @lessons.retain(it => not it.is_in_cycle or it.hour <= now or it.is_canceled)
-  expect clear_from_today(office) == before - @lessons.size
 
   (first, last) = (rng.below(cycle.size), now / 24 * 24 + 14 * 24 - 1)
   var added = List<Lesson>()
@@ -319,14 +425,24 @@ fn Model.refill(edit self, office: TestClient, edit rng: random.Rng) {
       length: 90,
       minimum: @subjects[topic].minimum,
       is_in_cycle: true,
+      cycle: chosen,
     }
 
-    is_usual = usual_week.any(it => it.0 == hour / 24 % 7 + 1 and it.1 == hour % 24)
-    if is_usual and not @lessons.any(it => it.meets(lesson)) { added.push(lesson) }
+    usual =
+      usual_week.find_where(it => it.0 == hour / 24 % 7 + 1 and it.1 == hour % 24) else continue
+    if @kept_for[usual] == chosen and not @lessons.any(it => it.meets(lesson)) {
+      added.push(lesson)
+    }
   }
 
   if added.is_empty() { return }
-  expect fill(office, "{date_at(now)}", "{date_at(last)}", @subjects[cycle[first]].id) == added.size
+  expect fill(
+    office,
+    "{date_at(now)}",
+    "{date_at(last)}",
+    @subjects[cycle[first]].id,
+    class_id: @id_of(chosen),
+  ) == added.size
   for lesson in added {
     month = office.send(Server.timetable.month(date_at(lesson.hour).year_month()))
     saved = month.sessions.first_where(it => it.span == lesson.span())
@@ -356,16 +472,24 @@ fn Model.toggle_canceled(edit self, office: TestClient, index: Int) {
   @lessons[index] = lesson
 }
 
-fn Model.edit_topic(edit self, office: TestClient, topic: Int, minimum: Int, is_required: Bool) {
+fn Model.edit_topic(
+  edit self,
+  office: TestClient,
+  topic: Int,
+  minimum: Int,
+  is_required: Bool,
+  classes: [Int],
+) {
   id = copy @subjects[topic].id
   was = copy (office.send(Server.topics.list()).first_where(it => it.id == id) else never).details
   _ = office.send(Server.topics.update(id, Edit.of(was, TopicDetails {
     ..was,
     minimum,
     is_required,
+    class_ids: @ids_of(classes),
   })))
 
-  @subjects[topic] = Subject { id, minimum, is_required }
+  @subjects[topic] = Subject { id, minimum, is_required, classes: classes.filter(_ => is_required) }
   for edit lesson in @lessons {
     if lesson.topic == topic and lesson.hour > @hour { lesson.minimum = minimum }
   }
@@ -378,9 +502,9 @@ test "what the students and the staff are sent agrees with a plain model" (seed:
     var rng = random.new(seed)
     (start, cast) = set_up(edit rng)
     var model = start
-    for _ in 0..60 {
+    for _ in 0..72 {
       who = rng.below(2)
-      match rng.below(17) {
+      match rng.below(21) {
         0..=4 => model.attend(cast, who, edit rng)
         5 | 6 => model.toggle_weekday(cast, who, rng.below(7) + 1)
         7..=9 => model.toggle_skip(cast, who, rng.below(4))
@@ -394,7 +518,14 @@ test "what the students and the staff are sent agrees with a plain model" (seed:
           rng.below(3),
           [45, 80, 90][rng.below(3)],
           rng.below(3) > 0,
+          model.pick_classes(edit rng),
         )
+        16..=19 if model.class_ids.is_empty() => if rng.below(12) == 0 {
+          model.take_up_classes(cast.office, edit rng)
+        }
+        16 | 17 => model.enroll(cast.office, who, edit rng)
+        18 => model.keep_time(cast.office, edit rng)
+        19 => model.refill(cast.office, edit rng)
         else => {
           hours = [1, 9, 15, 24][rng.below(4)]
           wait(1h * hours)
