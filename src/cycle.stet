@@ -184,7 +184,7 @@ fn lay_out(db: State, stretch: Stretch, now: WallTime) -> List<Session> {
       if db.clash(none, span) is not none or db.is_called_off(span) { continue }
       if laid_out.last() is some(last) and span.starts() < last.span.ends() { continue }
       topic = cycle[(start + laid_out.size) % cycle.size]
-      laid_out.push(session_on(topic, span, slot))
+      laid_out.push(session_on(topic, span, slot, now))
     }
   }
 
@@ -203,11 +203,11 @@ fn check_days(stretch: Stretch, now: WallTime) {
   if days > longest_stretch { fail calls.invalid("Fill up to a year at a time.") }
 }
 
-fn session_on(topic: ListedTopic, span: Span, slot: Slot) -> Session {
+fn session_on(topic: ListedTopic, span: Span, slot: Slot, now: WallTime) -> Session {
   minimum = topic.details.minimum
   if span.length < minimum {
     fail calls.invalid(
-      "{topic.details.title} counts from {minimum} minutes, but the session on {sessions.when(span)} would last {span.length}."
+      "{topic.details.title} counts from {minimum} minutes, but the session on {sessions.when(span, now)} would last {span.length}."
     )
   }
 

@@ -167,5 +167,6 @@ test "a school that an earlier release saved opens as it was, and can then take 
     kill()
     start([])
     expect ann.send(Server.progress.mine()).finish is :done and finishes_on(bo, "2027-01-25")
+    expect ann.open_tab("/claims").is_visible("Mon, Dec 28, 2026 at 6:00 PM · ivo")
   })
 }

@@ -98,11 +98,12 @@ export mutation add(
   access.check_is_office(staff)
   SessionDetails { topic_id, instructor_id, span } = details
   check_can_teach(db, tx, instructor_id)
-  check_is_near(span.day, db.school.wall_time(now))
+  wall_time = db.school.wall_time(now)
+  check_is_near(span.day, wall_time)
   minimum = topics.find(db, topic_id).minimum
   check_is_long_enough(span, minimum)
   id = tx.new_id()
-  check_is_free(db, id, span)
+  check_is_free(db, id, span, wall_time)
   db.sessions.insert(id, Session { topic_id, instructor_id, span, minimum })
   id
 }
@@ -125,7 +126,7 @@ export mutation update(
   keeps_minimum = topic_id == saved.topic_id and span.has_begun(wall_time)
   minimum = if keeps_minimum { saved.minimum } else { topics.find(db, topic_id).minimum }
   check_is_long_enough(span, minimum)
-  check_is_free(db, id, span)
+  check_is_free(db, id, span, wall_time)
   db.sessions.put(id, Session { ..saved, topic_id, instructor_id, span, minimum })
   details
 }
@@ -150,10 +151,11 @@ export mutation set_canceled(
   }
 
   // One that an earlier release canceled may have missed a new minimum.
-  keeps_minimum = saved.span.has_begun(db.school.wall_time(now)) or db.is_claimed(id)
+  wall_time = db.school.wall_time(now)
+  keeps_minimum = saved.span.has_begun(wall_time) or db.is_claimed(id)
   minimum = if keeps_minimum { saved.minimum } else { topics.find(db, saved.topic_id).minimum }
   check_is_long_enough(saved.span, minimum)
-  check_is_free(db, id, saved.span)
+  check_is_free(db, id, saved.span, wall_time)
   db.sessions.put(id, Session { ..saved, is_canceled, minimum })
 }
 
@@ -179,7 +181,7 @@ pub fn set_minimum(edit db: State, topic_id: Str, minimum: Minutes, now: WallTim
     session = db.sessions.get(id) else continue
     if session.span.has_begun(now) or db.is_claimed(id) { continue }
     if session.span.length < minimum and not session.is_canceled {
-      message = "The session on {when(session.span)} lasts only {session.span.length} minutes."
+      message = "The session on {when(session.span, now)} lasts only {session.span.length} minutes."
       fail calls.invalid(message, field: "minimum")
     }
 
@@ -207,11 +209,15 @@ fn check_is_long_enough(span: Span, minimum: Int) {
   }
 }
 
-fn check_is_free(db: State, id: Str, span: Span) {
+fn check_is_free(db: State, id: Str, span: Span, now: WallTime) {
   if db.clash(id, span) is some(other) {
-    fail calls.invalid("That overlaps the session on {when(other.span)}.")
+    fail calls.invalid("That overlaps the session on {when(other.span, now)}.")
   }
 }
 
 // Names a session's time in a refusal.
-pub fn when(span: Span) -> Text { zone.format("%b %-d at %H:%M", span.day.at(span.start)) }
+pub fn when(span: Span, now: WallTime) -> Text {
+  start = span.day.at(span.start)
+  if span.day.year == now.day.year { return zone.format("%b %-d at %H:%M", start) }
+  zone.format("%b %-d, %Y at %H:%M", start)
+}

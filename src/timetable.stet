@@ -15,6 +15,10 @@ export query month(_user: User, db: State, now: Now, wanted: time.YearMonth?) ->
   Month { month: chosen, today, sessions: found.map(((id, it)) => sessions.shown(db, id, it)) }
 }
 
+export query this_year(_user: User, db: State, now: Now) -> Int {
+  db.school.wall_time(now).day.year
+}
+
 // `editable` is there only for someone who may change the session, and `may_cancel` covers
 // restoring it too.
 pub data SessionPage { session: ShownSession, editable: SessionDetails?, may_cancel: Bool }

@@ -6,7 +6,9 @@ import widgets/dialog
 import widgets/toasts
 import ../../src/account
 import ../../src/reviews
+import ../../src/timetable
 import ./sign_in { SignInAgain }
+import ./words
 
 // Goes around every screen.
 pub view Layout(children: view()) {
@@ -25,8 +27,15 @@ pub view Layout(children: view()) {
 // Goes around the screens that need an account.
 pub view Shell(children: view()) in Layout {
   live me = await Server.account.me()
+  live year = await Server.timetable.this_year()
 
   task live { await Server.follow_changes() }
+
+  task note_year {
+    restart on @year
+
+    words.set_this_year(@year)
+  }
 
   <div class="shell">
     <header>
