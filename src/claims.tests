@@ -229,3 +229,25 @@ test "a student reads why a claim was returned, hands it in again, and withdraws
     expect tab.is_visible("You can claim a session once it has ended.")
   })
 }
+
+test "on a phone, the minutes bars are equally long whatever is beside them" with test_tabs {
+  play(() => {
+    (room, ann) = (classroom(), joined("ann"))
+    ids = ["20", "21", "22", "23"].map(date => room.teach(room.signs, "2027-02-{date}"))
+    for index, id in ids {
+      hand_in(ann, id, if index == 0 { 45 } else { 0 })
+    }
+
+    for id in ids[..2] { accept(room.ivo, ann, id) }
+    send_back(room.ivo, ann, ids[2], "I didn't see you")
+    record = "/students/{own_claim(ann, ids[0]).student_id}"
+    for tab in [ann.open_tab("/claims"), room.ivo.open_tab(record)] {
+      for width in [320, 390, 700] {
+        tab.resize(width, 800)
+        lengths = tab.bounding_boxes(css(".bar")).map(it => it.width)
+        expect lengths.size == 4 and lengths.all(it => it == lengths[0] and it >= 100.0)
+        expect not tab.overflows_horizontally(css("main"))
+      }
+    }
+  })
+}

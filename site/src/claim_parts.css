@@ -7,5 +7,3 @@
 
 .remark { color: var(--foreground); font-style: italic }
 .remark.danger { color: var(--destructive) }
-
-@media (width < 48rem) { .minutes { flex: 1 1 7rem; width: auto } }
