@@ -115,7 +115,9 @@ test "a class that needs no topics at all isn't called complete" {
     ann = school.student("ann", [copy school.car, copy truck]).0
     expect banner(ann.open_tab("/plan"))
       == ["Monday, January 25, 2027", "Car: Mon, Jan 25", "Truck: no date yet"]
-    expect banner(school.student("bo", [truck]).0.open_tab("/plan")).is_empty()
+    bo = school.student("bo", [truck]).0.open_tab("/plan")
+    expect banner(bo).is_empty()
+      and bo.is_visible("The school hasn't listed any topics for Truck yet.")
     expect school.ivo.open_tab("/students").texts(css("td > .badge")) == ["On the way", "No date"]
   })
 }

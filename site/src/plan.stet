@@ -1,4 +1,5 @@
 // One student's plan, as they see it or as the staff do. Its children go under the finish date.
+import locale
 import ../../src/progress { Progress }
 import ./availability_cards { SkippedCard, WeekdaysCard }
 import ./finish_banner { FinishBanner }
@@ -10,6 +11,10 @@ pub view Plan(progress: Progress, heading: Str, is_own: Bool, children: view() =
     <h1>{heading}</h1>
     if progress.lacks_class {
       <NoClassNotice is_own={is_own}/>
+    } else if not progress.classes.is_empty() {
+      <p class="empty">
+        "The school hasn't listed any topics for {locale.list(progress.classes.map(it => it.name))} yet."
+      </p>
     } else {
       <p class="empty">
         "The school hasn't listed its topics yet. The plan will be here once it has."
