@@ -7,7 +7,7 @@ import server/backend { Now, Staff, Tx }
 import ../share/timing { Span, WallTime }
 import ./access
 import ./classes
-import ./records { Session, Slot }
+import ./records { Session, Slot, Topic }
 import ./sessions { ShownSession }
 import ./state { State }
 import ./topics { ListedTopic }
@@ -24,13 +24,40 @@ pub data Stretch {
 const longest_stretch = 366
 const usual_stretch = 26 * 7
 
+spec fn is_kept(db: State, class_id: Str) -> Bool {
+  any id: Text { db.slots.row(id) is some(slot) and slot.class_id == class_id }
+}
+
+spec fn teaches(db: State, class_id: Text?, topic_id: Str) -> Bool {
+  topic = db.topics.row(topic_id) else return false
+  topic.is_required and match class_id {
+    some(id) => topic.class_ids.has(id)
+    none => topic.class_ids.is_empty() or any id in topic.class_ids { not is_kept(db, id) }
+  }
+}
+
 // The topics that a cycle teaches, in the list's order.
 fn topics_of(db: State, class_id: Text?) -> List<ListedTopic> {
+  claim every id: Text {
+    (any topic in result { topic.id == id }) == teaches(db, class_id, id)
+  }
+
+  claim every topic in result { db.topics.row(topic.id)?.minimum == topic.details.minimum }
+
   topics.required(db).filter(topic => {
     own = topic.details.class_ids
     if class_id is some(id) { return own.has(id) }
     own.is_empty() or own.any(id => not db.has_time_for(id))
   })
+}
+
+// No required topic falls between the cycles. If the main one leaves it out, then each of its
+// classes has a time, and a cycle that teaches it.
+pub proof fn no_topic_is_left_out(db: State, topic_id: Str, topic: Topic) {
+  require db.topics.row(topic_id) == topic and topic.is_required
+  claim teaches(db, none, topic_id)
+    or (not topic.class_ids.is_empty()
+      and every id in topic.class_ids { is_kept(db, id) and teaches(db, id, topic_id) })
 }
 
 // ## Where a cycle has got to
@@ -62,6 +89,8 @@ fn sessions_to_come(db: State, class_id: Text?, now: WallTime) -> List<(Text, Se
   claim every (id, session) in result {
     db.sessions.row(id) == session and not session.span.has_begun(now) and not session.is_canceled
   }
+
+  claim every (_, session) in result { session.is_in_cycle and session.cycle_class_id == class_id }
 
   db.sessions_from(now.day)
     .filter(((_, it)) => carries_the_cycle(it, class_id) and not it.span.has_begun(now))
@@ -151,12 +180,31 @@ spec fn may_be_added(db: State, session: Session) -> Bool {
     and db.topics.row(session.topic_id)?.minimum == session.minimum
 }
 
+// It's marked as that cycle's, is on one of its topics, and is at one of its times.
+spec fn belongs_to(db: State, class_id: Text?, session: Session) -> Bool {
+  is_at_own_time = any id: Text {
+    db.slots.row(id) is some(slot)
+      and slot.class_id == class_id
+      and slot.weekday == session.span.day.weekday()
+      and slot.start == session.span.start
+  }
+
+  session.is_in_cycle
+    and session.cycle_class_id == class_id
+    and teaches(db, class_id, session.topic_id)
+    and is_at_own_time
+}
+
 // A time that's taken or called off is passed over, and its topic goes to the next one. So is one
 // that has begun, if the stretch starts today.
 fn lay_out(db: State, stretch: Stretch, now: WallTime) -> List<Session> {
   claim if succeeds { come_one_after_another(result) }
   claim if succeeds {
     every session in result { may_be_added(db, session) }
+  }
+
+  claim if succeeds {
+    every session in result { belongs_to(db, stretch.class_id, session) }
   }
 
   // Only a stretch that starts in the past, which the page warns of, adds to what has been taught.
@@ -173,10 +221,12 @@ fn lay_out(db: State, stretch: Stretch, now: WallTime) -> List<Session> {
   for day in stretch.first_day.through(stretch.last_day) {
     invariant come_one_after_another(laid_out)
     invariant every session in laid_out { may_be_added(db, session) }
+    invariant every session in laid_out { belongs_to(db, stretch.class_id, session) }
 
     for (_, slot) in slots {
       invariant come_one_after_another(laid_out)
       invariant every session in laid_out { may_be_added(db, session) }
+      invariant every session in laid_out { belongs_to(db, stretch.class_id, session) }
 
       if slot.weekday != day.weekday() or slot.class_id != stretch.class_id { continue }
       span = slot.on(day)
@@ -232,6 +282,13 @@ export mutation clear(
   seen: Seen<Upcoming>,
   first_day: time.Date,
 ) -> Int {
+  claim every id: Text {
+    if (old db).sessions.row(id) is some(it)
+        and (not it.is_in_cycle or it.cycle_class_id != seen.value.class_id) {
+      db.sessions.row(id) == it
+    }
+  }
+
   access.check_is_office(staff)
   (class_id, wall_time) = (seen.value.class_id, db.school.wall_time(now))
   seen.check_unchanged(upcoming(db, class_id, wall_time))

@@ -5,6 +5,7 @@ import server/private_rows { Private }
 import ./access
 import ./account
 import ./classes
+import ./promises { saved_classes }
 import ./records { Enrollment }
 import ./roles
 import ./state { State }
@@ -35,6 +36,14 @@ export mutation give(
   student_ids: List<Text>,
   class_id: Text,
 ) -> Int {
+  // Nobody else's classes change, and nor do those of anyone who has one.
+  claim every id: Text {
+    saved_classes(db, id) == saved_classes(old db, id)
+      or (student_ids.has(id)
+        and saved_classes(old db, id)?.size == 0
+        and saved_classes(db, id) == [class_id])
+  }
+
   access.check_is_office(staff)
   _ = classes.find(db, class_id)
   var count = 0

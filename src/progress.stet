@@ -73,7 +73,12 @@ spec fn is_right(db: State, student_id: Str, now: WallTime, sent: Progress) -> B
     one.id == class_ids[i] and promises.is_earliest(db, student_id, [one.id], now, one.finish)
   }
 
+  would_be_done = not promises.lacks_class(db, student_id) and every id: Text {
+    if promises.is_needed(db, class_ids, id) { promises.would_complete(db, student_id, id) }
+  }
+
   promises.is_earliest(db, student_id, class_ids, now, sent.finish)
+    and (sent.finish_if_accepted is :done) == would_be_done
     and are_classes_right
     and sent.lacks_class == promises.lacks_class(db, student_id)
     and has_all
@@ -112,7 +117,7 @@ pub fn of(db: State, accounts: Members, file: StudentFile, now: WallTime) -> Pro
 
   (class_ids, visits) = (file.class_ids(db), visits_in(db, file))
   ids = topics.needed_by(db, class_ids)
-  needed = topics.required(db).filter(topic => ids.has(topic.id))
+  needed = topics.required_among(db, ids)
   missing = credit.missing(ids, visits)
   missing_if_accepted = credit.missing(ids, credit.if_accepted(visits))
 
@@ -131,7 +136,7 @@ pub fn of(db: State, accounts: Members, file: StudentFile, now: WallTime) -> Pro
   proof finish_is_earliest(db, file.student_id(), class_ids, prospects, missing, finish)
   Progress {
     today: now.day,
-    classes: class_ids.map(id => class_progress(db, prospects, missing, id)),
+    classes: class_ids.map(id => class_progress(db, file.student_id(), prospects, visits, id)),
     lacks_class: prospects.lacks_class,
     topics: needed.map(
       topic => topic_progress(
@@ -183,10 +188,24 @@ pub fn offers(db: State, now: WallTime) -> List<Offer> {
   })
 }
 
-// `missing` is what the student is missing for all of their classes.
-fn class_progress(db: State, prospects: Prospects, missing: [Text], id: Str) -> ClassProgress {
+fn class_progress(
+  db: State,
+  student_id: Str,
+  prospects: Prospects,
+  visits: [Visit],
+  id: Text,
+) -> ClassProgress {
+  proved require are_prospects(db, student_id, prospects)
+  proved require every topic_id: Text {
+    credit.has_credit(topic_id, visits) == promises.has_completed(db, student_id, topic_id)
+  }
+
+  claim result.id == id and promises.is_earliest(db, student_id, [id], prospects.now, result.finish)
+
   needed = topics.needed_by(db, [id])
-  finish = prospects.finish(missing.filter(topic_id => needed.has(topic_id)))
+  missing = credit.missing(needed, visits)
+  finish = prospects.finish(missing)
+  proof finish_is_earliest(db, student_id, [id], prospects, missing, finish)
   ClassProgress { id, name: classes.name_of(db, id), topic_count: needed.size, finish }
 }
 

@@ -66,6 +66,8 @@ pub fn State.has_topic_for(self, class_id: Str) -> Bool {
 }
 
 pub fn State.has_time_for(self, class_id: Str) -> Bool {
+  claim result == any id: Text { @slots.row(id) is some(slot) and slot.class_id == class_id }
+
   @slots.all().values().any(slot => slot.class_id == class_id)
 }
 

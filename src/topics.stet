@@ -61,6 +61,10 @@ pub fn in_order(db: State) -> List<ListedTopic> {
 pub fn required(db: State) -> List<ListedTopic> {
   claim every topic in result { promises.is_required(db, topic.id) }
   claim every topic in result { db.topics.row(topic.id)?.minimum == topic.details.minimum }
+  claim every topic in result {
+    db.topics.row(topic.id)?.class_ids == topic.details.class_ids
+  }
+
   claim every id: Text {
     if promises.is_required(db, id) {
       any topic in result { topic.id == id }
@@ -72,14 +76,27 @@ pub fn required(db: State) -> List<ListedTopic> {
   in_order(db).filter(it => it.details.is_required)
 }
 
+// Those that have these ids, in the list's order.
+pub fn required_among(db: State, ids: [Text]) -> List<ListedTopic> {
+  claim every topic in result { ids.has(topic.id) }
+  claim every id in ids {
+    if promises.is_required(db, id) {
+      any topic in result { topic.id == id }
+    }
+  }
+
+  required(db).filter(topic => ids.has(topic.id))
+}
+
 // The ids of the topics for everyone and for these classes, each once.
 pub fn needed_by(db: State, class_ids: [Text]) -> List<Text> {
   claim every id: Text { result.has(id) == promises.is_needed(db, class_ids, id) }
 
-  db.topics.all()
-    .to_list()
-    .filter(((_, topic)) => topic.is_required and not topic.is_only_for_others(class_ids))
-    .map(((id, _)) => id)
+  db.topics.all().keys().filter(id => {
+    db.topics.get(id) is some(topic)
+      and topic.is_required
+      and not topic.is_only_for_others(class_ids)
+  })
 }
 
 pub fn number_of(db: State, topic: Topic) -> Int? {

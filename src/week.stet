@@ -22,6 +22,8 @@ pub data ListedSlot { key id: Text, details: SlotDetails, instructor: Text, clas
 
 // From Monday morning to Sunday night, with their ids.
 pub fn in_order(db: State) -> List<(Text, Slot)> {
+  claim every (id, slot) in result { db.slots.row(id) == slot }
+
   db.slots.all().to_list().sorted_by(((_, slot)) => (slot.weekday, minute_of_day(slot.start)))
 }
 

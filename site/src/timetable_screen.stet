@@ -96,7 +96,7 @@ fn whole_weeks(month: time.YearMonth) -> List<time.Date> {
   month.first_day().monday().through(last.plus_days(7 - last.weekday()) else last)
 }
 
-view Entry(session: ShownSession, is_planned: Bool, own_claim: ShownClaim?) {
+view Entry(session: ShownSession, is_planned: Bool, own_claim: read ShownClaim?) {
   <a
     class="entry"
     class.planned={is_planned}
