@@ -1,10 +1,10 @@
 # Theory Lessons Still Missing
 
-A web app for a driving school. Students hand in their attendance, and it finds the earliest date on which they could finish every required topic.
+A web app for a driving school. Students hand in their attendance, and it finds the earliest date on which they could finish every topic that their license classes need.
 
-- **Students** claim the sessions that they attended and tick the weekdays on which they can come. They see their finish date, the next session for each missing topic, what skipping it would cost, and what one more weekday would gain.
+- **Students** claim the sessions that they attended and tick the weekdays on which they can come. They see their finish date, each class's own if they have several, the next session for each missing topic, what skipping it would cost, and what one more weekday would gain.
 - **Instructors** accept or return the claims for their own sessions, and see how every student is doing.
-- **The office** lists the topics, sets the usual week, and lays the cycle over it to fill the timetable.
+- **The office** lists the classes and the topics, gives students their classes, sets the usual week, and lays the cycles over it to fill the timetable. A school that has no classes has one cycle, and the same topics for everyone.
 
 [NOTES.md](NOTES.md) has the rules, and the questions that the brief leaves open.
 
@@ -24,23 +24,27 @@ Of every change that the server can make (src/state.stet):
 - Only the instructor who is down for a session accepts or returns its claims, while they're on the staff, and never their own. That it's the one who really taught is up to the office.
 - Only its student hands in, changes or withdraws a claim, or sends a returned one back to waiting, and not while it's accepted. So nobody else can alter the minutes.
 - A claim is handed in only by a student who didn't teach the session, once it has ended and if it wasn't canceled. It has at least one minute attended.
-- A claim, or a student's weekdays and skips, is saved with that student as its owner.
+- A claim, or a student's classes, weekdays and skips, is saved with that student as its owner.
 - While a session has claims, it can only be canceled or restored. A canceled session never has a waiting or accepted claim.
 - A session that has begun isn't removed, and keeps its minimum unless the office puts it on another topic or moves it to a time to come.
 - A session is only ever given its topic's minimum. A topic's new minimum reaches each of its sessions that hasn't begun and has no claims, even a canceled one.
 - No two sessions overlap, unless one is canceled. That's so of a new school, and every change keeps it so.
 - A canceled session is never removed, and filling the timetable puts no session over one.
 - Only a student sets their own weekdays and skips, so no change to the timetable touches them. The one exception is that a skip which an earlier release saved is given its session's time.
-- Only the office changes the topics, the timetable and the settings.
+- A session stays in the cycle that added it.
+- Only the office changes the classes, the topics, the timetable and the settings.
+- Only the office changes a student's classes, and a change that does so touches no claim.
 
-Each of those is checked on every change too. They don't say that a fair change is accepted, which is tested. Nor do they cover rows that another release saved, though a start checks those for overlaps, wrong owners and missing topics.
+Each of those is checked on every change too. They don't say that a fair change is accepted, which is tested. Nor do they cover rows that another release saved, though a start checks those for overlaps, wrong owners, missing topics, and missing classes other than a student's.
 
 From the saved rows to a student's progress (src/promises.stet, src/progress.stet):
-- A student is sent just the required topics. One is marked completed just when they have an accepted claim, for one session on it, that meets the session's minimum. Otherwise it's marked waiting just when such a claim is waiting.
+- A student is sent just the topics for everyone and for each of their classes. One is marked completed just when they have an accepted claim, for one session on it, that meets the session's minimum. Otherwise it's marked waiting just when such a claim is waiting.
 - For each that isn't completed, they're sent to the first saved session that suits them, if there is one. A session that overlaps one of their skips never does.
 - Their skipped list has just the sessions to come, not canceled, that overlap one of their skips.
-- The finish that a student is sent is the earliest day by which the saved sessions that suit them cover every required topic that they're missing. They're told that they're done just when none is missing, and that there's no date just when one has no such session.
-- The same goes for the finish in each row that's made for the staff's list (src/students.stet). Which students get a row is only tested.
+- The finish that a student is sent is the earliest day by which the saved sessions that suit them cover every one of those topics that they're missing. They're told that they're done just when none is missing and they don't lack a class, and that there's no date just when one has no such session. They lack a class when the school has some and they have none, and their plan is marked just then.
+- They're sent a finish for each of their classes, of which the same is true for just the topics for everyone and for that class.
+- "If accepted" says that they'd be done just when they don't lack a class, and each of their topics has a long enough claim that's accepted or waiting.
+- The finish in each row that's made for the staff's list is right in the same way as the student's own (src/students.stet). Which students get a row is only tested.
 
 Of a student's skips (src/availability.stet): skipping a session saves its time, and putting one back drops every skip that overlaps it. No other skip comes or goes, then or when a weekday is ticked, apart from those that have ended.
 
@@ -51,24 +55,29 @@ Of the counting and the plan, for the visits and sessions that they're given (sr
 - The delay for a skip is the number of days by which that date would move, and is never negative.
 - "If accepted" counts the waiting claims too, and none that was returned or is too short. "One more weekday" ticks just that day. Neither fewer missing topics nor one more weekday can put the finish off.
 
-Of the cycle (src/cycle.stet): laying it out from today or a later day gives only sessions that haven't begun.
+Of giving one class in one step (src/enrollments.stet): it changes only the listed students who have none, and gives them just that class. That it reaches them all, and that the list is the one that was shown, are only tested.
+
+Of the cycles (src/cycle.stet):
+- A class's cycle has just that class's topics. The main one has just those for everyone or for a class that has no weekly time. So each topic but the extras is in the main cycle, or in that of a class that has a time.
+- Laying one out gives only sessions on its own topics, starting at its own weekly times. From today or a later day, it gives only sessions that haven't begun.
+- Clearing one leaves every session that it didn't add.
 
 The proofs take Stet's store at its word. Telling the time at the school, and finding who is signed in, are only tested.
 
 ## What's checked or only tested
 
-- That a session's topic exists, and that only the staff set someone else's name, are checked on every change.
-- That the rest of a reply is put together from the proved parts is tested: the delays, the "if accepted" and "one more weekday" dates, a session's details, and the counts. src/model.tests plays generated claims, decisions, skips, cancellations, moves, refills, edits to topics and waits on the real server, in three time zones. After each, it compares each student's progress, the staff's list and the cycle's suggestion with a plain model.
-- Students see only their own records. The compiler checks that only a student's own file, the staff's, the rules and the carrying over of older skips can open those rows. Their keys and indexes aren't hidden, so that no reply or refusal gives those away is tested, by comparing all that a student is sent with and without another's records. That covers waiting, accepted and returned claims, each beside every kind of the viewer's own. How long a reply takes isn't compared.
+- That a session's topic exists, that the classes of a topic, a student, a weekly time and a cycle exist, and that only the staff set someone else's name, are checked on every change.
+- That the rest of a reply is put together from the proved parts is tested: the delays, the "if accepted" and "one more weekday" dates, a session's details, and the counts. src/model.tests plays generated claims, decisions, skips, cancellations, moves, refills of each cycle, edits to topics, changes to students' classes, times kept for a class and waits on the real server, in three time zones. After each, it compares each student's progress, the staff's list, the count of students who have no class and each cycle's suggestion with a plain model.
+- Students see only their own records. The compiler checks that only a student's own file, the staff's, the rules and the carrying over of older skips can open those rows. Their keys and indexes aren't hidden, so that no reply or refusal gives those away is tested, by comparing all that a student is sent with and without another's records. That covers waiting, accepted and returned claims, each beside every kind of the viewer's own, and another student's classes. How long a reply takes isn't compared.
 - That the plan, the claim and the office's list point out just the claims that nobody can decide is tested, with generated claims and instructors who leave (src/stuck_claims.tests).
-- That a start carries older skips over is tested, on a store that the earlier release saved (test/skips_by_id).
-- The rest is tested: that allowed changes do go through, that the staff see an address beside each name, out-of-date screens, people acting at once, lost replies, a crash, the rest of the cycle's layout, and what the page shows.
+- That a start carries older skips over, and opens a school from before classes as it was, is tested on stores that those releases saved (test/skips_by_id, test/before_classes).
+- The rest is tested: that allowed changes do go through, that a topic is listed once, which sessions a student is asked about, that the staff see an address beside each name, out-of-date screens, people acting at once, lost replies, a crash, the rest of a cycle's layout, and what the page shows.
 
 ## The code
 
 src/ is the server. Start with records.stet and state.stet for the data and its rules, access.stet for who may do what, and then credit.stet and planner.stet. Most other files export what a screen in site/src/ calls. share/ is for both sides.
 
-The page uses Stet's data table, sortable list, dialogs, toasts, tabs, menus and combobox. The month's calendar and the lists of sessions and claims aren't data tables, since they're in a fixed order and have nothing to sort or filter by. Topics and instructors are few, so they're picked with a plain select and not the combobox.
+The page uses Stet's data table, sortable list, dialogs, toasts, tabs, menus and combobox, whose MultiSelect picks a topic's or a student's classes. The month's calendar and the lists of sessions and claims aren't data tables, since they're in a fixed order and have nothing to sort or filter by. Topics, instructors and classes are few, so a single one is picked with a plain select and not the combobox. The list of classes, and of the students who are about to be given one, are short and only read, so they aren't data tables either.
 
 ## Putting it online
 Stet's pages are experimental, and `stet doc KNOWN.pages` lists their known bugs.
