@@ -1,8 +1,9 @@
 # Notes
 
 ## Open questions
-- Should a disabled student keep a class from being removed? For now they do, since they may come
-  back. The refusal names them, and the office opens their record from People.
+- Should a substitute also get a past session that students have already claimed? For now they
+  don't, since a claimed session's instructor stays, and it would change who decides those claims.
+  The form lists such sessions apart, as staying, and the rest go to the substitute.
 
 ## Rules that must always hold
 Who may see and do what:
@@ -12,6 +13,8 @@ Who may see and do what:
   sessions that they taught.
 - The **office** may do what an instructor may. Only the office changes the classes, the topics, the
   timetable, the school's settings and people's roles.
+- Only the office names a substitute, and just the sessions that it was shown change, all of them or
+  none. If that list has changed meanwhile, it's refused.
 - Only the office changes my classes, no other student learns them, and changing them never touches
   my claims.
 - Someone who isn't signed in sees nothing but the sign-in screens.
@@ -48,8 +51,10 @@ The timetable and the plan:
 - Clearing and filling never remove a canceled session, or put a session over one. The office can
   still restore it, or add a session by hand at its time.
 - A session stays in the cycle that added it, even once the weekly time is removed.
-- A class isn't removed while a topic, a student or a weekly time has it, or its cycle has any
-  session, even a past or canceled one.
+- Naming a substitute changes nothing about a session but its instructor, and none of my dates, skips
+  or completed topics.
+- A class isn't removed while a topic, a weekly time or a student has it, even a disabled one, or its
+  cycle has any session, even a past or canceled one.
 - Every session is long enough to meet its minimum, unless it's canceled.
 - A topic's new minimum applies to each of its sessions that hasn't begun, canceled or not.
 - A session that has begun isn't removed. It keeps its minimum, unless the office puts it on another
@@ -74,6 +79,8 @@ The timetable and the plan:
 - Each delay is for skipping that one session alone. It isn't shown while there's no finish date.
 - The plan doesn't look beyond the timetable. If a topic has no suitable session there's no date, and
   the office is told when a topic runs short.
+- "Fill the timetable" in the office's list opens the main cycle if that teaches a short topic, and
+  otherwise the first class's cycle that has a weekly time and teaches one.
 - A topic is for everyone, for one or more classes, or an extra. Making it an extra drops its classes.
 - A student may have several classes. Their plan then also gives each class's own finish, which
   covers the topics for everyone and that class's.
@@ -98,6 +105,13 @@ The timetable and the plan:
   and the plan doesn't ask the student to correct them.
 - Someone in the office can be a session's instructor. One who has left stays on their sessions until
   the office replaces them, and plans still use those. They can't be put on another.
+- A substitute gets the absent instructor's sessions from a first day to a last, both included, or
+  with no last day to the timetable's end. That's those of any cycle, those added by hand and canceled
+  ones, but none that has a claim, even a returned one. The days have the limits of a session's date.
+- The absent instructor may be disabled or no longer on the staff. The substitute is anyone else who
+  could be put on a session today. The usual week stays, so filling still uses its instructors.
+- "Find another instructor" in the office's list opens that form with the instructor, today and no
+  last day.
 - The plan points out every claim that can't be decided, even one that's too short or isn't needed.
   A topic is still "not needed if the waiting claim is accepted" while another claim could cover it.
 - A topic's number is its place today among all that aren't extras, and is the same for everyone.
