@@ -143,7 +143,7 @@ const only_for_office = """
   /_calls/people/set_disabled
   """
 
-const set_up_routes = "/_calls/chores/* /_calls/classes/* /_calls/cycle/* /_calls/enrollments/* /_calls/school/* /_calls/sessions/* /_calls/topics/* /_calls/week/*"
+const set_up_routes = "/_calls/chores/* /_calls/classes/* /_calls/cycle/* /_calls/enrollments/* /_calls/school/* /_calls/sessions/* /_calls/substitutes/* /_calls/topics/* /_calls/week/*"
 
 // The topics belong to the school, so both students have the same one.
 fn play_with_a_topic(scene: fn()) {

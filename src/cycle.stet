@@ -160,7 +160,7 @@ export mutation extend(
     invariant every i in done..laid_out.size { db.is_free(none, laid_out[i].span) }
     invariant if (old db).has_no_overlap() { db.has_no_overlap() }
 
-    sessions.check_can_teach(db, tx, session.instructor_id)
+    sessions.check_can_teach(db, tx.members, session.instructor_id)
     db.sessions.insert(tx.new_id(), session)
   }
 

@@ -17,6 +17,7 @@ import ./school
 import ./sessions
 import ./state { database }
 import ./students
+import ./substitutes
 import ./timetable
 import ./topics
 import ./week
@@ -44,6 +45,7 @@ pub fn add(edit router: backend.Router) {
   school.add_routes(edit router)
   sessions.add_routes(edit router)
   students.add_routes(edit router)
+  substitutes.add_routes(edit router)
   timetable.add_routes(edit router)
   topics.add_routes(edit router)
   week.add_routes(edit router)

@@ -3,6 +3,7 @@ import calls { Edit, Seen }
 import time
 import zone
 import server/backend { Now, Staff, Tx }
+import server/members { Members }
 import ../share/timing { Minutes, Span, WallTime }
 import ./access
 import ./account
@@ -97,7 +98,7 @@ export mutation add(
 ) -> Text {
   access.check_is_office(staff)
   SessionDetails { topic_id, instructor_id, span } = details
-  check_can_teach(db, tx, instructor_id)
+  check_can_teach(db, tx.members, instructor_id)
   wall_time = db.school.wall_time(now)
   check_is_near(span.day, wall_time)
   minimum = topics.find(db, topic_id).minimum
@@ -121,7 +122,7 @@ export mutation update(
   (saved, wall_time) = (find(db, id), db.school.wall_time(now))
   details = change.over(details_of(saved))
   SessionDetails { topic_id, instructor_id, span } = details
-  if instructor_id != saved.instructor_id { check_can_teach(db, tx, instructor_id) }
+  if instructor_id != saved.instructor_id { check_can_teach(db, tx.members, instructor_id) }
   if span.day != saved.span.day { check_is_near(span.day, wall_time) }
   keeps_minimum = topic_id == saved.topic_id and span.has_begun(wall_time)
   minimum = if keeps_minimum { saved.minimum } else { topics.find(db, topic_id).minimum }
@@ -189,8 +190,8 @@ pub fn set_minimum(edit db: State, topic_id: Str, minimum: Minutes, now: WallTim
   }
 }
 
-pub fn check_can_teach(db: State, tx: Tx, id: Str) {
-  member = tx.members.get(id) else fail calls.invalid("Choose one of the instructors.")
+pub fn check_can_teach(db: State, accounts: Members, id: Str) {
+  member = accounts.get(id) else fail calls.invalid("Choose one of the instructors.")
   if not roles.can_teach(member) {
     fail calls.invalid("{account.name_of(db, id)} isn't one of the school's instructors.")
   }

@@ -40,7 +40,7 @@ export query slots(staff: Staff, db: State) -> List<ListedSlot> {
 export mutation add_slot(staff: Staff, edit db: State, edit tx: Tx, details: SlotDetails) {
   access.check_is_office(staff)
   SlotDetails { weekday, start, length, instructor_id, class_id } = details
-  sessions.check_can_teach(db, tx, instructor_id)
+  sessions.check_can_teach(db, tx.members, instructor_id)
   if class_id is some(id) { _ = classes.find(db, id) }
   if not ends_by_midnight(start, length) { fail calls.invalid("A session has to end by midnight.") }
   slot = Slot { weekday, start, length, instructor_id, class_id }

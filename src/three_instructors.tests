@@ -1,0 +1,50 @@
+// A school with three instructors and two cycles, for scenes that `play_in_january`.
+import server/scenarios { TestClient }
+import ../share/timing { day }
+import ./account { signed_in }
+import ./classes { add_class }
+import ./cycle { fill }
+import ./mondays { name_of }
+import ./people { invited }
+import ./sessions { ShownSession }
+import ./timetable
+import ./topics { add_topic }
+import ./week { add_evening }
+
+// From Jan 11 to Feb 7, Ivo teaches A on Mondays at 18:00 and M, which is for Motorcycle, on
+// Saturdays at 10:00. Jo teaches B on Wednesdays at 18:00, and Kim has no time.
+pub data ThreeInstructors {
+  office: TestClient,
+  ivo: TestClient,
+  ivo_id: Text,
+  jo_id: Text,
+  kim_id: Text,
+  motorcycle: Text,
+  a: Text,
+  b: Text,
+}
+
+pub fn three_instructors() -> ThreeInstructors {
+  (office, (ivo, ivo_id)) = (signed_in("admin"), invited("ivo", :instructor))
+  (jo_id, kim_id) = (invited("jo", :instructor).1, invited("kim", :instructor).1)
+  motorcycle = add_class(office, "Motorcycle")
+  (a, b) = (add_topic(office, "A"), add_topic(office, "B"))
+  m = add_topic(office, "M", class_ids: [copy motorcycle])
+  add_evening(office, 1, ivo_id)
+  add_evening(office, 3, jo_id)
+  add_evening(office, 6, ivo_id, "10:00", class_id: motorcycle)
+  _ = fill(office, "2027-01-11", "2027-02-07", a)
+  _ = fill(office, "2027-01-11", "2027-02-07", m, class_id: motorcycle)
+  ThreeInstructors { office, ivo, ivo_id, jo_id, kim_id, motorcycle, a, b }
+}
+
+// Those of January and February.
+pub fn ThreeInstructors.sessions(self) -> List<ShownSession> {
+  ["2027-01-01", "2027-02-01"]
+    .flat_map(date => @office.send(Server.timetable.month(day(date).year_month())).sessions)
+}
+
+// As in "M on Jan 16, A on Jan 18".
+pub fn ThreeInstructors.taught_by(self, name: Str) -> Text {
+  @sessions().filter(it => it.instructor == name).map(name_of).join(", ")
+}
