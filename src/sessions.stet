@@ -3,7 +3,7 @@ import calls { Edit, Seen }
 import time
 import zone
 import server/backend { Now, Staff, Tx }
-import server/members { Members }
+import server/members { Member, Members }
 import ../share/timing { Minutes, Span, WallTime }
 import ./access
 import ./account
@@ -79,13 +79,18 @@ export query choices(staff: Staff, current: Text?) -> Choices {
   teaching = database.members().list().items.filter(it => roles.can_teach(it) or it.id == current)
   Choices {
     topics: topics.in_order(db).map(topic => Choice { id: topic.id, name: topic.details.title }),
-    instructors: teaching
-      .map(member => Choice {
-        id: member.id,
-        name: "{account.name_of(db, member.id)} ({member.name})",
-      })
-      .sorted_by(choice => choice.name[..]),
+    instructors: as_choices(db, teaching),
   }
+}
+
+// These have email addresses, so they're only for the staff.
+pub fn as_choices(db: State, people: [Member]) -> List<Choice> {
+  people
+    .map(member => Choice {
+      id: member.id,
+      name: "{account.name_of(db, member.id)} ({member.name})",
+    })
+    .sorted_by(choice => choice.name[..])
 }
 
 // The date may have passed, so that a school can enter what it taught before it used the app.

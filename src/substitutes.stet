@@ -6,7 +6,8 @@ import server/members { Members }
 import ../share/timing { WallTime }
 import ./access
 import ./records { Session }
-import ./sessions { ShownSession }
+import ./roles
+import ./sessions { Choice, ShownSession }
 import ./state { database, State }
 
 // Both days are included. With no last day, it runs to the timetable's end.
@@ -15,6 +16,23 @@ pub data Substitution {
   substitute_id: Text,
   first_day: time.Date,
   last_day: time.Date?,
+}
+
+// What the form offers. Someone who has left can still be the absent one, while they have sessions.
+pub data Candidates { today: time.Date, absent: List<Choice>, substitutes: List<Choice> }
+
+export query candidates(staff: Staff, now: Now) -> Candidates {
+  access.check_is_office(staff)
+  (db, everyone) = (database.state(), database.members().list().items)
+  scheduled = Set.of(db.sessions.all().map(row => row.value().instructor_id))
+  Candidates {
+    today: db.school.wall_time(now).day,
+    absent: sessions.as_choices(
+      db,
+      everyone.filter(it => roles.can_teach(it) or scheduled.has(it.id)),
+    ),
+    substitutes: sessions.as_choices(db, everyone.filter(roles.can_teach)),
+  }
 }
 
 // The sessions that would change and those that stay because they have claims, each in the order

@@ -40,8 +40,9 @@ pub fn three_instructors() -> ThreeInstructors {
 
 // Those of January and February.
 pub fn ThreeInstructors.sessions(self) -> List<ShownSession> {
-  ["2027-01-01", "2027-02-01"]
-    .flat_map(date => @office.send(Server.timetable.month(day(date).year_month())).sessions)
+  ["2027-01-01", "2027-02-01"].flat_map(
+    date => @office.send(Server.timetable.month(day(date).year_month())).sessions
+  )
 }
 
 // As in "M on Jan 16, A on Jan 18".

@@ -15,6 +15,7 @@ import ./review_screen
 import ./school_screen
 import ./session_screen
 import ./students_screens
+import ./substitute_screen
 import ./timetable_screen
 import ./topics_screen
 import ./welcome { Welcome }

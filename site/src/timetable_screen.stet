@@ -34,6 +34,7 @@ view TimetableScreen(month: time.YearMonth? = none) at "/timetable" in Shell {
         </a>
       }
       if @me.role is :office {
+        <a class="button" href="/timetable/substitute">"Name a substitute"</a>
         <button class="primary" on.click={@is_adding = true}>
           <Icon name={icons.plus}/>
           "Add a session"

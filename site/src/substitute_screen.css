@@ -1,0 +1,1 @@
+.substituted { max-height: 24rem; overflow-y: auto }

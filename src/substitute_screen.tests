@@ -1,0 +1,108 @@
+import test_tabs { BrowserTab, css }
+import server/scenarios { wait }
+import ../share/timing { span }
+import ./account { joined }
+import ./classroom { hand_in }
+import ./main { play_in_january }
+import ./mondays { shown_on }
+import ./people { invited }
+import ./sessions { add_session, cancel }
+import ./three_instructors { three_instructors, ThreeInstructors }
+
+with scenarios, test_tabs
+
+// Opens the form from the timetable, and has Kim stand in for Ivo.
+fn open_form(school: ThreeInstructors, first: Str, last: Str) -> BrowserTab {
+  tab = school.office.open_tab("/timetable")
+  tab.click("Name a substitute")
+  tab.type("Absent instructor", school.ivo_id)
+  tab.type("Substitute", school.kim_id)
+  tab.type("First day", first)
+  tab.type("Last day (optional)", last)
+  tab
+}
+
+fn listed(tab: BrowserTab, label: Str = "Sessions to change") -> List<Text> {
+  tab.texts(css("[aria-label='{label}'] small"))
+}
+
+test "the office is shown the sessions in order, confirms, and is told how many changed" {
+  play_in_january(() => {
+    school = three_instructors()
+    tab = open_form(school, "2027-01-25", "2027-01-16")
+    expect tab.has_text(css("hgroup"), "filling the timetable still uses its instructors.")
+    expect tab.texts(css(".alert")) == ["The last day is before the first."]
+    expect tab.count(css("main button")) == 0
+
+    tab.type("First day", "2027-01-16")
+    expect listed(tab) == ["Sat, Jan 16 at 10:00 AM · ivo"]
+    tab.type("Last day (optional)", "2027-01-25")
+    expect listed(tab) == [
+      "Sat, Jan 16 at 10:00 AM · ivo",
+      "Mon, Jan 18 at 6:00 PM · ivo",
+      "Sat, Jan 23 at 10:00 AM · ivo",
+      "Mon, Jan 25 at 6:00 PM · ivo",
+    ]
+
+    tab.click("Change 4 sessions")
+    expect tab.is_visible("Changed 4 sessions.") and tab.is_visible("January 2027")
+    expect tab.texts(css(".entry small")).map(it => it.cut_last(' ').1 else "").join(" ")
+      == "ivo jo kim kim jo kim kim jo ivo"
+  })
+}
+
+// The page hears of the new session in time, or else the confirmation is already on its way.
+test "confirming a list that has changed is refused, and the new one can then be confirmed" {
+  is_in_flight = each(false, true)
+  play_in_january(() => {
+    school = three_instructors()
+    tab = open_form(school, "2027-01-16", "2027-01-25")
+    if is_in_flight {
+      tab.set_network(:late_request(1s))
+      tab.click("Change 4 sessions")
+    }
+
+    _ = add_session(school.office, school.a, school.ivo_id, span("2027-01-19"))
+    wait(15s)
+    if not is_in_flight { tab.click("Change 5 sessions") }
+    expect school.taught_by("kim") == "" and listed(tab).size == 5
+    since = if is_in_flight { "you saw it" } else { "you opened it" }
+    expect tab.has_text(css("body"), "because this has changed since {since}.")
+
+    wait(1s)
+    tab.click("Change 5 sessions")
+    expect tab.is_visible("Changed 5 sessions.")
+  })
+}
+
+test "the form marks a canceled session, and lists a claimed one as staying" {
+  play_in_january(() => {
+    school = three_instructors()
+    hand_in(joined("ann"), add_session(school.office, school.a, school.ivo_id, span("2026-12-28")))
+    cancel(school.office, shown_on(school.office, "2027-01-16").id)
+    tab = open_form(school, "2026-12-01", "2027-01-16")
+    expect listed(tab, "Sessions that stay") == ["Mon, Dec 28, 2026 at 6:00 PM · ivo"]
+    expect listed(tab) == ["Mon, Jan 11 at 6:00 PM · ivo", "Sat, Jan 16 at 10:00 AM · ivo"]
+    expect tab.texts(css("li:has(.badge) strong")) == ["M"]
+    tab.click("Change 2 sessions")
+    expect school.taught_by("kim") == "A on Jan 11, M on Jan 16"
+  })
+}
+
+test "someone who has left is offered only as absent, and only the office gets the form" {
+  play_in_january(() => {
+    (school, (ann, _)) = (three_instructors(), invited("ann"))
+    for other in [copy school.ivo, ann] {
+      expect not other.open_tab("/timetable").is_visible("Name a substitute")
+      expect other.open_tab("/timetable/substitute").count(css("select")) == 0
+    }
+
+    school.office.send(Server.people.set_disabled(school.ivo_id, true))
+    school.office.send(Server.people.set_role(school.jo_id, :student))
+    tab = school.office.open_tab("/timetable/substitute")
+    (office, kim) = ("Office (admin@example.com)", "kim (kim@example.com)")
+    expect tab.texts(css("label:nth-of-type(1) option"))
+      == ["Choose…", office, "ivo (ivo@example.com)", "jo (jo@example.com)", kim]
+    expect tab.texts(css("label:nth-of-type(2) option")) == ["Choose…", office, kim]
+  })
+}
