@@ -12,9 +12,9 @@ pub type Chore =
   | check_zone
   | add_topics
   | add_week
-  | fill_timetable(topic_count: Int)         // So many topics have under two sessions to come.
-  | set_classes(student_count: Int)          // So many students have none.
-  | replace_instructor(first: ShownSession)  // Its instructor no longer teaches here.
+  | fill_timetable(topic_count: Int)  // So many topics have under two sessions to come.
+  | set_classes(student_count: Int)  // So many students have none.
+  | replace_instructor(instructor_id: Text, first: ShownSession)  // They no longer teach here.
   | free_claims(Stuck)
 
 // So many claims are waiting for an instructor who no longer teaches here.
@@ -42,7 +42,7 @@ export query list(staff: Staff, now: Now) -> List<Chore> {
   if scarce > 0 { chores.push(:fill_timetable(scarce)) }
   if classless > 0 { chores.push(:set_classes(classless)) }
   if to_come.first_where(((_, it)) => not teaches_here(it.instructor_id)) is some((id, session)) {
-    chores.push(:replace_instructor(sessions.shown(db, id, session)))
+    chores.push(:replace_instructor(session.instructor_id, sessions.shown(db, id, session)))
   }
 
   for id, waiting in waiting_by_instructor(db) {

@@ -8,6 +8,7 @@ import ./mondays { shown_on }
 import ./people { invited }
 import ./sessions { add_session, cancel }
 import ./three_instructors { three_instructors, ThreeInstructors }
+import ./week
 
 with scenarios, test_tabs
 
@@ -104,5 +105,35 @@ test "someone who has left is offered only as absent, and only the office gets t
     expect tab.texts(css("label:nth-of-type(1) option"))
       == ["Choose…", office, "ivo (ivo@example.com)", "jo (jo@example.com)", kim]
     expect tab.texts(css("label:nth-of-type(2) option")) == ["Choose…", office, kim]
+  })
+}
+
+// The office may have left the form half filled in before.
+test "the office's list opens the form for an instructor who has left, and the notice then goes" {
+  was_opened = each(false, true)
+  play_in_january(() => {
+    school = three_instructors()
+    school.office.send(Server.people.set_disabled(school.ivo_id, true))
+    tab = school.office.open_tab("/")
+    if was_opened {
+      tab.click("Find another instructor")
+      tab.type("Absent instructor", school.jo_id)
+      tab.type("First day", "2027-01-20")
+      tab.type("Last day (optional)", "2027-01-25")
+      tab.click("Claims")
+    }
+
+    tab.click("Find another instructor")
+    expect ["Absent instructor", "First day", "Last day (optional)"].map(field => tab.value(field))
+      == [school.ivo_id, "2027-01-09", ""]
+    tab.type("Substitute", school.jo_id)
+    expect listed(tab).first() == "Mon, Jan 11 at 6:00 PM · ivo"
+    expect listed(tab).last() == "Sat, Feb 6 at 10:00 AM · ivo"
+    tab.click("Change 8 sessions")
+    expect tab.is_visible("Changed 8 sessions.") and school.taught_by("ivo") == ""
+
+    tab.click("Claims")
+    expect not tab.is_visible("Find another instructor")
+    expect school.office.send(Server.week.slots()).map(it => it.instructor) == ["ivo", "jo", "ivo"]
   })
 }

@@ -42,8 +42,8 @@ view ChoreRow(chore: Chore) {
       title="Set students' classes"
       why="There's no class yet for {count.with_noun("student", "students")}."
     />
-    :replace_instructor(first) => <Row
-      to="/sessions/{first.id}"
+    :replace_instructor(instructor_id, first) => <Row
+      to="/timetable/substitute?absent={instructor_id}"
       title="Find another instructor"
       why="{first.instructor} no longer teaches here, but has {words.session_name(first)}."
     />

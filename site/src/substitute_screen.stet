@@ -9,7 +9,7 @@ import ../../src/substitutes { Candidates, Substitution }
 import ./layout { Field, Shell }
 import ./parts { SessionTitle }
 
-view SubstituteScreen() at "/timetable/substitute" in Shell {
+view SubstituteScreen(absent: Text = "") at "/timetable/substitute" in Shell {
   live candidates = await Server.substitutes.candidates()
 
   <title>"Name a substitute"</title>
@@ -18,11 +18,11 @@ view SubstituteScreen() at "/timetable/substitute" in Shell {
     <h1>"Name a substitute"</h1>
     <p>"The usual week stays as it is, so filling the timetable still uses its instructors."</p>
   </hgroup>
-  <SubstituteForm candidates={@candidates}/>
+  <SubstituteForm key={absent} candidates={@candidates} absent={absent}/>
 }
 
-view SubstituteForm(candidates: Candidates) {
-  var absent_id = ""
+view SubstituteForm(candidates: Candidates, absent: Text) {
+  var absent_id = absent
   var substitute_id = ""
   var first_day: time.Date? = candidates.today
   var last_day: time.Date? = none
