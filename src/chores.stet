@@ -2,6 +2,7 @@
 import server/backend { Now, Staff }
 import ./access
 import ./account
+import ./cycle
 import ./people
 import ./roles
 import ./sessions { ShownSession }
@@ -12,8 +13,9 @@ pub type Chore =
   | check_zone
   | add_topics
   | add_week
-  | fill_timetable(topic_count: Int)  // So many topics have under two sessions to come.
-  | set_classes(student_count: Int)  // So many students have none.
+  // So many topics have under two sessions to come, and this is the cycle to fill.
+  | fill_timetable(topic_count: Int, class_id: Text?)
+  | set_classes(student_count: Int)                               // So many students have none.
   | replace_instructor(instructor_id: Text, first: ShownSession)  // They no longer teach here.
   | free_claims(Stuck)
 
@@ -29,7 +31,8 @@ export query list(staff: Staff, now: Now) -> List<Chore> {
 
   // A plan needs one session for each topic, and a second to say what skipping the first would
   // cost.
-  scarce = required.count(topic => to_come.count(((_, it)) => it.topic_id == topic.id) < 2)
+  scarce =
+    required.map(topic => topic.id).filter(id => to_come.count(((_, it)) => it.topic_id == id) < 2)
 
   classless = database.members()
     .list().items
@@ -39,7 +42,10 @@ export query list(staff: Staff, now: Now) -> List<Chore> {
   if db.sessions.size() == 0 and db.school.zone == "UTC" { chores.push(:check_zone) }
   if required.is_empty() { chores.push(:add_topics) }
   if db.slots.size() == 0 and to_come.is_empty() { chores.push(:add_week) }
-  if scarce > 0 { chores.push(:fill_timetable(scarce)) }
+  if not scarce.is_empty() {
+    chores.push(:fill_timetable(scarce.size, cycle.to_fill(db, scarce)))
+  }
+
   if classless > 0 { chores.push(:set_classes(classless)) }
   if to_come.first_where(((_, it)) => not teaches_here(it.instructor_id)) is some((id, session)) {
     chores.push(:replace_instructor(session.instructor_id, sessions.shown(db, id, session)))

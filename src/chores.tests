@@ -1,10 +1,15 @@
 import test_tabs { css }
 import server/scenarios
 import ./account { signed_in }
+import ./classes { add_class }
 import ./classroom { classroom }
-import ./main { play }
+import ./cycle { clear_from_today }
+import ./main { play, play_in_january }
 import ./people { invited }
 import ./sessions { cancel }
+import ./three_instructors { three_instructors }
+import ./topics { add_topic }
+import ./week { add_evening }
 
 with scenarios, test_tabs
 
@@ -31,5 +36,39 @@ test "the office is told when the timetable runs short, or an instructor has lef
       "Fewer than two sessions are to come for 1 topic.",
       "ivo no longer teaches here, but has Signs on Mar 2.",
     ]
+  })
+}
+
+test "\"Fill the timetable\" opens a class's cycle, unless the main one teaches a short topic" {
+  play_in_january(() => {
+    school = three_instructors()
+    _ = clear_from_today(school.office, class_id: school.motorcycle)
+    tab = school.office.open_tab("/")
+    tab.click("Fill the timetable")
+    expect tab.value("Cycle to fill or clear") == school.motorcycle
+    expect tab.texts(css(".planned strong")).first() == "M"
+
+    _ = clear_from_today(school.office)
+    tab.click("Claims")
+    tab.click("Fill the timetable")
+    expect tab.value("Cycle to fill or clear") == ""
+    expect tab.texts(css(".planned strong")).first() == "A"
+  })
+}
+
+// Motorcycle comes first and has a time, but none of its topics is short.
+test "of several classes, the cycle to fill is the first that teaches a short topic" {
+  play_in_january(() => {
+    school = three_instructors()
+    office = school.office
+    (truck, bus) = (add_class(office, "Truck"), add_class(office, "Bus"))
+    _ = add_topic(office, "Passengers", class_ids: [copy bus])
+    add_evening(office, 2, school.jo_id, class_id: bus)
+    expect office.send(Server.chores.list()) == [:fill_timetable(1, bus)]
+
+    _ = add_topic(office, "Loads", class_ids: [copy truck])
+    expect office.send(Server.chores.list()) == [:fill_timetable(2, none)]
+    add_evening(office, 4, school.jo_id, class_id: truck)
+    expect office.send(Server.chores.list()) == [:fill_timetable(2, truck)]
   })
 }

@@ -57,7 +57,7 @@ test "each cycle lays its own topics over its own times, and has its own suggest
     expect fill_six_weeks(school, school.c, school.car) fails e
       and e.message == "The usual week has no free time on those days."
     _ = fill_six_weeks(school, school.a, none)
-    expect office.send(Server.chores.list()) == [:fill_timetable(2)]
+    expect office.send(Server.chores.list()) == [:fill_timetable(2, motorcycle)]
     _ = fill_six_weeks(school, school.m, motorcycle)
     expect taught_on(office, 1) == "A B C A B C" and taught_on(office, 6) == "M N M N M N"
 

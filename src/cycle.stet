@@ -60,6 +60,15 @@ pub proof fn no_topic_is_left_out(db: State, topic_id: Str, topic: Topic) {
       and every id in topic.class_ids { is_kept(db, id) and teaches(db, id, topic_id) })
 }
 
+// The cycle to fill when these topics run short. That's the main one if it teaches any of them, and
+// otherwise that of the first class which has a time and teaches one.
+pub fn to_fill(db: State, topic_ids: [Text]) -> Text? {
+  if topics_of(db, none).any(topic => topic_ids.has(topic.id)) { return none }
+  classes.in_order(db).first_where(one => {
+    db.has_time_for(one.id) and topics_of(db, one.id).any(topic => topic_ids.has(topic.id))
+  })?.id
+}
+
 // ## Where a cycle has got to
 
 // The cycle's sessions that haven't begun and aren't canceled, and the day of the last.

@@ -32,8 +32,8 @@ view ChoreRow(chore: Chore) {
       title="Set the usual week"
       why="Invite your instructors first, under People."
     />
-    :fill_timetable(count) => <Row
-      to="/setup/cycle"
+    :fill_timetable(count, class_id) => <Row
+      to={if class_id is some(id) { "/setup/cycle?class_id={id}" } else { "/setup/cycle" }}
       title="Fill the timetable"
       why="Fewer than two sessions are to come for {count.with_noun("topic", "topics")}."
     />
