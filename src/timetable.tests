@@ -3,10 +3,11 @@ import server/scenarios { anonymous, wait }
 import ../share/timing { day, span }
 import ./account { joined, signed_in }
 import ./classroom { classroom, hand_in }
-import ./main { play }
+import ./main { play, play_in_january }
 import ./people { invited }
 import ./school { set_zone }
 import ./sessions { add_session }
+import ./three_instructors { three_instructors }
 import ./topics { add_topic }
 
 with scenarios
@@ -55,6 +56,18 @@ test "a student's calendar marks their plan and their claims, and nobody else's"
     expect tab.texts(css(".verdict")) == ["Waiting"]
     expect joined("bo").open_tab("/timetable").count(css(".verdict")) == 0
     expect room.ivo.open_tab("/timetable").count(css(".in-plan")) == 0
+  })
+}
+
+test "a class's label in the calendar is smaller than the session's title" with test_tabs {
+  play_in_january(() => {
+    tab = three_instructors().office.open_tab("/timetable")
+    for width in [390, 1200] {
+      tab.resize(width, 800)
+      title = tab.bounding_boxes(css(".entry strong"))[0]
+      labels = tab.bounding_boxes(css(".entry .badge"))
+      expect labels.size == 3 and labels.all(it => it.height < title.height)
+    }
   })
 }
 

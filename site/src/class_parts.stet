@@ -4,9 +4,9 @@ import text_search
 import widgets/combobox { MultiSelect, Option }
 import ../../src/classes { ListedClass }
 
-pub view ClassBadges(names: [Text]) {
+pub view ClassBadges(names: [Text], is_compact: Bool = false) {
   if not names.is_empty() {
-    <span class="row class-badges">
+    <span class="row class-badges" class.compact={is_compact}>
       for name in names { <span class="badge">{name}</span> }
     </span>
   }

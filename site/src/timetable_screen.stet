@@ -109,7 +109,7 @@ view Entry(session: ShownSession, is_planned: Bool, own_claim: read ShownClaim?)
       {session.title}
     </strong>
     <small>"{locale.time(session.span.start)} · {session.instructor}"</small>
-    <ClassBadges names={session.class_names}/>
+    <ClassBadges names={session.class_names} is_compact={true}/>
     if session.is_canceled { <span class="badge danger">"Canceled"</span> }
     if is_planned {
       <span class="in-plan"><Icon name={icons.route}/>"In your plan"</span>
