@@ -20,6 +20,7 @@ import ./progress { Progress, Standing }
 import ./school { set_zone }
 import ./sessions { add_session, move_session, seen_session }
 import ./students
+import ./substitutes { shown_for, substitute, Substitution }
 import ./timetable
 import ./topics { add_topic, TopicDetails }
 import ./week { add_evening, SlotDetails }
@@ -38,7 +39,10 @@ data Lesson {
   is_canceled: Bool = false,
   is_in_cycle: Bool = false,
   cycle: Int? = none,  // A class, or none for the main cycle.
+  teacher: Int = 0,    // Ivo has all of the usual week.
 }
+
+const teacher_names: List<Text> = ["ivo", "jo"]
 
 data Subject { id: Text, minimum: Int = 80, is_required: Bool = true, classes: List<Int> = [] }
 data Entry { lesson: Int, missed: Int, outcome: Outcome }
@@ -99,6 +103,18 @@ fn Model.topics_of(self, one: Int) -> List<Int> {
 fn Model.taught_by(self, cycle: Int?) -> List<Int> {
   if cycle is some(one) { return @topics_of(one) }
   @needed(Pupil { id: "", classes: @classes().filter(one => not @kept_for.has(one)) })
+}
+
+// Returns how many topics run short, and the cycle that the office is sent to.
+fn Model.shortage(self) -> (Int, Text?)? {
+  short = @required().filter(topic => @to_come().count(it => it.topic == topic) < 2)
+  var cycles: List<Int?> = [none]
+  for one in @classes() {
+    if @kept_for.has(one) { cycles.push(one) }
+  }
+
+  first = try cycles.find_where(cycle => @taught_by(cycle).any(topic => short.has(topic)))
+  (short.size, @id_of(cycles[first]))
 }
 
 fn Model.classes(self) -> List<Int> { List.filled_by(@class_ids.size, one => one) }
@@ -188,6 +204,7 @@ fn Model.check_progress(self, pupil: Pupil, sent: Progress) {
     }
 
     expect pick.session.span == choices[0].span() and pick.session.minimum == choices[0].minimum
+    expect pick.session.instructor == teacher_names[choices[0].teacher]
     expect pick.instead == choices.get(1).map(it => it.span())
     expect pick.delay == match (@finish(pupil), @finish(pupil.skipping(choices[0]))) {
       (:on(planned), :on(delayed)) => some(time.days_between(planned, delayed))
@@ -196,7 +213,12 @@ fn Model.check_progress(self, pupil: Pupil, sent: Progress) {
   }
 }
 
-data Cast { office: TestClient, ivo: TestClient, ivo_id: Text, students: List<TestClient> }
+data Cast {
+  office: TestClient,
+  teachers: List<TestClient>,
+  teacher_ids: List<Text>,
+  students: List<TestClient>,
+}
 
 // A cycle goes on from its last lesson that isn't canceled.
 fn Model.check_outlook(self, cycle: Int?, sent: Outlook) {
@@ -224,15 +246,17 @@ fn Model.check(self, cast: Cast) {
   }
 
   told = cast.office.send(Server.chores.list())
-    .sum(it => if it is :set_classes(count) { count } else { 0 })
-  expect told == @pupils.count(pupil => @lacks_class(pupil))
+  expect told.sum(it => if it is :set_classes(count) { count } else { 0 })
+    == @pupils.count(pupil => @lacks_class(pupil))
+  expect told.filter(it => it is :fill_timetable(_, _))
+    == if @shortage() is some((count, id)) { [:fill_timetable(count, id)] } else { [] }
 
-  roster = cast.ivo.send(Server.students.list())
+  roster = cast.teachers[0].send(Server.students.list())
   expect roster.students.size == @pupils.size
   for index, pupil in @pupils {
     sent = cast.students[index].send(Server.progress.mine())
     @check_progress(pupil, sent)
-    expect cast.ivo.send(Server.students.one(pupil.id)).progress == sent
+    expect cast.teachers[0].send(Server.students.one(pupil.id)).progress == sent
 
     listed = roster.students.first_where(it => it.id == pupil.id) else never
     attended = pupil.entries.filter(it => it.outcome is :accepted)
@@ -274,7 +298,16 @@ fn set_up(edit rng: random.Rng) -> (Model, Cast) {
 
   if rng.below(3) > 0 { model.take_up_classes(office, edit rng) }
   if rng.below(3) > 0 { model.refill(office, edit rng) }
-  (model, Cast { office, ivo, ivo_id, students: joined.map(it => it.0) })
+  (jo, jo_id) = invited("jo", :instructor)
+  (
+    model,
+    Cast {
+      office,
+      teachers: [ivo, jo],
+      teacher_ids: [ivo_id, jo_id],
+      students: joined.map(it => it.0),
+    },
+  )
 }
 
 // Picks one of the first so many lessons, and favors those that have a returned claim.
@@ -283,19 +316,21 @@ fn Model.pick_lesson(self, count: Int, edit rng: random.Rng) -> Int {
   returned.get(rng.below(4))?.lesson else rng.below(count)
 }
 
-// Hands in a claim, or else changes or withdraws the one that's there. Ivo may then decide it.
+// Hands in a claim, or else changes or withdraws the one that's there. Its teacher may then decide
+// it.
 fn Model.attend(edit self, cast: Cast, who: Int, edit rng: random.Rng) {
   ended = @lessons.count(it => it.hour + 2 <= @hour)
   if ended == 0 { return }
   (lesson, missed) = (@pick_lesson(ended, edit rng), [0, 5, 10, 11, 20, 45][rng.below(6)])
   (student, id) = (cast.students[who], copy @lessons[lesson].id)
+  teacher = cast.teachers[@lessons[lesson].teacher]
   edit entries = @pupils[who].entries
   if @lessons[lesson].is_canceled {
     expect hand_in(student, id) fails e and e.kind is :forbidden
     found = entries.find_where(it => it.lesson == lesson) else return
     expect change_claim(student, id, ClaimDetails { missed, note: "" }) fails e
       and e.kind is :forbidden
-    expect accept(cast.ivo, student, id) fails e and e.kind is :forbidden
+    expect accept(teacher, student, id) fails e and e.kind is :forbidden
     if rng.below(2) == 0 { return }
     entries.remove(found)
     return withdraw(student, id)
@@ -304,7 +339,7 @@ fn Model.attend(edit self, cast: Cast, who: Int, edit rng: random.Rng) {
   if entries.find_where(it => it.lesson == lesson) is some(found) {
     if entries[found].outcome is :accepted {
       expect withdraw(student, id) fails e and e.kind is :forbidden
-      send_back(cast.ivo, student, id, "I mixed you up")
+      send_back(teacher, student, id, "I mixed you up")
     }
 
     entries.remove(found)
@@ -315,8 +350,8 @@ fn Model.attend(edit self, cast: Cast, who: Int, edit rng: random.Rng) {
   }
 
   outcome = Outcome.all[rng.below(3)]
-  if outcome is :accepted { accept(cast.ivo, student, id) }
-  if outcome is :returned { send_back(cast.ivo, student, id, "I didn't see you") }
+  if outcome is :accepted { accept(teacher, student, id) }
+  if outcome is :returned { send_back(teacher, student, id, "I didn't see you") }
   entries.push(Entry { lesson, missed, outcome })
 }
 
@@ -349,7 +384,12 @@ fn Model.reschedule(edit self, cast: Cast, edit rng: random.Rng) {
   if rng.below(3) == 0 { lesson = Lesson { ..lesson, id: "", is_in_cycle: false } }
   if lesson.hour <= @hour or lesson.hour % 24 > 22 or @is_taken(lesson) { return }
   if lesson.id.is_empty() {
-    lesson.id = add_session(cast.office, @subjects[lesson.topic].id, cast.ivo_id, lesson.span())
+    lesson.id = add_session(
+      cast.office,
+      @subjects[lesson.topic].id,
+      cast.teacher_ids[lesson.teacher],
+      lesson.span(),
+    )
   } else {
     move_session(cast.office, lesson.id, lesson.span())
     @lessons.retain(it => it.id != lesson.id)
@@ -452,6 +492,45 @@ fn Model.refill(edit self, office: TestClient, edit rng: random.Rng) {
   @lessons.sort_by(it => it.hour)
 }
 
+// One teacher stands in for the other, from a day that may have passed.
+fn Model.stand_in(edit self, cast: Cast, edit rng: random.Rng) {
+  (absent, first) = (rng.below(3) / 2, @hour / 24 + rng.below(12) - 7)
+  last: Int? = if rng.below(3) == 0 { none } else { first + rng.below(10) - 1 }
+  var changed = List<Text>()
+  for index in 0..@lessons.size {
+    is_claimed = @pupils.any(pupil => pupil.entries.any(it => it.lesson == index))
+    edit lesson = @lessons[index]
+    is_on_those_days =
+      first * 24 <= lesson.hour and (last is none or lesson.hour / 24 <= (last else 0))
+    if lesson.teacher != absent or not is_on_those_days or is_claimed { continue }
+    lesson.teacher = 1 - absent
+    changed.push(lesson.id)
+  }
+
+  asked = Substitution {
+    absent_id: cast.teacher_ids[absent],
+    substitute_id: cast.teacher_ids[1 - absent],
+    first_day: date_at(first * 24),
+    last_day: last.map(it => date_at(it * 24)),
+  }
+
+  if changed.is_empty() {
+    expect cast.office.send(Server.substitutes.preview(asked)) is :refused(_)
+    return
+  }
+
+  // A canceled lesson may start with another, so ties are in no order.
+  shown = shown_for(cast.office, asked)
+  expect shown.map(it => it.id).sorted() == changed.sorted()
+  expect shown.map(it => it.span.starts()) == shown.map(it => it.span.starts()).sorted()
+  expect substitute(cast.office, asked) == changed.size
+  for lesson in @lessons {
+    saved = seen_session(cast.office, lesson.id).value
+    expect saved.instructor == teacher_names[lesson.teacher] and saved.span == lesson.span()
+    expect saved.minimum == lesson.minimum and saved.is_canceled == lesson.is_canceled
+  }
+}
+
 fn Model.toggle_canceled(edit self, office: TestClient, index: Int) {
   var lesson = @lessons[index]
   lesson.is_canceled = not lesson.is_canceled
@@ -502,9 +581,9 @@ test "what the students and the staff are sent agrees with a plain model" (seed:
     var rng = random.new(seed)
     (start, cast) = set_up(edit rng)
     var model = start
-    for _ in 0..72 {
+    for _ in 0..78 {
       who = rng.below(2)
-      match rng.below(21) {
+      match rng.below(23) {
         0..=4 => model.attend(cast, who, edit rng)
         5 | 6 => model.toggle_weekday(cast, who, rng.below(7) + 1)
         7..=9 => model.toggle_skip(cast, who, rng.below(4))
@@ -526,6 +605,7 @@ test "what the students and the staff are sent agrees with a plain model" (seed:
         16 | 17 => model.enroll(cast.office, who, edit rng)
         18 => model.keep_time(cast.office, edit rng)
         19 => model.refill(cast.office, edit rng)
+        20 | 21 => model.stand_in(cast, edit rng)
         else => {
           hours = [1, 9, 15, 24][rng.below(4)]
           wait(1h * hours)

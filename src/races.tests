@@ -11,12 +11,14 @@ import ./classes { add_class, ListedClass }
 import ./classroom { accept, classroom, hand_in, own_claim, send_back }
 import ./cycle { Stretch }
 import ./enrollments
-import ./main { play }
+import ./main { play, play_in_january }
 import ./people { invited }
 import ./progress
 import ./reviews
 import ./sessions { seen_session, SessionDetails }
 import ./students
+import ./substitutes { kim_for_ivo, shown_for, standing_in, Substitution }
+import ./three_instructors { three_instructors }
 import ./timetable
 import ./week { add_evening }
 
@@ -119,6 +121,50 @@ test "of several who schedule the same evening at once, one succeeds" {
     })
 
     expect room.office.send(Server.timetable.month(none)).sessions.size == 1
+  })
+}
+
+test "of two substitutes who are named at once, one gets all of the sessions" {
+  play_in_january(() => {
+    school = three_instructors()
+    asked = [
+      kim_for_ivo(school),
+      Substitution { ..kim_for_ivo(school), substitute_id: school.jo_id },
+    ]
+    seen = Seen.of(shown_for(school.office, asked[0]))
+    simulate(only: [], () => {
+      replies = tasks.map_index(
+        2,
+        i => school.office.post_call(Server.substitutes.hand_over(asked[i], seen)),
+      )
+      expect replies.map(reply => reply.status()).sorted() == [200, 400]
+    })
+
+    names = seen.value.map(it => seen_session(school.office, it.id).value.instructor).join(" ")
+    expect names is "kim kim kim kim" | "jo jo jo jo"
+  })
+}
+
+test "if a session is claimed as a substitute is named, just one of them succeeds" {
+  play(() => {
+    (room, ann, (_, kim)) = (classroom(), joined("ann"), invited("kim", :instructor))
+    to_come = room.teach(room.speed, "2027-03-02")
+    asked = standing_in(kim, room.ivo_id, "2027-02-25", none)
+    (both, held) = (Seen.of(shown_for(room.office, asked)), seen_session(ann, room.held))
+    simulate(only: [], () => {
+      replies = tasks.map_index(2, i => {
+        if i == 0 {
+          return room.office.post_call(Server.substitutes.hand_over(asked, both))
+        }
+
+        ann.post_call(Server.claims.hand_in(held, ClaimDetails { missed: 0, note: "" }))
+      })
+
+      expect replies.map(reply => reply.status()).sorted() == [200, 400]
+    })
+
+    teacher = if ann.send(Server.claims.mine()).is_empty() { "kim" } else { "ivo" }
+    for id in [copy room.held, to_come] { expect seen_session(ann, id).value.instructor == teacher }
   })
 }
 
@@ -246,5 +292,20 @@ test "an acceptance survives a crash or a failing disk, and can be sent again" {
     kill()
     start([])
     expect ann.send(Server.progress.mine()).topics[0].standing is :completed
+  })
+}
+
+test "a crash or a failing disk leaves a substitute with all of the sessions or none" {
+  play_in_january(() => {
+    school = three_instructors()
+    asked = kim_for_ivo(school)
+    naming = Server.substitutes.hand_over(asked, Seen.of(shown_for(school.office, asked)))
+    same_call = school.office.with_header("idempotency-key", "first-substitute")
+    _ = simulate(() => same_call.post_call(naming))
+    kill()
+    start([])
+    all_four = "M on Jan 16, A on Jan 18, M on Jan 23, A on Jan 25"
+    expect school.taught_by("kim") == "" or school.taught_by("kim") == all_four
+    expect same_call.send(naming) == 4 and school.taught_by("kim") == all_four
   })
 }
