@@ -45,10 +45,12 @@ pub fn add(edit router: backend.Router) {
   school.add_routes(edit router)
   sessions.add_routes(edit router)
   students.add_routes(edit router)
-  substitutes.add_routes(edit router)
   timetable.add_routes(edit router)
   topics.add_routes(edit router)
   week.add_routes(edit router)
+
+  // Confirming a substitute sends back each session that was shown, for up to three years.
+  router.with(http.Options { max_body: 16 << 20 }, group => substitutes.add_routes(edit group))
   backend.add_sign_out(edit router, database)
   router.background(() => account_mail.send_codes(database))
   router.background(() => account_mail.send_links(database))

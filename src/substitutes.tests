@@ -1,7 +1,7 @@
 import calls { Seen }
 import server/scenarios { TestClient }
 import ../share/timing { day, span }
-import ./account { joined }
+import ./account { joined, signed_in }
 import ./availability
 import ./claims
 import ./classroom { accept, hand_in, send_back, withdraw }
@@ -13,7 +13,8 @@ import ./people { invited }
 import ./progress
 import ./sessions { add_session, cancel, change_minimum, move_session }
 import ./three_instructors { three_instructors, ThreeInstructors }
-import ./week
+import ./topics { add_topic }
+import ./week { add_evening }
 
 with scenarios
 
@@ -203,5 +204,21 @@ test "a session that has a claim keeps its instructor, whatever has become of th
     if stage == "accepted" { return }
     withdraw(ann, held)
     expect substitute(office, asked) == 1
+  })
+}
+
+// With this title, the list is larger than the 2 MB that other calls may send.
+test "three full years of sessions can be confirmed at once" {
+  set_time_limit(2m)
+  play_in_january(() => {
+    (office, (_, ivo), (_, kim)) =
+      (signed_in("admin"), invited("ivo", :instructor), invited("kim", :instructor))
+    topic = add_topic(office, "🚗".repeat(80))
+    for weekday in 1..=7 {
+      for start in ["08:00", "10:00", "14:00", "18:00"] { add_evening(office, weekday, ivo, start) }
+    }
+
+    for year in 2026..=2028 { _ = fill(office, "{year}-01-10", "{year + 1}-01-09", topic) }
+    expect substitute(office, standing_in(kim, ivo, "2026-01-10", none)) == 4 * 1096
   })
 }
