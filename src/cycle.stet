@@ -63,10 +63,16 @@ pub proof fn no_topic_is_left_out(db: State, topic_id: Str, topic: Topic) {
 // The cycle to fill when these topics run short. That's the main one if it teaches any of them, and
 // otherwise that of the first class which has a time and teaches one.
 pub fn to_fill(db: State, topic_ids: [Text]) -> Text? {
+  claim if any id in topic_ids { teaches(db, none, id) } { result is none }
+  claim if result is some(class_id) {
+    is_kept(db, class_id) and any id in topic_ids { teaches(db, class_id, id) }
+  }
+
   if topics_of(db, none).any(topic => topic_ids.has(topic.id)) { return none }
-  classes.in_order(db).first_where(one => {
-    db.has_time_for(one.id) and topics_of(db, one.id).any(topic => topic_ids.has(topic.id))
-  })?.id
+  classes.in_order(db)
+    .first_where(one => {
+      db.has_time_for(one.id) and topics_of(db, one.id).any(topic => topic_ids.has(topic.id))
+    })?.id
 }
 
 // ## Where a cycle has got to

@@ -93,13 +93,16 @@ pub fn State.sessions_between(self, first: time.Date, last: time.Date) -> List<(
 
 pub fn State.sessions_from(self, first: time.Date) -> List<(Text, Session)> {
   claim every (id, session) in result { @sessions.row(id) == session }
+  claim every (_, session) in result { session.span.day.day_number() >= first.day_number() }
   claim every id: Text {
     if @sessions.row(id) is some(session) and session.span.day.day_number() >= first.day_number() {
       result.has((id, session))
     }
   }
 
-  by_start(@sessions.all_by(it => it.day).from(first.day_number()).to_list())
+  rows = @sessions.all_by(it => it.day).from(first.day_number()).to_list()
+  prove every (_, session) in rows { session.span.day.day_number() >= first.day_number() }
+  by_start(rows)
 }
 
 fn by_start(rows: [(Text, Session)]) -> List<(Text, Session)> {

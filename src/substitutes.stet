@@ -5,6 +5,8 @@ import server/backend { Now, Staff, Tx }
 import server/members { Members }
 import ../share/timing { WallTime }
 import ./access
+import ./planner { Finish }
+import ./promises
 import ./records { Session }
 import ./roles
 import ./sessions { Choice, ShownSession }
@@ -55,6 +57,16 @@ export query preview(staff: Staff, now: Now, substitution: Substitution) -> Prev
   :ready(all_shown(db, changing), all_shown(db, claimed))
 }
 
+// Whether this is one of the absent instructor's sessions on those days, and has no claim.
+spec fn is_due(db: State, substitution: Substitution, id: Str) -> Bool {
+  session = db.sessions.row(id) else return false
+  day = session.span.day.day_number()
+  session.instructor_id == substitution.absent_id
+    and substitution.first_day.day_number() <= day
+    and (if substitution.last_day is some(last) { day <= last.day_number() })
+    and not db.is_claimed(id)
+}
+
 // Returns how many sessions changed.
 export mutation hand_over(
   staff: Staff,
@@ -64,10 +76,43 @@ export mutation hand_over(
   substitution: Substitution,
   seen: Seen<List<ShownSession>>,
 ) -> Int {
+  claim if succeeds {
+    staff.role >= roles.Role.office.rank() and result == seen.value.size
+  }
+
+  claim if succeeds {
+    every id: Text {
+      is_due(old db, substitution, id) == any shown in seen.value { shown.id == id }
+    }
+  }
+
+  // Each session that was shown gets the substitute, and no other changes.
+  claim if succeeds {
+    every id: Text {
+      if any shown in seen.value { shown.id == id } {
+        db.sessions.row(id)?.instructor_id == substitution.substitute_id
+      } else {
+        db.sessions.row(id) == (old db).sessions.row(id)
+      }
+    }
+  }
+
+  claim only_instructors_differ(old db, db)
+
   access.check_is_office(staff)
   changing = to_hand_over(db, tx.members, substitution, db.school.wall_time(now))
   seen.check_unchanged(all_shown(db, changing))
-  for (id, session) in changing {
+  for done, (id, session) in changing {
+    invariant only_instructors_differ(old db, db)
+    invariant every i in 0..done {
+      db.sessions.row(changing[i].0)?.instructor_id == substitution.substitute_id
+    }
+
+    invariant every other: Text {
+      is_due(old db, substitution, other)
+        or identical(db.sessions.row(other), (old db).sessions.row(other))
+    }
+
     db.sessions.put(id, Session { ..session, instructor_id: substitution.substitute_id })
   }
 
@@ -81,6 +126,16 @@ fn to_hand_over(
   substitution: Substitution,
   now: WallTime,
 ) -> List<(Text, Session)> {
+  claim if succeeds {
+    every (id, session) in result { db.sessions.row(id) == session }
+  }
+
+  claim if succeeds {
+    every id: Text {
+      is_due(db, substitution, id) == any row in result { row.0 == id }
+    }
+  }
+
   Substitution { absent_id, substitute_id, first_day, last_day } = substitution
   if substitute_id == absent_id { fail calls.invalid("Choose someone else as the substitute.") }
   sessions.check_can_teach(db, accounts, substitute_id)
@@ -112,4 +167,41 @@ fn missed_by_absent(db: State, substitution: Substitution) -> List<(Text, Sessio
 
 fn all_shown(db: State, rows: [(Text, Session)]) -> List<ShownSession> {
   rows.map(((id, session)) => sessions.shown(db, id, session))
+}
+
+// ## What it means for a student
+
+spec fn only_instructors_differ(before: State, after: State) -> Bool {
+  identical(after, State { ..before, sessions: after.sessions }) and every id: Text {
+    match (before.sessions.row(id), after.sessions.row(id)) {
+      (some(was), some(session)) => session
+        == Session { ..was, instructor_id: session.instructor_id }
+      (none, none) => true
+      else => false
+    }
+  }
+}
+
+// These are the promises that a student's progress is proved to keep, so what they're sent stays.
+pub proof fn plans_stay(before: State, after: State, student_id: Str, now: WallTime) {
+  require only_instructors_differ(before, after)
+  claim every topic_id: Text {
+    promises.has_completed(after, student_id, topic_id)
+      == promises.has_completed(before, student_id, topic_id)
+  }
+
+  claim every id: Text {
+    promises.is_kept_out(after, student_id, now, id)
+      == promises.is_kept_out(before, student_id, now, id)
+  }
+
+  claim every topic_id: Text, id: Text {
+    promises.is_next(after, student_id, now, topic_id, id)
+      == promises.is_next(before, student_id, now, topic_id, id)
+  }
+
+  claim every class_ids: List<Text>, finish: Finish {
+    promises.is_earliest(after, student_id, class_ids, now, finish)
+      == promises.is_earliest(before, student_id, class_ids, now, finish)
+  }
 }
