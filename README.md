@@ -4,7 +4,7 @@ A web app for a driving school. Students hand in their attendance, and it finds 
 
 - **Students** claim the sessions that they attended and tick the weekdays on which they can come. They see their finish date, each class's own if they have several, the next session for each missing topic, what skipping it would cost, and what one more weekday would gain.
 - **Instructors** accept or return the claims for their own sessions, and see how every student is doing.
-- **The office** lists the classes and the topics, gives students their classes, sets the usual week, and lays the cycles over it to fill the timetable. A school that has no classes has one cycle, and the same topics for everyone.
+- **The office** lists the classes and the topics, gives students their classes, sets the usual week, and lays the cycles over it to fill the timetable. When an instructor is away, it names a substitute for several days in one step. A school that has no classes has one cycle, and the same topics for everyone.
 
 [NOTES.md](NOTES.md) has the rules, and the questions that the brief leaves open.
 
@@ -57,17 +57,25 @@ Of the counting and the plan, for the visits and sessions that they're given (sr
 
 Of giving one class in one step (src/enrollments.stet): it changes only the listed students who have none, and gives them just that class. That it reaches them all, and that the list is the one that was shown, are only tested.
 
+Of naming a substitute (src/substitutes.stet):
+- It succeeds only for the office, and only if the list that's confirmed has just the absent instructor's sessions on those days that have no claim.
+- Each of those then has the substitute, and the count that's sent back is that list's length. Nothing else changes about them, any other session or the rest of the school's records.
+- So every student keeps their completed topics, their skipped list, the next session for each topic, and their finishes.
+
+The list's order, who may be a substitute, the limits on the days, refusing a list in which a session has only moved or been canceled, and that a crash leaves all or none, are only tested. So is that the delays and the "if accepted" and "one more weekday" dates stay.
+
 Of the cycles (src/cycle.stet):
 - A class's cycle has just that class's topics. The main one has just those for everyone or for a class that has no weekly time. So each topic but the extras is in the main cycle, or in that of a class that has a time.
 - Laying one out gives only sessions on its own topics, starting at its own weekly times. From today or a later day, it gives only sessions that haven't begun.
 - Clearing one leaves every session that it didn't add.
+- The cycle that's picked for some short topics is the main one if that teaches any of them. If it's a class's, that has a weekly time and teaches one. Which topics are short, and that it's the first such class, are only tested.
 
 The proofs take Stet's store at its word. Telling the time at the school, and finding who is signed in, are only tested.
 
 ## What's checked or only tested
 
 - That a session's topic exists, that the classes of a topic, a student, a weekly time and a cycle exist, and that only the staff set someone else's name, are checked on every change.
-- That the rest of a reply is put together from the proved parts is tested: the delays, the "if accepted" and "one more weekday" dates, a session's details, and the counts. src/model.tests plays generated claims, decisions, skips, cancellations, moves, refills of each cycle, edits to topics, changes to students' classes, times kept for a class and waits on the real server, in three time zones. After each, it compares each student's progress, the staff's list, the count of students who have no class and each cycle's suggestion with a plain model.
+- That the rest of a reply is put together from the proved parts is tested: the delays, the "if accepted" and "one more weekday" dates, a session's details, and the counts. src/model.tests plays generated claims, decisions, skips, cancellations, moves, substitutes, refills of each cycle, edits to topics, changes to students' classes, times kept for a class and waits on the real server, in three time zones. After each, it compares each student's progress, the staff's list, the count of students who have no class, the cycle to fill and each cycle's suggestion with a plain model.
 - Students see only their own records. The compiler checks that only a student's own file, the staff's, the rules and the carrying over of older skips can open those rows. Their keys and indexes aren't hidden, so that no reply or refusal gives those away is tested, by comparing all that a student is sent with and without another's records. That covers waiting, accepted and returned claims, each beside every kind of the viewer's own, and another student's classes. How long a reply takes isn't compared.
 - That the plan, the claim and the office's list point out just the claims that nobody can decide is tested, with generated claims and instructors who leave (src/stuck_claims.tests).
 - That a start carries older skips over, and opens a school from before classes as it was, is tested on stores that those releases saved (test/skips_by_id, test/before_classes).
