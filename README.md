@@ -20,6 +20,8 @@ Open http://127.0.0.1:8081 and sign in with those. That's the office's account, 
 
 ## What's proved
 
+The proofs are about what the server saves and sends. How a form reads what's typed, what the page shows, the time at the school and who is signed in are only tested. So is that an allowed change goes through, and that a claim, a decision or a ticked weekday is saved as it was entered. The proofs take Stet's store at its word.
+
 Of every change that the server can make (src/state.stet):
 - Only the instructor who is down for a session accepts or returns its claims, while they're on the staff, and never their own. That it's the one who really taught is up to the office.
 - Only its student hands in, changes or withdraws a claim, or sends a returned one back to waiting, and not while it's accepted. So nobody else can alter the minutes.
@@ -30,47 +32,48 @@ Of every change that the server can make (src/state.stet):
 - A session is only ever given its topic's minimum. A topic's new minimum reaches each of its sessions that hasn't begun and has no claims, even a canceled one.
 - No two sessions overlap, unless one is canceled. That's so of a new school, and every change keeps it so.
 - A canceled session is never removed, and filling the timetable puts no session over one.
-- Only a student sets their own weekdays and skips, so no change to the timetable touches them. The one exception is that a skip which an earlier release saved is given its session's time.
+- Nobody else sets a student's weekdays and skips, so no change to the timetable touches them. The one exception is that a skip which an earlier release saved is given its session's time.
 - A session stays in the cycle that added it.
 - Only the office changes the classes, the topics, the timetable and the settings.
 - Only the office changes a student's classes, and a change that does so touches no claim.
 
-Each of those is checked on every change too. They don't say that a fair change is accepted, which is tested. Nor do they cover rows that another release saved, though a start checks those for overlaps, wrong owners, missing topics, and missing classes other than a student's.
+Each of those is checked on every change too. They don't cover rows that another release saved, though a start checks those for overlaps, wrong owners, missing topics, and missing classes other than a student's.
 
 From the saved rows to a student's progress (src/promises.stet, src/progress.stet):
 - A student is sent just the topics for everyone and for each of their classes. One is marked completed just when they have an accepted claim, for one session on it, that meets the session's minimum. Otherwise it's marked waiting just when such a claim is waiting.
-- For each that isn't completed, they're sent to the first saved session that suits them, if there is one. A session that overlaps one of their skips never does.
+- For each that isn't completed, they're sent to the first saved session that suits them, if there is one. A session suits them if it hasn't begun, isn't canceled, is on a weekday that they ticked, and overlaps none of their skips.
 - Their skipped list has just the sessions to come, not canceled, that overlap one of their skips.
-- The finish that a student is sent is the earliest day by which the saved sessions that suit them cover every one of those topics that they're missing. They're told that they're done just when none is missing and they don't lack a class, and that there's no date just when one has no such session. They lack a class when the school has some and they have none, and their plan is marked just then.
-- They're sent a finish for each of their classes, of which the same is true for just the topics for everyone and for that class.
+- The finish that a student is sent is the earliest day by which the saved sessions that suit them cover every one of those topics that they're missing. There's no date just when a missing topic has no such session.
+- They're done just when no topic is missing and they don't lack a class. They lack a class when the school has some and they have none, and their plan is marked just then.
+- Each of their classes has a finish of its own, which is right in the same way for just the topics for everyone and for that class.
 - "If accepted" says that they'd be done just when they don't lack a class, and each of their topics has a long enough claim that's accepted or waiting.
 - The finish in each row that's made for the staff's list is right in the same way as the student's own (src/students.stet). Which students get a row is only tested.
 
 Of a student's skips (src/availability.stet): skipping a session saves its time, and putting one back drops every skip that overlaps it. No other skip comes or goes, then or when a weekday is ticked, apart from those that have ended.
 
-Of the counting and the plan, for the visits and sessions that they're given (src/credit.stet, src/planner.stet):
+Of the counting and the plan (src/credit.stet, src/planner.stet):
 - A topic is missing just when no single accepted visit meets its minimum. Partial visits never add up, and a second visit adds nothing.
-- The session that's picked for a topic is the first that hasn't begun, isn't canceled, overlaps no skip, and is on a ticked weekday.
+- The session that's picked for a topic is the first that suits the student.
 - Every missing topic has such a session by the finish date, and one of them has none any earlier. There's no date just when a topic has none at all.
 - The delay for a skip is the number of days by which that date would move, and is never negative.
 - "If accepted" counts the waiting claims too, and none that was returned or is too short. "One more weekday" ticks just that day. Neither fewer missing topics nor one more weekday can put the finish off.
 
+Feeding a student's own records into the delays and the "if accepted" and "one more weekday" dates is only tested.
+
 Of giving one class in one step (src/enrollments.stet): it changes only the listed students who have none, and gives them just that class. That it reaches them all, and that the list is the one that was shown, are only tested.
 
 Of naming a substitute (src/substitutes.stet):
-- It succeeds only for the office, and only if the list that's confirmed has just the absent instructor's sessions on those days that have no claim.
+- It succeeds only for the office, and only if the list that's confirmed has just the absent instructor's sessions that have no claim, on the days that the server is sent.
 - Each of those then has the substitute, and the count that's sent back is that list's length. Nothing else changes about them, any other session or the rest of the school's records.
 - So every student keeps their completed topics, their skipped list, the next session for each topic, and their finishes.
 
-The list's order, who may be a substitute, the limits on the days, refusing a list in which a session has only moved or been canceled, and that a crash leaves all or none, are only tested. So is that the delays and the "if accepted" and "one more weekday" dates stay.
+These are only tested: the list's order, who may be a substitute, the limits on the days, refusing a list in which a session has only moved or been canceled, that a crash leaves all or none, and that the delays and the "if accepted" and "one more weekday" dates stay.
 
 Of the cycles (src/cycle.stet):
-- A class's cycle has just that class's topics. The main one has just those for everyone or for a class that has no weekly time. So each topic but the extras is in the main cycle, or in that of a class that has a time.
-- Laying one out gives only sessions on its own topics, starting at its own weekly times. From today or a later day, it gives only sessions that haven't begun.
-- Clearing one leaves every session that it didn't add.
-- The cycle that's picked for some short topics is the main one if that teaches any of them. If it's a class's, that has a weekly time and teaches one. Which topics are short, and that it's the first such class, are only tested.
-
-The proofs take Stet's store at its word. Telling the time at the school, and finding who is signed in, are only tested.
+- A class's cycle has just that class's topics. The main one has just those for everyone or for a class that has no weekly time. So each topic but the extras is in the main cycle, or in that of a class that has a time. The main cycle still needs a weekly time of its own to be taught.
+- The sessions that are worked out for a fill are on that cycle's topics, and start at its weekly times. If the fill is from today or later, none has begun. That the topics take turns in order, that every free time is used, and that just those sessions are saved, are only tested.
+- Clearing a cycle leaves every session that it didn't add. That it clears from just the chosen day on is only tested.
+- "Fill the timetable" in the office's list picks the main cycle if that teaches a topic that's running short. It picks a class's cycle only if that has a weekly time and teaches such a topic. That it does pick the first such class when the main cycle won't help, and which topics are short, are only tested.
 
 ## What's checked or only tested
 
@@ -79,7 +82,7 @@ The proofs take Stet's store at its word. Telling the time at the school, and fi
 - Students see only their own records. The compiler checks that only a student's own file, the staff's, the rules and the carrying over of older skips can open those rows. Their keys and indexes aren't hidden, so that no reply or refusal gives those away is tested, by comparing all that a student is sent with and without another's records. That covers waiting, accepted and returned claims, each beside every kind of the viewer's own, and another student's classes. How long a reply takes isn't compared.
 - That the plan, the claim and the office's list point out just the claims that nobody can decide is tested, with generated claims and instructors who leave (src/stuck_claims.tests).
 - That a start carries older skips over, and opens a school from before classes as it was, is tested on stores that those releases saved (test/skips_by_id, test/before_classes).
-- The rest is tested: that allowed changes do go through, that a topic is listed once, which sessions a student is asked about, that the staff see an address beside each name, out-of-date screens, people acting at once, lost replies, a crash, the rest of a cycle's layout, and what the page shows.
+- The rest is tested: that a topic is listed once, which sessions a student is asked about, that the staff see an address beside each name, out-of-date screens, people acting at once, lost replies, a crash, and the rest of a cycle's layout.
 
 ## The code
 
