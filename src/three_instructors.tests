@@ -4,6 +4,7 @@ import ../share/timing { day }
 import ./account { signed_in }
 import ./classes { add_class }
 import ./cycle { fill }
+import ./enrollments { set_classes }
 import ./mondays { name_of }
 import ./people { invited }
 import ./sessions { ShownSession }
@@ -18,7 +19,9 @@ pub data ThreeInstructors {
   ivo: TestClient,
   ivo_id: Text,
   jo_id: Text,
+  kim: TestClient,
   kim_id: Text,
+  car: Text,
   motorcycle: Text,
   a: Text,
   b: Text,
@@ -26,8 +29,8 @@ pub data ThreeInstructors {
 
 pub fn three_instructors() -> ThreeInstructors {
   (office, (ivo, ivo_id)) = (signed_in("admin"), invited("ivo", :instructor))
-  (jo_id, kim_id) = (invited("jo", :instructor).1, invited("kim", :instructor).1)
-  motorcycle = add_class(office, "Motorcycle")
+  (jo_id, (kim, kim_id)) = (invited("jo", :instructor).1, invited("kim", :instructor))
+  (car, motorcycle) = (add_class(office, "Car"), add_class(office, "Motorcycle"))
   (a, b) = (add_topic(office, "A"), add_topic(office, "B"))
   m = add_topic(office, "M", class_ids: [copy motorcycle])
   add_evening(office, 1, ivo_id)
@@ -35,7 +38,14 @@ pub fn three_instructors() -> ThreeInstructors {
   add_evening(office, 6, ivo_id, "10:00", class_id: motorcycle)
   _ = fill(office, "2027-01-11", "2027-02-07", a)
   _ = fill(office, "2027-01-11", "2027-02-07", m, class_id: motorcycle)
-  ThreeInstructors { office, ivo, ivo_id, jo_id, kim_id, motorcycle, a, b }
+  ThreeInstructors { office, ivo, ivo_id, jo_id, kim, kim_id, car, motorcycle, a, b }
+}
+
+// Returns a new student who has just Car, and their id.
+pub fn ThreeInstructors.car_student(self, name: Str) -> (TestClient, Text) {
+  (student, id) = invited(name)
+  set_classes(@office, id, [@car])
+  (student, id)
 }
 
 // Those of January and February.
