@@ -1,5 +1,6 @@
 // No form goes ahead while ignoring something that it shows was typed.
-import test_tabs { css, role }
+import random
+import test_tabs { BrowserTab, css, role }
 import server/scenarios
 import ./classes { pick_class }
 import ./main { play_in_january }
@@ -67,5 +68,74 @@ test "a student's classes aren't saved while one is typed but not picked" {
     tab.click("Save")
     expect office.send(Server.students.one(ann_id)).class_ids == [school.car, school.motorcycle]
     expect finishes_on(ann, "2027-01-16")
+  })
+}
+
+// Opens one of the three dialogs that have the picker.
+fn open_picker(school: ThreeInstructors, student_id: Str, opener: Str) -> BrowserTab {
+  is_for_student = opener == "Set classes"
+  tab = school.office.open_tab(
+    if is_for_student { "/students/{student_id}" } else { "/setup/topics" }
+  )
+  tab.click(opener)
+  if opener == "Add a topic" { tab.type("Title", "Helmets") }
+  tab
+}
+
+// Returns none if the topic hasn't been added.
+fn saved_classes(school: ThreeInstructors, student_id: Str, opener: Str) -> List<Text>? {
+  if opener == "Set classes" {
+    students = school.office.send(Server.students.list()).students
+    return students.first_where(it => it.id == student_id)?.class_names
+  }
+
+  title = opener.strip_prefix("Edit ") else "Helmets"
+  listed = school.office.send(Server.topics.list())
+  listed.first_where(it => it.details.title == title)?.class_names
+}
+
+test "whatever is done in the picker, Save saves all that it shows, or nothing" {
+  set_time_limit(2m)
+  (opener, seed) = (each("Add a topic", "Edit M", "Set classes"), each(0..6))
+  play_in_january(() => {
+    var rng = random.new(seed * 100 + opener.size)
+    school = three_instructors()
+    (_, ann_id) = school.car_student("ann")
+    (tab, field) = (open_picker(school, ann_id, opener), css(".class-picker input"))
+    before = saved_classes(school, ann_id, opener)
+    for _ in 0..4 {
+      for _ in 0..=rng.below(3) {
+        tab.type(field, ["Car", "Motorcycle", "moto", "c", "Bus", " car ", " ", ""][rng.below(8)])
+        is_offered = tab.count(role(:option)) > 0
+        match rng.below(6) {
+          0 if is_offered => tab.click(role(:option, tab.texts(role(:option))[0]))
+          1 if is_offered => tab.press("enter")
+          2 if is_offered => tab.press("escape")
+          3 => tab.press("backspace")
+          4 => tab.click(css("dialog h2"))
+          else => {}
+        }
+      }
+
+      typed = tab.value(field)
+      picked = tab.texts(css(".chip")).map(it => Text(it.cut(' ').0)).sorted()
+
+      // While the list offers a class, Enter picks that and doesn't save.
+      if rng.below(2) == 0 and tab.count(role(:option)) == 0 {
+        tab.press_in(field, "enter")
+      } else {
+        tab.click(css("dialog h2"))
+        tab.click("Save")
+      }
+
+      if typed.is_blank() {
+        expect saved_classes(school, ann_id, opener) == picked
+        expect tab.count(css("dialog")) == 0
+        return
+      }
+
+      expect saved_classes(school, ann_id, opener) == before
+      expect tab.is_visible(unpicked) and tab.value(field) == typed
+    }
   })
 }
