@@ -19,6 +19,9 @@ Who may see and do what:
   my claims.
 - Someone who isn't signed in sees nothing but the sign-in screens.
 
+Forms:
+- No form goes ahead while ignoring something that it shows I typed.
+
 Counting:
 - I need the topics for everyone and those of each of my classes, each once.
 - I'm called complete only when every one of those has counted, and never while the school has
@@ -82,6 +85,8 @@ The timetable and the plan:
 - "Fill the timetable" in the office's list opens the main cycle if that teaches a short topic, and
   otherwise the first class's cycle that has a weekly time and teaches one.
 - A topic is for everyone, for one or more classes, or an extra. Making it an extra drops its classes.
+- While a field for classes shows text that hasn't been picked, its form saves nothing, and says to
+  pick a class or empty the field. Spaces alone count as empty. Enter picks a class that's offered.
 - A student may have several classes. Their plan then also gives each class's own finish, which
   covers the topics for everyone and that class's.
 - While the school has classes, a student who has none gets a plan of the topics for everyone, which
