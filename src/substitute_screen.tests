@@ -13,7 +13,7 @@ import ./week
 with scenarios, test_tabs
 
 // Opens the form from the timetable, and has Kim stand in for Ivo.
-fn open_form(school: ThreeInstructors, first: Str, last: Str) -> BrowserTab {
+pub fn open_form(school: ThreeInstructors, first: Str, last: Str) -> BrowserTab {
   tab = school.office.open_tab("/timetable")
   tab.click("Name a substitute")
   tab.type("Absent instructor", school.ivo_id)

@@ -6,6 +6,7 @@ import ./classes { pick_class }
 import ./main { play_in_january }
 import ./mondays { finishes_on }
 import ./students
+import ./substitute_screen { open_form }
 import ./three_instructors { three_instructors, ThreeInstructors }
 import ./topics
 
@@ -137,5 +138,48 @@ test "whatever is done in the picker, Save saves all that it shows, or nothing" 
       expect saved_classes(school, ann_id, opener) == before
       expect tab.is_visible(unpicked) and tab.value(field) == typed
     }
+  })
+}
+
+// ## Dates, times and numbers
+
+const last_day = "Last day (optional)"
+
+// `tab.type` would set a whole date at once.
+fn press_keys(tab: BrowserTab, field: Str, keys: Str) {
+  tab.click(css("h1"))
+  tab.focus(field)
+  for key in keys.words() { tab.press(key) }
+}
+
+fn try_to_confirm(tab: BrowserTab) {
+  button = css("main button", showing: "Change")
+  if tab.is_visible(button) { tab.click(button) }
+}
+
+const emptying = "backspace right backspace right backspace"
+
+test "a mistyped last day changes nothing until it's corrected or emptied" {
+  set_time_limit(2m)
+  (keys, problem) = each(
+    ("0 1 2 5 2 7", "The last day needs its year in full."),
+    ("0 1 2 5", "The last day is incomplete, or isn't a real date."),
+    ("0 2 2 9 2 0 2 7", "The last day is incomplete, or isn't a real date."),
+  )
+  (leaves_field, is_emptied) = (each(false, true), each(false, true))
+  play_in_january(() => {
+    school = three_instructors()
+    tab = open_form(school, "2027-01-16", "")
+    press_keys(tab, last_day, keys)
+    if leaves_field { tab.click(css("h1")) } else { tab.press("enter") }
+    try_to_confirm(tab)
+    expect school.taught_by("kim") == ""
+    expect tab.texts(css(".alert")) == ["{problem} Correct it, or empty the field."]
+
+    press_keys(tab, last_day, if is_emptied { emptying } else { "0 1 2 5 2 0 2 7" })
+    tab.press("enter")
+    expect school.taught_by("kim") == "" and tab.count(css(".alert")) == 0
+    try_to_confirm(tab)
+    expect tab.is_visible("Changed {if is_emptied { 7 } else { 4 }} sessions.")
   })
 }
