@@ -1,14 +1,19 @@
 // No form goes ahead while ignoring something that it shows was typed.
 import random
 import test_tabs { BrowserTab, css, role }
-import server/scenarios
+import server/scenarios { TestClient }
+import ../share/timing { span }
+import ./account { joined }
+import ./claims
 import ./classes { pick_class }
 import ./main { play_in_january }
-import ./mondays { finishes_on }
+import ./mondays { finishes_on, shown_on }
+import ./sessions { add_session, ShownSession }
 import ./students
 import ./substitute_screen { open_form }
 import ./three_instructors { three_instructors, ThreeInstructors }
 import ./topics
+import ./week
 
 with scenarios, test_tabs
 
@@ -147,16 +152,19 @@ const last_day = "Last day (optional)"
 
 // `tab.type` would set a whole date at once.
 fn press_keys(tab: BrowserTab, field: Str, keys: Str) {
-  tab.click(css("h1"))
+  tab.click(css(if tab.count(css("dialog")) > 0 { "dialog h2" } else { "h1" }))
   tab.focus(field)
   for key in keys.words() { tab.press(key) }
 }
 
-fn try_to_confirm(tab: BrowserTab) {
-  button = css("main button", showing: "Change")
-  if tab.is_visible(button) { tab.click(button) }
+// A form may take its button away, or ask first.
+fn try_to_send(tab: BrowserTab, button: Str) {
+  for target in [css(button), css("dialog button", text: "Remove")] {
+    if tab.is_visible(target) { tab.click(target) }
+  }
 }
 
+const main_button = "main button.primary"
 const emptying = "backspace right backspace right backspace"
 
 test "a mistyped last day changes nothing until it's corrected or emptied" {
@@ -172,14 +180,96 @@ test "a mistyped last day changes nothing until it's corrected or emptied" {
     tab = open_form(school, "2027-01-16", "")
     press_keys(tab, last_day, keys)
     if leaves_field { tab.click(css("h1")) } else { tab.press("enter") }
-    try_to_confirm(tab)
+    try_to_send(tab, main_button)
     expect school.taught_by("kim") == ""
     expect tab.texts(css(".alert")) == ["{problem} Correct it, or empty the field."]
 
     press_keys(tab, last_day, if is_emptied { emptying } else { "0 1 2 5 2 0 2 7" })
     tab.press("enter")
     expect school.taught_by("kim") == "" and tab.count(css(".alert")) == 0
-    try_to_confirm(tab)
+    try_to_send(tab, main_button)
     expect tab.is_visible("Changed {if is_emptied { 7 } else { 4 }} sessions.")
   })
+}
+
+type Entry = date | time | number
+
+// Each leaves something in the field that isn't a value of its kind.
+table slips(entry: Entry) -> List<Text> {
+  :date   => ["1", "0 1 2 5", "0 1 2 5 2 7", "0 2 3 0 2 0 2 7", "right right 2 0 2 7", "0 1 2 5 2 0 2 7 left backspace"].map(keys => "{emptying} left left {keys}")
+  :time   => ["{emptying} left left 0 7", "0 7 3 0 p left backspace"]
+  :number => ["ctrl+a 8 5 e", "ctrl+a 8 5 . 5", "ctrl+a -"]
+}
+
+// Every field that holds a date, a time or a number, with its form and a value that it takes.
+const fields: List<(Text, Text, Entry, Text)> = [
+  ("substitute", "First day", :date, "2027-01-18"),
+  ("substitute", last_day, :date, "2027-01-25"),
+  ("fill", "First day", :date, "2027-02-09"),
+  ("fill", "Last day", :date, "2027-02-25"),
+  ("clear", "Clear from", :date, "2027-01-25"),
+  ("weekly time", "Starts at", :time, "07:30"),
+  ("weekly time", "Minutes", :number, "85"),
+  ("session", "Date", :date, "2027-01-26"),
+  ("session", "Starts at", :time, "07:30"),
+  ("session", "Minutes", :number, "85"),
+  ("topic", "Minimum minutes", :number, "85"),
+  ("claim", "Minutes missed", :number, "5"),
+]
+
+// Opens a form that's ready to be sent, and returns a selector for its button.
+fn open_ready(school: ThreeInstructors, student: TestClient, form: Str) -> (BrowserTab, Str) {
+  office = school.office
+  match form {
+    "substitute" => (open_form(school, "2027-01-16", ""), main_button)
+    "fill" => (office.open_tab("/setup/cycle"), main_button)
+    "clear" => (office.open_tab("/setup/cycle"), "form.card button")
+    "weekly time" => {
+      tab = office.open_tab("/setup/cycle")
+      tab.click("Add a time")
+      tab.type("Starts at", "10:00")
+      tab.type("Instructor", school.kim_id)
+      (tab, "dialog button.primary")
+    }
+    "session" => {
+      tab = office.open_tab("/sessions/{shown_on(office, "2027-01-11").id}")
+      tab.click("Edit")
+      (tab, "dialog button.primary")
+    }
+    "topic" => {
+      tab = office.open_tab("/setup/topics")
+      tab.click("Edit A")
+      (tab, "dialog button.primary")
+    }
+    else => {
+      _ = add_session(office, school.a, school.ivo_id, span("2027-01-04"))
+      tab = student.open_tab("/claims")
+      tab.click("I was there: A on Jan 4")
+      (tab, "dialog button.primary")
+    }
+  }
+}
+
+test "no form is sent while a date, a time or a number in it is mistyped" {
+  set_time_limit(2m)
+  (form, field, entry, good) = fields[each(0..fields.size)]
+  play_in_january(() => {
+    (school, ann) = (three_instructors(), joined("ann"))
+    (tab, button) = open_ready(school, ann, form)
+    before = all_saved(school, ann)
+    for keys in slips(entry) {
+      press_keys(tab, field, keys)
+      try_to_send(tab, button)
+      expect all_saved(school, ann) == before
+    }
+
+    tab.type(field, good)
+    try_to_send(tab, button)
+    expect all_saved(school, ann) != before
+  })
+}
+
+fn all_saved(school: ThreeInstructors, student: TestClient) -> (List<ShownSession>, Int, Int) {
+  slots = school.office.send(Server.week.slots())
+  (school.sessions(), slots.size, student.send(Server.claims.mine()).size)
 }
