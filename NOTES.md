@@ -113,6 +113,8 @@ The timetable and the plan:
 - A substitute gets the absent instructor's sessions from a first day to a last, both included, or
   with no last day to the timetable's end. That's those of any cycle, those added by hand and canceled
   ones, but none that has a claim, even a returned one. The days have the limits of a session's date.
+- Only an empty field means no last day. While that field has part of a date, a day that doesn't exist
+  or a short year, the form says so and offers no sessions.
 - The absent instructor may be disabled or no longer on the staff. The substitute is anyone else who
   could be put on a session today. The usual week stays, so filling still uses its instructors.
 - "Find another instructor" in the office's list opens that form with the instructor, today and no

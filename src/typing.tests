@@ -192,6 +192,36 @@ test "a mistyped last day changes nothing until it's corrected or emptied" {
   })
 }
 
+test "a mistyped last day stays while the other fields change" {
+  keys = each("0 1 2 5 2 7", "0 1 2 5")
+  play_in_january(() => {
+    school = three_instructors()
+    tab = open_form(school, "2027-01-16", "")
+    press_keys(tab, last_day, keys)
+    tab.type("Substitute", school.jo_id)
+    tab.type("First day", "2027-01-18")
+    tab.click(css("h1"))
+    expect tab.has_text(css(".alert"), "The last day") and tab.count(css(main_button)) == 0
+  })
+}
+
+test "a last day that the page puts back is used" {
+  is_reloaded = each(false, true)
+  play_in_january(() => {
+    tab = open_form(three_instructors(), "2027-01-16", "")
+    press_keys(tab, last_day, "0 1 2 5 2 0 2 7")
+    if is_reloaded {
+      tab.reload()
+    } else {
+      tab.click("Claims")
+      tab.back()
+    }
+
+    expect tab.value(last_day) == "2027-01-25"
+    expect tab.texts(css(main_button)) == ["Change 4 sessions"]
+  })
+}
+
 type Entry = date | time | number
 
 // Each leaves something in the field that isn't a value of its kind.
