@@ -1,12 +1,17 @@
 // A claim that was returned says so whenever it's waiting again, until it's accepted.
 import calls { Seen }
+import random
 import test_tabs { BrowserTab, css }
 import server/scenarios { kill, start, TestClient }
 import ../share/timing { span }
+import ./account { joined }
 import ./claims { ClaimDetails }
-import ./classroom { change_claim, hand_in, own_claim, send_back, withdraw }
-import ./main { play_in_january }
+import ./classroom {
+  accept, change_claim, classroom, Classroom, hand_in, own_claim, send_back, withdraw,
+}
+import ./main { play, play_in_january }
 import ./progress
+import ./records { Verdict }
 import ./reviews
 import ./sessions { add_session }
 import ./three_instructors { three_instructors, ThreeInstructors }
@@ -77,4 +82,74 @@ test "the mark outlasts a withdrawal and a restart, and has the latest reason" {
     change_claim(ann, held, unchanged)
     expect marks(school.ivo.open_tab("/review")) == ["Returned before: “Still not you”"]
   })
+}
+
+// ## Any history
+
+// `reason` is that of the latest return, unless the claim has been accepted since.
+data History { verdict: Verdict? = none, reason: Text? = none }
+
+test "whatever has happened, Accept all takes no claim that's been returned and not accepted since" {
+  set_time_limit(2m)
+  seed = each(0..12)
+  play(() => {
+    var rng = random.new(seed), all = List.filled(3, History {})
+    (room, students) = (classroom(), ["ann", "bo", "cy"].map(name => joined(name)))
+    (ivo, held) = (room.ivo, room.held)
+    for step in 0..40 {
+      who = rng.below(3)
+      (student, was) = (students[who], copy all[who])
+      match (was.verdict, rng.below(7)) {
+        (none, _) => {
+          hand_in(student, held, rng.below(2) * 5)
+          all[who].verdict = :waiting
+        }
+        (some(:waiting | :returned(_)), 0 | 1) => {
+          change_claim(student, held, ClaimDetails { missed: rng.below(2) * 5, note: "" })
+          all[who].verdict = :waiting
+        }
+        (some(:waiting | :returned(_)), 2) => {
+          withdraw(student, held)
+          all[who].verdict = none
+        }
+        (_, 3) => {
+          accept(ivo, student, held)
+          all[who] = History { verdict: :accepted }
+        }
+        (_, 4 | 5) => try_accept_all(room, students, edit all, edit rng)
+        else => {
+          send_back(ivo, student, held, "Reason {step}")
+          all[who] = History { verdict: :returned("Reason {step}"), reason: "Reason {step}" }
+        }
+      }
+
+      expect ivo.send(Server.reviews.register(held)).claims.map(it => it.verdict)
+        == all.filter_map(it => it.verdict)
+      waiting = all.filter(it => it.verdict == :waiting)
+      fresh = waiting.count(it => it.reason is none)
+      tab = ivo.open_tab(if step % 2 == 0 { "/review" } else { "/sessions/{held}" })
+      expect marks(tab) == waiting.filter_map(it => it.reason).map(it => "Returned before: “{it}”")
+      expect tab.texts(css("button.primary")) == if fresh > 1 { ["Accept all {fresh}"] } else { [] }
+      tab.close()
+    }
+  })
+}
+
+// A caller may send any of the claims, and not just those that the button would.
+fn try_accept_all(
+  room: Classroom,
+  students: [TestClient],
+  edit all: List<History>,
+  edit rng: random.Rng,
+) {
+  mask = rng.below(8)
+  chosen = [0, 1, 2].filter(who => all[who].verdict is not none and mask & (1 << who) != 0)
+  call = Server.reviews.accept_all(Seen.of(chosen.map(who => own_claim(students[who], room.held))))
+  if chosen.any(who => all[who].reason is not none) {
+    expect room.ivo.send(call) fails e and e.kind is :invalid
+    return
+  }
+
+  room.ivo.send(call)
+  for who in chosen { all[who].verdict = :accepted }
 }
