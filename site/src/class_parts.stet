@@ -29,7 +29,12 @@ pub view ClassPicker(label: Str, hint: Str, all: [ListedClass], edit ids: Draft<
   task refuse_unpicked {
     restart on @search, @field
 
-    problem = if @search.is_blank() { "" } else { "Pick a class from the list, or empty this field." }
+    problem = if @search.is_blank() {
+      ""
+    } else {
+      "Pick a class from the list, or empty this field."
+    }
+
     if @field is some(input) { input.set_custom_validity(problem) }
   }
 

@@ -63,8 +63,9 @@ view SubstituteForm(candidates: Candidates, absent: Text) {
       "Both days are included. With no last day, it runs to the timetable's end."
     </small>
     match read_last_day(@last_day_text, @is_last_day_partial) {
-      :mistyped(problem) =>
-        <p class="alert warning" role="status">"{problem} Correct it, or empty the field."</p>
+      :mistyped(problem) => <p class="alert warning" role="status">
+        "{problem} Correct it, or empty the field."
+      </p>
       :fits(last_day) => {
         if @absent_id != "" and @substitute_id != "" and @first_day is some(first_day) {
           <SubstitutePreview
