@@ -45,6 +45,10 @@ Claims:
   attended.
 - Only I can change or withdraw my claim, or hand it in again once it's returned. I can't while it's
   accepted, and I never hand it in again over a reason that I haven't been shown.
+- "Accept all" never accepts a claim that was returned and hasn't been accepted since. A request that
+  has one is refused whole. Its instructor can still accept or return it by itself.
+- Wherever the staff see such a claim waiting, it says that it was returned before, with the latest
+  reason. That lasts even if I change it, or withdraw it and claim that session anew.
 - While a session has any claim, its topic, time, minimum and instructor stay.
 - A canceled session never has a waiting or accepted claim. So a session can be canceled just when
   all of its claims were returned, and they can't be handed in again or accepted until it's restored.
@@ -106,6 +110,10 @@ The timetable and the plan:
 - An instructor may accept a visit that was too short. It's then on record, and doesn't count.
 - Returning a claim takes a reason. An instructor may change their mind either way, and a topic stops
   counting if its claim is returned.
+- "Accept all" is offered when at least two waiting claims weren't returned before, and counts those.
+- The mark of an earlier return is shown only to the staff, and names no instructor. It stays through
+  a change to the session, which a withdrawn claim doesn't prevent. A claim that an earlier release
+  saved as waiting has none, and one that it saved as returned gets one when it's waiting again.
 - A canceled session's claims stay on record, and say that it was canceled. They can be withdrawn,
   and the plan doesn't ask the student to correct them.
 - Someone in the office can be a session's instructor. One who has left stays on their sessions until

@@ -60,6 +60,11 @@ pub fn StudentFile.attendance(self, db: State, session_id: Str) -> Attendance? {
   stored.read(@reader)
 }
 
+pub fn StudentFile.past_return(self, db: State, session_id: Str) -> Text? {
+  stored = try db.past_returns.get((@student_id(), session_id))
+  stored.read(@reader)?.reason else panic("a student owns the row that's under their id")
+}
+
 // Each comes with its session's id.
 pub fn StudentFile.attendances(self, db: State) -> List<(Text, Attendance)> {
   claim every (id, attendance) in result { saved_claim(db, @student_id(), id) == attendance }

@@ -95,29 +95,44 @@ test "a student can't tell which classes another has" with scenarios {
   })
 }
 
-type Stage = unclaimed | waiting | accepted | returned
+type Stage = unclaimed | waiting | accepted | returned | waiting_again | withdrawn
 
 fn reach(stage: Stage, instructor: TestClient, student: TestClient, session_id: Str) {
   if stage is not :unclaimed { hand_in(student, session_id, 5, "My train was late") }
   if stage is :accepted { accept(instructor, student, session_id) }
-  if stage is :returned {
+  if stage is :returned | :waiting_again | :withdrawn {
     send_back(instructor, student, session_id, "I didn't see you")
   }
+
+  if stage is :waiting_again {
+    change_claim(student, session_id, own_claim(student, session_id).details)
+  }
+
+  if stage is :withdrawn { withdraw(student, session_id) }
 }
 
 // A leak may be of just one kind of claim, and may show only beside one of the viewer's own. So
 // there's a session for each pair of Ann's stage and Bo's. Cy has no records at all.
 test "a student can't tell of another's claims, whatever has become of them" with scenarios {
   set_time_limit(10m)
+  keep_claims_apart([:waiting, :accepted, :returned], [:unclaimed, :waiting, :accepted, :returned])
+}
+
+test "a student can't tell that another's claim was returned before" with scenarios {
+  set_time_limit(10m)
+  keep_claims_apart([:waiting_again, :withdrawn], [:unclaimed, :waiting, :waiting_again])
+}
+
+fn keep_claims_apart(her_stages: [Stage], his_stages: [Stage]) {
   two_worlds.run(play, worlds => {
     (room, ann, bo, cy) = (classroom(), joined("ann"), joined("bo"), joined("cy"))
     _ = (room.teach(room.speed, "2027-03-02"), room.teach(room.signs, "2027-03-03"))
     var pairs = List<(Text, Stage, Stage)>()
-    for hers in [Stage.waiting, :accepted, :returned] {
-      for his in Stage.all {
+    for hers in her_stages {
+      for place, his in his_stages {
         // Bo completes only one topic, so that he has a plan.
         topic = if his is :accepted { room.signs } else { room.speed }
-        pairs.push((room.teach(topic, "2027-02-2{Int(hers)}", "1{2 * Int(his)}:00"), hers, his))
+        pairs.push((room.teach(topic, "2027-02-2{Int(hers)}", "1{2 * place}:00"), hers, his))
       }
     }
 

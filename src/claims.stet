@@ -6,7 +6,7 @@ import server/private_rows { Private }
 import ../share/timing { WallTime }
 import ./access
 import ./account
-import ./records { Attendance, Missed, Note, Session, Verdict }
+import ./records { Attendance, Missed, Note, PastReturn, Session, Verdict }
 import ./roles
 import ./sessions { ShownSession }
 import ./state { database, State }
@@ -27,24 +27,26 @@ pub data ShownClaim {
   details: ClaimDetails,
   verdict: Verdict,
   handed_in: Moment,
+  returned_before: Text?,  // It's waiting again, and this is why it was last returned.
   is_stuck: Bool,  // It's waiting for an instructor who is disabled or no longer on the staff.
 }
 
 pub fn shown(
   db: State,
   accounts: Members,
-  student_id: Str,
+  file: access.StudentFile,
   session_id: Str,
   attendance: Attendance,
 ) -> ShownClaim {
   session = db.sessions.get(session_id) else panic("a session that has claims isn't removed")
   ShownClaim {
-    student_id,
-    student: account.name_of(db, student_id),
+    student_id: file.student_id(),
+    student: account.name_of(db, file.student_id()),
     session: sessions.shown(db, session_id, session),
     details: details_of(attendance),
     verdict: attendance.verdict,
     handed_in: attendance.handed_in,
+    returned_before: file.past_return(db, session_id),
     is_stuck: attendance.verdict is :waiting
       and not roles.teaches_here(accounts, session.instructor_id),
   }
@@ -53,9 +55,7 @@ pub fn shown(
 // The latest session comes first.
 pub fn listed(db: State, accounts: Members, file: access.StudentFile) -> List<ShownClaim> {
   file.attendances(db)
-    .map(
-      ((session_id, attendance)) => shown(db, accounts, file.student_id(), session_id, attendance)
-    )
+    .map(((session_id, attendance)) => shown(db, accounts, file, session_id, attendance))
     .sorted_by(it => -it.session.span.starts())
 }
 
@@ -79,9 +79,9 @@ pub type OwnStatus = claimed(ShownClaim) | open | closed(Text)
 
 // The user's claim for one session, or else whether they could hand one in.
 export query status(user: User, now: Now, session_id: Text) -> OwnStatus {
-  db = database.state()
-  if access.own_file(user).attendance(db, session_id) is some(attendance) {
-    return :claimed(shown(db, database.members(), user.id, session_id, attendance))
+  (db, file) = (database.state(), access.own_file(user))
+  if file.attendance(db, session_id) is some(attendance) {
+    return :claimed(shown(db, database.members(), file, session_id, attendance))
   }
 
   session = sessions.find(db, session_id)
@@ -116,7 +116,7 @@ export mutation hand_in(
 }
 
 // A claim that was returned goes back to its instructor, even if nothing in it has changed. That
-// wipes the reason, so it's refused unless the student has seen it.
+// takes the reason off the student's screens, so it's refused unless they've seen it.
 export mutation change(
   user: User,
   edit db: State,
@@ -130,13 +130,23 @@ export mutation change(
   verdict.check_unchanged(saved.verdict)
   details = edited.over(details_of(saved))
   attendance = waiting(session, details, now)
+  remember_return(edit db, user, session_id, saved)
   db.claims.put((user.id, session_id), Private(user.id, attendance))
   details
 }
 
 export mutation withdraw(user: User, edit db: State, session_id: Text, seen: Seen<ClaimDetails>) {
-  seen.check_unchanged(details_of(open_claim(db, user, session_id)))
+  saved = open_claim(db, user, session_id)
+  seen.check_unchanged(details_of(saved))
+  remember_return(edit db, user, session_id, saved)
   db.claims.remove((user.id, session_id))
+}
+
+// For a claim that's about to lose its verdict.
+fn remember_return(edit db: State, user: User, session_id: Str, saved: Attendance) {
+  if saved.verdict is :returned(reason) {
+    db.past_returns.put((user.id, session_id), Private(user.id, PastReturn { reason }))
+  }
 }
 
 fn waiting(session: Session, details: ClaimDetails, now: Moment) -> Attendance {

@@ -71,6 +71,9 @@ pub type Verdict = waiting | accepted | returned(Reason)
 // A student's claim to have attended a session, and what its instructor has said to it.
 pub data Attendance { missed: Missed, note: Note, handed_in: Moment, verdict: Verdict }
 
+// Why a claim was last returned, kept once its student has handed it in again or withdrawn it.
+pub data PastReturn { reason: Reason }
+
 // The classes that the office has given a student.
 pub data Enrollment { class_ids: List<Text> }
 

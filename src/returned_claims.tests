@@ -1,5 +1,5 @@
 // A claim that was returned says so whenever it's waiting again, until it's accepted.
-import calls { Seen }
+import calls { Edit, Seen }
 import random
 import test_tabs { BrowserTab, css }
 import server/scenarios { kill, start, TestClient }
@@ -10,11 +10,13 @@ import ./classroom {
   accept, change_claim, classroom, Classroom, hand_in, own_claim, send_back, withdraw,
 }
 import ./main { play, play_in_january }
+import ./people { invited }
 import ./progress
 import ./records { Verdict }
 import ./reviews
-import ./sessions { add_session }
+import ./sessions { add_session, SessionDetails }
 import ./three_instructors { three_instructors, ThreeInstructors }
+import ./timetable
 
 with scenarios, test_tabs
 
@@ -81,6 +83,22 @@ test "the mark outlasts a withdrawal and a restart, and has the latest reason" {
     send_back(school.ivo, ann, held, "Still not you")
     change_claim(ann, held, unchanged)
     expect marks(school.ivo.open_tab("/review")) == ["Returned before: “Still not you”"]
+  })
+}
+
+test "a withdrawn claim doesn't keep its session from being changed, and its mark stays" {
+  play(() => {
+    (room, ann, (kim, kim_id)) = (classroom(), joined("ann"), invited("kim", :instructor))
+    hand_in(ann, room.held)
+    send_back(room.ivo, ann, room.held, "Kim taught that")
+    withdraw(ann, room.held)
+    was = room.office.send(Server.timetable.session(room.held)).editable else never
+    corrected = SessionDetails { ..was, instructor_id: kim_id, span: span("2027-02-24") }
+    _ = room.office.send(Server.sessions.update(room.held, Edit.of(was, corrected)))
+    hand_in(ann, room.held)
+    expect marks(kim.open_tab("/review")) == ["Returned before: “Kim taught that”"]
+    expect marks(room.office.open_tab("/sessions/{room.held}")).size == 1
+    expect marks(ann.open_tab("/claims")).is_empty()
   })
 }
 

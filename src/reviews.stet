@@ -5,6 +5,7 @@ import server/private_rows { Private }
 import ./access
 import ./claims { ShownClaim }
 import ./people
+import ./promises
 import ./records { Attendance, Reason, Verdict }
 import ./sessions { ShownSession }
 import ./state { ClaimKey, database, is_decided, State, statement }
@@ -25,8 +26,8 @@ export query register(staff: Staff, session_id: Text) -> Register {
 fn claims_for(db: State, staff: Staff, session_id: Str) -> List<ShownClaim> {
   keys = db.claims.all_with_key(it => it.session, session_id).keys()
   keys.filter_map(((student_id, _)) => {
-    attendance = try access.file_of(staff, student_id).attendance(db, session_id)
-    claims.shown(db, database.members(), student_id, session_id, attendance)
+    file = access.file_of(staff, student_id)
+    claims.shown(db, database.members(), file, session_id, try file.attendance(db, session_id))
   })
 }
 
@@ -84,22 +85,42 @@ export mutation accept(staff: Staff, edit db: State, edit tx: Tx, seen: Seen<Sho
   decide(edit db, tx, staff, seen, :accepted)
 }
 
-// If any one of them has changed, none is accepted.
+// The claim stands returned, or did until its student handed it in again.
+spec fn was_returned(db: State, key: ClaimKey) -> Bool {
+  promises.saved_claim(db, key.0, key.1)?.verdict is some(:returned(_))
+    or db.past_returns.row(key) is not none
+}
+
+// If any one of them has changed or been returned, none is accepted.
 export mutation accept_all(
   staff: Staff,
   edit db: State,
   edit tx: Tx,
   seen: Seen<List<ShownClaim>>,
 ) {
+  claim if succeeds {
+    every key: ClaimKey {
+      if was_returned(old db, key) { identical(db.claims.row(key), (old db).claims.row(key)) }
+    }
+  }
+
   for one in seen.value {
-    // What each student said stays as it was, and no claim goes back to waiting, as the rules ask.
+    // As the rules ask, what each student said stays, and a claim is either decided or left alone.
     invariant every key: ClaimKey {
       statement(db.claims.row(key)) == statement((old db).claims.row(key))
-        and (identical(db.claims.row(key), (old db).claims.row(key))
-          or is_decided(db.claims.row(key)))
     }
 
+    invariant every key: ClaimKey {
+      (is_decided(db.claims.row(key)) and db.past_returns.row(key) is none)
+        or (identical(db.claims.row(key), (old db).claims.row(key))
+          and identical(db.past_returns.row(key), (old db).past_returns.row(key)))
+    }
+
+    // Its own refusals come first, and one of them makes sure that `one` is what was saved.
     decide(edit db, tx, staff, Seen.of(one), :accepted)
+    if one.verdict is :returned(_) or one.returned_before is not none {
+      fail calls.invalid("A claim that has been returned can only be accepted by itself.")
+    }
   }
 }
 
@@ -119,8 +140,10 @@ fn decide(edit db: State, tx: Tx, staff: Staff, seen: Seen<ShownClaim>, verdict:
   session = sessions.find(db, session_id)
   access.check_may_decide(tx.user_id, session, student_id)
   if verdict is not :returned(_) { sessions.check_was_held(session) }
-  saved = access.file_of(staff, student_id).attendance(db, session_id)
-    else fail calls.not_found("That claim has been withdrawn.")
-  seen.check_unchanged(claims.shown(db, tx.members, student_id, session_id, saved))
+  file = access.file_of(staff, student_id)
+  saved =
+    file.attendance(db, session_id) else fail calls.not_found("That claim has been withdrawn.")
+  seen.check_unchanged(claims.shown(db, tx.members, file, session_id, saved))
   db.claims.put((student_id, session_id), Private(student_id, Attendance { ..saved, verdict }))
+  db.past_returns.remove((student_id, session_id))
 }

@@ -7,7 +7,8 @@ import server/saved_state
 import server/store
 import ../share/timing { Span }
 import ./records {
-  Attendance, Availability, Enrollment, LicenseClass, School, Session, Slot, Topic, UserName,
+  Attendance, Availability, Enrollment, LicenseClass, PastReturn, School, Session, Slot, Topic,
+  UserName,
 }
 import ./roles { Role }
 
@@ -32,6 +33,10 @@ pub type State {
   // By student and session, so nobody has two claims for one session. The student owns the row.
   pub claims: store.Table<ClaimKey, Private<Attendance>, store.InMemory, ClaimIndexes> =
     store.Table(),
+
+  // By student and session too. A row lasts until that claim is next decided. It isn't part of the
+  // claim, since it outlasts a withdrawal and mustn't keep the session from being changed.
+  pub past_returns: store.Table<ClaimKey, Private<PastReturn>> = store.Table(),
 }
 
 pub State is store.Tables
@@ -201,8 +206,18 @@ pub State is saved_state.Stored {
   // This runs after every change, whichever mutation, job or sign-up made it. If a rule is broken,
   // nothing is saved.
   fn rules(before: State, after: State, edit tx: saved_state.Tx) {
-    State { school, names, classes, topics, slots, sessions, availability, enrollments, claims } =
-      after
+    State {
+      school,
+      names,
+      classes,
+      topics,
+      slots,
+      sessions,
+      availability,
+      enrollments,
+      claims,
+      past_returns,
+    } = after
 
     only_own_name = names.all_changes(before.names, (member_id, _, _) => member_id == tx.user_id)
     tx.guard_rule(
@@ -276,6 +291,14 @@ pub State is saved_state.Stored {
     kept_only_teacher =
       tx.keeps_rule("only the instructor who taught a session decides its claims", only_teacher)
     proved require kept_only_teacher
+
+    return_kept = claims.all_changes(before.claims, (key, _, _) => keeps_return(before, after, key))
+      and past_returns.all_changes(
+        before.past_returns,
+        (key, _, _) => keeps_return(before, after, key),
+      )
+    kept_return = tx.keeps_rule("a return is remembered until the next decision", return_kept)
+    proved require kept_return
 
     only_held = claims.all_changes(before.claims, ((_, session_id), old_row, new_row) => {
       if old_row is not none or new_row is none { return true }
@@ -399,12 +422,25 @@ pub State is saved_state.Stored {
 
   // These hold for all of the rows, and a new release tests them before it starts.
   fn invariants(before: State, after: State, edit checks: saved_state.Checks) {
-    State { classes, topics, slots, sessions, availability, enrollments, claims, .. } = after
+    State {
+      classes,
+      topics,
+      slots,
+      sessions,
+      availability,
+      enrollments,
+      claims,
+      past_returns,
+      ..,
+    } = after
 
     // Otherwise a student couldn't read their own row, and its owner could.
     owned_by_student = claims.all_changes(before.claims, ((student_id, _), _, new_row) => {
       new_row is none or new_row?.owner == student_id
     })
+      and past_returns.all_changes(before.past_returns, ((student_id, _), _, new_row) => {
+        new_row is none or new_row?.owner == student_id
+      })
       and availability.all_changes(before.availability, (student_id, _, new_row) => {
         new_row is none or new_row?.owner == student_id
       })
@@ -484,6 +520,17 @@ fn is_decision(old_row: Private<Attendance>?, new_row: Private<Attendance>?) -> 
 
 pub fn is_decided(stored: Private<Attendance>?) -> Bool {
   (opened(stored)?.verdict else :waiting) != :waiting
+}
+
+// While a claim is decided, its verdict has any reason. Otherwise `past_returns` has to.
+fn keeps_return(before: State, after: State, key: ClaimKey) -> Bool {
+  kept = opened(after.past_returns.get(key))
+  if is_decided(after.claims.get(key)) { return kept is none }
+  if opened(before.claims.get(key))?.verdict is some(:returned(reason)) {
+    return kept?.reason == reason
+  }
+
+  kept == opened(before.past_returns.get(key))
 }
 
 // Whether there's a claim that's waiting or accepted.

@@ -38,7 +38,20 @@ fn put_claim(
   verdict: Verdict = :waiting,
 ) {
   attendance = Attendance { missed, note: "", handed_in: morning, verdict }
+  remember_return(edit db, student_id, session_id)
+  if verdict is not :waiting { db.past_returns.remove((student_id, session_id)) }
   db.claims.put((student_id, session_id), Private(student_id, attendance))
+}
+
+fn withdraw_claim(edit db: State, student_id: Str, session_id: Str) {
+  remember_return(edit db, student_id, session_id)
+  db.claims.remove((student_id, session_id))
+}
+
+fn remember_return(edit db: State, student_id: Str, session_id: Str) {
+  if opened(db.claims.get((student_id, session_id)))?.verdict is some(:returned(reason)) {
+    db.past_returns.put((student_id, session_id), Private(student_id, PastReturn { reason }))
+  }
 }
 
 fn session_at(span_of: Span) -> Session {
@@ -224,6 +237,46 @@ test "only its student hands a returned claim in again" {
   expect not is_allowed(other, rank, db => put_claim(edit db, "ed", "held"))
 }
 
+test "a return is remembered until the next decision" {
+  key: ClaimKey = ("ed", "held")
+  (is_withdrawn, kept) =
+    (each(false, true), each(some("You weren't there"), some("Well done"), none))
+  var after = sample_state()
+  if is_withdrawn {
+    withdraw_claim(edit after, "ed", "held")
+  } else {
+    put_claim(edit after, "ed", "held")
+  }
+
+  before = copy after
+  match kept {
+    some(reason) => after.past_returns.put(key, Private("ed", PastReturn { reason }))
+    none => after.past_returns.remove(key)
+  }
+
+  is_kept = kept == "You weren't there"
+  expect is_allowed("ed", db => { db = copy after }) == is_kept
+  expect is_allowed_in(before, each("ed", "ivo"), each(Role.all).rank(), db => { db = copy after })
+    == is_kept
+}
+
+test "only a decision ends a claim's mark, and nothing else gives it one" {
+  var before = sample_state()
+  put_claim(edit before, "ed", "held")
+  is_left = each(false, true)
+  expect is_allowed_in(before, "ivo", Role.instructor.rank(), db => {
+    put_claim(edit db, "ed", "held", verdict: :accepted)
+    if is_left { db.past_returns = copy before.past_returns }
+  }) != is_left
+
+  made_up = Private("ann", PastReturn { reason: "Late" })
+  expect not is_allowed(
+    each("ann", "ivo"),
+    each(Role.all).rank(),
+    db => db.past_returns.put(("ann", "held"), made_up),
+  )
+}
+
 test "nobody but its instructor rewords why a claim was returned" {
   (user_id, rank) = (each("ed", "bo", "ivo"), each(Role.all).rank())
   expect is_allowed(user_id, rank, db => put_claim(edit db, "ed", "held", 5, :returned("Sorry")))
@@ -290,7 +343,7 @@ test "a returned claim for a canceled session can be withdrawn, and not handed i
   is_canceled = each(false, true)
   _ = before.sessions.update("canceled", it => { it.is_canceled = is_canceled })
   put_claim(edit before, "ed", "canceled", verdict: :returned("It wasn't held"))
-  expect is_allowed_in(before, "ed", 0, db => db.claims.remove(("ed", "canceled")))
+  expect is_allowed_in(before, "ed", 0, db => withdraw_claim(edit db, "ed", "canceled"))
   expect is_allowed_in(before, "ed", 0, db => put_claim(edit db, "ed", "canceled")) != is_canceled
   expect is_allowed_in(before, "ivo", Role.instructor.rank(), db => {
     put_claim(edit db, "ed", "canceled", verdict: :accepted)
@@ -400,6 +453,12 @@ test "a private row belongs to the student in its key" {
     expect is_allowed(user_id, role.rank(), db => db.claims.put(key, Private(owner, attendance)))
       == (owner == "ann")
   }
+
+  expect is_allowed("ed", db => {
+    withdraw_claim(edit db, "ed", "held")
+    past = PastReturn { reason: "You weren't there" }
+    db.past_returns.put(("ed", "held"), Private(if owner == "ann" { "ed" } else { owner }, past))
+  }) == (owner == "ann")
 
   expect is_allowed("ann", db => db.availability.put("ann", Private(owner, Availability {})))
     == (owner == "ann")

@@ -35,6 +35,15 @@ pub view MinutesBar(shown: ShownClaim) {
   </div>
 }
 
+// The staff are also told of an earlier return. That has no name, since the session's instructor
+// may have changed while the claim was withdrawn.
+pub view StaffRemarks(shown: ShownClaim) {
+  <Remarks shown={shown}/>
+  if shown.returned_before is some(reason) {
+    <small class="remark danger returned-before">"Returned before: “{reason}”"</small>
+  }
+}
+
 // What the student and the instructor have written on a claim, and whatever is holding it up.
 pub view Remarks(shown: ShownClaim) {
   if not shown.details.note.is_blank() { <small class="remark">"“{shown.details.note}”"</small> }

@@ -6,7 +6,7 @@ import widgets/dialog
 import widgets/toasts
 import ../../src/claims { ShownClaim }
 import ../../src/reviews { Register }
-import ./claim_parts { MinutesBar, Remarks, VerdictBadge }
+import ./claim_parts { MinutesBar, StaffRemarks, VerdictBadge }
 import ./layout { Field }
 import ./parts { FormButtons }
 import ./words
@@ -19,7 +19,7 @@ pub view RegisterList(register: Register, shows_verdicts: Bool) {
         <div class="topic">
           <Avatar name={shown.student}/>
           <div class="titled">
-            <strong>{shown.student}</strong><small>{email}</small><Remarks shown={shown}/>
+            <strong>{shown.student}</strong><small>{email}</small><StaffRemarks shown={shown}/>
           </div>
         </div>
         <MinutesBar shown={shown}/>
@@ -72,9 +72,10 @@ view DecisionButtons(shown: ShownClaim, email: Str) {
   }
 }
 
-// This is drawn only if several claims are waiting.
+// This is for the waiting claims that weren't returned before, and is drawn only if there are
+// several.
 pub view AcceptAllButton(register: Register) {
-  live waiting = register.claims.filter(shown => shown.verdict is :waiting)
+  live waiting = register.claims.filter(it => it.verdict is :waiting and it.returned_before is none)
   live decision = calls.deciding_on(@waiting)
 
   if register.may_decide and @waiting.size > 1 {

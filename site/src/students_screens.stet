@@ -6,7 +6,7 @@ import time
 import extra/data_table { DataTable }
 import ../../src/account
 import ../../src/students { ListedStudent }
-import ./claim_parts { MinutesBar, Remarks, VerdictBadge }
+import ./claim_parts { MinutesBar, StaffRemarks, VerdictBadge }
 import ./class_parts { ClassBadges }
 import ./enrollment_forms { GiveClassNotice, SetClassesButton }
 import ./layout { Shell }
@@ -127,7 +127,7 @@ view StudentScreen(id: Text) at "/students/{id}" in Shell {
     <ul class="list records claims">
       for shown in @record.claims key shown.session.id {
         <li>
-          <SessionTitle session={shown.session}><Remarks shown={shown}/></SessionTitle>
+          <SessionTitle session={shown.session}><StaffRemarks shown={shown}/></SessionTitle>
           <MinutesBar shown={shown}/>
           <div class="outcome"><VerdictBadge shown={shown}/></div>
         </li>
