@@ -2,7 +2,7 @@ import test_tabs { BrowserTab, css }
 import server/scenarios { wait }
 import ../share/timing { span }
 import ./account { joined }
-import ./classroom { hand_in }
+import ./classroom { accept, hand_in }
 import ./main { play_in_january }
 import ./mondays { shown_on }
 import ./people { invited }
@@ -135,5 +135,59 @@ test "the office's list opens the form for an instructor who has left, and the n
     tab.click("Claims")
     expect not tab.is_visible("Find another instructor")
     expect school.office.send(Server.week.slots()).map(it => it.instructor) == ["ivo", "jo", "ivo"]
+  })
+}
+
+// ## Sessions that have begun
+
+const tick = "The substitute taught the sessions that have begun"
+
+test "a session that was taught this morning is listed apart, and changes only with the tick" {
+  is_ticked = each(false, true)
+  play_in_january(() => {
+    (school, ann) = (three_instructors(), joined("ann"))
+    morning = add_session(school.office, school.a, school.ivo_id, span("2027-01-09", "07:00"))
+    school.office.send(Server.people.set_disabled(school.ivo_id, true))
+    tab = school.office.open_tab("/")
+    tab.click("Find another instructor")
+    tab.type("Substitute", school.kim_id)
+    expect listed(tab).size == 8
+    expect listed(tab).first() == "Mon, Jan 11 at 6:00 PM · ivo"
+    expect listed(tab).last() == "Sat, Feb 6 at 10:00 AM · ivo"
+    expect not tab.is_checked(tick)
+    if is_ticked { tab.click(tick) }
+    expect listed(tab, "Sessions that have begun") == ["Sat, Jan 9 at 7:00 AM · ivo"]
+
+    count = if is_ticked { 9 } else { 8 }
+    tab.click("Change {count} sessions")
+    expect tab.is_visible("Changed {count} sessions.")
+    expect school.taught_by("ivo") == if is_ticked { "" } else { "A on Jan 9" }
+    hand_in(ann, morning)
+    if is_ticked { return accept(school.kim, ann, morning) }
+    expect accept(school.kim, ann, morning) fails e and e.kind is :forbidden
+  })
+}
+
+test "a past session alone needs the tick, and one that begins meanwhile changes the list" {
+  play_in_january(() => {
+    school = three_instructors()
+    _ = add_session(school.office, school.a, school.ivo_id, span("2027-01-04"))
+    tab = open_form(school, "2027-01-04", "2027-01-04")
+    expect tab.count(css("main button")) == 0
+    expect tab.is_visible("There's nothing to change unless the substitute taught those.")
+    tab.click(tick)
+    tab.click("Change 1 session")
+    expect school.taught_by("kim") == "A on Jan 4"
+    tab.close()
+
+    wait(56h + 59m)
+    later = open_form(school, "2027-01-11", "2027-01-16")
+    wait(2m)
+    later.click("Change 2 sessions")
+    expect later.has_text(css("body"), "because this has changed since")
+    expect school.taught_by("kim") == "A on Jan 4"
+    expect listed(later, "Sessions that have begun") == ["Mon, Jan 11 at 6:00 PM · ivo"]
+    later.click("Change 1 session")
+    expect school.taught_by("kim") == "A on Jan 4, M on Jan 16"
   })
 }
