@@ -67,6 +67,10 @@ spec fn is_due(db: State, substitution: Substitution, id: Str) -> Bool {
     and not db.is_claimed(id)
 }
 
+spec fn has_begun(db: State, id: Str, now: Moment) -> Bool {
+  db.sessions.row(id) is some(session) and session.span.has_begun(db.school.wall_time(now))
+}
+
 // Returns how many sessions changed.
 export mutation hand_over(
   staff: Staff,
@@ -98,6 +102,11 @@ export mutation hand_over(
   }
 
   claim only_instructors_differ(old db, db)
+
+  // Nobody is put down for a session that someone else taught.
+  claim every id: Text {
+    if has_begun(old db, id, now) { db.sessions.row(id) == (old db).sessions.row(id) }
+  }
 
   access.check_is_office(staff)
   changing = to_hand_over(db, tx.members, substitution, db.school.wall_time(now))
