@@ -1,9 +1,7 @@
 # Notes
 
 ## Open questions
-- Should a substitute also get a past session that students have already claimed? For now they
-  don't, since a claimed session's instructor stays, and it would change who decides those claims.
-  The form lists such sessions apart, as staying, and the rest go to the substitute.
+None.
 
 ## Rules that must always hold
 Who may see and do what:
@@ -60,6 +58,8 @@ The timetable and the plan:
 - A session stays in the cycle that added it, even once the weekly time is removed.
 - Naming a substitute changes nothing about a session but its instructor, and none of my dates, skips
   or completed topics.
+- Naming a substitute changes a session that has begun only if the office said that the substitute
+  taught it.
 - A class isn't removed while a topic, a weekly time or a student has it, even a disabled one, or its
   cycle has any session, even a past or canceled one.
 - Every session is long enough to meet its minimum, unless it's canceled.
@@ -121,6 +121,11 @@ The timetable and the plan:
 - A substitute gets the absent instructor's sessions from a first day to a last, both included, or
   with no last day to the timetable's end. That's those of any cycle, those added by hand and canceled
   ones, but none that has a claim, even a returned one. The days have the limits of a session's date.
+- The form lists apart the sessions that have claims, which stay, and the unclaimed ones that have
+  begun. Those change only with the tick that the substitute taught them. It starts unticked, and again
+  whenever another field changes. If nothing would change, the form says so.
+- Without that tick, a session that begins before the office confirms means that the list has changed.
+  With it, that session goes to the substitute as it was shown to.
 - Only an empty field means no last day. While that field has part of a date, a day that doesn't exist
   or a short year, the form says so and offers no sessions.
 - The absent instructor may be disabled or no longer on the staff. The substitute is anyone else who

@@ -492,17 +492,21 @@ fn Model.refill(edit self, office: TestClient, edit rng: random.Rng) {
   @lessons.sort_by(it => it.hour)
 }
 
-// One teacher stands in for the other, from a day that may have passed.
+// One teacher stands in for the other, from a day that may have passed. They get the lessons that
+// have begun only if they're said to have taught them.
 fn Model.stand_in(edit self, cast: Cast, edit rng: random.Rng) {
   (absent, first) = (rng.below(3) / 2, @hour / 24 + rng.below(12) - 7)
   last: Int? = if rng.below(3) == 0 { none } else { first + rng.below(10) - 1 }
-  var changed = List<Text>()
+  (now, has_taught) = (@hour, rng.below(2) == 0)
+  var changed = List<Text>(), begun = List<Text>()
   for index in 0..@lessons.size {
     is_claimed = @pupils.any(pupil => pupil.entries.any(it => it.lesson == index))
     edit lesson = @lessons[index]
     is_on_those_days =
       first * 24 <= lesson.hour and (last is none or lesson.hour / 24 <= (last else 0))
     if lesson.teacher != absent or not is_on_those_days or is_claimed { continue }
+    if lesson.hour <= now { begun.push(lesson.id) }
+    if lesson.hour <= now and not has_taught { continue }
     lesson.teacher = 1 - absent
     changed.push(lesson.id)
   }
@@ -514,16 +518,23 @@ fn Model.stand_in(edit self, cast: Cast, edit rng: random.Rng) {
     last_day: last.map(it => date_at(it * 24)),
   }
 
+  :ready(offer) = cast.office.send(Server.substitutes.preview(asked)) else {
+    expect changed.is_empty() and begun.is_empty()
+    return
+  }
+
+  expect offer.begun.map(it => it.id).sorted() == begun.sorted()
   if changed.is_empty() {
-    expect cast.office.send(Server.substitutes.preview(asked)) is :refused(_)
+    expect not begun.is_empty() and offer.to_come.is_empty()
+    expect substitute(cast.office, asked) fails e and e.kind is :invalid
     return
   }
 
   // A canceled lesson may start with another, so ties are in no order.
-  shown = shown_for(cast.office, asked)
+  shown = shown_for(cast.office, asked, has_taught: has_taught)
   expect shown.map(it => it.id).sorted() == changed.sorted()
   expect shown.map(it => it.span.starts()) == shown.map(it => it.span.starts()).sorted()
-  expect substitute(cast.office, asked) == changed.size
+  expect substitute(cast.office, asked, has_taught: has_taught) == changed.size
   for lesson in @lessons {
     saved = seen_session(cast.office, lesson.id).value
     expect saved.instructor == teacher_names[lesson.teacher] and saved.span == lesson.span()

@@ -150,11 +150,12 @@ test "if a session is claimed as a substitute is named, just one of them succeed
     (room, ann, (_, kim)) = (classroom(), joined("ann"), invited("kim", :instructor))
     to_come = room.teach(room.speed, "2027-03-02")
     asked = standing_in(kim, room.ivo_id, "2027-02-25", none)
-    (both, held) = (Seen.of(shown_for(room.office, asked)), seen_session(ann, room.held))
+    (both, held) =
+      (Seen.of(shown_for(room.office, asked, has_taught: true)), seen_session(ann, room.held))
     simulate(only: [], () => {
       replies = tasks.map_index(2, i => {
         if i == 0 {
-          return room.office.post_call(Server.substitutes.hand_over(asked, both))
+          return room.office.post_call(Server.substitutes.hand_over(asked, both, has_taught: true))
         }
 
         ann.post_call(Server.claims.hand_in(held, ClaimDetails { missed: 0, note: "" }))

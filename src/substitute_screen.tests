@@ -182,12 +182,35 @@ test "a past session alone needs the tick, and one that begins meanwhile changes
 
     wait(56h + 59m)
     later = open_form(school, "2027-01-11", "2027-01-16")
+    expect later.texts(css("main button")) == ["Change 2 sessions"]
     wait(2m)
-    later.click("Change 2 sessions")
+    later.click(css("main button"))
     expect later.has_text(css("body"), "because this has changed since")
     expect school.taught_by("kim") == "A on Jan 4"
     expect listed(later, "Sessions that have begun") == ["Mon, Jan 11 at 6:00 PM · ivo"]
     later.click("Change 1 session")
     expect school.taught_by("kim") == "A on Jan 4, M on Jan 16"
+  })
+}
+
+test "the tick doesn't last through another choice, or the form's being put back" {
+  next = each("substitute", "day", "reload", "back")
+  play_in_january(() => {
+    school = three_instructors()
+    _ = add_session(school.office, school.a, school.ivo_id, span("2027-01-04"))
+    tab = open_form(school, "2027-01-04", "2027-01-11")
+    tab.click(tick)
+    expect tab.is_checked(tick) and tab.is_visible("Change 2 sessions")
+    match next {
+      "substitute" => tab.type("Substitute", school.jo_id)
+      "day" => tab.type("First day", "2027-01-01")
+      "reload" => tab.reload()
+      else => {
+        tab.click("Claims")
+        tab.back()
+      }
+    }
+
+    expect not tab.is_checked(tick) and listed(tab) == ["Mon, Jan 11 at 6:00 PM · ivo"]
   })
 }

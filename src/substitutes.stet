@@ -37,24 +37,34 @@ export query candidates(staff: Staff, now: Now) -> Candidates {
   }
 }
 
-// The sessions that would change and those that stay because they have claims, each in the order
-// that they start, or else why it can't be done.
-pub type Preview = ready(changing: List<ShownSession>, claimed: List<ShownSession>) | refused(Text)
+// The absent instructor's sessions on those days, each list in the order that they start.
+pub data Offer {
+  to_come: List<ShownSession>,
+  begun: List<ShownSession>,    // These change too if the substitute taught them.
+  claimed: List<ShownSession>,  // These stay.
+}
+
+pub type Preview = ready(Offer) | refused(Text)
 
 export query preview(staff: Staff, now: Now, substitution: Substitution) -> Preview {
   access.check_is_office(staff)
   db = database.state()
-  changing = to_hand_over(
+  wall_time = db.school.wall_time(now)
+  unclaimed = to_hand_over(
     db,
     database.members(),
     substitution,
-    db.school.wall_time(now),
+    wall_time,
   ) catch CallError(refusal) {
     return :refused(refusal.message)
   }
 
   claimed = missed_by_absent(db, substitution).filter(((id, _)) => db.is_claimed(id))
-  :ready(all_shown(db, changing), all_shown(db, claimed))
+  :ready(Offer {
+    to_come: all_shown(db, unclaimed.filter(((_, it)) => not it.span.has_begun(wall_time))),
+    begun: all_shown(db, unclaimed.filter(((_, it)) => it.span.has_begun(wall_time))),
+    claimed: all_shown(db, claimed),
+  })
 }
 
 // Whether this is one of the absent instructor's sessions on those days, and has no claim.
@@ -71,7 +81,8 @@ spec fn has_begun(db: State, id: Str, now: Moment) -> Bool {
   db.sessions.row(id) is some(session) and session.span.has_begun(db.school.wall_time(now))
 }
 
-// Returns how many sessions changed.
+// Returns how many sessions changed. With `has_taught`, the office says that the substitute taught
+// those that have begun.
 export mutation hand_over(
   staff: Staff,
   edit db: State,
@@ -79,6 +90,7 @@ export mutation hand_over(
   now: Now,
   substitution: Substitution,
   seen: Seen<List<ShownSession>>,
+  has_taught: Bool = false,
 ) -> Int {
   claim if succeeds {
     staff.role >= roles.Role.office.rank() and result == seen.value.size
@@ -86,7 +98,8 @@ export mutation hand_over(
 
   claim if succeeds {
     every id: Text {
-      is_due(old db, substitution, id) == any shown in seen.value { shown.id == id }
+      (is_due(old db, substitution, id) and (has_taught or not has_begun(old db, id, now)))
+        == any shown in seen.value { shown.id == id }
     }
   }
 
@@ -105,12 +118,17 @@ export mutation hand_over(
 
   // Nobody is put down for a session that someone else taught.
   claim every id: Text {
-    if has_begun(old db, id, now) { db.sessions.row(id) == (old db).sessions.row(id) }
+    if has_begun(old db, id, now) and not has_taught {
+      db.sessions.row(id) == (old db).sessions.row(id)
+    }
   }
 
   access.check_is_office(staff)
-  changing = to_hand_over(db, tx.members, substitution, db.school.wall_time(now))
+  wall_time = db.school.wall_time(now)
+  changing = to_hand_over(db, tx.members, substitution, wall_time)
+    .filter(((_, it)) => has_taught or not it.span.has_begun(wall_time))
   seen.check_unchanged(all_shown(db, changing))
+  if changing.is_empty() { fail calls.invalid("Each of those sessions has begun.") }
   for done, (id, session) in changing {
     invariant only_instructors_differ(old db, db)
     invariant every i in 0..done {
@@ -118,7 +136,7 @@ export mutation hand_over(
     }
 
     invariant every other: Text {
-      is_due(old db, substitution, other)
+      (any row in changing { row.0 == other })
         or identical(db.sessions.row(other), (old db).sessions.row(other))
     }
 

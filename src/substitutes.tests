@@ -1,5 +1,5 @@
 import calls { Seen }
-import server/scenarios { TestClient }
+import server/scenarios { TestClient, wait }
 import ../share/timing { day, span }
 import ./account { joined, signed_in }
 import ./availability
@@ -31,13 +31,19 @@ pub fn kim_for_ivo(school: ThreeInstructors) -> Substitution {
   standing_in(school.kim_id, school.ivo_id, "2027-01-16", "2027-01-25")
 }
 
-pub fn shown_for(office: TestClient, substitution: Substitution) -> List<ShownSession> {
-  :ready(changing, _) = office.send(Server.substitutes.preview(substitution)) else never
-  changing
+// The sessions that would change.
+pub fn shown_for(
+  office: TestClient,
+  substitution: Substitution,
+  has_taught: Bool = false,
+) -> List<ShownSession> {
+  :ready(offer) = office.send(Server.substitutes.preview(substitution)) else never
+  if has_taught { offer.begun + offer.to_come } else { offer.to_come }
 }
 
-pub fn substitute(office: TestClient, substitution: Substitution) -> Int {
-  office.send(Server.substitutes.hand_over(substitution, Seen.of(shown_for(office, substitution))))
+pub fn substitute(office: TestClient, substitution: Substitution, has_taught: Bool = false) -> Int {
+  seen = Seen.of(shown_for(office, substitution, has_taught: has_taught))
+  office.send(Server.substitutes.hand_over(substitution, seen, has_taught: has_taught))
 }
 
 test "a substitute gets the sessions of each cycle on those days, and a plan keeps its dates" {
@@ -79,14 +85,17 @@ test "someone in the office gets a canceled session, which stays so, and one add
   })
 }
 
-test "a past session goes to the substitute too, and each keeps its minimum" {
+test "a past session that the substitute taught goes to them too, and each keeps its minimum" {
   play_in_january(() => {
     school = three_instructors()
     office = school.office
     _ = add_session(office, school.a, school.ivo_id, span("2027-01-04"))
     change_minimum(office, school.a, 85)
-    expect substitute(office, standing_in(school.kim_id, school.ivo_id, "2027-01-04", "2027-01-11"))
-      == 2
+    expect substitute(
+      office,
+      standing_in(school.kim_id, school.ivo_id, "2027-01-04", "2027-01-11"),
+      has_taught: true,
+    ) == 2
     expect school.taught_by("kim") == "A on Jan 4, A on Jan 11"
     expect ["2027-01-04", "2027-01-11"].map(date => shown_on(office, date).minimum) == [80, 85]
   })
@@ -104,7 +113,8 @@ test "with no last day it runs to the timetable's end, even for someone who has 
       office.send(Server.people.set_role(ivo, :student))
     }
 
-    expect substitute(office, standing_in(school.kim_id, ivo, "2026-01-08", none)) == 10
+    expect substitute(office, standing_in(school.kim_id, ivo, "2026-01-08", none), has_taught: true)
+      == 10
     expect school.taught_by("ivo") == ""
     expect ["2026-01-08", "2029-01-09"].all(date => shown_on(office, date).instructor == "kim")
   })
@@ -165,6 +175,28 @@ test "it's refused if a session has been added, moved or canceled since the list
   })
 }
 
+test "a session that begins before it's confirmed changes the list, unless the substitute taught it" {
+  (last, has_taught) = (each("2027-01-11", "2027-01-16"), each(false, true))
+  play_in_january(() => {
+    school = three_instructors()
+    (office, asked) = (school.office, standing_in(school.kim_id, school.ivo_id, "2027-01-11", last))
+    wait(56h + 59m)
+    shown = shown_for(office, asked)
+    wait(1m)
+    naming = Server.substitutes.hand_over(asked, Seen.of(shown), has_taught: has_taught)
+    if has_taught {
+      expect office.send(naming) == shown.size
+      return
+    }
+
+    expect office.send(naming) fails e and e.code == "changed_elsewhere"
+    expect school.taught_by("kim") == ""
+    if last == "2027-01-11" {
+      expect substitute(office, asked) fails e and e.message == "Each of those sessions has begun."
+    }
+  })
+}
+
 test "clearing and filling a cycle brings back its usual instructor" {
   play_in_january(() => {
     school = three_instructors()
@@ -185,25 +217,43 @@ test "a session that has a claim keeps its instructor, whatever has become of th
     office = school.office
     held = add_session(office, school.a, school.ivo_id, span("2027-01-04"))
     asked = standing_in(school.kim_id, school.ivo_id, "2027-01-04", "2027-01-11")
-    both = shown_for(office, asked)
+    both = shown_for(office, asked, has_taught: true)
     hand_in(ann, held)
     if stage == "accepted" { accept(school.ivo, ann, held) }
     if stage is "returned" | "canceled" { send_back(school.ivo, ann, held, "I was ill") }
     if stage == "canceled" { cancel(office, held) }
 
-    expect office.send(Server.substitutes.hand_over(asked, Seen.of(both))) fails e
+    expect office.send(Server.substitutes.hand_over(asked, Seen.of(both), has_taught: true)) fails e
       and e.code == "changed_elsewhere"
-    expect office.send(Server.substitutes.preview(asked))
-      == :ready([shown_on(office, "2027-01-11")], [shown_on(office, "2027-01-04")])
+    expect office.send(Server.substitutes.preview(asked)) == :ready(Offer {
+      to_come: [shown_on(office, "2027-01-11")],
+      begun: [],
+      claimed: [shown_on(office, "2027-01-04")],
+    })
+
     claims = ann.send(Server.claims.mine())
-    expect substitute(office, asked) == 1
+    expect substitute(office, asked, has_taught: true) == 1
     expect school.taught_by("kim") == "A on Jan 11" and ann.send(Server.claims.mine()) == claims
     expect office.send(Server.substitutes.preview(asked))
       == :refused("Students have claimed each of those sessions, so they can't be changed.")
 
     if stage == "accepted" { return }
     withdraw(ann, held)
-    expect substitute(office, asked) == 1
+    expect substitute(office, asked, has_taught: true) == 1
+  })
+}
+
+test "a claimed session that has the wrong instructor is corrected by canceling and adding it" {
+  play_in_january(() => {
+    (school, ann) = (three_instructors(), joined("ann"))
+    wrong = add_session(school.office, school.a, school.ivo_id, span("2027-01-04"))
+    hand_in(ann, wrong)
+    send_back(school.ivo, ann, wrong, "Kim taught that")
+    cancel(school.office, wrong)
+    right = add_session(school.office, school.a, school.kim_id, span("2027-01-04"))
+    hand_in(ann, right)
+    accept(school.kim, ann, right)
+    expect ann.send(Server.progress.mine()).topics[0].standing is :completed
   })
 }
 
@@ -219,6 +269,7 @@ test "three full years of sessions can be confirmed at once" {
     }
 
     for year in 2026..=2028 { _ = fill(office, "{year}-01-10", "{year + 1}-01-09", topic) }
-    expect substitute(office, standing_in(kim, ivo, "2026-01-10", none)) == 4 * 1096
+    expect substitute(office, standing_in(kim, ivo, "2026-01-10", none), has_taught: true)
+      == 4 * 1096
   })
 }

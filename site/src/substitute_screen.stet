@@ -6,7 +6,7 @@ import router
 import time
 import widgets/toasts
 import ../../src/sessions { Choice, ShownSession }
-import ../../src/substitutes { Candidates, Substitution }
+import ../../src/substitutes { Candidates, Offer, Substitution }
 import ./layout { Field, Shell }
 import ./parts { SessionTitle }
 
@@ -98,18 +98,43 @@ view SubstitutePreview(substitution: Substitution) {
   match @preview {
     none => <p class="muted">"Working it out…"</p>
     some(:refused(why)) => <p class="alert warning">{why}</p>
-    some(:ready(changing, claimed)) => {
-      if not claimed.is_empty() {
-        <p class="alert warning">"Sessions that students have claimed keep their instructor:"</p>
-        <SessionList label="Sessions that stay" listed={claimed}/>
-      }
-      <Confirmation substitution={substitution} changing={changing}/>
-    }
+    some(:ready(offer)) => <OfferedSessions substitution={substitution} offer={offer}/>
   }
 }
 
-// This starts over whenever a field changes, so only someone else's change stops a press.
-view Confirmation(substitution: Substitution, changing: List<ShownSession>) {
+// This starts over whenever a field changes, so a tick is never carried to other days or people.
+view OfferedSessions(substitution: Substitution, offer: Offer) {
+  var has_taught = false
+  live changing = if @has_taught { offer.begun + offer.to_come } else { offer.to_come }
+
+  if not offer.claimed.is_empty() {
+    <p class="alert warning">"Sessions that students have claimed keep their instructor:"</p>
+    <SessionList label="Sessions that stay" listed={offer.claimed}/>
+  }
+  if not offer.begun.is_empty() or @has_taught {
+    <h2>"These have already begun"</h2>
+    <SessionList label="Sessions that have begun" listed={offer.begun}/>
+
+    // If this were tied, a reload or Back would try to put it back, and would lose the days.
+    <label>
+      <input type="checkbox" checked={@has_taught} on.click={@has_taught = not @has_taught}/>
+      "The substitute taught the sessions that have begun"
+    </label>
+  }
+  if @changing.is_empty() {
+    <p class="alert warning">"There's nothing to change unless the substitute taught those."</p>
+  } else {
+    <Confirmation
+      key={@has_taught}
+      substitution={substitution}
+      changing={@changing}
+      has_taught={@has_taught}
+    />
+  }
+}
+
+// This starts over at the tick too, so only a change that isn't the person's own stops a press.
+view Confirmation(substitution: Substitution, changing: List<ShownSession>, has_taught: Bool) {
   live decision = calls.deciding_on(changing)
 
   <h2>"These go to the substitute"</h2>
@@ -119,7 +144,8 @@ view Confirmation(substitution: Substitution, changing: List<ShownSession>) {
       class="primary"
       on.click={
         month = changing[0].span.day.year_month()
-        count = await Server.substitutes.hand_over(substitution, @decision.seen)
+        count =
+          await Server.substitutes.hand_over(substitution, @decision.seen, has_taught: has_taught)
         toasts.show("Changed {count.with_noun("session", "sessions")}.", kind: :success)
         router.push("/timetable?month={month}")
       }
