@@ -56,7 +56,7 @@ fn check_notices(office: TestClient, student: TestClient, session_id: Str, is_st
 
 // ## Any claims, and any fate of their instructors
 
-type Fate = stays | promoted | disabled | demoted
+pub type Fate = stays | promoted | disabled | demoted
 type Outcome = waiting | accepted | returned
 
 data Drawn {
@@ -120,7 +120,7 @@ test "just the waiting claims of those who have left are pointed out, and no dat
   })
 }
 
-fn decree(office: TestClient, id: Str, fate: Fate) {
+pub fn decree(office: TestClient, id: Str, fate: Fate) {
   office.send(Server.people.set_disabled(id, fate is :disabled))
   office.send(Server.people.set_role(id, match fate {
     :promoted => :office

@@ -1,9 +1,16 @@
 // Weekly times whose instructor is disabled or no longer on the staff.
+import calls { Seen }
+import random
 import test_tabs { css }
-import server/scenarios
+import server/scenarios { TestClient }
+import ../share/timing { day, span }
+import ./cycle { Preview, Stretch }
 import ./main { play_in_january }
+import ./sessions { add_session, cancel }
+import ./stuck_claims { decree, Fate }
 import ./substitutes { standing_in, substitute }
 import ./three_instructors { three_instructors, ThreeInstructors }
+import ./week { add_evening }
 import ./people
 
 with scenarios, test_tabs
@@ -55,4 +62,72 @@ test "a fill that needs the time of someone who has left is refused in its previ
     tab.click("Remove Saturdays at 10:00 AM")
     expect notices(school).is_empty()
   })
+}
+
+// Kim has Sundays too, and any of the three may have left. Some of their times are already filled,
+// and one has been called off.
+test "a preview that's ready can be added, and is refused just when it needs someone who has left" {
+  set_time_limit(2m)
+  seed = each(0..12)
+  play_in_january(() => {
+    var rng = random.new(seed)
+    school = three_instructors()
+    office = school.office
+    add_evening(office, 7, school.kim_id)
+    cancel(office, add_session(office, school.a, school.jo_id, span("2027-02-15")))
+    staff = [
+      ("ivo", copy school.ivo_id, "2 weekly times"),
+      ("jo", copy school.jo_id, "1 weekly time"),
+      ("kim", copy school.kim_id, "1 weekly time"),
+    ]
+    for _ in 0..8 {
+      first_day = day("2027-02-03").plus_days(rng.below(28)) else never
+      class_id = if rng.below(3) == 0 { some(copy school.motorcycle) } else { none }
+      stretch = Stretch {
+        first_day,
+        last_day: first_day.plus_days(rng.below(8)) else never,
+        topic_id: office.send(Server.cycle.outlook(class_id)).topics[0].id,
+        class_id,
+      }
+
+      for (_, id, _) in staff { decree(office, id, :stays) }
+      with_everyone = office.send(Server.cycle.preview(stretch))
+      var gone = List<Text>(), expected = List<Text>()
+      for (name, id, times) in staff {
+        fate = Fate.all[rng.below(4)]
+        decree(office, id, fate)
+        if fate is not :disabled | :demoted { continue }
+        gone.push(name)
+        expected.push(notice(name, times))
+      }
+
+      check_fill(office, stretch, with_everyone, gone)
+      expect notices(school).sorted() == expected
+    }
+  })
+}
+
+fn check_fill(office: TestClient, stretch: Stretch, with_everyone: Preview, gone: [Text]) {
+  preview = office.send(Server.cycle.preview(stretch))
+  :ready(planned) = with_everyone else {
+    expect preview == with_everyone
+    return
+  }
+
+  adding = Server.cycle.extend(stretch, Seen.of(with_everyone))
+  vacant = planned.first_where(it => gone.has(it.instructor)) else {
+    expect preview == with_everyone and office.send(adding) == planned.size
+    return
+  }
+
+  weekly_time = match vacant.span.day.weekday() {
+    1 => "Mondays at 18:00"
+    3 => "Wednesdays at 18:00"
+    6 => "Saturdays at 10:00"
+    else => "Sundays at 18:00"
+  }
+
+  why = "{vacant.instructor} no longer teaches here, but has {weekly_time}. Replace that time in the usual week."
+  expect preview == :refused(why)
+  expect office.send(adding) fails e and e.message == why
 }
