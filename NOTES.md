@@ -147,6 +147,9 @@ The timetable and the plan:
 - Filling the timetable covers up to a year at a time, and passes over a time that's taken or overlaps
   a canceled session. Filling from today starts from now. Only an earlier first day adds sessions
   that have already begun.
+- A fill that would add a session at a weekly time of someone who is disabled or no longer on the staff
+  is refused in its preview, which names them and the first such time. Times that it passes over don't
+  count. The office's list names each such instructor, with their number of weekly times.
 - The office fills and clears one cycle at a time. Each has its own count of sessions to come, and its
   own suggested first day and topic, which ignore canceled ones.
 - Changing the topics' order or the usual week moves no session. Clearing removes only that cycle's

@@ -17,7 +17,11 @@ pub type Chore =
   | fill_timetable(topic_count: Int, class_id: Text?)
   | set_classes(student_count: Int)                               // So many students have none.
   | replace_instructor(instructor_id: Text, first: ShownSession)  // They no longer teach here.
+  | replace_times(Vacant)
   | free_claims(Stuck)
+
+// An instructor who no longer teaches here has so many times in the usual week.
+pub data Vacant { instructor: Text, email: Text, times: Int }
 
 // So many claims are waiting for an instructor who no longer teaches here.
 pub data Stuck { instructor: Text, email: Text, waiting: Int }
@@ -49,6 +53,18 @@ export query list(staff: Staff, now: Now) -> List<Chore> {
   if classless > 0 { chores.push(:set_classes(classless)) }
   if to_come.first_where(((_, it)) => not teaches_here(it.instructor_id)) is some((id, session)) {
     chores.push(:replace_instructor(session.instructor_id, sessions.shown(db, id, session)))
+  }
+
+  slots = db.slots.all().values()
+  for id in Set.of(slots.map(slot => slot.instructor_id)) {
+    if teaches_here(id) { continue }
+    vacant = Vacant {
+      instructor: account.name_of(db, id),
+      email: people.email_of(staff, id),
+      times: slots.count(slot => slot.instructor_id == id),
+    }
+
+    chores.push(:replace_times(vacant))
   }
 
   for id, waiting in waiting_by_instructor(db) {

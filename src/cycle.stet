@@ -3,13 +3,17 @@
 // rest.
 import calls { CallError, Seen }
 import time
+import zone
 import server/backend { Now, Staff, Tx }
+import server/members { Members }
 import ../share/timing { Span, WallTime }
 import ./access
+import ./account
 import ./classes
 import ./records { Session, Slot, Topic }
+import ./roles
 import ./sessions { ShownSession }
-import ./state { State }
+import ./state { database, State }
 import ./topics { ListedTopic }
 import ./week
 
@@ -147,9 +151,10 @@ fn suggestion(db: State, class_id: Text?, now: WallTime) -> Stretch? {
 // The sessions that a stretch would add, which have no ids yet, or else why it can't be filled.
 pub type Preview = ready(List<ShownSession>) | refused(Text)
 
-export query preview(staff: Staff, db: State, now: Now, stretch: Stretch) -> Preview {
+export query preview(staff: Staff, now: Now, stretch: Stretch) -> Preview {
   access.check_is_office(staff)
-  laid_out = lay_out(db, stretch, db.school.wall_time(now)) catch CallError(refusal) {
+  (db, accounts) = (database.state(), database.members())
+  laid_out = to_add(db, accounts, stretch, db.school.wall_time(now)) catch CallError(refusal) {
     return :refused(refusal.message)
   }
 
@@ -169,17 +174,35 @@ export mutation extend(
   seen: Seen<Preview>,
 ) -> Int {
   access.check_is_office(staff)
-  laid_out = lay_out(db, stretch, db.school.wall_time(now))
+  laid_out = to_add(db, tx.members, stretch, db.school.wall_time(now))
   seen.check_unchanged(preview_of(db, laid_out))
   for done, session in laid_out {
     invariant every i in done..laid_out.size { db.is_free(none, laid_out[i].span) }
     invariant if (old db).has_no_overlap() { db.has_no_overlap() }
 
-    sessions.check_can_teach(db, tx.members, session.instructor_id)
     db.sessions.insert(tx.new_id(), session)
   }
 
   laid_out.size
+}
+
+// A fill's refusals all belong here or in `lay_out`, so that its preview gives them too.
+fn to_add(db: State, accounts: Members, stretch: Stretch, now: WallTime) -> List<Session> {
+  claim if succeeds {
+    every session in result { roles.teaches_here(accounts, session.instructor_id) }
+  }
+
+  laid_out = lay_out(db, stretch, now)
+  if laid_out.first_where(it => not roles.teaches_here(accounts, it.instructor_id))
+      is some(vacant) {
+    name = account.name_of(db, vacant.instructor_id)
+    weekly = zone.format("%As at %H:%M", vacant.span.day.at(vacant.span.start))
+    fail calls.invalid(
+      "{name} no longer teaches here, but has {weekly}. Replace that time in the usual week."
+    )
+  }
+
+  laid_out
 }
 
 spec fn come_one_after_another(laid_out: [Session]) -> Bool {

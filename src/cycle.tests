@@ -93,7 +93,8 @@ test "a stretch that can't be filled says why, and adds nothing" {
         == "Speed counts from 91 minutes, but the session on Mar 4 at 18:00 would last 90."
     office.send(Server.people.set_disabled(ivo, true))
     expect fill(office, "2027-03-01", "2027-03-02", signs) fails e
-      and e.message == "ivo isn't one of the school's instructors."
+      and e.message
+        == "ivo no longer teaches here, but has Tuesdays at 18:00. Replace that time in the usual week."
     expect march(office).is_empty()
   })
 }

@@ -47,6 +47,11 @@ view ChoreRow(chore: Chore) {
       title="Find another instructor"
       why="{first.instructor} no longer teaches here, but has {words.session_name(first)}."
     />
+    :replace_times(vacant) => <Row
+      to="/setup/cycle"
+      title="Replace weekly times"
+      why="{vacant.instructor} ({vacant.email}) no longer teaches here, but has {vacant.times.with_noun("weekly time", "weekly times")}."
+    />
     :free_claims(stuck) => <Row
       to="/people"
       title="See to claims that can't be decided"
