@@ -26,6 +26,8 @@ form > p { margin: 0 }
 .tally { font-variant-numeric: tabular-nums; display: inline-flex; align-items: center; gap: 0.625rem; white-space: nowrap }
 .tally progress { width: 6rem }
 .back { display: inline-flex; align-items: center; gap: 0.375rem; justify-self: start; text-decoration: none }
+/* Stet puts this straight after the input, inside the box that has the chips. */
+.multi-select .field-error { flex-basis: 100%; margin: 0; padding: 0 0.5rem 0.25rem; color: var(--destructive) }
 .account-link { display: flex; text-decoration: none }
 
 .titled { display: grid; flex: 1; min-width: 0; overflow-wrap: anywhere }
