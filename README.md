@@ -6,7 +6,14 @@ A web app for a driving school. Students hand in their attendance, and it finds 
 - **Instructors** accept or return the claims for their own sessions, and see how every student is doing.
 - **The office** lists the classes and the topics, gives students their classes, sets the usual week, and lays the cycles over it to fill the timetable. When an instructor is away, it names a substitute for several days in one step. A school that has no classes has one cycle, and the same topics for everyone.
 
-[NOTES.md](NOTES.md) has the rules, and the questions that the brief leaves open.
+[NOTES.md](NOTES.md) has the rules.
+
+## Correcting a session that has claims
+
+A substitute doesn't get a session that has a claim. If such a session has the wrong instructor:
+1. The instructor who is down for it returns each of its claims. If they've left, the office first has to enable them, or put them back on the staff.
+2. The office cancels the session, and adds it again with the right instructor.
+3. The students claim the new session.
 
 ## Starting it
 
@@ -26,7 +33,8 @@ Of every change that the server can make (src/state.stet):
 - Only the instructor who is down for a session accepts or returns its claims, while they're on the staff, and never their own. That it's the one who really taught is up to the office.
 - Only its student hands in, changes or withdraws a claim, or sends a returned one back to waiting, and not while it's accepted. So nobody else can alter the minutes.
 - A claim is handed in only by a student who didn't teach the session, once it has ended and if it wasn't canceled. It has at least one minute attended.
-- A claim, or a student's classes, weekdays and skips, is saved with that student as its owner.
+- When a returned claim is handed in again or withdrawn, its reason is saved. That stays as it is until the claim is next accepted or returned, and no other claim is given one.
+- A claim and such a reason, or a student's classes, weekdays and skips, are saved with that student as its owner.
 - While a session has claims, it can only be canceled or restored. A canceled session never has a waiting or accepted claim.
 - A session that has begun isn't removed, and keeps its minimum unless the office puts it on another topic or moves it to a time to come.
 - A session is only ever given its topic's minimum. A topic's new minimum reaches each of its sessions that hasn't begun and has no claims, even a canceled one.
@@ -60,18 +68,22 @@ Of the counting and the plan (src/credit.stet, src/planner.stet):
 
 Feeding a student's own records into the delays and the "if accepted" and "one more weekday" dates is only tested.
 
+Of "Accept all" (src/reviews.stet): it never accepts a claim that stands returned, or that has the reason for an earlier return saved. That it accepts the rest, and that the staff are shown the reason, are only tested.
+
 Of giving one class in one step (src/enrollments.stet): it changes only the listed students who have none, and gives them just that class. That it reaches them all, and that the list is the one that was shown, are only tested.
 
 Of naming a substitute (src/substitutes.stet):
-- It succeeds only for the office, and only if the list that's confirmed has just the absent instructor's sessions that have no claim, on the days that the server is sent.
+- It succeeds only for the office, and only if the list that's confirmed has just the absent instructor's sessions that have no claim, on the days that the server is sent. Those that have begun belong in it just when the office says that the substitute taught them.
+- Unless the office says so, no session that has begun changes.
 - Each of those then has the substitute, and the count that's sent back is that list's length. Nothing else changes about them, any other session or the rest of the school's records.
 - So every student keeps their completed topics, their skipped list, the next session for each topic, and their finishes.
 
-These are only tested: the list's order, who may be a substitute, the limits on the days, refusing a list in which a session has only moved or been canceled, that a crash leaves all or none, and that the delays and the "if accepted" and "one more weekday" dates stay.
+These are only tested: how the form lists the sessions, that its box starts unticked, the list's order, who may be a substitute, the limits on the days, refusing a list in which a session has only moved or been canceled, that a crash leaves all or none, and that the delays and the "if accepted" and "one more weekday" dates stay.
 
 Of the cycles (src/cycle.stet):
 - A class's cycle has just that class's topics. The main one has just those for everyone or for a class that has no weekly time. So each topic but the extras is in the main cycle, or in that of a class that has a time. The main cycle still needs a weekly time of its own to be taught.
 - The sessions that are worked out for a fill are on that cycle's topics, and start at its weekly times. If the fill is from today or later, none has begun. That the topics take turns in order, that every free time is used, and that just those sessions are saved, are only tested.
+- None of them has an instructor who is disabled or no longer on the staff. That a fill which needs no such instructor still works, and that the preview refuses whatever adding would, are only tested.
 - Clearing a cycle leaves every session that it didn't add. That it clears from just the chosen day on is only tested.
 - "Fill the timetable" in the office's list picks the main cycle if that teaches a topic that's running short. It picks a class's cycle only if that has a weekly time and teaches such a topic. That it does pick the first such class when the main cycle won't help, and which topics are short, are only tested.
 
@@ -79,8 +91,10 @@ Of the cycles (src/cycle.stet):
 
 - That a session's topic exists, that the classes of a topic, a student, a weekly time and a cycle exist, and that only the staff set someone else's name, are checked on every change.
 - That the rest of a reply is put together from the proved parts is tested: the delays, the "if accepted" and "one more weekday" dates, a session's details, and the counts. src/model.tests plays generated claims, decisions, skips, cancellations, moves, substitutes, refills of each cycle, edits to topics, changes to students' classes, times kept for a class and waits on the real server, in three time zones. After each, it compares each student's progress, the staff's list, the count of students who have no class, the cycle to fill and each cycle's suggestion with a plain model.
-- Students see only their own records. The compiler checks that only a student's own file, the staff's, the rules and the carrying over of older skips can open those rows. Their keys and indexes aren't hidden, so that no reply or refusal gives those away is tested, by comparing all that a student is sent with and without another's records. That covers waiting, accepted and returned claims, each beside every kind of the viewer's own, and another student's classes. How long a reply takes isn't compared.
+- Students see only their own records. The compiler checks that only a student's own file, the staff's, the rules and the carrying over of older skips can open those rows. Their keys and indexes aren't hidden, so that no reply or refusal gives those away is tested, by comparing all that a student is sent with and without another's records. That covers waiting, accepted and returned claims, each beside every kind of the viewer's own, claims that were returned and then handed in again or withdrawn, and another student's classes. How long a reply takes isn't compared.
 - That the plan, the claim and the office's list point out just the claims that nobody can decide is tested, with generated claims and instructors who leave (src/stuck_claims.tests).
+- That a claim which was returned is marked, and left out of "Accept all", is tested with generated histories (src/returned_claims.tests). So are the fills and the office's list while instructors who have weekly times leave (src/vacant_times.tests).
+- That no form goes ahead while it shows something that it would ignore is tested with generated steps in the class picker, and with slips typed a key at a time into each field for a date, a time or a number (src/typing.tests). Of the real browsers, that's only tried in Chromium.
 - That a start carries older skips over, and opens a school from before classes as it was, is tested on stores that those releases saved (test/skips_by_id, test/before_classes).
 - The rest is tested: that a topic is listed once, which sessions a student is asked about, that the staff see an address beside each name, out-of-date screens, people acting at once, lost replies, a crash, and the rest of a cycle's layout.
 
