@@ -113,12 +113,13 @@ test "whatever is done in the picker, Save saves all that it shows, or nothing" 
       for _ in 0..=rng.below(3) {
         tab.type(field, ["Car", "Motorcycle", "moto", "c", "Bus", " car ", " ", ""][rng.below(8)])
         is_offered = tab.count(role(:option)) > 0
-        match rng.below(6) {
+        match rng.below(7) {
           0 if is_offered => tab.click(role(:option, tab.texts(role(:option))[0]))
           1 if is_offered => tab.press("enter")
           2 if is_offered => tab.press("escape")
           3 => tab.press("backspace")
           4 => tab.click(css("dialog h2"))
+          5 if tab.count(css(".chip")) == 1 => tab.click(css(".chip-remove"))
           else => {}
         }
       }
@@ -225,10 +226,19 @@ test "a last day that the page puts back is used" {
 type Entry = date | time | number
 
 // Each leaves something in the field that isn't a value of its kind.
-table slips(entry: Entry) -> List<Text> {
-  :date   => ["1", "0 1 2 5", "0 1 2 5 2 7", "0 2 3 0 2 0 2 7", "right right 2 0 2 7", "0 1 2 5 2 0 2 7 left backspace"].map(keys => "{emptying} left left {keys}")
-  :time   => ["{emptying} left left 0 7", "0 7 3 0 p left backspace"]
-  :number => ["ctrl+a 8 5 e", "ctrl+a 8 5 . 5", "ctrl+a -"]
+fn slips(entry: Entry) -> List<Text> {
+  match entry {
+    :date => [
+      "1",
+      "0 1 2 5",
+      "0 1 2 5 2 7",
+      "0 2 3 0 2 0 2 7",
+      "right right 2 0 2 7",
+      "0 1 2 5 2 0 2 7 left backspace",
+    ].map(keys => "{emptying} left left {keys}")
+    :time => ["{emptying} left left 0 7", "0 7 3 0 p left backspace"]
+    :number => ["ctrl+a 8 5 e", "ctrl+a 8 5 . 5", "ctrl+a -"]
+  }
 }
 
 // Every field that holds a date, a time or a number, with its form and a value that it takes.
