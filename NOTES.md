@@ -122,12 +122,12 @@ The timetable and the plan:
   with no last day to the timetable's end. That's those of any cycle, those added by hand and canceled
   ones, but none that has a claim, even a returned one. The days have the limits of a session's date.
 - The form lists apart the sessions that have claims, which stay, and the unclaimed ones that have
-  begun. Those change only with the tick that the substitute taught them. It starts unticked, and again
-  whenever another field changes. If nothing would change, the form says so.
-- Without that tick, a session that begins before the office confirms means that the list has changed.
-  With it, that session goes to the substitute as it was shown to.
-- Only an empty field means no last day. While that field has part of a date, a day that doesn't exist
-  or a short year, the form says so and offers no sessions.
+  begun. Those change only with the tick that the substitute taught them. It starts unticked, and
+  again whenever another field changes. If nothing would change, the form says so.
+- Without that tick, a session that begins before the office confirms means that the list has
+  changed. With it, that session goes to the substitute as it was shown to.
+- Only an empty field means no last day. While that field has part of a date, a day that doesn't
+  exist or a short year, the form says so and offers no sessions.
 - The absent instructor may be disabled or no longer on the staff. The substitute is anyone else who
   could be put on a session today. The usual week stays, so filling still uses its instructors.
 - "Find another instructor" in the office's list opens that form with the instructor, today and no
@@ -147,9 +147,9 @@ The timetable and the plan:
 - Filling the timetable covers up to a year at a time, and passes over a time that's taken or overlaps
   a canceled session. Filling from today starts from now. Only an earlier first day adds sessions
   that have already begun.
-- A fill that would add a session at a weekly time of someone who is disabled or no longer on the staff
-  is refused in its preview, which names them and the first such time. Times that it passes over don't
-  count. The office's list names each such instructor, with their number of weekly times.
+- A fill that would add a session at a weekly time of someone who is disabled or no longer on the
+  staff is refused in its preview, which names them and the first such time. Times that it passes
+  over don't count. The office's list names each such instructor, with their number of weekly times.
 - The office fills and clears one cycle at a time. Each has its own count of sessions to come, and its
   own suggested first day and topic, which ignore canceled ones.
 - Changing the topics' order or the usual week moves no session. Clearing removes only that cycle's
