@@ -3,18 +3,19 @@ import server/access_test { Customer }
 import server/scenarios { anonymous, TestClient }
 import server/two_worlds
 import ../share/timing { day, span }
-import ./account { joined, signed_in }
-import ./classes { add_class }
-import ./classroom { accept, change_claim, classroom, hand_in, own_claim, send_back, withdraw }
-import ./enrollments { set_classes }
-import ./main { play }
-import ./people { invited }
-import ./sessions { add_session, move_session }
-import ./topics { add_topic }
-import ./week { add_evening }
-import ./reviews
+import ./account
 import ./availability
 import ./claims
+import ./enrollments
+import ./helpers/accounts { invited, joined, signed_in }
+import ./helpers/attendance { accept, change_claim, hand_in, own_claim, send_back, withdraw }
+import ./helpers/curriculum { add_class, add_topic, set_classes }
+import ./helpers/scheduling { add_evening, add_session, move_session }
+import ./main { play }
+import ./people
+import ./reviews
+import ./schools/classroom { classroom }
+import ./topics
 
 // This fails if a user can see or change what's another's, or use what's only for staff. It finds
 // each export by itself. What the app is meant to share is listed here.

@@ -1,14 +1,16 @@
 import test_tabs { css }
 import server/scenarios { kill, start, TestClient, wait }
 import ../share/timing { span }
-import ./account { joined, signed_in }
+import ./helpers/accounts { joined, signed_in }
+import ./helpers/attendance { finishes_on }
+import ./helpers/scheduling {
+  add_evening, add_session, cancel, move_session, name_of, refill, set_zone, shown_on,
+}
 import ./main { play_in_january }
-import ./mondays { finishes_on, mondays, name_of, refill, shown_on }
 import ./progress
-import ./school { set_zone }
-import ./sessions { add_session, cancel, move_session }
+import ./schools/mondays { mondays }
 import ./topics
-import ./week { add_evening }
+import ./week
 
 with scenarios
 

@@ -1,15 +1,11 @@
 import test_tabs { css }
 import server/scenarios
-import ./account { signed_in }
-import ./classes { add_class }
-import ./classroom { classroom }
-import ./cycle { clear_from_today }
+import ./helpers/accounts { invited, signed_in }
+import ./helpers/curriculum { add_class, add_topic }
+import ./helpers/scheduling { add_evening, cancel, clear_from_today }
 import ./main { play, play_in_january }
-import ./people { invited }
-import ./sessions { cancel }
-import ./three_instructors { three_instructors }
-import ./topics { add_topic }
-import ./week { add_evening }
+import ./schools/classroom { classroom }
+import ./schools/three_instructors { three_instructors }
 
 with scenarios, test_tabs
 

@@ -1,15 +1,16 @@
 import test_tabs { css }
 import server/scenarios { wait }
 import ../share/timing { span }
-import ./account { joined }
-import ./classroom { accept, change_claim, classroom, hand_in, own_claim, send_back, withdraw }
+import ./helpers/accounts { invited, joined }
+import ./helpers/attendance { accept, change_claim, hand_in, own_claim, send_back, withdraw }
+import ./helpers/curriculum { change_minimum }
+import ./helpers/scheduling { add_session, cancel, restore, seen_session, set_zone }
 import ./main { play, play_in_january }
-import ./mondays { mondays }
 import ./progress
-import ./people { invited }
 import ./reviews
-import ./school { set_zone }
-import ./sessions { add_session, cancel, change_minimum, restore, seen_session, SessionDetails }
+import ./schools/classroom { classroom }
+import ./schools/mondays { mondays }
+import ./sessions { SessionDetails }
 import ./timetable
 
 with scenarios

@@ -4,16 +4,15 @@ import server/scenarios { TestClient, wait }
 import ../share/timing { day }
 import ./availability
 import ./chores
-import ./classes { add_class, remove_class }
-import ./cycle { clear_from_today, fill }
-import ./licenses { Licenses, licenses }
+import ./cycle
+import ./helpers/attendance { finishes_on }
+import ./helpers/curriculum { add_class, add_topic, remove_class, set_topic_classes }
+import ./helpers/scheduling { add_evening, cancel, clear_from_today, fill, name_of, shown_on }
 import ./main { play_in_january }
-import ./mondays { finishes_on, name_of, shown_on }
 import ./progress
-import ./sessions { cancel }
+import ./schools/licenses { Licenses, licenses }
 import ./timetable
-import ./topics { add_topic, set_topic_classes }
-import ./week { add_evening }
+import ./week
 
 with scenarios
 

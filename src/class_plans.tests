@@ -1,17 +1,15 @@
 // What students of each class are shown, against answers that were worked out by hand.
 import test_tabs { BrowserTab, css }
 import server/scenarios
-import ./account { signed_in }
 import ./claims
-import ./classes { add_class }
-import ./classroom { accept, hand_in }
-import ./enrollments { set_classes }
-import ./licenses { licenses }
+import ./helpers/accounts { invited, signed_in }
+import ./helpers/attendance { accept, finishes_on, hand_in }
+import ./helpers/curriculum { add_class, add_topic, set_classes, set_topic_classes }
+import ./helpers/scheduling { name_of }
 import ./main { play_in_january }
-import ./mondays { finishes_on, name_of }
-import ./people { invited }
+import ./people
 import ./progress
-import ./topics { add_topic, set_topic_classes }
+import ./schools/licenses { licenses }
 
 with scenarios, test_tabs
 

@@ -1,22 +1,10 @@
 import test_tabs { BrowserTab, css, role }
 import server/scenarios { TestClient }
-import ./account { joined, signed_in }
+import ./helpers/accounts { invited, joined, signed_in }
+import ./helpers/curriculum { add_class }
 import ./main { play }
-import ./people { invited }
 
 with scenarios
-
-pub fn add_class(office: TestClient, name: Str) -> Text { office.send(Server.classes.add(name)) }
-
-pub fn remove_class(office: TestClient, id: Str) {
-  listed = office.send(Server.classes.list()).first_where(it => it.id == id) else never
-  office.send(Server.classes.remove(Seen.of(listed)))
-}
-
-pub fn pick_class(tab: BrowserTab, field: Str, name: Str) {
-  tab.type(field, name)
-  tab.click(role(:option, name))
-}
 
 test "the office adds, renames and removes classes" with test_tabs {
   play(() => {

@@ -1,15 +1,18 @@
 import test_tabs { css }
 import server/scenarios { TestClient, wait }
 import ../share/timing { at, clock, day, span }
-import ./account { joined, signed_in }
+import ./helpers/accounts { invited, joined, signed_in }
+import ./helpers/attendance { finishes_on }
+import ./helpers/curriculum { add_topic, change_minimum }
+import ./helpers/scheduling {
+  add_evening, add_session, cancel, clear_from_today, fill, fill_six_weeks, name_of, restore,
+  shown_on,
+}
 import ./main { play, play_in_january }
-import ./mondays { fill_six_weeks, finishes_on, mondays, name_of, shown_on }
-import ./people { invited }
+import ./people
 import ./records { Slot, Topic }
-import ./sessions { add_session, cancel, change_minimum, restore }
+import ./schools/mondays { mondays }
 import ./timetable
-import ./topics { add_topic }
-import ./week { add_evening }
 
 with scenarios
 
@@ -24,22 +27,6 @@ fn set_up() -> Setting {
   _ = add_topic(office, "Parking")
   for weekday in [4, 2] { add_evening(office, weekday, ivo) }
   Setting { office, ivo, signs, speed }
-}
-
-pub fn fill(
-  office: TestClient,
-  first: Str,
-  last: Str,
-  topic_id: Str,
-  class_id: Text? = none,
-) -> Int {
-  stretch = Stretch { first_day: day(first), last_day: day(last), topic_id, class_id }
-  office.send(Server.cycle.extend(stretch, Seen.of(office.send(Server.cycle.preview(stretch)))))
-}
-
-pub fn clear_from_today(office: TestClient, class_id: Text? = none) -> Int {
-  outlook = office.send(Server.cycle.outlook(class_id))
-  office.send(Server.cycle.clear(Seen.of(outlook.upcoming), outlook.today))
 }
 
 // Goes up to the first Thursday.

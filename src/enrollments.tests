@@ -1,24 +1,16 @@
 import test_tabs { css, role }
 import server/scenarios { kill, start, TestClient, wait }
-import ./account { signed_in }
-import ./classes { add_class, pick_class, remove_class }
 import ./chores
 import ./cycle
+import ./helpers/accounts { invited, signed_in }
+import ./helpers/attendance { finishes_on }
+import ./helpers/curriculum { add_class, classes_of, pick_class, remove_class, set_classes }
 import ./main { play, play_in_january }
-import ./mondays { finishes_on }
-import ./people { invited }
+import ./people
 import ./progress
 import ./students
 
 with scenarios
-
-fn class_ids(office: TestClient, student_id: Str) -> List<Text> {
-  office.send(Server.students.one(student_id)).class_ids
-}
-
-pub fn set_classes(office: TestClient, student_id: Str, ids: [Text]) {
-  _ = office.send(Server.enrollments.set(student_id, Edit.of(class_ids(office, student_id), ids)))
-}
 
 test "the office sets a student's classes, and the staff's list shows and filters by them"
     with test_tabs {
@@ -63,7 +55,7 @@ test "only the office sets classes, and only a student's" {
     expect office.send(Server.enrollments.give([copy ann_id], "gone")) fails e
       and e.kind is :not_found
     expect office.send(Server.enrollments.give([ivo_id, "nobody"], car)) == 0
-    expect class_ids(office, ann_id).is_empty()
+    expect classes_of(office, ann_id).is_empty()
   })
 }
 
@@ -106,7 +98,7 @@ test "someone who is no longer a student doesn't keep a class from being removed
     office.send(Server.people.set_role(ann, :instructor))
     office.send(Server.people.withdraw(bo))
     remove_class(office, car)
-    expect class_ids(office, ann) == [motorcycle]
+    expect classes_of(office, ann) == [motorcycle]
   })
 }
 
@@ -128,8 +120,8 @@ test "one step gives a class to just those who were shown, and still have none" 
     expect tab.is_visible(
       "Gave the class to {if is_bo_given_one { "1 student" } else { "2 students" }}."
     )
-    expect class_ids(office, ann) == [copy car] and class_ids(office, cy).is_empty()
-    expect class_ids(office, bo) == [if is_bo_given_one { motorcycle } else { car }]
+    expect classes_of(office, ann) == [copy car] and classes_of(office, cy).is_empty()
+    expect classes_of(office, bo) == [if is_bo_given_one { motorcycle } else { car }]
     expect tab.is_visible("There's no class yet for 1 student.")
   })
 }

@@ -5,25 +5,27 @@ import random
 import time
 import server/scenarios { TestClient, wait }
 import ../share/timing { day, span, Span, Weekday }
-import ./account { signed_in }
 import ./availability
 import ./chores
 import ./claims { ClaimDetails }
-import ./classes { add_class }
-import ./classroom { accept, change_claim, hand_in, send_back, withdraw }
-import ./cycle { clear_from_today, fill, Outlook }
-import ./enrollments { set_classes }
+import ./cycle { Outlook }
+import ./enrollments
+import ./helpers/accounts { id_of, invited, signed_in }
+import ./helpers/attendance { accept, change_claim, hand_in, send_back, withdraw }
+import ./helpers/curriculum { add_class, add_topic, set_classes }
+import ./helpers/scheduling {
+  add_evening, add_session, clear_from_today, fill, move_session, seen_session, set_zone,
+}
+import ./helpers/substituting { shown_for, substitute }
 import ./main { play }
-import ./people { invited }
 import ./planner { Finish }
 import ./progress { Progress, Standing }
-import ./school { set_zone }
-import ./sessions { add_session, move_session, seen_session }
+import ./sessions
 import ./students
-import ./substitutes { shown_for, substitute, Substitution }
+import ./substitutes { Substitution }
 import ./timetable
-import ./topics { add_topic, TopicDetails }
-import ./week { add_evening, SlotDetails }
+import ./topics { TopicDetails }
+import ./week { SlotDetails }
 
 // ## The model
 

@@ -1,26 +1,12 @@
 import calls { Edit }
 import test_tabs { BrowserTab, css, open_tab }
 import server/scenarios { TestClient, anonymous, checkpoint }
-import ./account { mailed_code, signed_in }
-import ./classroom { classroom, hand_in }
+import ./helpers/accounts { id_of, invited, mailed_code, signed_in }
+import ./helpers/attendance { hand_in }
+import ./helpers/scheduling { add_evening }
 import ./main { play }
-import ./people
 import ./reset
-import ./roles { Role }
-import ./week { add_evening }
-
-// Returns someone whom the admin has invited, and their account's id.
-pub fn invited(name: Str, role: Role = :student) -> (TestClient, Text) {
-  (admin, since) = (signed_in("admin"), checkpoint())
-  admin.send(Server.people.invite(name, "{name}@example.com", role))
-  anonymous().send(Server.reset.set_password(mailed_code(name, since), "a-password"))
-  (signed_in(name), id_of(admin, name))
-}
-
-fn id_of(staff: TestClient, name: Str) -> Text {
-  everyone = staff.send(Server.people.list())
-  copy (everyone.first_where(it => it.email == "{name}@example.com") else panic("not listed")).id
-}
+import ./schools/classroom { classroom }
 
 test "the office invites an instructor, demotes them, and disables them" with scenarios, test_tabs {
   play(() => {

@@ -1,10 +1,11 @@
 // What the plan screen shows, against answers that were worked out by hand.
 import test_tabs { BrowserTab, css }
 import server/scenarios { TestClient, wait }
-import ./account { joined }
-import ./classroom { accept, Classroom, classroom, hand_in, send_back }
+import ./helpers/accounts { joined }
+import ./helpers/attendance { accept, hand_in, send_back }
+import ./helpers/curriculum { add_topic }
 import ./main { play }
-import ./topics { add_topic }
+import ./schools/classroom { Classroom, classroom }
 
 with scenarios, test_tabs
 

@@ -1,11 +1,12 @@
 import server/scenarios { TestClient, wait }
 import ../share/timing { day }
-import ./account { joined }
 import ./availability
-import ./classroom { accept, classroom, hand_in, send_back }
+import ./helpers/accounts { joined }
+import ./helpers/attendance { accept, hand_in, send_back }
+import ./helpers/curriculum { add_topic, change_minimum }
+import ./helpers/scheduling { cancel }
 import ./main { play }
-import ./sessions { cancel, change_minimum }
-import ./topics { add_topic }
+import ./schools/classroom { classroom }
 
 with scenarios
 

@@ -4,23 +4,25 @@ import tasks
 import test_tabs { css }
 import server/scenarios { kill, start, wait }
 import ../share/timing { day, span }
-import ./account { joined, signed_in }
 import ./availability
 import ./claims { ClaimDetails }
-import ./classes { add_class, ListedClass }
-import ./classroom { accept, classroom, hand_in, own_claim, send_back }
+import ./classes { ListedClass }
 import ./cycle { Stretch }
 import ./enrollments
+import ./helpers/accounts { invited, joined, signed_in }
+import ./helpers/attendance { accept, hand_in, own_claim, send_back }
+import ./helpers/curriculum { add_class }
+import ./helpers/scheduling { add_evening, seen_session }
+import ./helpers/substituting { shown_for, standing_in }
 import ./main { play, play_in_january }
-import ./people { invited }
 import ./progress
 import ./reviews
-import ./sessions { seen_session, SessionDetails }
+import ./schools/classroom { classroom }
+import ./schools/three_instructors { kim_for_ivo, three_instructors }
+import ./sessions { SessionDetails }
 import ./students
-import ./substitutes { kim_for_ivo, shown_for, standing_in, Substitution }
-import ./three_instructors { three_instructors }
+import ./substitutes { Substitution }
 import ./timetable
-import ./week { add_evening }
 
 with scenarios
 

@@ -4,18 +4,17 @@ import random
 import test_tabs { BrowserTab, css }
 import server/scenarios { kill, start, TestClient }
 import ../share/timing { span }
-import ./account { joined }
 import ./claims { ClaimDetails }
-import ./classroom {
-  accept, change_claim, classroom, Classroom, hand_in, own_claim, send_back, withdraw,
-}
+import ./helpers/accounts { invited, joined }
+import ./helpers/attendance { accept, change_claim, hand_in, own_claim, send_back, withdraw }
+import ./helpers/scheduling { add_session }
 import ./main { play, play_in_january }
-import ./people { invited }
 import ./progress
 import ./records { Verdict }
 import ./reviews
-import ./sessions { add_session, SessionDetails }
-import ./three_instructors { three_instructors, ThreeInstructors }
+import ./schools/classroom { Classroom, classroom }
+import ./schools/three_instructors { three_instructors, ThreeInstructors }
+import ./sessions { SessionDetails }
 import ./timetable
 
 with scenarios, test_tabs

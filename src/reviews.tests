@@ -2,12 +2,13 @@ import calls { Edit }
 import test_tabs { css }
 import server/scenarios { becomes_true }
 import ../share/timing { span }
-import ./account { joined }
+import ./account
 import ./claims { ClaimDetails }
-import ./classroom { accept, change_claim, classroom, hand_in, own_claim, send_back, withdraw }
+import ./helpers/accounts { invited, joined }
+import ./helpers/attendance { accept, change_claim, hand_in, own_claim, send_back, withdraw }
+import ./helpers/scheduling { add_session }
 import ./main { play }
-import ./people { invited }
-import ./sessions { add_session }
+import ./schools/classroom { classroom }
 
 with scenarios
 

@@ -1,14 +1,10 @@
 import test_tabs { css }
 import server/scenarios { TestClient }
-import ./account { joined, signed_in }
+import ./helpers/accounts { joined, signed_in }
+import ./helpers/scheduling { set_zone }
 import ./main { play }
 
 with scenarios
-
-pub fn set_zone(office: TestClient, zone: Str) {
-  saved = office.send(Server.school.settings())
-  _ = office.send(Server.school.update(Edit.of(saved, Settings { ..saved, zone })))
-}
 
 test "the office names the school and picks its zone, and students see the name" with test_tabs {
   play(() => {

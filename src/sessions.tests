@@ -2,40 +2,15 @@ import calls { Seen }
 import test_tabs { css }
 import server/scenarios { TestClient, wait }
 import ../share/timing { span }
-import ./account { joined, signed_in }
+import ./helpers/accounts { invited, joined, signed_in }
+import ./helpers/curriculum { add_topic, change_minimum }
+import ./helpers/scheduling { add_session, cancel, restore, seen_session }
 import ./main { play }
-import ./people { invited }
-import ./topics { add_topic, TopicDetails }
+import ./people
 import ./timetable
+import ./topics { TopicDetails }
 
 with scenarios
-
-pub fn add_session(office: TestClient, topic_id: Str, instructor_id: Str, time_of: Span) -> Text {
-  office.send(Server.sessions.add(SessionDetails { topic_id, instructor_id, span: time_of }))
-}
-
-pub fn seen_session(viewer: TestClient, id: Str) -> Seen<ShownSession> {
-  Seen.of(viewer.send(Server.timetable.session(id)).session)
-}
-
-pub fn cancel(office: TestClient, id: Str) {
-  office.send(Server.sessions.set_canceled(seen_session(office, id), true))
-}
-
-pub fn restore(office: TestClient, id: Str) {
-  office.send(Server.sessions.set_canceled(seen_session(office, id), false))
-}
-
-pub fn move_session(office: TestClient, id: Str, to: Span) {
-  was = office.send(Server.timetable.session(id)).editable else never
-  _ = office.send(Server.sessions.update(id, Edit.of(was, SessionDetails { ..was, span: to })))
-}
-
-pub fn change_minimum(office: TestClient, topic_id: Str, minimum: Minutes) {
-  topic = office.send(Server.topics.list()).first_where(it => it.id == topic_id) else never
-  change = Edit.of(topic.details, TopicDetails { ..topic.details, minimum })
-  _ = office.send(Server.topics.update(topic_id, change))
-}
 
 test "a session is refused if it overlaps, is too short or is years away" {
   play(() => {

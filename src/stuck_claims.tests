@@ -4,14 +4,15 @@ import random
 import test_tabs { css }
 import server/scenarios { TestClient }
 import ../share/timing { span }
-import ./account { joined }
-import ./classroom { accept, hand_in, send_back }
+import ./account
+import ./helpers/accounts { decree, Fate, invited, joined }
+import ./helpers/attendance { accept, hand_in, send_back }
+import ./helpers/scheduling { add_session }
 import ./main { play_in_january }
-import ./mondays { mondays }
-import ./people { invited }
+import ./people
 import ./planner { Finish }
 import ./progress { Standing }
-import ./sessions { add_session }
+import ./schools/mondays { mondays }
 
 with scenarios, test_tabs
 
@@ -56,7 +57,6 @@ fn check_notices(office: TestClient, student: TestClient, session_id: Str, is_st
 
 // ## Any claims, and any fate of their instructors
 
-pub type Fate = stays | promoted | disabled | demoted
 type Outcome = waiting | accepted | returned
 
 data Drawn {
@@ -118,15 +118,6 @@ test "just the waiting claims of those who have left are pointed out, and no dat
       desk.close()
     }
   })
-}
-
-pub fn decree(office: TestClient, id: Str, fate: Fate) {
-  office.send(Server.people.set_disabled(id, fate is :disabled))
-  office.send(Server.people.set_role(id, match fate {
-    :promoted => :office
-    :demoted => :student
-    else => :instructor
-  }))
 }
 
 fn dates_and_standings(student: TestClient) -> (Finish, Finish, List<Standing>) {

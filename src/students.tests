@@ -1,11 +1,11 @@
 import test_tabs { css }
 import server/scenarios
-import ./account { joined }
 import ./availability
-import ./classroom { accept, classroom, hand_in }
+import ./helpers/accounts { invited, joined }
+import ./helpers/attendance { accept, hand_in }
 import ./main { play }
-import ./people { invited }
 import ./reviews
+import ./schools/classroom { classroom }
 
 with scenarios
 

@@ -1,27 +1,15 @@
 import test_tabs { BrowserTab, css }
 import server/scenarios { wait }
 import ../share/timing { span }
-import ./account { joined }
-import ./classroom { accept, hand_in }
+import ./helpers/accounts { invited, joined }
+import ./helpers/attendance { accept, hand_in }
+import ./helpers/scheduling { add_session, cancel, shown_on }
 import ./main { play_in_january }
-import ./mondays { shown_on }
-import ./people { invited }
-import ./sessions { add_session, cancel }
-import ./three_instructors { three_instructors, ThreeInstructors }
+import ./people
+import ./schools/three_instructors { open_form, three_instructors }
 import ./week
 
 with scenarios, test_tabs
-
-// Opens the form from the timetable, and has Kim stand in for Ivo.
-pub fn open_form(school: ThreeInstructors, first: Str, last: Str) -> BrowserTab {
-  tab = school.office.open_tab("/timetable")
-  tab.click("Name a substitute")
-  tab.type("Absent instructor", school.ivo_id)
-  tab.type("Substitute", school.kim_id)
-  tab.type("First day", first)
-  tab.type("Last day (optional)", last)
-  tab
-}
 
 fn listed(tab: BrowserTab, label: Str = "Sessions to change") -> List<Text> {
   tab.texts(css("[aria-label='{label}'] small"))

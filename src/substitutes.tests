@@ -1,50 +1,23 @@
 import calls { Seen }
 import server/scenarios { TestClient, wait }
 import ../share/timing { day, span }
-import ./account { joined, signed_in }
 import ./availability
 import ./claims
-import ./classroom { accept, hand_in, send_back, withdraw }
-import ./cycle { clear_from_today, fill }
-import ./enrollments { set_classes }
+import ./cycle
+import ./helpers/accounts { invited, joined, signed_in }
+import ./helpers/attendance { accept, finishes_on, hand_in, send_back, withdraw }
+import ./helpers/curriculum { add_topic, change_minimum, set_classes }
+import ./helpers/scheduling {
+  add_evening, add_session, cancel, clear_from_today, fill, move_session, name_of, shown_on,
+}
+import ./helpers/substituting { shown_for, standing_in, substitute }
 import ./main { play_in_january }
-import ./mondays { finishes_on, name_of, shown_on }
-import ./people { invited }
+import ./people
 import ./progress
-import ./sessions { add_session, cancel, change_minimum, move_session }
-import ./three_instructors { three_instructors, ThreeInstructors }
-import ./topics { add_topic }
-import ./week { add_evening }
+import ./schools/three_instructors { kim_for_ivo, three_instructors }
+import ./week
 
 with scenarios
-
-pub fn standing_in(substitute_id: Str, absent_id: Str, first: Str, last: Str?) -> Substitution {
-  Substitution {
-    absent_id,
-    substitute_id,
-    first_day: day(first),
-    last_day: last.map(it => day(it)),
-  }
-}
-
-pub fn kim_for_ivo(school: ThreeInstructors) -> Substitution {
-  standing_in(school.kim_id, school.ivo_id, "2027-01-16", "2027-01-25")
-}
-
-// The sessions that would change.
-pub fn shown_for(
-  office: TestClient,
-  substitution: Substitution,
-  has_taught: Bool = false,
-) -> List<ShownSession> {
-  :ready(offer) = office.send(Server.substitutes.preview(substitution)) else never
-  if has_taught { offer.begun + offer.to_come } else { offer.to_come }
-}
-
-pub fn substitute(office: TestClient, substitution: Substitution, has_taught: Bool = false) -> Int {
-  seen = Seen.of(shown_for(office, substitution, has_taught: has_taught))
-  office.send(Server.substitutes.hand_over(substitution, seen, has_taught: has_taught))
-}
 
 test "a substitute gets the sessions of each cycle on those days, and a plan keeps its dates" {
   play_in_january(() => {

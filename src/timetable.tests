@@ -1,14 +1,13 @@
 import test_tabs { css }
 import server/scenarios { anonymous, wait }
 import ../share/timing { day, span }
-import ./account { joined, signed_in }
-import ./classroom { classroom, hand_in }
+import ./helpers/accounts { invited, joined, signed_in }
+import ./helpers/attendance { hand_in }
+import ./helpers/curriculum { add_topic }
+import ./helpers/scheduling { add_session, set_zone }
 import ./main { play, play_in_january }
-import ./people { invited }
-import ./school { set_zone }
-import ./sessions { add_session }
-import ./three_instructors { three_instructors }
-import ./topics { add_topic }
+import ./schools/classroom { classroom }
+import ./schools/three_instructors { three_instructors }
 
 with scenarios
 

@@ -1,27 +1,12 @@
 import test_tabs { css }
 import server/scenarios { TestClient }
 import ../share/timing { span }
-import ./account { joined, signed_in }
-import ./classes { add_class, pick_class, remove_class }
+import ./helpers/accounts { invited, joined, signed_in }
+import ./helpers/curriculum { add_class, add_topic, pick_class, remove_class, set_topic_classes }
+import ./helpers/scheduling { add_session }
 import ./main { play }
-import ./people { invited }
-import ./sessions { add_session }
 
 with scenarios
-
-pub fn add_topic(
-  office: TestClient,
-  title: Str,
-  is_required: Bool = true,
-  class_ids: List<Text> = [],
-) -> Text {
-  office.send(Server.topics.add(TopicDetails { title, minimum: 80, is_required, class_ids }))
-}
-
-pub fn set_topic_classes(office: TestClient, id: Str, class_ids: [Text]) {
-  was = copy (office.send(Server.topics.list()).first_where(it => it.id == id) else never).details
-  _ = office.send(Server.topics.update(id, Edit.of(was, TopicDetails { ..was, class_ids })))
-}
 
 test "the office adds topics, and only the required ones are numbered" with test_tabs {
   play(() => {

@@ -3,15 +3,15 @@ import random
 import test_tabs { BrowserTab, css, role }
 import server/scenarios { TestClient }
 import ../share/timing { span }
-import ./account { joined }
 import ./claims
-import ./classes { pick_class }
+import ./helpers/accounts { joined }
+import ./helpers/attendance { finishes_on }
+import ./helpers/curriculum { pick_class }
+import ./helpers/scheduling { add_session, shown_on }
 import ./main { play_in_january }
-import ./mondays { finishes_on, shown_on }
-import ./sessions { add_session, ShownSession }
+import ./schools/three_instructors { open_form, three_instructors, ThreeInstructors }
+import ./sessions { ShownSession }
 import ./students
-import ./substitute_screen { open_form }
-import ./three_instructors { three_instructors, ThreeInstructors }
 import ./topics
 import ./week
 

@@ -5,13 +5,12 @@ import test_tabs { css }
 import server/scenarios { TestClient }
 import ../share/timing { day, span }
 import ./cycle { Preview, Stretch }
+import ./helpers/accounts { decree, Fate }
+import ./helpers/scheduling { add_evening, add_session, cancel }
+import ./helpers/substituting { standing_in, substitute }
 import ./main { play_in_january }
-import ./sessions { add_session, cancel }
-import ./stuck_claims { decree, Fate }
-import ./substitutes { standing_in, substitute }
-import ./three_instructors { three_instructors, ThreeInstructors }
-import ./week { add_evening }
 import ./people
+import ./schools/three_instructors { three_instructors, ThreeInstructors }
 
 with scenarios, test_tabs
 

@@ -1,22 +1,10 @@
 import test_tabs { css }
 import server/scenarios { TestClient }
-import ../share/timing { clock }
-import ./account { signed_in }
+import ./helpers/accounts { invited, signed_in }
+import ./helpers/scheduling { add_evening }
 import ./main { play }
-import ./people { invited }
 
 with scenarios
-
-pub fn add_evening(
-  office: TestClient,
-  weekday: Weekday,
-  instructor_id: Str,
-  start: Str = "18:00",
-  class_id: Text? = none,
-) {
-  details = SlotDetails { weekday, start: clock(start), length: 90, instructor_id, class_id }
-  office.send(Server.week.add_slot(details))
-}
 
 test "the office adds and removes the week's times, which are listed in order" with test_tabs {
   play(() => {

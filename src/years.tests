@@ -1,10 +1,11 @@
 // A session's date shows its year, unless that's the year at the school today.
 import test_tabs { css }
 import server/scenarios { wait }
-import ./account { joined }
-import ./classroom { classroom, hand_in }
+import ./helpers/accounts { joined }
+import ./helpers/attendance { hand_in }
+import ./helpers/scheduling { set_zone }
 import ./main { play, play_in_january }
-import ./school { set_zone }
+import ./schools/classroom { classroom }
 
 with scenarios, test_tabs
 

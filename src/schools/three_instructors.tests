@@ -1,16 +1,14 @@
 // A school with three instructors and two cycles, for scenes that `play_in_january`.
+import test_tabs { BrowserTab }
 import server/scenarios { TestClient }
-import ../share/timing { day }
-import ./account { signed_in }
-import ./classes { add_class }
-import ./cycle { fill }
-import ./enrollments { set_classes }
-import ./mondays { name_of }
-import ./people { invited }
-import ./sessions { ShownSession }
-import ./timetable
-import ./topics { add_topic }
-import ./week { add_evening }
+import ../../share/timing { day }
+import ../helpers/accounts { invited, signed_in }
+import ../helpers/curriculum { add_class, add_topic, set_classes }
+import ../helpers/scheduling { add_evening, fill, name_of }
+import ../helpers/substituting { standing_in }
+import ../sessions { ShownSession }
+import ../substitutes { Substitution }
+import ../timetable
 
 // From Jan 11 to Feb 7, Ivo teaches A on Mondays at 18:00 and M, which is for Motorcycle, on
 // Saturdays at 10:00. Jo teaches B on Wednesdays at 18:00, and Kim has no time.
@@ -58,4 +56,19 @@ pub fn ThreeInstructors.sessions(self) -> List<ShownSession> {
 // As in "M on Jan 16, A on Jan 18".
 pub fn ThreeInstructors.taught_by(self, name: Str) -> Text {
   @sessions().filter(it => it.instructor == name).map(name_of).join(", ")
+}
+
+pub fn kim_for_ivo(school: ThreeInstructors) -> Substitution {
+  standing_in(school.kim_id, school.ivo_id, "2027-01-16", "2027-01-25")
+}
+
+// Opens the form from the timetable, and has Kim stand in for Ivo.
+pub fn open_form(school: ThreeInstructors, first: Str, last: Str) -> BrowserTab {
+  tab = school.office.open_tab("/timetable")
+  tab.click("Name a substitute")
+  tab.type("Absent instructor", school.ivo_id)
+  tab.type("Substitute", school.kim_id)
+  tab.type("First day", first)
+  tab.type("Last day (optional)", last)
+  tab
 }

@@ -1,35 +1,11 @@
-// The small school that most scenes share. A scene starts on Monday, March 1, 2027, at 09:00.
+// Test helpers for a student's claims, and for the finish that they lead to.
 import calls { Edit, Seen }
 import server/scenarios { TestClient }
-import ../share/timing { span }
-import ./account { signed_in }
-import ./claims { ClaimDetails, ShownClaim }
-import ./people { invited }
-import ./sessions { add_session, seen_session }
-import ./topics { add_topic }
-import ./reviews
-
-// Every session lasts 90 minutes, and every topic counts from 80.
-pub data Classroom {
-  office: TestClient,
-  ivo: TestClient,
-  ivo_id: Text,
-  signs: Text,
-  speed: Text,
-  held: Text,  // Ivo's session on signs, last Thursday.
-}
-
-pub fn classroom() -> Classroom {
-  (office, (ivo, ivo_id)) = (signed_in("admin"), invited("ivo", :instructor))
-  (signs, speed) = (add_topic(office, "Signs"), add_topic(office, "Speed"))
-  held = add_session(office, signs, ivo_id, span("2027-02-25"))
-  Classroom { office, ivo, ivo_id, signs, speed, held }
-}
-
-// Adds one of Ivo's sessions.
-pub fn Classroom.teach(self, topic_id: Str, date: Str, start: Str = "18:00") -> Text {
-  add_session(@office, topic_id, @ivo_id, span(date, start))
-}
+import ../../share/timing { day }
+import ../claims { ClaimDetails, ShownClaim }
+import ../progress
+import ../reviews
+import ./scheduling { seen_session }
 
 pub fn hand_in(student: TestClient, session_id: Str, missed: Int = 0, note: Str = "") {
   details = ClaimDetails { missed, note }
@@ -57,4 +33,8 @@ pub fn change_claim(student: TestClient, session_id: Str, details: ClaimDetails)
 
 pub fn withdraw(student: TestClient, session_id: Str) {
   student.send(Server.claims.withdraw(session_id, Seen.of(own_claim(student, session_id).details)))
+}
+
+pub fn finishes_on(student: TestClient, date: Str) -> Bool {
+  student.send(Server.progress.mine()).finish == :on(day(date))
 }

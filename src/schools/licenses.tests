@@ -1,16 +1,11 @@
 // A school that teaches for two classes, for scenes that `play_in_january`.
 import server/scenarios { TestClient }
-import ../share/timing { span }
-import ./account { signed_in }
-import ./classes { add_class }
-import ./classroom { accept, hand_in }
-import ./cycle { fill }
-import ./enrollments { set_classes }
-import ./people { invited }
-import ./sessions { add_session }
-import ./students
-import ./topics { add_topic }
-import ./week { add_evening }
+import ../../share/timing { span }
+import ../helpers/accounts { invited, signed_in }
+import ../helpers/attendance { accept, hand_in }
+import ../helpers/curriculum { add_class, add_topic, set_classes }
+import ../helpers/scheduling { add_evening, add_session, fill }
+import ../students
 
 // A and B are for everyone, C is for Car, and M and N are for Motorcycle. Ivo teaches them in that
 // order on Mondays at 18:00, from Jan 11 to Feb 8, and again from Feb 15 to Mar 15.
