@@ -10,7 +10,7 @@ import ./enrollments
 import ./helpers/accounts { invited, joined, signed_in }
 import ./helpers/attendance { accept, change_claim, hand_in, own_claim, send_back, withdraw }
 import ./helpers/curriculum { add_class, add_topic, set_classes }
-import ./helpers/scheduling { add_evening, add_session, move_session }
+import ./helpers/scheduling { add_session, add_weekly_time, move_session }
 import ./main { play }
 import ./people
 import ./reviews
@@ -192,7 +192,7 @@ fn set_up_users(name: Str) -> Customer {
     add_session(office, topic, teacher_id, span(date, "20:00")),
     span(date, "21:00"),
   )
-  add_evening(office, day(date).weekday(), teacher_id)
+  add_weekly_time(office, day(date).weekday(), teacher_id)
   change_claim(student, claimed[3], own_claim(student, claimed[3]).details)
   (first, second, third) =
     (own_claim(student, claimed[0]), own_claim(student, claimed[1]), own_claim(student, claimed[2]))

@@ -4,9 +4,9 @@ import ../share/timing { span }
 import ./helpers/accounts { joined, signed_in }
 import ./helpers/attendance { finishes_on }
 import ./helpers/scheduling {
-  add_evening, add_session, cancel, move_session, name_of, refill, set_zone, shown_on,
+  add_session, add_weekly_time, cancel, move_session, name_of, refill, set_zone, shown_on,
 }
-import ./main { play_in_january }
+import ./main { play_in_january, play_on_older_store }
 import ./progress
 import ./schools/mondays { mondays }
 import ./topics
@@ -53,7 +53,7 @@ test "a skip keeps out a session that overlaps it, and not one that only touches
     for (start_time, finish, listed) in [("19:00", "2027-02-15", 1), ("19:30", "2027-01-25", 0)] {
       slots = school.office.send(Server.week.slots())
       school.office.send(Server.week.remove_slot(slots[0].id))
-      add_evening(school.office, 1, school.ivo_id, start_time)
+      add_weekly_time(school.office, 1, school.ivo_id, start_time)
       refill(school.office, school.a)
       expect finishes_on(ann, finish) and skipped(ann).size == listed
     }
@@ -120,25 +120,14 @@ test "a skip that has ended holds again if the school's clocks go back" {
 
 // The last release that kept skips by a session's id saved these files in a scene. The school is
 // `mondays()`, Ann has skipped Jan 25 and unticked Sunday, and Bo has done nothing.
-const saved_0: [u8] = embed "../test/skips_by_id/state.0"
-const saved_1: [u8] = embed "../test/skips_by_id/state.1"
-const saved_end: [u8] = embed "../test/skips_by_id/state.end"
-const saved_repeats: [u8] = embed "../test/skips_by_id/state.repeats"
+const skips_by_id = embed "../test/skips_by_id/"
 
 test "a skip that an earlier release saved carries over, for its session's time" {
-  files: [(Str, [u8])] = [
-    ("data/state.0", saved_0),
-    ("data/state.1", saved_1),
-    ("data/state.end", saved_end),
-    ("data/state.repeats", saved_repeats),
-  ]
-  play_in_january(files: files, () => {
+  play_on_older_store(skips_by_id, () => {
     (office, ann) = (signed_in("admin"), signed_in("ann"))
     expect finishes_on(ann, "2027-02-15") and skipped(ann) == ["C on Jan 25"]
     expect ann.send(Server.progress.mine()).weekdays == [1, 2, 3, 4, 5, 6]
 
-    // A scene numbers its calls, so the server has to forget those of the one that saved the files.
-    wait(30h)
     refill(office, office.send(Server.topics.list())[0].id)
     expect finishes_on(ann, "2027-02-15") and skipped(ann) == ["C on Jan 25"]
     expect finishes_on(signed_in("bo"), "2027-01-25")

@@ -2,7 +2,7 @@ import test_tabs { css }
 import server/scenarios
 import ./helpers/accounts { invited, signed_in }
 import ./helpers/curriculum { add_class, add_topic }
-import ./helpers/scheduling { add_evening, cancel, clear_from_today }
+import ./helpers/scheduling { add_weekly_time, cancel, clear_from_today }
 import ./main { play, play_in_january }
 import ./schools/classroom { classroom }
 import ./schools/three_instructors { three_instructors }
@@ -59,12 +59,12 @@ test "of several classes, the cycle to fill is the first that teaches a short to
     office = school.office
     (truck, bus) = (add_class(office, "Truck"), add_class(office, "Bus"))
     _ = add_topic(office, "Passengers", class_ids: [copy bus])
-    add_evening(office, 2, school.jo_id, class_id: bus)
+    add_weekly_time(office, 2, school.jo_id, class_id: bus)
     expect office.send(Server.chores.list()) == [:fill_timetable(1, bus)]
 
     _ = add_topic(office, "Loads", class_ids: [copy truck])
     expect office.send(Server.chores.list()) == [:fill_timetable(2, none)]
-    add_evening(office, 4, school.jo_id, class_id: truck)
+    add_weekly_time(office, 4, school.jo_id, class_id: truck)
     expect office.send(Server.chores.list()) == [:fill_timetable(2, truck)]
   })
 }

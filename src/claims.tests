@@ -3,7 +3,7 @@ import server/scenarios { wait }
 import ../share/timing { span }
 import ./helpers/accounts { invited, joined }
 import ./helpers/attendance { accept, change_claim, hand_in, own_claim, send_back, withdraw }
-import ./helpers/curriculum { change_minimum }
+import ./helpers/curriculum { set_topic_minimum }
 import ./helpers/scheduling { add_session, cancel, restore, seen_session, set_zone }
 import ./main { play, play_in_january }
 import ./progress
@@ -133,7 +133,7 @@ test "a claimed session is restored with its minimum, even if the clocks have go
     send_back(room.ivo, ann, id, "It wasn't held")
     cancel(room.office, id)
     set_zone(room.office, "America/New_York")
-    change_minimum(room.office, room.signs, 85)
+    set_topic_minimum(room.office, room.signs, 85)
     restore(room.office, id)
     expect seen_session(ann, id).value.minimum == 80
   })

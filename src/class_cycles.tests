@@ -5,9 +5,12 @@ import ../share/timing { day }
 import ./availability
 import ./chores
 import ./cycle
+import ./helpers/accounts { enrolled }
 import ./helpers/attendance { finishes_on }
 import ./helpers/curriculum { add_class, add_topic, remove_class, set_topic_classes }
-import ./helpers/scheduling { add_evening, cancel, clear_from_today, fill, name_of, shown_on }
+import ./helpers/scheduling {
+  add_weekly_time, cancel, clear_from_today, fill, fill_six_weeks, name_of, shown_on,
+}
 import ./main { play_in_january }
 import ./progress
 import ./schools/licenses { Licenses, licenses }
@@ -18,18 +21,14 @@ with scenarios
 
 // Keeps Saturdays at 10:00 for Motorcycle, and clears the main cycle.
 fn keep_saturdays(school: Licenses) {
-  add_evening(school.office, 6, school.ivo_id, "10:00", class_id: school.motorcycle)
+  add_weekly_time(school.office, 6, school.ivo_id, "10:00", class_id: school.motorcycle)
   expect clear_from_today(school.office) == 10
-}
-
-fn fill_six_weeks(school: Licenses, topic_id: Str, class_id: Text?) -> Int {
-  fill(school.office, "2027-01-11", "2027-02-21", topic_id, class_id: class_id)
 }
 
 fn fill_both(school: Licenses) {
   keep_saturdays(school)
-  expect fill_six_weeks(school, school.a, none) == 6
-  expect fill_six_weeks(school, school.m, school.motorcycle) == 6
+  expect fill_six_weeks(school.office, school.a) == 6
+  expect fill_six_weeks(school.office, school.m, class_id: school.motorcycle) == 6
 }
 
 // The topics that are taught on this weekday in January and February.
@@ -51,13 +50,14 @@ test "each cycle lays its own topics over its own times, and has its own suggest
     (office, motorcycle) = (school.office, school.motorcycle)
     keep_saturdays(school)
     not_its_own = "Choose the topic to begin with."
-    expect fill_six_weeks(school, school.m, none) fails e and e.message == not_its_own
-    expect fill_six_weeks(school, school.a, motorcycle) fails e and e.message == not_its_own
-    expect fill_six_weeks(school, school.c, school.car) fails e
+    expect fill_six_weeks(office, school.m) fails e and e.message == not_its_own
+    expect fill_six_weeks(office, school.a, class_id: motorcycle) fails e
+      and e.message == not_its_own
+    expect fill_six_weeks(office, school.c, class_id: school.car) fails e
       and e.message == "The usual week has no free time on those days."
-    _ = fill_six_weeks(school, school.a, none)
+    _ = fill_six_weeks(office, school.a)
     expect office.send(Server.chores.list()) == [:fill_timetable(2, motorcycle)]
-    _ = fill_six_weeks(school, school.m, motorcycle)
+    _ = fill_six_weeks(office, school.m, class_id: motorcycle)
     expect taught_on(office, 1) == "A B C A B C" and taught_on(office, 6) == "M N M N M N"
 
     (main, own) =
@@ -65,7 +65,7 @@ test "each cycle lays its own topics over its own times, and has its own suggest
     expect main.suggested?.first_day == day("2027-02-16") and main.suggested?.topic_id == school.a
     expect own.suggested?.first_day == day("2027-02-21") and own.suggested?.topic_id == school.m
 
-    bo = school.student("bo", [motorcycle]).0
+    bo = enrolled(school.office, "bo", [motorcycle]).0
     expect finishes_on(bo, "2027-01-23")
     bo.send(Server.availability.set_weekday(6, false))
     sent = bo.send(Server.progress.mine())
@@ -78,8 +78,8 @@ test "a class's cycle is cleared alone, passes over a cancellation, and outlasts
   play_in_january(() => {
     school = licenses()
     (office, motorcycle) = (school.office, school.motorcycle)
-    (ann, bo) =
-      (school.student("ann", [copy school.car]).0, school.student("bo", [copy motorcycle]).0)
+    ann = enrolled(office, "ann", [copy school.car]).0
+    bo = enrolled(office, "bo", [copy motorcycle]).0
     fill_both(school)
     cancel(office, shown_on(office, "2027-01-23").id)
     expect finishes_on(bo, "2027-02-06") and finishes_on(ann, "2027-01-25")
@@ -88,7 +88,7 @@ test "a class's cycle is cleared alone, passes over a cancellation, and outlasts
     expect office.send(Server.cycle.outlook(none)).upcoming.count == 6
     expect finishes_on(ann, "2027-01-25")
 
-    expect fill_six_weeks(school, school.m, motorcycle) == 5
+    expect fill_six_weeks(office, school.m, class_id: motorcycle) == 5
     expect taught_on(office, 6) == "M - N M N M"
     expect finishes_on(bo, "2027-01-30") and finishes_on(ann, "2027-01-25")
 
@@ -108,13 +108,13 @@ test "a topic for two classes is in both cycles, and a plan uses either" {
     expect taught_on(school.office, 1) == "A B C N A B"
     expect taught_on(school.office, 6) == "M N M N M N"
 
-    ann = school.student("ann", [copy school.car]).0
+    ann = enrolled(school.office, "ann", [copy school.car]).0
     picks = ann.send(Server.progress.mine()).topics.filter_map(it => it.pick?.session).map(name_of)
     expect picks.has("N on Jan 23") and finishes_on(ann, "2027-01-25")
     ann.send(Server.availability.set_weekday(6, false))
     expect finishes_on(ann, "2027-02-01")
-    expect school.student("cy", both).0.send(Server.progress.mine()).topics.map(it => it.title)
-      == ["A", "B", "C", "M", "N"]
+    cy = enrolled(school.office, "cy", both).0
+    expect cy.send(Server.progress.mine()).topics.map(it => it.title) == ["A", "B", "C", "M", "N"]
   })
 }
 
@@ -124,7 +124,7 @@ test "a class stays while it has a weekly time, or its cycle has any session" {
     school = licenses()
     (office, truck) = (school.office, add_class(school.office, "Truck"))
     expect remove_class(office, school.motorcycle) fails e and e.kind is :invalid
-    add_evening(office, 6, school.ivo_id, "10:00", class_id: truck)
+    add_weekly_time(office, 6, school.ivo_id, "10:00", class_id: truck)
     expect remove_class(office, truck) fails e
       and e.message == "A weekly time is kept for that class, so it stays."
 
@@ -142,7 +142,8 @@ test "a class stays while it has a weekly time, or its cycle has any session" {
     }
 
     remove_class(office, truck)
-    expect add_evening(office, 6, school.ivo_id, class_id: truck) fails e and e.kind is :not_found
+    expect add_weekly_time(office, 6, school.ivo_id, class_id: truck) fails e
+      and e.kind is :not_found
   })
 }
 

@@ -1,11 +1,12 @@
 // What students of each class are shown, against answers that were worked out by hand.
 import test_tabs { BrowserTab, css }
 import server/scenarios
+import ../share/timing { span }
 import ./claims
-import ./helpers/accounts { invited, signed_in }
+import ./helpers/accounts { enrolled, invited, signed_in }
 import ./helpers/attendance { accept, finishes_on, hand_in }
 import ./helpers/curriculum { add_class, add_topic, set_classes, set_topic_classes }
-import ./helpers/scheduling { name_of }
+import ./helpers/scheduling { add_session, name_of }
 import ./main { play_in_january }
 import ./people
 import ./progress
@@ -18,12 +19,12 @@ fn banner(tab: BrowserTab) -> List<Text> { tab.texts(css(".finish, .own-classes 
 test "each student's plan has the topics of their own classes" {
   play_in_january(() => {
     school = licenses()
-    ann = school.student("ann", [copy school.car]).0.open_tab("/plan")
+    ann = enrolled(school.office, "ann", [copy school.car]).0.open_tab("/plan")
     expect banner(ann) == ["Monday, January 25, 2027", "Car"]
     expect ann.texts(css(".route strong")) == ["A", "B", "C"]
     expect ann.texts(css(".cost .badge"))[0] == "21 days later if skipped"
 
-    bo = school.student("bo", [copy school.motorcycle]).0.open_tab("/plan")
+    bo = enrolled(school.office, "bo", [copy school.motorcycle]).0.open_tab("/plan")
     expect banner(bo) == ["Monday, February 8, 2027", "Motorcycle"]
     expect bo.texts(css(".route strong")) == ["A", "B", "M", "N"]
     expect bo.texts(css(".cost .badge"))[0] == "7 days later if skipped"
@@ -31,7 +32,8 @@ test "each student's plan has the topics of their own classes" {
       expect bo.texts(css(signs)) == ["1", "2", "4", "5"]
     }
 
-    cy = school.student("cy", [copy school.car, copy school.motorcycle]).0.open_tab("/plan")
+    cy = enrolled(school.office, "cy", [copy school.car, copy school.motorcycle]).0
+      .open_tab("/plan")
     expect banner(cy) == ["Monday, February 8, 2027", "Car: Mon, Jan 25", "Motorcycle: Mon, Feb 8"]
     expect cy.texts(css(".cost .badge"))[2] == "21 days later if skipped"
 
@@ -50,12 +52,13 @@ test "a claim for another class's session counts once the student has that class
   missed = each(10, 11)
   play_in_january(() => {
     school = licenses()
-    (office, (ann, ann_id)) = (school.office, school.student("ann", [copy school.car]))
+    (office, (ann, ann_id)) = (school.office, enrolled(school.office, "ann", [copy school.car]))
     for index, topic in [copy school.a, copy school.b, copy school.c] {
-      school.attend(ann, school.teach(topic, "2027-01-0{4 + index}"))
+      held = add_session(office, topic, school.ivo_id, span("2027-01-0{4 + index}"))
+      school.attend(ann, held)
     }
 
-    on_m = school.teach(school.m, "2027-01-07")
+    on_m = add_session(school.office, school.m, school.ivo_id, span("2027-01-07"))
     tab = ann.open_tab("/plan")
     expect banner(tab) == ["Theory complete", "Car"] and tab.count(css(".reminder")) == 0
     tab.visit("/claims")
@@ -88,7 +91,7 @@ test "a student is asked about every session but those that are only for other c
     set_topic_classes(school.office, school.n, [copy car, copy motorcycle])
     extra = add_topic(school.office, "X", is_required: false)
     for index, topic in [extra, copy school.n, copy school.m, copy school.c, copy school.a] {
-      _ = school.teach(topic, "2027-01-0{1 + index}")
+      _ = add_session(school.office, topic, school.ivo_id, span("2027-01-0{1 + index}"))
     }
 
     for (name, class_ids, titles) in [
@@ -96,7 +99,7 @@ test "a student is asked about every session but those that are only for other c
       ("bo", List<Text>() + [copy motorcycle], "A M N X"),
       ("cy", List<Text>(), "A C M N X"),
     ] {
-      asked = school.student(name, class_ids).0.send(Server.claims.unclaimed())
+      asked = enrolled(school.office, name, class_ids).0.send(Server.claims.unclaimed())
       expect asked.map(it => it.title).join(" ") == titles
     }
   })
@@ -110,10 +113,10 @@ test "a class that needs no topics at all isn't called complete" {
     }
 
     truck = add_class(school.office, "Truck")
-    ann = school.student("ann", [copy school.car, copy truck]).0
+    ann = enrolled(school.office, "ann", [copy school.car, copy truck]).0
     expect banner(ann.open_tab("/plan"))
       == ["Monday, January 25, 2027", "Car: Mon, Jan 25", "Truck: no date yet"]
-    bo = school.student("bo", [truck]).0.open_tab("/plan")
+    bo = enrolled(school.office, "bo", [truck]).0.open_tab("/plan")
     expect banner(bo).is_empty()
       and bo.is_visible("The school hasn't listed any topics for Truck yet.")
     expect school.ivo.open_tab("/students").texts(css("td > .badge")) == ["On the way", "No date"]
@@ -135,7 +138,10 @@ test "a student who has no class gets a partial plan, and is never called comple
     expect tab.texts(css(".route strong")) == ["A", "B"]
     expect desk.texts(css(".chores small")) == ["There's no class yet for 1 student."]
 
-    held = [school.teach(school.a, "2027-01-04"), school.teach(school.b, "2027-01-05")]
+    held = [
+      add_session(school.office, school.a, school.ivo_id, span("2027-01-04")),
+      add_session(school.office, school.b, school.ivo_id, span("2027-01-05")),
+    ]
     for id in held { hand_in(ann, id) }
     for screen in [tab, staff] { screen.reload() }
     expect banner(tab) == [

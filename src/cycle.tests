@@ -3,9 +3,9 @@ import server/scenarios { TestClient, wait }
 import ../share/timing { at, clock, day, span }
 import ./helpers/accounts { invited, joined, signed_in }
 import ./helpers/attendance { finishes_on }
-import ./helpers/curriculum { add_topic, change_minimum }
+import ./helpers/curriculum { add_topic, set_topic_minimum }
 import ./helpers/scheduling {
-  add_evening, add_session, cancel, clear_from_today, fill, fill_six_weeks, name_of, restore,
+  add_session, add_weekly_time, cancel, clear_from_today, fill, fill_six_weeks, name_of, restore,
   shown_on,
 }
 import ./main { play, play_in_january }
@@ -25,7 +25,7 @@ fn set_up() -> Setting {
   _ = add_topic(office, "First aid", is_required: false)
   speed = add_topic(office, "Speed")
   _ = add_topic(office, "Parking")
-  for weekday in [4, 2] { add_evening(office, weekday, ivo) }
+  for weekday in [4, 2] { add_weekly_time(office, weekday, ivo) }
   Setting { office, ivo, signs, speed }
 }
 
@@ -74,7 +74,7 @@ test "a stretch that can't be filled says why, and adds nothing" {
       expect fill(office, first, last, signs) fails e and e.message == why
     }
 
-    change_minimum(office, speed, 91)
+    set_topic_minimum(office, speed, 91)
     expect fill(office, "2027-03-01", "2027-03-31", signs) fails e
       and e.message
         == "Speed counts from 91 minutes, but the session on Mar 4 at 18:00 would last 90."
@@ -91,7 +91,7 @@ test "nothing is added if the preview is out of date" {
     Setting { office, ivo, signs, .. } = set_up()
     stretch = Stretch { first_day: day("2027-03-01"), last_day: day("2027-03-31"), topic_id: signs }
     seen = Seen.of(office.send(Server.cycle.preview(stretch)))
-    add_evening(office, 5, ivo)
+    add_weekly_time(office, 5, ivo)
     expect office.send(Server.cycle.extend(stretch, seen)) fails e and e.code == "changed_elsewhere"
   })
 }
@@ -151,7 +151,7 @@ test "a fill from today doesn't invent a session at a time that has passed" with
 test "clearing and filling again in the middle of a day keeps that evening's session" {
   play(() => {
     Setting { office, ivo, signs, .. } = set_up()
-    add_evening(office, 2, ivo, "10:00")
+    add_weekly_time(office, 2, ivo, "10:00")
     _ = fill(office, "2027-03-01", "2027-03-04", signs)
     wait(27h)  // It's Tuesday at noon.
     seen = Seen.of(office.send(Server.cycle.outlook(none)).upcoming)
@@ -167,7 +167,7 @@ test "at any hour, the suggested fill takes just the times to come, and undoes a
   (filled_at, cleared_after) = (each(0, 24, 25, 27, 33, 35), each(0, 1, 3, 9, 25))
   play(() => {
     Setting { office, ivo, .. } = set_up()
-    add_evening(office, 2, ivo, "10:00")
+    add_weekly_time(office, 2, ivo, "10:00")
     wait(1h * filled_at)
     fill_as_suggested(office)
     to_come = [(25, (2, 10)), (33, (2, 18)), (81, (4, 18))].filter(it => it.0 > filled_at)

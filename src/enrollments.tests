@@ -5,7 +5,7 @@ import ./cycle
 import ./helpers/accounts { invited, signed_in }
 import ./helpers/attendance { finishes_on }
 import ./helpers/curriculum { add_class, classes_of, pick_class, remove_class, set_classes }
-import ./main { play, play_in_january }
+import ./main { play, play_on_older_store }
 import ./people
 import ./progress
 import ./students
@@ -128,22 +128,11 @@ test "one step gives a class to just those who were shown, and still have none" 
 
 // The last release without classes saved these files in a scene. The school is `mondays()`. Ann's
 // claims for A, B and C on Dec 28, 29 and 30 are accepted, and Bo has done nothing.
-const saved_0: [u8] = embed "../test/before_classes/state.0"
-const saved_1: [u8] = embed "../test/before_classes/state.1"
-const saved_end: [u8] = embed "../test/before_classes/state.end"
-const saved_repeats: [u8] = embed "../test/before_classes/state.repeats"
+const before_classes = embed "../test/before_classes/"
 
 test "a school that an earlier release saved opens as it was, and can then take up classes"
     with test_tabs {
-  files: [(Str, [u8])] = [
-    ("data/state.0", saved_0),
-    ("data/state.1", saved_1),
-    ("data/state.end", saved_end),
-    ("data/state.repeats", saved_repeats),
-  ]
-  play_in_january(files: files, () => {
-    // A scene numbers its calls, so the server has to forget those of the one that saved the files.
-    wait(30h)
+  play_on_older_store(before_classes, () => {
     (office, ann, bo) = (signed_in("admin"), signed_in("ann"), signed_in("bo"))
     expect ann.send(Server.progress.mine()).finish is :done and finishes_on(bo, "2027-01-25")
     expect office.send(Server.cycle.outlook(none)).upcoming.count == 6

@@ -32,3 +32,13 @@ pub fn play_in_january(files: [(Str, [u8])] = [], scene: fn()) {
     },
   )
 }
+
+// The same on a folder of test/, which holds the store that an earlier release saved in a scene.
+pub fn play_on_older_store(folder: [(Str, [u8])], scene: fn()) {
+  paths = folder.map(((name, _)) => "data/{name}")
+  play_in_january(files: List.filled_by(folder.size, i => (paths[i][..], folder[i].1)), () => {
+    // A scene numbers its calls, so the server has to forget those of the one that saved the files.
+    scenarios.wait(30h)
+    scene()
+  })
+}

@@ -12,9 +12,9 @@ import ./cycle { Outlook }
 import ./enrollments
 import ./helpers/accounts { id_of, invited, signed_in }
 import ./helpers/attendance { accept, change_claim, hand_in, send_back, withdraw }
-import ./helpers/curriculum { add_class, add_topic, set_classes }
+import ./helpers/curriculum { add_class, add_topic, edit_topic, set_classes }
 import ./helpers/scheduling {
-  add_evening, add_session, clear_from_today, fill, move_session, seen_session, set_zone,
+  add_session, add_weekly_time, clear_from_today, fill, move_session, seen_session, set_zone,
 }
 import ./helpers/substituting { shown_for, substitute }
 import ./main { play }
@@ -282,7 +282,7 @@ fn set_up(edit rng: random.Rng) -> (Model, Cast) {
   set_zone(office, zone)
   subjects = ["Signs", "Speed", "Parking"].map(title => Subject { id: add_topic(office, title) })
   for (weekday, hour) in usual_week {
-    add_evening(office, weekday, ivo_id, "{hour.zero_pad(2)}:00")
+    add_weekly_time(office, weekday, ivo_id, "{hour.zero_pad(2)}:00")
   }
 
   joined = ["ann", "bo"].map(name => invited(name))

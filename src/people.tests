@@ -3,7 +3,7 @@ import test_tabs { BrowserTab, css, open_tab }
 import server/scenarios { TestClient, anonymous, checkpoint }
 import ./helpers/accounts { id_of, invited, mailed_code, signed_in }
 import ./helpers/attendance { hand_in }
-import ./helpers/scheduling { add_evening }
+import ./helpers/scheduling { add_weekly_time }
 import ./main { play }
 import ./reset
 import ./schools/classroom { classroom }
@@ -58,7 +58,7 @@ test "an invitation can be withdrawn, unless the timetable has that person in it
       office.send(Server.people.invite(name, "{name}@example.com", :instructor))
     }
 
-    add_evening(office, 2, id_of(office, "ivo"))
+    add_weekly_time(office, 2, id_of(office, "ivo"))
     office.send(Server.people.withdraw(id_of(office, "una")))
     expect office.send(Server.people.withdraw(id_of(office, "ivo"))) fails e
       and e.message.starts_with("They're in the timetable")

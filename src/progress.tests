@@ -3,7 +3,7 @@ import ../share/timing { day }
 import ./availability
 import ./helpers/accounts { joined }
 import ./helpers/attendance { accept, hand_in, send_back }
-import ./helpers/curriculum { add_topic, change_minimum }
+import ./helpers/curriculum { add_topic, set_topic_minimum }
 import ./helpers/scheduling { cancel }
 import ./main { play }
 import ./schools/classroom { classroom }
@@ -59,7 +59,7 @@ test "a change to the minimum neither takes a topic away nor gives one" {
       accept(room.ivo, student, room.held)
     }
 
-    change_minimum(room.office, room.signs, each(90, 45))
+    set_topic_minimum(room.office, room.signs, each(90, 45))
     expect standings(ann)[0] == :completed and standings(bo)[0] == :missing
   })
 }

@@ -12,7 +12,7 @@ import ./enrollments
 import ./helpers/accounts { invited, joined, signed_in }
 import ./helpers/attendance { accept, hand_in, own_claim, send_back }
 import ./helpers/curriculum { add_class }
-import ./helpers/scheduling { add_evening, seen_session }
+import ./helpers/scheduling { add_weekly_time, seen_session }
 import ./helpers/substituting { shown_for, standing_in }
 import ./main { play, play_in_january }
 import ./progress
@@ -100,7 +100,7 @@ test "if a session is canceled as its returned claim is revived, just one of the
 test "of several who schedule the same evening at once, one succeeds" {
   play(() => {
     room = classroom()
-    add_evening(room.office, 2, room.ivo_id)
+    add_weekly_time(room.office, 2, room.ivo_id)
     tuesday = day("2027-03-02")
     stretch = Stretch { first_day: tuesday, last_day: tuesday, topic_id: room.signs }
     preview = Seen.of(room.office.send(Server.cycle.preview(stretch)))

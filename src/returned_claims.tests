@@ -5,7 +5,7 @@ import test_tabs { BrowserTab, css }
 import server/scenarios { kill, start, TestClient }
 import ../share/timing { span }
 import ./claims { ClaimDetails }
-import ./helpers/accounts { invited, joined }
+import ./helpers/accounts { enrolled, invited, joined }
 import ./helpers/attendance { accept, change_claim, hand_in, own_claim, send_back, withdraw }
 import ./helpers/scheduling { add_session }
 import ./main { play, play_in_january }
@@ -31,8 +31,8 @@ data Returned {
 fn one_returned() -> Returned {
   school = three_instructors()
   held = add_session(school.office, school.a, school.ivo_id, span("2027-01-04"))
-  (ann, ann_id) = school.car_student("ann")
-  others = ["bo", "cy"].map(name => school.car_student(name).0)
+  (ann, ann_id) = enrolled(school.office, "ann", [copy school.car])
+  others = ["bo", "cy"].map(name => enrolled(school.office, name, [copy school.car]).0)
   for student in others + [copy ann] { hand_in(student, held) }
   send_back(school.ivo, ann, held, "You were not there")
   Returned { school, held, ann, ann_id, others }

@@ -3,12 +3,11 @@ import test_tabs { css }
 import server/scenarios { TestClient, wait }
 import ../share/timing { span }
 import ./helpers/accounts { invited, joined, signed_in }
-import ./helpers/curriculum { add_topic, change_minimum }
+import ./helpers/curriculum { add_topic, edit_topic, set_topic_minimum }
 import ./helpers/scheduling { add_session, cancel, restore, seen_session }
 import ./main { play }
 import ./people
 import ./timetable
-import ./topics { TopicDetails }
 
 with scenarios
 
@@ -109,8 +108,8 @@ test "a new minimum reaches only the sessions to come, and has to fit in them" {
     ids = [span("2027-02-26"), span("2027-03-01", "08:30"), span("2027-03-02")].map(
       when_held => add_session(office, signs, ivo, when_held)
     )
-    change_minimum(office, signs, 85)
-    expect change_minimum(office, signs, 91) fails e
+    set_topic_minimum(office, signs, 85)
+    expect set_topic_minimum(office, signs, 91) fails e
       and e.message == "The session on Mar 2 at 18:00 lasts only 90 minutes."
     expect ids.map(id => seen_session(office, id).value.minimum) == [80, 80, 85]
   })
@@ -125,9 +124,9 @@ test "a canceled session that's held after all has the minimum that applied on i
       add_session(office, signs, ivo, span("2027-03-02", "10:00", 90)),
     )
     for id in [copy long, copy short] { cancel(office, id) }
-    change_minimum(office, signs, 110)
+    set_topic_minimum(office, signs, 110)
     wait(48h)
-    change_minimum(office, signs, 60)
+    set_topic_minimum(office, signs, 60)
 
     restore(office, long)
     expect seen_session(office, long).value.minimum == 110
@@ -148,12 +147,8 @@ test "whatever has happened since, the Edit form changes only what's typed" with
       :nothing => {}
       :left => office.send(Server.people.set_disabled(ivo, true))
       :demoted => office.send(Server.people.set_role(ivo, :student))
-      :topic_made_extra => {
-        was = copy office.send(Server.topics.list())[0].details
-        extra = Edit.of(was, TopicDetails { ..was, is_required: false })
-        _ = office.send(Server.topics.update(signs, extra))
-      }
-      :minimum_changed => change_minimum(office, signs, 60)
+      :topic_made_extra => edit_topic(office, signs, topic => { topic.is_required = false })
+      :minimum_changed => set_topic_minimum(office, signs, 60)
     }
 
     shown = seen_session(office, id).value

@@ -5,7 +5,7 @@ import test_tabs { css }
 import server/scenarios { TestClient }
 import ../share/timing { span }
 import ./account
-import ./helpers/accounts { decree, Fate, invited, joined }
+import ./helpers/accounts { Fate, invited, joined, set_fate }
 import ./helpers/attendance { accept, hand_in, send_back }
 import ./helpers/scheduling { add_session }
 import ./main { play_in_january }
@@ -96,7 +96,7 @@ test "just the waiting claims of those who have left are pointed out, and no dat
     dates_before = students.map(dates_and_standings)
     for _ in 0..3 {
       fates = [Fate.all[rng.below(4)], Fate.all[rng.below(4)]]
-      for index, (_, id, _) in instructors { decree(office, id, fates[index]) }
+      for index, (_, id, _) in instructors { set_fate(office, id, fates[index]) }
       has_left = fates.map(it => it is :disabled | :demoted)
       for student, client in students {
         check_student(client, all.filter(it => it.student == student), has_left)

@@ -6,9 +6,9 @@ import ./claims
 import ./cycle
 import ./helpers/accounts { invited, joined, signed_in }
 import ./helpers/attendance { accept, finishes_on, hand_in, send_back, withdraw }
-import ./helpers/curriculum { add_topic, change_minimum, set_classes }
+import ./helpers/curriculum { add_topic, set_classes, set_topic_minimum }
 import ./helpers/scheduling {
-  add_evening, add_session, cancel, clear_from_today, fill, move_session, name_of, shown_on,
+  add_session, add_weekly_time, cancel, clear_from_today, fill, move_session, name_of, shown_on,
 }
 import ./helpers/substituting { shown_for, standing_in, substitute }
 import ./main { play_in_january }
@@ -63,7 +63,7 @@ test "a past session that the substitute taught goes to them too, and each keeps
     school = three_instructors()
     office = school.office
     _ = add_session(office, school.a, school.ivo_id, span("2027-01-04"))
-    change_minimum(office, school.a, 85)
+    set_topic_minimum(office, school.a, 85)
     expect substitute(
       office,
       standing_in(school.kim_id, school.ivo_id, "2027-01-04", "2027-01-11"),
@@ -238,7 +238,9 @@ test "three full years of sessions can be confirmed at once" {
       (signed_in("admin"), invited("ivo", :instructor), invited("kim", :instructor))
     topic = add_topic(office, "🚗".repeat(80))
     for weekday in 1..=7 {
-      for start in ["08:00", "10:00", "14:00", "18:00"] { add_evening(office, weekday, ivo, start) }
+      for start in ["08:00", "10:00", "14:00", "18:00"] {
+        add_weekly_time(office, weekday, ivo, start)
+      }
     }
 
     for year in 2026..=2028 { _ = fill(office, "{year}-01-10", "{year + 1}-01-09", topic) }

@@ -4,7 +4,7 @@ import test_tabs { BrowserTab, css, role }
 import server/scenarios { TestClient }
 import ../share/timing { span }
 import ./claims
-import ./helpers/accounts { joined }
+import ./helpers/accounts { enrolled, joined }
 import ./helpers/attendance { finishes_on }
 import ./helpers/curriculum { pick_class }
 import ./helpers/scheduling { add_session, shown_on }
@@ -30,7 +30,7 @@ fn topic_classes(school: ThreeInstructors) -> List<Text> {
 test "a topic isn't saved while a class is typed but not picked" {
   play_in_january(() => {
     school = three_instructors()
-    (ann, _) = school.car_student("ann")
+    (ann, _) = enrolled(school.office, "ann", [copy school.car])
     (tab, field) = (school.office.open_tab("/setup/topics"), role(:field, "Only for these classes"))
     tab.click("Add a topic")
     tab.type("Title", "Helmets")
@@ -61,7 +61,7 @@ test "a topic isn't saved while a class is typed but not picked" {
 test "a student's classes aren't saved while one is typed but not picked" {
   play_in_january(() => {
     school = three_instructors()
-    (office, (ann, ann_id)) = (school.office, school.car_student("ann"))
+    (office, (ann, ann_id)) = (school.office, enrolled(school.office, "ann", [copy school.car]))
     (tab, field) = (office.open_tab("/students/{ann_id}"), role(:field, "Classes"))
     tab.click("Set classes")
     tab.type(field, "Motorcycle")
@@ -106,7 +106,7 @@ test "whatever is done in the picker, Save saves all that it shows, or nothing" 
   play_in_january(() => {
     var rng = random.new(seed * 100 + opener.size)
     school = three_instructors()
-    (_, ann_id) = school.car_student("ann")
+    (_, ann_id) = enrolled(school.office, "ann", [copy school.car])
     (tab, field) = (open_picker(school, ann_id, opener), css(".class-picker input"))
     before = saved_classes(school, ann_id, opener)
     for _ in 0..4 {

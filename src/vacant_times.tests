@@ -5,8 +5,8 @@ import test_tabs { css }
 import server/scenarios { TestClient }
 import ../share/timing { day, span }
 import ./cycle { Preview, Stretch }
-import ./helpers/accounts { decree, Fate }
-import ./helpers/scheduling { add_evening, add_session, cancel }
+import ./helpers/accounts { Fate, set_fate }
+import ./helpers/scheduling { add_session, add_weekly_time, cancel }
 import ./helpers/substituting { standing_in, substitute }
 import ./main { play_in_january }
 import ./people
@@ -72,7 +72,7 @@ test "a preview that's ready can be added, and is refused just when it needs som
     var rng = random.new(seed)
     school = three_instructors()
     office = school.office
-    add_evening(office, 7, school.kim_id)
+    add_weekly_time(office, 7, school.kim_id)
     cancel(office, add_session(office, school.a, school.jo_id, span("2027-02-15")))
     staff = [
       ("ivo", copy school.ivo_id, "2 weekly times"),
@@ -89,12 +89,12 @@ test "a preview that's ready can be added, and is refused just when it needs som
         class_id,
       }
 
-      for (_, id, _) in staff { decree(office, id, :stays) }
+      for (_, id, _) in staff { set_fate(office, id, :stays) }
       with_everyone = office.send(Server.cycle.preview(stretch))
       var gone = List<Text>(), expected = List<Text>()
       for (name, id, times) in staff {
         fate = Fate.all[rng.below(4)]
-        decree(office, id, fate)
+        set_fate(office, id, fate)
         if fate is not :disabled | :demoted { continue }
         gone.push(name)
         expected.push(notice(name, times))

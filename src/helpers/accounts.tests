@@ -8,6 +8,7 @@ import ../account
 import ../people
 import ../reset
 import ../roles { Role }
+import ./curriculum { set_classes }
 
 // `Server.FILE.NAME(…)` makes the call that the page would. A client's `send` sends it and returns
 // the result, or fails as it would on the page. `post_call` returns the whole reply.
@@ -45,14 +46,22 @@ pub fn invited(name: Str, role: Role = :student) -> (TestClient, Text) {
   (signed_in(name), id_of(admin, name))
 }
 
+// The same for a student who is then given these classes.
+pub fn enrolled(office: TestClient, name: Str, class_ids: [Text]) -> (TestClient, Text) {
+  (student, id) = invited(name)
+  set_classes(office, id, class_ids)
+  (student, id)
+}
+
 pub fn id_of(staff: TestClient, name: Str) -> Text {
   everyone = staff.send(Server.people.list())
   copy (everyone.first_where(it => it.email == "{name}@example.com") else panic("not listed")).id
 }
 
+// What becomes of an instructor.
 pub type Fate = stays | promoted | disabled | demoted
 
-pub fn decree(office: TestClient, id: Str, fate: Fate) {
+pub fn set_fate(office: TestClient, id: Str, fate: Fate) {
   office.send(Server.people.set_disabled(id, fate is :disabled))
   office.send(Server.people.set_role(id, match fate {
     :promoted => :office

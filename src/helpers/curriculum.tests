@@ -41,13 +41,17 @@ pub fn add_topic(
   office.send(Server.topics.add(TopicDetails { title, minimum: 80, is_required, class_ids }))
 }
 
-pub fn set_topic_classes(office: TestClient, id: Str, class_ids: [Text]) {
+pub fn edit_topic(office: TestClient, id: Str, make_edit: fn(edit TopicDetails)) {
   was = copy (office.send(Server.topics.list()).first_where(it => it.id == id) else never).details
-  _ = office.send(Server.topics.update(id, Edit.of(was, TopicDetails { ..was, class_ids })))
+  var details = copy was
+  make_edit(edit details)
+  _ = office.send(Server.topics.update(id, Edit.of(was, details)))
 }
 
-pub fn change_minimum(office: TestClient, topic_id: Str, minimum: Minutes) {
-  topic = office.send(Server.topics.list()).first_where(it => it.id == topic_id) else never
-  change = Edit.of(topic.details, TopicDetails { ..topic.details, minimum })
-  _ = office.send(Server.topics.update(topic_id, change))
+pub fn set_topic_classes(office: TestClient, id: Str, class_ids: [Text]) {
+  edit_topic(office, id, topic => { topic.class_ids = class_ids })
+}
+
+pub fn set_topic_minimum(office: TestClient, id: Str, minimum: Minutes) {
+  edit_topic(office, id, topic => { topic.minimum = minimum })
 }

@@ -49,7 +49,7 @@ pub fn move_session(office: TestClient, id: Str, to: Span) {
 
 // ## The usual week and the cycles
 
-pub fn add_evening(
+pub fn add_weekly_time(
   office: TestClient,
   weekday: Weekday,
   instructor_id: Str,
@@ -76,8 +76,8 @@ pub fn clear_from_today(office: TestClient, class_id: Text? = none) -> Int {
   office.send(Server.cycle.clear(Seen.of(outlook.upcoming), outlook.today))
 }
 
-pub fn fill_six_weeks(office: TestClient, topic_id: Str) -> Int {
-  fill(office, "2027-01-11", "2027-02-21", topic_id)
+pub fn fill_six_weeks(office: TestClient, topic_id: Str, class_id: Text? = none) -> Int {
+  fill(office, "2027-01-11", "2027-02-21", topic_id, class_id: class_id)
 }
 
 pub fn refill(office: TestClient, topic_id: Str) {

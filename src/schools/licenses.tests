@@ -1,10 +1,9 @@
 // A school that teaches for two classes, for scenes that `play_in_january`.
 import server/scenarios { TestClient }
-import ../../share/timing { span }
 import ../helpers/accounts { invited, signed_in }
 import ../helpers/attendance { accept, hand_in }
-import ../helpers/curriculum { add_class, add_topic, set_classes }
-import ../helpers/scheduling { add_evening, add_session, fill }
+import ../helpers/curriculum { add_class, add_topic }
+import ../helpers/scheduling { add_weekly_time, fill }
 import ../students
 
 // A and B are for everyone, C is for Car, and M and N are for Motorcycle. Ivo teaches them in that
@@ -29,20 +28,9 @@ pub fn licenses() -> Licenses {
   c = add_topic(office, "C", class_ids: [copy car])
   m = add_topic(office, "M", class_ids: [copy motorcycle])
   n = add_topic(office, "N", class_ids: [copy motorcycle])
-  add_evening(office, 1, ivo_id)
+  add_weekly_time(office, 1, ivo_id)
   _ = fill(office, "2027-01-11", "2027-03-21", a)
   Licenses { office, ivo, ivo_id, car, motorcycle, a, b, c, m, n }
-}
-
-// Returns a new student who has these classes, and their id.
-pub fn Licenses.student(self, name: Str, class_ids: [Text]) -> (TestClient, Text) {
-  (student, id) = invited(name)
-  set_classes(@office, id, class_ids)
-  (student, id)
-}
-
-pub fn Licenses.teach(self, topic_id: Str, date: Str) -> Text {
-  add_session(@office, topic_id, @ivo_id, span(date))
 }
 
 pub fn Licenses.attend(self, student: TestClient, session_id: Str) {

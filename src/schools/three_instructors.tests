@@ -3,8 +3,8 @@ import test_tabs { BrowserTab }
 import server/scenarios { TestClient }
 import ../../share/timing { day }
 import ../helpers/accounts { invited, signed_in }
-import ../helpers/curriculum { add_class, add_topic, set_classes }
-import ../helpers/scheduling { add_evening, fill, name_of }
+import ../helpers/curriculum { add_class, add_topic }
+import ../helpers/scheduling { add_weekly_time, fill, name_of }
 import ../helpers/substituting { standing_in }
 import ../sessions { ShownSession }
 import ../substitutes { Substitution }
@@ -31,19 +31,12 @@ pub fn three_instructors() -> ThreeInstructors {
   (car, motorcycle) = (add_class(office, "Car"), add_class(office, "Motorcycle"))
   (a, b) = (add_topic(office, "A"), add_topic(office, "B"))
   m = add_topic(office, "M", class_ids: [copy motorcycle])
-  add_evening(office, 1, ivo_id)
-  add_evening(office, 3, jo_id)
-  add_evening(office, 6, ivo_id, "10:00", class_id: motorcycle)
+  add_weekly_time(office, 1, ivo_id)
+  add_weekly_time(office, 3, jo_id)
+  add_weekly_time(office, 6, ivo_id, "10:00", class_id: motorcycle)
   _ = fill(office, "2027-01-11", "2027-02-07", a)
   _ = fill(office, "2027-01-11", "2027-02-07", m, class_id: motorcycle)
   ThreeInstructors { office, ivo, ivo_id, jo_id, kim, kim_id, car, motorcycle, a, b }
-}
-
-// Returns a new student who has just Car, and their id.
-pub fn ThreeInstructors.car_student(self, name: Str) -> (TestClient, Text) {
-  (student, id) = invited(name)
-  set_classes(@office, id, [@car])
-  (student, id)
 }
 
 // Those of January and February.
