@@ -1,8 +1,10 @@
 import test_tabs { css }
 import server/scenarios
-import ./helpers/accounts { invited, signed_in }
+import ../share/timing { span }
+import ./helpers/accounts { invited, joined, set_fate, signed_in }
+import ./helpers/attendance { hand_in }
 import ./helpers/curriculum { add_class, add_topic }
-import ./helpers/scheduling { add_weekly_time, cancel, clear_from_today }
+import ./helpers/scheduling { add_session, add_weekly_time, cancel, clear_from_today }
 import ./main { play, play_in_january }
 import ./schools/classroom { classroom }
 import ./schools/three_instructors { three_instructors }
@@ -66,5 +68,29 @@ test "of several classes, the cycle to fill is the first that teaches a short to
     expect office.send(Server.chores.list()) == [:fill_timetable(2, none)]
     add_weekly_time(office, 4, school.jo_id, class_id: truck)
     expect office.send(Server.chores.list()) == [:fill_timetable(2, truck)]
+  })
+}
+
+test "the notices come in a fixed order, and only one asks for another instructor" {
+  play_in_january(() => {
+    school = three_instructors()
+    office = school.office
+    hand_in(joined("ann"), add_session(office, school.a, school.ivo_id, span("2027-01-04")))
+    _ = clear_from_today(office, class_id: school.motorcycle)
+    for id in [copy school.ivo_id, copy school.jo_id] { set_fate(office, id, :disabled) }
+    expect office.open_tab("/").texts(css(".chores a, .chores small")) == [
+      "Fill the timetable",
+      "Fewer than two sessions are to come for 1 topic.",
+      "Set students' classes",
+      "There's no class yet for 1 student.",
+      "Find another instructor",
+      "ivo no longer teaches here, but has A on Jan 11.",
+      "Replace weekly times",
+      "ivo (ivo@example.com) no longer teaches here, but has 2 weekly times.",
+      "Replace weekly times",
+      "jo (jo@example.com) no longer teaches here, but has 1 weekly time.",
+      "See to claims that can't be decided",
+      "ivo (ivo@example.com) no longer teaches here, but has 1 claim waiting.",
+    ]
   })
 }

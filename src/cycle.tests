@@ -1,7 +1,7 @@
 import test_tabs { css }
 import server/scenarios { TestClient, wait }
 import ../share/timing { at, clock, day, span }
-import ./helpers/accounts { invited, joined, signed_in }
+import ./helpers/accounts { enrolled, invited, joined, signed_in }
 import ./helpers/attendance { finishes_on }
 import ./helpers/curriculum { add_topic, set_topic_minimum }
 import ./helpers/scheduling {
@@ -12,6 +12,7 @@ import ./main { play, play_in_january }
 import ./people
 import ./records { Slot, Topic }
 import ./schools/mondays { mondays }
+import ./schools/three_instructors { three_instructors }
 import ./timetable
 
 with scenarios
@@ -145,6 +146,29 @@ test "a fill from today doesn't invent a session at a time that has passed" with
       == ["Thu, Mar 4 at 6:00 PM · ivo", "Tue, Mar 9 at 6:00 PM · ivo"]
     tab.click("Add 2 sessions")
     expect march(office) == ["4 Signs", "9 Speed"]
+  })
+}
+
+test "a fill of the past is warned of, outlasts a clearing, and can be claimed" with test_tabs {
+  play_in_january(() => {
+    school = three_instructors()
+    tab = school.office.open_tab("/setup/cycle")
+    tab.type("First day", "2027-01-02")
+    tab.type("Last day", "2027-01-13")
+    tab.type("Begin with", school.a)
+    expect tab.is_visible("This starts in the past, so students can claim those sessions at once.")
+    expect tab.texts(css(".planned :is(strong, small)"))
+      == ["A", "Mon, Jan 4 at 6:00 PM · ivo", "B", "Wed, Jan 6 at 6:00 PM · jo"]
+    tab.click("Add 2 sessions")
+
+    tab.type("Clear from", "2027-01-01")
+    tab.click("Clear sessions")
+    tab.click("Remove")
+    expect tab.is_visible("Removed 8 sessions.")
+
+    ann = enrolled(school.office, "ann", [copy school.car]).0
+    expect ann.open_tab("/claims").texts(css(".unclaimed strong")) == ["B", "A"]
+    expect ann.open_tab("/plan").texts(css(".finish")) == ["No date yet"]
   })
 }
 

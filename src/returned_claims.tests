@@ -85,6 +85,33 @@ test "the mark outlasts a withdrawal and a restart, and has the latest reason" {
   })
 }
 
+test "Accept all gives a marked claim's other refusals first, and then accepts nothing" {
+  play_in_january(() => {
+    school = three_instructors()
+    (office, ivo) = (school.office, school.ivo)
+    held = add_session(office, school.a, school.ivo_id, span("2027-01-04"))
+    ann = enrolled(office, "ann", [copy school.car]).0
+    bo = enrolled(office, "bo", [copy school.car]).0
+    for student in [copy ann, copy bo] { hand_in(student, held) }
+    send_back(ivo, ann, held, "You were not there")
+    change_claim(ann, held, unchanged)
+    expect not ivo.open_tab("/review").has_text(css("main"), "Accept all")
+
+    marked = own_claim(ann, held)
+    expect school.kim.send(Server.reviews.accept_all(Seen.of([copy marked]))) fails e
+      and e.message == "Only the instructor who taught a session can decide its claims."
+    both = Server.reviews.accept_all(Seen.of([own_claim(bo, held), marked]))
+    expect ivo.send(both) fails e
+      and e.message == "A claim that has been returned can only be accepted by itself."
+    change_claim(ann, held, ClaimDetails { missed: 5, note: "" })
+    expect ivo.send(both) fails e and e.code == "changed_elsewhere"
+
+    expect ivo.send(Server.reviews.register(held)).claims.map(it => it.verdict)
+      == [:waiting, :waiting]
+    expect marks(ivo.open_tab("/review")) == ["Returned before: “You were not there”"]
+  })
+}
+
 test "a withdrawn claim doesn't keep its session from being changed, and its mark stays" {
   play(() => {
     (room, ann, (kim, kim_id)) = (classroom(), joined("ann"), invited("kim", :instructor))

@@ -6,9 +6,10 @@ import ./account
 import ./claims { ClaimDetails }
 import ./helpers/accounts { invited, joined }
 import ./helpers/attendance { accept, change_claim, hand_in, own_claim, send_back, withdraw }
-import ./helpers/scheduling { add_session }
-import ./main { play }
+import ./helpers/scheduling { add_session, cancel }
+import ./main { play, play_in_january }
 import ./schools/classroom { classroom }
+import ./schools/three_instructors { three_instructors }
 
 with scenarios
 
@@ -108,6 +109,25 @@ test "an instructor works through their own sessions' claims, oldest first" with
     expect own_claim(cy, room.held).verdict == :returned("You missed 45")
     tab.click("Accept bo (bo@example.com), Speed on Feb 23")
     expect tab.is_visible("No claims are waiting for you.") and tab.count(css(".count")) == 0
+  })
+}
+
+test "an instructor's last four weeks have just their own sessions that were held and have ended"
+    with test_tabs {
+  play_in_january(() => {
+    school = three_instructors()
+    (office, a, ivo_id) = (school.office, school.a, school.ivo_id)
+    for date in ["2026-12-11", "2026-12-12"] { _ = add_session(office, a, ivo_id, span(date)) }
+    for start in ["07:00", "08:30"] {
+      _ = add_session(office, a, ivo_id, span("2027-01-09", start))
+    }
+
+    cancel(office, add_session(office, a, ivo_id, span("2027-01-04")))
+    _ = add_session(office, school.b, school.jo_id, span("2027-01-06"))
+    expect school.ivo.open_tab("/review").texts(css(".taught small")) == [
+      "Sat, Jan 9 at 7:00 AM · ivo", "No claims",
+      "Sat, Dec 12, 2026 at 6:00 PM · ivo", "No claims",
+    ]
   })
 }
 

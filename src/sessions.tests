@@ -4,9 +4,10 @@ import server/scenarios { TestClient, wait }
 import ../share/timing { span }
 import ./helpers/accounts { invited, joined, signed_in }
 import ./helpers/curriculum { add_topic, edit_topic, set_topic_minimum }
-import ./helpers/scheduling { add_session, cancel, restore, seen_session }
-import ./main { play }
+import ./helpers/scheduling { add_session, cancel, move_session, restore, seen_session }
+import ./main { play, play_in_january }
 import ./people
+import ./schools/three_instructors { three_instructors }
 import ./timetable
 
 with scenarios
@@ -112,6 +113,24 @@ test "a new minimum reaches only the sessions to come, and has to fit in them" {
     expect set_topic_minimum(office, signs, 91) fails e
       and e.message == "The session on Mar 2 at 18:00 lasts only 90 minutes."
     expect ids.map(id => seen_session(office, id).value.minimum) == [80, 80, 85]
+  })
+}
+
+test "a past session keeps its minimum until it's put off, or put on another topic" {
+  play_in_january(() => {
+    school = three_instructors()
+    office = school.office
+    id = add_session(office, school.a, school.ivo_id, span("2027-01-04"))
+    set_topic_minimum(office, school.a, 85)
+    for (date, minimum) in [("2027-01-05", 80), ("2027-01-12", 85), ("2027-01-04", 85)] {
+      move_session(office, id, span(date))
+      expect seen_session(office, id).value.minimum == minimum
+    }
+
+    was = office.send(Server.timetable.session(id)).editable else never
+    on_b = SessionDetails { ..was, topic_id: school.b }
+    _ = office.send(Server.sessions.update(id, Edit.of(was, on_b)))
+    expect seen_session(office, id).value.minimum == 80
   })
 }
 

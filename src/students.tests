@@ -1,11 +1,14 @@
 import test_tabs { css }
 import server/scenarios
+import ../share/timing { span }
 import ./availability
-import ./helpers/accounts { invited, joined }
+import ./helpers/accounts { enrolled, invited, joined }
 import ./helpers/attendance { accept, hand_in }
-import ./main { play }
+import ./helpers/scheduling { add_session }
+import ./main { play, play_in_january }
 import ./reviews
 import ./schools/classroom { classroom }
+import ./schools/three_instructors { three_instructors }
 
 with scenarios
 
@@ -41,6 +44,40 @@ test "an instructor sees each student's progress, and opens one's record" with t
     expect tab.texts(css(".claims .minutes")) == ["87 of 90 min", "90 of 90 min"]
     expect tab.texts(css(".verdict")) == ["Waiting", "Accepted"]
     expect tab.is_disabled("Monday") and not tab.is_visible("Skip Signs on Mar 4")
+  })
+}
+
+test "a disabled student leaves the list, and their claim can still be accepted" with test_tabs {
+  play_in_january(() => {
+    school = three_instructors()
+    (ann, ann_id) = enrolled(school.office, "ann", [copy school.car])
+    hand_in(ann, add_session(school.office, school.a, school.ivo_id, span("2027-01-04")))
+    school.kim.send(Server.people.set_disabled(ann_id, true))
+    expect school.kim.open_tab("/students").count(css(".row-link")) == 0
+
+    school.ivo.open_tab("/review").click("Accept ann (ann@example.com), A on Jan 4")
+    school.kim.send(Server.people.set_disabled(ann_id, false))
+    expect school.kim.open_tab("/students").texts(css("tbody td"))
+      == ["ann ann@example.com", "Car", "1 of 2", "On the way", "Jan 13, 2027", "Jan 4, 2027"]
+  })
+}
+
+test "a student who has no date doesn't cost the next one in the list theirs" with test_tabs {
+  play_in_january(() => {
+    school = three_instructors()
+    students = ["ann", "bo"].map(name => enrolled(school.office, name, [copy school.car]).0)
+    tab = students[0].open_tab("/plan")
+    for weekday in ["Monday", "Wednesday"] { tab.click(weekday) }
+    expect tab.texts(css(".finish, .detail"))
+      == ["No date yet", "No suitable session is scheduled for 2 missing topics."]
+    expect tab.texts(css(".route :is(strong, small)"))
+      == ["A", "It's on offer only on Mondays.", "B", "It's on offer only on Wednesdays."]
+    expect tab.count(css(".shortcut")) == 0
+    expect school.ivo.open_tab("/students").texts(css(".row-link, td > .badge"))
+      == ["ann", "No date", "bo", "On the way"]
+
+    tab.click("Monday")
+    expect tab.texts(css(".shortcut")) == ["With Wednesdays too: Wed, Jan 13"]
   })
 }
 

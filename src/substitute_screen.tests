@@ -1,7 +1,7 @@
 import test_tabs { BrowserTab, css }
 import server/scenarios { wait }
 import ../share/timing { span }
-import ./helpers/accounts { invited, joined }
+import ./helpers/accounts { enrolled, invited, joined }
 import ./helpers/attendance { accept, hand_in }
 import ./helpers/scheduling { add_session, cancel, shown_on }
 import ./main { play_in_january }
@@ -153,6 +153,30 @@ test "a session that was taught this morning is listed apart, and changes only w
     hand_in(ann, morning)
     if is_ticked { return accept(school.kim, ann, morning) }
     expect accept(school.kim, ann, morning) fails e and e.kind is :forbidden
+  })
+}
+
+test "the tick takes in a canceled session that has begun, and never a claimed one" {
+  play_in_january(() => {
+    school = three_instructors()
+    (office, ann) = (school.office, enrolled(school.office, "ann", [copy school.car]).0)
+    held =
+      [4, 5, 6].map(date => add_session(office, school.a, school.ivo_id, span("2027-01-0{date}")))
+    hand_in(ann, held[0])
+    cancel(office, held[1])
+    tab = open_form(school, "2027-01-04", "2027-01-11")
+    expect listed(tab, "Sessions that stay") == ["Mon, Jan 4 at 6:00 PM · ivo"]
+    expect listed(tab, "Sessions that have begun")
+      == ["Tue, Jan 5 at 6:00 PM · ivo", "Wed, Jan 6 at 6:00 PM · ivo"]
+    expect tab.texts(css("li:has(.badge) :is(small, .badge)"))
+      == ["Tue, Jan 5 at 6:00 PM · ivo", "Canceled"]
+    expect tab.texts(css("main button")) == ["Change 1 session"]
+
+    tab.click(tick)
+    tab.click("Change 3 sessions")
+    expect school.taught_by("kim") == "A on Jan 5, A on Jan 6, A on Jan 11"
+    expect shown_on(office, "2027-01-05").is_canceled
+    expect shown_on(office, "2027-01-04").instructor == "ivo"
   })
 }
 
