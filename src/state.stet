@@ -12,6 +12,8 @@ import ./records {
 }
 import ./roles { Role }
 
+part state/lookups, state/older_skips
+
 pub type State {
   pub school: School = School {},
 
@@ -58,28 +60,6 @@ pub ClaimIndexes is store.Indexes<ClaimKey, Private<Attendance>> {
   }
 }
 
-pub fn State.is_claimed(self, session_id: Str) -> Bool {
-  @claims.count_by(it => it.session, session_id) > 0
-}
-
-pub fn State.has_standing_claim(self, session_id: Str) -> Bool {
-  @claims.count_by(it => it.standing, session_id) > 0
-}
-
-pub fn State.has_topic_for(self, class_id: Str) -> Bool {
-  @topics.all().values().any(topic => topic.class_ids.has(class_id))
-}
-
-pub fn State.has_time_for(self, class_id: Str) -> Bool {
-  claim result == any id: Text { @slots.row(id) is some(slot) and slot.class_id == class_id }
-
-  @slots.all().values().any(slot => slot.class_id == class_id)
-}
-
-pub fn State.has_cycle_session_for(self, class_id: Str) -> Bool {
-  @sessions.all().values().any(session => session.cycle_class_id == class_id)
-}
-
 // `day` goes by the day's number, since a proof can't follow a range of dates through an index.
 pub data SessionIndexes { day: store.Index<Int>, topic: store.Index<Text> }
 
@@ -88,102 +68,6 @@ pub SessionIndexes is store.Indexes<Text, Session> {
     @day.add(session.span.day.day_number())
     @topic.add(session.topic_id)
   }
-}
-
-// The sessions on these days and those between, with their ids, in the order that they start.
-pub fn State.sessions_between(self, first: time.Date, last: time.Date) -> List<(Text, Session)> {
-  days = @sessions.all_by(it => it.day).from(first.day_number()).through(last.day_number())
-  by_start(days.to_list())
-}
-
-pub fn State.sessions_from(self, first: time.Date) -> List<(Text, Session)> {
-  claim every (id, session) in result { @sessions.row(id) == session }
-  claim every (_, session) in result { session.span.day.day_number() >= first.day_number() }
-  claim every id: Text {
-    if @sessions.row(id) is some(session) and session.span.day.day_number() >= first.day_number() {
-      result.has((id, session))
-    }
-  }
-
-  rows = @sessions.all_by(it => it.day).from(first.day_number()).to_list()
-  prove every (_, session) in rows { session.span.day.day_number() >= first.day_number() }
-  by_start(rows)
-}
-
-fn by_start(rows: [(Text, Session)]) -> List<(Text, Session)> {
-  claim is_permutation(result, rows)
-
-  rows.sorted_by(((_, session)) => session.span.starts())
-}
-
-// No session but the one with this id takes place during `span`.
-pub spec fn State.is_free(self, id: Str?, span: Span) -> Bool {
-  every other_id: Text {
-    if @sessions.row(other_id) is some(other) and other_id != id and not other.is_canceled {
-      not other.span.overlaps(span)
-    }
-  }
-}
-
-pub spec fn State.has_no_overlap(self) -> Bool {
-  every id: Text {
-    if @sessions.row(id) is some(session) and not session.is_canceled { @is_free(id, session.span) }
-  }
-}
-
-pub proof fn new_state_has_no_overlap() { claim State {}.has_no_overlap() }
-
-// Returns a session, other than the one with this id, that takes place during `span`. Sessions end
-// by midnight, so only one on the same day can.
-pub fn State.clash(self, id: Str?, span: Span) -> Session? {
-  claim (result is none) == @is_free(id, span)
-
-  for row in @sessions.all_with_key(it => it.day, span.day.day_number()) {
-    other = row.value()
-    if row.key() != id and not other.is_canceled and other.span.overlaps(span) { return other }
-  }
-
-  none
-}
-
-// Whether the office has called off a session during `span`, as for a holiday.
-pub fn State.is_called_off(self, span: Span) -> Bool {
-  claim result == any id: Text {
-    @sessions.row(id) is some(session) and session.is_canceled and session.span.overlaps(span)
-  }
-
-  that_day = @sessions.all_with_key(it => it.day, span.day.day_number()).values()
-  that_day.any(session => session.is_canceled and session.span.overlaps(span))
-}
-
-// Gives each skip that an earlier release saved the time that its session has. A start runs this.
-pub fn State.carry_over_skips(edit self) {
-  for student_id in @availability.all().keys() {
-    invariant every id: Text {
-      identical(@availability.row(id), (old self).availability.row(id))
-        or (opened((old self).availability.row(id)) is some(was)
-          and @availability.row(id)?.owner == id
-          and if (old self).carried_over(was) returns carried {
-            opened(@availability.row(id)) == carried
-          })
-    }
-
-    saved = opened(@availability.get(student_id)) else continue
-    if saved.skipped_ids.is_empty() { continue }
-    @availability.put(student_id, Private(student_id, @carried_over(saved)))
-  }
-}
-
-// A session that has been removed has no time to give.
-fn State.carried_over(self, saved: Availability) -> Availability {
-  claim result.weekdays == saved.weekdays and result.skipped_ids.is_empty()
-  claim every skip: Span {
-    result.skips.has(skip)
-      == (saved.skips.has(skip) or any id in saved.skipped_ids { @sessions.row(id)?.span == skip })
-  }
-
-  times = saved.skipped_ids.filter_map(id => @sessions.get(id)?.span)
-  Availability { ..saved, skips: saved.skips + times, skipped_ids: [] }
 }
 
 pub const database = saved_state.Database<State>.new()
@@ -490,9 +374,6 @@ pub State is saved_state.Stored {
     checks.guard_rule("the class of a weekly time or a cycle exists", cycle_exists)
   }
 }
-
-// None stands for the main cycle.
-fn State.is_cycle(self, class_id: Text?) -> Bool { @classes.has(class_id else return true) }
 
 // All of a session but whether it's canceled.
 fn terms(row: Session?) -> (Text, Text, Span, Int, Bool, Text?)? {
