@@ -88,7 +88,9 @@ pub State is saved_state.Stored {
   staff_role = Role.instructor.rank()  // The lowest rank for an export that takes `Staff`.
 
   // This runs after every change, whichever mutation, job or sign-up made it. If a rule is broken,
-  // nothing is saved.
+  // nothing is saved. Each rule begins with what it says, and the `proved require` after it has it
+  // proved too. Keep the `all_changes` calls here, since in a helper they'd fail the proofs of the
+  // mutations that loop.
   fn rules(before: State, after: State, edit tx: saved_state.Tx) {
     State {
       school,
@@ -103,205 +105,233 @@ pub State is saved_state.Stored {
       past_returns,
     } = after
 
-    only_own_name = names.all_changes(before.names, (member_id, _, _) => member_id == tx.user_id)
+    (is_staff, is_office) = (tx.role >= Role.instructor.rank(), tx.role >= Role.office.rank())
+
+    // ## Names and the school's set-up
+
     tx.guard_rule(
       "only staff can set someone else's name",
-      only_own_name or tx.role >= Role.instructor.rank(),
+      is_staff or names.all_changes(before.names, (member_id, _, _) => member_id == tx.user_id),
     )
 
-    is_set_up_unchanged = school == before.school
-      and classes.all_changes(before.classes, (_, _, _) => false)
-      and topics.all_changes(before.topics, (_, _, _) => false)
-      and slots.all_changes(before.slots, (_, _, _) => false)
-      and sessions.all_changes(before.sessions, (_, _, _) => false)
-    only_office = is_set_up_unchanged or tx.role >= Role.office.rank()
-    kept_only_office = tx.keeps_rule("only the office changes the school's set-up", only_office)
-    proved require kept_only_office
+    only_office_sets_up = tx.keeps_rule(
+      "only the office changes the school's set-up",
+      is_office
+        or (school == before.school
+          and classes.all_changes(before.classes, (_, _, _) => false)
+          and topics.all_changes(before.topics, (_, _, _) => false)
+          and slots.all_changes(before.slots, (_, _, _) => false)
+          and sessions.all_changes(before.sessions, (_, _, _) => false)),
+    )
+    proved require only_office_sets_up
 
-    are_classes_unchanged = enrollments.all_changes(before.enrollments, (_, _, _) => false)
-    only_office_enrolls = are_classes_unchanged or tx.role >= Role.office.rank()
-    kept_enrolls = tx.keeps_rule("only the office changes a student's classes", only_office_enrolls)
-    proved require kept_enrolls
+    // ## A student's classes
 
-    claims_stay = are_classes_unchanged or claims.all_changes(before.claims, (_, _, _) => false)
-    kept_claims_stay = tx.keeps_rule("changing a student's classes touches no claim", claims_stay)
-    proved require kept_claims_stay
+    are_enrollments_unchanged = enrollments.all_changes(before.enrollments, (_, _, _) => false)
+    only_office_enrolls = tx.keeps_rule(
+      "only the office changes a student's classes",
+      are_enrollments_unchanged or is_office,
+    )
+    proved require only_office_enrolls
+
+    enrolling_touches_no_claim = tx.keeps_rule(
+      "changing a student's classes touches no claim",
+      are_enrollments_unchanged or claims.all_changes(before.claims, (_, _, _) => false),
+    )
+    proved require enrolling_touches_no_claim
 
     // This isn't among the invariants, since they can't look inside a student's row.
-    enrolled_class_exists = enrollments.all_changes(before.enrollments, (_, _, new_row) => {
-      enrolled_in(new_row).all(id => classes.has(id))
-    })
-      and classes.all_changes(before.classes, (id, _, _) => {
-        classes.has(id) or not enrollments.all().values().any(row => enrolled_in(row).has(id))
+    tx.guard_rule(
+      "a student's classes exist",
+      enrollments.all_changes(before.enrollments, (_, _, new_row) => {
+        enrolled_in(new_row).all(id => classes.has(id))
       })
+        and classes.all_changes(before.classes, (id, _, _) => {
+          classes.has(id) or not enrollments.all().values().any(row => enrolled_in(row).has(id))
+        }),
+    )
 
-    tx.guard_rule("a student's classes exist", enrolled_class_exists)
+    // ## A student's weekdays and skips
 
     // Carrying their skips over says nothing new.
-    only_own_days = availability.all_changes(
-      before.availability,
-      (student_id, old_row, new_row) => {
+    only_student_sets_days = tx.keeps_rule(
+      "only a student says when they can come",
+      availability.all_changes(before.availability, (student_id, old_row, new_row) => {
         student_id == tx.user_id
           or (opened(old_row) is some(was) and opened(new_row) == before.carried_over(was))
-      },
+      }),
     )
+    proved require only_student_sets_days
 
-    kept_own_days = tx.keeps_rule("only a student says when they can come", only_own_days)
-    proved require kept_own_days
+    // ## Handing in a claim
 
-    // Anyone else can only give a verdict, which the next rule keeps for the instructor.
-    only_own_claims = claims.all_changes(before.claims, ((student_id, _), old_row, new_row) => {
-      student_id == tx.user_id or (statement(old_row) == statement(new_row) and is_decided(new_row))
-    })
+    // Anyone else can only give a verdict, which `only_teacher_decides` keeps for the instructor.
+    only_own_claims = tx.keeps_rule(
+      "only its student hands in, changes or withdraws a claim",
+      claims.all_changes(before.claims, ((student_id, _), old_row, new_row) => {
+        student_id == tx.user_id
+          or (statement(old_row) == statement(new_row) and is_decided(new_row))
+      }),
+    )
+    proved require only_own_claims
 
-    kept_own_claims =
-      tx.keeps_rule("only its student hands in, changes or withdraws a claim", only_own_claims)
-    proved require kept_own_claims
+    staff_do_not_claim = tx.keeps_rule(
+      "only students claim sessions",
+      not is_staff or claims.all_changes(before.claims, (_, old_row, _) => old_row is not none),
+    )
+    proved require staff_do_not_claim
 
-    only_students = tx.role < Role.instructor.rank()
-      or claims.all_changes(before.claims, (_, old_row, _) => old_row is not none)
-    kept_only_students = tx.keeps_rule("only students claim sessions", only_students)
-    proved require kept_only_students
+    is_not_self_taught = tx.keeps_rule(
+      "nobody claims a session that they taught",
+      claims.all_changes(before.claims, ((student_id, session_id), old_row, _) => {
+        old_row is not none or sessions.get(session_id)?.instructor_id != student_id
+      }),
+    )
+    proved require is_not_self_taught
 
-    only_teacher = claims.all_changes(
-      before.claims,
-      ((student_id, session_id), old_row, new_row) => {
+    session_was_held = tx.keeps_rule(
+      "a claim is for a session that was held and has ended",
+      claims.all_changes(before.claims, ((_, session_id), old_row, new_row) => {
+        if old_row is not none or new_row is none { return true }
+        session = sessions.get(session_id) else return false
+        not session.is_canceled and session.span.has_ended(school.wall_time(tx.now))
+      }),
+    )
+    proved require session_was_held
+
+    minutes_fit = tx.keeps_rule(
+      "a claim has at least one minute attended",
+      claims.all_changes(before.claims, ((_, session_id), old_row, new_row) => {
+        (missed, _, _) = statement(new_row) else return true
+        statement(old_row) == statement(new_row)
+          or (sessions.get(session_id) is some(session) and missed < session.span.length)
+      }),
+    )
+    proved require minutes_fit
+
+    // ## Deciding a claim
+
+    only_teacher_decides = tx.keeps_rule(
+      "only the instructor who taught a session decides its claims",
+      claims.all_changes(before.claims, ((student_id, session_id), old_row, new_row) => {
         has_taught = before.sessions.get(session_id)?.instructor_id == tx.user_id
-        is_staff = tx.role >= Role.instructor.rank()
         not is_decision(old_row, new_row) or (has_taught and is_staff and student_id != tx.user_id)
-      },
+      }),
     )
+    proved require only_teacher_decides
 
-    kept_only_teacher =
-      tx.keeps_rule("only the instructor who taught a session decides its claims", only_teacher)
-    proved require kept_only_teacher
+    return_is_remembered = tx.keeps_rule(
+      "a return is remembered until the next decision",
+      claims.all_changes(before.claims, (key, _, _) => has_right_past_return(before, after, key))
+        and past_returns.all_changes(before.past_returns, (key, _, _) => {
+          has_right_past_return(before, after, key)
+        }),
+    )
+    proved require return_is_remembered
 
-    return_kept = claims.all_changes(before.claims, (key, _, _) => keeps_return(before, after, key))
-      and past_returns.all_changes(
-        before.past_returns,
-        (key, _, _) => keeps_return(before, after, key),
-      )
-    kept_return = tx.keeps_rule("a return is remembered until the next decision", return_kept)
-    proved require kept_return
+    // ## What's fixed about a session
 
-    only_held = claims.all_changes(before.claims, ((_, session_id), old_row, new_row) => {
-      if old_row is not none or new_row is none { return true }
-      session = sessions.get(session_id) else return false
-      not session.is_canceled and session.span.has_ended(school.wall_time(tx.now))
-    })
-
-    kept_only_held =
-      tx.keeps_rule("a claim is for a session that was held and has ended", only_held)
-    proved require kept_only_held
-
-    minutes_fit = claims.all_changes(before.claims, ((_, session_id), old_row, new_row) => {
-      (missed, _, _) = statement(new_row) else return true
-      statement(old_row) == statement(new_row)
-        or (sessions.get(session_id) is some(session) and missed < session.span.length)
-    })
-
-    kept_minutes_fit = tx.keeps_rule("a claim has at least one minute attended", minutes_fit)
-    proved require kept_minutes_fit
-
-    not_self_taught = claims.all_changes(before.claims, ((student_id, session_id), old_row, _) => {
-      old_row is not none or sessions.get(session_id)?.instructor_id != student_id
-    })
-
-    kept_not_self_taught =
-      tx.keeps_rule("nobody claims a session that they taught", not_self_taught)
-    proved require kept_not_self_taught
-
-    claimed_stay = sessions.all_changes(before.sessions, (id, old_row, new_row) => {
-      old_row is none or not after.is_claimed(id) or terms(old_row) == terms(new_row)
-    })
-
-    kept_claimed =
-      tx.keeps_rule("a session that has claims is only canceled or restored", claimed_stay)
-    proved require kept_claimed
-
-    not_claimed_if_canceled = claims.all_changes(before.claims, ((_, session_id), _, new_row) => {
-      not is_standing(new_row) or sessions.get(session_id)?.is_canceled != true
-    })
-      and sessions.all_changes(before.sessions, (id, old_row, new_row) => {
-        is_canceling = new_row?.is_canceled == true and old_row?.is_canceled != true
-        not is_canceling or not after.has_standing_claim(id)
-      })
-
-    kept_not_claimed =
-      tx.keeps_rule("a canceled session has no waiting or accepted claim", not_claimed_if_canceled)
-    proved require kept_not_claimed
-
-    canceled_stay = sessions.all_changes(before.sessions, (_, old_row, new_row) => {
-      old_row?.is_canceled != true or new_row is not none
-    })
-
-    kept_canceled = tx.keeps_rule("a canceled session isn't removed", canceled_stay)
-    proved require kept_canceled
-
-    // The office may still put one there by hand.
-    not_filled_over = sessions.all_changes(before.sessions, (_, old_row, new_row) => {
-      (none, some(added)) = (old_row, new_row) else return true
-      not added.is_in_cycle or not before.is_called_off(added.span)
-    })
-
-    kept_not_filled =
-      tx.keeps_rule("the cycle puts no session over a canceled one", not_filled_over)
-    proved require kept_not_filled
-
-    stays_in_cycle = sessions.all_changes(before.sessions, (_, old_row, new_row) => {
-      (some(was), some(session)) = (old_row, new_row) else return true
-      session.is_in_cycle == was.is_in_cycle and session.cycle_class_id == was.cycle_class_id
-    })
-
-    kept_cycle = tx.keeps_rule("a session stays in the cycle that added it", stays_in_cycle)
-    proved require kept_cycle
-
-    // A session takes a new minimum only if it's put on another topic, or moved to a time to come.
-    begun_keep_minimum = sessions.all_changes(before.sessions, (_, old_row, new_row) => {
-      was = old_row else return true
-      now = school.wall_time(tx.now)
-      session = new_row else return not was.span.has_begun(now)
-      session.minimum == was.minimum
-        or session.topic_id != was.topic_id
-        or not session.span.has_begun(now)
-    })
-
-    kept_minimum =
-      tx.keeps_rule("a session that has begun stays, and keeps its minimum", begun_keep_minimum)
-    proved require kept_minimum
-
-    only_topics_minimum = sessions.all_changes(before.sessions, (_, old_row, new_row) => {
-      session = new_row else return true
-      (old_row?.topic_id == session.topic_id and old_row?.minimum == session.minimum)
-        or topics.get(session.topic_id)?.minimum == session.minimum
-    })
-
-    kept_topics_minimum =
-      tx.keeps_rule("a session is only given its topic's minimum", only_topics_minimum)
-    proved require kept_topics_minimum
-
-    // That includes a canceled one, which may yet be held. A session to come has claims only if the
-    // school's clocks have gone back.
-    minimum_reaches = topics.all_changes(before.topics, (topic_id, old_row, new_row) => {
-      (some(was), some(topic)) = (old_row, new_row) else return true
-      if topic.minimum == was.minimum { return true }
-      now = school.wall_time(tx.now)
-      sessions.all_with_key(it => it.topic, topic_id).to_list().all(((id, session)) => {
-        session.minimum == topic.minimum or session.span.has_begun(now) or after.is_claimed(id)
-      })
-    })
-
-    kept_reaches = tx.keeps_rule("a new minimum reaches every session to come", minimum_reaches)
-    proved require kept_reaches
-
-    // Every change keeps these true of all the rows. The guard against overlaps is in `invariants`,
-    // which a start runs too.
+    // No two sessions overlap. The guard for that is in `invariants`, which a start runs too.
     if not tx.skips_proof {
       proved require if before.has_no_overlap() { after.has_no_overlap() }
+    }
+
+    claims_fix_the_terms = tx.keeps_rule(
+      "a session that has claims is only canceled or restored",
+      sessions.all_changes(before.sessions, (id, old_row, new_row) => {
+        old_row is none or not after.is_claimed(id) or terms(old_row) == terms(new_row)
+      }),
+    )
+    proved require claims_fix_the_terms
+
+    stays_in_cycle = tx.keeps_rule(
+      "a session stays in the cycle that added it",
+      sessions.all_changes(before.sessions, (_, old_row, new_row) => {
+        (some(was), some(session)) = (old_row, new_row) else return true
+        session.is_in_cycle == was.is_in_cycle and session.cycle_class_id == was.cycle_class_id
+      }),
+    )
+    proved require stays_in_cycle
+
+    // ## Canceled sessions
+
+    canceled_is_not_attended = tx.keeps_rule(
+      "a canceled session has no waiting or accepted claim",
+      claims.all_changes(before.claims, ((_, session_id), _, new_row) => {
+        not is_standing(new_row) or sessions.get(session_id)?.is_canceled != true
+      })
+        and sessions.all_changes(before.sessions, (id, old_row, new_row) => {
+          is_canceling = new_row?.is_canceled == true and old_row?.is_canceled != true
+          not is_canceling or not after.has_standing_claim(id)
+        }),
+    )
+    proved require canceled_is_not_attended
+
+    // So that stays true of all the rows, and not just those that changed.
+    if not tx.skips_proof {
       proved require if before.canceled_have_no_standing_claim() {
         after.canceled_have_no_standing_claim()
       }
     }
+
+    canceled_is_not_removed = tx.keeps_rule(
+      "a canceled session isn't removed",
+      sessions.all_changes(before.sessions, (_, old_row, new_row) => {
+        old_row?.is_canceled != true or new_row is not none
+      }),
+    )
+    proved require canceled_is_not_removed
+
+    // The office may still put one there by hand.
+    canceled_is_not_filled_over = tx.keeps_rule(
+      "the cycle puts no session over a canceled one",
+      sessions.all_changes(before.sessions, (_, old_row, new_row) => {
+        (none, some(added)) = (old_row, new_row) else return true
+        not added.is_in_cycle or not before.is_called_off(added.span)
+      }),
+    )
+    proved require canceled_is_not_filled_over
+
+    // ## Minimums
+
+    // A session takes a new minimum only if it's put on another topic, or moved to a time to come.
+    begun_keeps_minimum = tx.keeps_rule(
+      "a session that has begun stays, and keeps its minimum",
+      sessions.all_changes(before.sessions, (_, old_row, new_row) => {
+        was = old_row else return true
+        now = school.wall_time(tx.now)
+        session = new_row else return not was.span.has_begun(now)
+        session.minimum == was.minimum
+          or session.topic_id != was.topic_id
+          or not session.span.has_begun(now)
+      }),
+    )
+    proved require begun_keeps_minimum
+
+    minimum_comes_from_topic = tx.keeps_rule(
+      "a session is only given its topic's minimum",
+      sessions.all_changes(before.sessions, (_, old_row, new_row) => {
+        session = new_row else return true
+        (old_row?.topic_id == session.topic_id and old_row?.minimum == session.minimum)
+          or topics.get(session.topic_id)?.minimum == session.minimum
+      }),
+    )
+    proved require minimum_comes_from_topic
+
+    // That includes a canceled one, which may yet be held. A session to come has claims only if the
+    // school's clocks have gone back.
+    new_minimum_reaches_all = tx.keeps_rule(
+      "a new minimum reaches every session to come",
+      topics.all_changes(before.topics, (topic_id, old_row, new_row) => {
+        (some(was), some(topic)) = (old_row, new_row) else return true
+        if topic.minimum == was.minimum { return true }
+        now = school.wall_time(tx.now)
+        sessions.all_with_key(it => it.topic, topic_id).to_list().all(((id, session)) => {
+          session.minimum == topic.minimum or session.span.has_begun(now) or after.is_claimed(id)
+        })
+      }),
+    )
+    proved require new_minimum_reaches_all
   }
 
   // These hold for all of the rows, and a new release tests them before it starts.
@@ -404,7 +434,7 @@ pub fn is_decided(stored: Private<Attendance>?) -> Bool {
 }
 
 // While a claim is decided, its verdict has any reason. Otherwise `past_returns` has to.
-fn keeps_return(before: State, after: State, key: ClaimKey) -> Bool {
+fn has_right_past_return(before: State, after: State, key: ClaimKey) -> Bool {
   kept = opened(after.past_returns.get(key))
   if is_decided(after.claims.get(key)) { return kept is none }
   if opened(before.claims.get(key))?.verdict is some(:returned(reason)) {
