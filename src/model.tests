@@ -520,14 +520,14 @@ fn Model.stand_in(edit self, cast: Cast, edit rng: random.Rng) {
     last_day: last.map(it => date_at(it * 24)),
   }
 
-  :ready(offer) = cast.office.send(Server.substitutes.preview(asked)) else {
+  :ready(affected) = cast.office.send(Server.substitutes.preview(asked)) else {
     expect changed.is_empty() and begun.is_empty()
     return
   }
 
-  expect offer.begun.map(it => it.id).sorted() == begun.sorted()
+  expect affected.begun.map(it => it.id).sorted() == begun.sorted()
   if changed.is_empty() {
-    expect not begun.is_empty() and offer.to_come.is_empty()
+    expect not begun.is_empty() and affected.to_come.is_empty()
     expect substitute(cast.office, asked) fails e and e.kind is :invalid
     return
   }

@@ -3,6 +3,7 @@ import calls { CallError, Seen }
 import time
 import server/backend { Now, Staff, Tx }
 import server/members { Members }
+import ../share/affected { Affected }
 import ../share/timing { WallTime }
 import ./access
 import ./planner { Finish }
@@ -37,33 +38,20 @@ export query candidates(staff: Staff, now: Now) -> Candidates {
   }
 }
 
-// The absent instructor's sessions on those days, each list in the order that they start.
-pub data Offer {
-  to_come: List<ShownSession>,
-  begun: List<ShownSession>,    // These change too if the substitute taught them.
-  claimed: List<ShownSession>,  // These stay.
-}
-
-pub type Preview = ready(Offer) | refused(Text)
+pub type Preview = ready(Affected<ShownSession>) | refused(Text)
 
 export query preview(staff: Staff, now: Now, substitution: Substitution) -> Preview {
   access.check_is_office(staff)
-  db = database.state()
+  (db, accounts) = (database.state(), database.members())
   wall_time = db.school.wall_time(now)
-  unclaimed = to_hand_over(
-    db,
-    database.members(),
-    substitution,
-    wall_time,
-  ) catch CallError(refusal) {
+  affected = sort_out(db, accounts, substitution, wall_time) catch CallError(refusal) {
     return :refused(refusal.message)
   }
 
-  claimed = missed_by_absent(db, substitution).filter(((id, _)) => db.is_claimed(id))
-  :ready(Offer {
-    to_come: all_shown(db, unclaimed.filter(((_, it)) => not it.span.has_begun(wall_time))),
-    begun: all_shown(db, unclaimed.filter(((_, it)) => it.span.has_begun(wall_time))),
-    claimed: all_shown(db, claimed),
+  :ready(Affected {
+    to_come: all_shown(db, affected.to_come),
+    begun: all_shown(db, affected.begun),
+    claimed: all_shown(db, affected.claimed),
   })
 }
 
@@ -125,8 +113,7 @@ export mutation hand_over(
 
   access.check_is_office(staff)
   wall_time = db.school.wall_time(now)
-  changing = to_hand_over(db, tx.members, substitution, wall_time)
-    .filter(((_, it)) => has_taught or not it.span.has_begun(wall_time))
+  changing = sort_out(db, tx.members, substitution, wall_time).changing(has_taught)
   seen.check_unchanged(all_shown(db, changing))
   if changing.is_empty() { fail calls.invalid("Each of those sessions has begun.") }
   for done, (id, session) in changing {
@@ -146,23 +133,66 @@ export mutation hand_over(
   changing.size
 }
 
-// A session that has claims keeps its instructor, who is the one to decide them.
-fn to_hand_over(
+// The refusals that don't depend on the tick all belong here, so that the preview gives them too.
+fn sort_out(
   db: State,
   accounts: Members,
   substitution: Substitution,
   now: WallTime,
-) -> List<(Text, Session)> {
+) -> Affected<(Text, Session)> {
   claim if succeeds {
-    every (id, session) in result { db.sessions.row(id) == session }
+    every (id, session) in result.to_come {
+      db.sessions.row(id) == session
+        and is_due(db, substitution, id)
+        and not session.span.has_begun(now)
+    }
+  }
+
+  claim if succeeds {
+    every (id, session) in result.begun {
+      db.sessions.row(id) == session
+        and is_due(db, substitution, id)
+        and session.span.has_begun(now)
+    }
   }
 
   claim if succeeds {
     every id: Text {
-      is_due(db, substitution, id) == any row in result { row.0 == id }
+      if is_due(db, substitution, id) and db.sessions.row(id) is some(session) {
+        result.to_come.has((id, session)) or result.begun.has((id, session))
+      }
     }
   }
 
+  check_choices(db, accounts, substitution, now)
+  missed = missed_by_absent(db, substitution)
+  if missed.is_empty() {
+    fail calls.invalid("That instructor has no session on those days.")
+  }
+
+  var affected = Affected<(Text, Session)> {}
+  for done, (id, session) in missed {
+    invariant every row in missed[..done] {
+      db.is_claimed(row.0) or affected.to_come.has(row) or affected.begun.has(row)
+    }
+
+    if db.is_claimed(id) {
+      affected.claimed.push((id, session))
+    } else if session.span.has_begun(now) {
+      affected.begun.push((id, session))
+    } else {
+      affected.to_come.push((id, session))
+    }
+  }
+
+  if affected.to_come.is_empty() and affected.begun.is_empty() {
+    fail calls.invalid("Students have claimed each of those sessions, so they can't be changed.")
+  }
+
+  affected
+}
+
+fn check_choices(db: State, accounts: Members, substitution: Substitution, now: WallTime) {
   Substitution { absent_id, substitute_id, first_day, last_day } = substitution
   if substitute_id == absent_id { fail calls.invalid("Choose someone else as the substitute.") }
   sessions.check_can_teach(db, accounts, substitute_id)
@@ -171,18 +201,6 @@ fn to_hand_over(
     sessions.check_is_near(last, now)
     if last < first_day { fail calls.invalid("The last day is before the first.") }
   }
-
-  missed = missed_by_absent(db, substitution)
-  if missed.is_empty() {
-    fail calls.invalid("That instructor has no session on those days.")
-  }
-
-  unclaimed = missed.filter(((id, _)) => not db.is_claimed(id))
-  if unclaimed.is_empty() {
-    fail calls.invalid("Students have claimed each of those sessions, so they can't be changed.")
-  }
-
-  unclaimed
 }
 
 fn missed_by_absent(db: State, substitution: Substitution) -> List<(Text, Session)> {

@@ -198,7 +198,7 @@ test "a session that has a claim keeps its instructor, whatever has become of th
 
     expect office.send(Server.substitutes.hand_over(asked, Seen.of(both), has_taught: true)) fails e
       and e.code == "changed_elsewhere"
-    expect office.send(Server.substitutes.preview(asked)) == :ready(Offer {
+    expect office.send(Server.substitutes.preview(asked)) == :ready(Affected {
       to_come: [shown_on(office, "2027-01-11")],
       begun: [],
       claimed: [shown_on(office, "2027-01-04")],

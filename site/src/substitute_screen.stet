@@ -5,8 +5,9 @@ import icons { Icon }
 import router
 import time
 import widgets/toasts
+import ../../share/affected { Affected }
 import ../../src/sessions { Choice, ShownSession }
-import ../../src/substitutes { Candidates, Offer, Substitution }
+import ../../src/substitutes { Candidates, Substitution }
 import ./layout { Field, Shell }
 import ./parts { SessionTitle }
 
@@ -98,22 +99,22 @@ view SubstitutePreview(substitution: Substitution) {
   match @preview {
     none => <p class="muted">"Working it out…"</p>
     some(:refused(why)) => <p class="alert warning">{why}</p>
-    some(:ready(offer)) => <OfferedSessions substitution={substitution} offer={offer}/>
+    some(:ready(affected)) => <AffectedSessions substitution={substitution} affected={affected}/>
   }
 }
 
 // This starts over whenever a field changes, so a tick is never carried to other days or people.
-view OfferedSessions(substitution: Substitution, offer: Offer) {
+view AffectedSessions(substitution: Substitution, affected: Affected<ShownSession>) {
   var has_taught = false
-  live changing = if @has_taught { offer.begun + offer.to_come } else { offer.to_come }
+  live changing = affected.changing(@has_taught)
 
-  if not offer.claimed.is_empty() {
+  if not affected.claimed.is_empty() {
     <p class="alert warning">"Sessions that students have claimed keep their instructor:"</p>
-    <SessionList label="Sessions that stay" listed={offer.claimed}/>
+    <SessionList label="Sessions that stay" listed={affected.claimed}/>
   }
-  if not offer.begun.is_empty() or @has_taught {
+  if not affected.begun.is_empty() or @has_taught {
     <h2>"These have already begun"</h2>
-    <SessionList label="Sessions that have begun" listed={offer.begun}/>
+    <SessionList label="Sessions that have begun" listed={affected.begun}/>
 
     // If this were tied, a reload or Back would try to put it back, and would lose the days.
     <label>

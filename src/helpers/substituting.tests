@@ -20,8 +20,8 @@ pub fn shown_for(
   substitution: Substitution,
   has_taught: Bool = false,
 ) -> List<ShownSession> {
-  :ready(offer) = office.send(Server.substitutes.preview(substitution)) else never
-  if has_taught { offer.begun + offer.to_come } else { offer.to_come }
+  :ready(affected) = office.send(Server.substitutes.preview(substitution)) else never
+  if has_taught { affected.begun + affected.to_come } else { affected.to_come }
 }
 
 pub fn substitute(office: TestClient, substitution: Substitution, has_taught: Bool = false) -> Int {
