@@ -90,9 +90,9 @@ test "someone who has left is offered only as absent, and only the office gets t
     school.office.send(Server.people.set_role(school.jo_id, :student))
     tab = school.office.open_tab("/timetable/substitute")
     (office, kim) = ("Office (admin@example.com)", "kim (kim@example.com)")
-    expect tab.texts(css("label:nth-of-type(1) option"))
+    expect tab.texts(css(".card > :nth-child(1) option"))
       == ["Choose…", office, "ivo (ivo@example.com)", "jo (jo@example.com)", kim]
-    expect tab.texts(css("label:nth-of-type(2) option")) == ["Choose…", office, kim]
+    expect tab.texts(css(".card > :nth-child(2) option")) == ["Choose…", office, kim]
   })
 }
 

@@ -1,5 +1,5 @@
 // Small pieces that several screens draw.
-import ../../src/sessions { ShownSession }
+import ../../src/sessions { Choice, ShownSession }
 import ./words
 
 // A topic's number in the cycle, drawn as a road sign. An extra topic has a plus.
@@ -18,6 +18,19 @@ pub view SessionTitle(session: ShownSession, children: view() = view() {}) {
       <small>"{words.date_and_time(session.span)} · {session.instructor}"</small>
       children()
     </div>
+  </div>
+}
+
+// A select and its label, laid out as a `Field` is. Its value is "" until something is chosen.
+pub view Choose(label: Str, choices: [Choice], ...select) {
+  <div>
+    <label>
+      {label}
+      <select ...>
+        <option value="">"Choose…"</option>
+        for choice in choices { <option value={choice.id}>{choice.name}</option> }
+      </select>
+    </label>
   </div>
 }
 

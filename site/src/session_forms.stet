@@ -3,9 +3,9 @@ import editing { Draft }
 import router
 import time
 import widgets/dialog
-import ../../src/sessions { Choice, SessionDetails }
+import ../../src/sessions { SessionDetails }
 import ./layout { Field }
-import ./parts { FormButtons }
+import ./parts { Choose, FormButtons }
 
 pub view NewSessionDialog(today: time.Date, on.close) {
   var draft = Draft<SessionDetails>.blank().preset((edit new) => {
@@ -59,19 +59,12 @@ view SessionFields(edit session: Draft<SessionDetails>, saved_instructor: Text? 
     <Field label="Minutes" type="number" value={edit @session.span.length} required/>
   </div>
   if @choices is some(choices) {
-    <Choose label="Topic" choices={choices.topics} id={edit @session.topic_id}/>
-    <Choose label="Instructor" choices={choices.instructors} id={edit @session.instructor_id}/>
+    <Choose label="Topic" choices={choices.topics} value={edit @session.topic_id} required/>
+    <Choose
+      label="Instructor"
+      choices={choices.instructors}
+      value={edit @session.instructor_id}
+      required
+    />
   }
-}
-
-pub view Choose(label: Str, choices: [Choice], edit id: Draft<Text>) {
-  <div>
-    <label>
-      {label}
-      <select value={edit @id} required>
-        <option value="">"Choose…"</option>
-        for choice in choices { <option value={choice.id}>{choice.name}</option> }
-      </select>
-    </label>
-  </div>
 }

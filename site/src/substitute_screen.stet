@@ -1,15 +1,14 @@
 // Where the office gives an absent instructor's sessions to a substitute.
-import browser
 import calls
 import icons { Icon }
 import router
-import time
 import widgets/toasts
 import ../../share/affected { Affected }
-import ../../src/sessions { Choice, ShownSession }
+import ../../src/sessions { ShownSession }
 import ../../src/substitutes { Candidates, Substitution }
-import ./layout { Field, Shell }
-import ./parts { SessionTitle }
+import ./day_range { DayRange }
+import ./layout { Shell }
+import ./parts { Choose, SessionTitle }
 
 view SubstituteScreen(absent: Text = "") at "/timetable/substitute" in Shell {
   live candidates = await Server.substitutes.candidates()
@@ -23,52 +22,16 @@ view SubstituteScreen(absent: Text = "") at "/timetable/substitute" in Shell {
   <SubstituteForm key={absent} candidates={@candidates} absent={absent}/>
 }
 
-// What's in the field for the last day. An optional date would take a mistyped one for none.
-type LastDay = fits(time.Date?) | mistyped(problem: Text)
-
-fn read_last_day(text: Str, is_partial: Bool) -> LastDay {
-  if text == "" and not is_partial { return :fits(none) }
-  (some(day), false) = (time.Date.parse(text), is_partial)
-    else return :mistyped("The last day is incomplete, or isn't a real date.")
-  if day.year < 1000 { :mistyped("The last day needs its year in full.") } else { :fits(day) }
-}
-
 view SubstituteForm(candidates: Candidates, absent: Text) {
   var absent_id = absent
   var substitute_id = ""
-  var first_day: time.Date? = candidates.today
-  var last_day_text = ""
-  var is_last_day_partial = false
-
-  // The browser gives part of a date as "", and sends no `input` for it, so this asks the field.
-  // With `on.blur` in place of a listener, the page wouldn't put the form back after a reload.
-  fn watch_last_day(input: HTMLInputElement) {
-    input.on_input(_ => @is_last_day_partial = input.validity.bad_input)
-    input.on_keyup(_ => @is_last_day_partial = input.validity.bad_input)
-    input.on_blur(_ => @is_last_day_partial = input.validity.bad_input)
-  }
 
   <div class="card stack slim">
-    <Person label="Absent instructor" choices={candidates.absent} id={edit @absent_id}/>
-    <Person label="Substitute" choices={candidates.substitutes} id={edit @substitute_id}/>
-    <div class="fields">
-      <Field label="First day" type="date" value={edit @first_day}/>
-      <Field
-        label="Last day (optional)"
-        type="date"
-        on.input={@last_day_text = value}
-        on.mount={watch_last_day(element)}
-      />
-    </div>
-    <small class="muted">
-      "Both days are included. With no last day, it runs to the timetable's end."
-    </small>
-    match read_last_day(@last_day_text, @is_last_day_partial) {
-      :mistyped(problem) => <p class="alert warning" role="status">
-        "{problem} Correct it, or empty the field."
-      </p>
-      :fits(last_day) => {
-        if @absent_id != "" and @substitute_id != "" and @first_day is some(first_day) {
+    <Choose label="Absent instructor" choices={candidates.absent} value={edit @absent_id}/>
+    <Choose label="Substitute" choices={candidates.substitutes} value={edit @substitute_id}/>
+    <DayRange today={candidates.today}>
+      view chosen(first_day, last_day) {
+        if @absent_id != "" and @substitute_id != "" {
           <SubstitutePreview
             substitution={Substitution {
               absent_id: @absent_id,
@@ -79,18 +42,8 @@ view SubstituteForm(candidates: Candidates, absent: Text) {
           />
         }
       }
-    }
+    </DayRange>
   </div>
-}
-
-view Person(label: Str, choices: [Choice], edit id: Text) {
-  <label>
-    {label}
-    <select value={edit @id}>
-      <option value="">"Choose…"</option>
-      for choice in choices { <option value={choice.id}>{choice.name}</option> }
-    </select>
-  </label>
 }
 
 view SubstitutePreview(substitution: Substitution) {

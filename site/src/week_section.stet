@@ -7,8 +7,7 @@ import ../../src/classes { ListedClass }
 import ../../src/sessions
 import ../../src/week { ListedSlot, SlotDetails }
 import ./layout { Field }
-import ./parts { FormButtons }
-import ./session_forms { Choose }
+import ./parts { Choose, FormButtons }
 
 pub view WeekSection(slots: [ListedSlot], all_classes: [ListedClass]) {
   var is_adding = false
@@ -79,7 +78,12 @@ view NewSlotDialog(all_classes: [ListedClass], on.close) {
         <Field label="Minutes" type="number" value={edit @draft.length} required/>
       </div>
       if @choices is some(choices) {
-        <Choose label="Instructor" choices={choices.instructors} id={edit @draft.instructor_id}/>
+        <Choose
+          label="Instructor"
+          choices={choices.instructors}
+          value={edit @draft.instructor_id}
+          required
+        />
       }
       if not all_classes.is_empty() {
         <label>
