@@ -6,9 +6,10 @@ import ./records { Availability }
 
 pub data Offer { id: Text, topic_id: Text, span: Span, is_canceled: Bool }
 
-// All that a plan is made from. The offers may be in any order.
+// All that a plan is made from. The offers may be in any order. They're borrowed, so that the
+// staff's list doesn't copy the timetable for each student.
 pub data Prospects {
-  offers: List<Offer>,
+  offers: [Offer],
   availability: Availability,
   now: WallTime,
   lacks_class: Bool = false,  // The school has classes, and the student has none.

@@ -4,19 +4,21 @@ fn offer(id: Str, topic_id: Str, date: Str, is_canceled: Bool = false) -> Offer 
   Offer { id, topic_id, span: span(date), is_canceled }
 }
 
-// It's Monday morning. The offers are out of order on purpose.
-fn march(weekdays: List<Weekday> = every_weekday) -> Prospects {
-  offers = [
-    offer("thu 11", "signs", "2027-03-11"),
-    offer("tue 2", "signs", "2027-03-02"),
-    offer("wed 3", "speed", "2027-03-03", is_canceled: true),
-    offer("thu 4", "speed", "2027-03-04"),
-    offer("tue 16", "speed", "2027-03-16"),
-    offer("tue 9", "parking", "2027-03-09"),
-    offer("past", "parking", "2027-02-25"),
-  ]
+// These are out of order on purpose.
+const march_offers: List<Offer> = [
+  offer("thu 11", "signs", "2027-03-11"),
+  offer("tue 2", "signs", "2027-03-02"),
+  offer("wed 3", "speed", "2027-03-03", is_canceled: true),
+  offer("thu 4", "speed", "2027-03-04"),
+  offer("tue 16", "speed", "2027-03-16"),
+  offer("tue 9", "parking", "2027-03-09"),
+  offer("past", "parking", "2027-02-25"),
+]
 
-  Prospects { offers, availability: Availability { weekdays }, now: at("2027-03-01", "09:00") }
+// It's Monday morning.
+fn march(take weekdays: List<Weekday> = every_weekday) -> Prospects {
+  now = at("2027-03-01", "09:00")
+  Prospects { offers: march_offers, availability: Availability { weekdays }, now }
 }
 
 const all: List<Text> = ["signs", "speed", "parking"]

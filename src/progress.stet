@@ -67,46 +67,73 @@ export query mine(user: User, now: Now) -> Progress {
 pub fn of(db: State, accounts: Members, file: StudentFile, now: WallTime) -> Progress {
   claim is_right(db, file.student_id(), now, result)
 
-  (class_ids, visits) = (file.class_ids(db), visits_in(db, file))
-  ids = topics.needed_by(db, class_ids)
-  needed = topics.required_among(db, ids)
-  missing = credit.missing(ids, visits)
-  missing_if_accepted = credit.missing(ids, credit.if_accepted(visits))
-
-  // What would still be missing if the claims that someone can decide were accepted.
-  decidable = visits.filter(visit => roles.teaches_here(accounts, visit.instructor_id))
-  missing_if_decided = credit.missing(missing, credit.if_accepted(decidable))
-
-  prospects = Prospects {
-    offers: offers(db, now),
-    availability: file.availability(db),
-    now,
-    lacks_class: file.lacks_class(db),
-  }
-
-  finish = prospects.finish(missing)
-  proof finish_is_earliest(db, file.student_id(), class_ids, prospects, missing, finish)
+  (student_id, class_ids) = (file.student_id(), file.class_ids(db))
+  (visits, timetable) = (visits_in(db, file), offers(db, now))
+  prospects = prospects_of(db, file, timetable, now)
+  course = course_for(db, student_id, visits, prospects, class_ids)
+  missing = missing_from(course, visits, accounts)
   Progress {
     today: now.day,
-    classes: class_ids.map(id => class_progress(db, file.student_id(), prospects, visits, id)),
+    classes: class_ids.map(id => {
+      own = course_for(db, student_id, visits, prospects, [id])
+      ClassProgress {
+        id,
+        name: classes.name_of(db, id),
+        topic_count: own.needed.size,
+        finish: own.finish,
+      }
+    }),
     lacks_class: prospects.lacks_class,
-    topics: needed.map(
-      topic => topic_progress(
-        db, prospects, topic, missing, missing_if_accepted, missing_if_decided,
-      )
-    ),
-    finish,
-    finish_if_accepted: prospects.finish(missing_if_accepted),
+    topics: topics.required_among(db, course.needed)
+      .map(topic => topic_progress(db, prospects, topic, missing)),
+    finish: course.finish,
+    finish_if_accepted: prospects.finish(missing.if_accepted),
     weekdays: prospects.availability.weekdays,
-    shortcuts: shortcuts(prospects, missing),
+    shortcuts: shortcuts(prospects, missing.today),
     skipped: skipped_sessions(db, prospects),
     returned: visits.count(
       it => it.verdict is :returned(_)
         and not it.is_canceled
-        and missing_if_accepted.has(it.topic_id)
+        and missing.if_accepted.has(it.topic_id)
     ),
     stuck: claims.listed(db, accounts, file).filter(it => it.is_stuck).map(it => it.session),
   }
+}
+
+// ## From the needed topics to a finish
+
+// The ids of the topics that some classes need and of those that a student is missing, and when
+// they could have them all.
+pub data Course { needed: List<Text>, missing: List<Text>, finish: Finish }
+
+// A student's own finish comes from here, and so do each class's and those in the staff's list.
+pub fn course_for(
+  db: State,
+  student_id: Str,
+  visits: [Visit],
+  prospects: Prospects,
+  class_ids: [Text],
+) -> Course {
+  proved require are_prospects(db, student_id, prospects)
+  proved require every topic_id: Text {
+    credit.has_credit(topic_id, visits) == promises.has_completed(db, student_id, topic_id)
+  }
+
+  claim every id: Text {
+    result.needed.has(id) == promises.is_needed(db, class_ids, id)
+  }
+
+  claim every id: Text {
+    result.missing.has(id) == promises.is_missing(db, student_id, class_ids, id)
+  }
+
+  claim promises.is_earliest(db, student_id, class_ids, prospects.now, result.finish)
+
+  needed = topics.needed_by(db, class_ids)
+  missing = credit.missing(needed, visits)
+  finish = prospects.finish(missing)
+  proof finish_is_earliest(db, student_id, class_ids, prospects, missing, finish)
+  Course { needed, missing, finish }
 }
 
 pub fn visits_in(db: State, file: StudentFile) -> List<Visit> {
@@ -140,40 +167,49 @@ pub fn offers(db: State, now: WallTime) -> List<Offer> {
   })
 }
 
-fn class_progress(
-  db: State,
-  student_id: Str,
-  prospects: Prospects,
-  visits: [Visit],
-  id: Text,
-) -> ClassProgress {
-  proved require are_prospects(db, student_id, prospects)
-  proved require every topic_id: Text {
-    credit.has_credit(topic_id, visits) == promises.has_completed(db, student_id, topic_id)
+pub fn prospects_of(db: State, file: StudentFile, timetable: [Offer], now: WallTime) -> Prospects {
+  from timetable
+
+  proved require are_offers(db, now, timetable)
+  claim result.now == now and are_prospects(db, file.student_id(), result)
+
+  Prospects {
+    offers: timetable,
+    availability: file.availability(db),
+    now,
+    lacks_class: file.lacks_class(db),
   }
+}
 
-  claim result.id == id and promises.is_earliest(db, student_id, [id], prospects.now, result.finish)
+// ## The rest of a plan
 
-  needed = topics.needed_by(db, [id])
-  missing = credit.missing(needed, visits)
-  finish = prospects.finish(missing)
-  proof finish_is_earliest(db, student_id, [id], prospects, missing, finish)
-  ClassProgress { id, name: classes.name_of(db, id), topic_count: needed.size, finish }
+// The ids of the topics that a student is missing, and of those that they still would be.
+data Missing {
+  today: List<Text>,
+  if_accepted: List<Text>,  // If every waiting claim were accepted.
+  if_decided: List<Text>,   // If just those that someone can decide were.
+}
+
+fn missing_from(course: Course, visits: [Visit], accounts: Members) -> Missing {
+  decidable = visits.filter(visit => roles.teaches_here(accounts, visit.instructor_id))
+  Missing {
+    today: course.missing,
+    if_accepted: credit.missing(course.needed, credit.if_accepted(visits)),
+    if_decided: credit.missing(course.missing, credit.if_accepted(decidable)),
+  }
 }
 
 fn topic_progress(
   db: State,
   prospects: Prospects,
   topic: ListedTopic,
-  missing: [Text],
-  missing_if_accepted: [Text],
-  missing_if_decided: [Text],
+  missing: Missing,
 ) -> TopicProgress {
-  claim result.id == topic.id and (result.standing is :completed) != missing.has(topic.id)
+  claim result.id == topic.id and (result.standing is :completed) != missing.today.has(topic.id)
   claim (result.standing is :missing)
-    == (missing.has(topic.id) and missing_if_accepted.has(topic.id))
+    == (missing.today.has(topic.id) and missing.if_accepted.has(topic.id))
   claim every student_id: Text {
-    if missing.has(topic.id) and are_prospects(db, student_id, prospects) {
+    if missing.today.has(topic.id) and are_prospects(db, student_id, prospects) {
       is_right_pick(db, student_id, prospects.now, topic.id, result.pick)
     }
   }
@@ -188,10 +224,10 @@ fn topic_progress(
     other_weekdays: [],
   }
 
-  if not missing.has(topic.id) { return progress }
-  progress.standing = if missing_if_accepted.has(topic.id) { :missing } else { :waiting }
-  progress.is_stuck = progress.standing is :waiting and missing_if_decided.has(topic.id)
-  progress.pick = pick(db, prospects, topic.id, missing)
+  if not missing.today.has(topic.id) { return progress }
+  progress.standing = if missing.if_accepted.has(topic.id) { :missing } else { :waiting }
+  progress.is_stuck = progress.standing is :waiting and missing.if_decided.has(topic.id)
+  progress.pick = pick(db, prospects, topic.id, missing.today)
   if progress.pick is none {
     progress.other_weekdays =
       every_weekday.filter(it => prospects.also_on(it).next_session(topic.id) is not none)

@@ -2,19 +2,17 @@
 import calls
 import time
 import server/backend { Now, Staff }
+import ../share/timing { WallTime }
 import ./access { StudentFile }
 import ./account
 import ./claims { ShownClaim }
 import ./classes { ListedClass }
-import ./credit
 import ./people
-import ./planner { Finish, Prospects }
-import ./progress { Progress }
+import ./planner { Finish, Offer }
+import ./progress { Course, Progress }
 import ./promises
-import ./records { Availability }
 import ./roles
 import ./state { database, State }
-import ./topics
 
 pub data ListedStudent {
   id: Text,
@@ -32,32 +30,29 @@ pub data Roster { classes: List<ListedClass>, students: List<ListedStudent> }
 export query list(staff: Staff, now: Now) -> Roster {
   db = database.state()
   wall_time = db.school.wall_time(now)
-  offers = progress.offers(db, wall_time)
-  var prospects = Prospects { offers, availability: Availability {}, now: wall_time }
-  var students = List<ListedStudent>()
-  for member in database.members().list().items {
-    invariant progress.are_offers(db, prospects.now, prospects.offers)
-
-    if not roles.learns_here(member) { continue }
-    file = access.file_of(staff, member.id)
-    prospects.availability = file.availability(db)
-    prospects.lacks_class = file.lacks_class(db)
-    students.push(listed(db, file, member.name, prospects))
-  }
+  timetable = progress.offers(db, wall_time)
+  students = database.members().list().items.filter(roles.learns_here).map(member => {
+    listed(db, access.file_of(staff, member.id), member.name, timetable, wall_time)
+  })
 
   Roster { classes: classes.in_order(db), students }
 }
 
-fn listed(db: State, file: StudentFile, email: Str, prospects: Prospects) -> ListedStudent {
-  proved require progress.are_prospects(db, file.student_id(), prospects)
+fn listed(
+  db: State,
+  file: StudentFile,
+  email: Str,
+  timetable: [Offer],
+  now: WallTime,
+) -> ListedStudent {
+  proved require progress.are_offers(db, now, timetable)
   claim promises.saved_classes(db, result.id) is some(own)
-    and promises.is_earliest(db, result.id, own, prospects.now, result.finish)
+    and promises.is_earliest(db, result.id, own, now, result.finish)
 
-  class_ids = file.class_ids(db)
-  needed = topics.needed_by(db, class_ids)
-  missing = credit.missing(needed, progress.visits_in(db, file))
-  finish = prospects.finish(missing)
-  proof progress.finish_is_earliest(db, file.student_id(), class_ids, prospects, missing, finish)
+  (class_ids, visits) = (file.class_ids(db), progress.visits_in(db, file))
+  prospects = progress.prospects_of(db, file, timetable, now)
+  Course { needed, missing, finish } =
+    progress.course_for(db, file.student_id(), visits, prospects, class_ids)
   ListedStudent {
     id: file.student_id(),
     name: account.name_of(db, file.student_id()),

@@ -74,7 +74,7 @@ pub spec fn are_offers(db: State, now: WallTime, listed: [Offer]) -> Bool {
   are_saved and are_all
 }
 
-pub spec fn are_prospects(db: State, student_id: Str, prospects: Prospects) -> Bool {
+spec fn are_prospects(db: State, student_id: Str, prospects: Prospects) -> Bool {
   are_offers(db, prospects.now, prospects.offers)
     and promises.saved_availability(db, student_id) == prospects.availability
     and promises.lacks_class(db, student_id) == prospects.lacks_class
@@ -94,7 +94,7 @@ proof fn reach_is_the_same(
     == promises.can_learn_by(db, student_id, prospects.now, topic_id, day_number)
 }
 
-pub proof fn finish_is_earliest(
+proof fn finish_is_earliest(
   db: State,
   student_id: Str,
   class_ids: [Text],
