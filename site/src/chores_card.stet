@@ -1,5 +1,5 @@
 // The office's list of things to see to. It isn't drawn while there are none.
-import ../../src/chores { Chore }
+import ../../src/chores { Chore, Leaver }
 import ./words
 
 pub view ChoresCard() {
@@ -45,20 +45,24 @@ view ChoreRow(chore: Chore) {
     :replace_instructor(instructor_id, first) => <Row
       to="/timetable/substitute?absent={instructor_id}"
       title="Find another instructor"
-      why="{first.instructor} no longer teaches here, but has {words.session_name(first)}."
+      why={left_behind(first.instructor, words.session_name(first))}
     />
-    :replace_times(vacant) => <Row
+    :replace_times(leaver) => <Row
       to="/setup/cycle"
       title="Replace weekly times"
-      why="{vacant.instructor} ({vacant.email}) no longer teaches here, but has {vacant.times.with_noun("weekly time", "weekly times")}."
+      why={left_behind(with_address(leaver), leaver.count.with_noun("weekly time", "weekly times"))}
     />
-    :free_claims(stuck) => <Row
+    :free_claims(leaver) => <Row
       to="/people"
       title="See to claims that can't be decided"
-      why="{stuck.instructor} ({stuck.email}) no longer teaches here, but has {stuck.waiting.with_noun("claim", "claims")} waiting."
+      why={left_behind(with_address(leaver), "{leaver.count.with_noun("claim", "claims")} waiting")}
     />
   }
 }
+
+fn left_behind(who: Str, what: Str) -> Text { "{who} no longer teaches here, but has {what}." }
+
+fn with_address(leaver: Leaver) -> Text { "{leaver.instructor} ({leaver.email})" }
 
 view Row(to: Href, title: Str, why: Str) {
   <li><div><a href={to}>{title}</a><small>{why}</small></div></li>
