@@ -91,7 +91,8 @@ spec fn was_returned(db: State, key: ClaimKey) -> Bool {
     or db.past_returns.row(key) is not none
 }
 
-// If any one of them has changed or been returned, none is accepted.
+// If any one of them has changed or been returned, none is accepted. A mutation that fails saves
+// nothing, so that also undoes those that came earlier in the list.
 export mutation accept_all(
   staff: Staff,
   edit db: State,
@@ -116,11 +117,13 @@ export mutation accept_all(
           and identical(db.past_returns.row(key), (old db).past_returns.row(key)))
     }
 
-    // Its own refusals come first, and one of them makes sure that `one` is what was saved.
-    decide(edit db, tx, staff, Seen.of(one), :accepted)
+    // This comes first, since it makes sure that `one` is what was saved.
+    saved = to_decide(db, tx, staff, Seen.of(one), :accepted)
     if one.verdict is :returned(_) or one.returned_before is not none {
       fail calls.invalid("A claim that has been returned can only be accepted by itself.")
     }
+
+    save_verdict(edit db, one, saved, :accepted)
   }
 }
 
@@ -136,6 +139,18 @@ export mutation send_back(
 }
 
 fn decide(edit db: State, tx: Tx, staff: Staff, seen: Seen<ShownClaim>, verdict: Verdict) {
+  saved = to_decide(db, tx, staff, seen, verdict)
+  save_verdict(edit db, seen.value, saved, verdict)
+}
+
+// Returns the saved claim, if it's as it was seen and the caller may give it this verdict.
+fn to_decide(
+  db: State,
+  tx: Tx,
+  staff: Staff,
+  seen: Seen<ShownClaim>,
+  verdict: Verdict,
+) -> Attendance {
   (student_id, session_id) = (seen.value.student_id, seen.value.session.id)
   session = sessions.find(db, session_id)
   access.check_may_decide(tx.user_id, session, student_id)
@@ -144,6 +159,12 @@ fn decide(edit db: State, tx: Tx, staff: Staff, seen: Seen<ShownClaim>, verdict:
   saved =
     file.attendance(db, session_id) else fail calls.not_found("That claim has been withdrawn.")
   seen.check_unchanged(claims.shown(db, tx.members, file, session_id, saved))
-  db.claims.put((student_id, session_id), Private(student_id, Attendance { ..saved, verdict }))
-  db.past_returns.remove((student_id, session_id))
+  saved
+}
+
+// Any decision ends the mark of an earlier return.
+fn save_verdict(edit db: State, shown: ShownClaim, saved: Attendance, verdict: Verdict) {
+  key: ClaimKey = (shown.student_id, shown.session.id)
+  db.claims.put(key, Private(shown.student_id, Attendance { ..saved, verdict }))
+  db.past_returns.remove(key)
 }
