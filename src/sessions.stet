@@ -129,8 +129,7 @@ export mutation update(
   SessionDetails { topic_id, instructor_id, span } = details
   if instructor_id != saved.instructor_id { check_can_teach(db, tx.members, instructor_id) }
   if span.day != saved.span.day { check_is_near(span.day, wall_time) }
-  keeps_minimum = topic_id == saved.topic_id and span.has_begun(wall_time)
-  minimum = if keeps_minimum { saved.minimum } else { topics.find(db, topic_id).minimum }
+  minimum = minimum_for(db, id, saved, details, wall_time)
   check_is_long_enough(span, minimum)
   check_is_free(db, id, span, wall_time)
   db.sessions.put(id, Session { ..saved, topic_id, instructor_id, span, minimum })
@@ -158,11 +157,31 @@ export mutation set_canceled(
 
   // One that an earlier release canceled may have missed a new minimum.
   wall_time = db.school.wall_time(now)
-  keeps_minimum = saved.span.has_begun(wall_time) or db.is_claimed(id)
-  minimum = if keeps_minimum { saved.minimum } else { topics.find(db, saved.topic_id).minimum }
+  minimum = minimum_for(db, id, saved, details_of(saved), wall_time)
   check_is_long_enough(saved.span, minimum)
   check_is_free(db, id, saved.span, wall_time)
   db.sessions.put(id, Session { ..saved, is_canceled, minimum })
+}
+
+// ## Minimums
+
+// A session follows its topic's minimum until it has begun or been claimed, and then keeps the one
+// that it has. One that's to come has claims only if the school's clocks have gone back.
+fn keeps_minimum(db: State, id: Str, span: Span, now: WallTime) -> Bool {
+  span.has_begun(now) or db.is_claimed(id)
+}
+
+// The minimum that a saved session has once it's given these details. That goes by its new time,
+// and one that's put on another topic always takes that topic's.
+fn minimum_for(
+  db: State,
+  id: Str,
+  saved: Session,
+  details: SessionDetails,
+  now: WallTime,
+) -> Minutes {
+  is_kept = details.topic_id == saved.topic_id and keeps_minimum(db, id, details.span, now)
+  if is_kept { saved.minimum } else { topics.find(db, details.topic_id).minimum }
 }
 
 // Gives a topic's new minimum to its sessions that are still to come. A canceled one takes it even
@@ -185,7 +204,7 @@ pub fn set_minimum(edit db: State, topic_id: Str, minimum: Minutes, now: WallTim
     }
 
     session = db.sessions.get(id) else continue
-    if session.span.has_begun(now) or db.is_claimed(id) { continue }
+    if keeps_minimum(db, id, session.span, now) { continue }
     if session.span.length < minimum and not session.is_canceled {
       message = "The session on {when(session.span, now)} lasts only {session.span.length} minutes."
       fail calls.invalid(message, field: "minimum")
@@ -194,6 +213,8 @@ pub fn set_minimum(edit db: State, topic_id: Str, minimum: Minutes, now: WallTim
     db.sessions.put(id, Session { ..session, minimum })
   }
 }
+
+// ## Refusals
 
 pub fn check_can_teach(db: State, accounts: Members, id: Str) {
   member = accounts.get(id) else fail calls.invalid("Choose one of the instructors.")
