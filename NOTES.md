@@ -14,7 +14,7 @@ nor README.md gives. "I" is a student.
 - Someone who isn't signed in sees nothing but the sign-in screens.
 
 **Also**
-- Instructors can invite and disable students.
+- Instructors can invite, disable and enable students.
 - Everyone chooses their own name, so the staff see each person's email address beside it. Students
   see no addresses.
 
@@ -139,7 +139,6 @@ nor README.md gives. "I" is a student.
 - The delay shown for skipping a session is just how far my finish would move if I skipped it.
 
 **Also**
-- The plan doesn't look beyond the timetable. If a topic has no suitable session there's no date.
 - A new student can come on every weekday.
 - Each delay is for skipping that one session alone. It isn't shown while there's no finish date.
 - A skip is for the day, start and length that the session had when it was skipped. It keeps out any

@@ -1,12 +1,32 @@
 # Theory Lessons Still Missing
 
-A web app for a driving school. Students hand in their attendance, and it finds the earliest date on which they could finish every topic that their license classes need.
+This is a web app for a driving school that teaches its theory topics in a repeating cycle. Students hand in their attendance, and the app finds the earliest date on which they could finish every topic that their license classes need.
 
-- **Students** claim the sessions that they attended and tick the weekdays on which they can come. They see their finish date, each class's own if they have several, the next session for each missing topic, what skipping it would cost, and what one more weekday would gain.
+- **Students** claim the sessions that they attended, and tick the weekdays on which they can come. They see their finish date, the next session for each missing topic, what skipping it would cost, and what one more weekday would gain.
 - **Instructors** accept or return the claims for their own sessions, and see how every student is doing.
-- **The office** lists the classes and the topics, gives students their classes, sets the usual week, and lays the cycles over it to fill the timetable. When an instructor is away, it names a substitute for several days in one step. A school that has no classes has one cycle, and the same topics for everyone.
+- **The office** lists the topics and any classes, such as Car and Motorcycle, and gives students their classes. It sets the usual week, and lays the cycle over that to fill the timetable. When an instructor is away, it names a substitute.
 
-[NOTES.md](NOTES.md) has the rules.
+[NOTES.md](NOTES.md) has the rules, and [AGENTS.md](AGENTS.md) says how to work on the code.
+
+## Trying it
+
+You need Stet, and Node 22.15 or later. Run this in the project's folder:
+
+    ADMIN_EMAIL=office@example.com ADMIN_PASSWORD=just-for-trying stet run
+
+Keep that terminal in view. No mail is sent, and each code and link is printed there instead, on the line after `mail: not sent`.
+
+1. **Sign in as the office.** Open http://127.0.0.1:8080, and use that address and password.
+2. **List the topics.** Open "Set-up", and press "Add the usual topics".
+3. **Invite an instructor.** Open "People", press "Invite someone", and invite Ivo, at ivo@example.com, as an instructor. The terminal prints his link, which you'll need in step 8.
+4. **Fill the timetable.** Open "Set-up" and then "Cycle". Press "Add a time", and save Monday at 18:00 with Ivo. Then press the button that adds the sessions, under "Fill the timetable".
+5. **Enter a session that has been taught.** Open "Timetable", and press "Add a session". Save one for three days ago at 10:00, on "Lifelong learning" with Ivo.
+6. **Join as a student.** Sign out, press "Create an account", and join as Ann, at ann@example.com. The terminal prints a code, so enter that and press "Join" again. Her plan opens, with a finish date about twelve weeks away.
+7. **Claim the session.** Open "Attendance", press "I was there", and then "Hand in".
+8. **Accept the claim.** Open Ivo's link, choose a password, and sign in as ivo@example.com. Ann's claim is on his first screen, so press "Accept".
+9. **See the result.** Sign out, and sign in as Ann. "Lifelong learning" is completed, and she finishes a week sooner.
+
+The school is saved in the folder data/. To start again with an empty one, stop the server and delete that folder. A real school should first set its name and time zone, under "Set-up" and then "School".
 
 ## Correcting a session that has claims
 
@@ -15,97 +35,43 @@ A substitute doesn't get a session that has a claim. If such a session has the w
 2. The office cancels the session, and adds it again with the right instructor.
 3. The students claim the new session.
 
-## Starting it
+## Limits
 
-    ADMIN_EMAIL=you@example.com ADMIN_PASSWORD=… stet run --watch
-
-Open http://127.0.0.1:8081 and sign in with those. That's the office's account, and its first screen lists what to set up. Students create their own accounts, and the office invites instructors. `stet run` prints the mail in place of sending it, and needs Node 22.15 or later.
-
-    stet test      # checks the code and runs its tests. With --scripts, it also opens the built app in Chromium
-    stet prove     # proves the claims
-    stet accept    # records the saved types, after they change
+- The office isn't told when an invitation can't be delivered. Only the server's log says so.
+- A claim can wait on an instructor who never accepted their invitation. Nothing points that out until their account is disabled.
+- A fill of the past can't be undone. Each of its sessions has to be canceled by itself, and still shows in the timetable.
+- A session that's added by mistake can only be canceled. It then counts as a holiday, so later fills leave out any time that it overlaps.
+- Clearing and filling again undoes a session's move, and the confirmation doesn't say so.
 
 ## What's proved
 
-The proofs are about what the server saves and sends. How a form reads what's typed, what the page shows, the time at the school and who is signed in are only tested. So is that an allowed change goes through, and that a claim, a decision or a ticked weekday is saved as it was entered. The proofs take Stet's store at its word.
+`stet prove` proves these for every input. They're about what the server saves and sends, and they take Stet's store at its word. The rules about changes don't cover rows that another release saved.
 
-Of every change that the server can make (src/state.stet):
-- Only the instructor who is down for a session accepts or returns its claims, while they're on the staff, and never their own. That it's the one who really taught is up to the office.
-- Only its student hands in, changes or withdraws a claim, or sends a returned one back to waiting, and not while it's accepted. So nobody else can alter the minutes.
-- A claim is handed in only by a student who didn't teach the session, once it has ended and if it wasn't canceled. It has at least one minute attended.
-- When a returned claim is handed in again or withdrawn, its reason is saved. That stays as it is until the claim is next accepted or returned, and no other claim is given one.
-- A claim and such a reason, or a student's classes, weekdays and skips, are saved with that student as its owner.
-- While a session has claims, it can only be canceled or restored. A canceled session never has a waiting or accepted claim.
-- A session that has begun isn't removed, and keeps its minimum unless the office puts it on another topic or moves it to a time to come.
-- A session is only ever given its topic's minimum. A topic's new minimum reaches each of its sessions that hasn't begun and has no claims, even a canceled one.
-- No two sessions overlap, unless one is canceled. That's so of a new school, and every change keeps it so.
-- A canceled session is never removed, and filling the timetable puts no session over one.
-- Nobody else sets a student's weekdays and skips, so no change to the timetable touches them. The one exception is that a skip which an earlier release saved is given its session's time.
-- A session stays in the cycle that added it.
-- Only the office changes the classes, the topics, the timetable and the settings.
-- Only the office changes a student's classes, and a change that does so touches no claim.
+- **Counting.** A student's plan has just the topics for everyone and for their classes. One is completed just when a single accepted claim meets its session's minimum, so partial visits never add up. They're done just when none is missing, and they have a class if the school has any.
+- **The plan.** For each missing topic, they're sent to the first session that hasn't begun, isn't canceled, is on a weekday that they ticked and overlaps none of their skips. Their finish is the earliest day by which such sessions cover every missing topic, and there's no date just when a topic has none. The same goes for each class's finish, and for each one in the staff's list.
+- **Claims.** Only its student hands in, changes or withdraws a claim, and not while it's accepted. They can hand one in only for a session that has ended and wasn't canceled. Only the instructor who is down for the session accepts or returns it, and never their own.
+- **Returned claims.** The reason for a return stays saved until the claim is next decided, and "Accept all" never accepts a claim that has such a reason.
+- **Who changes what.** Only the office changes the classes, the topics, the timetable, the settings and a student's classes. Only a student changes their weekdays and skips, apart from the carrying over of an earlier release's skips.
+- **The timetable.** No two sessions overlap, unless one is canceled. A session that has claims can only be canceled or restored, and a canceled one has no waiting or accepted claim. One that's canceled or has begun isn't removed. A fill puts no session over a canceled one, and clearing a cycle leaves every session that it didn't add.
+- **Minimums.** A topic's new minimum reaches each of its sessions that hasn't begun and has no claims. One that has begun keeps its own, unless it's put on another topic or moved to a time to come.
+- **Substitutes.** A substitute gets just the absent instructor's unclaimed sessions on the chosen days, and those that have begun only if the office says so. Nothing else changes, so students keep their completed topics, their next sessions and their finish.
 
-Each of those is checked on every change too. They don't cover rows that another release saved, though a start checks those for overlaps, wrong owners, missing topics, and missing classes other than a student's.
+## What's only tested
 
-From the saved rows to a student's progress (src/promises.stet, src/progress.stet):
-- A student is sent just the topics for everyone and for each of their classes. One is marked completed just when they have an accepted claim, for one session on it, that meets the session's minimum. Otherwise it's marked waiting just when such a claim is waiting.
-- For each that isn't completed, they're sent to the first saved session that suits them, if there is one. A session suits them if it hasn't begun, isn't canceled, is on a weekday that they ticked, and overlaps none of their skips.
-- Their skipped list has just the sessions to come, not canceled, that overlap one of their skips.
-- The finish that a student is sent is the earliest day by which the saved sessions that suit them cover every one of those topics that they're missing. There's no date just when a missing topic has no such session.
-- They're done just when no topic is missing and they don't lack a class. They lack a class when the school has some and they have none, and their plan is marked just then.
-- Each of their classes has a finish of its own, which is right in the same way for just the topics for everyone and for that class.
-- "If accepted" says that they'd be done just when they don't lack a class, and each of their topics has a long enough claim that's accepted or waiting.
-- The finish in each row that's made for the staff's list is right in the same way as the student's own (src/students.stet). Which students get a row is only tested.
+`stet test` runs the real page against the real server. It also plays generated histories on the server and on a plain model of the school, and compares the two. With `--scripts`, it opens the built app in Chromium, which is the only real browser that's tried. These rest on the tests:
 
-Of a student's skips (src/availability.stet): skipping a session saves its time, and putting one back drops every skip that overlaps it. No other skip comes or goes, then or when a weekday is ticked, apart from those that have ended.
+- The page shows the right things, and its forms read all that's typed. The server knows who is signed in, and what time it is at the school.
+- An allowed change goes through, and is saved as it was entered.
+- Nothing that a student is sent gives away another's records. The compiler checks which code can open those rows, but not who reads their keys.
+- A plan has the right delays, and the right dates for "if accepted" and for one more weekday.
+- The office's notices are right, and so are the counts and the people in the staff's lists.
+- A fill takes the topics in turn and uses every free time, and a clearing begins on the chosen day.
+- People who act at once, screens that are out of date, lost replies and crashes lose no saved change.
+- Data that earlier releases saved still opens.
 
-Of the counting and the plan (src/credit.stet, src/planner.stet):
-- A topic is missing just when no single accepted visit meets its minimum. Partial visits never add up, and a second visit adds nothing.
-- The session that's picked for a topic is the first that suits the student.
-- Every missing topic has such a session by the finish date, and one of them has none any earlier. There's no date just when a topic has none at all.
-- The delay for a skip is the number of days by which that date would move, and is never negative.
-- "If accepted" counts the waiting claims too, and none that was returned or is too short. "One more weekday" ticks just that day. Neither fewer missing topics nor one more weekday can put the finish off.
-
-Feeding a student's own records into the delays and the "if accepted" and "one more weekday" dates is only tested.
-
-Of "Accept all" (src/reviews.stet): it never accepts a claim that stands returned, or that has the reason for an earlier return saved. That it accepts the rest, and that the staff are shown the reason, are only tested.
-
-Of giving one class in one step (src/enrollments.stet): it changes only the listed students who have none, and gives them just that class. That it reaches them all, and that the list is the one that was shown, are only tested.
-
-Of naming a substitute (src/substitutes.stet):
-- It succeeds only for the office, and only if the list that's confirmed has just the absent instructor's sessions that have no claim, on the days that the server is sent. Those that have begun belong in it just when the office says that the substitute taught them.
-- Unless the office says so, no session that has begun changes.
-- Each of those then has the substitute, and the count that's sent back is that list's length. Nothing else changes about them, any other session or the rest of the school's records.
-- So every student keeps their completed topics, their skipped list, the next session for each topic, and their finishes.
-
-These are only tested: how the form lists the sessions, that its box starts unticked, the list's order, who may be a substitute, the limits on the days, refusing a list in which a session has only moved or been canceled, that a crash leaves all or none, and that the delays and the "if accepted" and "one more weekday" dates stay.
-
-Of the cycles (src/cycle.stet):
-- A class's cycle has just that class's topics. The main one has just those for everyone or for a class that has no weekly time. So each topic but the extras is in the main cycle, or in that of a class that has a time. The main cycle still needs a weekly time of its own to be taught.
-- The sessions that are worked out for a fill are on that cycle's topics, and start at its weekly times. If the fill is from today or later, none has begun. That the topics take turns in order, that every free time is used, and that just those sessions are saved, are only tested.
-- None of them has an instructor who is disabled or no longer on the staff. That a fill which needs no such instructor still works, and that the preview refuses whatever adding would, are only tested.
-- Clearing a cycle leaves every session that it didn't add. That it clears from just the chosen day on is only tested.
-- "Fill the timetable" in the office's list picks the main cycle if that teaches a topic that's running short. It picks a class's cycle only if that has a weekly time and teaches such a topic. That it does pick the first such class when the main cycle won't help, and which topics are short, are only tested.
-
-## What's checked or only tested
-
-- That a session's topic exists, that the classes of a topic, a student, a weekly time and a cycle exist, and that only the staff set someone else's name, are checked on every change.
-- That the rest of a reply is put together from the proved parts is tested: the delays, the "if accepted" and "one more weekday" dates, a session's details, and the counts. src/model.tests plays generated claims, decisions, skips, cancellations, moves, substitutes, refills of each cycle, edits to topics, changes to students' classes, times kept for a class and waits on the real server, in three time zones. After each, it compares each student's progress, the staff's list, the count of students who have no class, the cycle to fill and each cycle's suggestion with a plain model.
-- Students see only their own records. The compiler checks that only a student's own file, the staff's, the rules and the carrying over of older skips can open those rows. Their keys and indexes aren't hidden, so that no reply or refusal gives those away is tested, by comparing all that a student is sent with and without another's records. That covers waiting, accepted and returned claims, each beside every kind of the viewer's own, claims that were returned and then handed in again or withdrawn, and another student's classes. How long a reply takes isn't compared.
-- That the plan, the claim and the office's list point out just the claims that nobody can decide is tested, with generated claims and instructors who leave (src/stuck_claims.tests).
-- That a claim which was returned is marked, and left out of "Accept all", is tested with generated histories (src/returned_claims.tests). So are the fills and the office's list while instructors who have weekly times leave (src/vacant_times.tests).
-- That no form goes ahead while it shows something that it would ignore is tested with generated steps in the class picker, and with slips typed a key at a time into each field for a date, a time or a number (src/typing.tests). Of the real browsers, that's only tried in Chromium.
-- That a start carries older skips over, and opens a school from before classes as it was, is tested on stores that those releases saved (test/skips_by_id, test/before_classes).
-- The rest is tested: that a topic is listed once, which sessions a student is asked about, that the staff see an address beside each name, out-of-date screens, people acting at once, lost replies, a crash, and the rest of a cycle's layout.
-
-## The code
-
-src/ is the server. Start with records.stet and state.stet for the data and its rules, access.stet for who may do what, and then credit.stet and planner.stet. Most other files export what a screen in site/src/ calls. share/ is for both sides.
-
-The page uses Stet's data table, sortable list, dialogs, toasts, tabs, menus and combobox, whose MultiSelect picks a topic's or a student's classes. The month's calendar and the lists of sessions and claims aren't data tables, since they're in a fixed order and have nothing to sort or filter by. Topics, instructors and classes are few, so a single one is picked with a plain select and not the combobox. The list of classes, and of the students who are about to be given one, are short and only read, so they aren't data tables either.
+Two more rules aren't proved, but are checked on every change. Every topic and class that a row names exists, and only the staff set someone else's name.
 
 ## Putting it online
-Stet's pages are experimental, and `stet doc KNOWN.pages` lists their known bugs.
 
 For a hosting service, run `stet release --verify --target x86_64-linux-gnu` and then `stet deploy docker`, which adds a Dockerfile and out/backup. Ship everything in out/, and give it these settings. `stet doc DEPLOY BACKUPS` has the rest.
 - HOST=0.0.0.0 serves other machines, and PORT is 8080 by default. HOSTS lists the names that people call it by, separated by commas, such as notes.example.com or a router's nas.lan or nas.fritz.box. The server refuses any other, apart from an address or a local name such as localhost.
